@@ -1,0 +1,74 @@
+// What the inspector says about the pipe, the weld and the probe. It's read from a JSON file.
+//
+// Offsets are measured along the pipe from the weld's centerline, and are negative to its left.
+// Depths are measured from the outer surface. The ranges here are far wider than any real job
+// needs, and are what lets the vector code work in 32-bit lanes.
+import json { Json }
+
+// A length. Its `units` are micrometers, which is what the rest of the program counts in.
+pub type Mm = Decimal(3)
+
+pub type Wall = Mm where 1 <= it <= 1000
+pub type Offset = Mm where -1000 <= it <= 1000
+pub type Distance = Mm where 0 <= it <= 10_000
+pub type BeamWidth = Mm where 1 <= it <= 1000
+pub type Tolerance = Mm where 0.1 <= it <= 100
+pub type Circumference = Int where 1 <= it <= 1_000_000
+
+type Degrees = F64 where 0.0 < it < 90.0
+type Velocity = F64 where 1000.0 <= it <= 7000.0
+type Delay = Decimal(3) where 0 <= it <= 1000
+type ReportingLevel = Decimal(1) where 0 < it <= 10_000
+type Amplitude = Int where 1 <= it <= 65_535
+type Percent = Int where 1 <= it <= 100
+
+// Where the weld metal begins and ends, at one depth.
+pub data OutlinePoint { depth_mm: Distance, left_mm: Offset, right_mm: Offset }
+  where left_mm <= right_mm, "left_mm is to the right of right_mm"
+
+// Weld metal that stands proud of a surface: the cap outside the pipe, or the root inside it.
+pub data Bead { left_mm: Offset, right_mm: Offset, height_mm: Distance }
+  where left_mm < right_mm, "left_mm must be to the left of right_mm"
+
+// The amplitude that the calibration block's reflector gives, at one length of sound path.
+pub data ReferencePoint { path_mm: Distance, amplitude: Amplitude }
+
+pub type Outline = List<OutlinePoint>
+  where it.size >= 2, "needs at least two points",
+    every i in 1..it.size { it[i - 1].depth_mm < it[i].depth_mm }, "must go ever deeper"
+
+pub type ReferenceCurve = List<ReferencePoint>
+  where it.size >= 2, "needs at least two points",
+    every i in 1..it.size { it[i - 1].path_mm < it[i].path_mm }, "must go ever farther"
+
+pub data Setup {
+  wall_mm: Wall,
+  circumference_mm: Circumference,
+  outline: Outline,
+  cap: Bead? = none,
+  root: Bead? = none,
+  heat_affected_mm: Distance = 3,
+  tolerance_mm: Tolerance = 1,
+  beam_angle_deg: Degrees,
+  beam_width_mm: BeamWidth,
+  velocity_m_s: Velocity = 3240.0,
+  wedge_delay_us: Delay = 0,
+  reference_curve: ReferenceCurve,
+  reporting_level_percent: ReportingLevel,
+  min_contact_percent: Percent,
+  one_side_is_enough: Bool = false,
+}
+  where outline[0].depth_mm == 0, "the outline must start at depth 0",
+    outline[outline.size - 1].depth_mm == wall_mm, "the outline must end at depth wall_mm",
+    every bead in [cap, root] { fits_wall(bead, wall_mm, tolerance_mm) },
+    "a bead's height_mm plus tolerance_mm must be under half of wall_mm"
+
+Setup is Json
+
+// Echoes near a bead are put down to its shape, so a taller one would excuse flaws in mid-wall.
+fn fits_wall(bead: Bead?, wall: Wall, tolerance: Tolerance) -> Bool {
+  bead is not some(it) or 2 * (it.height_mm.units + tolerance.units) < wall.units
+}
+
+// A misspelled name is refused, since its default would quietly take its place.
+pub fn parse(source: [u8]) -> Setup { json.decode_strict<Setup>(source) }
