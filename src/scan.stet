@@ -1,0 +1,81 @@
+// The scan file's format, which README.md sets out. A scan is a series of shots. A shot is one
+// pulse from the probe, with the evenly spaced samples of what came back.
+must not panic
+
+import ./setup { Circumference }
+
+const magic = "WELDSCN1"
+pub const file_header_size = 12
+pub const shot_header_size = 20
+
+// Sound covers at most 17.5 m of path in this time. Within that and the probe's range, an F32 holds
+// an offset to 0.002 mm.
+const max_time_ps = 5_000_000_000
+const max_probe_um = 2_000_000
+
+pub type Time = Int where 0 <= it <= max_time_ps
+pub type Interval = Int where 1 <= it <= u32.max_value()
+pub type Position = Int where 0 <= it < 1_000_000_000
+pub type ProbeOffset = Int where -max_probe_um <= it <= max_probe_um
+pub type Contact = Int where 0 <= it <= 100
+
+pub table Facing | sign: Int {
+  left           | -1
+  right          | 1
+}
+
+// All about a shot except its amplitudes, which are 2 bytes each and follow it in the file.
+pub data Shot {
+  around_um: Position,
+  probe_um: ProbeOffset,
+  facing: Facing,
+  contact_percent: Contact,
+  start_ps: Time,
+  interval_ps: Interval,
+  sample_count: u16,
+}
+
+pub table Problem | message: LogLine {
+  not_a_scan      | "it doesn't begin with WELDSCN1, so it isn't a scan"
+  cut_short       | "the file is cut short"
+  extra_bytes     | "there are more bytes after the last shot that its header counts"
+  past_second_lap | "its position is two or more laps around the pipe: check circumference_mm"
+  probe_too_far   | "the probe is more than 2 m from the weld"
+  bad_facing      | "facing must be L or R"
+  bad_contact     | "contact must be from 0 to 100"
+  no_interval     | "the interval between samples is 0"
+  too_late        | "its samples go on for more than 5 ms after the pulse"
+}
+
+// Returns the number of shots in the file.
+pub fn parse_file_header(bytes: [u8]) -> u32 {
+  if not bytes.starts_with(magic) { fail Problem.not_a_scan }
+  bytes.le32(magic.size) else fail Problem.cut_short
+}
+
+// A scanner runs on past the datum to overlap its start, so a second lap counts from 0 again.
+pub fn parse_shot(bytes: [u8], circumference_mm: Circumference) -> Shot {
+  claim if succeeds { result.around_um < 1000 * circumference_mm }
+
+  if bytes.size < shot_header_size { fail Problem.cut_short }
+
+  lap_um = 1000 * circumference_mm
+  traveled_um = Int(bytes.load_le32(0))
+  if traveled_um >= 2 * lap_um { fail Problem.past_second_lap }
+  around_um = if traveled_um >= lap_um { traveled_um - lap_um } else { traveled_um }
+  probe_um = ProbeOffset.of(i32.wrap(bytes.load_le32(4))) else fail Problem.probe_too_far
+
+  start_ps = 1000 * Int(bytes.load_le32(8))
+  interval_ps = Interval.of(bytes.load_le32(12)) else fail Problem.no_interval
+  sample_count = bytes.load_le16(16)
+  if start_ps + interval_ps * sample_count > max_time_ps { fail Problem.too_late }
+
+  contact_percent = Contact.of(bytes[18]) else fail Problem.bad_contact
+  facing: Facing = match bytes[19] {
+    'L' => :left
+    'R' => :right
+    else => fail Problem.bad_facing
+  }
+
+  Shot { around_um, probe_um, facing, contact_percent, start_ps, interval_ps, sample_count }
+}
