@@ -1,6 +1,7 @@
 // Setups, shots and scan files for the tests of several modules.
+import sim
 import ./scan { Shot }
-import ./setup { Setup }
+import ./setup { Bead, Microseconds, Mm, OutlinePoint, ReferencePoint, Setup }
 
 pub const example_json: Str = embed "../examples/setup.json"
 
@@ -33,4 +34,81 @@ pub fn shot_header(shot: Shot) -> List<u8> {
   bytes.push(u8(shot.contact_percent))
   bytes.push(if shot.facing is :left { 'L' } else { 'R' })
   bytes
+}
+
+// Draws a number from low to high, and often one of those two.
+pub fn any_between(low: Int, high: Int) -> Int {
+  match Sim.below(6) {
+    0 => low
+    1 => high
+    else => low + Sim.below(high - low + 1)
+  }
+}
+
+fn any_mm(low_um: Int, high_um: Int) -> Mm { Mm.units(any_between(low_um, high_um)) }
+
+// Draws an ordinary job, or if `is_extreme`, anything that a setup file may hold.
+pub fn any_setup(is_extreme: Bool) -> Setup {
+  scale = if is_extreme { 1_000_000 } else { 30_000 }
+  wall_um = any_between(1000, scale)
+  tolerance_um = any_between(100, scale / 15)
+
+  var depths = [0, wall_um] + List.filled_by(Sim.below(4), _ => any_between(0, wall_um))
+  depths.sort()
+  depths.dedup()
+  outline = depths.map(depth => OutlinePoint {
+    depth_mm: Mm.units(depth),
+    left_mm: any_mm(-scale, 0),
+    right_mm: any_mm(0, scale),
+  })
+
+  var paths = [0] + List.filled_by(1 + Sim.below(4), _ => any_between(1, 10 * scale))
+  paths.sort()
+  paths.dedup()
+  reference_curve =
+    paths.map(path => ReferencePoint { path_mm: Mm.units(path), amplitude: any_between(1, 65_535) })
+
+  max_height_um = (wall_um - 1) / 2 - tolerance_um
+  Setup {
+    ..example_setup(),
+    wall_mm: Mm.units(wall_um),
+    outline,
+    cap: any_bead(scale, max_height_um),
+    root: any_bead(scale, max_height_um),
+    heat_affected_mm: any_mm(0, scale / 5),
+    tolerance_mm: Mm.units(tolerance_um),
+    beam_angle_deg: F64(any_between(1, 899)) / 10.0,
+    velocity_m_s: F64(any_between(1000, 7000)),
+    wedge_delay_us: Microseconds.units(any_between(0, scale)),
+    reference_curve: if Sim.below(2) == 0 {
+      reference_curve
+    } else {
+      example_setup().reference_curve
+    },
+  }
+}
+
+fn any_bead(scale: Int, max_height_um: Int) -> Bead? {
+  if max_height_um < 0 or Sim.below(4) == 0 { return none }
+  Bead {
+    left_mm: any_mm(-scale, -1),
+    right_mm: any_mm(0, scale),
+    height_mm: any_mm(0, max_height_um),
+  }
+}
+
+// Draws a shot that's aimed near the weld, or if `is_extreme`, anything that a scan file may hold.
+pub fn any_shot(is_extreme: Bool, max_samples: Int) -> Shot {
+  sample_count = any_between(1, max_samples)
+  end_ps = if is_extreme { 5_000_000_000 } else { 100_000_000 }
+  interval_ps = any_between(1, min(end_ps / sample_count, u32.max_value()))
+  reach_um = if is_extreme { 2_000_000 } else { 40_000 }
+  Shot {
+    ..example_shot(),
+    probe_um: any_between(-reach_um, reach_um),
+    facing: if Sim.below(2) == 0 { :left } else { :right },
+    start_ps: any_between(0, (end_ps - interval_ps * sample_count) / 1000) * 1000,
+    interval_ps,
+    sample_count: u16(sample_count),
+  }
 }
