@@ -25,3 +25,19 @@ pub fn point(setup: Setup, shot: Shot, path: F64) -> Point {
     bounces,
   }
 }
+
+fn interpolate(points: [(F64, F64)], x: F64) -> F64 {
+  if x <= points[0].0 { return points[0].1 }
+  for i in 1..points.size {
+    (x0, y0) = points[i - 1]
+    (x1, y1) = points[i]
+    if x <= x1 { return y0 + (y1 - y0) * (x - x0) / (x1 - x0) }
+  }
+
+  points[points.size - 1].1
+}
+
+pub fn strength(setup: Setup, path: F64, amplitude: u16) -> F64 {
+  curve = setup.reference_curve.map(point => (F64(point.path_mm), F64(point.amplitude)))
+  100.0 * F64(amplitude) / interpolate(curve, path)
+}

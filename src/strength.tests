@@ -1,0 +1,29 @@
+import ./fixtures { any_between, any_setup, example_setup }
+import ./plain
+
+fn strength_at(setup: Setup, path_um: Int, amplitude: u16) -> F32 {
+  var amplitudes = List<u8>()
+  for _ in 0..lanes { amplitudes.put_le16(amplitude) }
+  Calibration(setup).strengths(amplitudes, [F32(path_um); lanes])[lanes - 1]
+}
+
+test "the same reflector has the same strength at any distance" {
+  for (path_um, amplitude) in [(10_000, 8000), (40_000, 4000), (60_000, 3000), (120_000, 1250)] {
+    expect strength_at(example_setup(), path_um, u16(amplitude)).is_near(50.0, 0.0001)
+  }
+}
+
+test "the correction is level beyond the curve's ends" {
+  expect strength_at(example_setup(), 0, 16_000) == 100.0
+  expect strength_at(example_setup(), 17_000_000, 2500) == 100.0
+}
+
+// The worst case is a curve that falls from 65,535 to 1, where an F32 is out by about 0.01.
+test "strengths match the plain version's" (is_extreme: Bool, amplitude: u16) {
+  setup = any_setup(is_extreme)
+  path_um = any_between(0, if is_extreme { 17_500_000 } else { 400_000 })
+  expected = plain.strength(setup, F64(path_um) / 1000.0, amplitude)
+  reference = 100.0 / plain.strength(setup, F64(path_um) / 1000.0, 1)
+  error = F64(strength_at(setup, path_um, amplitude)) - expected
+  expect error.abs() <= expected * (0.000_001 + 0.02 / reference)
+}
