@@ -1,7 +1,8 @@
 // The plain version, which the vector code is tested against. It works on one sample at a time, in
 // millimeters and F64, and calls none of the program's code.
 import ./scan { Shot }
-import ./setup { Setup }
+import ./setup { Bead, Setup }
+import ./zones { Zone }
 
 pub data Point { depth_mm: F64, offset_mm: F64, bounces: Int }
 
@@ -40,4 +41,52 @@ fn interpolate(points: [(F64, F64)], x: F64) -> F64 {
 pub fn strength(setup: Setup, path: F64, amplitude: u16) -> F64 {
   curve = setup.reference_curve.map(point => (F64(point.path_mm), F64(point.amplitude)))
   100.0 * F64(amplitude) / interpolate(curve, path)
+}
+
+pub fn zone(setup: Setup, shot: Shot, path: F64, at: Point) -> Zone {
+  if path <= 0.0 { return :wedge }
+
+  wall = F64(setup.wall_mm)
+  is_rising = at.bounces % 2 == 1
+  past_root = if is_rising { wall - at.depth_mm } else { at.depth_mm - wall }
+  past_cap = if is_rising { -at.depth_mm } else { at.depth_mm }
+  if is_in_bead(setup, shot, setup.root, past_root, at) { return :root_bead }
+  if at.bounces > 0 and is_in_bead(setup, shot, setup.cap, past_cap, at) { return :cap_bead }
+
+  left = interpolate(setup.outline.map(p => (F64(p.depth_mm), F64(p.left_mm))), at.depth_mm)
+  right = interpolate(setup.outline.map(p => (F64(p.depth_mm), F64(p.right_mm))), at.depth_mm)
+  tolerance = F64(setup.tolerance_mm)
+  heated = F64(setup.heat_affected_mm)
+  x = at.offset_mm
+  if (x - left).abs() <= tolerance or (x - right).abs() <= tolerance { return :fusion_face }
+  if left < x < right { return :weld_body }
+  if left - heated <= x <= right + heated { :heat_affected } else { :parent }
+}
+
+// `past_surface` is how far the beam would be beyond the bead's surface if it hadn't bounced.
+fn is_in_bead(setup: Setup, shot: Shot, maybe: Bead?, past_surface: F64, at: Point) -> Bool {
+  bead = maybe else return false
+  tolerance = F64(setup.tolerance_mm)
+  middle = (F64(bead.left_mm) + F64(bead.right_mm)) / 2.0
+  half_width = (F64(bead.right_mm) - F64(bead.left_mm)) / 2.0
+  past_middle = if shot.facing is :right { at.offset_mm - middle } else { middle - at.offset_mm }
+  -tolerance <= past_surface <= F64(bead.height_mm) + tolerance
+    and tolerance < past_middle < half_width + tolerance
+}
+
+// The zones that a sample may be in, if its position is out by 0.01 mm along or across the pipe.
+pub fn nearby_zones(setup: Setup, shot: Shot, sample: Int) -> List<Zone> {
+  var found = List<Zone>()
+  for along in [0.0, -0.01, 0.01] {
+    path = path_mm(setup, shot, sample) + along
+    at = point(setup, shot, path)
+    for down in [0.0, -0.01, 0.01] {
+      for across in [0.0, -0.01, 0.01] {
+        moved = Point { ..at, depth_mm: at.depth_mm + down, offset_mm: at.offset_mm + across }
+        found.push_unique(zone(setup, shot, path, moved))
+      }
+    }
+  }
+
+  found
 }

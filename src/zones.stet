@@ -1,0 +1,102 @@
+// Says which part of the joint an echo came from, and so whether it's a likely flaw.
+import ./beam { Positions, inner_surface_phase, lanes }
+import ./polyline { Polyline }
+import ./scan { Facing }
+import ./setup { Bead, Setup }
+
+pub table Kind | title: Str {
+  flaw         | "likely flaw"
+  shape        | "weld shape"
+  probe        | "probe noise"
+}
+
+pub table Zone  | kind: Kind | title: Str {
+  weld_body     | :flaw      | "weld body"
+  fusion_face   | :flaw      | "fusion face"
+  heat_affected | :flaw      | "heat-affected zone"
+  parent        | :flaw      | "parent metal"
+  root_bead     | :shape     | "root bead"
+  cap_bead      | :shape     | "cap bead"
+  wedge         | :probe     | "wedge"
+}
+
+// Where a bead's own echo appears. The beam runs on into the bead instead of bouncing, and is sent
+// back by its far slope. So the echo seems to come from just after the bounce, past the bead's
+// middle. One from the near side or the middle is what a crack or a lack of fusion looks like.
+data BeadWindow { first_phase: u32, phase_count: u32, left_um: F32, right_um: F32 }
+
+// The joint's zones, as a probe that faces one way sees them.
+pub type ZoneMap {
+  left_face: Polyline,
+  right_face: Polyline,
+  tolerance_um: F32,
+  heat_affected_um: F32,
+  root: BeadWindow,
+  cap: BeadWindow,
+  // The beam starts at the outer surface, but can't enter the cap until it has crossed the wall.
+  first_leg_um: F32,
+}
+
+pub fn ZoneMap.new(setup: Setup, facing: Facing) -> ZoneMap {
+  ZoneMap {
+    left_face: Polyline(setup.outline.map(point => (point.depth_mm.units, point.left_mm.units))),
+    right_face: Polyline(setup.outline.map(point => (point.depth_mm.units, point.right_mm.units))),
+    tolerance_um: F32(setup.tolerance_mm.units),
+    heat_affected_um: F32(setup.heat_affected_mm.units),
+    root: bead_window(setup, setup.root, inner_surface_phase, facing),
+    cap: bead_window(setup, setup.cap, 0, facing),
+    first_leg_um: F32(F64(setup.wall_mm.units) / setup.beam_angle_deg.to_radians().cos()),
+  }
+}
+
+fn bead_window(setup: Setup, bead: Bead?, surface_phase: u32, facing: Facing) -> BeadWindow {
+  Bead { left_mm, right_mm, height_mm } = bead
+    else return BeadWindow { first_phase: 0, phase_count: 0, left_um: 0.0, right_um: 0.0 }
+
+  tolerance = setup.tolerance_mm.units
+  middle = (left_mm.units + right_mm.units) / 2
+  (left, right) = match facing {
+    :left => (left_mm.units - tolerance, middle - tolerance)
+    :right => (middle + tolerance, right_mm.units + tolerance)
+  }
+
+  BeadWindow {
+    first_phase: surface_phase -% phase_span(setup, tolerance),
+    phase_count: phase_span(setup, height_mm.units + 2 * tolerance),
+    left_um: F32(left),
+    right_um: F32(right),
+  }
+}
+
+// How far the phase advances while the beam climbs or drops by this much.
+fn phase_span(setup: Setup, height_um: Int) -> u32 {
+  u32(height_um * inner_surface_phase / setup.wall_mm.units)
+}
+
+inline fn BeadWindow.has(self, phase: u32, offset_um: F32) -> Bool {
+  (phase -% @first_phase < @phase_count) & (@left_um < offset_um) & (offset_um < @right_um)
+}
+
+pub inline fn ZoneMap.label(self, row: Positions) -> [Zone; lanes] {
+  var depths = [F32(0); lanes]
+  for k in 0..lanes { depths[k] = F32(i32.wrap(row.depth_um[k])) }
+  left = @left_face.at(depths)
+  right = @right_face.at(depths)
+
+  // Each line overrides the ones before it.
+  var zones = [Zone.parent; lanes]
+  for k in 0..lanes {
+    offset = row.offset_um[k]
+    outside = max(left[k] - offset, offset - right[k])
+    is_in_cap = @cap.has(row.phase[k], offset) & (row.path_um[k] > @first_leg_um)
+    var zone = Zone.parent
+    zone = if outside <= @heat_affected_um { :heat_affected } else { zone }
+    zone = if outside <= @tolerance_um { :fusion_face } else { zone }
+    zone = if outside < -@tolerance_um { :weld_body } else { zone }
+    zone = if @root.has(row.phase[k], offset) { :root_bead } else { zone }
+    zone = if is_in_cap { :cap_bead } else { zone }
+    zones[k] = if row.path_um[k] > 0.0 { zone } else { :wedge }
+  }
+
+  zones
+}

@@ -1,0 +1,81 @@
+import ./beam { Beam }
+import ./fixtures { any_between, any_setup, any_shot, example_setup, example_shot }
+import ./plain
+import ./scan { Shot }
+
+fn zone_of(setup: Setup, shot: Shot, sample: Int) -> Zone {
+  ZoneMap(setup, shot.facing).label(Beam(setup, shot).fold(u16(sample)))[0]
+}
+
+// The zone of an echo from `offset` mm, after the 60° beam has dropped and climbed `down` mm in
+// all.
+fn zone_at(setup: Setup, facing: Facing, down: F64, offset: F64) -> Zone {
+  probe = offset - F64(facing.sign) * down * F64(3).sqrt()
+  shot = Shot {
+    ..example_shot(),
+    facing,
+    probe_um: (probe * 1000.0).to_int_clamped(),
+    start_ps: 5_000_000 + (4.0 * down / 3.24 * 1e6).to_int_clamped(),
+  }
+
+  zone_of(setup, shot, 0)
+}
+
+// At a depth of 6 mm, the fusion faces are 8.5 mm from the centerline.
+test "the zones across mid-wall, on each leg and from each side" {
+  setup = example_setup()
+  facing = each(Facing.all)
+  down = each(6.0, 34.0, 46.0)
+  side = each(-1.0, 1.0)
+  expect [0.0, 7.4, 7.6, 9.4, 9.6, 11.4, 11.6].map(x => zone_at(setup, facing, down, side * x))
+    == [:weld_body, :weld_body, :fusion_face, :fusion_face, :heat_affected, :heat_affected, :parent]
+}
+
+test "only the far side of the root, around the bounce, is its bead" {
+  setup = example_setup()
+  facing = each(Facing.all)
+  far = F64(facing.sign)
+  expect [-1.5, 0.0, 0.9, 1.1, 4.9, 5.1].map(x => zone_at(setup, facing, 20.5, far * x).kind)
+    == [:flaw, :flaw, :flaw, :shape, :shape, :flaw]
+  expect [18.9, 19.1, 22.4, 22.6].map(down => zone_at(setup, facing, down, far * 3.0))
+    == [:heat_affected, :root_bead, :root_bead, :heat_affected]
+}
+
+test "the cap's bead is only reached after a bounce" {
+  setup = example_setup()
+  expect zone_at(setup, :right, 41.0, 8.0) == :cap_bead
+  expect zone_at(setup, :right, 41.0, -8.0) == :weld_body
+  expect zone_at(setup, :right, 1.0, 8.0) == :weld_body
+}
+
+test "a weld that's ground flush has no shape to excuse an echo" {
+  setup = Setup { ..example_setup(), cap: none, root: none }
+  expect zone_at(setup, :right, 20.0, 2.0) == :fusion_face
+  expect zone_at(setup, :right, 40.0, 8.0) == :weld_body
+}
+
+test "an echo from before the sound enters the steel is in the wedge" {
+  shot = Shot { ..example_shot(), start_ps: 0 }
+  expect zone_of(example_setup(), shot, 99) == :wedge
+  expect zone_of(example_setup(), shot, 101) == :parent
+}
+
+test "zones match the plain version's" (is_extreme: Bool) {
+  setup = any_setup(is_extreme)
+  shot = any_shot(is_extreme, max_samples: 65_535)
+  for _ in 0..10 {
+    sample = any_between(0, shot.sample_count - 1)
+    expect plain.nearby_zones(setup, shot, sample).has(zone_of(setup, shot, sample))
+  }
+}
+
+// This is about the harm, so it doesn't use the rule. A flaw can be lost in a bead's echo from one
+// side of the weld, but then the probe on the other side has to call it a flaw.
+test "no place is excused from both sides, or in mid-wall" (down: u8, across: u8) {
+  setup = example_setup()
+  down_mm = 0.1 + F64(down) / 4.0
+  offset_mm = F64(across) / 8.0 - 16.0
+  kinds = Facing.all.map(facing => zone_at(setup, facing, down_mm, offset_mm).kind)
+  expect kinds.has(:flaw)
+  if 3.0 < down_mm.floor_mod(20.0) < 17.0 { expect kinds == [:flaw, :flaw] }
+}
