@@ -112,3 +112,9 @@ pub fn any_shot(is_extreme: Bool, max_samples: Int) -> Shot {
     sample_count: u16(sample_count),
   }
 }
+
+pub fn amplitude_bytes(amplitudes: [u16]) -> List<u8> {
+  var bytes = List<u8>()
+  for amplitude in amplitudes { bytes.put_le16(amplitude) }
+  bytes
+}

@@ -90,3 +90,17 @@ pub fn nearby_zones(setup: Setup, shot: Shot, sample: Int) -> List<Zone> {
 
   found
 }
+
+// The least and greatest strengths that a sample may have, if its path is out by 0.01 mm and the
+// arithmetic by a part in 100,000.
+pub fn nearby_strengths(setup: Setup, path: F64, amplitude: u16) -> (F64, F64) {
+  corners = setup.reference_curve.map(point => F64(point.path_mm))
+  paths = corners.filter(corner => (corner - path).abs() < 0.01) + [path - 0.01, path + 0.01]
+  var weakest = F64.infinity(), strongest = 0.0
+  for each_path in paths {
+    weakest = min(weakest, strength(setup, each_path, amplitude))
+    strongest = max(strongest, strength(setup, each_path, amplitude))
+  }
+
+  (weakest * 0.999_99, strongest * 1.000_01)
+}

@@ -77,25 +77,35 @@ inline fn BeadWindow.has(self, phase: u32, offset_um: F32) -> Bool {
   (phase -% @first_phase < @phase_count) & (@left_um < offset_um) & (offset_um < @right_um)
 }
 
-pub inline fn ZoneMap.label(self, row: Positions) -> [Zone; lanes] {
+// A zone's position in Zone.all. Unlike a Zone, it fills a lane, so it can be chosen without a
+// branch.
+pub type ZoneCode = u32
+
+pub inline fn Zone.code(self) -> ZoneCode { u32(Int(self)) }
+
+pub fn Zone.from_code(code: ZoneCode) -> Zone { Zone.all[Int(code)] }
+
+pub inline fn ZoneMap.label(self, row: Positions) -> [ZoneCode; lanes] {
   var depths = [F32(0); lanes]
   for k in 0..lanes { depths[k] = F32(i32.wrap(row.depth_um[k])) }
   left = @left_face.at(depths)
   right = @right_face.at(depths)
 
-  // Each line overrides the ones before it.
-  var zones = [Zone.parent; lanes]
+  // Each choice overrides the ones before it.
+  var zones = [Zone.parent.code(); lanes]
   for k in 0..lanes {
     offset = row.offset_um[k]
-    outside = max(left[k] - offset, offset - right[k])
+    past_left = left[k] - offset
+    past_right = offset - right[k]
+    outside = if past_left > past_right { past_left } else { past_right }
     is_in_cap = @cap.has(row.phase[k], offset) & (row.path_um[k] > @first_leg_um)
-    var zone = Zone.parent
-    zone = if outside <= @heat_affected_um { :heat_affected } else { zone }
-    zone = if outside <= @tolerance_um { :fusion_face } else { zone }
-    zone = if outside < -@tolerance_um { :weld_body } else { zone }
-    zone = if @root.has(row.phase[k], offset) { :root_bead } else { zone }
-    zone = if is_in_cap { :cap_bead } else { zone }
-    zones[k] = if row.path_um[k] > 0.0 { zone } else { :wedge }
+    var zone = zones[k]
+    zone = if outside <= @heat_affected_um { Zone.heat_affected.code() } else { zone }
+    zone = if outside <= @tolerance_um { Zone.fusion_face.code() } else { zone }
+    zone = if outside < -@tolerance_um { Zone.weld_body.code() } else { zone }
+    zone = if @root.has(row.phase[k], offset) { Zone.root_bead.code() } else { zone }
+    zone = if is_in_cap { Zone.cap_bead.code() } else { zone }
+    zones[k] = if row.path_um[k] > 0.0 { zone } else { Zone.wedge.code() }
   }
 
   zones

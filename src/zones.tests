@@ -4,7 +4,7 @@ import ./plain
 import ./scan { Shot }
 
 fn zone_of(setup: Setup, shot: Shot, sample: Int) -> Zone {
-  ZoneMap(setup, shot.facing).label(Beam(setup, shot).fold(u16(sample)))[0]
+  Zone.from_code(ZoneMap(setup, shot.facing).label(Beam(setup, shot).fold(u16(sample)))[0])
 }
 
 // The zone of an echo from `offset` mm, after the 60° beam has dropped and climbed `down` mm in

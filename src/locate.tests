@@ -1,0 +1,83 @@
+import ./fixtures { amplitude_bytes, any_between, any_setup, any_shot, example_setup, example_shot }
+import ./plain
+
+fn hits_of(setup: Setup, shot: Shot, amplitudes: [u16]) -> List<Hit> {
+  var hits = List<Hit>()
+  sized = Shot { ..shot, sample_count: u16(amplitudes.size) }
+  _ = Locator(setup).locate(7, sized, amplitude_bytes(amplitudes), edit hits)
+  hits
+}
+
+fn sees_weld(setup: Setup, shot: Shot) -> Bool {
+  var hits = List<Hit>()
+  Locator(setup).locate(0, shot, List.filled(2 * Int(shot.sample_count), u8(0)), edit hits)
+}
+
+// Sample 250 has a path of 20.25 mm, where the reference is 13,266.67.
+test "a hit, worked by hand" {
+  var amplitudes = List.filled(300, u16(100))
+  amplitudes[250] = 9950
+  [hit] = hits_of(example_setup(), Shot { ..example_shot(), around_um: 5 }, amplitudes)
+    else panic("expected one hit")
+  expect hit.strength.is_near(75.0, 0.001)
+  expect hit == Hit {
+    ..hit,
+    shot: 7,
+    sample: 250,
+    zone: :parent,
+    around_um: 5,
+    depth_um: 10_125,
+    offset_um: -12_463,
+  }
+}
+
+test "a sample exactly at the reporting level isn't above it" {
+  hits = hits_of(example_setup(), example_shot(), [8000, 8001, 7999])
+  expect hits.map(hit => hit.sample) == [1]
+}
+
+test "every sample is kept once, however the shot divides into rows" {
+  count = each(0, 1, 15, 16, 17, 31, 32, 33, 65_535)
+  hits = hits_of(example_setup(), example_shot(), List.filled(count, u16(65_535)))
+  expect hits.map(hit => Int(hit.sample)) == List.filled_by(count, i => i)
+}
+
+// The example's beam reaches the fusion face's zone after 29.6 mm of path, so at sample 366.
+test "a shot only looks at the weld if a calibrated sample comes from it" {
+  setup = example_setup()
+  expect sees_weld(setup, example_shot())
+  expect not sees_weld(setup, Shot { ..example_shot(), facing: :left })
+  expect not sees_weld(setup, Shot { ..example_shot(), sample_count: 0 })
+  expect not sees_weld(setup, Shot { ..example_shot(), sample_count: 366 })
+  expect sees_weld(setup, Shot { ..example_shot(), sample_count: 367 })
+  expect not sees_weld(setup, Shot { ..example_shot(), start_ps: 60_000_000 })
+
+  far = Shot { ..example_shot(), sample_count: 3000 }
+  expect sees_weld(setup, Shot { ..far, probe_um: -100_000 })
+  expect not sees_weld(setup, Shot { ..far, probe_um: -120_000 })
+}
+
+test "the hits are the plain version's" (is_extreme: Bool) {
+  setup = any_setup(is_extreme)
+  shot = any_shot(is_extreme, max_samples: 70)
+  amplitudes = List.filled_by(shot.sample_count, _ => u16(any_between(0, 65_535)))
+  hits = hits_of(setup, shot, amplitudes)
+  level = F64(setup.reporting_level_percent)
+
+  for sample, amplitude in amplitudes {
+    path = plain.path_mm(setup, shot, sample)
+    found = hits.filter(hit => hit.sample == sample)
+    (weakest, strongest) = plain.nearby_strengths(setup, path, amplitude)
+    if weakest > level { expect found.size == 1 }
+    if strongest <= level { expect found.is_empty() }
+
+    point = plain.point(setup, shot, path)
+    for hit in found {
+      expect hit.depth_um <= setup.wall_mm.units
+      expect (F64(hit.depth_um) / 1000.0).is_near(point.depth_mm, 0.01)
+      expect (F64(hit.offset_um) / 1000.0).is_near(point.offset_mm, 0.01)
+      expect weakest <= F64(hit.strength) <= strongest
+      expect plain.nearby_zones(setup, shot, sample).has(hit.zone)
+    }
+  }
+}
