@@ -66,6 +66,8 @@ pub data Setup {
 
 Setup is Json
 
+pub fn Setup.lap_um(self) -> Int { 1000 * @circumference_mm }
+
 // Echoes near a bead are put down to its shape, so a taller one would excuse flaws in mid-wall.
 fn fits_wall(bead: Bead?, wall: Wall, tolerance: Tolerance) -> Bool {
   bead is not some(it) or 2 * (it.height_mm.units + tolerance.units) < wall.units

@@ -1,0 +1,86 @@
+import ./fixtures { example_setup }
+import ./zones { Zone }
+
+// Positions are in millimeters. The example's beam is 4 mm wide, and its pipe 1,000 mm around.
+fn hit_at(around: Int, depth: Int = 10, offset: Int = 0, zone: Zone = :weld_body) -> Hit {
+  Hit {
+    shot: 0,
+    sample: 0,
+    zone,
+    around_um: u32(1000 * around),
+    depth_um: u32(1000 * depth),
+    offset_um: i32(1000 * offset),
+    strength: 60.0,
+  }
+}
+
+fn stretches(take hits: List<Hit>) -> List<(Int, Int)> {
+  gather(hits, example_setup()).map(it => (it.around.from / 1000, it.around.to / 1000))
+}
+
+expect stretches([]) == []
+
+test "hits are joined across a beam's width, and no more" {
+  expect stretches([hit_at(19), hit_at(10), hit_at(14)]) == [(10, 14), (19, 19)]
+  expect stretches([hit_at(10, depth: 2), hit_at(11, depth: 6)]) == [(10, 11)]
+  expect stretches([hit_at(10, depth: 2), hit_at(11, depth: 7)]) == [(10, 10), (11, 11)]
+  expect stretches([hit_at(10, offset: -2), hit_at(11, offset: 2)]) == [(10, 11)]
+  expect stretches([hit_at(10, offset: -2), hit_at(11, offset: 3)]) == [(10, 10), (11, 11)]
+}
+
+test "a flaw at another depth doesn't join two others" {
+  hits = [hit_at(10), hit_at(14, depth: 1), hit_at(18)]
+  expect stretches(hits) == [(10, 10), (14, 14), (18, 18)]
+}
+
+test "a finding can run across the datum, or right around the pipe" {
+  expect stretches([hit_at(1), hit_at(500), hit_at(997), hit_at(994)]) == [(500, 500), (994, 1)]
+  expect stretches([hit_at(1), hit_at(996)]) == [(1, 1), (996, 996)]
+  expect stretches(List.filled_by(250, i => hit_at(4 * i + 1))) == [(1, 997)]
+}
+
+test "a bead's echo doesn't swallow a flaw at the same place, however loud it is" {
+  bead = Hit { ..hit_at(10, zone: :root_bead), strength: 900.0 }
+  expect gather([bead, hit_at(11)], example_setup()).map(it => it.kind()) == [:flaw, :shape]
+}
+
+test "a finding has its extent and its strongest hit" {
+  peak = Hit { ..hit_at(11, 9, -3, :fusion_face), sample: 1, strength: 80.0 }
+  [finding] = gather([hit_at(12, 8, -1), peak, hit_at(10, 11, -5)], example_setup())
+    else panic("expected one finding")
+  expect finding.peak == peak
+  expect finding.depth == Span { from: 8000, to: 11_000 }
+  expect finding.offset == Span { from: -5000, to: -1000 }
+}
+
+type Place = Int where 0 <= it < 20
+
+fn is_close(a: Hit, b: Hit) -> Bool {
+  apart = (Int(a.around_um) - b.around_um).abs()
+  min(apart, 20_000 - apart) <= 4000
+    and (Int(a.depth_um) - b.depth_um).abs() <= 4000
+    and (Int(a.offset_um) - b.offset_um).abs() <= 4000
+}
+
+fn Span.holds(self, value: Int) -> Bool {
+  if @from <= @to { @from <= value <= @to } else { value >= @from or value <= @to }
+}
+
+test "each hit is in one finding, with its neighbors" (places: List<(Place, Place, Place, Zone)>) {
+  var hits = List<Hit>()
+  for i, (around, depth, offset, zone) in places {
+    hits.push(Hit { ..hit_at(around, depth, offset - 10, zone), shot: u32(i) })
+  }
+
+  findings = gather(hits, Setup { ..example_setup(), circumference_mm: 20 })
+  expect findings.flat_map(it => it.hits).sorted_by(hit => hit.shot) == hits
+  for finding in findings {
+    for hit in finding.hits {
+      expect hit.zone.kind == finding.kind()
+      expect finding.around.holds(hit.around_um)
+      expect finding.depth.holds(hit.depth_um) and finding.offset.holds(hit.offset_um)
+      neighbors = hits.filter(other => other.zone.kind == hit.zone.kind and is_close(hit, other))
+      expect neighbors.all(other => finding.hits.has(other))
+    }
+  }
+}
