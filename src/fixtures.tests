@@ -118,3 +118,15 @@ pub fn amplitude_bytes(amplitudes: [u16]) -> List<u8> {
   for amplitude in amplitudes { bytes.put_le16(amplitude) }
   bytes
 }
+
+// Each shot's sample_count is taken from its amplitudes.
+pub fn scan_file(shots: [(Shot, List<u16>)]) -> List<u8> {
+  var bytes = copy "WELDSCN1".bytes
+  bytes.put_le32(u32(shots.size))
+  for (shot, amplitudes) in shots {
+    bytes.extend(shot_header(Shot { ..shot, sample_count: u16(amplitudes.size) }))
+    bytes.extend(amplitude_bytes(amplitudes))
+  }
+
+  bytes
+}
