@@ -1,19 +1,7 @@
-import ./fixtures { example_setup }
+import ./fixtures { example_setup, hit_at }
 import ./zones { Zone }
 
-// Positions are in millimeters. The example's beam is 4 mm wide, and its pipe 1,000 mm around.
-fn hit_at(around: Int, depth: Int = 10, offset: Int = 0, zone: Zone = :weld_body) -> Hit {
-  Hit {
-    shot: 0,
-    sample: 0,
-    zone,
-    around_um: u32(1000 * around),
-    depth_um: u32(1000 * depth),
-    offset_um: i32(1000 * offset),
-    strength: 60.0,
-  }
-}
-
+// The example's beam is 4 mm wide, and its pipe 1,000 mm around.
 fn stretches(take hits: List<Hit>) -> List<(Int, Int)> {
   gather(hits, example_setup()).map(it => (it.around.from / 1000, it.around.to / 1000))
 }

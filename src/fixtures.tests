@@ -1,7 +1,9 @@
 // Setups, shots and scan files for the tests of several modules.
 import sim
+import ./locate { Hit }
 import ./scan { Shot }
 import ./setup { Bead, Microseconds, Mm, OutlinePoint, ReferencePoint, Setup }
+import ./zones { Zone }
 
 pub const example_json: Str = embed "../examples/setup.json"
 
@@ -129,4 +131,17 @@ pub fn scan_file(shots: [(Shot, List<u16>)]) -> List<u8> {
   }
 
   bytes
+}
+
+// Positions are in millimeters.
+pub fn hit_at(around: Int, depth: Int = 10, offset: Int = 0, zone: Zone = :weld_body) -> Hit {
+  Hit {
+    shot: 0,
+    sample: 0,
+    zone,
+    around_um: u32(1000 * around),
+    depth_um: u32(1000 * depth),
+    offset_um: i32(1000 * offset),
+    strength: 60.0,
+  }
 }

@@ -54,6 +54,24 @@ test "a flaw, a root echo and poor contact are each reported" with scenarios {
     Samples: 600
     Above 50.0% of the reference: 3
 
+    Cross-section (mm), from offset -26 to 26
+    outer ------------------^^^^^^^^^^^^^^^^^^^^^^^^^^^^^^^^^^^^------------------
+      0.8                     ................................
+      2.3                      ..............................
+      3.8                       ............................
+      5.4                         ........................
+      6.9                          ......................
+      8.5                           ....................
+     10.0                            ..................
+     11.5                              ..............
+     13.1                               ............
+     14.6                                ..........
+     16.2                                 ........1
+     17.7                                   ....
+     19.2                                   ....  o
+    inner ------------------------------vvvvvvvvvvvv------------------------------
+    1-9 or # likely flaw   o weld shape   ~ probe noise   . weld   ^ cap   v root
+
     Findings (mm)
     #  kind         zone at peak       around         depth      offset    peak  samples
     1  likely flaw  fusion face   6.0 to 10.0  16.6 to 16.6  3.2 to 3.2   91.7%        2

@@ -4,12 +4,14 @@ import ./coverage { Stretch }
 import ./findings { Finding, Span }
 import ./inspection { Results }
 import ./setup { Mm, Setup }
+import ./sketch
 
 type Tenths = Decimal(1)
 
 pub fn text(setup: Setup, results: Results) -> Text {
   sections = [
     counts(setup, results),
+    sketch.draw(setup, results.findings),
     findings_table(results.findings),
     stretches_table(results.stretches),
     "{verdict(results)}\n",

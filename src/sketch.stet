@@ -1,0 +1,76 @@
+// Draws the cross-section in characters, for the report.
+import ./findings { Finding }
+import ./section { Grid, Spot, View }
+import ./setup { Bead, Mm, Setup }
+
+const columns = 72
+const min_rows = 6
+const max_rows = 20
+
+pub fn draw(setup: Setup, found: [Finding]) -> Text {
+  view = View(setup)
+
+  // A character is about twice as tall as it's wide.
+  rows = (view.wall_um * columns / (2 * view.width_um())).clamp(min_rows, max_rows)
+  grid = Grid(view, columns, rows, found)
+
+  var text = "Cross-section (mm), from offset {view.left_um / 1000} to {view.right_um / 1000}\n"
+  text.add("outer {surface(view, setup.cap, '^')}\n")
+  for row in 0..rows {
+    depth_um = (2 * row + 1) * view.wall_um / (2 * rows)
+    (left_um, right_um) = weld_at(setup, depth_um)
+    var line = "{(F64(depth_um) / 1000.0).to_fixed(1).pad_start(5)} "
+    for column in 0..columns {
+      metal: Char = if is_between(view, column, left_um, right_um) { '.' } else { ' ' }
+      line.push_char(if grid.at(row, column) is some(spot) { symbol(spot) } else { metal })
+    }
+
+    text.add("{line.trim_end()}\n")
+  }
+
+  text.add("inner {surface(view, setup.root, 'v')}\n")
+  text.add("1-9 or # likely flaw   o weld shape   ~ probe noise   . weld   ^ cap   v root\n")
+  if not grid.note().is_empty() { text.add("{grid.note()}\n") }
+  text
+}
+
+fn symbol(spot: Spot) -> Char {
+  match spot.hit.zone.kind {
+    :flaw => if spot.finding <= 9 { Char('0' + u8(spot.finding)) } else { '#' }
+    :shape => 'o'
+    :probe => '~'
+  }
+}
+
+fn surface(view: View, bead: Bead?, mark: Char) -> Text {
+  var line = ""
+  for column in 0..columns {
+    is_bead = bead is some(it) and is_between(view, column, it.left_mm.units, it.right_mm.units)
+    line.push_char(if is_bead { mark } else { '-' })
+  }
+
+  line
+}
+
+fn is_between(view: View, column: Int, left_um: Int, right_um: Int) -> Bool {
+  from_left_um = F64((2 * column + 1) * view.width_um()) / F64(2 * columns)
+  F64(left_um - view.left_um) <= from_left_um <= F64(right_um - view.left_um)
+}
+
+// Returns the offsets of the weld's two faces.
+fn weld_at(setup: Setup, depth_um: Int) -> (Int, Int) {
+  next = setup.outline.find_where(point => point.depth_mm.units > depth_um)
+    else panic("the outline reaches the inner surface")
+  above = setup.outline[next - 1]
+  below = setup.outline[next]
+  done_um = depth_um - above.depth_mm.units
+  span_um = below.depth_mm.units - above.depth_mm.units
+  (
+    part_way(above.left_mm, below.left_mm, done_um, span_um),
+    part_way(above.right_mm, below.right_mm, done_um, span_um),
+  )
+}
+
+fn part_way(from: Mm, to: Mm, done: Int, span: Int) -> Int {
+  from.units + (to.units - from.units) * done / span
+}
