@@ -4,6 +4,7 @@ import io
 import system
 import ./inspection { Inspection, Results }
 import ./report
+import ./samples
 import ./scan
 import ./setup { Setup }
 
@@ -12,6 +13,7 @@ import ./setup { Setup }
 data Options {
   setup: cli.File,       // the wall, weld and probe, as JSON
   scan: cli.FileOrDash,  // the echo samples, or - for standard input
+  samples: cli.File?,    // list each sample above the reporting level here, as CSV
 }
 
 Options is cli.Cli { setup as "SETUP", scan as "SCAN" }
@@ -59,11 +61,34 @@ fn read_shot(edit input: io.Reader, job: Setup, edit inspected: Inspection) {
   input.skip(size)
 }
 
+// A scan may be the only record of a weld, so it's never overwritten.
+fn check_output(options: Options, output: cli.File) {
+  for input in [options.setup.path(), options.scan.path() else "/dev/stdin"] {
+    is_input = io.is_same_file(output.path(), input) catch e {
+      fail Failure.bad_input(e.unquoted())
+    }
+
+    if is_input {
+      fail Failure.bad_input("{output.text()}: an output can't be one of the inputs")
+    }
+  }
+}
+
+// The report comes last, so that a verdict is only printed once the files are saved.
+fn write_results(options: Options, job: Setup, results: Results) {
+  if options.samples is some(file) {
+    io.save_or_print(file.path(), add => samples.write_csv(results.findings, add))
+  }
+
+  io.write_stdout(report.text(job, results))
+}
+
 // Returns whether the whole weld is clear.
 fn run(options: Options) -> Bool {
+  if options.samples is some(file) { check_output(options, file) }
   job = read_setup(options.setup)
   results = inspect(job, options.scan)
-  io.write_stdout(report.text(job, results)) catch e { fail Failure.lost_output(e.unquoted()) }
+  write_results(options, job, results) catch e { fail Failure.lost_output(e.unquoted()) }
   results.is_clear()
 }
 

@@ -1,5 +1,7 @@
 // These tests run the real main on a simulated machine.
-import server/scenarios { CommandResult, run_command, start_command, write_file }
+import server/scenarios {
+  CommandResult, read_file, read_file_bytes, run_command, start_command, write_file,
+}
 import ./fixtures { example_json, example_shot, scan_file }
 import ./scan { Facing, Shot }
 
@@ -161,5 +163,38 @@ test "a report that can't be written isn't taken for a verdict" with scenarios {
     process = start_command("setup scan")
     process.close_output()
     expect process.wait_for_exit(1m) == 3
+  })
+}
+
+test "--samples lists each hit under its finding" with scenarios {
+  expected = """
+    finding,shot,sample,around_mm,depth_mm,offset_mm,strength_percent,zone
+    1,1,41,6.000,16.605,3.239,91.7,fusion_face
+    1,2,41,10.000,16.605,3.239,71.4,fusion_face
+    2,5,50,2.000,19.750,3.074,150.9,root_bead
+
+    """
+  with_tool(() => {
+    expect run_command("setup - --samples out", input: scan_file(flawed_shots())).exit_code == 1
+    expect read_file("out") == expected
+  })
+}
+
+test "an input is never overwritten" with scenarios {
+  whole = scan_file(quiet_shots())
+  with_tool(() => {
+    write_file("scan", whole)
+    expect run_command("setup scan --samples ./scan")
+      == refusal("./scan: an output can't be one of the inputs")
+    expect run_command("setup scan --samples setup")
+      == refusal("setup: an output can't be one of the inputs")
+    expect read_file_bytes("scan") == whole
+  })
+}
+
+test "there's no verdict if a file can't be saved" with scenarios {
+  with_tool(() => {
+    result = run_command("setup - --samples missing/out", input: scan_file(quiet_shots()))
+    expect result.exit_code == 3 and result.stdout == ""
   })
 }
