@@ -3,6 +3,7 @@ import cli
 import io
 import system
 import ./inspection { Inspection, Results }
+import ./picture
 import ./report
 import ./samples
 import ./scan
@@ -13,6 +14,7 @@ import ./setup { Setup }
 data Options {
   setup: cli.File,       // the wall, weld and probe, as JSON
   scan: cli.FileOrDash,  // the echo samples, or - for standard input
+  svg: cli.File?,        // draw the cross-section and the stretches here
   samples: cli.File?,    // list each sample above the reporting level here, as CSV
 }
 
@@ -80,15 +82,25 @@ fn write_results(options: Options, job: Setup, results: Results) {
     io.save_or_print(file.path(), add => samples.write_csv(results.findings, add))
   }
 
+  if options.svg is some(file) {
+    // This is asked now since two names for a file that doesn't exist yet can't be compared.
+    if options.samples is some(saved) and io.is_same_file(file.path(), saved.path()) {
+      fail Failure.bad_input("--svg and --samples name the same file")
+    }
+
+    io.save_or_print(file.path(), add => add(picture.svg(job, results)))
+  }
+
   io.write_stdout(report.text(job, results))
 }
 
 // Returns whether the whole weld is clear.
 fn run(options: Options) -> Bool {
   if options.samples is some(file) { check_output(options, file) }
+  if options.svg is some(file) { check_output(options, file) }
   job = read_setup(options.setup)
   results = inspect(job, options.scan)
-  write_results(options, job, results) catch e { fail Failure.lost_output(e.unquoted()) }
+  write_results(options, job, results) catch io.Error(e) { fail Failure.lost_output(e.unquoted()) }
   results.is_clear()
 }
 

@@ -188,6 +188,8 @@ test "an input is never overwritten" with scenarios {
       == refusal("./scan: an output can't be one of the inputs")
     expect run_command("setup scan --samples setup")
       == refusal("setup: an output can't be one of the inputs")
+    expect run_command("setup scan --svg scan")
+      == refusal("scan: an output can't be one of the inputs")
     expect read_file_bytes("scan") == whole
   })
 }
@@ -196,5 +198,15 @@ test "there's no verdict if a file can't be saved" with scenarios {
   with_tool(() => {
     result = run_command("setup - --samples missing/out", input: scan_file(quiet_shots()))
     expect result.exit_code == 3 and result.stdout == ""
+  })
+}
+
+test "--svg saves a picture, but not over the samples" with scenarios {
+  with_tool(() => {
+    write_file("scan", scan_file(flawed_shots()))
+    expect run_command("setup scan --svg picture").exit_code == 1
+    expect read_file("picture") is some(image) and image.contains(">NOT CLEAR: 8 mm suspect")
+    expect run_command("setup scan --svg out --samples ./out")
+      == refusal("--svg and --samples name the same file")
   })
 }

@@ -1,0 +1,35 @@
+import ./coverage { Stretch }
+import ./findings
+import ./fixtures { any_setup, example_setup, hit_at }
+import ./locate { Hit }
+
+fn picture_of(setup: Setup, take hits: List<Hit>, take stretches: List<Stretch> = []) -> Text {
+  found = findings.gather(hits, setup)
+  svg(setup, Results { shot_count: 1, sample_count: 1, findings: found, stretches })
+}
+
+expect ticks(-26, 26, 840.0) == [-25, -20, -15, -10, -5, 0, 5, 10, 15, 20, 25]
+expect ticks(0, 1000, 200.0) == [0, 500, 1000]
+expect ticks(0, 1, 0.5) == [0]
+
+// The example's 52 mm fill 840 pixels, so the centerline is at x = 480, and mid-wall at y = 263.8.
+test "a flaw is drawn and numbered where it is" {
+  image = picture_of(example_setup(), [hit_at(0, depth: 10, offset: 0)])
+  expect image.contains(`<rect x="480.0" y="260.9" width="3.0" height="3.0" fill="#d7191c"`)
+  expect image.contains(`<text x="480.0" y="257.8" text-anchor="middle">1<`)
+}
+
+test "a short warning isn't painted over" {
+  stretches: List<Stretch> = [
+    Stretch { from_mm: 0, to_mm: 1, status: :poor_contact },
+    Stretch { from_mm: 1, to_mm: 1000, status: :clear },
+  ]
+  (_, after_clear) = picture_of(example_setup(), [], stretches).cut_text(`fill="#a6d96a"`)
+  expect after_clear is some(rest) and rest.contains(`width="2.0" height="26.0" fill="#fdae61"`)
+}
+
+test "any weld can be drawn" (is_extreme: Bool) {
+  image = picture_of(any_setup(is_extreme), [hit_at(0, 1, 0), hit_at(0, 1, 9000)])
+  expect not image.contains("NaN") and not image.contains("Infinity")
+  expect image.contains("Too far from the weld to draw: 1 sample.")
+}
