@@ -1,6 +1,7 @@
 #!/bin/sh
-# Tests the output and exit codes of the built program, $PROGRAM. It runs in an empty folder.
+# Runs the built program, $PROGRAM, on the example's 42 million samples, in an empty folder.
 set -eu
+examples=$(dirname "$0")/../examples
 
 # Runs a command, saves what it prints in the files out and err, and checks its exit code.
 expect_exit() {
@@ -23,3 +24,47 @@ expect_text err 'no such file or folder'
 
 expect_exit 0 "$PROGRAM" --help
 expect_text out usage
+
+# The scan's reflectors, poor contact and gap are listed at the top of make_scan.py.
+python3 "$examples/make_scan.py" > scan
+expect_exit 1 "$PROGRAM" "$examples/setup.json" scan --svg picture.svg
+cat > expected <<'END'
+Findings (mm)
+#  kind         zone at peak          around         depth        offset    peak  samples
+1  likely flaw  fusion face   120.0 to 160.0   9.3 to 10.4  -6.6 to -5.7  129.1%      672
+2  likely flaw  weld body     400.0 to 410.0    5.2 to 5.4    1.7 to 2.3   71.2%       72
+3  likely flaw  weld body      986.0 to 12.0  18.7 to 20.0   -0.6 to 0.6  195.9%      812
+4  weld shape   root bead     200.0 to 330.0  18.7 to 19.8  -3.4 to -2.5   78.8%      858
+5  weld shape   root bead     200.0 to 330.0  18.7 to 19.8    2.5 to 3.4   78.8%      858
+6  weld shape   cap bead      500.0 to 540.0    0.9 to 1.1  -9.3 to -8.8   91.9%      168
+7  weld shape   cap bead      500.0 to 540.0    0.9 to 1.1    8.8 to 9.3   91.9%      168
+
+Around the pipe (mm)
+from    to  status
+   0    14  SUSPECT
+  14   118  clear
+ 118   162  SUSPECT
+ 162   398  clear
+ 398   412  SUSPECT
+ 412   598  clear
+ 598   632  POOR CONTACT
+ 632   850  clear
+ 850   870  NOT EXAMINED
+ 870   984  clear
+ 984  1000  SUSPECT
+
+NOT CLEAR: 88 mm suspect, 34 mm with poor contact, 20 mm not examined.
+END
+sed -n '/^Findings/,$p' out | diff expected -
+python3 -c 'import xml.etree.ElementTree as tree; tree.parse("picture.svg")'
+
+# A pipe gives the same report, unless its writer dies partway.
+mv out from_file
+cat scan | expect_exit 1 "$PROGRAM" "$examples/setup.json" -
+diff from_file out
+head -c 50000000 scan | expect_exit 2 "$PROGRAM" "$examples/setup.json" -
+expect_text err 'cut short'
+[ ! -s out ]
+
+expect_exit 2 "$PROGRAM" "$examples/setup.json" - --svg scan < scan
+expect_text err "can't be one of the inputs"
