@@ -27,18 +27,42 @@ pub data Marks {
 pub type Coverage { pub readonly marks: List<Marks> } where marks.size > 0
 
 pub fn Coverage.new(setup: Setup) -> Coverage {
+  claim result.marks.size == setup.circumference_mm
+
   Coverage { marks: List.filled(setup.circumference_mm, Marks {}) }
 }
 
 // A warning covers every millimeter that the strip touches. But a millimeter only counts as seen if
 // the strip covers its middle.
 pub fn Coverage.record(edit self, setup: Setup, shot: Shot, outcome: Outcome) {
+  claim @marks.size == old @marks.size
+  claim if shot.contact_percent < setup.min_contact_percent {
+    every mm in strip_start(setup, shot)..strip_end(setup, shot) { @at(mm).has_poor_contact }
+  }
+
+  claim if outcome.saw_flaw {
+    every mm in strip_start(setup, shot)..strip_end(setup, shot) { @at(mm).has_flaw }
+  }
+
+  // No later shot takes a warning away.
+  claim every mm, before in old @marks { keeps_warnings(before, @marks[mm]) }
+
   half_width = setup.beam_width_mm.units / 2
   from_um = shot.around_um - half_width
   to_um = shot.around_um + half_width
   is_poor = shot.contact_percent < setup.min_contact_percent
 
   for mm in from_um.floor_div(1000)..to_um.ceil_div(1000) {
+    invariant @marks.size == old @marks.size
+    invariant every at, before in old @marks { keeps_warnings(before, @marks[at]) }
+    invariant if is_poor {
+      every done in from_um.floor_div(1000)..mm { @at(done).has_poor_contact }
+    }
+
+    invariant if outcome.saw_flaw {
+      every done in from_um.floor_div(1000)..mm { @at(done).has_flaw }
+    }
+
     edit marks = @marks[mm.floor_mod(@marks.size)]
     if is_poor { marks.has_poor_contact = true }
     if outcome.saw_flaw { marks.has_flaw = true }
@@ -51,9 +75,28 @@ pub fn Coverage.record(edit self, setup: Setup, shot: Shot, outcome: Outcome) {
   }
 }
 
+// The millimeters that a shot's strip touches. They run on past either end, across the datum.
+pub spec fn strip_start(setup: Setup, shot: Shot) -> Int {
+  (shot.around_um - setup.beam_width_mm.units / 2).floor_div(1000)
+}
+
+pub spec fn strip_end(setup: Setup, shot: Shot) -> Int {
+  (shot.around_um + setup.beam_width_mm.units / 2).ceil_div(1000)
+}
+
+pub spec fn Coverage.at(self, mm: Int) -> Marks { @marks[mm.floor_mod(@marks.size)] }
+
+pub spec fn keeps_warnings(before: Marks, after: Marks) -> Bool {
+  (after.has_poor_contact or not before.has_poor_contact)
+    and (after.has_flaw or not before.has_flaw)
+}
+
 // A bead's echo can mask a flaw on the weld's far side, so both sides are needed unless the
 // inspector says otherwise.
 pub fn Marks.status(self, one_side_is_enough: Bool) -> Status {
+  claim if result is :clear { not @has_flaw and not @has_poor_contact }
+  claim if result is :clear { @is_seen_facing_left or @is_seen_facing_right }
+
   if @has_flaw {
     return if @has_poor_contact { :suspect_and_poor_contact } else { :suspect }
   }
@@ -66,9 +109,22 @@ pub fn Marks.status(self, one_side_is_enough: Bool) -> Status {
 
 // Divides the whole way around into stretches, starting at the datum.
 pub fn Coverage.stretches(self, one_side_is_enough: Bool) -> List<Stretch> {
+  claim result.size > 0 and result[0].from_mm == 0 and result[result.size - 1].to_mm == @marks.size
+  claim every i in 1..result.size { result[i - 1].to_mm == result[i].from_mm }
+  claim every stretch in result { @agrees_with(stretch, one_side_is_enough) }
+
   var stretches = List<Stretch>()
   var current = Stretch { from_mm: 0, to_mm: 1, status: @marks[0].status(one_side_is_enough) }
   for mm in 1..@marks.size {
+    invariant current.to_mm == mm and @agrees_with(current, one_side_is_enough)
+    invariant every stretch in stretches { @agrees_with(stretch, one_side_is_enough) }
+    invariant every i in 1..stretches.size { stretches[i - 1].to_mm == stretches[i].from_mm }
+    invariant if stretches.size == 0 {
+      current.from_mm == 0
+    } else {
+      stretches[0].from_mm == 0 and stretches[stretches.size - 1].to_mm == current.from_mm
+    }
+
     status = @marks[mm].status(one_side_is_enough)
     if status != current.status {
       stretches.push(current)
@@ -80,4 +136,11 @@ pub fn Coverage.stretches(self, one_side_is_enough: Bool) -> List<Stretch> {
 
   stretches.push(current)
   stretches
+}
+
+pub spec fn Coverage.agrees_with(self, stretch: Stretch, one_side_is_enough: Bool) -> Bool {
+  0 <= stretch.from_mm < stretch.to_mm <= @marks.size
+    and every mm in stretch.from_mm..stretch.to_mm {
+      @marks[mm].status(one_side_is_enough) == stretch.status
+    }
 }

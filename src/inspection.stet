@@ -1,5 +1,5 @@
 // Takes a scan a shot at a time. It keeps only the hits, so a scan can be larger than memory.
-import ./coverage { Coverage, Outcome, Stretch }
+import ./coverage { Coverage, Outcome, Stretch, strip_end, strip_start }
 import ./findings { Finding }
 import ./locate { Hit, Locator }
 import ./scan { Shot }
@@ -12,7 +12,16 @@ pub type Inspection {
   hits: List<Hit> = [],
   shot_count: u32 = 0,
   sample_count: Int = 0,
+  shots: ProofOnly<List<Shot>> = proof_only([]),
 }
+  claim @coverage.marks.size == @setup.circumference_mm
+  claim every shot in @shots {
+    if shot.contact_percent < @setup.min_contact_percent {
+      every mm in strip_start(@setup, shot)..strip_end(@setup, shot) {
+        @coverage.at(mm).has_poor_contact
+      }
+    }
+  }
 
 // A finding's number is its position here, counting from 1.
 pub data Results {
@@ -30,20 +39,38 @@ pub fn Inspection.new(setup: Setup) -> Inspection {
 pub fn Inspection.add(edit self, shot: Shot, amplitudes: [u8]) {
   require amplitudes.size == 2 * Int(shot.sample_count)
 
+  claim @shots == old @shots + [shot]
+
   earlier = @hits.size
   saw_weld = @locator.locate(@shot_count, shot, amplitudes, edit @hits)
   saw_flaw = @hits[earlier..].any(hit => hit.zone.kind is :flaw)
   @coverage.record(@setup, shot, Outcome { saw_weld, saw_flaw })
+  @shots = proof_only(@shots + [shot])
   @shot_count += 1
   @sample_count += shot.sample_count
 }
 
 pub fn Inspection.finish(take self) -> Results {
+  // No part of a strip with poor contact is in a clear stretch.
+  claim every shot in old @shots {
+    if shot.contact_percent < (old @setup).min_contact_percent {
+      every mm in strip_start(old @setup, shot)..strip_end(old @setup, shot) {
+        not is_cleared(result.stretches, mm.floor_mod((old @setup).circumference_mm))
+      }
+    }
+  }
+
   Results {
     shot_count: @shot_count,
     sample_count: @sample_count,
     stretches: @coverage.stretches(@setup.one_side_is_enough),
     findings: findings.gather(take @hits, @setup),
+  }
+}
+
+spec fn is_cleared(stretches: [Stretch], mm: Int) -> Bool {
+  any stretch in stretches {
+    stretch.from_mm <= mm < stretch.to_mm and stretch.status is :clear
   }
 }
 
