@@ -14,13 +14,26 @@ pub fn Finding.kind(self) -> Kind { @peak.zone.kind }
 
 type Axis = kind | around | depth | offset
 
+pub spec fn times_in(hits: [Hit], wanted: Hit) -> Int { hits.count(hit => identical(hit, wanted)) }
+
 // Returns likely flaws first, and each kind in order around the pipe.
 pub fn gather(take hits: List<Hit>, setup: Setup) -> List<Finding> {
+  // No hit is lost, repeated or changed.
+  claim every hit: Hit {
+    result.sum(finding => times_in(finding.hits, hit)) == times_in(old hits, hit)
+  }
+
   var findings = List<Finding>(), pending = List<List<Hit>>()
   if not hits.is_empty() { pending.push(hits) }
 
   // A cut along one axis can open up a gap along another, so each part is tried again.
   while pending.pop() is some(group) {
+    invariant every hit: Hit {
+      findings.sum(finding => times_in(finding.hits, hit))
+          + pending.sum(part => times_in(part, hit))
+        == times_in(old hits, hit)
+    }
+
     var parts = cut_at_any_gaps(group, setup)
     if parts.size == 1 {
       findings.push(summarize(parts.remove(0), setup))
@@ -35,13 +48,24 @@ pub fn gather(take hits: List<Hit>, setup: Setup) -> List<Finding> {
 
 // Cuts along the first axis that has a gap. If none has, there's only one part.
 fn cut_at_any_gaps(take hits: List<Hit>, setup: Setup) -> List<List<Hit>> {
+  claim every hit: Hit {
+    result.sum(part => times_in(part, hit)) == times_in(old hits, hit)
+  }
+
   for axis in Axis.all {
+    invariant every hit: Hit { times_in(hits, hit) == times_in(old hits, hit) }
+
     origin = if axis is :around { start_around(hits, setup) } else { 0 }
     max_gap = if axis is :kind { 0 } else { setup.beam_width_mm.units }
     hits.sort_by_int(hit => coordinate(hit, axis, origin, setup))
 
     var parts = List<List<Hit>>(), start = 0
     for i in 1..hits.size {
+      invariant 0 <= start <= i
+      invariant every hit: Hit {
+        parts.sum(part => times_in(part, hit)) == times_in(hits[..start], hit)
+      }
+
       gap = coordinate(hits[i], axis, origin, setup) - coordinate(hits[i - 1], axis, origin, setup)
       if gap > max_gap {
         parts.push(copy hits[start..i])
@@ -83,6 +107,8 @@ fn start_around(hits: [Hit], setup: Setup) -> Int {
 }
 
 fn summarize(take hits: List<Hit>, setup: Setup) -> Finding {
+  claim every hit: Hit { times_in(result.hits, hit) == times_in(old hits, hit) }
+
   hits.sort_by_int(hit => (Int(hit.shot) << 16) + hit.sample)
   origin = start_around(hits, setup)
   last = hits.max_by(hit => coordinate(hit, :around, origin, setup)) else panic("a group has hits")

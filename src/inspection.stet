@@ -1,6 +1,6 @@
 // Takes a scan a shot at a time. It keeps only the hits, so a scan can be larger than memory.
 import ./coverage { Coverage, Outcome, Stretch, strip_end, strip_start }
-import ./findings { Finding }
+import ./findings { Finding, times_in }
 import ./locate { Hit, Locator }
 import ./scan { Shot }
 import ./setup { Setup }
@@ -15,6 +15,11 @@ pub type Inspection {
   shots: ProofOnly<List<Shot>> = proof_only([]),
 }
   claim @coverage.marks.size == @setup.circumference_mm
+  claim @locator.setup.wall_mm == @setup.wall_mm
+  claim every hit in @hits { hit.depth_um <= @setup.wall_mm.units }
+  claim every hit in @hits {
+    if hit.zone.kind is :flaw { @coverage.at(hit.around_um / 1000).has_flaw }
+  }
   claim every shot in @shots {
     if shot.contact_percent < @setup.min_contact_percent {
       every mm in strip_start(@setup, shot)..strip_end(@setup, shot) {
@@ -40,6 +45,7 @@ pub fn Inspection.add(edit self, shot: Shot, amplitudes: [u8]) {
   require amplitudes.size == 2 * Int(shot.sample_count)
 
   claim @shots == old @shots + [shot]
+  claim @hits.size >= old @hits.size and identical(@hits[..old @hits.size], (old @hits)[..])
 
   earlier = @hits.size
   saw_weld = @locator.locate(@shot_count, shot, amplitudes, edit @hits)
@@ -58,6 +64,21 @@ pub fn Inspection.finish(take self) -> Results {
         not is_cleared(result.stretches, mm.floor_mod((old @setup).circumference_mm))
       }
     }
+  }
+
+  // Nor is the place of any hit that's a likely flaw.
+  claim every hit in old @hits {
+    if hit.zone.kind is :flaw {
+      not is_cleared(
+        result.stretches,
+        Int(hit.around_um / 1000).floor_mod((old @setup).circumference_mm),
+      )
+    }
+  }
+
+  // Each hit is in exactly one finding, and there are no others.
+  claim every hit: Hit {
+    result.findings.sum(finding => times_in(finding.hits, hit)) == times_in(old @hits, hit)
   }
 
   Results {

@@ -17,7 +17,12 @@ pub data Hit {
   strength: F32,
 }
 
-pub type Locator { setup: Setup, calibration: Calibration, leftward: ZoneMap, rightward: ZoneMap }
+pub type Locator {
+  pub readonly setup: Setup,
+  calibration: Calibration,
+  leftward: ZoneMap,
+  rightward: ZoneMap,
+}
 
 pub fn Locator.new(setup: Setup) -> Locator {
   Locator {
@@ -38,6 +43,12 @@ pub simd fn Locator.locate(
   edit hits: List<Hit>,
 ) -> Bool {
   require amplitudes.size == 2 * Int(shot.sample_count)
+
+  claim hits.size >= old hits.size
+  claim every i, hit in old hits { identical(hits[i], hit) }
+  claim every i in old hits.size..hits.size {
+    hits[i].depth_um <= @setup.wall_mm.units and hits[i].around_um == shot.around_um
+  }
 
   sound = Beam(@setup, shot)
   zone_map = if shot.facing is :left { @leftward } else { @rightward }
