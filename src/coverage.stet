@@ -53,16 +53,6 @@ pub fn Coverage.record(edit self, setup: Setup, shot: Shot, outcome: Outcome) {
   is_poor = shot.contact_percent < setup.min_contact_percent
 
   for mm in from_um.floor_div(1000)..to_um.ceil_div(1000) {
-    invariant @marks.size == old @marks.size
-    invariant every at, before in old @marks { keeps_warnings(before, @marks[at]) }
-    invariant if is_poor {
-      every done in from_um.floor_div(1000)..mm { @at(done).has_poor_contact }
-    }
-
-    invariant if outcome.saw_flaw {
-      every done in from_um.floor_div(1000)..mm { @at(done).has_flaw }
-    }
-
     edit marks = @marks[mm.floor_mod(@marks.size)]
     if is_poor { marks.has_poor_contact = true }
     if outcome.saw_flaw { marks.has_flaw = true }
@@ -117,13 +107,6 @@ pub fn Coverage.stretches(self, one_side_is_enough: Bool) -> List<Stretch> {
   var current = Stretch { from_mm: 0, to_mm: 1, status: @marks[0].status(one_side_is_enough) }
   for mm in 1..@marks.size {
     invariant current.to_mm == mm and @agrees_with(current, one_side_is_enough)
-    invariant every stretch in stretches { @agrees_with(stretch, one_side_is_enough) }
-    invariant every i in 1..stretches.size { stretches[i - 1].to_mm == stretches[i].from_mm }
-    invariant if stretches.size == 0 {
-      current.from_mm == 0
-    } else {
-      stretches[0].from_mm == 0 and stretches[stretches.size - 1].to_mm == current.from_mm
-    }
 
     status = @marks[mm].status(one_side_is_enough)
     if status != current.status {

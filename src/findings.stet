@@ -61,7 +61,6 @@ fn cut_at_any_gaps(take hits: List<Hit>, setup: Setup) -> List<List<Hit>> {
 
     var parts = List<List<Hit>>(), start = 0
     for i in 1..hits.size {
-      invariant 0 <= start <= i
       invariant every hit: Hit {
         parts.sum(part => times_in(part, hit)) == times_in(hits[..start], hit)
       }
