@@ -18,3 +18,30 @@
 6. An echo is only put down to the weld's shape where a bead could have made it, and it never
    hides a likely flaw beside it.
 7. A scan that's damaged or cut short gets an error, and never a report.
+
+## Other rules
+- The beam runs along the pipe, and bounces between two flat, parallel surfaces. The beads
+  don't deflect it, and echoes from mode-converted waves aren't told apart.
+- An echo is the weld's shape if it's on the far side of a bead, from `tolerance_mm` past its middle to
+  `tolerance_mm` past its edge, and comes between `tolerance_mm` before the bounce there and the bead's
+  height plus `tolerance_mm` after it. It's listed, and drawn where it folds to inside the wall, but
+  doesn't make its stretch suspect.
+- A bead's height plus `tolerance_mm` has to be under half the wall.
+- A sample from before the wedge delay is listed as probe noise, where the beam enters the steel, and
+  doesn't make its stretch suspect either.
+- Any other echo above the level is a likely flaw, even in parent metal or from a shot with poor
+  contact. A sample that's exactly at the level isn't reported.
+- The widths of the fusion face and the heat-affected zone are measured along the pipe.
+- The reference curve is joined by straight lines, and is level beyond its ends.
+- A shot only examines its strip if it has a sample from the weld body or a fusion face, no farther
+  than the reference curve's last point.
+- Samples of one kind are one finding unless a gap wider than the beam separates them, around the
+  pipe, in depth or in offset. Likely flaws are listed first.
+- A finding's extent around the pipe is that of the probe's positions, and may cross the datum, as in
+  986 to 12. Stretches are in whole millimeters, add half a beam's width on each side, and break at the
+  datum.
+- A position on a second lap of the pipe counts from the datum again. One on a third lap is refused,
+  since the circumference is probably wrong.
+- The cross-section shows only samples above the level, and only near the weld. It counts those that
+  are too far off to draw.
+- An output can't overwrite an input.
