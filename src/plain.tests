@@ -74,15 +74,17 @@ fn is_in_bead(setup: Setup, shot: Shot, maybe: Bead?, past_surface: F64, at: Poi
     and tolerance < past_middle < half_width + tolerance
 }
 
-// The zones that a sample may be in, if its position is out by 0.01 mm along or across the pipe.
+// The zones that a sample may be in, if its path or offset is out by 0.01 mm, and its depth is a
+// neighboring whole micrometer. Beside a face that's almost flat, each of those is in another zone.
 pub fn nearby_zones(setup: Setup, shot: Shot, sample: Int) -> List<Zone> {
   var found = List<Zone>()
   for along in [0.0, -0.01, 0.01] {
     path = path_mm(setup, shot, sample) + along
     at = point(setup, shot, path)
-    for down in [0.0, -0.01, 0.01] {
+    nearest_um = (1000.0 * at.depth_mm).round()
+    for depth_um in [nearest_um, nearest_um - 1.0, nearest_um + 1.0] {
       for across in [0.0, -0.01, 0.01] {
-        moved = Point { ..at, depth_mm: at.depth_mm + down, offset_mm: at.offset_mm + across }
+        moved = Point { ..at, depth_mm: depth_um / 1000.0, offset_mm: at.offset_mm + across }
         found.push_unique(zone(setup, shot, path, moved))
       }
     }

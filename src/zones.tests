@@ -2,6 +2,7 @@ import ./beam { Beam }
 import ./fixtures { any_between, any_setup, any_shot, example_setup, example_shot }
 import ./plain
 import ./scan { Shot }
+import ./setup { OutlinePoint }
 
 fn zone_of(setup: Setup, shot: Shot, sample: Int) -> Zone {
   Zone.from_code(ZoneMap(setup, shot.facing).label(Beam(setup, shot).fold(u16(sample)))[0])
@@ -58,6 +59,24 @@ test "an echo from before the sound enters the steel is in the wedge" {
   shot = Shot { ..example_shot(), start_ps: 0 }
   expect zone_of(example_setup(), shot, 99) == :wedge
   expect zone_of(example_setup(), shot, 101) == :parent
+}
+
+// The face moves 1.2 mm for each micrometer of depth, and this echo's depth of 10.0064 mm rounds to
+// a place where the face is 2.4 mm away.
+test "beside a face that's almost flat, the zone is that of the depth as it's reported" {
+  setup = Setup {
+    ..example_setup(),
+    outline: [
+      OutlinePoint { depth_mm: 0, left_mm: -30, right_mm: 0 },
+      OutlinePoint { depth_mm: 10, left_mm: -30, right_mm: 0 },
+      OutlinePoint { depth_mm: 10.025, left_mm: 0, right_mm: 0 },
+      OutlinePoint { depth_mm: 20, left_mm: 0, right_mm: 0 },
+    ],
+    heat_affected_mm: 2.5,
+  }
+
+  expect zone_at(setup, :right, 10.0064, -25.2) == :heat_affected
+  expect zone_at(setup, :right, 10.0066, -25.2) == :parent
 }
 
 test "zones match the plain version's" (is_extreme: Bool) {
