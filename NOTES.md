@@ -17,7 +17,7 @@
 5. Nor is a stretch that has a likely flaw, or that wasn't examined.
 6. An echo is only put down to the weld's shape where a bead could have made it, and it never
    hides a likely flaw beside it.
-7. A scan that's damaged or cut short gets an error, and never a report.
+7. A scan that's malformed or cut short gets an error, and never a report.
 
 ## Other rules
 - The beam runs along the pipe, and bounces between two flat, parallel surfaces. The beads
@@ -44,4 +44,5 @@
   since the circumference is probably wrong.
 - The cross-section shows only samples above the level, and only near the weld. It counts those that
   are too far off to draw.
+- The scan format has no checksum, so a changed byte that leaves its field in range is taken as read.
 - An output can't overwrite an input.

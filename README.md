@@ -86,4 +86,4 @@ reporting level are kept. With 21 million samples that were all above it, a run 
   too. That's tried on generated welds and shots, and by running the built program on a million samples.
 - Which echoes are put down to the weld's shape, and how samples are divided among findings.
 - A sound stretch is clear, and one that wasn't examined isn't.
-- Reading the files, refusing damaged ones, and all that's printed, drawn or given as an exit code.
+- Reading the files, refusing malformed ones, and all that's printed, drawn or given as an exit code.
