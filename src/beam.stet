@@ -11,7 +11,16 @@ pub const lanes = 16
 
 pub const inner_surface_phase: u32 = 1 << 31
 
-// The path of one shot's sound. Lengths are in micrometers.
+// What all the shots of a scan have in common. Lengths are in micrometers.
+pub type Probe {
+  pub readonly wall_um: u32,
+  delay_ps: Int,
+  path_um_per_ps: F64,
+  trips_per_um: F64,
+  offset_per_path: F64,
+}
+
+// The path of one shot's sound.
 pub type Beam {
   pub readonly wall_um: u32,
   probe_um: F32,
@@ -21,7 +30,6 @@ pub type Beam {
   // These two have 32 more bits of fraction, so that a long shot doesn't drift.
   first_phase: u64,
   phase_step: u64,
-  lane_phases: [u32; lanes],
 }
 
 // Where a row of samples came from. One that came back before the sound had left the probe's wedge
@@ -33,56 +41,81 @@ pub data Positions {
   offset_um: [F32; lanes],
 }
 
-pub fn Beam.new(setup: Setup, shot: Shot) -> Beam {
+pub fn Probe.new(setup: Setup) -> Probe {
   claim result.wall_um == setup.wall_mm.units
 
-  // An echo's time covers the way there and the way back.
-  path_um_per_ps = setup.velocity_m_s / 2e6
-  first_path_um = F64(shot.start_ps - 1000 * setup.wedge_delay_us.units) * path_um_per_ps
-  path_step_um = F64(shot.interval_ps) * path_um_per_ps
-
   angle = setup.beam_angle_deg.to_radians()
-  trips_per_um = angle.cos() / F64(2 * setup.wall_mm.units)
-  phase_step = fine_phase(path_step_um * trips_per_um)
-  var lane_phases = [u32(0); lanes]
-  for k in 0..lanes { lane_phases[k] = u32((phase_step *% u64(k)) >> 32) }
-
-  Beam {
+  Probe {
     wall_um: u32(setup.wall_mm.units),
+    delay_ps: 1000 * setup.wedge_delay_us.units,
+    // An echo's time covers the way there and the way back.
+    path_um_per_ps: setup.velocity_m_s / 2e6,
+    trips_per_um: angle.cos() / F64(2 * setup.wall_mm.units),
+    offset_per_path: angle.sin(),
+  }
+}
+
+pub inline fn Probe.beam(self, shot: Shot) -> Beam {
+  claim result.wall_um == @wall_um
+
+  first_path_um = F64(shot.start_ps - @delay_ps) * @path_um_per_ps
+  path_step_um = F64(shot.interval_ps) * @path_um_per_ps
+  Beam {
+    wall_um: @wall_um,
     probe_um: F32(shot.probe_um),
-    offset_per_path: F32(angle.sin() * F64(shot.facing.sign)),
+    offset_per_path: F32(@offset_per_path * F64(shot.facing.sign)),
     first_path_um: F32(first_path_um),
     path_step_um: F32(path_step_um),
-    first_phase: fine_phase(first_path_um * trips_per_um),
-    phase_step,
-    lane_phases,
+    first_phase: fine_phase(first_path_um * @trips_per_um),
+    phase_step: fine_phase(path_step_um * @trips_per_um),
   }
 }
 
 // Drops the whole round trips, and returns what's left in units of 2^-64.
-fn fine_phase(trips: F64) -> u64 {
+inline fn fine_phase(trips: F64) -> u64 {
   scaled = ((trips - trips.floor()) * F64(1 << 52)).to_int(0, 1 << 52)
     else panic("a fraction is from 0 to 1")
   u64(scaled) <<% 12
 }
 
-// Returns the positions of the row that begins at sample number `first`.
-pub inline fn Beam.fold(self, first: u16) -> Positions {
+// The path never shrinks from one sample to the next, so the offset never turns back.
+pub inline fn Beam.path_um(self, sample: u16) -> F32 {
+  path = @first_path_um + F32(sample) * @path_step_um
+  if path > 0.0 { path } else { 0.0 }
+}
+
+pub inline fn Beam.offset_um(self, path_um: F32) -> F32 { @probe_um + path_um * @offset_per_path }
+
+// Returns roughly which of the first `count` samples is nearest to an offset.
+pub inline fn Beam.sample_near(self, offset_um: F32, count: Size) -> Size {
+  require count > 0
+
+  path_um = (offset_um - @probe_um) / @offset_per_path
+  ((path_um - @first_path_um) / @path_step_um).to_int_clamped(0, count - 1)
+}
+
+// Returns the positions of any of the shot's samples, given their numbers.
+pub inline fn Beam.fold(self, samples: [u16; lanes]) -> Positions {
   claim every depth in result.depth_um { depth <= @wall_um }
 
-  row_phase = u32((@first_phase +% @phase_step *% u64(first)) >> 32)
   var path_um = [F32(0); lanes], offset_um = [F32(0); lanes]
   var phase = [u32(0); lanes], depth_um = [u32(0); lanes]
   for k in 0..lanes {
-    path = @first_path_um + (F32(first) + F32(k)) * @path_step_um
-    is_in_steel = path > 0.0
-    path_um[k] = if is_in_steel { path } else { 0.0 }
-    phase[k] = if is_in_steel { row_phase +% @lane_phases[k] } else { 0 }
+    path_um[k] = @path_um(samples[k])
+    in_steel = @phase(samples[k])
+    phase[k] = if path_um[k] > 0.0 { in_steel } else { 0 }
     depth_um[k] = depth_at(phase[k], @wall_um)
-    offset_um[k] = @probe_um + path_um[k] * @offset_per_path
+    offset_um[k] = @offset_um(path_um[k])
   }
 
   Positions { path_um, phase, depth_um, offset_um }
+}
+
+// The phase is rounded at every 16th sample, and again from there. Rounding just once would move an
+// odd depth by a micrometer from what earlier reports gave.
+inline fn Beam.phase(self, sample: u16) -> u32 {
+  u32((@first_phase +% @phase_step *% u64(sample & 0xfff0)) >> 32)
+    +% u32((@phase_step *% u64(sample & 0xf)) >> 32)
 }
 
 inline fn depth_at(phase: u32, wall_um: u32) -> u32 {
@@ -90,4 +123,12 @@ inline fn depth_at(phase: u32, wall_um: u32) -> u32 {
 
   from_outer_surface = min(phase, 0 -% phase)
   u32((u64(from_outer_surface) * u64(wall_um) + (1 << 30)) >> 31)
+}
+
+// Returns the numbers of a row of neighboring samples. Any that would be past the last possible
+// sample repeat it.
+pub inline fn row_from(first: u16) -> [u16; lanes] {
+  var samples = [u16(0); lanes]
+  for k in 0..lanes { samples[k] = first.saturating_add(u16(k)) }
+  samples
 }

@@ -5,7 +5,9 @@ import ./setup { OutlinePoint }
 // Returns a sample's depth and offset in millimeters.
 fn position(setup: Setup, shot: Shot, sample: Int) -> (F64, F64) {
   lane = sample % lanes
-  row = Beam(setup, shot).fold(u16(sample - lane))
+  var samples = [u16(0); lanes]
+  samples[lane] = u16(sample)
+  row = Probe(setup).beam(shot).fold(samples)
   (F64(row.depth_um[lane]) / 1000.0, F64(row.offset_um[lane]) / 1000.0)
 }
 

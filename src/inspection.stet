@@ -3,24 +3,27 @@ import ./coverage { Coverage, Outcome, Stretch, strip_end, strip_start }
 import ./findings { Finding, times_in }
 import ./locate { Hit, Locator }
 import ./scan { Shot }
+import ./screen { Picks, Screen }
 import ./setup { Setup }
 
 pub type Inspection {
   setup: Setup,
   locator: Locator,
+  screen: Screen = Screen(),
+  picks: Picks = Picks {},
   coverage: Coverage,
   hits: List<Hit> = [],
   shot_count: u32 = 0,
   sample_count: Int = 0,
   shots: ProofOnly<List<Shot>> = proof_only([]),
 }
-  claim @coverage.marks.size == @setup.circumference_mm
-  claim @locator.setup.wall_mm == @setup.wall_mm
-  claim every hit in @hits { hit.depth_um <= @setup.wall_mm.units }
-  claim every hit in @hits {
+  tested claim @coverage.marks.size == @setup.circumference_mm
+  tested claim @locator.probe.wall_um == @setup.wall_mm.units
+  tested claim every hit in @hits { hit.depth_um <= @setup.wall_mm.units }
+  tested claim every hit in @hits {
     if hit.zone.kind is :flaw { @coverage.at(hit.around_um / 1000).has_flaw }
   }
-  claim every shot in @shots {
+  tested claim every shot in @shots {
     if shot.contact_percent < @setup.min_contact_percent {
       every mm in strip_start(@setup, shot)..strip_end(@setup, shot) {
         @coverage.at(mm).has_poor_contact
@@ -44,11 +47,13 @@ pub fn Inspection.new(setup: Setup) -> Inspection {
 pub fn Inspection.add(edit self, shot: Shot, amplitudes: [u8]) {
   require amplitudes.size == 2 * Int(shot.sample_count)
 
-  claim @shots == old @shots + [shot]
-  claim @hits.size >= old @hits.size and identical(@hits[..old @hits.size], (old @hits)[..])
+  tested claim @shots == old @shots + [shot]
+  tested claim @hits.size >= old @hits.size and identical(@hits[..old @hits.size], (old @hits)[..])
 
   earlier = @hits.size
-  saw_weld = @locator.locate(@shot_count, shot, amplitudes, edit @hits)
+  @screen.pick(@locator.calibration, shot, @locator.probe.beam(shot), amplitudes, edit @picks)
+  @locator.locate(@shot_count, shot, @picks, edit @hits)
+  saw_weld = @locator.sees_weld(shot)
   saw_flaw = @hits[earlier..].any(hit => hit.zone.kind is :flaw)
   @coverage.record(@setup, shot, Outcome { saw_weld, saw_flaw })
   @shots = proof_only(@shots + [shot])
@@ -58,7 +63,7 @@ pub fn Inspection.add(edit self, shot: Shot, amplitudes: [u8]) {
 
 pub fn Inspection.finish(take self) -> Results {
   // No part of a strip with poor contact is in a clear stretch.
-  claim every shot in old @shots {
+  tested claim every shot in old @shots {
     if shot.contact_percent < (old @setup).min_contact_percent {
       every mm in strip_start(old @setup, shot)..strip_end(old @setup, shot) {
         not is_cleared(result.stretches, mm.floor_mod((old @setup).circumference_mm))
@@ -67,7 +72,7 @@ pub fn Inspection.finish(take self) -> Results {
   }
 
   // Nor is the place of any hit that's a likely flaw.
-  claim every hit in old @hits {
+  tested claim every hit in old @hits {
     if hit.zone.kind is :flaw {
       not is_cleared(
         result.stretches,
@@ -77,7 +82,7 @@ pub fn Inspection.finish(take self) -> Results {
   }
 
   // Each hit is in exactly one finding, and there are no others.
-  claim every hit: Hit {
+  tested claim every hit: Hit {
     result.findings.sum(finding => times_in(finding.hits, hit)) == times_in(old @hits, hit)
   }
 

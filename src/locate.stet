@@ -1,7 +1,8 @@
-// The hot loop. It folds, corrects and labels every sample of a shot, and keeps the loud ones.
+// Folds, corrects and labels the samples of a shot that are above the reporting level.
 import masks
-import ./beam { Beam, lanes }
+import ./beam { Beam, Probe, lanes }
 import ./scan { Shot }
+import ./screen { Picks }
 import ./setup { Setup }
 import ./strength { Calibration }
 import ./zones { Zone, ZoneMap }
@@ -18,68 +19,42 @@ pub data Hit {
 }
 
 pub type Locator {
-  pub readonly setup: Setup,
-  calibration: Calibration,
+  pub readonly probe: Probe,
+  pub readonly calibration: Calibration,
   leftward: ZoneMap,
   rightward: ZoneMap,
 }
 
 pub fn Locator.new(setup: Setup) -> Locator {
+  claim result.probe.wall_um == setup.wall_mm.units
+
   Locator {
-    setup,
+    probe: Probe(setup),
     calibration: Calibration(setup),
     leftward: ZoneMap(setup, :left),
     rightward: ZoneMap(setup, :right),
   }
 }
 
-// Adds the shot's hits to `hits`, in order. Returns whether it looked at the weld, which takes a
-// sample from the weld metal or its faces, at a distance that the reference curve covers.
-pub simd fn Locator.locate(
-  self,
-  number: u32,
-  shot: Shot,
-  amplitudes: [u8],
-  edit hits: List<Hit>,
-) -> Bool {
-  require amplitudes.size == 2 * Int(shot.sample_count)
-
-  claim hits.size >= old hits.size
-  claim every i, hit in old hits { identical(hits[i], hit) }
-  claim every i in old hits.size..hits.size {
-    hits[i].depth_um <= @setup.wall_mm.units and hits[i].around_um == shot.around_um
+// Adds a hit to `hits` for each of the picks, in order.
+pub simd fn Locator.locate(self, number: u32, shot: Shot, picks: Picks, edit hits: List<Hit>) {
+  tested claim hits.size >= old hits.size
+  tested claim every i, hit in old hits { identical(hits[i], hit) }
+  tested claim every i in old hits.size..hits.size {
+    hits[i].depth_um <= @probe.wall_um and hits[i].around_um == shot.around_um
   }
 
-  sound = Beam(@setup, shot)
+  sound = @probe.beam(shot)
   zone_map = if shot.facing is :left { @leftward } else { @rightward }
-  count = Int(shot.sample_count)
-
-  // The last row may be short, so it's read from a padded copy.
-  whole = count - count % lanes
-  var last_row = [u8(0); 2 * lanes]
-  last_row[..2 * (count - whole)].copy_from(amplitudes[2 * whole..])
-
-  var in_weld: u16 = 0
-  for first in 0..count by lanes {
-    row = if first < whole { amplitudes[2 * first..2 * (first + lanes)] } else { last_row[..] }
-    real_lanes = if first < whole { u16.max_value() } else { u16((1 << (count % lanes)) - 1) }
-
-    at = sound.fold(u16(first))
-    strengths = @calibration.strengths(row, at.path_um)
+  for first in 0..picks.count by lanes {
+    samples = row_at(picks.samples, first)
+    at = sound.fold(samples)
+    strengths = @calibration.strengths(row_at(picks.amplitudes, first), at.path_um)
     labels = zone_map.label(at)
-
-    in_weld |= real_lanes & masks.bitmask_x16(k => {
-      ((labels[k] == Zone.weld_body.code()) | (labels[k] == Zone.fusion_face.code()))
-        & (at.path_um[k] <= @calibration.last_path_um)
-    })
-
-    var loud = u64(masks.bitmask_x16(k => strengths[k] > @calibration.reporting_level))
-    while loud != 0 {
-      k = masks.first_set_bit(loud)
-      loud = masks.clear_first_set_bit(loud)
+    for k in 0..min(lanes, picks.count - first) {
       hits.push(Hit {
         shot: number,
-        sample: u16(first + k),
+        sample: samples[k],
         zone: Zone.from_code(labels[k]),
         around_um: u32(shot.around_um),
         depth_um: at.depth_um[k],
@@ -88,6 +63,55 @@ pub simd fn Locator.locate(
       })
     }
   }
+}
 
-  in_weld != 0
+inline fn row_at(items: [u16], first: Size) -> [u16; lanes] {
+  var row = [u16(0); lanes]
+  row.copy_from(items[first..first + lanes])
+  row
+}
+
+// Returns whether the shot looked at the weld, which takes a sample from the weld metal or its
+// faces, at a distance that the reference curve covers.
+pub simd fn Locator.sees_weld(self, shot: Shot) -> Bool {
+  sound = @probe.beam(shot)
+  zone_map = if shot.facing is :left { @leftward } else { @rightward }
+  count = Int(shot.sample_count)
+  if count == 0 { return false }
+
+  // A beam that crosses the weld's middle nearly always has such a sample there.
+  middle = sound.sample_near((zone_map.leftmost_um + zone_map.rightmost_um) / 2.0, count)
+  if @has_weld_sample(zone_map, sound, max(middle - lanes / 2, 0), count) { return true }
+
+  for first in 0..count by lanes {
+    first_path_um = sound.path_um(u16(first))
+    if first_path_um > @calibration.last_path_um { break }
+
+    from_um = sound.offset_um(first_path_um)
+    to_um = sound.offset_um(sound.path_um(u16(first + lanes - 1)))
+    is_beside =
+      max(from_um, to_um) < zone_map.leftmost_um or min(from_um, to_um) > zone_map.rightmost_um
+    if not is_beside and @has_weld_sample(zone_map, sound, first, count) { return true }
+  }
+
+  false
+}
+
+// Looks at the row that begins at sample number `first`, in a shot of `count` samples.
+inline fn Locator.has_weld_sample(
+  self,
+  zone_map: ZoneMap,
+  sound: Beam,
+  first: Size,
+  count: Size,
+) -> Bool {
+  samples = beam.row_from(u16(first))
+  at = sound.fold(samples)
+  labels = zone_map.label(at)
+  end = u16(count)
+  0 != masks.bitmask_x16(k => {
+    ((labels[k] == Zone.weld_body.code()) | (labels[k] == Zone.fusion_face.code()))
+      & (at.path_um[k] <= @calibration.last_path_um)
+      & (samples[k] < end)
+  })
 }

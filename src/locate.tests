@@ -1,17 +1,20 @@
 import ./fixtures { amplitude_bytes, any_between, any_setup, any_shot, example_setup, example_shot }
+import ./model
 import ./plain
+import ./screen { Screen }
 
 fn hits_of(setup: Setup, shot: Shot, amplitudes: [u16]) -> List<Hit> {
   var hits = List<Hit>()
   sized = Shot { ..shot, sample_count: u16(amplitudes.size) }
-  _ = Locator(setup).locate(7, sized, amplitude_bytes(amplitudes), edit hits)
+  locator = Locator(setup)
+  var screen = Screen(), picks = Picks {}
+  sound = locator.probe.beam(sized)
+  screen.pick(locator.calibration, sized, sound, amplitude_bytes(amplitudes), edit picks)
+  locator.locate(7, sized, picks, edit hits)
   hits
 }
 
-fn sees_weld(setup: Setup, shot: Shot) -> Bool {
-  var hits = List<Hit>()
-  Locator(setup).locate(0, shot, List.filled(2 * Int(shot.sample_count), u8(0)), edit hits)
-}
+fn sees_weld(setup: Setup, shot: Shot) -> Bool { Locator(setup).sees_weld(shot) }
 
 // Sample 250 has a path of 20.25 mm, where the reference is 13,266.67.
 test "a hit, worked by hand" {
@@ -37,7 +40,7 @@ test "a sample exactly at the reporting level isn't above it" {
 }
 
 test "every sample is kept once, however the shot divides into rows" {
-  count = each(0, 1, 15, 16, 17, 31, 32, 33, 65_535)
+  count = each(0, 1, 15, 16, 17, 31, 32, 33, 63, 64, 65, 65_535)
   hits = hits_of(example_setup(), example_shot(), List.filled(count, u16(65_535)))
   expect hits.map(hit => Int(hit.sample)) == List.filled_by(count, i => i)
 }
@@ -79,5 +82,20 @@ test "the hits are the plain version's" (is_extreme: Bool) {
       expect weakest <= F64(hit.strength) <= strongest
       expect plain.nearby_zones(setup, shot, sample).has(hit.zone)
     }
+  }
+}
+
+test "the hits are exactly those that locating every sample gives" (is_extreme: Bool) {
+  setup = any_setup(is_extreme)
+  shot = any_shot(is_extreme, max_samples: 200)
+  amplitudes = List.filled_by(shot.sample_count, _ => u16(any_between(0, 65_535)))
+  expect hits_of(setup, shot, amplitudes) == model.hits(setup, 7, shot, amplitudes)
+}
+
+test "a shot looks at the weld exactly if trying every sample says so" (is_extreme: Bool) {
+  setup = any_setup(is_extreme)
+  for _ in 0..5 {
+    shot = any_shot(is_extreme, max_samples: 200)
+    expect sees_weld(setup, shot) == model.sees_weld(setup, shot)
   }
 }

@@ -19,7 +19,7 @@ type Degrees = F64 where 0.0 < it < 90.0
 type Velocity = F64 where 1000.0 <= it <= 7000.0
 pub type Microseconds = Decimal(3)
 type Delay = Microseconds where 0 <= it <= 1000
-type ReportingLevel = Decimal(1) where 0 < it <= 10_000
+pub type ReportingLevel = Decimal(1) where 0 < it <= 10_000
 type Amplitude = Int where 1 <= it <= 65_535
 type Percent = Int where 1 <= it <= 100
 

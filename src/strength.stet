@@ -20,15 +20,29 @@ pub fn Calibration.new(setup: Setup) -> Calibration {
   }
 }
 
-// `amplitudes` has a little-endian u16 for each lane.
-pub inline fn Calibration.strengths(self, amplitudes: [u8], path_um: [F32; lanes]) -> [F32; lanes] {
-  require amplitudes.size == 2 * lanes
-
+pub inline fn Calibration.strengths(
+  self,
+  amplitudes: [u16; lanes],
+  path_um: [F32; lanes],
+) -> [F32; lanes] {
   reference = @reference.at(path_um)
   var strengths = [F32(0); lanes]
+  for k in 0..lanes { strengths[k] = strength(F32(amplitudes[k]), reference[k]) }
+  strengths
+}
+
+inline fn strength(amplitude: F32, reference: F32) -> F32 { amplitude * 100.0 / reference }
+
+// Returns the greatest amplitude, at each length of path, that isn't above the reporting level.
+pub inline fn Calibration.quiet_limits(self, path_um: [F32; lanes]) -> [u16; lanes] {
+  reference = @reference.at(path_um)
+  var limits = [u16(0); lanes]
   for k in 0..lanes {
-    strengths[k] = F32(amplitudes.load_le16(2 * k)) * 100.0 / reference[k]
+    // Only the amplitude that's nearest to the level is close enough for rounding to matter.
+    nearest = (reference[k] * @reporting_level * 0.01).round_half_even()
+    limit = if strength(nearest, reference[k]) > @reporting_level { nearest - 1.0 } else { nearest }
+    limits[k] = u16(limit.to_int_clamped(0, u16.max_value()))
   }
 
-  strengths
+  limits
 }

@@ -1,10 +1,9 @@
 import ./fixtures { any_between, any_setup, example_setup }
 import ./plain
+import ./setup { ReportingLevel }
 
 fn strength_at(setup: Setup, path_um: Int, amplitude: u16) -> F32 {
-  var amplitudes = List<u8>()
-  for _ in 0..lanes { amplitudes.put_le16(amplitude) }
-  Calibration(setup).strengths(amplitudes, [F32(path_um); lanes])[lanes - 1]
+  Calibration(setup).strengths([amplitude; lanes], [F32(path_um); lanes])[lanes - 1]
 }
 
 test "the same reflector has the same strength at any distance" {
@@ -26,4 +25,18 @@ test "strengths match the plain version's" (is_extreme: Bool, amplitude: u16) {
   reference = 100.0 / plain.strength(setup, F64(path_um) / 1000.0, 1)
   error = F64(strength_at(setup, path_um, amplitude)) - expected
   expect error.abs() <= expected * (0.000_001 + 0.02 / reference)
+}
+
+test "the quiet limit is the last amplitude that isn't above the level" (is_extreme: Bool) {
+  level = ReportingLevel.units(any_between(1, if is_extreme { 100_000 } else { 1000 }))
+  setup = Setup { ..any_setup(is_extreme), reporting_level_percent: level }
+  calibration = Calibration(setup)
+  for _ in 0..10 {
+    path_um = any_between(0, if is_extreme { 17_500_000 } else { 400_000 })
+    limit = calibration.quiet_limits([F32(path_um); lanes])[0]
+    expect strength_at(setup, path_um, limit) <= calibration.reporting_level
+    if limit < u16.max_value() {
+      expect strength_at(setup, path_um, limit + 1) > calibration.reporting_level
+    }
+  }
 }

@@ -35,9 +35,22 @@ pub type ZoneMap {
   cap: BeadWindow,
   // The beam starts at the outer surface, but can't enter the cap until it has crossed the wall.
   first_leg_um: F32,
+  // No sample beyond these offsets is in the weld body or on a fusion face.
+  pub readonly leftmost_um: F32,
+  pub readonly rightmost_um: F32,
 }
 
+// This is far more than an F32's rounding can move a face.
+const rounding_margin_um = 10
+
 pub fn ZoneMap.new(setup: Setup, facing: Facing) -> ZoneMap {
+  var leftmost_um = Int.max_value(), rightmost_um = Int.min_value()
+  for point in setup.outline {
+    leftmost_um = min(leftmost_um, point.left_mm.units)
+    rightmost_um = max(rightmost_um, point.right_mm.units)
+  }
+
+  reach_um = setup.tolerance_mm.units + rounding_margin_um
   ZoneMap {
     left_face: Polyline(setup.outline.map(point => (point.depth_mm.units, point.left_mm.units))),
     right_face: Polyline(setup.outline.map(point => (point.depth_mm.units, point.right_mm.units))),
@@ -46,6 +59,8 @@ pub fn ZoneMap.new(setup: Setup, facing: Facing) -> ZoneMap {
     root: bead_window(setup, setup.root, inner_surface_phase, facing),
     cap: bead_window(setup, setup.cap, 0, facing),
     first_leg_um: F32(F64(setup.wall_mm.units) / setup.beam_angle_deg.to_radians().cos()),
+    leftmost_um: F32(leftmost_um - reach_um),
+    rightmost_um: F32(rightmost_um + reach_um),
   }
 }
 

@@ -1,11 +1,12 @@
-import ./beam { Beam }
+import ./beam { Probe, lanes }
 import ./fixtures { any_between, any_setup, any_shot, example_setup, example_shot }
 import ./plain
 import ./scan { Shot }
 import ./setup { OutlinePoint }
 
 fn zone_of(setup: Setup, shot: Shot, sample: Int) -> Zone {
-  Zone.from_code(ZoneMap(setup, shot.facing).label(Beam(setup, shot).fold(u16(sample)))[0])
+  row = Probe(setup).beam(shot).fold([u16(sample); lanes])
+  Zone.from_code(ZoneMap(setup, shot.facing).label(row)[0])
 }
 
 // The zone of an echo from `offset` mm, after the 60° beam has dropped and climbed `down` mm in
