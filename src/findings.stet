@@ -1,125 +1,205 @@
 // Gathers hits into findings. The probe can't tell apart reflectors that are within a beam's width
 // of each other, so hits stay together unless a wider gap separates them, around the pipe, in depth
 // or in offset. Hits of different kinds are always apart, so that a bead can't swallow a flaw.
-import ./locate { Hit }
+//
+// Hits that have no such gap among themselves are a cluster. No other hits can open a gap in it, so
+// it's sure to end up in one finding, and only its extent has to be kept. Two clusters with no gap
+// between their extents make a larger one. So the findings don't depend on which are joined first.
+import ./locate { Hit, Hits }
 import ./setup { Setup }
 import ./zones { Kind }
 
-// The ends of a range, in micrometers. Around the pipe, `to` is less than `from` across the datum.
-pub data Span { from: Int, to: Int }
+// A run is only compared with this many of the newest clusters. `gather` makes any other joins.
+const recent_clusters = 8
 
-pub data Finding { hits: List<Hit>, peak: Hit, around: Span, depth: Span, offset: Span }
+// The ends of a range, in micrometers. Around the pipe, `to` is less than `from` across the datum.
+pub data Span { from: i32, to: i32 }
+
+// The peak is the strongest hit, or the first of those in the scan.
+pub data Finding { hit_count: Size, peak: Hit, around: Span, depth: Span, offset: Span }
 
 pub fn Finding.kind(self) -> Kind { @peak.zone.kind }
 
+// Unlike a finding, a cluster never runs across the datum.
+pub type Cluster = Finding
+
+// `places` says which finding each cluster went into, counting from 0.
+pub data Gathered { findings: List<Finding>, places: List<Size> }
+
 type Axis = kind | around | depth | offset
 
-pub spec fn times_in(hits: [Hit], wanted: Hit) -> Int { hits.count(hit => identical(hit, wanted)) }
+// Returns the cluster of a shot's hits that begins at `first`, and goes on until there's a gap.
+pub inline fn run_from(hits: Hits, first: Size, max_gap_um: i32) -> Cluster {
+  require first < hits.count
+
+  kinds = hits.kinds[..hits.count]
+  depths = hits.depths_um[..hits.count]
+  offsets = hits.offsets_um[..hits.count]
+  strengths = hits.strengths[..hits.count]
+
+  var depth = Span { from: depths[first], to: depths[first] }
+  var peak = first, peak_strength = strengths[first], end = first + 1
+  while end < hits.count {
+    is_joined = (kinds[end] == kinds[first])
+      & ((Int(depths[end]) - depths[end - 1]).abs() <= max_gap_um)
+      & ((Int(offsets[end]) - offsets[end - 1]).abs() <= max_gap_um)
+    if not is_joined { break }
+
+    depth = Span { from: min(depth.from, depths[end]), to: max(depth.to, depths[end]) }
+    if strengths[end] > peak_strength { (peak, peak_strength) = (end, strengths[end]) }
+    end += 1
+  }
+
+  // A shot's offsets only go one way.
+  (near, far) = (offsets[first], offsets[end - 1])
+  Cluster {
+    hit_count: end - first,
+    peak: hits.at(peak),
+    around: Span { from: i32(hits.around_um), to: i32(hits.around_um) },
+    depth,
+    offset: Span { from: min(near, far), to: max(near, far) },
+  }
+}
+
+// Joins a run to one of the clusters, or adds it to them. Returns which one has it.
+pub inline fn add_run(edit clusters: List<Cluster>, run: Cluster, max_gap_um: i32) -> Size {
+  for i in reverse max(clusters.size - recent_clusters, 0)..clusters.size {
+    if clusters[i].touches(run, max_gap_um) {
+      clusters[i].join(run)
+      return i
+    }
+  }
+
+  clusters.push(run)
+  clusters.size - 1
+}
+
+inline fn Finding.touches(self, other: Cluster, max_gap_um: i32) -> Bool {
+  (@kind() == other.kind())
+    & (@around.gap_to(other.around) <= max_gap_um)
+    & (@depth.gap_to(other.depth) <= max_gap_um)
+    & (@offset.gap_to(other.offset) <= max_gap_um)
+}
+
+inline fn Finding.join(edit self, other: Cluster) {
+  @hit_count += other.hit_count
+  if is_stronger(other.peak, @peak) { @peak = other.peak }
+  @around = @around.joined(other.around)
+  @depth = @depth.joined(other.depth)
+  @offset = @offset.joined(other.offset)
+}
+
+inline fn is_stronger(a: Hit, b: Hit) -> Bool {
+  a.strength > b.strength or (a.strength == b.strength and (a.shot, a.sample) < (b.shot, b.sample))
+}
+
+// This is negative if they overlap.
+inline fn Span.gap_to(self, other: Span) -> Int {
+  max(Int(other.from) - @to, Int(@from) - other.to)
+}
+
+inline fn Span.joined(self, other: Span) -> Span {
+  Span { from: min(@from, other.from), to: max(@to, other.to) }
+}
 
 // Returns likely flaws first, and each kind in order around the pipe.
-pub fn gather(take hits: List<Hit>, setup: Setup) -> List<Finding> {
-  // No hit is lost, repeated or changed.
-  claim every hit: Hit {
-    result.sum(finding => times_in(finding.hits, hit)) == times_in(old hits, hit)
-  }
+pub fn gather(clusters: [Cluster], setup: Setup) -> Gathered {
+  // No hit is lost or counted twice.
+  tested claim result.findings.sum(it => it.hit_count) == clusters.sum(it => it.hit_count)
 
-  var findings = List<Finding>(), pending = List<List<Hit>>()
-  if not hits.is_empty() { pending.push(hits) }
+  ring = Ring { lap_um: setup.lap_um(), max_gap_um: setup.beam_width_mm.units }
+
+  // A group is a range of `order`, which has the clusters' positions.
+  var order = List.filled_by(clusters.size, i => i)
+  var pending = List<(Size, Size)>(), done = List<(Finding, Size, Size)>()
+  if not clusters.is_empty() { pending.push((0, clusters.size)) }
 
   // A cut along one axis can open up a gap along another, so each part is tried again.
-  while pending.pop() is some(group) {
-    invariant every hit: Hit {
-      findings.sum(finding => times_in(finding.hits, hit))
-          + pending.sum(part => times_in(part, hit))
-        == times_in(old hits, hit)
-    }
-
-    var parts = cut_at_any_gaps(group, setup)
-    if parts.size == 1 {
-      findings.push(summarize(parts.remove(0), setup))
-    } else {
-      pending.append(parts)
+  while pending.pop() is some((from, to)) {
+    if not ring.cut_at_any_gaps(clusters, edit order[from..to], from, edit pending) {
+      done.push((ring.summarize(clusters, edit order[from..to]), from, to))
     }
   }
 
-  findings.sort_by(it => (Int(it.kind()), it.around.from, it.depth.from, it.offset.from))
-  findings
+  done.sort_by(((it, _, _)) => (Int(it.kind()), it.around.from, it.depth.from, it.offset.from))
+  var places = List<Size>.filled(clusters.size, 0)
+  for place, (_, from, to) in done {
+    for i in order[from..to] { places[i] = place }
+  }
+
+  Gathered { findings: done.map(it => it.0), places }
 }
 
-// Cuts along the first axis that has a gap. If none has, there's only one part.
-fn cut_at_any_gaps(take hits: List<Hit>, setup: Setup) -> List<List<Hit>> {
-  claim every hit: Hit {
-    result.sum(part => times_in(part, hit)) == times_in(old hits, hit)
-  }
+// The way around the pipe, and the widest gap that doesn't separate hits.
+data Ring { lap_um: Int, max_gap_um: Int }
+
+// Cuts a group along the first axis that has a gap, and adds the parts' ranges to `parts`, counting
+// from `start`. Returns false if there's no gap.
+fn Ring.cut_at_any_gaps(
+  self,
+  clusters: [Cluster],
+  edit group: [Int],
+  start: Size,
+  edit parts: List<(Size, Size)>,
+) -> Bool {
+  if group.size == 1 { return false }
 
   for axis in Axis.all {
-    invariant every hit: Hit { times_in(hits, hit) == times_in(old hits, hit) }
+    origin = if axis is :around { @start_around(clusters, edit group) } else { 0 }
+    max_gap = if axis is :kind { 0 } else { @max_gap_um }
+    group.sort_by_int(i => @extent(clusters[i], axis, origin).0)
 
-    origin = if axis is :around { start_around(hits, setup) } else { 0 }
-    max_gap = if axis is :kind { 0 } else { setup.beam_width_mm.units }
-    hits.sort_by_int(hit => coordinate(hit, axis, origin, setup))
-
-    var parts = List<List<Hit>>(), start = 0
-    for i in 1..hits.size {
-      invariant every hit: Hit {
-        parts.sum(part => times_in(part, hit)) == times_in(hits[..start], hit)
+    var cut = 0, reach = @extent(clusters[group[0]], axis, origin).1
+    for at in 1..group.size {
+      (from, to) = @extent(clusters[group[at]], axis, origin)
+      if from - reach > max_gap {
+        parts.push((start + cut, start + at))
+        cut = at
       }
 
-      gap = coordinate(hits[i], axis, origin, setup) - coordinate(hits[i - 1], axis, origin, setup)
-      if gap > max_gap {
-        parts.push(copy hits[start..i])
-        start = i
-      }
+      reach = max(reach, to)
     }
 
-    if not parts.is_empty() {
-      parts.push(copy hits[start..])
-      return parts
+    if cut > 0 {
+      parts.push((start + cut, start + group.size))
+      return true
     }
   }
 
-  [hits]
+  false
 }
 
-// The way around the pipe is measured from `origin`.
-fn coordinate(hit: Hit, axis: Axis, origin: Int, setup: Setup) -> Int {
+// The way around the pipe is measured from `origin`, which mustn't be inside the cluster.
+inline fn Ring.extent(self, cluster: Cluster, axis: Axis, origin: Int) -> (Int, Int) {
   match axis {
-    :kind => Int(hit.zone.kind)
-    :around => hit.around_um - origin + if hit.around_um < origin { setup.lap_um() } else { 0 }
-    :depth => hit.depth_um
-    :offset => hit.offset_um
+    :kind => (Int(cluster.kind()), Int(cluster.kind()))
+    :around => {
+      shift = if cluster.around.from < origin { @lap_um - origin } else { -origin }
+      (cluster.around.from + shift, cluster.around.to + shift)
+    }
+    :depth => (cluster.depth.from, cluster.depth.to)
+    :offset => (cluster.offset.from, cluster.offset.to)
   }
 }
 
 // Returns a hit's position that comes just after a gap, so that measuring from it doesn't cut
 // through hits that run across the datum. If they ring the pipe, it's the first after the datum.
-fn start_around(hits: [Hit], setup: Setup) -> Int {
-  var positions = hits.map(hit => Int(hit.around_um))
-  positions.sort_by_int(position => position)
-  var previous = positions[positions.size - 1] - setup.lap_um()
-  for position in positions {
-    if position - previous > setup.beam_width_mm.units { return position }
-    previous = position
+fn Ring.start_around(self, clusters: [Cluster], edit group: [Int]) -> i32 {
+  group.sort_by_int(i => clusters[i].around.from)
+  var reach = Int.min_value()
+  for i in group { reach = max(reach, clusters[i].around.to - @lap_um) }
+  for i in group {
+    if clusters[i].around.from - reach > @max_gap_um { return clusters[i].around.from }
+    reach = max(reach, clusters[i].around.to)
   }
 
-  positions[0]
+  clusters[group[0]].around.from
 }
 
-fn summarize(take hits: List<Hit>, setup: Setup) -> Finding {
-  claim every hit: Hit { times_in(result.hits, hit) == times_in(old hits, hit) }
-
-  hits.sort_by_int(hit => (Int(hit.shot) << 16) + hit.sample)
-  origin = start_around(hits, setup)
-  last = hits.max_by(hit => coordinate(hit, :around, origin, setup)) else panic("a group has hits")
-  peak = hits.min_by(hit => -hit.strength) else panic("a group has hits")
-  around = Span { from: origin, to: last.around_um }
-  depth = span_of(hits, hit => hit.depth_um)
-  offset = span_of(hits, hit => hit.offset_um)
-  Finding { hits, peak, around, depth, offset }
-}
-
-fn span_of(hits: [Hit], value: fn(Hit) -> Int) -> Span {
-  var from = Int.max_value(), to = Int.min_value()
-  for hit in hits { (from, to) = (min(from, value(hit)), max(to, value(hit))) }
-  Span { from, to }
+fn Ring.summarize(self, clusters: [Cluster], edit group: [Int]) -> Finding {
+  origin = @start_around(clusters, edit group)
+  last = group.max_by(i => @extent(clusters[i], :around, origin).1) else panic("a group has hits")
+  var finding = clusters[group[0]]
+  for i in group[1..] { finding.join(clusters[i]) }
+  Finding { ..finding, around: Span { from: origin, to: clusters[last].around.to } }
 }

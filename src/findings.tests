@@ -1,9 +1,32 @@
-import ./fixtures { example_setup, hit_at }
+import ./fixtures { any_hits, example_setup, hit_at, shot_hits }
+import ./model
+import ./setup { Mm }
 import ./zones { Zone }
+
+// Returns the findings, with the hits of each. Neighbors from one shot are passed in together.
+fn gather_hits(hits: [Hit], setup: Setup) -> List<(Finding, List<Hit>)> {
+  max_gap_um = i32(setup.beam_width_mm.units)
+  var clusters = List<Cluster>(), owners = List<Size>()
+  for shot in hits.chunks_by(hit => (hit.shot, hit.around_um)) {
+    var first = 0
+    while first < shot.size {
+      run = run_from(shot_hits(shot), first, max_gap_um)
+      owners.grow_by(run.hit_count, add_run(edit clusters, run, max_gap_um))
+      first += run.hit_count
+    }
+  }
+
+  gathered = gather(clusters, setup)
+  var found = gathered.findings.map(it => (it, List<Hit>()))
+  for i, hit in hits { found[gathered.places[owners[i]]].1.push(hit) }
+  found
+}
+
+fn findings_of(hits: [Hit]) -> List<Finding> { gather_hits(hits, example_setup()).map(it => it.0) }
 
 // The example's beam is 4 mm wide, and its pipe 1,000 mm around.
 fn stretches(take hits: List<Hit>) -> List<(Int, Int)> {
-  gather(hits, example_setup()).map(it => (it.around.from / 1000, it.around.to / 1000))
+  findings_of(hits).map(it => (Int(it.around.from) / 1000, Int(it.around.to) / 1000))
 }
 
 expect stretches([]) == []
@@ -29,13 +52,13 @@ test "a finding can run across the datum, or right around the pipe" {
 
 test "a bead's echo doesn't swallow a flaw at the same place, however loud it is" {
   bead = Hit { ..hit_at(10, zone: :root_bead), strength: 900.0 }
-  expect gather([bead, hit_at(11)], example_setup()).map(it => it.kind()) == [:flaw, :shape]
+  expect findings_of([bead, hit_at(11)]).map(it => it.kind()) == [:flaw, :shape]
 }
 
 test "a finding has its extent and its strongest hit" {
   peak = Hit { ..hit_at(11, 9, -3, :fusion_face), sample: 1, strength: 80.0 }
-  [finding] = gather([hit_at(12, 8, -1), peak, hit_at(10, 11, -5)], example_setup())
-    else panic("expected one finding")
+  [finding] =
+    findings_of([hit_at(12, 8, -1), peak, hit_at(10, 11, -5)]) else panic("expected one finding")
   expect finding.peak == peak
   expect finding.depth == Span { from: 8000, to: 11_000 }
   expect finding.offset == Span { from: -5000, to: -1000 }
@@ -60,15 +83,27 @@ test "each hit is in one finding, with its neighbors" (places: List<(Place, Plac
     hits.push(Hit { ..hit_at(around, depth, offset - 10, zone), shot: u32(i) })
   }
 
-  findings = gather(hits, Setup { ..example_setup(), circumference_mm: 20 })
-  expect findings.flat_map(it => it.hits).sorted_by(hit => hit.shot) == hits
-  for finding in findings {
-    for hit in finding.hits {
+  findings = gather_hits(hits, Setup { ..example_setup(), circumference_mm: 20 })
+  expect findings.flat_map(it => it.1).sorted_by(hit => hit.shot) == hits
+  for (finding, members) in findings {
+    expect finding.hit_count == members.size
+    for hit in members {
       expect hit.zone.kind == finding.kind()
       expect finding.around.holds(hit.around_um)
       expect finding.depth.holds(hit.depth_um) and finding.offset.holds(hit.offset_um)
       neighbors = hits.filter(other => other.zone.kind == hit.zone.kind and is_close(hit, other))
-      expect neighbors.all(other => finding.hits.has(other))
+      expect neighbors.all(other => members.has(other))
     }
   }
+}
+
+test "the findings are exactly those that cutting up all the hits gives" (width: Place) {
+  setup = Setup {
+    ..example_setup(),
+    circumference_mm: 20,
+    beam_width_mm: Mm.units(1000 + 250 * width),
+  }
+
+  hits = any_hits()
+  expect gather_hits(hits, setup) == model.gather(hits, setup)
 }

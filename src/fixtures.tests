@@ -1,8 +1,10 @@
 // Setups, shots and scan files for the tests of several modules.
 import sim
-import ./locate { Hit }
+import ./beam { lanes }
+import ./locate { Hit, Hits }
 import ./scan { Shot }
 import ./setup { Bead, Microseconds, Mm, OutlinePoint, ReferencePoint, Setup }
+import ./tally { Tally }
 import ./zones { Zone }
 
 pub const example_json: Str = embed "../examples/setup.json"
@@ -144,4 +146,50 @@ pub fn hit_at(around: Int, depth: Int = 10, offset: Int = 0, zone: Zone = :weld_
     offset_um: i32(1000 * offset),
     strength: 60.0,
   }
+}
+
+// The hits have to be from one shot, with offsets that only go one way.
+pub fn shot_hits(hits: [Hit]) -> Hits {
+  padded = hits + List.filled(lanes, hits[0])
+  Hits {
+    shot: hits[0].shot,
+    around_um: hits[0].around_um,
+    count: hits.size,
+    samples: padded.map(hit => hit.sample),
+    zones: padded.map(hit => hit.zone.code()),
+    kinds: padded.map(hit => u32(Int(hit.zone.kind))),
+    depths_um: padded.map(hit => i32(hit.depth_um)),
+    offsets_um: padded.map(hit => hit.offset_um),
+    strengths: padded.map(hit => hit.strength),
+  }
+}
+
+// Adds each hit as a shot of its own.
+pub fn tally_of(setup: Setup, hits: [Hit]) -> Tally {
+  var tally = Tally(setup)
+  for hit in hits { _ = tally.add(shot_hits([hit])) }
+  tally
+}
+
+// Draws the hits of a few shots of a pipe that's 20 mm around, in the order of the scan. Some are
+// as strong as others, and some are just a beam's width apart.
+pub fn any_hits() -> List<Hit> {
+  var hits = List<Hit>()
+  for shot in 0..Sim.below(24) {
+    around = Sim.below(20)
+    step = sim.one_of([-1, 1])
+    var depth = Sim.below(21), offset = Sim.below(60) - 30, zone = sim.one_of(Zone.all)
+    for sample in 0..sim.one_of([1, 1, 2, 5, 16, 17, 40]) {
+      strength = F32(60 + Sim.below(3))
+      hit = hit_at(around, depth, offset, zone)
+      hits.push(Hit { ..hit, shot: u32(shot), sample: u16(sample), strength })
+      if Sim.below(4) > 0 { continue }
+
+      depth = (depth + Sim.below(11) - 5).clamp(0, 20)
+      offset += step * Sim.below(6)
+      if Sim.below(4) == 0 { zone = sim.one_of(Zone.all) }
+    }
+  }
+
+  hits
 }

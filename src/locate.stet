@@ -5,7 +5,7 @@ import ./scan { Shot }
 import ./screen { Picks }
 import ./setup { Setup }
 import ./strength { Calibration }
-import ./zones { Zone, ZoneMap }
+import ./zones { KindCode, Zone, ZoneCode, ZoneMap }
 
 // A sample that's above the reporting level. Shots and samples are numbered from 0.
 pub data Hit {
@@ -16,6 +16,45 @@ pub data Hit {
   depth_um: u32,
   offset_um: i32,
   strength: F32,
+}
+
+// One shot's hits, in order, with a list for each field so that vector code can read and write
+// them. The lists are reused, and have stale items after `count`.
+pub data Hits {
+  shot: u32 = 0,
+  around_um: u32 = 0,
+  count: Size = 0,
+  samples: List<u16> = [],
+  zones: List<ZoneCode> = [],
+  kinds: List<KindCode> = [],
+  depths_um: List<i32> = [],
+  offsets_um: List<i32> = [],
+  strengths: List<F32> = [],
+}
+
+pub inline fn Hits.at(self, i: Size) -> Hit {
+  Hit {
+    shot: @shot,
+    sample: @samples[i],
+    zone: Zone.from_code(@zones[i]),
+    around_um: @around_um,
+    depth_um: u32(@depths_um[i]),
+    offset_um: @offsets_um[i],
+    strength: @strengths[i],
+  }
+}
+
+// Leaves a row to spare, so that one can be read from any hit.
+fn Hits.make_room(edit self, count: Size) {
+  size = count + lanes
+  if @samples.size >= size { return }
+
+  @samples.grow_to(size, 0)
+  @zones.grow_to(size, 0)
+  @kinds.grow_to(size, 0)
+  @depths_um.grow_to(size, 0)
+  @offsets_um.grow_to(size, 0)
+  @strengths.grow_to(size, 0.0)
 }
 
 pub type Locator {
@@ -36,14 +75,15 @@ pub fn Locator.new(setup: Setup) -> Locator {
   }
 }
 
-// Adds a hit to `hits` for each of the picks, in order.
-pub simd fn Locator.locate(self, number: u32, shot: Shot, picks: Picks, edit hits: List<Hit>) {
-  tested claim hits.size >= old hits.size
-  tested claim every i, hit in old hits { identical(hits[i], hit) }
-  tested claim every i in old hits.size..hits.size {
-    hits[i].depth_um <= @probe.wall_um and hits[i].around_um == shot.around_um
-  }
+// Replaces `hits` with a hit for each of the picks.
+pub simd fn Locator.locate(self, number: u32, shot: Shot, picks: Picks, edit hits: Hits) {
+  tested claim hits.count == picks.count and hits.around_um == shot.around_um
+  tested claim every i in 0..hits.count { 0 <= hits.depths_um[i] <= @probe.wall_um }
 
+  (hits.shot, hits.around_um, hits.count) = (number, u32(shot.around_um), picks.count)
+  if picks.count == 0 { return }
+
+  hits.make_room(picks.count)
   sound = @probe.beam(shot)
   zone_map = if shot.facing is :left { @leftward } else { @rightward }
   for first in 0..picks.count by lanes {
@@ -51,17 +91,21 @@ pub simd fn Locator.locate(self, number: u32, shot: Shot, picks: Picks, edit hit
     at = sound.fold(samples)
     strengths = @calibration.strengths(row_at(picks.amplitudes, first), at.path_um)
     labels = zone_map.label(at)
-    for k in 0..min(lanes, picks.count - first) {
-      hits.push(Hit {
-        shot: number,
-        sample: samples[k],
-        zone: Zone.from_code(labels[k]),
-        around_um: u32(shot.around_um),
-        depth_um: at.depth_um[k],
-        offset_um: i32(at.offset_um[k].round().to_int() else panic("an offset is finite")),
-        strength: strengths[k],
-      })
+
+    var kinds = [KindCode(0); lanes], depths_um = [i32(0); lanes], offsets_um = [i32(0); lanes]
+    for k in 0..lanes {
+      kinds[k] = zones.kind_code(labels[k])
+      depths_um[k] = i32(at.depth_um[k])
+      offsets_um[k] = i32(at.offset_um[k].round())
     }
+
+    end = first + lanes
+    hits.samples[first..end].copy_from(samples)
+    hits.zones[first..end].copy_from(labels)
+    hits.kinds[first..end].copy_from(kinds)
+    hits.depths_um[first..end].copy_from(depths_um)
+    hits.offsets_um[first..end].copy_from(offsets_um)
+    hits.strengths[first..end].copy_from(strengths)
   }
 }
 

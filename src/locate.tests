@@ -4,14 +4,14 @@ import ./plain
 import ./screen { Screen }
 
 fn hits_of(setup: Setup, shot: Shot, amplitudes: [u16]) -> List<Hit> {
-  var hits = List<Hit>()
+  var hits = Hits {}
   sized = Shot { ..shot, sample_count: u16(amplitudes.size) }
   locator = Locator(setup)
   var screen = Screen(), picks = Picks {}
   sound = locator.probe.beam(sized)
   screen.pick(locator.calibration, sized, sound, amplitude_bytes(amplitudes), edit picks)
   locator.locate(7, sized, picks, edit hits)
-  hits
+  List.filled_by(hits.count, i => hits.at(i))
 }
 
 fn sees_weld(setup: Setup, shot: Shot) -> Bool { Locator(setup).sees_weld(shot) }
@@ -89,7 +89,7 @@ test "the hits are exactly those that locating every sample gives" (is_extreme: 
   setup = any_setup(is_extreme)
   shot = any_shot(is_extreme, max_samples: 200)
   amplitudes = List.filled_by(shot.sample_count, _ => u16(any_between(0, 65_535)))
-  expect hits_of(setup, shot, amplitudes) == model.hits(setup, 7, shot, amplitudes)
+  expect hits_of(setup, shot, amplitudes) == model.shot_hits(setup, 7, shot, amplitudes)
 }
 
 test "a shot looks at the weld exactly if trying every sample says so" (is_extreme: Bool) {

@@ -79,7 +79,7 @@ fn check_output(options: Options, output: cli.File) {
 // The report comes last, so that a verdict is only printed once the files are saved.
 fn write_results(options: Options, job: Setup, results: Results) {
   if options.samples is some(file) {
-    io.save_or_print(file.path(), add => samples.write_csv(results.findings, add))
+    io.save_or_print(file.path(), add => samples.write_csv(results.spots, add))
   }
 
   if options.svg is some(file) {

@@ -2,6 +2,7 @@
 // give exactly these answers. The arithmetic for a row of samples is the program's own, and is
 // tested against plain.tests.
 import ./beam { Probe, lanes }
+import ./findings { Finding, Span }
 import ./locate { Hit }
 import ./scan { Shot }
 import ./setup { Setup }
@@ -42,7 +43,7 @@ fn locate_all(setup: Setup, number: u32, shot: Shot, amplitudes: [u16]) -> List<
   located
 }
 
-pub fn hits(setup: Setup, number: u32, shot: Shot, amplitudes: [u16]) -> List<Hit> {
+pub fn shot_hits(setup: Setup, number: u32, shot: Shot, amplitudes: [u16]) -> List<Hit> {
   level = F32(F64(setup.reporting_level_percent))
   locate_all(setup, number, shot, amplitudes).map(it => it.0).filter(hit => hit.strength > level)
 }
@@ -52,3 +53,85 @@ pub fn sees_weld(setup: Setup, shot: Shot) -> Bool {
   locate_all(setup, 0, shot, List.filled(shot.sample_count, u16(0)))
     .any(((hit, path_um)) => hit.zone is :weld_body | :fusion_face and path_um <= last_path_um)
 }
+
+type Axis = kind | around | depth | offset
+
+// Returns each finding with its hits, which are in the order of the scan.
+pub fn gather(hits: [Hit], setup: Setup) -> List<(Finding, List<Hit>)> {
+  var found = List<(Finding, List<Hit>)>(), pending = List<List<Hit>>()
+  if not hits.is_empty() { pending.push(copy hits) }
+  while pending.pop() is some(group) {
+    parts = cut_at_any_gaps(group, setup)
+    if parts.size == 1 {
+      in_order = parts[0].sorted_by(hit => (hit.shot, hit.sample))
+      found.push((summarize(in_order, setup), in_order))
+    } else {
+      pending.append(parts)
+    }
+  }
+
+  found.sorted_by(((it, _)) => (Int(it.kind()), it.around.from, it.depth.from, it.offset.from))
+}
+
+// Cuts along the first axis that has a gap. If none has, there's only one part.
+fn cut_at_any_gaps(take hits: List<Hit>, setup: Setup) -> List<List<Hit>> {
+  for axis in Axis.all {
+    origin = if axis is :around { start_around(hits, setup) } else { 0 }
+    max_gap = if axis is :kind { 0 } else { setup.beam_width_mm.units }
+    hits.sort_by_int(hit => coordinate(hit, axis, origin, setup))
+
+    var parts = List<List<Hit>>(), start = 0
+    for i in 1..hits.size {
+      gap = coordinate(hits[i], axis, origin, setup) - coordinate(hits[i - 1], axis, origin, setup)
+      if gap > max_gap {
+        parts.push(copy hits[start..i])
+        start = i
+      }
+    }
+
+    if not parts.is_empty() {
+      parts.push(copy hits[start..])
+      return parts
+    }
+  }
+
+  [hits]
+}
+
+// The way around the pipe is measured from `origin`.
+fn coordinate(hit: Hit, axis: Axis, origin: Int, setup: Setup) -> Int {
+  match axis {
+    :kind => Int(hit.zone.kind)
+    :around => hit.around_um - origin + if hit.around_um < origin { setup.lap_um() } else { 0 }
+    :depth => hit.depth_um
+    :offset => hit.offset_um
+  }
+}
+
+// Returns a hit's position that comes just after a gap, so that measuring from it doesn't cut
+// through hits that run across the datum. If they ring the pipe, it's the first after the datum.
+fn start_around(hits: [Hit], setup: Setup) -> Int {
+  var positions = hits.map(hit => Int(hit.around_um))
+  positions.sort_by_int(position => position)
+  var previous = positions[positions.size - 1] - setup.lap_um()
+  for position in positions {
+    if position - previous > setup.beam_width_mm.units { return position }
+    previous = position
+  }
+
+  positions[0]
+}
+
+fn summarize(hits: [Hit], setup: Setup) -> Finding {
+  origin = start_around(hits, setup)
+  last = hits.max_by(hit => coordinate(hit, :around, origin, setup)) else panic("a group has hits")
+  Finding {
+    hit_count: hits.size,
+    peak: hits.min_by(hit => -hit.strength) else panic("a group has hits"),
+    around: Span { from: i32(origin), to: i32(last.around_um) },
+    depth: span_of(hits.map(hit => i32(hit.depth_um)).sorted()),
+    offset: span_of(hits.map(hit => hit.offset_um).sorted()),
+  }
+}
+
+fn span_of(sorted: [i32]) -> Span { Span { from: sorted[0], to: sorted[sorted.size - 1] } }

@@ -119,7 +119,7 @@ fn ticks(low: Int, high: Int, pixels: F64) -> List<Int> {
 fn echoes(results: Results, frame: Frame) -> Html {
   columns = (frame.width() / cell_size).ceil().to_int_clamped(1, 1000)
   rows = (frame.height() / cell_size).ceil().to_int_clamped(1, 1000)
-  grid = Grid(frame.view, columns, rows, results.findings)
+  grid = Grid(frame.view, columns, rows, results.spots)
   (width, height) = (frame.width() / F64(columns), frame.height() / F64(rows))
 
   var parts = List<Html>()

@@ -1,11 +1,10 @@
 import ./coverage { Stretch }
-import ./findings
-import ./fixtures { any_setup, example_setup, hit_at }
+import ./fixtures { any_setup, example_setup, hit_at, tally_of }
 import ./locate { Hit }
 
 fn picture_of(setup: Setup, take hits: List<Hit>, take stretches: List<Stretch> = []) -> Text {
-  found = findings.gather(hits, setup)
-  svg(setup, Results { shot_count: 1, sample_count: 1, findings: found, stretches })
+  (findings, spots) = tally_of(setup, hits).finish(setup)
+  svg(setup, Results { shot_count: 1, sample_count: 1, findings, spots, stretches })
 }
 
 expect ticks(-26, 26, 840.0) == [-25, -20, -15, -10, -5, 0, 5, 10, 15, 20, 25]

@@ -11,7 +11,7 @@ type Tenths = Decimal(1)
 pub fn text(setup: Setup, results: Results) -> Text {
   sections = [
     counts(setup, results),
-    sketch.draw(setup, results.findings),
+    sketch.draw(setup, results.spots),
     findings_table(results.findings),
     stretches_table(results.stretches),
     "{verdict(results)}\n",
@@ -20,7 +20,7 @@ pub fn text(setup: Setup, results: Results) -> Text {
 }
 
 fn counts(setup: Setup, results: Results) -> Text {
-  hits = results.findings.sum(finding => finding.hits.size)
+  hits = results.findings.sum(finding => finding.hit_count)
   """
     Shots: {results.shot_count.with_commas()}
     Samples: {results.sample_count.with_commas()}
@@ -44,7 +44,7 @@ fn findings_table(found: [Finding]) -> Text {
       span_text(finding.depth),
       span_text(finding.offset),
       "{finding.peak.strength.to_fixed(1)}%",
-      finding.hits.size.with_commas(),
+      finding.hit_count.with_commas(),
     ])
   }
 

@@ -1,19 +1,17 @@
 // Lists every hit as CSV, with the number of its finding, so that a finding can be traced back to
 // the scan. No cell needs quotes.
 import io
-import ./findings { Finding }
+import ./section { Spot }
 import ./setup { Mm }
 
-pub fn write_csv(found: [Finding], add: fn([u8]) fails io.Error) {
+pub fn write_csv(spots: [Spot], add: fn([u8]) fails io.Error) {
   add("finding,shot,sample,around_mm,depth_mm,offset_mm,strength_percent,zone\n")
   var line = ""
-  for i, finding in found {
-    for hit in finding.hits {
-      line.clear()
-      line.add("{i + 1},{hit.shot},{hit.sample},")
-      line.add("{Mm.units(hit.around_um)},{Mm.units(hit.depth_um)},{Mm.units(hit.offset_um)},")
-      line.add("{hit.strength.to_fixed(1)},{hit.zone.name}\n")
-      add(line)
-    }
+  for Spot { hit, finding } in spots {
+    line.clear()
+    line.add("{finding},{hit.shot},{hit.sample},")
+    line.add("{Mm.units(hit.around_um)},{Mm.units(hit.depth_um)},{Mm.units(hit.offset_um)},")
+    line.add("{hit.strength.to_fixed(1)},{hit.zone.name}\n")
+    add(line)
   }
 }

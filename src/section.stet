@@ -1,5 +1,4 @@
 // The cross-section of the weld, with the hits from all around the pipe laid over each other.
-import ./findings { Finding }
 import ./locate { Hit }
 import ./setup { Setup }
 
@@ -35,21 +34,20 @@ pub data Spot { hit: Hit, finding: Int }
 // The cells are in rows, from the outer surface down.
 pub data Grid { columns: Int, rows: Int, cells: List<Spot?>, hits_out_of_view: Int }
 
-pub fn Grid.new(view: View, columns: Int, rows: Int, found: [Finding]) -> Grid {
+pub fn Grid.new(view: View, columns: Int, rows: Int, spots: [Spot]) -> Grid {
   var cells = List<Spot?>.filled(columns * rows, none), hits_out_of_view = 0
-  for i, finding in found {
-    for hit in finding.hits {
-      if not view.shows(hit) {
-        hits_out_of_view += 1
-        continue
-      }
-
-      // The inner surface itself belongs to the last row.
-      row = Int(hit.depth_um) * rows / (view.wall_um + 1)
-      column = (hit.offset_um - view.left_um) * columns / view.width_um()
-      edit cell = cells[row * columns + column]
-      if cell is not some(spot) or outranks(hit, spot.hit) { cell = Spot { hit, finding: i + 1 } }
+  for spot in spots {
+    hit = spot.hit
+    if not view.shows(hit) {
+      hits_out_of_view += 1
+      continue
     }
+
+    // The inner surface itself belongs to the last row.
+    row = Int(hit.depth_um) * rows / (view.wall_um + 1)
+    column = (hit.offset_um - view.left_um) * columns / view.width_um()
+    edit cell = cells[row * columns + column]
+    if cell is not some(other) or outranks(hit, other.hit) { cell = spot }
   }
 
   Grid { columns, rows, cells, hits_out_of_view }

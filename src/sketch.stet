@@ -1,5 +1,4 @@
 // Draws the cross-section in characters, for the report.
-import ./findings { Finding }
 import ./section { Grid, Spot, View }
 import ./setup { Bead, Mm, Setup }
 
@@ -7,12 +6,12 @@ const columns = 72
 const min_rows = 6
 const max_rows = 20
 
-pub fn draw(setup: Setup, found: [Finding]) -> Text {
+pub fn draw(setup: Setup, spots: [Spot]) -> Text {
   view = View(setup)
 
   // A character is about twice as tall as it's wide.
   rows = (view.wall_um * columns / (2 * view.width_um())).clamp(min_rows, max_rows)
-  grid = Grid(view, columns, rows, found)
+  grid = Grid(view, columns, rows, spots)
 
   var text = "Cross-section (mm), from offset {view.left_um / 1000} to {view.right_um / 1000}\n"
   text.add("outer {surface(view, setup.cap, '^')}\n")

@@ -1,9 +1,8 @@
-import ./findings
-import ./fixtures { any_setup, example_setup, hit_at }
+import ./fixtures { any_setup, example_setup, hit_at, tally_of }
 import ./locate { Hit }
 
 fn sketch_of(take hits: List<Hit>) -> Text {
-  draw(example_setup(), findings.gather(hits, example_setup()))
+  draw(example_setup(), tally_of(example_setup(), hits).finish(example_setup()).1)
 }
 
 // The example's view is 52 mm wide, so its centerline begins column 36, after a margin of 6.

@@ -100,6 +100,15 @@ pub inline fn Zone.code(self) -> ZoneCode { u32(Int(self)) }
 
 pub fn Zone.from_code(code: ZoneCode) -> Zone { Zone.all[Int(code)] }
 
+// A kind's position in Kind.all.
+pub type KindCode = u32
+
+pub inline fn kind_code(zone: ZoneCode) -> KindCode {
+  u32(zone >= Zone.root_bead.code()) + u32(zone >= Zone.wedge.code())
+}
+
+expect Zone.all.all(zone => kind_code(zone.code()) == Int(zone.kind))
+
 pub inline fn ZoneMap.label(self, row: Positions) -> [ZoneCode; lanes] {
   var depths = [F32(0); lanes]
   for k in 0..lanes { depths[k] = F32(i32.wrap(row.depth_um[k])) }
