@@ -2,9 +2,11 @@
 import sim
 import ./beam { lanes }
 import ./locate { Hit, Hits }
+import ./picture
 import ./scan { Shot }
 import ./setup { Bead, Microseconds, Mm, OutlinePoint, ReferencePoint, Setup }
-import ./tally { Tally }
+import ./sketch
+import ./tally { Plan, Tally, Totals }
 import ./zones { Zone }
 
 pub const example_json: Str = embed "../examples/setup.json"
@@ -164,11 +166,15 @@ pub fn shot_hits(hits: [Hit]) -> Hits {
   }
 }
 
-// Adds each hit as a shot of its own.
-pub fn tally_of(setup: Setup, hits: [Hit]) -> Tally {
-  var tally = Tally(setup)
-  for hit in hits { _ = tally.add(shot_hits([hit])) }
-  tally
+pub fn full_plan(setup: Setup) -> Plan {
+  Plan { sketch: sketch.layout(setup), picture: picture.layout(setup), lists_hits: true }
+}
+
+// Neighbors from one shot are added together.
+pub fn totals_of(setup: Setup, hits: [Hit]) -> Totals {
+  var tally = Tally(setup, full_plan(setup))
+  for shot in hits.chunks_by(hit => (hit.shot, hit.around_um)) { _ = tally.add(shot_hits(shot)) }
+  tally.finish(setup)
 }
 
 // Draws the hits of a few shots of a pipe that's 20 mm around, in the order of the scan. Some are

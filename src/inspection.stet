@@ -1,12 +1,12 @@
 // Takes a scan a shot at a time. It keeps only the hits, so a scan can be larger than memory.
 import ./coverage { Coverage, Outcome, Stretch, strip_end, strip_start }
 import ./findings { Finding }
-import ./locate { Hits, Locator }
+import ./locate { Hit, Hits, Locator }
 import ./scan { Shot }
 import ./screen { Picks, Screen }
-import ./section { Spot }
+import ./section { Section }
 import ./setup { Setup }
-import ./tally { Tally }
+import ./tally { Plan, Tally, Totals }
 
 pub type Inspection {
   setup: Setup,
@@ -41,12 +41,18 @@ pub data Results {
   shot_count: Int,
   sample_count: Int,
   findings: List<Finding>,
-  spots: List<Spot>,
+  section: Section,
+  hits: List<(Hit, Size)>,
   stretches: List<Stretch>,
 }
 
-pub fn Inspection.new(setup: Setup) -> Inspection {
-  Inspection { setup, locator: Locator(setup), coverage: Coverage(setup), tally: Tally(setup) }
+pub fn Inspection.new(setup: Setup, plan: Plan) -> Inspection {
+  Inspection {
+    setup,
+    locator: Locator(setup),
+    coverage: Coverage(setup),
+    tally: Tally(setup, plan),
+  }
 }
 
 // A shot with poor contact is located like any other, since a flaw that it shows is still there.
@@ -82,13 +88,14 @@ pub fn Inspection.finish(take self) -> Results {
     }
   }
 
-  (found, spots) = @tally.finish(@setup)
+  Totals { findings: found, section, hits } = (take @tally).finish(@setup)
   Results {
     shot_count: @shot_count,
     sample_count: @sample_count,
     stretches: @coverage.stretches(@setup.one_side_is_enough),
     findings: found,
-    spots,
+    section,
+    hits,
   }
 }
 

@@ -8,6 +8,8 @@ import ./report
 import ./samples
 import ./scan
 import ./setup { Setup }
+import ./sketch
+import ./tally { Plan }
 
 // Locates ultrasonic echoes in a pipe weld, and lists the suspect stretches around the pipe.
 // Exits with 0 if the whole weld is clear, 1 if it isn't, 2 for bad input and 3 for lost output.
@@ -28,8 +30,8 @@ fn read_setup(file: cli.File) -> Setup {
   setup.parse(source) catch e { fail Failure.bad_input("{file.text()}: {e}") }
 }
 
-fn inspect(job: Setup, file: cli.FileOrDash) -> Results {
-  var inspected = Inspection(job), place = ""
+fn inspect(job: Setup, plan: Plan, file: cli.FileOrDash) -> Results {
+  var inspected = Inspection(job, plan), place = ""
   {
     var input = io.reader_or_stdin(file.path())
     _ = input.fill(scan.file_header_size)
@@ -79,7 +81,7 @@ fn check_output(options: Options, output: cli.File) {
 // The report comes last, so that a verdict is only printed once the files are saved.
 fn write_results(options: Options, job: Setup, results: Results) {
   if options.samples is some(file) {
-    io.save_or_print(file.path(), add => samples.write_csv(results.spots, add))
+    io.save_or_print(file.path(), add => samples.write_csv(results.hits, add))
   }
 
   if options.svg is some(file) {
@@ -99,7 +101,13 @@ fn run(options: Options) -> Bool {
   if options.samples is some(file) { check_output(options, file) }
   if options.svg is some(file) { check_output(options, file) }
   job = read_setup(options.setup)
-  results = inspect(job, options.scan)
+  plan = Plan {
+    sketch: sketch.layout(job),
+    picture: options.svg.map(_ => picture.layout(job)),
+    lists_hits: options.samples is not none,
+  }
+
+  results = inspect(job, plan, options.scan)
   write_results(options, job, results) catch io.Error(e) { fail Failure.lost_output(e.unquoted()) }
   results.is_clear()
 }

@@ -5,9 +5,10 @@ import ./beam { Probe, lanes }
 import ./findings { Finding, Span }
 import ./locate { Hit }
 import ./scan { Shot }
+import ./section { Layout, Spot }
 import ./setup { Setup }
 import ./strength { Calibration }
-import ./zones { Zone, ZoneMap }
+import ./zones { Kind, Zone, ZoneMap }
 
 // Locates every sample, however quiet, and gives its path too.
 fn locate_all(setup: Setup, number: u32, shot: Shot, amplitudes: [u16]) -> List<(Hit, F32)> {
@@ -135,3 +136,46 @@ fn summarize(hits: [Hit], setup: Setup) -> Finding {
 }
 
 fn span_of(sorted: [i32]) -> Span { Span { from: sorted[0], to: sorted[sorted.size - 1] } }
+
+// Returns the hit that stands for each cell that has any, and the position of its finding.
+fn cells(layout: Layout, found: [(Finding, List<Hit>)]) -> Map<Int, (Hit, Size)> {
+  view = layout.view
+  var best = Map<Int, (Hit, Size)>()
+  for i, (_, hits) in found {
+    for hit in hits.filter(it => view.left_um <= it.offset_um < view.right_um) {
+      row = Int(hit.depth_um) * layout.rows / (view.wall_um + 1)
+      column = (hit.offset_um - view.left_um) * layout.columns / view.width_um()
+      edit cell = best.get_or_insert(row * layout.columns + column, (hit, i))
+      if outranks(hit, cell.0) { cell = (hit, i) }
+    }
+  }
+
+  best
+}
+
+fn outranks(a: Hit, b: Hit) -> Bool {
+  if a.zone.kind == b.zone.kind {
+    a.strength > b.strength
+  } else {
+    Int(a.zone.kind) < Int(b.zone.kind)
+  }
+}
+
+pub fn sketch_spots(layout: Layout, found: [(Finding, List<Hit>)]) -> List<Spot?> {
+  var spots = List<Spot?>.filled(layout.columns * layout.rows, none)
+  for cell, (hit, finding) in cells(layout, found) {
+    spots[cell] = match hit.zone.kind {
+      :flaw => Spot.flaw(finding)
+      :shape => Spot.shape
+      :probe => Spot.probe
+    }
+  }
+
+  spots
+}
+
+pub fn picture_kinds(layout: Layout, found: [(Finding, List<Hit>)]) -> List<Kind?> {
+  var kinds = List<Kind?>.filled(layout.columns * layout.rows, none)
+  for cell, (hit, _) in cells(layout, found) { kinds[cell] = hit.zone.kind }
+  kinds
+}

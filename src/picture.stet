@@ -3,7 +3,7 @@ import markup
 import ./coverage { Status }
 import ./inspection { Results }
 import ./report
-import ./section { Grid, View }
+import ./section { Layout, View }
 import ./setup { Bead, Setup }
 import ./zones { Kind }
 
@@ -30,23 +30,39 @@ table status_color(status: Status) -> Str {
 }
 
 // Converts micrometers in the cross-section to pixels.
-data Frame { view: View, left: F64, surface: F64, scale: F64 }
+data Frame { view: View, left: F64, surface: F64, bottom: F64, scale: F64 }
+
+fn Frame.new(setup: Setup) -> Frame {
+  view = View(setup)
+  cap_um = setup.cap?.height_mm.units else 0
+  root_um = setup.root?.height_mm.units else 0
+  height_um = cap_um + view.wall_um + root_um
+  scale = min(plot_width / F64(view.width_um()), max_plot_height / F64(height_um))
+  Frame {
+    view,
+    left: margin + (plot_width - F64(view.width_um()) * scale) / 2.0,
+    surface: top + F64(cap_um) * scale,
+    bottom: top + F64(height_um) * scale,
+    scale,
+  }
+}
 
 fn Frame.x(self, offset_um: Int) -> F64 { @left + F64(offset_um - @view.left_um) * @scale }
 fn Frame.y(self, depth_um: Int) -> F64 { @surface + F64(depth_um) * @scale }
 fn Frame.width(self) -> F64 { F64(@view.width_um()) * @scale }
 fn Frame.height(self) -> F64 { F64(@view.wall_um) * @scale }
 
-pub fn svg(setup: Setup, results: Results) -> Text {
-  view = View(setup)
-  cap_um = setup.cap?.height_mm.units else 0
-  root_um = setup.root?.height_mm.units else 0
-  height_um = cap_um + view.wall_um + root_um
-  scale = min(plot_width / F64(view.width_um()), max_plot_height / F64(height_um))
-  left = margin + (plot_width - F64(view.width_um()) * scale) / 2.0
-  frame = Frame { view, left, surface: top + F64(cap_um) * scale, scale }
-  bottom = top + F64(height_um) * scale
+pub fn layout(setup: Setup) -> Layout {
+  frame = Frame(setup)
+  columns = (frame.width() / cell_size).ceil().to_int_clamped(1, 1000)
+  rows = (frame.height() / cell_size).ceil().to_int_clamped(1, 1000)
+  Layout(frame.view, columns, rows)
+}
 
+// The results have to have been gathered with this module's layout.
+pub fn svg(setup: Setup, results: Results) -> Text {
+  frame = Frame(setup)
+  bottom = frame.bottom
   parts = [
     label(margin, 32.0, report.verdict(results), "start"),
     joint(setup, frame),
@@ -117,31 +133,31 @@ fn ticks(low: Int, high: Int, pixels: F64) -> List<Int> {
 }
 
 fn echoes(results: Results, frame: Frame) -> Html {
-  columns = (frame.width() / cell_size).ceil().to_int_clamped(1, 1000)
-  rows = (frame.height() / cell_size).ceil().to_int_clamped(1, 1000)
-  grid = Grid(frame.view, columns, rows, results.spots)
+  grid = results.section.picture else panic("a picture was planned")
+  (columns, rows) = (grid.columns, grid.rows)
+  kinds = results.section.picture_kinds()
   (width, height) = (frame.width() / F64(columns), frame.height() / F64(rows))
 
   var parts = List<Html>()
   for row in 0..rows {
     for column in 0..columns {
-      spot = grid.at(row, column) else continue
+      kind = kinds[row * columns + column] else continue
       (x, y) = (frame.left + F64(column) * width, frame.surface + F64(row) * height)
-      parts.push(rectangle(x, y, width, height, kind_color(spot.hit.zone.kind)))
+      parts.push(rectangle(x, y, width, height, kind_color(kind)))
     }
   }
 
   // A flaw's number is left out where it would be printed over another's.
   var taken = List<(F64, F64)>()
   for i, finding in results.findings {
-    if finding.kind() is not :flaw or not frame.view.shows(finding.peak) { continue }
+    if finding.kind() is not :flaw or not frame.view.shows(finding.peak.offset_um) { continue }
     (x, y) = (frame.x(finding.peak.offset_um), frame.y(finding.depth.from) - 6.0)
     if taken.any(it => (it.0 - x).abs() < 24.0 and (it.1 - y).abs() < 14.0) { continue }
     taken.push((x, y))
     parts.push(label(x, y, "{i + 1}", "middle"))
   }
 
-  parts.push(label(margin, 52.0, grid.note(), "start"))
+  parts.push(label(margin, 52.0, results.section.note(), "start"))
   Html.join(parts)
 }
 

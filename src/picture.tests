@@ -1,10 +1,11 @@
 import ./coverage { Stretch }
-import ./fixtures { any_setup, example_setup, hit_at, tally_of }
+import ./fixtures { any_setup, example_setup, hit_at, totals_of }
 import ./locate { Hit }
+import ./tally { Totals }
 
 fn picture_of(setup: Setup, take hits: List<Hit>, take stretches: List<Stretch> = []) -> Text {
-  (findings, spots) = tally_of(setup, hits).finish(setup)
-  svg(setup, Results { shot_count: 1, sample_count: 1, findings, spots, stretches })
+  Totals { findings, section, .. } = totals_of(setup, hits)
+  svg(setup, Results { shot_count: 1, sample_count: 1, findings, section, hits: [], stretches })
 }
 
 expect ticks(-26, 26, 840.0) == [-25, -20, -15, -10, -5, 0, 5, 10, 15, 20, 25]

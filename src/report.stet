@@ -11,7 +11,7 @@ type Tenths = Decimal(1)
 pub fn text(setup: Setup, results: Results) -> Text {
   sections = [
     counts(setup, results),
-    sketch.draw(setup, results.spots),
+    sketch.draw(setup, results.section),
     findings_table(results.findings),
     stretches_table(results.stretches),
     "{verdict(results)}\n",

@@ -1,17 +1,22 @@
 // Draws the cross-section in characters, for the report.
-import ./section { Grid, Spot, View }
+import ./section { Layout, Section, Spot, View }
 import ./setup { Bead, Mm, Setup }
 
 const columns = 72
 const min_rows = 6
 const max_rows = 20
 
-pub fn draw(setup: Setup, spots: [Spot]) -> Text {
+pub fn layout(setup: Setup) -> Layout {
   view = View(setup)
 
   // A character is about twice as tall as it's wide.
-  rows = (view.wall_um * columns / (2 * view.width_um())).clamp(min_rows, max_rows)
-  grid = Grid(view, columns, rows, spots)
+  Layout(view, columns, (view.wall_um * columns / (2 * view.width_um())).clamp(min_rows, max_rows))
+}
+
+pub fn draw(setup: Setup, section: Section) -> Text {
+  view = section.sketch.view
+  rows = section.sketch.rows
+  spots = section.sketch_spots()
 
   var text = "Cross-section (mm), from offset {view.left_um / 1000} to {view.right_um / 1000}\n"
   text.add("outer {surface(view, setup.cap, '^')}\n")
@@ -21,7 +26,7 @@ pub fn draw(setup: Setup, spots: [Spot]) -> Text {
     var line = "{(F64(depth_um) / 1000.0).to_fixed(1).pad_start(5)} "
     for column in 0..columns {
       metal: Char = if is_between(view, column, left_um, right_um) { '.' } else { ' ' }
-      line.push_char(if grid.at(row, column) is some(spot) { symbol(spot) } else { metal })
+      line.push_char(if spots[row * columns + column] is some(spot) { symbol(spot) } else { metal })
     }
 
     text.add("{line.trim_end()}\n")
@@ -29,13 +34,13 @@ pub fn draw(setup: Setup, spots: [Spot]) -> Text {
 
   text.add("inner {surface(view, setup.root, 'v')}\n")
   text.add("1-9 or # likely flaw   o weld shape   ~ probe noise   . weld   ^ cap   v root\n")
-  if not grid.note().is_empty() { text.add("{grid.note()}\n") }
+  if not section.note().is_empty() { text.add("{section.note()}\n") }
   text
 }
 
 fn symbol(spot: Spot) -> Char {
-  match spot.hit.zone.kind {
-    :flaw => if spot.finding <= 9 { Char('0' + u8(spot.finding)) } else { '#' }
+  match spot {
+    :flaw(finding) => if finding < 9 { Char('1' + u8(finding)) } else { '#' }
     :shape => 'o'
     :probe => '~'
   }

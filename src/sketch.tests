@@ -1,8 +1,8 @@
-import ./fixtures { any_setup, example_setup, hit_at, tally_of }
+import ./fixtures { any_setup, example_setup, hit_at, totals_of }
 import ./locate { Hit }
 
 fn sketch_of(take hits: List<Hit>) -> Text {
-  draw(example_setup(), tally_of(example_setup(), hits).finish(example_setup()).1)
+  draw(example_setup(), totals_of(example_setup(), hits).section)
 }
 
 // The example's view is 52 mm wide, so its centerline begins column 36, after a margin of 6.
@@ -33,6 +33,7 @@ test "hits that are out of view are counted" {
 }
 
 test "any weld fits a terminal" (is_extreme: Bool) {
-  sketch = draw(any_setup(is_extreme), [])
+  setup = any_setup(is_extreme)
+  sketch = draw(setup, totals_of(setup, []).section)
   expect sketch.lines().size <= 24 and sketch.lines().all(line => line.size <= 80)
 }
