@@ -1,6 +1,6 @@
 // Keeps track of what's known about each millimeter around the pipe. A shot stands for a strip
 // that's as wide as the beam and centered on the probe.
-import ./scan { Shot }
+import ./scan { Facing, Shot }
 import ./setup { Setup }
 
 pub table Status           | title: Str {
@@ -16,6 +16,21 @@ pub data Stretch { from_mm: Int, to_mm: Int, status: Status }
 
 // What a shot's samples showed.
 pub data Outcome { saw_weld: Bool, saw_flaw: Bool }
+
+// All that coverage needs to know about a shot.
+pub data Visit { around_um: u32, facing: Facing, contact_percent: u8, outcome: Outcome }
+
+pub fn Visit.new(shot: Shot, outcome: Outcome) -> Visit {
+  claim result.around_um == shot.around_um and result.contact_percent == shot.contact_percent
+  claim result.outcome == outcome
+
+  Visit {
+    around_um: u32(shot.around_um),
+    facing: shot.facing,
+    contact_percent: u8(shot.contact_percent),
+    outcome,
+  }
+}
 
 pub data Marks {
   has_flaw: Bool = false,
@@ -34,30 +49,24 @@ pub fn Coverage.new(setup: Setup) -> Coverage {
 
 // A warning covers every millimeter that the strip touches. But a millimeter only counts as seen if
 // the strip covers its middle.
-pub fn Coverage.record(edit self, setup: Setup, shot: Shot, outcome: Outcome) {
+pub fn Coverage.record(edit self, setup: Setup, visit: Visit) {
   claim @marks.size == old @marks.size
-  claim if shot.contact_percent < setup.min_contact_percent {
-    every mm in strip_start(setup, shot)..strip_end(setup, shot) { @at(mm).has_poor_contact }
-  }
-
-  claim if outcome.saw_flaw {
-    every mm in strip_start(setup, shot)..strip_end(setup, shot) { @at(mm).has_flaw }
-  }
+  claim @has_warnings_of(setup, visit)
 
   // No later shot takes a warning away.
   claim every mm, before in old @marks { keeps_warnings(before, @marks[mm]) }
 
   half_width = setup.beam_width_mm.units / 2
-  from_um = shot.around_um - half_width
-  to_um = shot.around_um + half_width
-  is_poor = shot.contact_percent < setup.min_contact_percent
+  from_um = Int(visit.around_um) - half_width
+  to_um = Int(visit.around_um) + half_width
+  is_poor = visit.contact_percent < setup.min_contact_percent
 
   for mm in from_um.floor_div(1000)..to_um.ceil_div(1000) {
     edit marks = @marks[mm.floor_mod(@marks.size)]
     if is_poor { marks.has_poor_contact = true }
-    if outcome.saw_flaw { marks.has_flaw = true }
-    if outcome.saw_weld and not is_poor and from_um <= 1000 * mm + 500 <= to_um {
-      match shot.facing {
+    if visit.outcome.saw_flaw { marks.has_flaw = true }
+    if visit.outcome.saw_weld and not is_poor and from_um <= 1000 * mm + 500 <= to_um {
+      match visit.facing {
         :left => marks.is_seen_facing_left = true
         :right => marks.is_seen_facing_right = true
       }
@@ -66,15 +75,22 @@ pub fn Coverage.record(edit self, setup: Setup, shot: Shot, outcome: Outcome) {
 }
 
 // The millimeters that a shot's strip touches. They run on past either end, across the datum.
-pub spec fn strip_start(setup: Setup, shot: Shot) -> Int {
-  (shot.around_um - setup.beam_width_mm.units / 2).floor_div(1000)
+pub spec fn strip_start(setup: Setup, visit: Visit) -> Int {
+  (Int(visit.around_um) - setup.beam_width_mm.units / 2).floor_div(1000)
 }
 
-pub spec fn strip_end(setup: Setup, shot: Shot) -> Int {
-  (shot.around_um + setup.beam_width_mm.units / 2).ceil_div(1000)
+pub spec fn strip_end(setup: Setup, visit: Visit) -> Int {
+  (Int(visit.around_um) + setup.beam_width_mm.units / 2).ceil_div(1000)
 }
 
 pub spec fn Coverage.at(self, mm: Int) -> Marks { @marks[mm.floor_mod(@marks.size)] }
+
+pub spec fn Coverage.has_warnings_of(self, setup: Setup, visit: Visit) -> Bool {
+  every mm in strip_start(setup, visit)..strip_end(setup, visit) {
+    (@at(mm).has_poor_contact or visit.contact_percent >= setup.min_contact_percent)
+      and (@at(mm).has_flaw or not visit.outcome.saw_flaw)
+  }
+}
 
 pub spec fn keeps_warnings(before: Marks, after: Marks) -> Bool {
   (after.has_poor_contact or not before.has_poor_contact)

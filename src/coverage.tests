@@ -1,5 +1,5 @@
 import ./fixtures { example_setup, example_shot }
-import ./scan { Facing }
+import ./scan { Facing, Shot }
 import ./setup { Mm }
 
 const quiet = Outcome { saw_weld: true, saw_flaw: false }
@@ -14,7 +14,7 @@ fn fully_scanned() -> Coverage {
   var coverage = Coverage(small_pipe())
   for facing in Facing.all {
     for step in 0..5 {
-      coverage.record(small_pipe(), shot_at(4000 * step, facing), quiet)
+      coverage.record(small_pipe(), Visit(shot_at(4000 * step, facing), quiet))
     }
   }
 
@@ -30,29 +30,29 @@ expect fully_scanned().summary() == "0-20 clear"
 
 test "one side is only enough if the setup says so" {
   var coverage = Coverage(small_pipe())
-  coverage.record(small_pipe(), shot_at(10_000, each(Facing.all)), quiet)
+  coverage.record(small_pipe(), Visit(shot_at(10_000, each(Facing.all)), quiet))
   expect coverage.summary() == "0-20 not_examined"
   expect coverage.summary(true) == "0-8 not_examined, 8-12 clear, 12-20 not_examined"
 }
 
 test "a shot that misses the weld clears nothing" {
   var coverage = Coverage(small_pipe())
-  coverage.record(small_pipe(), shot_at(10_000), Outcome { ..quiet, saw_weld: false })
+  coverage.record(small_pipe(), Visit(shot_at(10_000), Outcome { ..quiet, saw_weld: false }))
   expect coverage.summary(true) == "0-20 not_examined"
 }
 
 test "contact at the minimum is good, and below it spoils the strip, even across the datum" {
   var coverage = fully_scanned()
-  coverage.record(small_pipe(), shot_at(10_000, contact_percent: 60), quiet)
-  coverage.record(small_pipe(), shot_at(100, contact_percent: 59), quiet)
-  coverage.record(small_pipe(), shot_at(100), quiet)
+  coverage.record(small_pipe(), Visit(shot_at(10_000, contact_percent: 60), quiet))
+  coverage.record(small_pipe(), Visit(shot_at(100, contact_percent: 59), quiet))
+  coverage.record(small_pipe(), Visit(shot_at(100), quiet))
   expect coverage.summary() == "0-3 poor_contact, 3-18 clear, 18-20 poor_contact"
 }
 
 test "a flaw and poor contact don't hide each other" {
   var coverage = fully_scanned()
-  coverage.record(small_pipe(), shot_at(5000), Outcome { ..quiet, saw_flaw: true })
-  coverage.record(small_pipe(), shot_at(8000, contact_percent: 0), quiet)
+  coverage.record(small_pipe(), Visit(shot_at(5000), Outcome { ..quiet, saw_flaw: true }))
+  coverage.record(small_pipe(), Visit(shot_at(8000, contact_percent: 0), quiet))
   expect coverage.summary()
     == "0-3 clear, 3-6 suspect, 6-7 suspect_and_poor_contact, 7-10 poor_contact, 10-20 clear"
 }
@@ -73,7 +73,7 @@ test "each millimeter's status follows from the shots near it" (
   for (place, facing, quality) in shots {
     shot = shot_at(100 * place, facing, if quality is :poor { 10 } else { 90 })
     outcome = Outcome { saw_weld: quality is not :missed, saw_flaw: quality is :flawed }
-    coverage.record(setup, shot, outcome)
+    coverage.record(setup, Visit(shot, outcome))
   }
 
   stretches = coverage.stretches(one_side_is_enough)

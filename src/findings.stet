@@ -26,6 +26,13 @@ pub type Cluster = Finding
 // `places` says which finding each cluster went into, counting from 0.
 pub data Gathered { findings: List<Finding>, places: List<Size> }
 
+// The way around the pipe, and the widest gap that doesn't separate hits.
+pub data Ring { lap_um: Size, max_gap_um: i32 }
+
+pub fn Ring.new(setup: Setup) -> Ring {
+  Ring { lap_um: setup.lap_um(), max_gap_um: i32(setup.beam_width_mm.units) }
+}
+
 type Axis = kind | around | depth | offset
 
 // Returns the cluster of a shot's hits that begins at `first`, and goes on until there's a gap.
@@ -102,12 +109,17 @@ inline fn Span.joined(self, other: Span) -> Span {
   Span { from: min(@from, other.from), to: max(@to, other.to) }
 }
 
+// Joins all the clusters that it can, except across the datum, so that the results are clusters
+// too.
+pub fn condense(clusters: [Cluster], max_gap_um: i32) -> Gathered {
+  // No gap across the datum of so large a pipe is narrow.
+  gather(clusters, Ring { lap_um: 1 << 40, max_gap_um })
+}
+
 // Returns likely flaws first, and each kind in order around the pipe.
-pub fn gather(clusters: [Cluster], setup: Setup) -> Gathered {
+pub fn gather(clusters: [Cluster], ring: Ring) -> Gathered {
   // No hit is lost or counted twice.
   tested claim result.findings.sum(it => it.hit_count) == clusters.sum(it => it.hit_count)
-
-  ring = Ring { lap_um: setup.lap_um(), max_gap_um: setup.beam_width_mm.units }
 
   // A group is a range of `order`, which has the clusters' positions.
   var order = List.filled_by(clusters.size, i => i)
@@ -129,9 +141,6 @@ pub fn gather(clusters: [Cluster], setup: Setup) -> Gathered {
 
   Gathered { findings: done.map(it => it.0), places }
 }
-
-// The way around the pipe, and the widest gap that doesn't separate hits.
-data Ring { lap_um: Int, max_gap_um: Int }
 
 // Cuts a group along the first axis that has a gap, and adds the parts' ranges to `parts`, counting
 // from `start`. Returns false if there's no gap.

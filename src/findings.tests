@@ -16,7 +16,7 @@ fn gather_hits(hits: [Hit], setup: Setup) -> List<(Finding, List<Hit>)> {
     }
   }
 
-  gathered = gather(clusters, setup)
+  gathered = gather(clusters, Ring(setup))
   var found = gathered.findings.map(it => (it, List<Hit>()))
   for i, hit in hits { found[gathered.places[owners[i]]].1.push(hit) }
   found

@@ -174,7 +174,7 @@ pub fn full_plan(setup: Setup) -> Plan {
 pub fn totals_of(setup: Setup, hits: [Hit]) -> Totals {
   var tally = Tally(setup, full_plan(setup))
   for shot in hits.chunks_by(hit => (hit.shot, hit.around_um)) { _ = tally.add(shot_hits(shot)) }
-  tally.finish(setup)
+  tally.finish()
 }
 
 // Draws the hits of a few shots of a pipe that's 20 mm around, in the order of the scan. Some are

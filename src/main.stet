@@ -1,12 +1,13 @@
-// The command. It reads the files and writes the results, and the other modules use no ports.
+// The command. It writes the results, and only it and reading.stet use files.
 import cli
 import io
 import system
-import ./inspection { Inspection, Results }
+import ./batch { Job }
+import ./inspection { Results }
 import ./picture
+import ./reading
 import ./report
 import ./samples
-import ./scan
 import ./setup { Setup }
 import ./sketch
 import ./tally { Plan }
@@ -30,39 +31,26 @@ fn read_setup(file: cli.File) -> Setup {
   setup.parse(source) catch e { fail Failure.bad_input("{file.text()}: {e}") }
 }
 
-fn inspect(job: Setup, plan: Plan, file: cli.FileOrDash) -> Results {
-  var inspected = Inspection(job, plan), place = ""
-  {
-    var input = io.reader_or_stdin(file.path())
-    _ = input.fill(scan.file_header_size)
-    shot_count = scan.parse_file_header(input.buffered())
-    input.skip(scan.file_header_size)
+fn plan_job(options: Options, weld: Setup) -> Job {
+  plan = Plan {
+    sketch: sketch.layout(weld),
+    picture: options.svg.map(_ => picture.layout(weld)),
+    lists_hits: options.samples is not none,
+  }
 
-    for number in 0..Int(shot_count) {
-      read_shot(edit input, job, edit inspected) catch scan.Problem(problem) {
-        place = "shot {number}: "
-        fail problem
-      }
-    }
+  Job(weld, plan)
+}
 
-    if input.fill(1) > 0 { fail scan.Problem.extra_bytes }
-  } catch e {
+fn read_scan(job: Job, file: cli.FileOrDash) -> Results {
+  reading.inspect(job, file.path()) catch e {
     fail Failure.bad_input(match e {
-      scan.Problem(problem) => "{file.text()}: {place}{problem.message}"
+      reading.BadScan(bad) => {
+        place = bad.shot.map(number => "shot {number}: ") else ""
+        "{file.text()}: {place}{bad.problem.message}"
+      }
       io.Error(reason) => reason.unquoted()
     })
   }
-
-  inspected.finish()
-}
-
-fn read_shot(edit input: io.Reader, job: Setup, edit inspected: Inspection) {
-  _ = input.fill(scan.shot_header_size)
-  shot = scan.parse_shot(input.buffered(), job.circumference_mm)
-  size = scan.shot_header_size + 2 * Int(shot.sample_count)
-  if input.fill(size) < size { fail scan.Problem.cut_short }
-  inspected.add(shot, input.buffered()[scan.shot_header_size..size])
-  input.skip(size)
 }
 
 // A scan may be the only record of a weld, so it's never overwritten.
@@ -79,7 +67,7 @@ fn check_output(options: Options, output: cli.File) {
 }
 
 // The report comes last, so that a verdict is only printed once the files are saved.
-fn write_results(options: Options, job: Setup, results: Results) {
+fn write_results(options: Options, job: Job, results: Results) {
   if options.samples is some(file) {
     io.save_or_print(file.path(), add => samples.write_csv(results.hits, add))
   }
@@ -90,24 +78,18 @@ fn write_results(options: Options, job: Setup, results: Results) {
       fail Failure.bad_input("--svg and --samples name the same file")
     }
 
-    io.save_or_print(file.path(), add => add(picture.svg(job, results)))
+    io.save_or_print(file.path(), add => add(picture.svg(job.setup, results)))
   }
 
-  io.write_stdout(report.text(job, results))
+  io.write_stdout(report.text(job.setup, results))
 }
 
 // Returns whether the whole weld is clear.
 fn run(options: Options) -> Bool {
   if options.samples is some(file) { check_output(options, file) }
   if options.svg is some(file) { check_output(options, file) }
-  job = read_setup(options.setup)
-  plan = Plan {
-    sketch: sketch.layout(job),
-    picture: options.svg.map(_ => picture.layout(job)),
-    lists_hits: options.samples is not none,
-  }
-
-  results = inspect(job, plan, options.scan)
+  job = plan_job(options, read_setup(options.setup))
+  results = read_scan(job, options.scan)
   write_results(options, job, results) catch io.Error(e) { fail Failure.lost_output(e.unquoted()) }
   results.is_clear()
 }

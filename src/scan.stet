@@ -7,6 +7,7 @@ import ./setup { Circumference }
 const magic = "WELDSCN1"
 pub const file_header_size = 12
 pub const shot_header_size = 20
+pub const max_shot_size = shot_header_size + 2 * Int(u16.max_value())
 
 // Sound covers at most 17.5 m of path in this time. Within that and the probe's range, an F32 holds
 // an offset to 0.002 mm.
@@ -34,6 +35,8 @@ pub data Shot {
   interval_ps: Interval,
   sample_count: u16,
 }
+
+pub fn Shot.size_in_file(self) -> Size { shot_header_size + 2 * Int(@sample_count) }
 
 pub table Problem | message: LogLine {
   not_a_scan      | "it doesn't begin with WELDSCN1, so it isn't a scan"

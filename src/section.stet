@@ -146,6 +146,29 @@ fn Section.contend(edit self, contender: Contender) {
   leader = contender
 }
 
+// The other section's clusters are numbered from `first_cluster` on.
+pub fn Section.append(edit self, other: Section, first_cluster: Size) {
+  raise_ranks(edit @sketch_ranks, other.sketch_ranks)
+  raise_ranks(edit @picture_ranks, other.picture_ranks)
+  for it in other.tied {
+    @contend(Contender { ..it, cluster: first_cluster + it.cluster })
+  }
+
+  for it in other.leaders {
+    if it.strength > 0.0 {
+      @contend(Contender { ..it, cluster: first_cluster + it.cluster })
+    }
+  }
+
+  @hits_out_of_view += other.hits_out_of_view
+}
+
+fn raise_ranks(edit ranks: [u8], others: [u8]) {
+  require ranks.size == others.size
+
+  for i, edit rank in ranks { rank = max(rank, others[i]) }
+}
+
 // Cluster number i becomes number `places[i]`.
 pub fn Section.renumber(edit self, places: [Size]) {
   @tied.retain(it => it.strength == @leaders[it.cell].strength)

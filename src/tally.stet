@@ -1,5 +1,5 @@
 // Sums up hits as they come, a shot at a time.
-import ./findings { Cluster, Finding }
+import ./findings { Cluster, Finding, Gathered, Ring }
 import ./locate { Hit, Hits }
 import ./section { Layout, Section }
 import ./setup { Setup }
@@ -8,7 +8,7 @@ import ./setup { Setup }
 pub data Plan { sketch: Layout, picture: Layout?, lists_hits: Bool }
 
 pub type Tally {
-  max_gap_um: i32,
+  ring: Ring,
   pub readonly clusters: List<Cluster> = [],
   section: Section,
   // Each hit and the position of its cluster, if they're to be listed.
@@ -20,7 +20,7 @@ pub data Totals { findings: List<Finding>, section: Section, hits: List<(Hit, Si
 
 pub fn Tally.new(setup: Setup, plan: Plan) -> Tally {
   Tally {
-    max_gap_um: i32(setup.beam_width_mm.units),
+    ring: Ring(setup),
     section: Section(plan.sketch, plan.picture),
     hits: if plan.lists_hits { [] } else { none },
   }
@@ -30,8 +30,8 @@ pub fn Tally.new(setup: Setup, plan: Plan) -> Tally {
 pub simd fn Tally.add(edit self, hits: Hits) -> Bool {
   var has_flaw = false, first: Size = 0
   while first < hits.count {
-    run = findings.run_from(hits, first, @max_gap_um)
-    cluster = findings.add_run(edit @clusters, run, @max_gap_um)
+    run = findings.run_from(hits, first, @ring.max_gap_um)
+    cluster = findings.add_run(edit @clusters, run, @ring.max_gap_um)
     @section.add(hits, first, run, cluster)
     if edit @hits is some(kept) {
       for i in first..first + run.hit_count { kept.push((hits.at(i), cluster)) }
@@ -44,11 +44,37 @@ pub simd fn Tally.add(edit self, hits: Hits) -> Bool {
   has_flaw
 }
 
-pub fn Tally.finish(take self, setup: Setup) -> Totals {
-  gathered = findings.gather(@clusters, setup)
-  @section.renumber(gathered.places)
+// Makes the tally smaller, which leaves less for `finish` to do on one core.
+pub fn Tally.condense(edit self) { @regroup(findings.condense(@clusters, @ring.max_gap_um)) }
+
+// The other tally's shots are numbered from `first_shot` on.
+pub fn Tally.append(edit self, take other: Tally, first_shot: u32) {
+  first_cluster = @clusters.size
+  for cluster in other.clusters {
+    peak = Hit { ..cluster.peak, shot: first_shot + cluster.peak.shot }
+    @clusters.push(Cluster { ..cluster, peak })
+  }
+
+  @section.append(other.section, first_cluster)
+  if edit @hits is some(kept) {
+    for (hit, cluster) in other.hits else [] {
+      kept.push((Hit { ..hit, shot: first_shot + hit.shot }, first_cluster + cluster))
+    }
+  }
+}
+
+pub fn Tally.finish(take self) -> Totals {
+  @regroup(findings.gather(@clusters, @ring))
   var hits = take @hits else []
-  for edit hit in hits { hit.1 = gathered.places[hit.1] }
   hits.sort_by_int(hit => hit.1)
-  Totals { findings: gathered.findings, section: take @section, hits }
+  Totals { findings: take @clusters, section: take @section, hits }
+}
+
+fn Tally.regroup(edit self, take gathered: Gathered) {
+  @section.renumber(gathered.places)
+  if edit @hits is some(kept) {
+    for edit hit in kept { hit.1 = gathered.places[hit.1] }
+  }
+
+  @clusters = take gathered.findings
 }

@@ -1,0 +1,122 @@
+import sim
+import system { FakeDisk }
+import ./coverage { Coverage, Outcome, Visit }
+import ./fixtures { any_between, example_setup, example_shot, full_plan, scan_file, shot_header }
+import ./locate { Hit }
+import ./model
+import ./scan { Facing, Shot }
+import ./setup { Setup }
+
+with Fs, Disk, FileInfo, FileControl = FakeDisk.new()
+
+fn small_pipe() -> Setup { Setup { ..example_setup(), circumference_mm: 20 } }
+
+fn inspect_file(bytes: [u8], piece_size: Size) -> Results {
+  Fs.files["scan"] = copy bytes
+  inspect(Job(small_pipe(), full_plan(small_pipe())), "scan", piece_size)
+}
+
+// Amplitudes that look like a series of shots, to mislead a guess.
+fn decoy() -> List<u16> {
+  header = shot_header(Shot { ..example_shot(), sample_count: 0 })
+  header.repeat(shots_to_guess_by).load_le16s(it => it)
+}
+
+fn any_shots() -> List<(Shot, List<u16>)> {
+  List.filled_by(Sim.below(12), _ => {
+    facing = sim.one_of(Facing.all)
+    amplitudes = if Sim.below(4) == 0 {
+      decoy()
+    } else {
+      List.filled_by(any_between(0, 40), _ => sim.one_of([u16(0), 0, 0, 0, 0, 0, 9000, 20_000]))
+    }
+
+    shot = Shot {
+      ..example_shot(),
+      around_um: 1000 * Sim.below(20),
+      probe_um: -sim.one_of([20_000, 32_000]) * facing.sign,
+      facing,
+      contact_percent: sim.one_of([20, 90, 90, 90]),
+      start_ps: 4_000_000,
+      interval_ps: 1_000_000,
+      sample_count: u16(amplitudes.size),
+    }
+
+    (shot, amplitudes)
+  })
+}
+
+fn expect_models_results(results: Results, shots: [(Shot, List<u16>)]) {
+  setup = small_pipe()
+  var hits = List<Hit>(), coverage = Coverage(setup)
+  for number, (shot, amplitudes) in shots {
+    located = model.shot_hits(setup, u32(number), shot, amplitudes)
+    saw_flaw = located.any(hit => hit.zone.kind is :flaw)
+    coverage.record(setup, Visit(shot, Outcome {
+      saw_weld: model.sees_weld(setup, shot),
+      saw_flaw,
+    }))
+
+    hits.append(located)
+  }
+
+  found = model.gather(hits, setup)
+  expect results.shot_count == shots.size and results.sample_count == shots.sum(it => it.1.size)
+  expect results.findings == found.map(it => it.0)
+  expect results.stretches == coverage.stretches(false)
+  expect results.section.sketch_spots() == model.sketch_spots(results.section.sketch, found)
+  expect results.section.picture is some(grid)
+    and results.section.picture_kinds() == model.picture_kinds(grid, found)
+}
+
+type PieceSize = Int where 30 <= it <= 1500
+
+test "the results are the model's, however the file divides into pieces" (piece_size: PieceSize) {
+  shots = any_shots()
+  expect_models_results(inspect_file(scan_file(shots), piece_size), shots)
+}
+
+test "the results are the same whichever core finishes first" {
+  shots = List.filled_by(4, i => {
+    (Shot { ..example_shot(), around_um: 5000 * i, sample_count: 40 }, decoy())
+  })
+
+  Fs.files["scan"] = scan_file(shots)
+  job = Job(small_pipe(), full_plan(small_pipe()))
+  simulate(() => {
+    results = inspect(job, "scan", piece_size: 110) catch io.Error(_) { return }
+    expect_models_results(results, shots)
+  })
+}
+
+// Returns the first problem that reading one shot after another comes to.
+fn first_problem(bytes: [u8]) -> BadScan? {
+  expected = scan.parse_file_header(bytes) catch problem { return BadScan { problem } }
+  var at = scan.file_header_size
+  for shot in 0..Int(expected) {
+    header = scan.parse_shot(bytes[at..], 20) catch problem { return BadScan { problem, shot } }
+    at += header.size_in_file()
+    if at > bytes.size { return BadScan { problem: :cut_short, shot } }
+  }
+
+  if at < bytes.size { BadScan { problem: :extra_bytes } } else { none }
+}
+
+type Damage = cut | extra_bytes | wrong_count | changed_bytes
+
+test "the first problem is reported, whichever piece it's in" (
+  piece_size: PieceSize,
+  damage: Damage,
+) {
+  var bytes = scan_file(any_shots())
+  match damage {
+    :cut => bytes.truncate(Sim.below(bytes.size))
+    :extra_bytes => bytes.extend(shot_header(example_shot())[..any_between(1, 20)])
+    :wrong_count => bytes.store_le32(8, u32(Sim.below(14)))
+    :changed_bytes => for _ in 0..10 { bytes[Sim.below(bytes.size)] = u8(Sim.below(256)) }
+  }
+
+  var found: BadScan? = none
+  _ = inspect_file(bytes, piece_size) catch BadScan(bad) { found = bad }
+  expect found == first_problem(bytes)
+}
