@@ -33,7 +33,7 @@ pub fn BatchBuilder.add(edit self, job: Job, shot: Shot, amplitudes: [u8]) {
   locator = job.locator
   @screen.pick(locator.calibration, shot, locator.probe.beam(shot), amplitudes, edit @picks)
   locator.locate(u32(@batch.visits.size), shot, @picks, edit @hits)
-  saw_flaw = @batch.tally.add(@hits)
+  saw_flaw = @batch.tally.add(shot, @hits)
   @batch.visits.push(Visit(shot, Outcome { saw_weld: locator.sees_weld(shot), saw_flaw }))
   @batch.sample_count += shot.sample_count
 }

@@ -158,6 +158,7 @@ pub fn shot_hits(hits: [Hit]) -> Hits {
     around_um: hits[0].around_um,
     count: hits.size,
     samples: padded.map(hit => hit.sample),
+    amplitudes: padded.map(_ => u16(0)),
     zones: padded.map(hit => hit.zone.code()),
     kinds: padded.map(hit => u32(Int(hit.zone.kind))),
     depths_um: padded.map(hit => i32(hit.depth_um)),
@@ -172,8 +173,11 @@ pub fn full_plan(setup: Setup) -> Plan {
 
 // Neighbors from one shot are added together.
 pub fn totals_of(setup: Setup, hits: [Hit]) -> Totals {
-  var tally = Tally(setup, full_plan(setup))
-  for shot in hits.chunks_by(hit => (hit.shot, hit.around_um)) { _ = tally.add(shot_hits(shot)) }
+  var tally = Tally(setup, Plan { ..full_plan(setup), lists_hits: false })
+  for shot in hits.chunks_by(hit => (hit.shot, hit.around_um)) {
+    _ = tally.add(example_shot(), shot_hits(shot))
+  }
+
   tally.finish()
 }
 

@@ -3,7 +3,7 @@
 import ./batch { Batch, Job }
 import ./coverage { Coverage, Stretch, Visit, strip_end, strip_start }
 import ./findings { Finding }
-import ./locate { Hit }
+import ./hit_log { HitLog }
 import ./section { Section }
 import ./setup { Setup }
 import ./tally { Tally, Totals }
@@ -25,7 +25,7 @@ pub data Results {
   sample_count: Int,
   findings: List<Finding>,
   section: Section,
-  hits: List<(Hit, Size)>,
+  logs: List<HitLog>,
   stretches: List<Stretch>,
 }
 
@@ -57,13 +57,13 @@ pub fn Inspection.finish(take self) -> Results {
     }
   }
 
-  Totals { findings, section, hits } = (take @tally).finish()
+  Totals { findings, section, logs } = (take @tally).finish()
   Results {
     shot_count: @shot_count,
     sample_count: @sample_count,
     findings,
     section,
-    hits,
+    logs,
     stretches: @coverage.stretches(@setup.one_side_is_enough),
   }
 }

@@ -25,6 +25,7 @@ pub data Hits {
   around_um: u32 = 0,
   count: Size = 0,
   samples: List<u16> = [],
+  amplitudes: List<u16> = [],
   zones: List<ZoneCode> = [],
   kinds: List<KindCode> = [],
   depths_um: List<i32> = [],
@@ -50,6 +51,7 @@ fn Hits.make_room(edit self, count: Size) {
   if @samples.size >= size { return }
 
   @samples.grow_to(size, 0)
+  @amplitudes.grow_to(size, 0)
   @zones.grow_to(size, 0)
   @kinds.grow_to(size, 0)
   @depths_um.grow_to(size, 0)
@@ -88,8 +90,9 @@ pub simd fn Locator.locate(self, number: u32, shot: Shot, picks: Picks, edit hit
   zone_map = if shot.facing is :left { @leftward } else { @rightward }
   for first in 0..picks.count by lanes {
     samples = row_at(picks.samples, first)
+    amplitudes = row_at(picks.amplitudes, first)
     at = sound.fold(samples)
-    strengths = @calibration.strengths(row_at(picks.amplitudes, first), at.path_um)
+    strengths = @calibration.strengths(amplitudes, at.path_um)
     labels = zone_map.label(at)
 
     var kinds = [KindCode(0); lanes], depths_um = [i32(0); lanes], offsets_um = [i32(0); lanes]
@@ -101,6 +104,7 @@ pub simd fn Locator.locate(self, number: u32, shot: Shot, picks: Picks, edit hit
 
     end = first + lanes
     hits.samples[first..end].copy_from(samples)
+    hits.amplitudes[first..end].copy_from(amplitudes)
     hits.zones[first..end].copy_from(labels)
     hits.kinds[first..end].copy_from(kinds)
     hits.depths_um[first..end].copy_from(depths_um)

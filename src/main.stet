@@ -69,7 +69,7 @@ fn check_output(options: Options, output: cli.File) {
 // The report comes last, so that a verdict is only printed once the files are saved.
 fn write_results(options: Options, job: Job, results: Results) {
   if options.samples is some(file) {
-    io.save_or_print(file.path(), add => samples.write_csv(results.hits, add))
+    io.save_or_print(file.path(), add => samples.write_csv(job.locator, results.logs, add))
   }
 
   if options.svg is some(file) {

@@ -6,7 +6,7 @@ import ./findings { Finding, Span }
 import ./locate { Hit }
 import ./scan { Shot }
 import ./section { Layout, Spot }
-import ./setup { Setup }
+import ./setup { Mm, Setup }
 import ./strength { Calibration }
 import ./zones { Kind, Zone, ZoneMap }
 
@@ -178,4 +178,18 @@ pub fn picture_kinds(layout: Layout, found: [(Finding, List<Hit>)]) -> List<Kind
   var kinds = List<Kind?>.filled(layout.columns * layout.rows, none)
   for cell, (hit, _) in cells(layout, found) { kinds[cell] = hit.zone.kind }
   kinds
+}
+
+pub fn csv_line(finding: Size, hit: Hit) -> Text {
+  place = "{Mm.units(hit.around_um)},{Mm.units(hit.depth_um)},{Mm.units(hit.offset_um)}"
+  "{finding + 1},{hit.shot},{hit.sample},{place},{hit.strength.to_fixed(1)},{hit.zone.name}\n"
+}
+
+pub fn csv(found: [(Finding, List<Hit>)]) -> Text {
+  var text = "finding,shot,sample,around_mm,depth_mm,offset_mm,strength_percent,zone\n"
+  for finding, (_, hits) in found {
+    for hit in hits { text.add(csv_line(finding, hit)) }
+  }
+
+  text
 }

@@ -5,7 +5,7 @@ import ./tally { Totals }
 
 fn picture_of(setup: Setup, take hits: List<Hit>, take stretches: List<Stretch> = []) -> Text {
   Totals { findings, section, .. } = totals_of(setup, hits)
-  svg(setup, Results { shot_count: 1, sample_count: 1, findings, section, hits: [], stretches })
+  svg(setup, Results { shot_count: 1, sample_count: 1, findings, section, logs: [], stretches })
 }
 
 expect ticks(-26, 26, 840.0) == [-25, -20, -15, -10, -5, 0, 5, 10, 15, 20, 25]

@@ -2,8 +2,9 @@ import sim
 import system { FakeDisk }
 import ./coverage { Coverage, Outcome, Visit }
 import ./fixtures { any_between, example_setup, example_shot, full_plan, scan_file, shot_header }
-import ./locate { Hit }
+import ./locate { Hit, Locator }
 import ./model
+import ./samples
 import ./scan { Facing, Shot }
 import ./setup { Setup }
 
@@ -67,6 +68,10 @@ fn expect_models_results(results: Results, shots: [(Shot, List<u16>)]) {
   expect results.section.sketch_spots() == model.sketch_spots(results.section.sketch, found)
   expect results.section.picture is some(grid)
     and results.section.picture_kinds() == model.picture_kinds(grid, found)
+
+  var csv = List<u8>()
+  samples.write_csv(Locator(setup), results.logs, piece => csv.extend(piece))
+  expect csv.utf8() == model.csv(found)
 }
 
 type PieceSize = Int where 30 <= it <= 1500
@@ -74,6 +79,15 @@ type PieceSize = Int where 30 <= it <= 1500
 test "the results are the model's, however the file divides into pieces" (piece_size: PieceSize) {
   shots = any_shots()
   expect_models_results(inspect_file(scan_file(shots), piece_size), shots)
+}
+
+test "hits of one finding are listed however many samples apart they are" {
+  var amplitudes = List.filled(1400, u16(0))
+  for sample in [3, 258, 514, 515, 1399] { amplitudes[sample] = 20_000 }
+  shots = [(Shot { ..example_shot(), interval_ps: 1000 }, amplitudes)]
+  results = inspect_file(scan_file(shots), piece_size: 10_000)
+  expect results.findings.map(it => it.hit_count) == [5]
+  expect_models_results(results, shots)
 }
 
 test "the results are the same whichever core finishes first" {

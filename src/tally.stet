@@ -1,6 +1,8 @@
 // Sums up hits as they come, a shot at a time.
 import ./findings { Cluster, Finding, Gathered, Ring }
+import ./hit_log { HitLog }
 import ./locate { Hit, Hits }
+import ./scan { Shot }
 import ./section { Layout, Section }
 import ./setup { Setup }
 
@@ -11,32 +13,30 @@ pub type Tally {
   ring: Ring,
   pub readonly clusters: List<Cluster> = [],
   section: Section,
-  // Each hit and the position of its cluster, if they're to be listed.
-  hits: List<(Hit, Size)>?,
+  // One for each batch, if the hits are to be listed.
+  logs: List<HitLog>,
 }
 
-// The hits each have the position of their finding, and are in that order.
-pub data Totals { findings: List<Finding>, section: Section, hits: List<(Hit, Size)> }
+// The section and the logs now number their clusters as the findings, and each log is in that
+// order.
+pub data Totals { findings: List<Finding>, section: Section, logs: List<HitLog> }
 
 pub fn Tally.new(setup: Setup, plan: Plan) -> Tally {
   Tally {
     ring: Ring(setup),
     section: Section(plan.sketch, plan.picture),
-    hits: if plan.lists_hits { [] } else { none },
+    logs: if plan.lists_hits { [HitLog()] } else { [] },
   }
 }
 
 // Returns whether any of the hits is a likely flaw.
-pub simd fn Tally.add(edit self, hits: Hits) -> Bool {
+pub simd fn Tally.add(edit self, shot: Shot, hits: Hits) -> Bool {
   var has_flaw = false, first: Size = 0
   while first < hits.count {
     run = findings.run_from(hits, first, @ring.max_gap_um)
     cluster = findings.add_run(edit @clusters, run, @ring.max_gap_um)
     @section.add(hits, first, run, cluster)
-    if edit @hits is some(kept) {
-      for i in first..first + run.hit_count { kept.push((hits.at(i), cluster)) }
-    }
-
+    if edit @logs.last() is some(log) { log.add(shot, hits, first, first + run.hit_count, cluster) }
     has_flaw = has_flaw or run.kind() is :flaw
     first += run.hit_count
   }
@@ -45,7 +45,10 @@ pub simd fn Tally.add(edit self, hits: Hits) -> Bool {
 }
 
 // Makes the tally smaller, which leaves less for `finish` to do on one core.
-pub fn Tally.condense(edit self) { @regroup(findings.condense(@clusters, @ring.max_gap_um)) }
+pub fn Tally.condense(edit self) {
+  @regroup(findings.condense(@clusters, @ring.max_gap_um))
+  for edit log in @logs { log.shrink() }
+}
 
 // The other tally's shots are numbered from `first_shot` on.
 pub fn Tally.append(edit self, take other: Tally, first_shot: u32) {
@@ -56,25 +59,18 @@ pub fn Tally.append(edit self, take other: Tally, first_shot: u32) {
   }
 
   @section.append(other.section, first_cluster)
-  if edit @hits is some(kept) {
-    for (hit, cluster) in other.hits else [] {
-      kept.push((Hit { ..hit, shot: first_shot + hit.shot }, first_cluster + cluster))
-    }
-  }
+  for edit log in other.logs { log.follow(first_shot, first_cluster) }
+  @logs.append(take other.logs)
 }
 
 pub fn Tally.finish(take self) -> Totals {
   @regroup(findings.gather(@clusters, @ring))
-  var hits = take @hits else []
-  hits.sort_by_int(hit => hit.1)
-  Totals { findings: take @clusters, section: take @section, hits }
+  @logs.parallel_each((_, edit log) => log.sort_by_cluster())
+  Totals { findings: take @clusters, section: take @section, logs: take @logs }
 }
 
 fn Tally.regroup(edit self, take gathered: Gathered) {
   @section.renumber(gathered.places)
-  if edit @hits is some(kept) {
-    for edit hit in kept { hit.1 = gathered.places[hit.1] }
-  }
-
+  for edit log in @logs { log.renumber(gathered.places) }
   @clusters = take gathered.findings
 }
