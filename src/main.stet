@@ -1,4 +1,4 @@
-// The command. It writes the results, and only it and reading.stet use files.
+// The command. Only it, reading.stet and samples.stet use files.
 import cli
 import io
 import system
@@ -68,9 +68,7 @@ fn check_output(options: Options, output: cli.File) {
 
 // The report comes last, so that a verdict is only printed once the files are saved.
 fn write_results(options: Options, job: Job, results: Results) {
-  if options.samples is some(file) {
-    io.save_or_print(file.path(), add => samples.write_csv(job.locator, results.logs, add))
-  }
+  if options.samples is some(file) { samples.save(file.path(), job.locator, results.logs) }
 
   if options.svg is some(file) {
     // This is asked now since two names for a file that doesn't exist yet can't be compared.

@@ -180,6 +180,14 @@ test "--samples lists each hit under its finding" with scenarios {
   })
 }
 
+test "--samples has just its header if there are no hits" with scenarios {
+  with_tool(() => {
+    expect run_command("setup - --samples out", input: scan_file(quiet_shots())).exit_code == 0
+    expect read_file("out")
+      == "finding,shot,sample,around_mm,depth_mm,offset_mm,strength_percent,zone\n"
+  })
+}
+
 test "an input is never overwritten" with scenarios {
   whole = scan_file(quiet_shots())
   with_tool(() => {

@@ -69,9 +69,9 @@ fn expect_models_results(results: Results, shots: [(Shot, List<u16>)]) {
   expect results.section.picture is some(grid)
     and results.section.picture_kinds() == model.picture_kinds(grid, found)
 
-  var csv = List<u8>()
-  samples.write_csv(Locator(setup), results.logs, piece => csv.extend(piece))
-  expect csv.utf8() == model.csv(found)
+  samples.save("csv", Locator(setup), results.logs)
+  csv = io.read_text("csv")
+  expect csv == model.csv(found)
 }
 
 type PieceSize = Int where 30 <= it <= 1500
@@ -98,8 +98,7 @@ test "the results are the same whichever core finishes first" {
   Fs.files["scan"] = scan_file(shots)
   job = Job(small_pipe(), full_plan(small_pipe()))
   simulate(() => {
-    results = inspect(job, "scan", piece_size: 110) catch io.Error(_) { return }
-    expect_models_results(results, shots)
+    expect_models_results(inspect(job, "scan", piece_size: 110), shots) catch io.Error(_) {}
   })
 }
 

@@ -1,44 +1,107 @@
 // Lists every hit as CSV, with the number of its finding, so that a finding can be traced back to
 // the scan. No cell needs quotes.
+import file_changes
 import io
+import parallel
+import ./csv_lines { Lines }
 import ./hit_log { HitLog }
 import ./locate { Hits, Locator }
 import ./screen { Picks }
-import ./setup { Mm }
+
+// The hits are written in pages of about this many lines.
+const page_lines = 8192
+
+// This many pages are made at once, on all cores.
+const pages_at_once = 9
 
 // Neighboring runs of one log and one finding.
-data Stripe { finding: u32, log: Size, from: Size, to: Size }
+data Stripe { finding: u32, log: Size, from: Size, to: Size, hit_count: Size }
 
 // The logs have to be in the order of the scan, and each sorted by finding.
-pub fn write_csv(locator: Locator, logs: [HitLog], add: fn([u8]) fails io.Error) {
-  add("finding,shot,sample,around_mm,depth_mm,offset_mm,strength_percent,zone\n")
-  var picks = Picks {}, hits = Hits {}, line = ""
-  for stripe in stripes(logs) {
-    for run in logs[stripe.log].runs[stripe.from..stripe.to] {
-      logs[stripe.log].locate(locator, run, edit picks, edit hits)
-      for i in 0..hits.count {
-        hit = hits.at(i)
-        line.clear()
-        line.add("{Int(stripe.finding) + 1},{hit.shot},{hit.sample},")
-        line.add("{Mm.units(hit.around_um)},{Mm.units(hit.depth_um)},{Mm.units(hit.offset_um)},")
-        line.add("{hit.strength.to_fixed(1)},{hit.zone.name}\n")
-        add(line)
+pub fn save(path: Path, locator: Locator, logs: [HitLog]) {
+  all = stripes(logs)
+  listed = pages(all)
+  var making = List<Lines>(), made = List<Lines>()
+  if not is_plain_file(path) {
+    return io.save_or_print(path, add => {
+      add(csv_lines.header)
+      for next in listed.chunks(pages_at_once) {
+        make_pages(locator, logs, next, edit made)
+        for lines in made { add(lines.bytes()) }
       }
-    }
+    })
   }
+
+  // Unlike `add`, a Writer can be written to while the next pages are made. A fold would overlap
+  // them too, but then the disk sits idle until the final sync, and the save takes half as long
+  // again.
+  file_changes.save_by_writer(path, out => {
+    out.add(csv_lines.header)
+    for next in listed.chunks(pages_at_once) {
+      _ = parallel.both_complete(
+        () => {
+          for lines in made { out.add(lines.bytes()) }
+        },
+        () => make_pages(locator, logs, next, edit making),
+      )
+      swap(edit making, edit made)
+    }
+
+    for lines in made { out.add(lines.bytes()) }
+  })
 }
 
-// Returns all the runs, in the order that they're listed.
+// Returns true for a new file too. `save_or_print` deals with any other path, and reports why it
+// can't be looked at.
+fn is_plain_file(path: Path) -> Bool {
+  found = io.stat_no_follow(path) catch _ { return false }
+  found is not some(it) or it.kind is :file
+}
+
+// Returns all the runs, in the order that they're listed. A stripe ends once it would fill a page.
 fn stripes(logs: [HitLog]) -> List<Stripe> {
   var found = List<Stripe>()
   for log, it in logs {
-    var from: Size = 0
-    for runs in it.runs.chunks_by(run => run.cluster) {
-      found.push(Stripe { finding: runs[0].cluster, log, from, to: from + runs.size })
-      from += runs.size
+    var from: Size = 0, hit_count: Size = 0
+    for i, run in it.runs {
+      hit_count += run.count
+      if hit_count >= page_lines or it.runs.get(i + 1)?.cluster != run.cluster {
+        found.push(Stripe { finding: run.cluster, log, from, to: i + 1, hit_count })
+        (from, hit_count) = (i + 1, 0)
+      }
     }
   }
 
   found.sort_by_int(stripe => stripe.finding)
   found
+}
+
+fn pages(all: [Stripe]) -> List<[Stripe]> {
+  var found = List<[Stripe]>(), from: Size = 0, hit_count: Size = 0
+  for i, stripe in all {
+    hit_count += stripe.hit_count
+    if hit_count >= page_lines or i == all.size - 1 {
+      found.push(all[from..i + 1])
+      (from, hit_count) = (i + 1, 0)
+    }
+  }
+
+  found
+}
+
+// Replaces `made` with the lines of each page, and reuses its buffers.
+fn make_pages(locator: Locator, logs: [HitLog], next: [[Stripe]], edit made: List<Lines>) {
+  made.truncate(next.size)
+  made.grow_to(next.size, Lines())
+  made.parallel_each((i, edit lines) => {
+    lines.clear()
+    var picks = Picks {}, hits = Hits {}
+    for stripe in next[i] {
+      log = logs[stripe.log]
+      for run in log.runs[stripe.from..stripe.to] {
+        log.locate(locator, run, edit picks, edit hits)
+        lines.add(Int(stripe.finding) + 1, hits)
+      }
+    }
+  })
 }

@@ -61,6 +61,8 @@ with open("samples.csv") as file:
     rows = list(csv.DictReader(file))
 listed = {(int(row["shot"]), int(row["sample"])): row for row in rows}
 assert len(listed) == len(rows), "a sample is listed twice"
+order = [(int(row["finding"]), int(row["shot"]), int(row["sample"])) for row in rows]
+assert order == sorted(order)
 assert len(expected) > 100_000 and set(listed) - borderline == set(expected)
 
 for key, (depth, offset, strength) in expected.items():
@@ -77,3 +79,8 @@ assert poor_places
 for place in poor_places:
     [line] = [line for line in stretches if int(line.split()[0]) <= place < int(line.split()[1])]
     assert "poor contact" in line.lower(), (place, line)
+
+# A stream is written another way than a plain file is.
+command[-1] = "/dev/stdout"
+streamed = subprocess.run(command, input=scan, stdout=subprocess.PIPE)
+assert streamed.stdout == Path("samples.csv").read_bytes() + run.stdout

@@ -1,0 +1,54 @@
+import sim
+import ./fixtures { any_between, hit_at, shot_hits }
+import ./locate { Hit }
+import ./model
+
+fn lines_of(finding: Size, hits: [Hit]) -> Text {
+  var lines = Lines()
+  lines.add(finding + 1, shot_hits(hits))
+  lines.bytes().utf8_lossy()
+}
+
+// Draws a number up to `most`, with any count of digits.
+fn any_up_to(most: Int) -> Int { min(any_between(0, Int(10).pow(Sim.below(11))), most) }
+
+test "the longest line" {
+  hit = Hit {
+    shot: u32.max_value(),
+    sample: u16.max_value(),
+    zone: :heat_affected,
+    around_um: 999_999_999,
+    depth_um: 1_000_000,
+    offset_um: -19_500_000,
+    strength: 6_553_500.0,
+  }
+
+  line = "4294967296,4294967295,65535,999999.999,1000.000,-19500.000,6553500.0,heat_affected\n"
+  expect lines_of(u32.max_value(), [hit, hit]) == line + line
+}
+
+test "a strength that's halfway between tenths rounds up, and one just under doesn't" {
+  strength = each(F32(0.25), F32(50.75), F32(999.95), F32(0.15), F32(50.75).nextafter(0.0))
+  hit = Hit { ..hit_at(0), strength }
+  expect lines_of(0, [hit]) == model.csv_line(0, hit)
+}
+
+test "lines are what plain formatting gives" (_run: u8) {
+  finding = any_up_to(u32.max_value())
+  first = Hit {
+    ..hit_at(0),
+    shot: u32(any_up_to(u32.max_value())),
+    around_um: u32(any_up_to(999_999_999)),
+  }
+
+  hits = List.filled_by(5, _ => Hit {
+    ..first,
+    sample: u16(any_up_to(u16.max_value())),
+    zone: sim.one_of(Zone.all),
+    depth_um: u32(any_up_to(1_000_000)),
+    offset_um: i32(any_up_to(19_500_000) * sim.one_of([-1, 1])),
+    strength: F32(any_up_to(655_350_000)) / 100.0,
+  })
+
+  expect lines_of(finding, hits) == hits.map(hit => model.csv_line(finding, hit)).join("")
+}
