@@ -5,6 +5,8 @@
 // Hits that have no such gap among themselves are a cluster. No other hits can open a gap in it, so
 // it's sure to end up in one finding, and only its extent has to be kept. Two clusters with no gap
 // between their extents make a larger one. So the findings don't depend on which are joined first.
+import masks
+import ./beam { lanes }
 import ./locate { Hit, Hits }
 import ./setup { Setup }
 import ./zones { Kind }
@@ -39,33 +41,63 @@ type Axis = kind | around | depth | offset
 pub inline fn run_from(hits: Hits, first: Size, max_gap_um: i32) -> Cluster {
   require first < hits.count
 
-  kinds = hits.kinds[..hits.count]
-  depths = hits.depths_um[..hits.count]
-  offsets = hits.offsets_um[..hits.count]
-  strengths = hits.strengths[..hits.count]
+  // Each lane keeps the extremes of the hits that pass through it.
+  var shallowest = [i32.max_value(); lanes], deepest = [i32(0); lanes]
+  var strongest = [F32(0); lanes], peaks = [i32(0); lanes], end = first
+  loop {
+    // These have one more than a row, so that each hit can be compared with the next.
+    kinds = hits.kinds[end..end + lanes + 1]
+    depths = hits.depths_um[end..end + lanes + 1]
+    offsets = hits.offsets_um[end..end + lanes + 1]
+    strengths = hits.strengths[end..end + lanes]
+    gaps = masks.bitmask_x16(k => {
+      (kinds[k] != kinds[k + 1])
+        | is_gap(depths[k], depths[k + 1], max_gap_um)
+        | is_gap(offsets[k], offsets[k + 1], max_gap_um)
+    })
 
-  var depth = Span { from: depths[first], to: depths[first] }
-  var peak = first, peak_strength = strengths[first], end = first + 1
-  while end < hits.count {
-    is_joined = (kinds[end] == kinds[first])
-      & ((Int(depths[end]) - depths[end - 1]).abs() <= max_gap_um)
-      & ((Int(offsets[end]) - offsets[end - 1]).abs() <= max_gap_um)
-    if not is_joined { break }
+    left = min(masks.first_set_bit(u64(gaps)) + 1, hits.count - end)
+    (start, size) = (i32(end), i32(min(left, lanes)))
+    for k in 0..lanes {
+      is_in_run = i32(k) < size
+      is_peak = is_in_run & (strengths[k] > strongest[k])
+      shallowest[k] = if is_in_run { min(shallowest[k], depths[k]) } else { shallowest[k] }
+      deepest[k] = if is_in_run { max(deepest[k], depths[k]) } else { deepest[k] }
+      strongest[k] = if is_peak { strengths[k] } else { strongest[k] }
+      peaks[k] = if is_peak { start +% i32(k) } else { peaks[k] }
+    }
 
-    depth = Span { from: min(depth.from, depths[end]), to: max(depth.to, depths[end]) }
-    if strengths[end] > peak_strength { (peak, peak_strength) = (end, strengths[end]) }
-    end += 1
+    end += size
+    if left <= lanes { break }
+  }
+
+  var depth_from = i32.max_value(), depth_to = i32(0), top = u32(0), peak = i32.max_value()
+  for k in 0..lanes {
+    depth_from = min(depth_from, shallowest[k])
+    depth_to = max(depth_to, deepest[k])
+
+    // Positive floats are in the same order as their bits.
+    top = max(top, strongest[k].bits())
+  }
+
+  for k in 0..lanes {
+    peak = min(peak, if strongest[k] == F32.from_bits(top) { peaks[k] } else { i32.max_value() })
   }
 
   // A shot's offsets only go one way.
-  (near, far) = (offsets[first], offsets[end - 1])
+  (near, far) = (hits.offsets_um[first], hits.offsets_um[end - 1])
   Cluster {
     hit_count: end - first,
     peak: hits.at(peak),
     around: Span { from: i32(hits.around_um), to: i32(hits.around_um) },
-    depth,
+    depth: Span { from: depth_from, to: depth_to },
     offset: Span { from: min(near, far), to: max(near, far) },
   }
+}
+
+// No position is near the limits of an i32, so this doesn't wrap.
+inline fn is_gap(a_um: i32, b_um: i32, max_gap_um: i32) -> Bool {
+  max(a_um, b_um) -% min(a_um, b_um) > max_gap_um
 }
 
 // Joins a run to one of the clusters, or adds it to them. Returns which one has it.

@@ -1,4 +1,7 @@
 // The cross-section of the weld, with the hits from all around the pipe laid over each other.
+import masks
+import cpu/simd
+import ./beam { lanes }
 import ./findings { Cluster }
 import ./locate { Hits }
 import ./setup { Setup }
@@ -37,8 +40,8 @@ pub type Layout {
   pub readonly view: View,
   pub readonly columns: CellCount,
   pub readonly rows: CellCount,
-  columns_per_um: Int,
-  rows_per_um: Int,
+  columns_per_um: u64,
+  rows_per_um: u64,
 }
 
 // A layout's ratios have this many bits of fraction, and are rounded up. No view is 2^25 µm wide,
@@ -50,18 +53,19 @@ pub fn Layout.new(view: View, columns: CellCount, rows: CellCount) -> Layout {
     view,
     columns,
     rows,
-    columns_per_um: (columns << ratio_bits).ceil_div(view.width_um()),
+    columns_per_um: u64((columns << ratio_bits).ceil_div(view.width_um())),
     // The inner surface itself belongs to the last row.
-    rows_per_um: (rows << ratio_bits).ceil_div(view.wall_um + 1),
+    rows_per_um: u64((rows << ratio_bits).ceil_div(view.wall_um + 1)),
   }
 }
 
 fn Layout.cell_count(self) -> Size { @columns * @rows }
 
-inline fn Layout.cell_at(self, depth_um: Int, offset_um: Int) -> Int {
-  row = (depth_um * @rows_per_um) >> ratio_bits
-  column = ((offset_um - @view.left_um) * @columns_per_um) >> ratio_bits
-  row * @columns + column
+// The place has to be in view, and then nothing here wraps.
+inline fn Layout.cell_at(self, depth_um: u32, from_left_um: u32) -> u32 {
+  row = u32((u64(depth_um) *% @rows_per_um) >> ratio_bits)
+  column = u32((u64(from_left_um) *% @columns_per_um) >> ratio_bits)
+  row * u32(@columns) + column
 }
 
 // A likely flaw is drawn over any other echo, however strong that is. An empty cell ranks 0.
@@ -73,21 +77,25 @@ table kind_rank(kind: Kind) -> u8 {
 
 fn kind_of_rank(rank: u8) -> Kind? { Kind.all.first_where(kind => kind_rank(kind) == rank) }
 
+// The sketch also ranks flaws by their strength, which is above 0. So there the other kinds, and an
+// empty cell, score below 0.
+inline fn score_of_rank(rank: u8) -> F32 { F32(rank) - F32(kind_rank(:flaw)) }
+
 // What the sketch shows in a cell. A flaw's is the finding that has the strongest hit there, or the
 // first such finding, counting from 0.
 pub type Spot = flaw(finding: Size) | shape | probe
 
-// A cluster that had a cell's strongest likely flaw, or one as strong, when that was added.
-data Contender { cell: Size, strength: F32, cluster: Size }
+// A cluster that had a cell's highest score, until another drew level.
+data Tie { cell: Size, score: F32, cluster: Size }
 
 // The sketch and the picture each have a grid of cells.
 pub type Section {
   pub readonly sketch: Layout,
-  sketch_ranks: List<u8>,
-  // Each cell's latest contender, and any that it tied with. A tie can't be settled until the
-  // findings are numbered.
-  leaders: List<Contender>,
-  tied: List<Contender> = [],
+  // Each cell's highest score, and for a flaw, the latest cluster to reach it.
+  scores: List<F32>,
+  leaders: List<Size>,
+  // These can't be settled until the findings are numbered.
+  ties: List<Tie> = [],
   // This is none if no picture is wanted.
   pub readonly picture: Layout?,
   picture_ranks: List<u8>,
@@ -98,12 +106,8 @@ pub type Section {
 pub fn Section.new(sketch: Layout, picture: Layout?) -> Section {
   Section {
     sketch,
-    sketch_ranks: List.filled(sketch.cell_count(), 0),
-    leaders: List.filled_by(sketch.cell_count(), cell => Contender {
-      cell,
-      strength: 0.0,
-      cluster: 0,
-    }),
+    scores: List.filled(sketch.cell_count(), score_of_rank(0)),
+    leaders: List.filled(sketch.cell_count(), 0),
     picture,
     picture_ranks: List.filled(picture?.cell_count() else 0, 0),
   }
@@ -111,55 +115,79 @@ pub fn Section.new(sketch: Layout, picture: Layout?) -> Section {
 
 // Adds the run that begins at hit number `first`, and is in cluster number `cluster`.
 pub inline fn Section.add(edit self, hits: Hits, first: Size, run: Cluster, cluster: Size) {
-  // A shot's offsets only go one way, so the hits that are in view are together.
+  simd.enable_gathers()
+
   view = @sketch.view
-  var from = first, to = first + run.hit_count
-  if run.offset.to < view.left_um or run.offset.from >= view.right_um { to = from }
-  while from < to and not view.shows(hits.offsets_um[from]) { from += 1 }
-  while from < to and not view.shows(hits.offsets_um[to - 1]) { to -= 1 }
-  @hits_out_of_view += run.hit_count - (to - from)
+  @hits_out_of_view += run.hit_count
+  if run.offset.to < view.left_um or run.offset.from >= view.right_um { return }
 
+  (left_um, width_um) = (i32(view.left_um), u32(view.width_um()))
   rank = kind_rank(run.kind())
-  for i in from..to {
-    cell = @sketch.cell_at(hits.depths_um[i], hits.offsets_um[i])
-    @sketch_ranks[cell] = max(@sketch_ranks[cell], rank)
-    if run.kind() is :flaw and hits.strengths[i] >= @leaders[cell].strength {
-      @contend(Contender { cell, strength: hits.strengths[i], cluster })
-    }
-  }
+  is_flaw = run.kind() is :flaw
+  end = first + run.hit_count
+  for at in first..end by lanes {
+    depths = hits.depths_um[at..at + lanes]
+    offsets = hits.offsets_um[at..at + lanes]
+    strengths = hits.strengths[at..at + lanes]
 
-  picture = @picture else return
-  for i in from..to {
-    edit cell = @picture_ranks[picture.cell_at(hits.depths_um[i], hits.offsets_um[i])]
-    cell = max(cell, rank)
+    // A lane that isn't shown is moved to the first cell, so that it can still be looked up.
+    size = i32(min(end - at, lanes))
+    var shown = [u32(0); lanes], depths_um = [u32(0); lanes], across_um = [u32(0); lanes]
+    for k in 0..lanes {
+      from_left_um = u32.wrap(offsets[k] -% left_um)
+      is_shown = (i32(k) < size) & (from_left_um < width_um)
+      shown[k] = u32(is_shown)
+      depths_um[k] = if is_shown { u32.wrap(depths[k]) } else { 0 }
+      across_um[k] = if is_shown { from_left_um } else { 0 }
+    }
+
+    in_view = u64(masks.bitmask_x16(k => shown[k] != 0))
+    if in_view == 0 { continue }
+    @hits_out_of_view -= in_view.count_ones()
+
+    var cells = [u32(0); lanes], scores = [F32(0); lanes], highest = [F32(0); lanes]
+    for k in 0..lanes { cells[k] = @sketch.cell_at(depths_um[k], across_um[k]) }
+    for k in 0..lanes { highest[k] = @scores[Int(cells[k])] }
+    for k in 0..lanes {
+      scores[k] = if is_flaw { strengths[k] } else { score_of_rank(rank) }
+    }
+
+    var contenders = in_view & u64(masks.bitmask_x16(k => {
+      (scores[k] > highest[k]) | (is_flaw & (scores[k] == highest[k]))
+    }))
+
+    while contenders != 0 {
+      k = masks.first_set_bit(contenders)
+      contenders = masks.clear_first_set_bit(contenders)
+      @contend(cells[k], scores[k], cluster)
+    }
+
+    picture = @picture else continue
+    for k in 0..lanes { cells[k] = picture.cell_at(depths_um[k], across_um[k]) }
+    var left = in_view
+    while left != 0 {
+      edit cell = @picture_ranks[cells[masks.first_set_bit(left)]]
+      left = masks.clear_first_set_bit(left)
+      cell = max(cell, rank)
+    }
   }
 }
 
-fn Section.contend(edit self, contender: Contender) {
-  edit leader = @leaders[contender.cell]
-  if contender.strength < leader.strength { return }
+inline fn Section.contend(edit self, cell: Size, score: F32, cluster: Size) {
+  if score < @scores[cell] { return }
 
-  if contender.strength == leader.strength and contender.cluster != leader.cluster {
-    @tied.push(leader)
+  if score > 0.0 and score == @scores[cell] and cluster != @leaders[cell] {
+    @ties.push(Tie { cell, score, cluster: @leaders[cell] })
   }
 
-  leader = contender
+  (@scores[cell], @leaders[cell]) = (score, cluster)
 }
 
 // The other section's clusters are numbered from `first_cluster` on.
 pub fn Section.append(edit self, other: Section, first_cluster: Size) {
-  raise_ranks(edit @sketch_ranks, other.sketch_ranks)
+  for tie in other.ties { @contend(tie.cell, tie.score, first_cluster + tie.cluster) }
+  for cell, score in other.scores { @contend(cell, score, first_cluster + other.leaders[cell]) }
   raise_ranks(edit @picture_ranks, other.picture_ranks)
-  for it in other.tied {
-    @contend(Contender { ..it, cluster: first_cluster + it.cluster })
-  }
-
-  for it in other.leaders {
-    if it.strength > 0.0 {
-      @contend(Contender { ..it, cluster: first_cluster + it.cluster })
-    }
-  }
-
   @hits_out_of_view += other.hits_out_of_view
 }
 
@@ -171,27 +199,26 @@ fn raise_ranks(edit ranks: [u8], others: [u8]) {
 
 // Cluster number i becomes number `places[i]`.
 pub fn Section.renumber(edit self, places: [Size]) {
-  @tied.retain(it => it.strength == @leaders[it.cell].strength)
-  for edit contender in @tied { contender.cluster = places[contender.cluster] }
-  for edit leader in @leaders {
-    if leader.strength > 0.0 { leader.cluster = places[leader.cluster] }
+  @ties.retain(tie => tie.score == @scores[tie.cell])
+  for edit tie in @ties { tie.cluster = places[tie.cluster] }
+  for cell, edit leader in @leaders {
+    if @scores[cell] > 0.0 { leader = places[leader] }
   }
 }
 
 // Returns what's in each of the sketch's cells, once the clusters are numbered as their findings.
 pub fn Section.sketch_spots(self) -> List<Spot?> {
-  var firsts = @leaders.map(leader => leader.cluster)
-  for it in @tied {
-    if it.strength == @leaders[it.cell].strength {
-      firsts[it.cell] = min(firsts[it.cell], it.cluster)
-    }
+  var firsts = copy @leaders
+  for tie in @ties {
+    if tie.score == @scores[tie.cell] { firsts[tie.cell] = min(firsts[tie.cell], tie.cluster) }
   }
 
-  List.filled_by(firsts.size, cell => kind_of_rank(@sketch_ranks[cell]).map(kind => match kind {
-    :flaw => Spot.flaw(firsts[cell])
-    :shape => Spot.shape
-    :probe => Spot.probe
-  }))
+  List.filled_by(firsts.size, cell => {
+    score = @scores[cell]
+    if score > 0.0 { return Spot.flaw(firsts[cell]) }
+    if score == score_of_rank(kind_rank(:shape)) { return Spot.shape }
+    if score == score_of_rank(kind_rank(:probe)) { Spot.probe } else { none }
+  })
 }
 
 pub fn Section.picture_kinds(self) -> List<Kind?> { @picture_ranks.map(rank => kind_of_rank(rank)) }

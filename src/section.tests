@@ -16,7 +16,7 @@ test "multiplying finds the cell that dividing would, on each side of an edge" (
   for back in [0, 1] {
     across_um = (edge_um - back).clamp(0, view.width_um() - 1)
     depth_um = (level_um - back).clamp(0, view.wall_um)
-    expect layout.cell_at(depth_um, view.left_um + across_um)
+    expect layout.cell_at(u32(depth_um), u32(across_um))
       == depth_um * rows / (view.wall_um + 1) * columns + across_um * columns / view.width_um()
   }
 }
