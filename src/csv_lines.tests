@@ -28,12 +28,13 @@ test "the longest line" {
 }
 
 test "a strength that's halfway between tenths rounds up, and one just under doesn't" {
-  strength = each(F32(0.25), F32(50.75), F32(999.95), F32(0.15), F32(50.75).nextafter(0.0))
+  strength =
+    each(F32(0.25), F32(50.75), F32(9999.95), F32(9999.94), F32(0.15), F32(50.75).nextafter(0.0))
   hit = Hit { ..hit_at(0), strength }
   expect lines_of(0, [hit]) == model.csv_line(0, hit)
 }
 
-test "lines are what plain formatting gives" (_run: u8) {
+test "lines are what plain formatting gives" (is_extreme: Bool) {
   finding = any_up_to(u32.max_value())
   first = Hit {
     ..hit_at(0),
@@ -41,14 +42,22 @@ test "lines are what plain formatting gives" (_run: u8) {
     around_um: u32(any_up_to(999_999_999)),
   }
 
-  hits = List.filled_by(5, _ => Hit {
+  hits = List.filled_by(any_between(1, 20), _ => Hit {
     ..first,
     sample: u16(any_up_to(u16.max_value())),
     zone: sim.one_of(Zone.all),
     depth_um: u32(any_up_to(1_000_000)),
-    offset_um: i32(any_up_to(19_500_000) * sim.one_of([-1, 1])),
-    strength: F32(any_up_to(655_350_000)) / 100.0,
+    offset_um: i32(
+      any_up_to(if is_extreme { 19_500_000 } else { 9_999_999 }) * sim.one_of([-1, 1])
+    ),
+    strength: F32(any_up_to(if is_extreme { 655_350_000 } else { 999_994 })) / 100.0,
   })
 
   expect lines_of(finding, hits) == hits.map(hit => model.csv_line(finding, hit)).join("")
+}
+
+test "four digits are right for every number" {
+  for n in 0..10_000 {
+    expect four_digits(u32(n)) == n.zero_pad(4).bytes.load_le32(0)
+  }
 }

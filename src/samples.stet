@@ -9,10 +9,10 @@ import ./locate { Hits, Locator }
 import ./screen { Picks }
 
 // The hits are written in pages of about this many lines.
-const page_lines = 8192
+const page_lines = 4096
 
 // This many pages are made at once, on all cores.
-const pages_at_once = 9
+const pages_at_once = 12
 
 // Neighboring runs of one log and one finding.
 data Stripe { finding: u32, log: Size, from: Size, to: Size, hit_count: Size }
