@@ -140,11 +140,15 @@ fn echoes(results: Results, frame: Frame) -> Html {
 
   var parts = List<Html>()
   for row in 0..rows {
+    // Joining each row's cells as it goes takes less memory than keeping them all apart.
+    var cells = List<Html>()
     for column in 0..columns {
       kind = kinds[row * columns + column] else continue
       (x, y) = (frame.left + F64(column) * width, frame.surface + F64(row) * height)
-      parts.push(rectangle(x, y, width, height, kind_color(kind)))
+      cells.push(rectangle(x, y, width, height, kind_color(kind)))
     }
+
+    parts.push(Html.join(cells))
   }
 
   // A flaw's number is left out where it would be printed over another's.
