@@ -89,8 +89,8 @@ pub simd fn Locator.locate(self, number: u32, shot: Shot, picks: Picks, edit hit
   sound = @probe.beam(shot)
   zone_map = if shot.facing is :left { @leftward } else { @rightward }
   for first in 0..picks.count by lanes {
-    samples = row_at(picks.samples, first)
-    amplitudes = row_at(picks.amplitudes, first)
+    samples = row_at(picks.samples, first, picks.count)
+    amplitudes = row_at(picks.amplitudes, first, picks.count)
     at = sound.fold(samples)
     strengths = @calibration.strengths(amplitudes, at.path_um)
     labels = zone_map.label(at)
@@ -113,9 +113,18 @@ pub simd fn Locator.locate(self, number: u32, shot: Shot, picks: Picks, edit hit
   }
 }
 
-inline fn row_at(items: [u16], first: Size) -> [u16; lanes] {
+// Has 0 in place of any item from `end` on. A stale sample number could be far past this shot's
+// end.
+inline fn row_at(items: [u16], first: Size, end: Size) -> [u16; lanes] {
+  require first < end
+
+  stored = items[first..first + lanes]
+  size = u16(min(end - first, lanes))
   var row = [u16(0); lanes]
-  row.copy_from(items[first..first + lanes])
+  for k in 0..lanes {
+    row[k] = if u16(k) < size { stored[k] } else { 0 }
+  }
+
   row
 }
 

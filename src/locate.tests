@@ -45,6 +45,21 @@ test "every sample is kept once, however the shot divides into rows" {
   expect hits.map(hit => Int(hit.sample)) == List.filled_by(count, i => i)
 }
 
+// At this shot's pace, the earlier one's last samples would be 450 km away.
+test "what's left in the lists from a longer shot isn't located" {
+  shot = Shot { ..example_shot(), interval_ps: u32.max_value(), start_ps: 0, sample_count: 1 }
+  var picks = Picks {
+    count: 1,
+    samples: List.filled(20, 65_534),
+    amplitudes: List.filled(20, 9000),
+  }
+
+  picks.samples[0] = 0
+  var hits = Hits {}
+  Locator(example_setup()).locate(7, shot, picks, edit hits)
+  expect [hits.at(0)] == model.shot_hits(example_setup(), 7, shot, [9000])
+}
+
 // The example's beam reaches the fusion face's zone after 29.6 mm of path, so at sample 366.
 test "a shot only looks at the weld if a calibrated sample comes from it" {
   setup = example_setup()
