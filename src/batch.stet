@@ -41,6 +41,12 @@ pub fn BatchBuilder.new(job: Job) -> BatchBuilder {
 pub fn BatchBuilder.add(edit self, job: Job, shot: Shot, amplitudes: [u8]) {
   require amplitudes.size == 2 * Int(shot.sample_count)
 
+  claim @batch.visits.size == old @batch.visits.size + 1
+  claim every i, visit in old @batch.visits { @batch.visits[i] == visit }
+  claim @batch.visits.last() is some(visit)
+    and visit.around_um == shot.around_um
+    and visit.contact_percent == shot.contact_percent
+
   locator = job.locator
   @screen.pick(locator.calibration, shot, locator.probe.beam(shot), amplitudes, edit @picks)
   locator.locate(u32(@batch.visits.size), shot, @picks, edit @hits)
@@ -61,6 +67,8 @@ fn BatchBuilder.sees_weld(edit self, locator: Locator, shot: Shot) -> Bool {
 }
 
 pub fn BatchBuilder.finish(take self) -> Batch {
+  claim result.visits == old @batch.visits
+
   @batch.tally.condense()
   take @batch
 }

@@ -16,8 +16,8 @@ pub type Inspection {
   sample_count: Size = 0,
   visits: ProofOnly<List<Visit>> = proof_only([]),
 }
-  tested claim @coverage.marks.size == @setup.circumference_mm
-  tested claim every visit in @visits { @coverage.has_warnings_of(@setup, visit) }
+  claim @coverage.marks.size == @setup.circumference_mm
+  claim every visit in @visits { @coverage.has_warnings_of(@setup, visit) }
 
 // A finding's number is its position here, counting from 1.
 pub data Results {
@@ -35,7 +35,7 @@ pub fn Inspection.new(job: Job) -> Inspection {
 
 // Batches have to be added in the order of the scan.
 pub fn Inspection.add(edit self, take batch: Batch) {
-  tested claim @visits == old @visits + old batch.visits
+  claim @visits == old @visits + old batch.visits
 
   for visit in batch.visits {
     @coverage.record(@setup, visit)
@@ -49,7 +49,7 @@ pub fn Inspection.add(edit self, take batch: Batch) {
 
 pub fn Inspection.finish(take self) -> Results {
   // No part of a strip with poor contact or a likely flaw is in a clear stretch.
-  tested claim every visit in old @visits {
+  claim every visit in old @visits {
     if visit.contact_percent < (old @setup).min_contact_percent or visit.outcome.saw_flaw {
       every mm in strip_start(old @setup, visit)..strip_end(old @setup, visit) {
         not is_cleared(result.stretches, mm.floor_mod((old @setup).circumference_mm))

@@ -45,6 +45,11 @@ pub inline fn Hits.at(self, i: Size) -> Hit {
   }
 }
 
+pub spec fn Hits.has_kinds_of_zones(self) -> Bool {
+  @count <= min(@kinds.size, @zones.size)
+    and every i in 0..@count { @kinds[i] == zones.kind_code(@zones[i]) }
+}
+
 // Leaves a row to spare, so that one can be read from any hit.
 fn Hits.make_room(edit self, count: Size) {
   size = count + lanes
@@ -79,8 +84,9 @@ pub fn Locator.new(setup: Setup) -> Locator {
 
 // Replaces `hits` with a hit for each of the picks.
 pub simd fn Locator.locate(self, number: u32, shot: Shot, picks: Picks, edit hits: Hits) {
-  tested claim hits.count == picks.count and hits.around_um == shot.around_um
-  tested claim every i in 0..hits.count { 0 <= hits.depths_um[i] <= @probe.wall_um }
+  claim hits.count == picks.count and hits.around_um == shot.around_um
+  claim every i in 0..hits.count { 0 <= hits.depths_um[i] <= @probe.wall_um }
+  claim hits.has_kinds_of_zones()
 
   (hits.shot, hits.around_um, hits.count) = (number, u32(shot.around_um), picks.count)
   if picks.count == 0 { return }

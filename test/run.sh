@@ -27,7 +27,7 @@ expect_text out usage
 
 # The scan's reflectors, poor contact and gap are listed at the top of make_scan.py.
 python3 "$examples/make_scan.py" > scan
-expect_exit 1 "$PROGRAM" "$examples/setup.json" scan --svg picture.svg
+expect_exit 1 "$PROGRAM" "$examples/setup.json" scan --svg picture.svg --samples from_file.csv
 cat > expected <<'END'
 Findings (mm)
 #  kind         zone at peak          around         depth        offset    peak  samples
@@ -58,10 +58,11 @@ END
 sed -n '/^Findings/,$p' out | diff expected -
 python3 -c 'import xml.etree.ElementTree as tree; tree.parse("picture.svg")'
 
-# A pipe gives the same report, unless its writer dies partway.
+# A pipe, which is read on one core, gives the same results, unless its writer dies partway.
 mv out from_file
-cat scan | expect_exit 1 "$PROGRAM" "$examples/setup.json" -
+cat scan | expect_exit 1 "$PROGRAM" "$examples/setup.json" - --samples from_pipe.csv
 diff from_file out
+diff from_file.csv from_pipe.csv
 head -c 50000000 scan | expect_exit 2 "$PROGRAM" "$examples/setup.json" -
 expect_text err 'cut short'
 [ ! -s out ]
