@@ -68,20 +68,35 @@ shots, in any order. A shot is one pulse and its echoes. examples/make_scan.py s
 | u16 each | The samples' rectified amplitudes, in the reference curve's units |
 
 ## Speed
-On one core with AVX-512, a scan of a billion quiet samples took 2 s and 13 MB. Only samples above the
-reporting level are kept. With 21 million samples that were all above it, a run took 6 s and 1 GB.
+These times are for examples/make_raster.py's scan of a 24-inch pipe, which has 758 million samples in
+1.5 GB. They were taken by slow/time_raster.py, on four cores with AVX-512 and with the scan in the
+system's cache.
+
+| Samples above the level | 0.3 million | 3 million | 25 million |
+|-|-|-|-|
+| From a file, or `- < file` | 0.11 s, 5 MB | 0.11 s, 5 MB | 0.17 s, 5 MB |
+| With `--svg` | 0.11 s, 5 MB | 0.11 s, 6 MB | 0.18 s, 10 MB |
+| With `--samples` | 0.13 s, 15 MB | 0.22 s, 33 MB | 0.9 s, 115 MB |
+| From a pipe | 0.87 s, 3 MB | 0.86 s, 3 MB | 0.98 s, 3 MB |
+| From a file in no order, where shots' timings all differ | 0.39 s, 13 MB | 0.48 s, 17 MB | 0.56 s, 19 MB |
+
+Just reading the file takes 0.08 s, and just draining the pipe about 0.8 s. A file is read on all cores,
+or as many as `STET_CORES` says. Memory grows with the number of separate echoes, and with `--samples`,
+by 3 bytes for each sample above the level and up to 40 for each run of them.
 
 ## What's proved, and what's only tested
 **Proved,** for every input:
-- Every calculated depth lies within the wall.
-- Each sample that the SIMD code picks as above the reporting level ends up in exactly one finding,
-  unchanged. That it picks the right samples, once each, is only tested.
-- No stretch is clear if it overlaps the strip of a shot with poor contact, or has the position of a
-  sample that was labeled a likely flaw.
+- Every depth that's calculated for a sample lies within the wall.
+- No stretch is clear if it overlaps the strip of a shot that was recorded with poor contact, or as
+  having seen a likely flaw. A shot is recorded with its own position and contact. That every shot in
+  the file is recorded, and as having seen a flaw if it did, is only tested.
 - The stretches go right around the pipe, with no gap or overlap.
 - Parsing a scan's headers can't crash.
 
 **Only tested:**
+- Each sample above the reporting level is in exactly one finding. Findings, the cross-section and the
+  list of samples are compared with a slow model's, which locates and keeps every sample, on generated
+  scans that are divided among the cores in different ways.
 - SIMD depths and offsets are within 0.01 mm of a plain version's, and its strengths and zones match
   too. That's tried on generated welds and shots, and by running the built program on a million samples.
 - Which echoes are put down to the weld's shape, and how samples are divided among findings.
