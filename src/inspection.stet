@@ -1,7 +1,7 @@
 // Puts together the batches of a scan. Unless the hits are to be listed, it keeps none of them, so
 // a scan can be far larger than memory.
 import ./batch { Batch, Job }
-import ./coverage { Coverage, Stretch, Visit, strip_end, strip_start }
+import ./coverage { Coverage, Stretch, Visit, is_sound, strip_end, strip_start }
 import ./findings { Finding }
 import ./hit_log { HitLog }
 import ./section { Section }
@@ -18,6 +18,7 @@ pub type Inspection {
 }
   claim @coverage.marks.size == @setup.circumference_mm
   claim every visit in @visits { @coverage.has_warnings_of(@setup, visit) }
+  claim @coverage.follows_from(@setup, @visits)
 
 // A finding's number is its position here, counting from 1.
 pub data Results {
@@ -55,6 +56,12 @@ pub fn Inspection.finish(take self) -> Results {
         not is_cleared(result.stretches, mm.floor_mod((old @setup).circumference_mm))
       }
     }
+  }
+
+  // A millimeter is clear exactly if it has no such warning, and was examined from both sides, or
+  // from one if the setup allows that.
+  claim every mm in 0..(old @setup).circumference_mm {
+    is_cleared(result.stretches, mm) == is_sound(old @setup, old @visits, mm)
   }
 
   Totals { findings, section, logs } = (take @tally).finish()
