@@ -11,14 +11,17 @@ pub const lanes = 16
 
 pub const inner_surface_phase: u32 = 1 << 31
 
+type Sine = F64 where -1.0 <= it <= 1.0
+
 // What all the shots of a scan have in common. Lengths are in micrometers.
 pub type Probe {
   pub readonly wall_um: u32,
   delay_ps: Int,
   path_um_per_ps: F64,
   trips_per_um: F64,
-  offset_per_path: F64,
+  offset_per_path: Sine,
 }
+  claim 0 <= @delay_ps <= 1_000_000_000 and 0.0 <= @path_um_per_ps <= 0.004
 
 // The path of one shot's sound.
 pub type Beam {
@@ -31,6 +34,8 @@ pub type Beam {
   first_phase: u64,
   phase_step: u64,
 }
+  claim -1e7 <= @probe_um <= 1e7 and -1.0 <= @offset_per_path <= 1.0
+  claim -1e8 <= @first_path_um <= 1e8 and 0.0 <= @path_step_um <= 1e8
 
 // Where a row of samples came from. One that came back before the sound had left the probe's wedge
 // is placed where the beam enters the steel, with a path of 0.
@@ -86,6 +91,55 @@ pub inline fn Beam.path_um(self, sample: u16) -> F32 {
 
 pub inline fn Beam.offset_um(self, path_um: F32) -> F32 { @probe_um + path_um * @offset_per_path }
 
+pub inline fn whole_um(um: F32) -> i32 {
+  claim rounds_to(um, result)
+
+  i32(um.round())
+}
+
+// No offset comes near this range's ends.
+pub spec fn rounds_to(um: F32, whole: i32) -> Bool {
+  opaque
+  not -1e15 <= um <= 1e15 or um.round().to_int() == Int(whole)
+}
+
+pub spec fn Beam.is_offset_of(self, sample: u16, offset_um: i32) -> Bool {
+  opaque
+  rounds_to(@offset_um(@path_um(sample)), offset_um)
+}
+
+pub spec fn Beam.heads_right(self) -> Bool { @offset_per_path >= 0.0 }
+
+// This holds in spite of rounding.
+pub proof fn never_turns_back(sound: Beam, earlier: u16, later: u16, from_um: i32, to_um: i32) {
+  require sound.is_offset_of(earlier, from_um), sound.is_offset_of(later, to_um)
+
+  claim if earlier <= later {
+    if sound.heads_right() { from_um <= to_um } else { from_um >= to_um }
+  }
+
+  if earlier > later { return }
+  (near, far) = (sound.path_um(earlier), sound.path_um(later))
+  prove 0.0 <= near <= far <= 1e14
+  if sound.heads_right() {
+    prove near * sound.offset_per_path <= far * sound.offset_per_path
+    prove -1e15 <= sound.offset_um(near) <= sound.offset_um(far) <= 1e15
+    rounding_keeps_order(sound.offset_um(near), sound.offset_um(far), from_um, to_um)
+  } else {
+    prove near * sound.offset_per_path >= far * sound.offset_per_path
+    prove -1e15 <= sound.offset_um(far) <= sound.offset_um(near) <= 1e15
+    rounding_keeps_order(sound.offset_um(far), sound.offset_um(near), to_um, from_um)
+  }
+}
+
+proof fn rounding_keeps_order(a: F32, b: F32, whole_a: i32, whole_b: i32) {
+  require -1e15 <= a <= b <= 1e15, rounds_to(a, whole_a), rounds_to(b, whole_b)
+
+  claim whole_a <= whole_b
+
+  prove a.round() <= b.round()
+}
+
 // Returns roughly which of the first `count` samples is nearest to an offset.
 pub inline fn Beam.sample_near(self, offset_um: F32, count: Size) -> Size {
   require count > 0
@@ -97,6 +151,10 @@ pub inline fn Beam.sample_near(self, offset_um: F32, count: Size) -> Size {
 // Returns the positions of any of the shot's samples, given their numbers.
 pub inline fn Beam.fold(self, samples: [u16; lanes]) -> Positions {
   claim every depth in result.depth_um { depth <= @wall_um }
+  claim every k in 0..lanes {
+    identical(result.path_um[k], @path_um(samples[k]))
+      and identical(result.offset_um[k], @offset_um(@path_um(samples[k])))
+  }
 
   var path_um = [F32(0); lanes], offset_um = [F32(0); lanes]
   var phase = [u32(0); lanes], depth_um = [u32(0); lanes]

@@ -7,7 +7,7 @@
 // between their extents make a larger one. So the findings don't depend on which are joined first.
 import masks
 import ./beam { lanes }
-import ./locate { Hit, Hits }
+import ./locate { Echo, Hit, Hits }
 import ./setup { Setup }
 import ./zones { Kind }
 
@@ -21,6 +21,20 @@ pub data Span { from: i32, to: i32 }
 pub data Finding { hit_count: Size, peak: Hit, around: Span, depth: Span, offset: Span }
 
 pub fn Finding.kind(self) -> Kind { @peak.zone.kind }
+
+pub spec fn Span.covers(self, um: Int) -> Bool { @from <= um <= @to }
+
+pub spec fn Span.covers_around(self, um: Int) -> Bool {
+  if @from <= @to { @covers(um) } else { um >= @from or um <= @to }
+}
+
+// The echo is of the finding's kind, and within all three of its extents.
+pub spec fn Finding.covers(self, echo: Echo) -> Bool {
+  echo.kind == @peak.zone.kind
+    and @around.covers_around(echo.around_um)
+    and @depth.covers(echo.depth_um)
+    and @offset.covers(echo.offset_um)
+}
 
 // Unlike a finding, a cluster never runs across the datum.
 pub type Cluster = Finding
@@ -40,11 +54,35 @@ type Axis = kind | around | depth | offset
 // Returns the cluster of a shot's hits that begins at `first`, and goes on until there's a gap.
 pub inline fn run_from(hits: Hits, first: Size, max_gap_um: i32) -> Cluster {
   require first < hits.count
+  proved require hits.count <= 65_535 and hits.has_kinds_of_zones() and hits.goes_one_way()
+
+  claim 0 < result.hit_count <= hits.count - first
+  claim every i in first..first + result.hit_count { result.covers(hits.echo(i)) }
+  claim any i in first..first + result.hit_count { result.peak.echo() == hits.echo(i) }
+  claim result.around.from == hits.around_um and result.around.to == hits.around_um
+  claim every wall_um: Int {
+    if hits.is_in_wall(wall_um) { 0 <= result.depth.from and result.depth.to <= wall_um }
+  }
 
   // Each lane keeps the extremes of the hits that pass through it.
   var shallowest = [i32.max_value(); lanes], deepest = [i32(0); lanes]
-  var strongest = [F32(0); lanes], peaks = [i32(0); lanes], end = first
+  var strongest = [F32(0); lanes], peaks = [i32(first); lanes], end = first
   loop {
+    invariant first <= end < hits.count
+    invariant every i in first..end + 1 { hits.kinds[i] == hits.kinds[first] }
+    invariant every i in first..end {
+      shallowest[(i - first) % lanes] <= hits.depths_um[i] <= deepest[(i - first) % lanes]
+    }
+
+    invariant (end - first) % lanes == 0
+    invariant every wall_um: Int {
+      if hits.is_in_wall(wall_um) {
+        every k in 0..lanes { shallowest[k] >= 0 and deepest[k] <= wall_um }
+      }
+    }
+
+    invariant every k in 0..lanes { first <= peaks[k] < max(end, first + 1) }
+
     // These have one more than a row, so that each hit can be compared with the next.
     kinds = hits.kinds[end..end + lanes + 1]
     depths = hits.depths_um[end..end + lanes + 1]
@@ -67,12 +105,22 @@ pub inline fn run_from(hits: Hits, first: Size, max_gap_um: i32) -> Cluster {
       peaks[k] = if is_peak { start +% i32(k) } else { peaks[k] }
     }
 
+    prove every i in first..end + size { hits.kinds[i] == hits.kinds[first] }
+    prove every i in first..end + size {
+      shallowest[(i - first) % lanes] <= hits.depths_um[i] <= deepest[(i - first) % lanes]
+    }
+
     end += size
     if left <= lanes { break }
   }
 
-  var depth_from = i32.max_value(), depth_to = i32(0), top = u32(0), peak = i32.max_value()
+  var depth_from = i32.max_value(), depth_to = i32(0), top = u32(0), peak = i32(end - 1)
   for k in 0..lanes {
+    invariant every done in 0..k { depth_from <= shallowest[done] and deepest[done] <= depth_to }
+    invariant every wall_um: Int {
+      if hits.is_in_wall(wall_um) { depth_from >= 0 and depth_to <= wall_um }
+    }
+
     depth_from = min(depth_from, shallowest[k])
     depth_to = max(depth_to, deepest[k])
 
@@ -86,6 +134,11 @@ pub inline fn run_from(hits: Hits, first: Size, max_gap_um: i32) -> Cluster {
 
   // A shot's offsets only go one way.
   (near, far) = (hits.offsets_um[first], hits.offsets_um[end - 1])
+  prove first <= peak < end
+  prove every i in first..end { hits.kinds[i] == hits.kinds[peak] }
+  prove every i in first..end { hits.echo(i).kind == hits.echo(peak).kind }
+  prove every i in first..end { min(near, far) <= hits.offsets_um[i] <= max(near, far) }
+  prove every i in first..end { depth_from <= hits.depths_um[i] <= depth_to }
   Cluster {
     hit_count: end - first,
     peak: hits.at(peak),

@@ -5,7 +5,7 @@ import ./scan { Shot }
 import ./screen { Picks }
 import ./setup { Setup }
 import ./strength { Calibration }
-import ./zones { KindCode, Zone, ZoneCode, ZoneMap }
+import ./zones { Kind, KindCode, Zone, ZoneCode, ZoneMap }
 
 // A sample that's above the reporting level. Shots and samples are numbered from 0.
 pub data Hit {
@@ -45,9 +45,55 @@ pub inline fn Hits.at(self, i: Size) -> Hit {
   }
 }
 
+// What the claims know of a hit: which sample it is, its kind and its place.
+pub spec data Echo {
+  shot: Int,
+  sample: Int,
+  kind: Kind,
+  around_um: Int,
+  depth_um: Int,
+  offset_um: Int,
+}
+
+pub spec fn Hit.echo(self) -> Echo {
+  Echo {
+    shot: @shot,
+    sample: @sample,
+    kind: @zone.kind,
+    around_um: @around_um,
+    depth_um: @depth_um,
+    offset_um: @offset_um,
+  }
+}
+
+pub spec fn Hits.echo(self, i: Int) -> Echo {
+  Echo {
+    shot: @shot,
+    sample: @samples.get(i) else 0,
+    kind: zones.kind_of(@zones.get(i) else 0),
+    around_um: @around_um,
+    depth_um: @depths_um.get(i) else 0,
+    offset_um: @offsets_um.get(i) else 0,
+  }
+}
+
 pub spec fn Hits.has_kinds_of_zones(self) -> Bool {
   @count <= min(@kinds.size, @zones.size)
     and every i in 0..@count { @kinds[i] == zones.kind_code(@zones[i]) }
+}
+
+pub spec fn Hits.is_in_wall(self, wall_um: Int) -> Bool {
+  @count <= @depths_um.size and every i in 0..@count { 0 <= @depths_um[i] <= wall_um }
+}
+
+pub spec fn Hits.goes_one_way(self) -> Bool {
+  @count <= @offsets_um.size
+    and ((every j in 0..@count {
+      every i in 0..j { @offsets_um[i] <= @offsets_um[j] }
+    })
+      or every j in 0..@count {
+        every i in 0..j { @offsets_um[i] >= @offsets_um[j] }
+      })
 }
 
 // Leaves a row to spare, so that one can be read from any hit.
@@ -86,7 +132,9 @@ pub fn Locator.new(setup: Setup) -> Locator {
 pub simd fn Locator.locate(self, number: u32, shot: Shot, picks: Picks, edit hits: Hits) {
   claim hits.count == picks.count and hits.around_um == shot.around_um
   claim every i in 0..hits.count { 0 <= hits.depths_um[i] <= @probe.wall_um }
-  claim hits.has_kinds_of_zones()
+  claim hits.is_in_wall(@probe.wall_um) and hits.has_kinds_of_zones()
+  claim hits.shot == number and every i in 0..hits.count { hits.samples[i] == picks.samples[i] }
+  claim if picks.is_in_order() { hits.goes_one_way() }
 
   (hits.shot, hits.around_um, hits.count) = (number, u32(shot.around_um), picks.count)
   if picks.count == 0 { return }
@@ -95,6 +143,17 @@ pub simd fn Locator.locate(self, number: u32, shot: Shot, picks: Picks, edit hit
   sound = @probe.beam(shot)
   zone_map = if shot.facing is :left { @leftward } else { @rightward }
   for first in 0..picks.count by lanes {
+    invariant every i in 0..min(first, picks.count) {
+      hits.samples[i] == picks.samples[i]
+        and sound.is_offset_of(picks.samples[i], hits.offsets_um[i])
+    }
+
+    invariant every i in 0..min(first, picks.count) {
+      hits.kinds[i] == zones.kind_code(hits.zones[i])
+    }
+
+    invariant every i in 0..min(first, picks.count) { 0 <= hits.depths_um[i] <= @probe.wall_um }
+
     samples = row_at(picks.samples, first, picks.count)
     amplitudes = row_at(picks.amplitudes, first, picks.count)
     at = sound.fold(samples)
@@ -103,9 +162,14 @@ pub simd fn Locator.locate(self, number: u32, shot: Shot, picks: Picks, edit hit
 
     var kinds = [KindCode(0); lanes], depths_um = [i32(0); lanes], offsets_um = [i32(0); lanes]
     for k in 0..lanes {
+      invariant every done in 0..k { sound.is_offset_of(samples[done], offsets_um[done]) }
+      invariant every done in 0..k {
+        kinds[done] == zones.kind_code(labels[done]) and depths_um[done] == at.depth_um[done]
+      }
+
       kinds[k] = zones.kind_code(labels[k])
       depths_um[k] = i32(at.depth_um[k])
-      offsets_um[k] = i32(at.offset_um[k].round())
+      offsets_um[k] = beam.whole_um(at.offset_um[k])
     }
 
     end = first + lanes
@@ -117,12 +181,34 @@ pub simd fn Locator.locate(self, number: u32, shot: Shot, picks: Picks, edit hit
     hits.offsets_um[first..end].copy_from(offsets_um)
     hits.strengths[first..end].copy_from(strengths)
   }
+
+  prove every j in 0..picks.count {
+    every i in 0..j {
+      if picks.samples[i] < picks.samples[j] {
+        if sound.heads_right() {
+          hits.offsets_um[i] <= hits.offsets_um[j]
+        } else {
+          hits.offsets_um[i] >= hits.offsets_um[j]
+        }
+      }
+    }
+  } by {
+    beam.never_turns_back(
+      sound,
+      picks.samples[i],
+      picks.samples[j],
+      hits.offsets_um[i],
+      hits.offsets_um[j],
+    )
+  }
 }
 
 // Has 0 in place of any item from `end` on. A stale sample number could be far past this shot's
 // end.
 inline fn row_at(items: [u16], first: Size, end: Size) -> [u16; lanes] {
   require first < end
+
+  claim every k in 0..min(end - first, lanes) { result[k] == items[first + k] }
 
   stored = items[first..first + lanes]
   size = u16(min(end - first, lanes))

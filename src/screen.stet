@@ -20,6 +20,12 @@ const max_kept_limits = 1 << 19
 // items to spare after `count`, so that the last few can be read as a whole row.
 pub data Picks { count: Size = 0, samples: List<u16> = [], amplitudes: List<u16> = [] }
 
+pub spec fn Picks.is_in_order(self) -> Bool {
+  @count <= @samples.size and every j in 0..@count {
+    every i in 0..j { @samples[i] < @samples[j] }
+  }
+}
+
 // The limits only depend on a shot's timing, and most scans have just a few timings.
 pub type Screen { limits: Map<(Time, Interval), List<u16>> = Map(), kept_limits: Size = 0 }
 

@@ -5,7 +5,6 @@ import ./locate { Hit, Hits }
 import ./scan { Shot }
 import ./section { Layout, Section }
 import ./setup { Setup }
-import ./zones { Kind }
 
 // What has to be kept for the output. `picture` is none if there won't be one.
 pub data Plan { sketch: Layout, picture: Layout?, lists_hits: Bool }
@@ -32,13 +31,16 @@ pub fn Tally.new(setup: Setup, plan: Plan) -> Tally {
 
 // Returns whether any of the hits is a likely flaw.
 pub simd fn Tally.add(edit self, shot: Shot, hits: Hits) -> Bool {
+  proved require hits.count <= 65_535 and hits.has_kinds_of_zones() and hits.goes_one_way()
+
   claim @clusters.sum(it => it.hit_count) == (old @clusters).sum(it => it.hit_count) + hits.count
-  tested claim if hits.has_kinds_of_zones() {
-    result == any i in 0..hits.count { hits.kinds[i] == Int(Kind.flaw) }
-  }
+  claim result == any i in 0..hits.count { hits.echo(i).kind is :flaw }
 
   var has_flaw = false, first: Size = 0
   while first < hits.count {
+    invariant first <= hits.count
+    invariant has_flaw == any i in 0..first { hits.echo(i).kind is :flaw }
+
     run = findings.run_from(hits, first, @ring.max_gap_um)
     cluster = findings.add_run(edit @clusters, run, @ring.max_gap_um)
     @section.add(hits, first, run, cluster)

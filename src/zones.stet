@@ -98,7 +98,11 @@ pub type ZoneCode = u32
 
 pub inline fn Zone.code(self) -> ZoneCode { u32(Int(self)) }
 
-pub fn Zone.from_code(code: ZoneCode) -> Zone { Zone.all[Int(code)] }
+pub fn Zone.from_code(code: ZoneCode) -> Zone {
+  claim result.kind == kind_of(code)
+
+  Zone.all[Int(code)]
+}
 
 // A kind's position in Kind.all.
 pub type KindCode = u32
@@ -108,6 +112,14 @@ pub inline fn kind_code(zone: ZoneCode) -> KindCode {
 }
 
 expect Zone.all.all(zone => kind_code(zone.code()) == Int(zone.kind))
+
+pub spec fn kind_of(zone: ZoneCode) -> Kind {
+  match kind_code(zone) {
+    0 => :flaw
+    1 => :shape
+    else => :probe
+  }
+}
 
 pub inline fn ZoneMap.label(self, row: Positions) -> [ZoneCode; lanes] {
   var depths = [F32(0); lanes]
