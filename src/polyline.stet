@@ -1,5 +1,7 @@
 // A function that's given by points and joins them with straight lines. It's level before the
 // first point and after the last.
+part proofs/polyline
+
 import ./beam { lanes }
 
 data Piece { from: F32, value: F32, slope: F32 }
@@ -21,8 +23,12 @@ pub fn Polyline.new(points: [(Int, Int)]) -> Polyline {
 
 // There are only a few pieces, so trying each in every lane is quicker than a search.
 pub inline fn Polyline.at(self, xs: [F32; lanes]) -> [F32; lanes] {
+  claim every k in 0..lanes { identical(result[k], @value_at(xs[k])) }
+
   var ys = [@first_value; lanes]
-  for piece in @pieces {
+  for done, piece in @pieces {
+    invariant every k in 0..lanes { identical(ys[k], @value_by(done, xs[k])) }
+
     for k in 0..lanes {
       past = xs[k] - piece.from
       ys[k] = if past >= 0.0 { piece.value + past * piece.slope } else { ys[k] }
@@ -31,6 +37,34 @@ pub inline fn Polyline.at(self, xs: [F32; lanes]) -> [F32; lanes] {
 
   ys
 }
+
+pub spec fn Polyline.value_at(self, x: F32) -> F32 { @value_by(@pieces.size, x) }
+
+// The value that the first `count` pieces give.
+spec fn Polyline.value_by(self, count: Int, x: F32) -> F32 {
+  if count <= 0 or count > @pieces.size { return @first_value }
+
+  piece = @pieces[count - 1]
+  if x - piece.from >= 0.0 { piece.value_at(x) } else { @value_by(count - 1, x) }
+}
+
+fn Piece.value_at(self, x: F32) -> F32 { @value + (x - @from) * @slope }
+
+// Returns whether each piece begins and ends near an amplitude's range, in spite of rounding.
+pub fn Polyline.is_amplitude_curve(self) -> Bool {
+  1.0 <= @first_value <= 65_535.0
+    and every i, piece in @pieces { piece.is_amplitude_until(@start_of(i + 1)) }
+}
+
+fn Piece.is_amplitude_until(self, end: F32) -> Bool {
+  0.0 <= @from <= end <= 1e15
+    and 1.0 <= @value <= 65_535.0
+    and -1e5 <= @slope <= 1e5
+    and 0.5 <= @value_at(end) <= 70_000.0
+}
+
+// The last piece ends farther off than any path does.
+fn Polyline.start_of(self, piece: Size) -> F32 { @pieces.get(piece)?.from else 1e15 }
 
 test "it joins its points, and is level beyond them" {
   line = Polyline([(2, 10), (4, 20), (8, 0)])

@@ -1,6 +1,6 @@
 import ./fixtures { any_between, any_setup, example_setup }
 import ./plain
-import ./setup { ReportingLevel }
+import ./setup { Mm, ReferencePoint, ReportingLevel }
 
 fn strength_at(setup: Setup, path_um: Int, amplitude: u16) -> F32 {
   Calibration(setup).strengths([amplitude; lanes], [F32(path_um); lanes])[lanes - 1]
@@ -39,4 +39,15 @@ test "the quiet limit is the last amplitude that isn't above the level" (is_extr
       expect strength_at(setup, path_um, limit + 1) > calibration.reporting_level
     }
   }
+}
+
+// Calibration checks its curve as it's made, and these are the curves that round worst.
+test "the steepest and the longest reference curves are accepted" {
+  (near_um, far_um) = each((0, 1), (9_999_999, 10_000_000), (0, 10_000_000), (1, 9_999_998))
+  (first, last) = each((65_535, 1), (1, 65_535))
+  reference_curve: List<ReferencePoint> = [
+    ReferencePoint { path_mm: Mm.units(near_um), amplitude: first },
+    ReferencePoint { path_mm: Mm.units(far_um), amplitude: last },
+  ]
+  expect strength_at(Setup { ..example_setup(), reference_curve }, far_um, u16(last)) == 100.0
 }
