@@ -31,16 +31,22 @@ pub type BatchBuilder {
   hits: Hits = Hits {},
   // The last shot's aim, and whether it saw the weld.
   last: (Aim, Bool)? = none,
+  pub readonly job: ProofOnly<Job>,
 }
+  claim @screen.suits(@job.locator.calibration, @job.locator.probe)
 
 pub fn BatchBuilder.new(job: Job) -> BatchBuilder {
-  BatchBuilder { batch: Batch { tally: Tally(job.setup, job.plan) } }
+  claim identical(result.job, job)
+
+  BatchBuilder { batch: Batch { tally: Tally(job.setup, job.plan) }, job: proof_only(job) }
 }
 
 // A shot with poor contact is located like any other, since a flaw that it shows is still there.
 pub fn BatchBuilder.add(edit self, job: Job, shot: Shot, amplitudes: [u8]) {
   require amplitudes.size == 2 * Int(shot.sample_count)
+  proved require identical(job, @job)
 
+  claim identical(job, @job)
   claim @batch.visits.size == old @batch.visits.size + 1
   claim every i, visit in old @batch.visits { @batch.visits[i] == visit }
   claim @batch.visits.last() is some(visit)
@@ -48,7 +54,7 @@ pub fn BatchBuilder.add(edit self, job: Job, shot: Shot, amplitudes: [u8]) {
     and visit.contact_percent == shot.contact_percent
 
   locator = job.locator
-  @screen.pick(locator.calibration, shot, locator.probe.beam(shot), amplitudes, edit @picks)
+  @screen.pick(locator.calibration, locator.probe, shot, amplitudes, edit @picks)
   locator.locate(u32(@batch.visits.size), shot, @picks, edit @hits)
   saw_flaw = @batch.tally.add(shot, @hits)
   @batch.visits.push(Visit(shot, Outcome { saw_weld: @sees_weld(locator, shot), saw_flaw }))

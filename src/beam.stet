@@ -3,7 +3,7 @@
 // The zigzag repeats each time the beam gets back to the outer surface, so a point on it is kept as
 // a phase: a u32 that's 0 at the outer surface, 2^31 at the inner one, and wraps once per round
 // trip. That takes the place of a division, and loses no precision however many bounces there are.
-import ./scan { Shot }
+import ./scan { Interval, Shot, Time }
 import ./setup { Setup }
 
 // The number of samples that are worked on side by side.
@@ -62,6 +62,9 @@ pub fn Probe.new(setup: Setup) -> Probe {
 
 pub inline fn Probe.beam(self, shot: Shot) -> Beam {
   claim result.wall_um == @wall_um
+  claim every sample: u16 {
+    identical(result.path_um(sample), @path_um(shot.start_ps, shot.interval_ps, sample))
+  }
 
   first_path_um = F64(shot.start_ps - @delay_ps) * @path_um_per_ps
   path_step_um = F64(shot.interval_ps) * @path_um_per_ps
@@ -76,6 +79,13 @@ pub inline fn Probe.beam(self, shot: Shot) -> Beam {
   }
 }
 
+// A sample's length of path, which depends on nothing about its shot but the timing.
+pub spec fn Probe.path_um(self, start_ps: Time, interval_ps: Interval, sample: u16) -> F32 {
+  path = F32(F64(start_ps - @delay_ps) * @path_um_per_ps)
+    + F32(sample) * F32(F64(interval_ps) * @path_um_per_ps)
+  if path > 0.0 { path } else { 0.0 }
+}
+
 // Drops the whole round trips, and returns what's left in units of 2^-64.
 inline fn fine_phase(trips: F64) -> u64 {
   scaled = ((trips - trips.floor()) * F64(1 << 52)).to_int(0, 1 << 52)
@@ -85,6 +95,8 @@ inline fn fine_phase(trips: F64) -> u64 {
 
 // The path never shrinks from one sample to the next, so the offset never turns back.
 pub inline fn Beam.path_um(self, sample: u16) -> F32 {
+  claim 0.0 <= result <= 1e14
+
   path = @first_path_um + F32(sample) * @path_step_um
   if path > 0.0 { path } else { 0.0 }
 }
@@ -186,6 +198,8 @@ inline fn depth_at(phase: u32, wall_um: u32) -> u32 {
 // Returns the numbers of a row of neighboring samples. Any that would be past the last possible
 // sample repeat it.
 pub inline fn row_from(first: u16) -> [u16; lanes] {
+  claim every k in 0..lanes { result[k] == min(first + k, u16.max_value()) }
+
   var samples = [u16(0); lanes]
   for k in 0..lanes { samples[k] = first.saturating_add(u16(k)) }
   samples

@@ -114,6 +114,10 @@ fn read_piece(job: Job, edit input: io.Reader, until: Int) -> Piece {
 }
 
 fn read_shot(job: Job, edit input: io.Reader, edit builder: BatchBuilder) {
+  proved require identical(job, builder.job)
+
+  claim identical(job, builder.job)
+
   _ = input.fill(scan.shot_header_size)
   shot = scan.parse_shot(input.buffered(), job.setup.circumference_mm)
   size = shot.size_in_file()

@@ -1,9 +1,11 @@
 // The hot loop. It picks out the samples that are above the reporting level, without correcting the
 // rest for distance, by comparing each raw amplitude with a limit for its place in the shot.
+part proofs/screen
+
 import masks
 import cpu/filters
 import cpu/simd512
-import ./beam { Beam, lanes }
+import ./beam { Probe, lanes }
 import ./scan { Interval, Shot, Time }
 import ./strength { Calibration }
 
@@ -26,21 +28,102 @@ pub spec fn Picks.is_in_order(self) -> Bool {
   }
 }
 
+// They're the samples up to `end` that pass a test, each once and in order, with their amplitudes.
+pub spec fn are_picks(
+  samples: [u16],
+  amplitudes: [u16],
+  bytes: [u8],
+  limits: [u16],
+  end: Int,
+) -> Bool {
+  samples.size == amplitudes.size
+    and (every j in 0..samples.size {
+      every i in 0..j { samples[i] < samples[j] }
+    })
+    and (every i, sample in samples {
+      is_over(bytes, limits, sample)
+        and i <= sample < end
+        and amplitudes[i] == amplitude_at(bytes, sample)
+    })
+    and every sample: u16 {
+      if sample < end and is_over(bytes, limits, sample) { samples.has(sample) }
+    }
+}
+
+// A sample that the shot doesn't have is silent.
+pub spec fn amplitude_at(bytes: [u8], sample: Int) -> u16 { bytes.le16(2 * sample) else 0 }
+
+spec fn is_over(bytes: [u8], limits: [u16], sample: Int) -> Bool {
+  amplitude_at(bytes, sample) > (limits.get(sample) else 0)
+}
+
+// The shot has this sample, and once it's corrected for distance, it's above the reporting level.
+pub spec fn is_loud(
+  calibration: Calibration,
+  probe: Probe,
+  shot: Shot,
+  bytes: [u8],
+  sample: Int,
+) -> Bool {
+  0 <= sample < shot.sample_count
+    and calibration.strength_at(
+      amplitude_at(bytes, sample),
+      probe.path_um(shot.start_ps, shot.interval_ps, u16(sample)),
+    ) > calibration.reporting_level
+}
+
 // The limits only depend on a shot's timing, and most scans have just a few timings.
 pub type Screen { limits: Map<(Time, Interval), List<u16>> = Map(), kept_limits: Size = 0 }
 
-pub fn Screen.new() -> Screen { Screen {} }
+pub fn Screen.new() -> Screen {
+  claim every calibration: Calibration {
+    every probe: Probe { result.suits(calibration, probe) }
+  }
+
+  Screen {}
+}
+
+// All the limits that it has kept are right for this calibration and probe.
+pub spec fn Screen.suits(self, calibration: Calibration, probe: Probe) -> Bool {
+  every timing, limits in @limits { are_limits(calibration, probe, timing.0, timing.1, limits) }
+}
+
+spec fn are_limits(
+  calibration: Calibration,
+  probe: Probe,
+  start_ps: Time,
+  interval_ps: Interval,
+  limits: [u16],
+) -> Bool {
+  limits.size <= 65_536 and limits.size % block == 0 and every sample, limit in limits {
+    calibration.is_quiet_limit(limit, probe.path_um(start_ps, interval_ps, u16(sample)))
+  }
+}
 
 // `amplitudes` has a little-endian u16 for each sample.
 pub fn Screen.pick(
   edit self,
   calibration: Calibration,
+  probe: Probe,
   shot: Shot,
-  sound: Beam,
   amplitudes: [u8],
   edit picks: Picks,
 ) {
   require amplitudes.size == 2 * Int(shot.sample_count)
+  proved require @suits(calibration, probe)
+
+  claim @suits(calibration, probe)
+
+  // It picks each sample that's above the level, once, and no other.
+  claim picks.count <= shot.sample_count and picks.is_in_order()
+  claim every sample: u16 {
+    picks.samples[..picks.count].has(sample)
+      == is_loud(calibration, probe, shot, amplitudes, sample)
+  }
+
+  claim every i in 0..picks.count {
+    picks.amplitudes[i] == amplitude_at(amplitudes, picks.samples[i])
+  }
 
   if @kept_limits >= max_kept_limits { self = Screen {} }
 
@@ -50,7 +133,7 @@ pub fn Screen.pick(
   known = limits.size
   if known < size {
     limits.grow_to(size, 0)
-    set_limits(calibration, sound, known, edit limits)
+    set_limits(calibration, probe, shot, known, edit limits)
     @kept_limits += size - known
   }
 
@@ -59,8 +142,29 @@ pub fn Screen.pick(
   picks.count = pick_loud(amplitudes, limits, edit picks.samples, edit picks.amplitudes)
 }
 
-simd fn set_limits(calibration: Calibration, sound: Beam, from: Size, edit limits: [u16]) {
+simd fn set_limits(
+  calibration: Calibration,
+  probe: Probe,
+  shot: Shot,
+  from: Size,
+  edit limits: [u16],
+) {
+  proved require from <= limits.size <= 65_536 and limits.size % block == 0
+  proved require are_limits(calibration, probe, shot.start_ps, shot.interval_ps, limits[..from])
+
+  claim limits.size == old limits.size
+  claim are_limits(calibration, probe, shot.start_ps, shot.interval_ps, limits)
+
+  sound = probe.beam(shot)
   for first in from..limits.size by lanes {
+    invariant limits.size == old limits.size
+    invariant every sample in 0..min(first, limits.size) {
+      calibration.is_quiet_limit(
+        limits[sample],
+        probe.path_um(shot.start_ps, shot.interval_ps, u16(sample)),
+      )
+    }
+
     samples = beam.row_from(u16(first))
     var path_um = [F32(0); lanes]
     for k in 0..lanes { path_um[k] = sound.path_um(samples[k]) }
@@ -70,19 +174,28 @@ simd fn set_limits(calibration: Calibration, sound: Beam, from: Size, edit limit
 
 // Returns how many it picked.
 simd fn pick_loud(bytes: [u8], limits: [u16], edit samples: [u16], edit amplitudes: [u16]) -> Size {
+  proved require bytes.size <= 2 * 65_535 and bytes.size % 2 == 0
+
+  claim result <= min(samples.size, amplitudes.size) and result <= bytes.size / 2
+  claim are_picks(samples[..result], amplitudes[..result], bytes, limits, bytes.size / 2)
+
   simd512.enable()
 
   var picked: Size = 0
   whole = bytes.size / (2 * block)
   for number in 0..whole {
+    invariant picked <= min(samples.size, amplitudes.size)
+    invariant are_picks(samples[..picked], amplitudes[..picked], bytes, limits, number * block)
+
     first = number * block
     picked = pick_block(
       bytes[2 * first..2 * (first + block)],
-      limits[first..first + block],
+      limits,
       u16(first),
       edit samples,
       edit amplitudes,
       picked,
+      proof_only(bytes),
     )
   }
 
@@ -92,39 +205,100 @@ simd fn pick_loud(bytes: [u8], limits: [u16], edit samples: [u16], edit amplitud
   if rest.is_empty() { return picked }
   var padded = [u8(0); 2 * block]
   padded[..rest.size].copy_from(rest)
-  pick_block(
-    padded,
-    limits[first..first + block],
-    u16(first),
-    edit samples,
-    edit amplitudes,
-    picked,
-  )
+  pick_block(padded, limits, u16(first), edit samples, edit amplitudes, picked, proof_only(bytes))
 }
 
-// Adds to the `picked` items that the lists have, and returns how many they have then.
+// Adds to the `picked` items that the lists have, and returns how many they have then. `bytes` is
+// the block of `whole_shot` that begins at sample number `first`.
 inline fn pick_block(
   bytes: [u8],
-  limits: [u16],
+  all_limits: [u16],
   first: u16,
   edit samples: [u16],
   edit amplitudes: [u16],
   picked: Size,
+  whole_shot: ProofOnly<List<u8>>,
 ) -> Size {
-  require bytes.size == 2 * block, limits.size == block
+  require bytes.size == 2 * block
+  proved require first % block == 0 and picked <= min(samples.size, amplitudes.size)
+  proved require every k in 0..block {
+    amplitude_at(bytes, k) == amplitude_at(whole_shot, first + k)
+  }
 
+  proved require are_picks(samples[..picked], amplitudes[..picked], whole_shot, all_limits, first)
+
+  claim samples.size == old samples.size and amplitudes.size == old amplitudes.size
+  claim result <= min(samples.size, amplitudes.size)
+  claim are_picks(samples[..result], amplitudes[..result], whole_shot, all_limits, first + block)
+
+  limits = all_limits[first..Int(first) + block]
   loud = masks.bitmask_x64(k => bytes.load_le16(2 * k) > limits[k])
+  prove every k in 0..block {
+    has_bit(loud, k) == is_over(whole_shot, all_limits, first + k)
+  }
+
+  prove if loud == 0 {
+    every sample in first..first + block { not is_over(whole_shot, all_limits, sample) }
+  } by {
+    prove every sample in first..first + block {
+      has_bit(loud, sample - first) == is_over(whole_shot, all_limits, sample)
+    }
+  }
+
   if loud == 0 { return picked }
 
   var low = [u16(0); width], high = [u16(0); width]
   var low_numbers = [u16(0); width], high_numbers = [u16(0); width]
   for k in 0..width {
     (low[k], high[k]) = (bytes.load_le16(2 * k), bytes.load_le16(2 * (width + k)))
-    (low_numbers[k], high_numbers[k]) = (first | u16(k), first | u16(width + k))
+    (low_numbers[k], high_numbers[k]) = (first +% u16(k), first +% u16(width + k))
   }
 
-  _ = filters.append_selected_u16(low_numbers, loud & 0xffff_ffff, edit samples, picked)
-  middle = filters.append_selected_u16(low, loud & 0xffff_ffff, edit amplitudes, picked)
-  _ = filters.append_selected_u16(high_numbers, loud >> width, edit samples, middle)
-  filters.append_selected_u16(high, loud >> width, edit amplitudes, middle)
+  proof halves_of_mask(loud)
+  middle = add_picks(low_numbers, low, loud & 0xffff_ffff, edit samples, edit amplitudes, picked)
+  proof selects_picks(
+    (old samples)[..picked],
+    (old amplitudes)[..picked],
+    whole_shot,
+    all_limits,
+    first,
+    low_numbers,
+    low,
+    loud & 0xffff_ffff,
+    width,
+  )
+  spec half_done = (samples[..middle], amplitudes[..middle])
+  end = add_picks(high_numbers, high, loud >> width, edit samples, edit amplitudes, middle)
+  proof selects_picks(
+    half_done.0,
+    half_done.1,
+    whole_shot,
+    all_limits,
+    first + width,
+    high_numbers,
+    high,
+    loud >> width,
+    width,
+  )
+  end
+}
+
+// Adds the lanes that the mask selects.
+inline fn add_picks(
+  numbers: [u16; width],
+  row: [u16; width],
+  mask: u64,
+  edit samples: [u16],
+  edit amplitudes: [u16],
+  picked: Size,
+) -> Size {
+  proved require mask < 1 << width and picked <= min(samples.size, amplitudes.size)
+
+  claim samples.size == old samples.size and amplitudes.size == old amplitudes.size
+  claim result <= min(samples.size, amplitudes.size)
+  claim samples[..result] == (old samples)[..picked] + filters.selected(numbers, mask, width)
+  claim amplitudes[..result] == (old amplitudes)[..picked] + filters.selected(row, mask, width)
+
+  _ = filters.append_selected_u16(numbers, mask, edit samples, picked)
+  filters.append_selected_u16(row, mask, edit amplitudes, picked)
 }

@@ -17,6 +17,8 @@ pub type Calibration {
 
 pub fn Calibration.new(setup: Setup) -> Calibration {
   points = setup.reference_curve.map(point => (point.path_mm.units, Int(point.amplitude)))
+
+  // allow(slow-guard): the curve is checked once in a run.
   Calibration {
     reference: Polyline(points),
     last_path_um: F32(points[points.size - 1].0),
@@ -79,14 +81,14 @@ inline fn quiet_limit(reference: F32, level: F32) -> u16 {
   }
 
   // Only the amplitude that's nearest to the level is close enough for rounding to matter.
-  nearest = (reference * level * 0.01 + 0.5).to_int_clamped(0, u16.max_value())
+  nearest = i32((reference * level * 0.01 + 0.5).to_int_clamped(0, u16.max_value()))
   prove every amplitude: u16 {
     amplitude == nearest or (amplitude > nearest) == (F32(amplitude) * 100.0 / reference > level)
   } by {
     rounding_is_harmless(amplitude, reference, level)
   }
 
-  u16(nearest - Int(strength(F32(u16(nearest)), reference) > level))
+  u16.wrap(if strength(F32(nearest), reference) > level { nearest -% 1 } else { nearest })
 }
 
 proof fn rounding_is_harmless(amplitude: u16, reference: F32, level: F32) {

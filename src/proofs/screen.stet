@@ -1,0 +1,63 @@
+part of screen
+
+proof fn halves_of_mask(mask: u64) {
+  claim every k in 0..width { has_bit(mask & 0xffff_ffff, k) == has_bit(mask, k) }
+  claim every k in 0..width { has_bit(mask >> width, k) == has_bit(mask, width + k) }
+}
+
+// Selecting the loud lanes of a row takes the picks `count` samples further.
+proof fn selects_picks(
+  samples: [u16],
+  amplitudes: [u16],
+  bytes: [u8],
+  limits: [u16],
+  first: Int,
+  numbers: [u16],
+  row: [u16],
+  mask: u64,
+  count: Int,
+) {
+  require are_picks(samples, amplitudes, bytes, limits, first)
+  require 0 <= count <= width, numbers.size == width, row.size == width
+  require every k in 0..width {
+    numbers[k] == first + k
+      and row[k] == amplitude_at(bytes, first + k)
+      and has_bit(mask, k) == is_over(bytes, limits, first + k)
+  }
+
+  claim are_picks(
+    samples + filters.selected(numbers, mask, count),
+    amplitudes + filters.selected(row, mask, count),
+    bytes,
+    limits,
+    first + count,
+  )
+
+  if count == 0 { return }
+  selects_picks(samples, amplitudes, bytes, limits, first, numbers, row, mask, count - 1)
+  takes_one_more(
+    samples + filters.selected(numbers, mask, count - 1),
+    amplitudes + filters.selected(row, mask, count - 1),
+    bytes,
+    limits,
+    numbers[count - 1],
+  )
+  prove samples + filters.selected(numbers, mask, count)
+    == samples
+      + filters.selected(numbers, mask, count - 1)
+      + if has_bit(mask, count - 1) { [numbers[count - 1]] } else { [] }
+  prove amplitudes + filters.selected(row, mask, count)
+    == amplitudes
+      + filters.selected(row, mask, count - 1)
+      + if has_bit(mask, count - 1) { [row[count - 1]] } else { [] }
+}
+
+proof fn takes_one_more(samples: [u16], amplitudes: [u16], bytes: [u8], limits: [u16], next: u16) {
+  require are_picks(samples, amplitudes, bytes, limits, next)
+
+  claim if is_over(bytes, limits, next) {
+    are_picks(samples + [next], amplitudes + [amplitude_at(bytes, next)], bytes, limits, next + 1)
+  } else {
+    are_picks(samples, amplitudes, bytes, limits, next + 1)
+  }
+}
