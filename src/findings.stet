@@ -5,6 +5,8 @@
 // Hits that have no such gap among themselves are a cluster. No other hits can open a gap in it, so
 // it's sure to end up in one finding, and only its extent has to be kept. Two clusters with no gap
 // between their extents make a larger one. So the findings don't depend on which are joined first.
+part proofs/findings
+
 import masks
 import ./beam { lanes }
 import ./locate { Echo, Hit, Hits }
@@ -36,14 +38,83 @@ pub spec fn Finding.covers(self, echo: Echo) -> Bool {
     and @offset.covers(echo.offset_um)
 }
 
+// It covers every echo that the cluster does.
+pub spec fn Finding.holds(self, cluster: Cluster) -> Bool {
+  @holds_section_of(cluster) and @around.spans_around(cluster.around)
+}
+
+spec fn Finding.holds_section_of(self, cluster: Cluster) -> Bool {
+  @peak.zone.kind == cluster.peak.zone.kind
+    and @depth.spans(cluster.depth)
+    and @offset.spans(cluster.offset)
+}
+
+spec fn Span.spans(self, other: Span) -> Bool { @from <= other.from and other.to <= @to }
+
+spec fn Span.spans_around(self, other: Span) -> Bool {
+  if @from <= @to { @spans(other) } else { other.from >= @from or other.to <= @to }
+}
+
+pub spec fn Finding.is_in_wall(self, wall_um: Int) -> Bool {
+  0 <= @depth.from and @depth.to <= wall_um
+}
+
+pub spec fn Finding.is_cluster(self, lap_um: Int) -> Bool {
+  0 <= @around.from <= @around.to < lap_um
+}
+
 // Unlike a finding, a cluster never runs across the datum.
 pub type Cluster = Finding
 
 // `places` says which finding each cluster went into, counting from 0.
 pub data Gathered { findings: List<Finding>, places: List<Size> }
 
+// Each cluster went into one finding, which holds it. A finding's count and peak come from its own
+// clusters, and it's within any wall that they all are.
+pub spec fn Gathered.is_of(self, clusters: [Cluster]) -> Bool {
+  @places.size == clusters.size
+    and (every i, place in @places {
+      place < @findings.size and @findings[place].holds(clusters[i])
+    })
+    and (every place, finding in @findings {
+      finding.hit_count == hits_at(clusters, @places, place, clusters.size)
+    })
+    and (every place, finding in @findings {
+      any i, cluster in clusters {
+        @places[i] == place and cluster.peak.echo() == finding.peak.echo()
+      }
+    })
+    and every wall_um: Int {
+      if are_in_wall(clusters, wall_um) { are_in_wall(@findings, wall_um) }
+    }
+}
+
+// How many hits the first `count` clusters bring to one place.
+pub spec fn hits_at(clusters: [Cluster], places: [Size], place: Int, count: Int) -> Int {
+  range_list(0, count).sum(i => share(clusters, places, place, i))
+}
+
+pub spec fn share(clusters: [Cluster], places: [Size], place: Int, i: Int) -> Int {
+  if 0 <= i < min(places.size, clusters.size) and places[i] == place {
+    clusters[i].hit_count
+  } else {
+    0
+  }
+}
+
+pub spec fn are_in_wall(found: [Finding], wall_um: Int) -> Bool {
+  every it in found { it.is_in_wall(wall_um) }
+}
+
+pub spec fn are_clusters(found: [Finding], lap_um: Int) -> Bool {
+  every it in found { it.is_cluster(lap_um) }
+}
+
+// The clusters from `from` up to `to` in some order, and what they add up to.
+data Group { finding: Finding, from: Size, to: Size }
+
 // The way around the pipe, and the widest gap that doesn't separate hits.
-pub data Ring { lap_um: Size, max_gap_um: i32 }
+pub data Ring { lap_um: Size, max_gap_um: i32 } where max_gap_um >= 0
 
 pub fn Ring.new(setup: Setup) -> Ring {
   Ring { lap_um: setup.lap_um(), max_gap_um: i32(setup.beam_width_mm.units) }
@@ -197,67 +268,177 @@ inline fn Span.joined(self, other: Span) -> Span {
 // Joins all the clusters that it can, except across the datum, so that the results are clusters
 // too.
 pub fn condense(clusters: [Cluster], max_gap_um: i32) -> Gathered {
+  require max_gap_um >= 0
+  proved require are_clusters(clusters, 1 << 31)
+
+  claim result.is_of(clusters)
+  claim every lap_um: Size {
+    if lap_um <= 1 << 31 and are_clusters(clusters, lap_um) {
+      are_clusters(result.findings, lap_um)
+    }
+  }
+
   // No gap across the datum of so large a pipe is narrow.
   gather(clusters, Ring { lap_um: 1 << 40, max_gap_um })
 }
 
 // Returns likely flaws first, and each kind in order around the pipe.
 pub fn gather(clusters: [Cluster], ring: Ring) -> Gathered {
+  proved require are_clusters(clusters, ring.lap_um)
+
   // No hit is lost or counted twice.
-  tested claim result.findings.sum(it => it.hit_count) == clusters.sum(it => it.hit_count)
-
-  // A group is a range of `order`, which has the clusters' positions.
-  var order = List.filled_by(clusters.size, i => i)
-  var pending = List<(Size, Size)>(), done = List<(Finding, Size, Size)>()
-  if not clusters.is_empty() { pending.push((0, clusters.size)) }
-
-  // A cut along one axis can open up a gap along another, so each part is tried again.
-  while pending.pop() is some((from, to)) {
-    if not ring.cut_at_any_gaps(clusters, edit order[from..to], from, edit pending) {
-      done.push((ring.summarize(clusters, edit order[from..to]), from, to))
+  claim result.findings.sum(it => it.hit_count) == clusters.sum(it => it.hit_count)
+  claim result.is_of(clusters)
+  claim every end_um: Size {
+    if end_um + ring.max_gap_um <= ring.lap_um and are_clusters(clusters, end_um) {
+      are_clusters(result.findings, end_um)
     }
   }
 
-  done.sort_by(((it, _, _)) => (Int(it.kind()), it.around.from, it.depth.from, it.offset.from))
-  var places = List<Size>.filled(clusters.size, 0)
-  for place, (_, from, to) in done {
-    for i in order[from..to] { places[i] = place }
-  }
+  var order = List.filled_by(clusters.size, i => i)
+  prove order == range_list(0, clusters.size)
+  var groups = ring.divide(clusters, edit order)
+  spec unsorted = groups
+  groups.sort_by(group => {
+    it = group.finding
+    (Int(it.kind()), it.around.from, it.depth.from, it.offset.from)
+  })
 
-  Gathered { findings: done.map(it => it.0), places }
+  proof permutation_all_pairs(groups, unsorted, (a, b) => a.is_apart_from(b))
+
+  gathered = Gathered { findings: groups.map(it => it.finding), places: places_of(groups, order) }
+  proof gathers_every_cluster(ring, clusters, order, groups, gathered)
+  gathered
 }
 
-// Cuts a group along the first axis that has a gap, and adds the parts' ranges to `parts`, counting
-// from `start`. Returns false if there's no gap.
+// Rearranges `order`, which has the clusters' positions, into a group for each finding.
+fn Ring.divide(self, clusters: [Cluster], edit order: [Int]) -> List<Group> {
+  proved require are_clusters(clusters, @lap_um) and is_order(order, clusters.size)
+
+  claim is_order(order, clusters.size)
+  claim are_groups(result, 0, order.size)
+  claim result.sum(it => it.finding.hit_count) == order.sum(i => size_of(clusters, i))
+  claim every group in result {
+    @sums_up(group.finding, clusters, order[group.from..group.to])
+  }
+
+  // The parts that are left each run from their start to the next, and the last ends at `to`.
+  var starts = List<Size>(), to = order.size, done = List<Group>()
+  if to > 0 { starts.push(0) }
+
+  // A cut along one axis can open up a gap along another, so each part is tried again.
+  while starts.last() is some(last) {
+    invariant is_order(order, clusters.size) and to <= order.size
+    invariant are_starts(starts, to) and if starts.is_empty() { to == 0 } else { starts[0] == 0 }
+    invariant are_groups(done, to, order.size)
+    invariant done.sum(it => it.finding.hit_count) == order[to..].sum(i => size_of(clusters, i))
+    invariant every group in done {
+      @sums_up(group.finding, clusters, order[group.from..group.to])
+    }
+
+    from = last
+    spec (before, earlier, end) = (order, done, to)
+    if not @cut_at_any_gaps(clusters, edit order[from..to], from, edit starts) {
+      done.push(Group { finding: @summarize(clusters, edit order[from..to]), from, to })
+      _ = starts.pop()
+      to = from
+    }
+
+    prove order[end..] == before[end..] and order[..from] == before[..from]
+    proof stays_an_order(before, order, from, end, clusters.size)
+    prove every group in earlier { order[group.from..group.to] == before[group.from..group.to] }
+    prove order[from..] == order[from..end] + order[end..]
+  }
+
+  done
+}
+
+// Returns the number of each cluster's group.
+fn places_of(groups: [Group], order: [Int]) -> List<Size> {
+  proved require is_order(order, order.size) and are_groups(groups, 0, order.size)
+
+  claim result.size == order.size
+  claim every place, group in groups {
+    every at in group.from..group.to { result[order[at]] == place }
+  }
+
+  proof lists_each_once(order, order.size)
+  var places = List<Size>.filled(order.size, 0)
+  for place, group in groups {
+    invariant places.size == order.size
+    invariant every done in 0..place {
+      every at in groups[done].from..groups[done].to { places[order[at]] == done }
+    }
+
+    for next in group.from..group.to {
+      invariant places.size == order.size
+      invariant every done in 0..place {
+        every at in groups[done].from..groups[done].to { places[order[at]] == done }
+      }
+
+      invariant every at in group.from..next { places[order[at]] == place }
+
+      places[order[next]] = place
+    }
+  }
+
+  places
+}
+
+// Cuts a group along the first axis that has a gap, and adds where each part after the first begins
+// to `starts`, counting from `start`. Returns false if there's no gap.
 fn Ring.cut_at_any_gaps(
   self,
   clusters: [Cluster],
   edit group: [Int],
   start: Size,
-  edit parts: List<(Size, Size)>,
+  edit starts: List<Size>,
 ) -> Bool {
+  proved require are_starts(starts, start + 1) and every i in group { 0 <= i < clusters.size }
+
+  claim is_permutation(group, old group) and group.size == old group.size
+  claim (old starts).is_prefix_of(starts) and (result or starts == old starts)
+  claim are_starts(starts, start + max(group.size, 1))
+  claim result or is_of_one_kind(clusters, group)
+
   if group.size == 1 { return false }
 
-  for axis in Axis.all {
+  for tried, axis in Axis.all {
+    invariant tried == 0 or is_of_one_kind(clusters, group)
+    invariant is_permutation(group, old group) and starts == old starts
+
     origin = if axis is :around { @start_around(clusters, edit group) } else { 0 }
     max_gap = if axis is :kind { 0 } else { @max_gap_um }
     group.sort_by_int(i => @extent(clusters[i], axis, origin).0)
 
-    var cut = 0, reach = @extent(clusters[group[0]], axis, origin).1
+    prove if axis is :kind {
+      every at in 0..group.size {
+        0 <= group[at] < clusters.size and 0 <= group[0] < clusters.size
+      }
+        and every at in 0..group.size {
+          kind_of(clusters, group[0]) <= kind_of(clusters, group[at])
+        }
+    }
+
+    var is_cut = false, reach = @extent(clusters[group[0]], axis, origin).1
     for at in 1..group.size {
+      invariant (old starts).is_prefix_of(starts) and (is_cut or starts == old starts)
+      invariant are_starts(starts, start + at)
+      invariant if axis is :kind and not is_cut {
+        reach == kind_of(clusters, group[0])
+          and every done in 0..at { kind_of(clusters, group[done]) == reach }
+      }
+
       (from, to) = @extent(clusters[group[at]], axis, origin)
       if from - reach > max_gap {
-        parts.push((start + cut, start + at))
-        cut = at
+        starts.push(start + at)
+        is_cut = true
       }
 
       reach = max(reach, to)
     }
 
-    if cut > 0 {
-      parts.push((start + cut, start + group.size))
-      return true
-    }
+    if is_cut { return true }
   }
 
   false
@@ -279,10 +460,41 @@ inline fn Ring.extent(self, cluster: Cluster, axis: Axis, origin: Int) -> (Int, 
 // Returns a hit's position that comes just after a gap, so that measuring from it doesn't cut
 // through hits that run across the datum. If they ring the pipe, it's the first after the datum.
 fn Ring.start_around(self, clusters: [Cluster], edit group: [Int]) -> i32 {
+  claim is_permutation(group, old group) and group.size == old group.size
+  claim any i in group { result == around_of(clusters, i).from }
+  claim every i in group {
+    result <= around_of(clusters, i).from or result > around_of(clusters, i).to
+  }
+
+  claim if every i in group {
+    around_of(clusters, i).from >= 0 and around_of(clusters, i).to + @max_gap_um < @lap_um
+  } {
+    every i in group { result <= around_of(clusters, i).from }
+  }
+
   group.sort_by_int(i => clusters[i].around.from)
+  spec has_room = every i in group {
+    around_of(clusters, i).from >= 0 and around_of(clusters, i).to + @max_gap_um < @lap_um
+  }
+
   var reach = Int.min_value()
-  for i in group { reach = max(reach, clusters[i].around.to - @lap_um) }
-  for i in group {
+  for at, i in group {
+    invariant if has_room { reach < -@max_gap_um }
+    invariant every done in 0..at { 0 <= group[done] < clusters.size }
+
+    reach = max(reach, clusters[i].around.to - @lap_um)
+  }
+
+  prove every j in 0..group.size {
+    every i in 0..j {
+      around_of(clusters, group[i]).from <= around_of(clusters, group[j]).from
+    }
+  }
+
+  for at, i in group {
+    invariant if has_room { at == 0 and reach < -@max_gap_um }
+    invariant every done in 0..at { around_of(clusters, group[done]).to <= reach }
+
     if clusters[i].around.from - reach > @max_gap_um { return clusters[i].around.from }
     reach = max(reach, clusters[i].around.to)
   }
@@ -291,9 +503,32 @@ fn Ring.start_around(self, clusters: [Cluster], edit group: [Int]) -> i32 {
 }
 
 fn Ring.summarize(self, clusters: [Cluster], edit group: [Int]) -> Finding {
+  proved require are_clusters(clusters, @lap_um) and every i in group { 0 <= i < clusters.size }
+  proved require is_of_one_kind(clusters, group)
+
+  claim is_permutation(group, old group) and group.size == old group.size
+  claim @sums_up(result, clusters, group)
+
   origin = @start_around(clusters, edit group)
   last = group.max_by(i => @extent(clusters[i], :around, origin).1) else panic("a group has hits")
+  around = Span { from: origin, to: clusters[last].around.to }
+  prove every i in group { 0 <= i < clusters.size }
+  prove every i in group { around.spans_around(clusters[i].around) }
+  Finding { ..join_all(clusters, group), around }
+}
+
+fn join_all(clusters: [Cluster], group: [Int]) -> Finding {
+  proved require group.size > 0 and every i in group { 0 <= i < clusters.size }
+  proved require is_of_one_kind(clusters, group)
+
+  claim joins(result, clusters, group)
+
   var finding = clusters[group[0]]
-  for i in group[1..] { finding.join(clusters[i]) }
-  Finding { ..finding, around: Span { from: origin, to: clusters[last].around.to } }
+  for at in 1..group.size {
+    invariant joins(finding, clusters, group[..at])
+
+    finding.join(clusters[group[at]])
+  }
+
+  finding
 }
