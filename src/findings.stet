@@ -38,6 +38,35 @@ pub spec fn Finding.covers(self, echo: Echo) -> Bool {
     and @offset.covers(echo.offset_um)
 }
 
+// An echo, and the position of the cluster or the finding that has it.
+pub spec data Member { echo: Echo, owner: Int }
+
+// Each member is in one of the findings, which covers it. A finding counts just its own members,
+// and its peak is one of them.
+pub spec fn accounts_for(found: [Finding], members: [Member]) -> Bool {
+  (every it in members {
+    0 <= it.owner < found.size and found[it.owner].covers(it.echo)
+  })
+    and (every i, finding in found { finding.hit_count == members.count(it => it.owner == i) })
+    and every i, finding in found { members.has(Member { echo: finding.peak.echo(), owner: i }) }
+}
+
+pub spec fn members_of(hits: Hits, from: Int, to: Int, owner: Int) -> [Member] {
+  range_list(from, to).map(i => Member { echo: hits.echo(i), owner })
+}
+
+pub spec fn echoes_of(members: [Member]) -> [Echo] { members.map(it => it.echo) }
+
+// It has moved to the place that its owner went to.
+pub spec fn Member.moved(self, places: [Size]) -> Member {
+  Member { ..self, owner: places.get(@owner) else 0 }
+}
+
+// It's numbered to follow this many shots and clusters.
+pub spec fn Member.after(self, shots: Int, clusters: Int) -> Member {
+  Member { echo: @echo.after(shots), owner: @owner + clusters }
+}
+
 // It covers every echo that the cluster does.
 pub spec fn Finding.holds(self, cluster: Cluster) -> Bool {
   @holds_section_of(cluster) and @around.spans_around(cluster.around)
@@ -226,7 +255,12 @@ inline fn is_gap(a_um: i32, b_um: i32, max_gap_um: i32) -> Bool {
 
 // Joins a run to one of the clusters, or adds it to them. Returns which one has it.
 pub inline fn add_run(edit clusters: List<Cluster>, run: Cluster, max_gap_um: i32) -> Size {
+  claim has_added(old clusters, run, clusters, result)
+  claim clusters.sum(it => it.hit_count) == (old clusters).sum(it => it.hit_count) + run.hit_count
+
   for i in reverse max(clusters.size - recent_clusters, 0)..clusters.size {
+    invariant identical(clusters, old clusters)
+
     if clusters[i].touches(run, max_gap_um) {
       clusters[i].join(run)
       return i

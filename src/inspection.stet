@@ -64,7 +64,7 @@ pub fn Inspection.finish(take self) -> Results {
     is_cleared(result.stretches, mm) == is_sound(old @setup, old @visits, mm)
   }
 
-  Totals { findings, section, logs } = (take @tally).finish()
+  Totals { findings, section, logs, .. } = (take @tally).finish()
   Results {
     shot_count: @shot_count,
     sample_count: @sample_count,

@@ -55,6 +55,9 @@ pub spec data Echo {
   offset_um: Int,
 }
 
+// Its shot is numbered to follow this many.
+pub spec fn Echo.after(self, shots: Int) -> Echo { Echo { ..self, shot: @shot + shots } }
+
 pub spec fn Hit.echo(self) -> Echo {
   Echo {
     shot: @shot,
@@ -76,6 +79,8 @@ pub spec fn Hits.echo(self, i: Int) -> Echo {
     offset_um: @offsets_um.get(i) else 0,
   }
 }
+
+pub spec fn Hits.echoes(self) -> [Echo] { range_list(0, @count).map(i => @echo(i)) }
 
 pub spec fn Hits.has_kinds_of_zones(self) -> Bool {
   @count <= min(@kinds.size, @zones.size)

@@ -183,3 +183,182 @@ proof fn adds_up(clusters: [Cluster], places: [Size], groups: [Group], order: [I
   prove order[to..].sum(i => share(clusters, places, place, i)) == 0
   sum_same(order[from..to], i => share(clusters, places, place, i), i => size_of(clusters, i))
 }
+
+pub spec fn has_added(before: [Cluster], run: Cluster, after: [Cluster], owner: Int) -> Bool {
+  0 <= owner <= before.size
+    and after.size == max(before.size, owner + 1)
+    and (every i, cluster in before { i == owner or identical(after[i], cluster) })
+    and if owner == before.size {
+      identical(after[owner], run)
+    } else {
+      after[owner].is_join_of(before[owner], run)
+    }
+}
+
+spec fn Finding.is_join_of(self, a: Cluster, b: Cluster) -> Bool {
+  @hit_count == a.hit_count + b.hit_count
+    and a.peak.zone.kind == b.peak.zone.kind
+    and (identical(@peak, a.peak) or identical(@peak, b.peak))
+    and @around == a.around.joined(b.around)
+    and @depth == a.depth.joined(b.depth)
+    and @offset == a.offset.joined(b.offset)
+}
+
+pub proof fn accounts_for_run(
+  before: [Cluster],
+  run: Cluster,
+  after: [Cluster],
+  owner: Int,
+  members: [Member],
+  added: [Member],
+  lap_um: Int,
+  wall_um: Int,
+) {
+  require has_added(before, run, after, owner), accounts_for(before, members)
+  require are_clusters(before, lap_um),
+    run.is_cluster(lap_um),
+    are_in_wall(before, wall_um),
+    run.is_in_wall(wall_um)
+  require added.size == run.hit_count,
+    every it in added { it.owner == owner and run.covers(it.echo) }
+  require added.has(Member { echo: run.peak.echo(), owner })
+
+  claim accounts_for(after, members + added)
+  claim are_clusters(after, lap_um) and are_in_wall(after, wall_um)
+
+  prove every i in 0..after.size {
+    added.count(it => it.owner == i) == if i == owner { run.hit_count } else { 0 }
+  }
+
+  prove members.count(it => it.owner == before.size) == 0
+  prove every i, finding in after {
+    finding.hit_count == (members + added).count(it => it.owner == i)
+  }
+
+  prove every it in members { after[it.owner].covers(it.echo) }
+  prove every it in added { after[owner].covers(it.echo) }
+}
+
+pub proof fn accounts_for_gathered(
+  clusters: [Cluster],
+  gathered: Gathered,
+  members: [Member],
+  lap_um: Int,
+) {
+  require accounts_for(clusters, members), gathered.is_of(clusters), are_clusters(clusters, lap_um)
+
+  claim accounts_for(gathered.findings, members.map(it => it.moved(gathered.places)))
+  claim echoes_of(members.map(it => it.moved(gathered.places))) == echoes_of(members)
+
+  (found, places) = (gathered.findings, gathered.places)
+  moved = members.map(it => it.moved(places))
+  prove every it in members {
+    places[it.owner] < found.size
+      and found[places[it.owner]].holds(clusters[it.owner])
+      and found[places[it.owner]].covers(it.echo)
+  }
+
+  prove every it in moved {
+    0 <= it.owner < found.size and found[it.owner].covers(it.echo)
+  }
+
+  prove every place, finding in found {
+    finding.hit_count == moved.count(it => it.owner == place)
+  } by {
+    counts_hits_at(clusters, places, members, place, clusters.size)
+    count_same(
+      members,
+      it => it.owner < clusters.size and it.moved(places).owner == place,
+      it => it.moved(places).owner == place,
+    )
+  }
+
+  prove every i, cluster in clusters {
+    moved.has(Member { echo: cluster.peak.echo(), owner: places[i] })
+  } by {
+    peak = Member { echo: cluster.peak.echo(), owner: i }
+    prove members.has(peak)
+    prove moved.has(peak.moved(places))
+  }
+
+  prove every place, finding in found {
+    moved.has(Member { echo: finding.peak.echo(), owner: place })
+  }
+}
+
+proof fn counts_hits_at(
+  clusters: [Cluster],
+  places: [Size],
+  members: [Member],
+  place: Int,
+  count: Int,
+) {
+  require accounts_for(clusters, members), places.size == clusters.size, 0 <= count <= clusters.size
+
+  claim hits_at(clusters, places, place, count)
+    == members.count(it => it.owner < count and it.moved(places).owner == place)
+
+  if count == 0 { return }
+  counts_hits_at(clusters, places, members, place, count - 1)
+  counts_one_more_owner(places, members, place, count - 1)
+  prove clusters[count - 1].hit_count == members.count(it => it.owner == count - 1)
+}
+
+proof fn counts_one_more_owner(places: [Size], members: [Member], place: Int, owner: Int) {
+  require 0 <= owner < places.size
+
+  claim members.count(it => it.owner < owner + 1 and it.moved(places).owner == place)
+    == members.count(it => it.owner < owner and it.moved(places).owner == place)
+      + if places[owner] == place { members.count(it => it.owner == owner) } else { 0 }
+}
+
+// The second cluster is the first, with its peak's shot numbered to follow this many.
+pub spec fn is_after(cluster: Cluster, later: Cluster, shots: Int) -> Bool {
+  later.peak.echo() == cluster.peak.echo().after(shots)
+    and later.hit_count == cluster.hit_count
+    and later.around == cluster.around
+    and later.depth == cluster.depth
+    and later.offset == cluster.offset
+}
+
+pub proof fn accounts_for_both(
+  first: [Cluster],
+  second: [Cluster],
+  both: [Cluster],
+  members: [Member],
+  others: [Member],
+  shots: Int,
+) {
+  require accounts_for(first, members), accounts_for(second, others)
+  require both.size == first.size + second.size,
+    every i, cluster in first { identical(both[i], cluster) }
+  require every i, cluster in second { is_after(cluster, both[first.size + i], shots) }
+
+  claim accounts_for(both, members + others.map(it => it.after(shots, first.size)))
+
+  later = others.map(it => it.after(shots, first.size))
+  prove every it in others {
+    is_after(second[it.owner], both[first.size + it.owner], shots)
+  }
+
+  prove every it in later {
+    first.size <= it.owner < both.size and both[it.owner].covers(it.echo)
+  }
+
+  prove every i, finding in both {
+    finding.hit_count == (members + later).count(it => it.owner == i)
+      and (members + later).has(Member { echo: finding.peak.echo(), owner: i })
+  } by {
+    if i < first.size {
+      prove later.count(it => it.owner == i) == 0
+    } else {
+      was = i - first.size
+      prove is_after(second[was], finding, shots)
+      prove members.count(it => it.owner == i) == 0
+      prove later.count(it => it.owner == i) == others.count(it => it.owner == was)
+      peak = Member { echo: second[was].peak.echo(), owner: was }
+      prove others.has(peak)
+      prove later.has(peak.after(shots, first.size))
+    }
+  }
+}
