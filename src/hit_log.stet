@@ -1,6 +1,7 @@
 // Keeps a batch's hits for --samples, in about 3 bytes each. Only a hit's place in its shot and its
 // amplitude are kept, and it's located again when it's listed.
 import ./beam { lanes }
+import ./findings { Member, members_of }
 import ./locate { Hits, Locator }
 import ./scan { Facing, Shot }
 import ./screen { Picks }
@@ -27,14 +28,59 @@ pub type HitLog {
   amplitudes: List<u16> = [],
   // These are added to the numbers of the shots and of the clusters.
   first_shot: u32 = 0,
-  first_cluster: Size = 0,
+  pub readonly first_cluster: Size = 0,
+  // What each of the hits was, and which cluster has it now.
+  pub readonly members: ProofOnly<List<Member>> = proof_only([]),
+}
+  claim @amplitudes.size == @members.size and are_low_bytes(@low_bytes, @members)
+
+  // Each hit is in exactly one run, which has its shot, its sample and its cluster.
+  claim every i in 0..@members.size { @runs.count(run => run.has(i)) == 1 }
+  claim every run in @runs { run.lists(@members, @shots, @first_shot, @first_cluster) }
+
+spec fn are_low_bytes(low_bytes: [u8], members: [Member]) -> Bool {
+  low_bytes.size == members.size and every i, it in members {
+    0 <= it.echo.sample <= u16.max_value() and low_bytes[i] == it.echo.sample % 256
+  }
 }
 
-pub fn HitLog.new() -> HitLog { HitLog {} }
+spec fn Run.has(self, i: Int) -> Bool { @first <= i < @first + @count }
+
+spec fn Run.lists(
+  self,
+  members: [Member],
+  shots: [LoggedShot],
+  first_shot: Int,
+  first_cluster: Int,
+) -> Bool {
+  end = @first + @count
+  @first < end <= members.size
+    and @shot < shots.size
+    and members[@first].echo.sample == @first_sample
+    and (every i in @first + 1..end {
+      0 <= members[i].echo.sample - members[i - 1].echo.sample < 256
+    })
+    and every i in @first..end {
+      members[i].echo.shot == first_shot + shots[@shot].number
+        and members[i].owner == first_cluster + @cluster
+    }
+}
+
+// It hasn't been made to follow another log, so hits can still be added.
+pub spec fn HitLog.is_open(self) -> Bool { @first_shot == 0 and @first_cluster == 0 }
+
+pub fn HitLog.new() -> HitLog {
+  claim result.is_open() and result.members == []
+
+  HitLog {}
+}
 
 // Adds a shot's hits from number `from` up to `to`, which are in one cluster.
 pub inline fn HitLog.add(edit self, shot: Shot, hits: Hits, from: Size, to: Size, cluster: Size) {
   require from < to
+  proved require @is_open() and to <= hits.count and hits.is_in_order()
+
+  claim @is_open() and @members == old @members + members_of(hits, from, to, cluster)
 
   if @shots.last()?.number != hits.shot {
     @shots.push(LoggedShot {
@@ -52,10 +98,40 @@ pub inline fn HitLog.add(edit self, shot: Shot, hits: Hits, from: Size, to: Size
   @amplitudes.extend(hits.amplitudes[from..to])
   @low_bytes.grow_by(samples.size, 0)
   edit low_bytes = @low_bytes[first..first + samples.size]
-  for i, sample in samples { low_bytes[i] = u8.wrap(sample) }
+  for i, sample in samples {
+    invariant low_bytes.size == samples.size
+      and every done in 0..i { low_bytes[done] == samples[done] % 256 }
+
+    low_bytes[i] = u8.wrap(sample)
+  }
+
+  @members = proof_only(@members + members_of(hits, from, to, cluster))
+  prove @members.size == first + samples.size
+  prove every i in first..@members.size {
+    @members[i].owner == cluster
+      and @members[i].echo.shot == hits.shot
+      and @members[i].echo.sample == samples[i - first]
+  }
+
+  prove every i in 0..first {
+    @members[i] == (old @members)[i] and @low_bytes[i] == (old @low_bytes)[i]
+  }
+
+  prove are_low_bytes(@low_bytes, @members)
+  prove every run in @runs {
+    run.lists(@members, @shots, 0, 0) and run.first + run.count <= first
+  }
 
   var start: Size = 0
   while start < samples.size {
+    invariant start <= samples.size
+    invariant every run in @runs {
+      run.lists(@members, @shots, 0, 0) and run.first + run.count <= first + start
+    }
+
+    invariant every i in 0..first + start { @runs.count(run => run.has(i)) == 1 }
+
+    prove every i in first + start..@members.size { @runs.count(run => run.has(i)) == 0 }
     end = start + size_of_run(samples[start..])
     @runs.push(Run {
       cluster: u32(cluster),
@@ -70,6 +146,9 @@ pub inline fn HitLog.add(edit self, shot: Shot, hits: Hits, from: Size, to: Size
 }
 
 inline fn size_of_run(samples: [u16]) -> Size {
+  claim min(samples.size, 1) <= result <= samples.size
+  claim every i in 1..result { samples[i] - samples[i - 1] < 256 }
+
   for i in 1..samples.size {
     if Int(samples[i]) - samples[i - 1] > u8.max_value() { return i }
   }
@@ -79,6 +158,8 @@ inline fn size_of_run(samples: [u16]) -> Size {
 
 // Gives back the room that the lists had for growing.
 pub fn HitLog.shrink(edit self) {
+  claim @members == old @members
+
   @runs.shrink_to_fit()
   @shots.shrink_to_fit()
   @low_bytes.shrink_to_fit()
@@ -87,21 +168,72 @@ pub fn HitLog.shrink(edit self) {
 
 // Makes the log's shots and clusters follow those of earlier batches.
 pub fn HitLog.follow(edit self, shots: u32, clusters: Size) {
+  claim @members == (old @members).map(it => it.after(shots, clusters))
+
+  @members = proof_only(@members.map(it => it.after(shots, clusters)))
   @first_shot += shots
   @first_cluster += clusters
 }
 
 // Cluster number i becomes number `places[i]`.
 pub fn HitLog.renumber(edit self, places: [Size]) {
-  for edit run in @runs { run.cluster = u32(places[@first_cluster + run.cluster]) }
+  claim @members == (old @members).map(it => it.moved(places))
+  claim @first_cluster == 0
+
+  for done, edit run in @runs {
+    invariant @runs.size == old @runs.size
+    invariant every i in done..@runs.size { @runs[i] == (old @runs)[i] }
+    invariant every i in 0..done {
+      @runs[i] == Run { ..(old @runs)[i], cluster: @runs[i].cluster }
+        and places.get(@first_cluster + (old @runs)[i].cluster) == Int(@runs[i].cluster)
+    }
+
+    run.cluster = u32(places[@first_cluster + run.cluster])
+  }
+
+  @members = proof_only(@members.map(it => it.moved(places)))
+  prove every i in 0..@members.size { @runs.count(run => run.has(i)) == 1 } by {
+    counts_same_runs(old @runs, @runs, i)
+  }
+
+  prove every i, run in @runs { run.lists(@members, @shots, @first_shot, 0) } by {
+    prove (old @runs)[i].lists(old @members, @shots, @first_shot, @first_cluster)
+  }
+
   @first_cluster = 0
 }
 
 // A cluster's runs stay in the order of the scan.
-pub fn HitLog.sort_by_cluster(edit self) { @runs.sort_by_int(run => run.cluster) }
+pub fn HitLog.sort_by_cluster(edit self) {
+  claim @members == old @members and @first_cluster == old @first_cluster
+
+  @runs.sort_by_int(run => run.cluster)
+}
+
+proof fn counts_same_runs(before: [Run], after: [Run], hit: Int) {
+  require before.size == after.size, every i, run in before { run.has(hit) == after[i].has(hit) }
+
+  claim after.count(run => run.has(hit)) == before.count(run => run.has(hit))
+
+  if before.size > 0 {
+    counts_same_runs(before[..before.size - 1], after[..after.size - 1], hit)
+  }
+}
 
 // Replaces `hits` with the run's. `picks` is only scratch space.
 pub fn HitLog.locate(self, locator: Locator, run: Run, edit picks: Picks, edit hits: Hits) {
+  proved require @runs.has(run)
+
+  // They're the samples that were logged, and the run's cluster is theirs.
+  claim hits.count == run.count and hits.is_in_wall(locator.probe.wall_um)
+  claim every i in 0..hits.count {
+    @members.get(run.first + i) is some(it)
+      and it.echo.shot == hits.shot
+      and it.echo.sample == hits.samples[i]
+      and it.owner == @first_cluster + run.cluster
+  }
+
+  prove run.lists(@members, @shots, @first_shot, @first_cluster)
   (first, count) = (Int(run.first), Int(run.count))
   picks.count = count
   picks.samples.grow_to(count + lanes, 0)
@@ -110,6 +242,10 @@ pub fn HitLog.locate(self, locator: Locator, run: Run, edit picks: Picks, edit h
 
   var sample = run.first_sample
   for i, low_byte in @low_bytes[first..first + count] {
+    invariant picks.count == count and picks.samples.size >= count
+    invariant sample == @members[first + max(i - 1, 0)].echo.sample
+    invariant every done in 0..i { picks.samples[done] == @members[first + done].echo.sample }
+
     sample += low_byte -% u8.wrap(sample)
     picks.samples[i] = sample
   }

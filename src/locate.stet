@@ -91,6 +91,10 @@ pub spec fn Hits.is_in_wall(self, wall_um: Int) -> Bool {
   @count <= @depths_um.size and every i in 0..@count { 0 <= @depths_um[i] <= wall_um }
 }
 
+pub spec fn Hits.is_in_order(self) -> Bool {
+  @count <= @samples.size and every i in 1..@count { @samples[i - 1] < @samples[i] }
+}
+
 pub spec fn Hits.goes_one_way(self) -> Bool {
   @count <= @offsets_um.size
     and ((every j in 0..@count {
@@ -138,8 +142,10 @@ pub simd fn Locator.locate(self, number: u32, shot: Shot, picks: Picks, edit hit
   claim hits.count == picks.count and hits.around_um == shot.around_um
   claim every i in 0..hits.count { 0 <= hits.depths_um[i] <= @probe.wall_um }
   claim hits.is_in_wall(@probe.wall_um) and hits.has_kinds_of_zones()
-  claim hits.shot == number and every i in 0..hits.count { hits.samples[i] == picks.samples[i] }
-  claim if picks.is_in_order() { hits.goes_one_way() }
+  claim hits.shot == number
+    and hits.count <= hits.samples.size
+    and every i in 0..hits.count { hits.samples[i] == picks.samples[i] }
+  claim if picks.is_in_order() { hits.is_in_order() and hits.goes_one_way() }
 
   (hits.shot, hits.around_um, hits.count) = (number, u32(shot.around_um), picks.count)
   if picks.count == 0 { return }

@@ -60,10 +60,24 @@ fn is_plain_file(path: Path) -> Bool {
 
 // Returns all the runs, in the order that they're listed. A stripe ends once it would fill a page.
 fn stripes(logs: [HitLog]) -> List<Stripe> {
+  // Each run is in exactly one stripe, and that has the run's finding.
+  claim every stripe in result { stripe.is_of(logs) }
+  claim every log, it in logs {
+    every i in 0..it.runs.size { result.count(stripe => stripe.has(log, i)) == 1 }
+  }
+
   var found = List<Stripe>()
   for log, it in logs {
+    invariant lists_up_to(found, logs, log, 0)
+
     var from: Size = 0, hit_count: Size = 0
     for i, run in it.runs {
+      invariant lists_up_to(found, logs, log, from)
+        and from <= i
+        and (i < it.runs.size or from == i)
+      invariant i == it.runs.size
+        or every done in from..i { it.runs[done].cluster == it.runs[i].cluster }
+
       hit_count += run.count
       if hit_count >= page_lines or it.runs.get(i + 1)?.cluster != run.cluster {
         found.push(Stripe { finding: run.cluster, log, from, to: i + 1, hit_count })
@@ -76,9 +90,33 @@ fn stripes(logs: [HitLog]) -> List<Stripe> {
   found
 }
 
+spec fn Stripe.has(self, log: Int, run: Int) -> Bool { @log == log and @from <= run < @to }
+
+spec fn Stripe.is_of(self, logs: [HitLog]) -> Bool {
+  @log < logs.size
+    and @from < @to <= logs[@log].runs.size
+    and every i in @from..@to { logs[@log].runs[i].cluster == @finding }
+}
+
+// The stripes have each run before this one, once, and no others.
+spec fn lists_up_to(found: [Stripe], logs: [HitLog], next_log: Int, next_run: Int) -> Bool {
+  (every stripe in found { stripe.is_of(logs) }) and every log, it in logs {
+    every i in 0..it.runs.size {
+      found.count(stripe => stripe.has(log, i))
+        == Int(log < next_log or (log == next_log and i < next_run))
+    }
+  }
+}
+
 fn pages(all: [Stripe]) -> List<[Stripe]> {
+  claim result.flat_map(page => page) == all
+
   var found = List<[Stripe]>(), from: Size = 0, hit_count: Size = 0
   for i, stripe in all {
+    invariant from <= i
+      and (i < all.size or from == i)
+      and found.flat_map(page => page) == all[..from]
+
     hit_count += stripe.hit_count
     if hit_count >= page_lines or i == all.size - 1 {
       found.push(all[from..i + 1])

@@ -1,4 +1,6 @@
 // Sums up hits as they come, a shot at a time.
+part proofs/tally
+
 import ./findings {
   Cluster, Finding, Member, Ring, accounts_for, are_clusters, are_in_wall, echoes_of,
 }
@@ -31,6 +33,18 @@ pub type Tally {
   claim @ring.lap_um == @scope.lap_um and @ring.lap_um <= 1 << 31 and 0 <= @scope.wall_um <= 1 << 31
   claim are_clusters(@clusters, @scope.lap_um) and are_in_wall(@clusters, @scope.wall_um)
   claim accounts_for(@clusters, @members)
+  claim if @scope.lists_hits {
+    @logs.size > 0 and logged(@logs) == @members
+  } else {
+    @logs.is_empty()
+  }
+
+pub spec fn logged(logs: [HitLog]) -> [Member] { logs.flat_map(log => log.members) }
+
+// No other tally has been appended to it, so hits can still be added.
+pub spec fn Tally.is_open(self) -> Bool {
+  every log in @logs { log.is_open() }
+}
 
 pub spec fn Tally.echoes(self) -> [Echo] { echoes_of(@members) }
 
@@ -44,7 +58,7 @@ pub data Totals {
 }
 
 pub fn Tally.new(setup: Setup, plan: Plan) -> Tally {
-  claim result.scope == scope_of(setup, plan) and result.echoes() == []
+  claim result.scope == scope_of(setup, plan) and result.echoes() == [] and result.is_open()
 
   Tally {
     ring: Ring(setup),
@@ -58,14 +72,17 @@ pub fn Tally.new(setup: Setup, plan: Plan) -> Tally {
 pub simd fn Tally.add(edit self, shot: Shot, hits: Hits) -> Bool {
   proved require hits.count <= 65_535 and hits.has_kinds_of_zones() and hits.goes_one_way()
   proved require hits.is_in_wall(@scope.wall_um) and hits.around_um < @scope.lap_um
+  proved require @is_open() and hits.is_in_order()
 
-  claim @scope == old @scope and @echoes() == (old self).echoes() + hits.echoes()
+  claim @is_open() and @scope == old @scope and @echoes() == (old self).echoes() + hits.echoes()
   claim @clusters.sum(it => it.hit_count) == (old @clusters).sum(it => it.hit_count) + hits.count
   claim result == any i in 0..hits.count { hits.echo(i).kind is :flaw }
 
   var has_flaw = false, first: Size = 0
   while first < hits.count {
     invariant first <= hits.count
+    invariant @logs.size == old @logs.size and every log in @logs { log.is_open() }
+    invariant @logs.is_empty() or logged(@logs) == @members
     invariant has_flaw == any i in 0..first { hits.echo(i).kind is :flaw }
     invariant are_clusters(@clusters, @scope.lap_um) and are_in_wall(@clusters, @scope.wall_um)
     invariant accounts_for(@clusters, @members)
@@ -88,7 +105,9 @@ pub simd fn Tally.add(edit self, shot: Shot, hits: Hits) -> Bool {
     @members = proof_only(@members + added)
 
     @section.add(hits, first, run, cluster)
+    spec earlier = @logs
     if edit @logs.last() is some(log) { log.add(shot, hits, first, end, cluster) }
+    proof if @logs.size > 0 { logs_added(earlier, @logs, added) }
     has_flaw = has_flaw or run.kind() is :flaw
     first = end
   }
@@ -105,7 +124,14 @@ pub fn Tally.condense(edit self) {
   renumber(edit @section, edit @logs, gathered.places)
   @members = proof_only(@members.map(it => it.moved(gathered.places)))
   @clusters = take gathered.findings
-  for edit log in @logs { log.shrink() }
+  spec moved = @logs
+  for done, edit log in @logs {
+    invariant @logs.size == moved.size and every i, it in moved { @logs[i].members == it.members }
+
+    log.shrink()
+  }
+
+  proof logs_kept(moved, @logs)
 }
 
 // The other tally's shots are numbered from `first_shot` on.
@@ -140,19 +166,46 @@ pub fn Tally.append(edit self, take other: Tally, first_shot: u32) {
   @members = proof_only(@members + other.members.map(it => it.after(first_shot, first_cluster)))
 
   @section.append(other.section, first_cluster)
-  for edit log in other.logs { log.follow(first_shot, first_cluster) }
-  @logs.append(take other.logs)
+  var logs = take other.logs
+  spec unmoved = logs
+  for done, edit log in logs {
+    invariant logs.size == unmoved.size
+    invariant every i, it in unmoved {
+      logs[i].members
+        == if i < done {
+          it.members.map(member => member.after(first_shot, first_cluster))
+        } else {
+          it.members
+        }
+    }
+
+    log.follow(first_shot, first_cluster)
+  }
+
+  proof logs_followed(unmoved, logs, first_shot, first_cluster)
+  @logs.append(logs)
 }
 
 pub fn Tally.finish(take self) -> Totals {
   claim echoes_of(result.members) == (old self).echoes()
   claim accounts_for(result.findings, result.members)
   claim are_in_wall(result.findings, (old @scope).wall_um)
+  claim if (old @scope).lists_hits { logged(result.logs) == result.members }
+  claim every log in result.logs { log.first_cluster == 0 }
 
   gathered = findings.gather(@clusters, @ring)
   proof findings.accounts_for_gathered(@clusters, gathered, @members, @scope.lap_um)
   renumber(edit @section, edit @logs, gathered.places)
-  @logs.parallel_each((_, edit log) => log.sort_by_cluster())
+  spec moved = @logs
+  @logs.parallel_each((_, edit log) => {
+    invariant @logs.size == moved.size and every i, it in moved {
+      @logs[i].members == it.members and @logs[i].first_cluster == 0
+    }
+
+    log.sort_by_cluster()
+  })
+
+  proof logs_kept(moved, @logs)
   spec members = @members.map(it => it.moved(gathered.places))
   Totals {
     findings: take gathered.findings,
@@ -164,6 +217,19 @@ pub fn Tally.finish(take self) -> Totals {
 
 // Cluster number i becomes number `places[i]`.
 fn renumber(edit section: Section, edit logs: [HitLog], places: [Size]) {
+  claim logs.size == old logs.size and logged(logs) == logged(old logs).map(it => it.moved(places))
+  claim every log in logs { log.first_cluster == 0 }
+
   section.renumber(places)
-  for edit log in logs { log.renumber(places) }
+  for done, edit log in logs {
+    invariant logs.size == old logs.size and every i in 0..done { logs[i].first_cluster == 0 }
+    invariant every i, it in old logs {
+      logs[i].members
+        == if i < done { it.members.map(member => member.moved(places)) } else { it.members }
+    }
+
+    log.renumber(places)
+  }
+
+  proof logs_moved(old logs, logs, places)
 }
