@@ -1,52 +1,102 @@
 // Takes a batch of a scan's shots, one at a time. Batches don't depend on each other, so each core
 // can work on one. Shots are numbered from the start of their batch.
+part proofs/batch
+
 import ./coverage { Outcome, Visit }
-import ./locate { Hits, Locator }
-import ./scan { Facing, Interval, ProbeOffset, Shot, Time }
+import ./locate { Echo, Hits, Locator }
+import ./scan { Shot, Trace }
 import ./screen { Picks, Screen }
 import ./setup { Setup }
-import ./tally { Plan, Tally }
+import ./tally { Plan, Tally, scope_of }
 
 // What every batch of a scan needs.
-pub data Job { setup: Setup, plan: Plan, locator: Locator }
+pub type Job { pub readonly setup: Setup, pub readonly plan: Plan, pub readonly locator: Locator }
+  claim @locator.probe.wall_um == @setup.wall_mm.units
 
 pub fn Job.new(setup: Setup, plan: Plan) -> Job { Job { setup, plan, locator: Locator(setup) } }
 
-// There's a visit for each shot.
-pub data Batch { visits: List<Visit> = [], sample_count: Size = 0, tally: Tally }
+pub spec fn Job.is_loud(self, trace: Trace, sample: Int) -> Bool {
+  screen.is_loud(@locator.calibration, @locator.probe, trace.shot, trace.amplitudes, sample)
+}
 
-// All that has a bearing on whether a shot sees the weld.
-data Aim {
-  probe_um: ProbeOffset,
-  facing: Facing,
-  start_ps: Time,
-  interval_ps: Interval,
-  sample_count: u16,
+// There's an echo for each sample that's above the level, and no other. Shots count from `first`.
+pub spec fn Job.finds(self, traces: [Trace], echoes: [Echo], first: Int) -> Bool {
+  (every echo in echoes {
+    traces.get(echo.shot - first) is some(trace) and echo.around_um == trace.shot.around_um
+  })
+    and every i, trace in traces {
+      every sample: Int {
+        echoes.count(echo => echo.is_from(first + i, sample)) == Int(@is_loud(trace, sample))
+      }
+    }
+}
+
+// There's a visit for each shot, which says just what the shot and its echoes do.
+pub spec fn Job.records(
+  self,
+  traces: [Trace],
+  echoes: [Echo],
+  visits: [Visit],
+  first: Int,
+) -> Bool {
+  visits.size == traces.size and every i, visit in visits {
+    @is_visit_of(visit, traces[i].shot) and visit.outcome.saw_flaw == has_flaw(echoes, first + i)
+  }
+}
+
+pub spec fn Job.is_visit_of(self, visit: Visit, shot: Shot) -> Bool {
+  visit.around_um == shot.around_um
+    and visit.facing == shot.facing
+    and visit.contact_percent == shot.contact_percent
+    and sees_weld(@locator, aim_of(shot)) == visit.outcome.saw_weld
+}
+
+pub spec fn has_flaw(echoes: [Echo], shot: Int) -> Bool {
+  any echo in echoes { echo.shot == shot and echo.kind is :flaw }
+}
+
+pub type Batch {
+  pub readonly visits: List<Visit> = [],
+  pub readonly sample_count: Size = 0,
+  pub readonly tally: Tally,
+  pub readonly job: ProofOnly<Job>,
+  pub readonly traces: ProofOnly<List<Trace>> = proof_only([]),
+}
+  claim @tally.scope == scope_of(@job.setup, @job.plan)
+  claim @job.finds(@traces, @tally.echoes(), 0)
+    and @job.records(@traces, @tally.echoes(), @visits, 0)
+
+pub fn Batch.into_tally(take self) -> Tally {
+  claim result.scope == (old @tally).scope and result.echoes() == (old @tally).echoes()
+
+  take @tally
 }
 
 pub type BatchBuilder {
-  batch: Batch,
+  pub readonly batch: Batch,
   screen: Screen = Screen(),
   picks: Picks = Picks {},
   hits: Hits = Hits {},
   // The last shot's aim, and whether it saw the weld.
-  last: (Aim, Bool)? = none,
-  pub readonly job: ProofOnly<Job>,
+  last: (Shot, Bool)? = none,
 }
-  claim @screen.suits(@job.locator.calibration, @job.locator.probe)
+  claim @batch.tally.is_open()
+  claim @screen.suits(@batch.job.locator.calibration, @batch.job.locator.probe)
+  claim if @last is some((aim, saw_weld)) { sees_weld(@batch.job.locator, aim) == saw_weld }
 
 pub fn BatchBuilder.new(job: Job) -> BatchBuilder {
-  claim identical(result.job, job)
+  claim identical(result.batch.job, job) and result.batch.traces == []
 
-  BatchBuilder { batch: Batch { tally: Tally(job.setup, job.plan) }, job: proof_only(job) }
+  BatchBuilder { batch: Batch { tally: Tally(job.setup, job.plan), job: proof_only(job) } }
 }
 
 // A shot with poor contact is located like any other, since a flaw that it shows is still there.
 pub fn BatchBuilder.add(edit self, job: Job, shot: Shot, amplitudes: [u8]) {
   require amplitudes.size == 2 * Int(shot.sample_count)
-  proved require identical(job, @job)
+  proved require identical(job, @batch.job) and shot.around_um < job.setup.lap_um()
 
-  claim identical(job, @job)
+  claim identical(job, @batch.job)
+  claim @batch.traces == old @batch.traces + [Trace { shot, amplitudes }]
   claim @batch.visits.size == old @batch.visits.size + 1
   claim every i, visit in old @batch.visits { @batch.visits[i] == visit }
   claim @batch.visits.last() is some(visit)
@@ -54,26 +104,49 @@ pub fn BatchBuilder.add(edit self, job: Job, shot: Shot, amplitudes: [u8]) {
     and visit.contact_percent == shot.contact_percent
 
   locator = job.locator
+  saw_weld = @recall_sees_weld(locator, aim_of(shot))
+  number = u32(@batch.visits.size)
   @screen.pick(locator.calibration, locator.probe, shot, amplitudes, edit @picks)
-  locator.locate(u32(@batch.visits.size), shot, @picks, edit @hits)
+  locator.locate(number, shot, @picks, edit @hits)
+
+  spec (trace, echoes) = (Trace { shot, amplitudes }, @batch.tally.echoes())
   saw_flaw = @batch.tally.add(shot, @hits)
-  @batch.visits.push(Visit(shot, Outcome { saw_weld: @sees_weld(locator, shot), saw_flaw }))
+  visit = Visit(shot, Outcome { saw_weld, saw_flaw })
+  proof finds_the_picks(job, trace, @picks, @hits)
+  prove saw_flaw == has_flaw(@hits.echoes(), number) by {
+    prove every i in 0..@hits.count { @hits.echoes()[i] == @hits.echo(i) }
+  }
+
+  prove job.records([trace], @hits.echoes(), [visit], number)
+  proof joins(job, @batch.traces, echoes, @batch.visits, [trace], @hits.echoes(), [visit])
+
+  @batch.visits.push(visit)
+  @batch.traces = proof_only(@batch.traces + [trace])
   @batch.sample_count += shot.sample_count
 }
 
+// Leaves out what has no bearing on whether a shot sees the weld.
+fn aim_of(shot: Shot) -> Shot { Shot { ..shot, around_um: 0, contact_percent: 0 } }
+
+// To a proof, this is none if the call doesn't return.
+fn sees_weld(locator: Locator, aim: Shot) -> Bool? { locator.sees_weld(aim) }
+
 // A probe that's run around the pipe has the same aim shot after shot.
-fn BatchBuilder.sees_weld(edit self, locator: Locator, shot: Shot) -> Bool {
-  Shot { probe_um, facing, start_ps, interval_ps, sample_count, .. } = shot
-  aim = Aim { probe_um, facing, start_ps, interval_ps, sample_count }
+fn BatchBuilder.recall_sees_weld(edit self, locator: Locator, aim: Shot) -> Bool {
+  proved require identical(locator, @batch.job.locator)
+
+  claim sees_weld(locator, aim) == result and identical(@batch, old @batch)
+
   if @last is some((last_aim, saw_weld)) and last_aim == aim { return saw_weld }
 
-  saw_weld = locator.sees_weld(shot)
+  saw_weld = locator.sees_weld(aim)
   @last = (aim, saw_weld)
   saw_weld
 }
 
 pub fn BatchBuilder.finish(take self) -> Batch {
   claim result.visits == old @batch.visits
+  claim result.traces == old @batch.traces and identical(result.job, old @batch.job)
 
   @batch.tally.condense()
   take @batch

@@ -76,7 +76,7 @@ pub fn Coverage.record(edit self, setup: Setup, visit: Visit) {
     invariant every at, before in old @marks {
       every mark: Mark {
         @marks[at].has(mark)
-          == (before.has(mark) or any done in strip_start(setup, visit)..mm {
+          == (before.has(mark) or any done in strip_start(setup, visit.around_um)..mm {
             done.floor_mod(@marks.size) == at and visit.earns(setup, mark, done)
           })
       }
@@ -95,12 +95,12 @@ pub fn Coverage.record(edit self, setup: Setup, visit: Visit) {
 }
 
 // The millimeters that a shot's strip touches. They run on past either end, across the datum.
-pub spec fn strip_start(setup: Setup, visit: Visit) -> Int {
-  (Int(visit.around_um) - setup.beam_width_mm.units / 2).floor_div(1000)
+pub spec fn strip_start(setup: Setup, around_um: Int) -> Int {
+  (around_um - setup.beam_width_mm.units / 2).floor_div(1000)
 }
 
-pub spec fn strip_end(setup: Setup, visit: Visit) -> Int {
-  (Int(visit.around_um) + setup.beam_width_mm.units / 2).ceil_div(1000)
+pub spec fn strip_end(setup: Setup, around_um: Int) -> Int {
+  (around_um + setup.beam_width_mm.units / 2).ceil_div(1000)
 }
 
 pub spec type Mark = flaw | poor_contact | seen_facing_left | seen_facing_right
@@ -129,7 +129,7 @@ pub spec fn Visit.earns(self, setup: Setup, mark: Mark, mm: Int) -> Bool {
 
 // The same for a millimeter of the pipe, which the strip may reach across the datum.
 pub spec fn Visit.sets(self, setup: Setup, mark: Mark, mm: Int) -> Bool {
-  any touched in strip_start(setup, self)..strip_end(setup, self) {
+  any touched in strip_start(setup, @around_um)..strip_end(setup, @around_um) {
     touched.floor_mod(setup.circumference_mm) == mm and @earns(setup, mark, touched)
   }
 }
@@ -157,7 +157,7 @@ pub spec fn is_sound(setup: Setup, visits: [Visit], mm: Int) -> Bool {
 pub spec fn Coverage.at(self, mm: Int) -> Marks { @marks[mm.floor_mod(@marks.size)] }
 
 pub spec fn Coverage.has_warnings_of(self, setup: Setup, visit: Visit) -> Bool {
-  every mm in strip_start(setup, visit)..strip_end(setup, visit) {
+  every mm in strip_start(setup, visit.around_um)..strip_end(setup, visit.around_um) {
     (@at(mm).has_poor_contact or visit.contact_percent >= setup.min_contact_percent)
       and (@at(mm).has_flaw or not visit.outcome.saw_flaw)
   }

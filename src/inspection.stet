@@ -2,11 +2,12 @@
 // a scan can be far larger than memory.
 import ./batch { Batch, Job }
 import ./coverage { Coverage, Stretch, Visit, is_sound, strip_end, strip_start }
-import ./findings { Finding }
+import ./findings { Finding, Member, accounts_for, echoes_of }
 import ./hit_log { HitLog }
+import ./scan { Trace }
 import ./section { Section }
 import ./setup { Setup }
-import ./tally { Tally, Totals }
+import ./tally { Tally, Totals, logged, scope_of }
 
 pub type Inspection {
   setup: Setup,
@@ -14,11 +15,17 @@ pub type Inspection {
   tally: Tally,
   pub readonly shot_count: Size = 0,
   sample_count: Size = 0,
+  pub readonly job: ProofOnly<Job>,
+  pub readonly traces: ProofOnly<List<Trace>> = proof_only([]),
   visits: ProofOnly<List<Visit>> = proof_only([]),
 }
+  claim identical(@setup, @job.setup) and @tally.scope == scope_of(@setup, @job.plan)
   claim @coverage.marks.size == @setup.circumference_mm
   claim every visit in @visits { @coverage.has_warnings_of(@setup, visit) }
   claim @coverage.follows_from(@setup, @visits)
+  claim @shot_count == @traces.size
+  claim @job.finds(@traces, @tally.echoes(), 0)
+    and @job.records(@traces, @tally.echoes(), @visits, 0)
 
 // A finding's number is its position here, counting from 1.
 pub data Results {
@@ -28,50 +35,150 @@ pub data Results {
   section: Section,
   logs: List<HitLog>,
   stretches: List<Stretch>,
+  // The shots, what was recorded of each, and each hit with its finding.
+  traces: ProofOnly<List<Trace>> = proof_only([]),
+  visits: ProofOnly<List<Visit>> = proof_only([]),
+  members: ProofOnly<List<Member>> = proof_only([]),
 }
 
 pub fn Inspection.new(job: Job) -> Inspection {
-  Inspection { setup: job.setup, coverage: Coverage(job.setup), tally: Tally(job.setup, job.plan) }
+  claim identical(result.job, job) and result.traces == []
+
+  Inspection {
+    setup: job.setup,
+    coverage: Coverage(job.setup),
+    tally: Tally(job.setup, job.plan),
+    job: proof_only(job),
+  }
 }
 
 // Batches have to be added in the order of the scan.
-pub fn Inspection.add(edit self, take batch: Batch) {
-  claim @visits == old @visits + old batch.visits
+pub fn Inspection.add(edit self, take next: Batch) {
+  proved require identical(next.job, @job)
 
-  for visit in batch.visits {
+  claim identical(@job, old @job) and @traces == old @traces + old next.traces
+  claim @visits == old @visits + old next.visits
+
+  first_shot = u32(@shot_count)
+  spec echoes = next.tally.echoes().map(it => it.after(first_shot))
+  proof batch.renumbers(@job, next.traces, next.tally.echoes(), next.visits, first_shot)
+  proof batch.joins(@job, @traces, @tally.echoes(), @visits, next.traces, echoes, next.visits)
+  @traces = proof_only(@traces + next.traces)
+
+  for done, visit in next.visits {
+    invariant @visits == old @visits + next.visits[..done]
+    invariant @coverage.marks.size == @setup.circumference_mm
+      and @coverage.follows_from(@setup, @visits)
+    invariant every it in @visits { @coverage.has_warnings_of(@setup, it) }
+
     @coverage.record(@setup, visit)
     @visits = proof_only(@visits + [visit])
   }
 
-  @tally.append(take batch.tally, u32(@shot_count))
-  @shot_count += batch.visits.size
-  @sample_count += batch.sample_count
+  @shot_count += next.visits.size
+  @sample_count += next.sample_count
+  @tally.append(next.into_tally(), first_shot)
 }
 
 pub fn Inspection.finish(take self) -> Results {
-  // No part of a strip with poor contact or a likely flaw is in a clear stretch.
-  claim every visit in old @visits {
-    if visit.contact_percent < (old @setup).min_contact_percent or visit.outcome.saw_flaw {
-      every mm in strip_start(old @setup, visit)..strip_end(old @setup, visit) {
-        not is_cleared(result.stretches, mm.floor_mod((old @setup).circumference_mm))
-      }
-    }
-  }
+  claim result.traces == old @traces and result.shot_count == result.traces.size
+  claim result.keep_the_rules(old @job)
 
-  // A millimeter is clear exactly if it has no such warning, and was examined from both sides, or
-  // from one if the setup allows that.
-  claim every mm in 0..(old @setup).circumference_mm {
-    is_cleared(result.stretches, mm) == is_sound(old @setup, old @visits, mm)
-  }
-
-  Totals { findings, section, logs, .. } = (take @tally).finish()
-  Results {
+  spec (job, echoes) = (@job, @tally.echoes())
+  Totals { findings, section, logs, members } = (take @tally).finish()
+  results = Results {
     shot_count: @shot_count,
     sample_count: @sample_count,
     findings,
     section,
     logs,
     stretches: @coverage.stretches(@setup.one_side_is_enough),
+    traces: @traces,
+    visits: @visits,
+    members,
+  }
+
+  prove results.have_each_loud_sample_once(job)
+  prove every i, finding in results.findings { finding.covers(finding.peak.echo()) } by {
+    prove results.members.has(Member { echo: finding.peak.echo(), owner: i })
+  }
+
+  prove results.are_in_wall(job.setup)
+  prove every visit in results.visits {
+    if visit.contact_percent < job.setup.min_contact_percent or visit.outcome.saw_flaw {
+      results.warn_at(job.setup, visit.around_um)
+    }
+  }
+
+  prove every i, trace in results.traces { job.is_visit_of(results.visits[i], trace.shot) }
+  prove results.never_clear_poor_contact(job.setup)
+  prove every it in results.members {
+    if it.echo.kind is :flaw { results.warn_at(job.setup, it.echo.around_um) }
+  } by {
+    prove echoes.has(it.echo)
+    prove 0 <= it.echo.shot < results.visits.size
+      and job.is_visit_of(results.visits[it.echo.shot], results.traces[it.echo.shot].shot)
+    prove results.visits[it.echo.shot].outcome.saw_flaw
+  }
+
+  prove results.never_clear_a_flaw(job.setup)
+  prove results.clear_just_what_is_sound(job)
+  results
+}
+
+// NOTES.md's rules, as far as they're proved.
+pub spec fn Results.keep_the_rules(self, job: Job) -> Bool {
+  @have_each_loud_sample_once(job)
+    and @are_in_wall(job.setup)
+    and @never_clear_poor_contact(job.setup)
+    and @never_clear_a_flaw(job.setup)
+    and @clear_just_what_is_sound(job)
+}
+
+// Each sample that's above the level is in exactly one finding, which is of its kind, covers it and
+// counts it. A finding has no others. The logs have the same samples, under the same findings.
+spec fn Results.have_each_loud_sample_once(self, job: Job) -> Bool {
+  job.finds(@traces, echoes_of(@members), 0)
+    and accounts_for(@findings, @members)
+    and (not job.plan.lists_hits or logged(@logs) == @members)
+    and every log in @logs { log.first_cluster == 0 }
+}
+
+spec fn Results.are_in_wall(self, setup: Setup) -> Bool {
+  every it in @findings {
+    0 <= it.depth.from <= it.peak.depth_um <= it.depth.to <= setup.wall_mm.units
+  }
+}
+
+spec fn Results.never_clear_poor_contact(self, setup: Setup) -> Bool {
+  every trace in @traces {
+    if trace.shot.contact_percent < setup.min_contact_percent {
+      @warn_at(setup, trace.shot.around_um)
+    }
+  }
+}
+
+spec fn Results.never_clear_a_flaw(self, setup: Setup) -> Bool {
+  every it in @members {
+    if @findings.get(it.owner) is some(finding) and finding.peak.zone.kind is :flaw {
+      @warn_at(setup, it.echo.around_um)
+    }
+  }
+}
+
+// A millimeter is clear exactly if no shot warns against it, and it was examined from both sides,
+// or from one if the setup allows that.
+spec fn Results.clear_just_what_is_sound(self, job: Job) -> Bool {
+  job.records(@traces, echoes_of(@members), @visits, 0)
+    and every mm in 0..job.setup.circumference_mm {
+      is_cleared(@stretches, mm) == is_sound(job.setup, @visits, mm)
+    }
+}
+
+// No part of the strip of a shot at this position is in a clear stretch.
+spec fn Results.warn_at(self, setup: Setup, around_um: Int) -> Bool {
+  every mm in strip_start(setup, around_um)..strip_end(setup, around_um) {
+    not is_cleared(@stretches, mm.floor_mod(setup.circumference_mm))
   }
 }
 

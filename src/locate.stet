@@ -55,6 +55,10 @@ pub spec data Echo {
   offset_um: Int,
 }
 
+pub spec fn Echo.is_from(self, shot: Int, sample: Int) -> Bool {
+  @shot == shot and @sample == sample
+}
+
 // Its shot is numbered to follow this many.
 pub spec fn Echo.after(self, shots: Int) -> Echo { Echo { ..self, shot: @shot + shots } }
 

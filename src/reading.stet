@@ -114,9 +114,9 @@ fn read_piece(job: Job, edit input: io.Reader, until: Int) -> Piece {
 }
 
 fn read_shot(job: Job, edit input: io.Reader, edit builder: BatchBuilder) {
-  proved require identical(job, builder.job)
+  proved require identical(job, builder.batch.job)
 
-  claim identical(job, builder.job)
+  claim identical(job, builder.batch.job)
 
   _ = input.fill(scan.shot_header_size)
   shot = scan.parse_shot(input.buffered(), job.setup.circumference_mm)

@@ -38,6 +38,9 @@ pub data Shot {
 
 pub fn Shot.size_in_file(self) -> Size { shot_header_size + 2 * Int(@sample_count) }
 
+// A shot with its amplitudes, as the claims know it.
+pub spec data Trace { shot: Shot, amplitudes: List<u8> }
+
 pub table Problem | message: LogLine {
   not_a_scan      | "it doesn't begin with WELDSCN1, so it isn't a scan"
   cut_short       | "the file is cut short"

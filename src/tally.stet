@@ -125,7 +125,7 @@ pub fn Tally.condense(edit self) {
   @members = proof_only(@members.map(it => it.moved(gathered.places)))
   @clusters = take gathered.findings
   spec moved = @logs
-  for done, edit log in @logs {
+  for edit log in @logs {
     invariant @logs.size == moved.size and every i, it in moved { @logs[i].members == it.members }
 
     log.shrink()

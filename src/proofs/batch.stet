@@ -1,0 +1,95 @@
+part of batch
+
+proof fn finds_the_picks(job: Job, trace: Trace, picks: Picks, hits: Hits) {
+  require picks.is_in_order(),
+    hits.count == picks.count,
+    hits.count <= hits.samples.size,
+    hits.around_um == trace.shot.around_um
+  require every i in 0..hits.count { hits.samples[i] == picks.samples[i] }
+  require every sample: u16 {
+    picks.samples[..picks.count].has(sample) == job.is_loud(trace, sample)
+  }
+
+  claim job.finds([trace], hits.echoes(), hits.shot)
+
+  echoes = hits.echoes()
+  prove echoes.size == picks.count
+    and every i in 0..picks.count { echoes[i].is_from(hits.shot, picks.samples[i]) }
+  prove every sample: Int {
+    echoes.count(echo => echo.is_from(hits.shot, sample)) == Int(job.is_loud(trace, sample))
+  } by {
+    counts_once(echoes, hits.shot, sample)
+    if 0 <= sample <= u16.max_value() {
+      prove picks.samples[..picks.count].has(u16(sample))
+        == any echo in echoes { echo.is_from(hits.shot, sample) }
+    }
+  }
+}
+
+proof fn counts_once(echoes: [Echo], shot: Int, sample: Int) {
+  require every j in 0..echoes.size {
+    every i in 0..j { echoes[i].sample < echoes[j].sample }
+  }
+
+  claim echoes.count(echo => echo.is_from(shot, sample))
+    == Int(any echo in echoes { echo.is_from(shot, sample) })
+
+  if echoes.size > 0 { counts_once(echoes[..echoes.size - 1], shot, sample) }
+}
+
+// What's true of some shots, and of those that follow them, is true of them all.
+pub proof fn joins(
+  job: Job,
+  traces: [Trace],
+  echoes: [Echo],
+  visits: [Visit],
+  more_traces: [Trace],
+  more_echoes: [Echo],
+  more_visits: [Visit],
+) {
+  require job.finds(traces, echoes, 0), job.records(traces, echoes, visits, 0)
+  require job.finds(more_traces, more_echoes, traces.size),
+    job.records(more_traces, more_echoes, more_visits, traces.size)
+
+  claim job.finds(traces + more_traces, echoes + more_echoes, 0)
+  claim job.records(traces + more_traces, echoes + more_echoes, visits + more_visits, 0)
+
+  prove every echo in echoes { echo.shot < traces.size }
+  prove every echo in more_echoes { echo.shot >= traces.size }
+  prove every i, trace in traces + more_traces {
+    every sample: Int {
+      (echoes + more_echoes).count(echo => echo.is_from(i, sample))
+        == Int(job.is_loud(trace, sample))
+    }
+  } by {
+    if i < traces.size {
+      prove more_echoes.count(echo => echo.is_from(i, sample)) == 0
+    } else {
+      prove trace == more_traces[i - traces.size]
+      prove echoes.count(echo => echo.is_from(i, sample)) == 0
+    }
+  }
+
+  prove every i in 0..traces.size + more_traces.size {
+    has_flaw(echoes + more_echoes, i)
+      == if i < traces.size { has_flaw(echoes, i) } else { has_flaw(more_echoes, i) }
+  }
+}
+
+// A batch's shots can be numbered from any other shot on.
+pub proof fn renumbers(job: Job, traces: [Trace], echoes: [Echo], visits: [Visit], first: Int) {
+  require job.finds(traces, echoes, 0), job.records(traces, echoes, visits, 0)
+
+  claim job.finds(traces, echoes.map(it => it.after(first)), first)
+  claim job.records(traces, echoes.map(it => it.after(first)), visits, first)
+
+  later = echoes.map(it => it.after(first))
+  prove every i in 0..traces.size {
+    every sample: Int {
+      later.count(echo => echo.is_from(first + i, sample))
+        == echoes.count(echo => echo.is_from(i, sample))
+    }
+  }
+
+  prove every i in 0..traces.size { has_flaw(later, first + i) == has_flaw(echoes, i) }
+}
