@@ -16,6 +16,8 @@ pub type Inspection {
   pub readonly shot_count: Size = 0,
   sample_count: Size = 0,
   pub readonly job: ProofOnly<Job>,
+  // This stands in for a `proved require` on `add`, which can't be proved inside a fold.
+  pub readonly is_all_one_job: ProofOnly<Bool> = proof_only(true),
   pub readonly traces: ProofOnly<List<Trace>> = proof_only([]),
   visits: ProofOnly<List<Visit>> = proof_only([]),
 }
@@ -24,8 +26,9 @@ pub type Inspection {
   claim every visit in @visits { @coverage.has_warnings_of(@setup, visit) }
   claim @coverage.follows_from(@setup, @visits)
   claim @shot_count == @traces.size
-  claim @job.finds(@traces, @tally.echoes(), 0)
-    and @job.records(@traces, @tally.echoes(), @visits, 0)
+  claim if @is_all_one_job {
+    @job.finds(@traces, @tally.echoes(), 0) and @job.records(@traces, @tally.echoes(), @visits, 0)
+  }
 
 // A finding's number is its position here, counting from 1.
 pub data Results {
@@ -42,7 +45,7 @@ pub data Results {
 }
 
 pub fn Inspection.new(job: Job) -> Inspection {
-  claim identical(result.job, job) and result.traces == []
+  claim identical(result.job, job) and result.is_all_one_job and result.traces == []
 
   Inspection {
     setup: job.setup,
@@ -54,15 +57,18 @@ pub fn Inspection.new(job: Job) -> Inspection {
 
 // Batches have to be added in the order of the scan.
 pub fn Inspection.add(edit self, take next: Batch) {
-  proved require identical(next.job, @job)
-
+  claim @is_all_one_job == (old @is_all_one_job and identical(old next.job, @job))
   claim identical(@job, old @job) and @traces == old @traces + old next.traces
   claim @visits == old @visits + old next.visits
 
   first_shot = u32(@shot_count)
   spec echoes = next.tally.echoes().map(it => it.after(first_shot))
-  proof batch.renumbers(@job, next.traces, next.tally.echoes(), next.visits, first_shot)
-  proof batch.joins(@job, @traces, @tally.echoes(), @visits, next.traces, echoes, next.visits)
+  @is_all_one_job = proof_only(@is_all_one_job and identical(next.job, @job))
+  proof if @is_all_one_job {
+    batch.renumbers(@job, next.traces, next.tally.echoes(), next.visits, first_shot)
+    batch.joins(@job, @traces, @tally.echoes(), @visits, next.traces, echoes, next.visits)
+  }
+
   @traces = proof_only(@traces + next.traces)
 
   for done, visit in next.visits {
@@ -81,6 +87,8 @@ pub fn Inspection.add(edit self, take next: Batch) {
 }
 
 pub fn Inspection.finish(take self) -> Results {
+  proved require @is_all_one_job
+
   claim result.traces == old @traces and result.shot_count == result.traces.size
   claim result.keep_the_rules(old @job)
 

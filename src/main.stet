@@ -42,6 +42,8 @@ fn plan_job(options: Options, weld: Setup) -> Job {
 }
 
 fn read_scan(job: Job, file: cli.FileOrDash) -> Results {
+  claim if succeeds { result.keep_the_rules(job) }
+
   reading.inspect(job, file.path()) catch e {
     fail Failure.bad_input(match e {
       reading.BadScan(bad) => {
@@ -68,6 +70,8 @@ fn check_output(options: Options, output: cli.File) {
 
 // The report comes last, so that a verdict is only printed once the files are saved.
 fn write_results(options: Options, job: Job, results: Results) {
+  proved require results.keep_the_rules(job)
+
   if options.samples is some(file) { samples.save(file.path(), job.locator, results.logs) }
 
   if options.svg is some(file) {

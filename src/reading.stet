@@ -7,7 +7,7 @@ import cores
 import io
 import ./batch { Batch, BatchBuilder, Job }
 import ./inspection { Inspection, Results }
-import ./scan { Problem }
+import ./scan { Problem, Trace, has_shots, size_of }
 
 const usual_piece_size = 8 << 20
 
@@ -18,19 +18,71 @@ const shots_to_guess_by = 4
 pub data BadScan { problem: Problem, shot: Size? = none }
 
 // The shots from offset `start` up to `end`, and any problem with the one that begins there.
-data Piece { start: Int, end: Int, batch: Batch, problem: Problem? }
+type Piece { start: Int, end: Int, batch: Batch, problem: Problem? }
+  claim @end == @start + size_of(@batch.traces)
 
 // `position` is where the next shot begins, and `expected` is the file header's count of shots.
-data Progress { inspection: Inspection, position: Int, expected: u32 }
+type Progress { inspection: Inspection, position: Int, expected: u32 }
+  claim @position == scan.file_header_size + size_of(@inspection.traces)
+  claim @inspection.shot_count <= @expected
+
+spec fn Piece.is_in(self, contents: [u8], job: Job) -> Bool {
+  has_shots(contents, @start, @batch.traces, job.setup.circumference_mm)
+}
+
+// Its shots are the first ones in the file.
+spec fn Progress.is_in(self, contents: [u8], job: Job) -> Bool {
+  has_shots(contents, scan.file_header_size, @inspection.traces, job.setup.circumference_mm)
+}
+
+spec fn Progress.is_of(self, job: Job) -> Bool {
+  identical(@inspection.job, job) and @inspection.is_all_one_job
+}
+
+// These are all the shots that the file's header counts, each once and in order.
+pub spec fn is_whole_scan(contents: [u8], job: Job, traces: [Trace]) -> Bool {
+  contents.size >= scan.file_header_size
+    and traces.size == little_endian(contents[8..12])
+    and has_shots(contents, scan.file_header_size, traces, job.setup.circumference_mm)
+}
 
 // Reads standard input if there's no path.
 pub fn inspect(job: Job, path: Path?, piece_size: Size = usual_piece_size) -> Results {
   require piece_size > 0
 
+  claim never uses files except [files.read]
+  claim if succeeds { result.keep_the_rules(job) }
+  claim every contents: List<u8> {
+    if succeeds and path is some(named) and io.holds(named.display(), contents) {
+      is_whole_scan(contents, job, result.traces)
+    }
+  }
+
   file = if path is some(named) { io.open(named) } else { io.open_stdin() }
   var input = if file is some(opened) { opened.reader() } else { io.stdin() }
+  inspect_input(job, file, edit input, piece_size)
+}
+
+// `file` is what `input` reads, unless that's a stream.
+fn inspect_input(job: Job, file: io.File?, edit input: io.Reader, piece_size: Size) -> Results {
+  require piece_size > 0
+  proved require input.position() == 0 and if file is some(opened) { opened.name == input.name }
+
+  claim if succeeds { result.keep_the_rules(job) }
+  claim every contents: List<u8> {
+    if succeeds and io.holds(old input.name, contents) {
+      is_whole_scan(contents, job, result.traces)
+    }
+  }
+
   _ = input.fill(scan.file_header_size)
   expected = scan.parse_file_header(input.buffered()) catch problem { fail BadScan { problem } }
+  prove every contents: List<u8> {
+    if io.holds(input.name, contents) {
+      contents.size >= scan.file_header_size and contents[8..12] == input.buffered()[8..12]
+    }
+  }
+
   input.skip(scan.file_header_size)
 
   var progress = Progress { inspection: Inspection(job), position: input.position(), expected }
@@ -38,7 +90,13 @@ pub fn inspect(job: Job, path: Path?, piece_size: Size = usual_piece_size) -> Re
     progress = read_on_all_cores(job, opened, size, piece_size, progress)
   } else {
     while input.fill(1) > 0 {
-      progress.add(read_piece(job, edit input, input.position() + piece_size))
+      invariant progress.position == input.position() and progress.is_of(job)
+      invariant input.name == old input.name and progress.expected == expected
+      invariant every contents: List<u8> {
+        if io.holds(input.name, contents) { progress.is_in(contents, job) }
+      }
+
+      progress.add(proof_only(job), read_piece(job, edit input, input.position() + piece_size))
     }
   }
 
@@ -55,30 +113,68 @@ fn read_on_all_cores(
   piece_size: Size,
   take start: Progress,
 ) -> Progress {
+  proved require start.is_of(job) and start.inspection.traces == []
+
+  claim if succeeds { result.is_of(job) and result.expected == old start.expected }
+  claim every contents: List<u8> {
+    if succeeds and io.holds(file.name, contents) { result.is_in(contents, job) }
+  }
+
   first = start.position
   cores.fold(
     List.filled_by((size - first).ceil_div(piece_size), i => first + i * piece_size),
     :in_order,
     start,
-    from => {
-      var input = file.reader(at: from, max_bytes: size - from)
-      skip_to_likely_shot(job, edit input)
-      (read_piece(job, edit input, from + piece_size), from + piece_size)
-    },
+    from => (guess_piece(job, file, size, from, from + piece_size), from + piece_size),
     (edit progress, take result) => {
-      var (piece, until) = take result
-      if piece.start != progress.position {
-        var input = file.reader(at: progress.position, max_bytes: size - progress.position)
-        piece = read_piece(job, edit input, until)
-      }
-
-      progress.add(piece)
+      (piece, until) = take result
+      progress.add_guess(job, file, size, piece, until)
     },
   )
 }
 
+// Reads the piece that seems to begin at or just after `from`.
+fn guess_piece(job: Job, file: io.File, size: Size, from: Size, until: Int) -> Piece {
+  claim if succeeds { identical(result.batch.job, job) }
+  claim every contents: List<u8> {
+    if succeeds and io.holds(file.name, contents) { result.is_in(contents, job) }
+  }
+
+  var input = file.reader(at: from, max_bytes: size - from)
+  skip_to_likely_shot(job, edit input)
+  read_piece(job, edit input, until)
+}
+
+// If the guess was wrong, this reads the piece again from the right place.
+fn Progress.add_guess(
+  edit self,
+  job: Job,
+  file: io.File,
+  size: Size,
+  take guess: Piece,
+  until: Int,
+) {
+  claim @expected == old @expected
+  claim if (old self).is_of(job) and identical(old guess.batch.job, job) { @is_of(job) }
+  claim every contents: List<u8> {
+    if succeeds
+        and io.holds(file.name, contents)
+        and (old self).is_in(contents, job)
+        and (old guess).is_in(contents, job) {
+      @is_in(contents, job)
+    }
+  }
+
+  if guess.start == @position { return @add(proof_only(job), guess) }
+
+  var input = file.reader(at: @position, max_bytes: size - @position)
+  @add(proof_only(job), read_piece(job, edit input, until))
+}
+
 // Stays where it is if it finds none.
 fn skip_to_likely_shot(job: Job, edit input: io.Reader) {
+  claim input.name == old input.name
+
   // Every shot has an even length.
   for at in input.position() % 2..scan.max_shot_size by 2 {
     if input.fill(at + 1) <= at { return }
@@ -87,6 +183,8 @@ fn skip_to_likely_shot(job: Job, edit input: io.Reader) {
 }
 
 fn begins_shots(job: Job, edit input: io.Reader, first: Size) -> Bool {
+  claim input.name == old input.name
+
   var at = first
   for _ in 0..shots_to_guess_by {
     available = input.fill(at + scan.shot_header_size)
@@ -104,9 +202,29 @@ fn begins_shots(job: Job, edit input: io.Reader, first: Size) -> Bool {
 
 // Reads the shots that begin before offset `until`.
 fn read_piece(job: Job, edit input: io.Reader, until: Int) -> Piece {
+  claim input.name == old input.name and input.end == old input.end
+  claim if succeeds {
+    identical(result.batch.job, job)
+      and result.start == (old input).position()
+      and result.end == input.position()
+  }
+
+  claim every contents: List<u8> {
+    if succeeds and io.holds(input.name, contents) { result.is_in(contents, job) }
+  }
+
   start = input.position()
   var builder = BatchBuilder(job), problem: Problem? = none
   while problem is none and input.position() < until and input.fill(1) > 0 {
+    invariant input.name == old input.name and input.end == old input.end
+    invariant identical(builder.batch.job, job)
+      and input.position() == start + size_of(builder.batch.traces)
+    invariant every contents: List<u8> {
+      if io.holds(input.name, contents) {
+        has_shots(contents, start, builder.batch.traces, job.setup.circumference_mm)
+      }
+    }
+
     read_shot(job, edit input, edit builder) catch Problem(found) { problem = found }
   }
 
@@ -117,6 +235,22 @@ fn read_shot(job: Job, edit input: io.Reader, edit builder: BatchBuilder) {
   proved require identical(job, builder.batch.job)
 
   claim identical(job, builder.batch.job)
+    and input.name == old input.name
+    and input.end == old input.end
+  claim if fails {
+    builder.batch.traces == old builder.batch.traces and input.position() == (old input).position()
+  }
+
+  claim if succeeds {
+    builder.batch.traces.last() is some(trace)
+      and builder.batch.traces == old builder.batch.traces + [trace]
+      and input.position() == (old input).position() + size_of([trace])
+      and every contents: List<u8> {
+        if io.holds(input.name, contents) {
+          scan.has_shot(contents, (old input).position(), trace, job.setup.circumference_mm)
+        }
+      }
+  }
 
   _ = input.fill(scan.shot_header_size)
   shot = scan.parse_shot(input.buffered(), job.setup.circumference_mm)
@@ -126,13 +260,40 @@ fn read_shot(job: Job, edit input: io.Reader, edit builder: BatchBuilder) {
   input.skip(size)
 }
 
-fn Progress.add(edit self, take piece: Piece) {
+fn Progress.add(edit self, job: ProofOnly<Job>, take piece: Piece) {
+  proved require piece.start == @position
+
+  claim @expected == old @expected
+  claim if (old self).is_of(job) and identical(old piece.batch.job, job) { @is_of(job) }
+  claim if succeeds { @position == old piece.end }
+  claim every contents: List<u8> {
+    if succeeds and (old self).is_in(contents, job) and (old piece).is_in(contents, job) {
+      @is_in(contents, job)
+    }
+  }
+
   shot_count = @inspection.shot_count + piece.batch.visits.size
   if shot_count + Int(piece.problem is not none) > @expected {
     fail BadScan { problem: :extra_bytes }
   }
 
   if piece.problem is some(problem) { fail BadScan { problem, shot: shot_count } }
+
+  prove every contents: List<u8> {
+    if @is_in(contents, job) and piece.is_in(contents, job) {
+      has_shots(
+        contents,
+        scan.file_header_size,
+        @inspection.traces + piece.batch.traces,
+        job.setup.circumference_mm,
+      )
+    }
+  } by {
+    scan.has_both(
+      contents, scan.file_header_size, @inspection.traces, piece.batch.traces,
+      job.setup.circumference_mm,
+    )
+  }
 
   @position = piece.end
   @inspection.add(take piece.batch)

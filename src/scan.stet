@@ -41,6 +41,61 @@ pub fn Shot.size_in_file(self) -> Size { shot_header_size + 2 * Int(@sample_coun
 // A shot with its amplitudes, as the claims know it.
 pub spec data Trace { shot: Shot, amplitudes: List<u8> }
 
+// The header has this shot, as README.md lays it out.
+pub spec fn is_header_of(header: [u8], shot: Shot, circumference_mm: Int) -> Bool {
+  header.size == shot_header_size
+    and (shot.around_um == little_endian(header[..4])
+      or shot.around_um + 1000 * circumference_mm == little_endian(header[..4]))
+    and shot.probe_um.floor_mod(1 << 32) == little_endian(header[4..8])
+    and shot.start_ps == 1000 * little_endian(header[8..12])
+    and shot.interval_ps == little_endian(header[12..16])
+    and shot.sample_count == little_endian(header[16..18])
+    and shot.contact_percent == header[18]
+    and header[19] == if shot.facing is :left { 'L' } else { 'R' }
+}
+
+pub spec fn size_of(traces: [Trace]) -> Int {
+  claim result >= 0
+
+  traces.sum(trace => shot_header_size + trace.amplitudes.size)
+}
+
+// The file has these shots, one right after another, from offset `start` on.
+pub spec fn has_shots(file: [u8], start: Int, traces: [Trace], circumference_mm: Int) -> Bool {
+  last = traces.last() else return true
+  earlier = traces[..traces.size - 1]
+  has_shots(file, start, earlier, circumference_mm)
+    and has_shot(file, start + size_of(earlier), last, circumference_mm)
+}
+
+pub spec fn has_shot(file: [u8], at: Int, trace: Trace, circumference_mm: Int) -> Bool {
+  opaque
+  middle = at + shot_header_size
+  end = middle + 2 * trace.shot.sample_count
+  0 <= at
+    and end <= file.size
+    and is_header_of(file[at..middle], trace.shot, circumference_mm)
+    and file[middle..end] == trace.amplitudes
+}
+
+pub proof fn has_both(
+  file: [u8],
+  start: Int,
+  traces: [Trace],
+  more: [Trace],
+  circumference_mm: Int,
+) {
+  claim if has_shots(file, start, traces, circumference_mm)
+      and has_shots(file, start + size_of(traces), more, circumference_mm) {
+    has_shots(file, start, traces + more, circumference_mm)
+  }
+
+  if more.size > 0 {
+    has_both(file, start, traces, more[..more.size - 1], circumference_mm)
+    prove (traces + more)[..traces.size + more.size - 1] == traces + more[..more.size - 1]
+  }
+}
+
 pub table Problem | message: LogLine {
   not_a_scan      | "it doesn't begin with WELDSCN1, so it isn't a scan"
   cut_short       | "the file is cut short"
@@ -55,6 +110,10 @@ pub table Problem | message: LogLine {
 
 // Returns the number of shots in the file.
 pub fn parse_file_header(bytes: [u8]) -> u32 {
+  claim if succeeds {
+    bytes.size >= file_header_size and result == little_endian(bytes[8..12])
+  }
+
   if not bytes.starts_with(magic) { fail Problem.not_a_scan }
   bytes.le32(magic.size) else fail Problem.cut_short
 }
@@ -62,6 +121,10 @@ pub fn parse_file_header(bytes: [u8]) -> u32 {
 // A scanner runs on past the datum to overlap its start, so a second lap counts from 0 again.
 pub fn parse_shot(bytes: [u8], circumference_mm: Circumference) -> Shot {
   claim if succeeds { result.around_um < 1000 * circumference_mm }
+  claim if succeeds {
+    bytes.size >= shot_header_size
+      and is_header_of(bytes[..shot_header_size], result, circumference_mm)
+  }
 
   if bytes.size < shot_header_size { fail Problem.cut_short }
 

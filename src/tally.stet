@@ -13,10 +13,10 @@ import ./setup { Setup }
 // What has to be kept for the output. `picture` is none if there won't be one.
 pub data Plan { sketch: Layout, picture: Layout?, lists_hits: Bool }
 
-// What the claims need to know of the setup and the plan.
-pub spec data Scope { lap_um: Int, wall_um: Int, lists_hits: Bool }
+// Two tallies can only be joined if they agree on this.
+pub data Scope { lap_um: Int, wall_um: Int, lists_hits: Bool }
 
-pub spec fn scope_of(setup: Setup, plan: Plan) -> Scope {
+pub fn scope_of(setup: Setup, plan: Plan) -> Scope {
   Scope { lap_um: setup.lap_um(), wall_um: setup.wall_mm.units, lists_hits: plan.lists_hits }
 }
 
@@ -26,7 +26,7 @@ pub type Tally {
   section: Section,
   // One for each batch, if the hits are to be listed.
   logs: List<HitLog>,
-  pub readonly scope: ProofOnly<Scope>,
+  pub readonly scope: Scope,
   // Every hit so far, in the order of the scan.
   members: ProofOnly<List<Member>> = proof_only([]),
 }
@@ -64,7 +64,7 @@ pub fn Tally.new(setup: Setup, plan: Plan) -> Tally {
     ring: Ring(setup),
     section: Section(plan.sketch, plan.picture),
     logs: if plan.lists_hits { [HitLog()] } else { [] },
-    scope: proof_only(scope_of(setup, plan)),
+    scope: scope_of(setup, plan),
   }
 }
 
@@ -136,7 +136,7 @@ pub fn Tally.condense(edit self) {
 
 // The other tally's shots are numbered from `first_shot` on.
 pub fn Tally.append(edit self, take other: Tally, first_shot: u32) {
-  proved require other.scope == @scope
+  require other.scope == @scope
 
   claim @scope == old @scope
   claim @echoes() == (old self).echoes() + (old other).echoes().map(it => it.after(first_shot))
