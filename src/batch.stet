@@ -12,8 +12,13 @@ import ./tally { Plan, Tally, scope_of }
 // What every batch of a scan needs.
 pub type Job { pub readonly setup: Setup, pub readonly plan: Plan, pub readonly locator: Locator }
   claim @locator.probe.wall_um == @setup.wall_mm.units
+  claim @locator.calibration.reporting_level == F32(F64(@setup.reporting_level_percent))
 
-pub fn Job.new(setup: Setup, plan: Plan) -> Job { Job { setup, plan, locator: Locator(setup) } }
+pub fn Job.new(setup: Setup, plan: Plan) -> Job {
+  claim identical(result.setup, setup) and result.plan == plan
+
+  Job { setup, plan, locator: Locator(setup) }
+}
 
 pub spec fn Job.is_loud(self, trace: Trace, sample: Int) -> Bool {
   screen.is_loud(@locator.calibration, @locator.probe, trace.shot, trace.amplitudes, sample)

@@ -4,7 +4,7 @@ import ./batch { Batch, Job }
 import ./coverage { Coverage, Stretch, Visit, is_sound, strip_end, strip_start }
 import ./findings { Finding, Member, accounts_for, echoes_of }
 import ./hit_log { HitLog }
-import ./scan { Trace }
+import ./scan { Facing, Trace }
 import ./section { Section }
 import ./setup { Setup }
 import ./tally { Tally, Totals, logged, scope_of }
@@ -131,6 +131,7 @@ pub fn Inspection.finish(take self) -> Results {
 
   prove results.never_clear_a_flaw(job.setup)
   prove results.clear_just_what_is_sound(job)
+  prove results.go_right_around(job.setup)
   results
 }
 
@@ -141,6 +142,7 @@ pub spec fn Results.keep_the_rules(self, job: Job) -> Bool {
     and @never_clear_poor_contact(job.setup)
     and @never_clear_a_flaw(job.setup)
     and @clear_just_what_is_sound(job)
+    and @go_right_around(job.setup)
 }
 
 // Each sample that's above the level is in exactly one finding, which is of its kind, covers it and
@@ -183,6 +185,17 @@ spec fn Results.clear_just_what_is_sound(self, job: Job) -> Bool {
     }
 }
 
+spec fn Results.go_right_around(self, setup: Setup) -> Bool {
+  @stretches.size > 0
+    and @stretches[0].from_mm == 0
+    and @stretches[@stretches.size - 1].to_mm == setup.circumference_mm
+    and (every stretch in @stretches { stretch.from_mm < stretch.to_mm })
+    and (every i in 1..@stretches.size { @stretches[i - 1].to_mm == @stretches[i].from_mm })
+    and every mm in 0..setup.circumference_mm {
+      any stretch in @stretches { stretch.from_mm <= mm < stretch.to_mm }
+    }
+}
+
 // No part of the strip of a shot at this position is in a clear stretch.
 spec fn Results.warn_at(self, setup: Setup, around_um: Int) -> Bool {
   every mm in strip_start(setup, around_um)..strip_end(setup, around_um) {
@@ -197,3 +210,34 @@ spec fn is_cleared(stretches: [Stretch], mm: Int) -> Bool {
 }
 
 pub fn Results.is_clear(self) -> Bool { @stretches.all(stretch => stretch.status is :clear) }
+
+// This is about the harm, so it doesn't use the rules for strips. A weld is never passed if a
+// finding is a likely flaw, if any shot had poor contact, or if it wasn't scanned from both sides.
+pub proof fn passes_no_doubtful_weld(results: Results, job: Job) {
+  require results.keep_the_rules(job), results.is_clear()
+
+  claim every finding in results.findings { finding.peak.zone.kind is not :flaw }
+  claim every trace in results.traces {
+    trace.shot.contact_percent >= job.setup.min_contact_percent
+  }
+
+  claim results.traces.size > 0
+  claim job.setup.one_side_is_enough or every facing: Facing {
+    any trace in results.traces { trace.shot.facing == facing }
+  }
+
+  setup = job.setup
+  prove every mm in 0..setup.circumference_mm { is_cleared(results.stretches, mm) }
+  prove every around_um: Int { not results.warn_at(setup, around_um) } by {
+    first = strip_start(setup, around_um)
+    prove first < strip_end(setup, around_um)
+      and is_cleared(results.stretches, first.floor_mod(setup.circumference_mm))
+  }
+
+  prove every i, finding in results.findings { finding.peak.zone.kind is not :flaw } by {
+    prove results.members.has(Member { echo: finding.peak.echo(), owner: i })
+  }
+
+  prove is_sound(setup, results.visits, 0)
+  prove every i, visit in results.visits { visit.facing == results.traces[i].shot.facing }
+}

@@ -132,6 +132,7 @@ pub type Locator {
 
 pub fn Locator.new(setup: Setup) -> Locator {
   claim result.probe.wall_um == setup.wall_mm.units
+  claim result.calibration.reporting_level == F32(F64(setup.reporting_level_percent))
 
   Locator {
     probe: Probe(setup),

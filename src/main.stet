@@ -88,6 +88,10 @@ fn write_results(options: Options, job: Job, results: Results) {
 
 // Returns whether the whole weld is clear.
 fn run(options: Options) -> Bool {
+  claim if succeeds {
+    any read_scan(_, _) returned results { result == results.is_clear() }
+  }
+
   if options.samples is some(file) { check_output(options, file) }
   if options.svg is some(file) { check_output(options, file) }
   job = plan_job(options, read_setup(options.setup))
@@ -101,6 +105,9 @@ fn report_error(exit_code: u8, message: Str) -> u8 {
 }
 
 fn main() -> u8 {
+  claim if run returned _ { (result == 0) == (run returned true) }
+  claim if run failed _ { result >= 2 }
+
   options = cli.read<Options>("weld-echoes") catch e { return cli.report(e) }
   is_clear = run(options) catch failure {
     return match failure {

@@ -16,6 +16,8 @@ pub type Calibration {
   claim 0.09 <= @reporting_level <= 10_001.0
 
 pub fn Calibration.new(setup: Setup) -> Calibration {
+  claim result.reporting_level == F32(F64(setup.reporting_level_percent))
+
   points = setup.reference_curve.map(point => (point.path_mm.units, Int(point.amplitude)))
 
   // allow(slow-guard): the curve is checked once in a run.
