@@ -41,8 +41,7 @@ spec fn Progress.is_of(self, job: Job) -> Bool {
 
 // These are all the shots that the file's header counts, each once and in order.
 pub spec fn is_whole_scan(contents: [u8], job: Job, traces: [Trace]) -> Bool {
-  contents.size >= scan.file_header_size
-    and traces.size == little_endian(contents[8..12])
+  scan.is_file_header(contents, traces.size)
     and has_shots(contents, scan.file_header_size, traces, job.setup.circumference_mm)
 }
 
@@ -79,7 +78,9 @@ fn inspect_input(job: Job, file: io.File?, edit input: io.Reader, piece_size: Si
   expected = scan.parse_file_header(input.buffered()) catch problem { fail BadScan { problem } }
   prove every contents: List<u8> {
     if io.holds(input.name, contents) {
-      contents.size >= scan.file_header_size and contents[8..12] == input.buffered()[8..12]
+      contents.size >= scan.file_header_size
+        and contents[8..12] == input.buffered()[8..12]
+        and contents[..8] == input.buffered()[..8]
     }
   }
 

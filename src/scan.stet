@@ -44,6 +44,8 @@ pub spec data Trace { shot: Shot, amplitudes: List<u8> }
 // The header has this shot, as README.md lays it out.
 pub spec fn is_header_of(header: [u8], shot: Shot, circumference_mm: Int) -> Bool {
   header.size == shot_header_size
+    and shot.around_um < 1000 * circumference_mm
+    and shot.start_ps + shot.interval_ps * shot.sample_count <= max_time_ps
     and (shot.around_um == little_endian(header[..4])
       or shot.around_um + 1000 * circumference_mm == little_endian(header[..4]))
     and shot.probe_um.floor_mod(1 << 32) == little_endian(header[4..8])
@@ -108,11 +110,15 @@ pub table Problem | message: LogLine {
   too_late        | "its samples go on for more than 5 ms after the pulse"
 }
 
+pub spec fn is_file_header(file: [u8], shot_count: Int) -> Bool {
+  file.size >= file_header_size
+    and file[..8] == "WELDSCN1".bytes
+    and shot_count == little_endian(file[8..12])
+}
+
 // Returns the number of shots in the file.
 pub fn parse_file_header(bytes: [u8]) -> u32 {
-  claim if succeeds {
-    bytes.size >= file_header_size and result == little_endian(bytes[8..12])
-  }
+  claim if succeeds { is_file_header(bytes, result) }
 
   if not bytes.starts_with(magic) { fail Problem.not_a_scan }
   bytes.le32(magic.size) else fail Problem.cut_short
