@@ -11,7 +11,7 @@ import ./tally { Plan, Tally, scope_of }
 
 // What every batch of a scan needs.
 pub type Job { pub readonly setup: Setup, pub readonly plan: Plan, pub readonly locator: Locator }
-  claim @locator.probe.wall_um == @setup.wall_mm.units
+  claim @locator.is_of(@setup)
   claim @locator.calibration.reporting_level == F32(F64(@setup.reporting_level_percent))
 
 pub fn Job.new(setup: Setup, plan: Plan) -> Job {
@@ -24,10 +24,13 @@ pub spec fn Job.is_loud(self, trace: Trace, sample: Int) -> Bool {
   screen.is_loud(@locator.calibration, @locator.probe, trace.shot, trace.amplitudes, sample)
 }
 
-// There's an echo for each sample that's above the level, and no other. Shots count from `first`.
+// There's an echo for each sample that's above the level, and no other, and only one by a bead is
+// put down to the weld's shape. Shots count from `first`.
 pub spec fn Job.finds(self, traces: [Trace], echoes: [Echo], first: Int) -> Bool {
   (every echo in echoes {
-    traces.get(echo.shot - first) is some(trace) and echo.around_um == trace.shot.around_um
+    traces.get(echo.shot - first) is some(trace)
+      and echo.around_um == trace.shot.around_um
+      and echo.is_fairly_labeled(@setup)
   })
     and every i, trace in traces {
       every sample: Int {

@@ -163,6 +163,7 @@ pub inline fn Beam.sample_near(self, offset_um: F32, count: Size) -> Size {
 // Returns the positions of any of the shot's samples, given their numbers.
 pub inline fn Beam.fold(self, samples: [u16; lanes]) -> Positions {
   claim every depth in result.depth_um { depth <= @wall_um }
+  claim every k in 0..lanes { result.depth_um[k] == depth_of(result.phase[k], @wall_um) }
   claim every k in 0..lanes {
     identical(result.path_um[k], @path_um(samples[k]))
       and identical(result.offset_um[k], @offset_um(@path_um(samples[k])))
@@ -189,10 +190,15 @@ inline fn Beam.phase(self, sample: u16) -> u32 {
 }
 
 inline fn depth_at(phase: u32, wall_um: u32) -> u32 {
-  claim result <= wall_um
+  claim result <= wall_um and result == depth_of(phase, wall_um)
 
   from_outer_surface = min(phase, 0 -% phase)
   u32((u64(from_outer_surface) * u64(wall_um) + (1 << 30)) >> 31)
+}
+
+pub spec fn depth_of(phase: u32, wall_um: Int) -> Int {
+  opaque
+  (min(Int(phase), (1 << 32) - phase) * wall_um + (1 << 30)) / (1 << 31)
 }
 
 // Returns the numbers of a row of neighboring samples. Any that would be past the last possible

@@ -59,6 +59,10 @@ pub spec fn Echo.is_from(self, shot: Int, sample: Int) -> Bool {
   @shot == shot and @sample == sample
 }
 
+pub spec fn Echo.is_fairly_labeled(self, setup: Setup) -> Bool {
+  @kind is not :shape or zones.is_by_a_bead(setup, @depth_um)
+}
+
 // Its shot is numbered to follow this many.
 pub spec fn Echo.after(self, shots: Int) -> Echo { Echo { ..self, shot: @shot + shots } }
 
@@ -130,7 +134,20 @@ pub type Locator {
   rightward: ZoneMap,
 }
 
+pub spec fn Locator.is_of(self, setup: Setup) -> Bool {
+  @probe.wall_um == setup.wall_mm.units and @leftward.is_of(setup) and @rightward.is_of(setup)
+}
+
+// Some phase at this depth is in a bead's window.
+spec fn Locator.may_excuse(self, depth_um: Int) -> Bool {
+  any phase: u32 {
+    depth_um == beam.depth_of(phase, @probe.wall_um)
+      and (@leftward.may_excuse(phase) or @rightward.may_excuse(phase))
+  }
+}
+
 pub fn Locator.new(setup: Setup) -> Locator {
+  claim result.is_of(setup)
   claim result.probe.wall_um == setup.wall_mm.units
   claim result.calibration.reporting_level == F32(F64(setup.reporting_level_percent))
 
@@ -152,6 +169,13 @@ pub simd fn Locator.locate(self, number: u32, shot: Shot, picks: Picks, edit hit
     and every i in 0..hits.count { hits.samples[i] == picks.samples[i] }
   claim if picks.is_in_order() { hits.is_in_order() and hits.goes_one_way() }
 
+  // No echo is put down to the weld's shape unless it's about as deep as a bead.
+  claim every setup: Setup {
+    if @is_of(setup) {
+      every i in 0..hits.count { hits.echo(i).is_fairly_labeled(setup) }
+    }
+  }
+
   (hits.shot, hits.around_um, hits.count) = (number, u32(shot.around_um), picks.count)
   if picks.count == 0 { return }
 
@@ -170,11 +194,19 @@ pub simd fn Locator.locate(self, number: u32, shot: Shot, picks: Picks, edit hit
 
     invariant every i in 0..min(first, picks.count) { 0 <= hits.depths_um[i] <= @probe.wall_um }
 
+    invariant every i in 0..min(first, picks.count) {
+      if zones.kind_of(hits.zones[i]) is :shape { @may_excuse(hits.depths_um[i]) }
+    }
+
     samples = row_at(picks.samples, first, picks.count)
     amplitudes = row_at(picks.amplitudes, first, picks.count)
     at = sound.fold(samples)
     strengths = @calibration.strengths(amplitudes, at.path_um)
     labels = zone_map.label(at)
+
+    prove every k in 0..lanes {
+      if zones.kind_of(labels[k]) is :shape { @may_excuse(at.depth_um[k]) }
+    }
 
     var kinds = [KindCode(0); lanes], depths_um = [i32(0); lanes], offsets_um = [i32(0); lanes]
     for k in 0..lanes {

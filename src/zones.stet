@@ -1,5 +1,7 @@
 // Says which part of the joint an echo came from, and so whether it's a likely flaw.
-import ./beam { Positions, inner_surface_phase, lanes }
+part proofs/zones
+
+import ./beam { Positions, depth_of, inner_surface_phase, lanes }
 import ./polyline { Polyline }
 import ./scan { Facing }
 import ./setup { Bead, Setup }
@@ -44,6 +46,8 @@ pub type ZoneMap {
 const rounding_margin_um = 10
 
 pub fn ZoneMap.new(setup: Setup, facing: Facing) -> ZoneMap {
+  claim result.is_of(setup)
+
   var leftmost_um = Int.max_value(), rightmost_um = Int.min_value()
   for point in setup.outline {
     leftmost_um = min(leftmost_um, point.left_mm.units)
@@ -65,6 +69,12 @@ pub fn ZoneMap.new(setup: Setup, facing: Facing) -> ZoneMap {
 }
 
 fn bead_window(setup: Setup, bead: Bead?, surface_phase: u32, facing: Facing) -> BeadWindow {
+  proved require surface_phase == 0 or surface_phase == inner_surface_phase
+  proved require bead is not some(it)
+    or 2 * (it.height_mm.units + setup.tolerance_mm.units) < setup.wall_mm.units
+
+  claim result.is_near(setup, bead, if surface_phase == 0 { 0 } else { setup.wall_mm.units })
+
   Bead { left_mm, right_mm, height_mm } = bead
     else return BeadWindow { first_phase: 0, phase_count: 0, left_um: 0.0, right_um: 0.0 }
 
@@ -75,12 +85,37 @@ fn bead_window(setup: Setup, bead: Bead?, surface_phase: u32, facing: Facing) ->
     :right => (middle + tolerance, right_mm.units + tolerance)
   }
 
-  BeadWindow {
+  window = BeadWindow {
     first_phase: surface_phase -% phase_span(setup, tolerance),
     phase_count: phase_span(setup, height_mm.units + 2 * tolerance),
     left_um: F32(left),
     right_um: F32(right),
   }
+
+  prove every phase: u32 {
+    if window.has_phase(phase) {
+      (
+        depth_of(phase, setup.wall_mm.units)
+          - if surface_phase == 0 { 0 } else { setup.wall_mm.units }
+      ).abs() <= height_mm.units + tolerance
+    }
+  } by {
+    stays_near_surface(
+      window, phase, surface_phase, setup.wall_mm.units, height_mm.units, tolerance,
+    )
+  }
+
+  window
+}
+
+// The depth is no farther from a bead's surface than the bead's height plus the tolerance.
+pub spec fn is_by_a_bead(setup: Setup, depth_um: Int) -> Bool {
+  is_within_reach(setup, setup.cap, depth_um)
+    or is_within_reach(setup, setup.root, setup.wall_mm.units - depth_um)
+}
+
+spec fn is_within_reach(setup: Setup, bead: Bead?, from_surface_um: Int) -> Bool {
+  bead is some(it) and from_surface_um.abs() <= it.height_mm.units + setup.tolerance_mm.units
 }
 
 // How far the phase advances while the beam climbs or drops by this much.
@@ -122,6 +157,10 @@ pub spec fn kind_of(zone: ZoneCode) -> Kind {
 }
 
 pub inline fn ZoneMap.label(self, row: Positions) -> [ZoneCode; lanes] {
+  claim every k in 0..lanes {
+    if kind_of(result[k]) is :shape { @may_excuse(row.phase[k]) }
+  }
+
   var depths = [F32(0); lanes]
   for k in 0..lanes { depths[k] = F32(i32.wrap(row.depth_um[k])) }
   left = @left_face.at(depths)
@@ -130,6 +169,12 @@ pub inline fn ZoneMap.label(self, row: Positions) -> [ZoneCode; lanes] {
   // Each choice overrides the ones before it.
   var zones = [Zone.parent.code(); lanes]
   for k in 0..lanes {
+    invariant every done in 0..k {
+      if kind_of(zones[done]) is :shape { @may_excuse(row.phase[done]) }
+    }
+
+    invariant every later in k..lanes { zones[later] == Zone.parent.code() }
+
     offset = row.offset_um[k]
     past_left = left[k] - offset
     past_right = offset - right[k]

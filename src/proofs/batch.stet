@@ -5,7 +5,10 @@ proof fn finds_the_picks(job: Job, trace: Trace, picks: Picks, hits: Hits) {
     hits.count == picks.count,
     hits.count <= hits.samples.size,
     hits.around_um == trace.shot.around_um
-  require every i in 0..hits.count { hits.samples[i] == picks.samples[i] }
+  require every i in 0..hits.count {
+    hits.samples[i] == picks.samples[i] and hits.echo(i).is_fairly_labeled(job.setup)
+  }
+
   require every sample: u16 {
     picks.samples[..picks.count].has(sample) == job.is_loud(trace, sample)
   }
