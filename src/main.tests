@@ -115,6 +115,44 @@ test "a flaw is reported even from a shot with poor contact" with scenarios {
   })
 }
 
+// Samples 49 and 50 are 0.8 mm apart, and only the second is on the root's far side.
+test "a flaw isn't hidden by a far louder root echo in the next sample" with scenarios {
+  var shots = quiet_shots()
+  shots[5].0.probe_um = -33_700
+  shots[5].1[49] = 9000
+  shots[5].1[50] = 60_000
+  with_tool(() => {
+    result = run_command("setup -", input: scan_file(shots))
+    expect result.stdout.contains("1  likely flaw") and result.stdout.contains("2  weld shape")
+    expect result.stdout.contains("   0   4  SUSPECT\n") and result.exit_code == 1
+  })
+}
+
+test "probe noise is listed and drawn, but doesn't make its stretch suspect" with scenarios {
+  var shots = quiet_shots()
+  shots[5].0.start_ps = 4_000_000
+  shots[5].0.probe_um = -20_000
+  shots[5].1[0] = 60_000
+  with_tool(() => {
+    result = run_command("setup -", input: scan_file(shots))
+    expect result.exit_code == 0 and result.stdout.contains("1  probe noise  wedge")
+    expect result.stdout.contains("\n  0.8         ~ ")
+  })
+}
+
+test "a weld that was scanned from one side is only clear if the setup allows it" with scenarios {
+  first = each(0, 5)
+  one_side = scan_file(quiet_shots()[first..first + 5])
+  with_tool(() => {
+    result = run_command("setup -", input: one_side)
+    expect result.exit_code == 1 and result.stdout.contains("   0  20  NOT EXAMINED\n")
+
+    allowed = `"circumference_mm": 20, "one_side_is_enough": true`
+    write_file("lax", example_json.replace(`"circumference_mm": 1000`, allowed))
+    expect run_command("lax -", input: one_side).exit_code == 0
+  })
+}
+
 test "a scan with no shots isn't clear" with scenarios {
   with_tool(() => {
     result = run_command("setup -", input: scan_file([]))

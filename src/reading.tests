@@ -90,6 +90,24 @@ test "hits of one finding are listed however many samples apart they are" {
   expect_models_results(results, shots)
 }
 
+// The lines fill more pages than are made at once, and both findings are in every piece.
+test "a long list of samples is the model's, and replaces an old one" {
+  set_time_limit(120s)
+  shots = List.filled_by(26, i => {
+    shot = Shot {
+      ..example_shot(),
+      around_um: 10_000 * (i % 2),
+      interval_ps: 1000,
+      sample_count: 2100,
+    }
+
+    (shot, List.filled(2100, u16(20_000)))
+  })
+
+  Fs.files["csv"] = copy "old".bytes
+  expect_models_results(inspect_file(scan_file(shots), piece_size: 20_000), shots)
+}
+
 test "the results are the same whichever core finishes first" {
   shots = List.filled_by(4, i => {
     (Shot { ..example_shot(), around_um: 5000 * i, sample_count: 40 }, decoy())
