@@ -121,11 +121,8 @@ pub fn BatchBuilder.add(edit self, job: Job, shot: Shot, amplitudes: [u8]) {
   saw_flaw = @batch.tally.add(shot, @hits)
   visit = Visit(shot, Outcome { saw_weld, saw_flaw })
   proof finds_the_picks(job, trace, @picks, @hits)
-  prove saw_flaw == has_flaw(@hits.echoes(), number) by {
-    prove every i in 0..@hits.count { @hits.echoes()[i] == @hits.echo(i) }
-  }
+  prove saw_flaw == has_flaw(@hits.echoes(), number)
 
-  prove job.records([trace], @hits.echoes(), [visit], number)
   proof joins(job, @batch.traces, echoes, @batch.visits, [trace], @hits.echoes(), [visit])
 
   @batch.visits.push(visit)

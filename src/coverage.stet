@@ -72,7 +72,6 @@ pub fn Coverage.record(edit self, setup: Setup, visit: Visit) {
   is_poor = visit.contact_percent < setup.min_contact_percent
 
   for mm in from_um.floor_div(1000)..to_um.ceil_div(1000) {
-    invariant @marks.size == old @marks.size
     invariant every at, before in old @marks {
       every mark: Mark {
         @marks[at].has(mark)

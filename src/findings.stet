@@ -217,9 +217,6 @@ pub inline fn run_from(hits: Hits, first: Size, max_gap_um: i32) -> Cluster {
   var depth_from = i32.max_value(), depth_to = i32(0), top = u32(0), peak = i32(end - 1)
   for k in 0..lanes {
     invariant every done in 0..k { depth_from <= shallowest[done] and deepest[done] <= depth_to }
-    invariant every wall_um: Int {
-      if hits.is_in_wall(wall_um) { depth_from >= 0 and depth_to <= wall_um }
-    }
 
     depth_from = min(depth_from, shallowest[k])
     depth_to = max(depth_to, deepest[k])
@@ -236,9 +233,6 @@ pub inline fn run_from(hits: Hits, first: Size, max_gap_um: i32) -> Cluster {
   (near, far) = (hits.offsets_um[first], hits.offsets_um[end - 1])
   prove first <= peak < end
   prove every i in first..end { hits.kinds[i] == hits.kinds[peak] }
-  prove every i in first..end { hits.echo(i).kind == hits.echo(peak).kind }
-  prove every i in first..end { min(near, far) <= hits.offsets_um[i] <= max(near, far) }
-  prove every i in first..end { depth_from <= hits.depths_um[i] <= depth_to }
   Cluster {
     hit_count: end - first,
     peak: hits.at(peak),
@@ -259,8 +253,6 @@ pub inline fn add_run(edit clusters: List<Cluster>, run: Cluster, max_gap_um: i3
   claim clusters.sum(it => it.hit_count) == (old clusters).sum(it => it.hit_count) + run.hit_count
 
   for i in reverse max(clusters.size - recent_clusters, 0)..clusters.size {
-    invariant identical(clusters, old clusters)
-
     if clusters[i].touches(run, max_gap_um) {
       clusters[i].join(run)
       return i
@@ -332,13 +324,10 @@ pub fn gather(clusters: [Cluster], ring: Ring) -> Gathered {
   var order = List.filled_by(clusters.size, i => i)
   prove order == range_list(0, clusters.size)
   var groups = ring.divide(clusters, edit order)
-  spec unsorted = groups
   groups.sort_by(group => {
     it = group.finding
     (Int(it.kind()), it.around.from, it.depth.from, it.offset.from)
   })
-
-  proof permutation_all_pairs(groups, unsorted, (a, b) => a.is_apart_from(b))
 
   gathered = Gathered { findings: groups.map(it => it.finding), places: places_of(groups, order) }
   proof gathers_every_cluster(ring, clusters, order, groups, gathered)
@@ -365,13 +354,16 @@ fn Ring.divide(self, clusters: [Cluster], edit order: [Int]) -> List<Group> {
     invariant is_order(order, clusters.size) and to <= order.size
     invariant are_starts(starts, to) and if starts.is_empty() { to == 0 } else { starts[0] == 0 }
     invariant are_groups(done, to, order.size)
-    invariant done.sum(it => it.finding.hit_count) == order[to..].sum(i => size_of(clusters, i))
+
+    // A group that's done isn't rearranged again, so its finding stays right.
     invariant every group in done {
       @sums_up(group.finding, clusters, order[group.from..group.to])
     }
 
+    invariant done.sum(it => it.finding.hit_count) == order[to..].sum(i => size_of(clusters, i))
+
     from = last
-    spec (before, earlier, end) = (order, done, to)
+    spec (before, end) = (order, to)
     if not @cut_at_any_gaps(clusters, edit order[from..to], from, edit starts) {
       done.push(Group { finding: @summarize(clusters, edit order[from..to]), from, to })
       _ = starts.pop()
@@ -380,7 +372,6 @@ fn Ring.divide(self, clusters: [Cluster], edit order: [Int]) -> List<Group> {
 
     prove order[end..] == before[end..] and order[..from] == before[..from]
     proof stays_an_order(before, order, from, end, clusters.size)
-    prove every group in earlier { order[group.from..group.to] == before[group.from..group.to] }
     prove order[from..] == order[from..end] + order[end..]
   }
 
@@ -396,21 +387,12 @@ fn places_of(groups: [Group], order: [Int]) -> List<Size> {
     every at in group.from..group.to { result[order[at]] == place }
   }
 
-  proof lists_each_once(order, order.size)
   var places = List<Size>.filled(order.size, 0)
   for place, group in groups {
-    invariant places.size == order.size
-    invariant every done in 0..place {
-      every at in groups[done].from..groups[done].to { places[order[at]] == done }
-    }
-
     for next in group.from..group.to {
-      invariant places.size == order.size
       invariant every done in 0..place {
         every at in groups[done].from..groups[done].to { places[order[at]] == done }
       }
-
-      invariant every at in group.from..next { places[order[at]] == place }
 
       places[order[next]] = place
     }
@@ -446,12 +428,7 @@ fn Ring.cut_at_any_gaps(
     group.sort_by_int(i => @extent(clusters[i], axis, origin).0)
 
     prove if axis is :kind {
-      every at in 0..group.size {
-        0 <= group[at] < clusters.size and 0 <= group[0] < clusters.size
-      }
-        and every at in 0..group.size {
-          kind_of(clusters, group[0]) <= kind_of(clusters, group[at])
-        }
+      every at in 0..group.size { kind_of(clusters, group[0]) <= kind_of(clusters, group[at]) }
     }
 
     var is_cut = false, reach = @extent(clusters[group[0]], axis, origin).1
@@ -546,8 +523,6 @@ fn Ring.summarize(self, clusters: [Cluster], edit group: [Int]) -> Finding {
   origin = @start_around(clusters, edit group)
   last = group.max_by(i => @extent(clusters[i], :around, origin).1) else panic("a group has hits")
   around = Span { from: origin, to: clusters[last].around.to }
-  prove every i in group { 0 <= i < clusters.size }
-  prove every i in group { around.spans_around(clusters[i].around) }
   Finding { ..join_all(clusters, group), around }
 }
 
@@ -558,11 +533,6 @@ fn join_all(clusters: [Cluster], group: [Int]) -> Finding {
   claim joins(result, clusters, group)
 
   var finding = clusters[group[0]]
-  for at in 1..group.size {
-    invariant joins(finding, clusters, group[..at])
-
-    finding.join(clusters[group[at]])
-  }
-
+  for at in 1..group.size { finding.join(clusters[group[at]]) }
   finding
 }

@@ -98,40 +98,16 @@ pub inline fn HitLog.add(edit self, shot: Shot, hits: Hits, from: Size, to: Size
   @amplitudes.extend(hits.amplitudes[from..to])
   @low_bytes.grow_by(samples.size, 0)
   edit low_bytes = @low_bytes[first..first + samples.size]
-  for i, sample in samples {
-    invariant low_bytes.size == samples.size
-      and every done in 0..i { low_bytes[done] == samples[done] % 256 }
-
-    low_bytes[i] = u8.wrap(sample)
-  }
+  for i, sample in samples { low_bytes[i] = u8.wrap(sample) }
 
   @members = proof_only(@members + members_of(hits, from, to, cluster))
-  prove @members.size == first + samples.size
-  prove every i in first..@members.size {
-    @members[i].owner == cluster
-      and @members[i].echo.shot == hits.shot
-      and @members[i].echo.sample == samples[i - first]
-  }
-
-  prove every i in 0..first {
-    @members[i] == (old @members)[i] and @low_bytes[i] == (old @low_bytes)[i]
-  }
-
-  prove are_low_bytes(@low_bytes, @members)
-  prove every run in @runs {
-    run.lists(@members, @shots, 0, 0) and run.first + run.count <= first
-  }
 
   var start: Size = 0
   while start < samples.size {
-    invariant start <= samples.size
     invariant every run in @runs {
       run.lists(@members, @shots, 0, 0) and run.first + run.count <= first + start
     }
 
-    invariant every i in 0..first + start { @runs.count(run => run.has(i)) == 1 }
-
-    prove every i in first + start..@members.size { @runs.count(run => run.has(i)) == 0 }
     end = start + size_of_run(samples[start..])
     @runs.push(Run {
       cluster: u32(cluster),
@@ -180,26 +156,8 @@ pub fn HitLog.renumber(edit self, places: [Size]) {
   claim @members == (old @members).map(it => it.moved(places))
   claim @first_cluster == 0
 
-  for done, edit run in @runs {
-    invariant @runs.size == old @runs.size
-    invariant every i in done..@runs.size { @runs[i] == (old @runs)[i] }
-    invariant every i in 0..done {
-      @runs[i] == Run { ..(old @runs)[i], cluster: @runs[i].cluster }
-        and places.get(@first_cluster + (old @runs)[i].cluster) == Int(@runs[i].cluster)
-    }
-
-    run.cluster = u32(places[@first_cluster + run.cluster])
-  }
-
+  for edit run in @runs { run.cluster = u32(places[@first_cluster + run.cluster]) }
   @members = proof_only(@members.map(it => it.moved(places)))
-  prove every i in 0..@members.size { @runs.count(run => run.has(i)) == 1 } by {
-    counts_same_runs(old @runs, @runs, i)
-  }
-
-  prove every i, run in @runs { run.lists(@members, @shots, @first_shot, 0) } by {
-    prove (old @runs)[i].lists(old @members, @shots, @first_shot, @first_cluster)
-  }
-
   @first_cluster = 0
 }
 
@@ -208,16 +166,6 @@ pub fn HitLog.sort_by_cluster(edit self) {
   claim @members == old @members and @first_cluster == old @first_cluster
 
   @runs.sort_by_int(run => run.cluster)
-}
-
-proof fn counts_same_runs(before: [Run], after: [Run], hit: Int) {
-  require before.size == after.size, every i, run in before { run.has(hit) == after[i].has(hit) }
-
-  claim after.count(run => run.has(hit)) == before.count(run => run.has(hit))
-
-  if before.size > 0 {
-    counts_same_runs(before[..before.size - 1], after[..after.size - 1], hit)
-  }
 }
 
 // Replaces `hits` with the run's. `picks` is only scratch space.
@@ -233,7 +181,6 @@ pub fn HitLog.locate(self, locator: Locator, run: Run, edit picks: Picks, edit h
       and it.owner == @first_cluster + run.cluster
   }
 
-  prove run.lists(@members, @shots, @first_shot, @first_cluster)
   (first, count) = (Int(run.first), Int(run.count))
   picks.count = count
   picks.samples.grow_to(count + lanes, 0)
@@ -242,7 +189,6 @@ pub fn HitLog.locate(self, locator: Locator, run: Run, edit picks: Picks, edit h
 
   var sample = run.first_sample
   for i, low_byte in @low_bytes[first..first + count] {
-    invariant picks.count == count and picks.samples.size >= count
     invariant sample == @members[first + max(i - 1, 0)].echo.sample
     invariant every done in 0..i { picks.samples[done] == @members[first + done].echo.sample }
 

@@ -227,17 +227,9 @@ pub proof fn passes_no_doubtful_weld(results: Results, job: Job) {
   }
 
   setup = job.setup
-  prove every mm in 0..setup.circumference_mm { is_cleared(results.stretches, mm) }
   prove every around_um: Int { not results.warn_at(setup, around_um) } by {
     first = strip_start(setup, around_um)
     prove first < strip_end(setup, around_um)
       and is_cleared(results.stretches, first.floor_mod(setup.circumference_mm))
   }
-
-  prove every i, finding in results.findings { finding.peak.zone.kind is not :flaw } by {
-    prove results.members.has(Member { echo: finding.peak.echo(), owner: i })
-  }
-
-  prove is_sound(setup, results.visits, 0)
-  prove every i, visit in results.visits { visit.facing == results.traces[i].shot.facing }
 }

@@ -183,6 +183,8 @@ pub simd fn Locator.locate(self, number: u32, shot: Shot, picks: Picks, edit hit
   sound = @probe.beam(shot)
   zone_map = if shot.facing is :left { @leftward } else { @rightward }
   for first in 0..picks.count by lanes {
+    // This keeps the proof quick.
+    invariant min(first, picks.count) <= picks.samples.size
     invariant every i in 0..min(first, picks.count) {
       hits.samples[i] == picks.samples[i]
         and sound.is_offset_of(picks.samples[i], hits.offsets_um[i])

@@ -76,13 +76,6 @@ fn inspect_input(job: Job, file: io.File?, edit input: io.Reader, piece_size: Si
 
   _ = input.fill(scan.file_header_size)
   expected = scan.parse_file_header(input.buffered()) catch problem { fail BadScan { problem } }
-  prove every contents: List<u8> {
-    if io.holds(input.name, contents) {
-      contents.size >= scan.file_header_size
-        and contents[8..12] == input.buffered()[8..12]
-        and contents[..8] == input.buffered()[..8]
-    }
-  }
 
   input.skip(scan.file_header_size)
 
@@ -92,7 +85,6 @@ fn inspect_input(job: Job, file: io.File?, edit input: io.Reader, piece_size: Si
   } else {
     while input.fill(1) > 0 {
       invariant progress.position == input.position() and progress.is_of(job)
-      invariant input.name == old input.name and progress.expected == expected
       invariant every contents: List<u8> {
         if io.holds(input.name, contents) { progress.is_in(contents, job) }
       }
@@ -217,14 +209,8 @@ fn read_piece(job: Job, edit input: io.Reader, until: Int) -> Piece {
   start = input.position()
   var builder = BatchBuilder(job), problem: Problem? = none
   while problem is none and input.position() < until and input.fill(1) > 0 {
-    invariant input.name == old input.name and input.end == old input.end
     invariant identical(builder.batch.job, job)
       and input.position() == start + size_of(builder.batch.traces)
-    invariant every contents: List<u8> {
-      if io.holds(input.name, contents) {
-        has_shots(contents, start, builder.batch.traces, job.setup.circumference_mm)
-      }
-    }
 
     read_shot(job, edit input, edit builder) catch Problem(found) { problem = found }
   }

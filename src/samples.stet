@@ -68,8 +68,6 @@ fn stripes(logs: [HitLog]) -> List<Stripe> {
 
   var found = List<Stripe>()
   for log, it in logs {
-    invariant lists_up_to(found, logs, log, 0)
-
     var from: Size = 0, hit_count: Size = 0
     for i, run in it.runs {
       invariant lists_up_to(found, logs, log, from)

@@ -94,7 +94,6 @@ pub proof fn has_both(
 
   if more.size > 0 {
     has_both(file, start, traces, more[..more.size - 1], circumference_mm)
-    prove (traces + more)[..traces.size + more.size - 1] == traces + more[..more.size - 1]
   }
 }
 

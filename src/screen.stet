@@ -157,7 +157,6 @@ simd fn set_limits(
 
   sound = probe.beam(shot)
   for first in from..limits.size by lanes {
-    invariant limits.size == old limits.size
     invariant every sample in 0..min(first, limits.size) {
       calibration.is_quiet_limit(
         limits[sample],
@@ -184,9 +183,6 @@ simd fn pick_loud(bytes: [u8], limits: [u16], edit samples: [u16], edit amplitud
   var picked: Size = 0
   whole = bytes.size / (2 * block)
   for number in 0..whole {
-    invariant picked <= min(samples.size, amplitudes.size)
-    invariant are_picks(samples[..picked], amplitudes[..picked], bytes, limits, number * block)
-
     first = number * block
     picked = pick_block(
       bytes[2 * first..2 * (first + block)],
@@ -237,14 +233,6 @@ inline fn pick_block(
     has_bit(loud, k) == is_over(whole_shot, all_limits, first + k)
   }
 
-  prove if loud == 0 {
-    every sample in first..first + block { not is_over(whole_shot, all_limits, sample) }
-  } by {
-    prove every sample in first..first + block {
-      has_bit(loud, sample - first) == is_over(whole_shot, all_limits, sample)
-    }
-  }
-
   if loud == 0 { return picked }
 
   var low = [u16(0); width], high = [u16(0); width]
@@ -254,7 +242,6 @@ inline fn pick_block(
     (low_numbers[k], high_numbers[k]) = (first +% u16(k), first +% u16(width + k))
   }
 
-  proof halves_of_mask(loud)
   middle = add_picks(low_numbers, low, loud & 0xffff_ffff, edit samples, edit amplitudes, picked)
   proof selects_picks(
     (old samples)[..picked],

@@ -66,8 +66,6 @@ pub inline fn Calibration.quiet_limits(self, path_um: [F32; lanes]) -> [u16; lan
   reference = @reference.at(path_um)
   var limits = [u16(0); lanes]
   for k in 0..lanes {
-    invariant every done in 0..k { @is_quiet_limit(limits[done], path_um[done]) }
-
     proof polyline.stays_in_range(@reference, path_um[k])
     limits[k] = quiet_limit(reference[k], @reporting_level)
   }
@@ -86,22 +84,7 @@ inline fn quiet_limit(reference: F32, level: F32) -> u16 {
   nearest = i32((reference * level * 0.01 + 0.5).to_int_clamped(0, u16.max_value()))
   prove every amplitude: u16 {
     amplitude == nearest or (amplitude > nearest) == (F32(amplitude) * 100.0 / reference > level)
-  } by {
-    rounding_is_harmless(amplitude, reference, level)
   }
 
   u16.wrap(if strength(F32(nearest), reference) > level { nearest -% 1 } else { nearest })
-}
-
-proof fn rounding_is_harmless(amplitude: u16, reference: F32, level: F32) {
-  require 0.5 <= reference <= 70_000.0, 0.09 <= level <= 10_001.0
-
-  spec at_level = reference * level * 0.01
-  spec nearest = (at_level + 0.5).to_int_clamped(0, u16.max_value())
-  claim if amplitude > nearest { F32(amplitude) * 100.0 / reference > level }
-  claim if amplitude < nearest { F32(amplitude) * 100.0 / reference <= level }
-
-  prove 0.0 <= at_level <= 8e6
-  prove if amplitude > nearest { F32(amplitude) - 0.25 >= at_level }
-  prove if amplitude < nearest { F32(amplitude) + 0.25 <= at_level }
 }

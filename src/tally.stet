@@ -80,14 +80,8 @@ pub simd fn Tally.add(edit self, shot: Shot, hits: Hits) -> Bool {
 
   var has_flaw = false, first: Size = 0
   while first < hits.count {
-    invariant first <= hits.count
-    invariant @logs.size == old @logs.size and every log in @logs { log.is_open() }
-    invariant @logs.is_empty() or logged(@logs) == @members
     invariant has_flaw == any i in 0..first { hits.echo(i).kind is :flaw }
-    invariant are_clusters(@clusters, @scope.lap_um) and are_in_wall(@clusters, @scope.wall_um)
-    invariant accounts_for(@clusters, @members)
     invariant echoes_of(@members) == (old self).echoes() + hits.echoes()[..first]
-    invariant @clusters.sum(it => it.hit_count) == (old @clusters).sum(it => it.hit_count) + first
 
     spec before = @clusters
     run = findings.run_from(hits, first, @ring.max_gap_um)
@@ -101,7 +95,6 @@ pub simd fn Tally.add(edit self, shot: Shot, hits: Hits) -> Bool {
     proof findings.accounts_for_run(
       before, run, @clusters, cluster, @members, added, @scope.lap_um, @scope.wall_um,
     )
-    prove echoes_of(added) == hits.echoes()[first..end]
     @members = proof_only(@members + added)
 
     @section.add(hits, first, run, cluster)
@@ -124,14 +117,7 @@ pub fn Tally.condense(edit self) {
   renumber(edit @section, edit @logs, gathered.places)
   @members = proof_only(@members.map(it => it.moved(gathered.places)))
   @clusters = take gathered.findings
-  spec moved = @logs
-  for edit log in @logs {
-    invariant @logs.size == moved.size and every i, it in moved { @logs[i].members == it.members }
-
-    log.shrink()
-  }
-
-  proof logs_kept(moved, @logs)
+  for edit log in @logs { log.shrink() }
 }
 
 // The other tally's shots are numbered from `first_shot` on.
@@ -196,16 +182,7 @@ pub fn Tally.finish(take self) -> Totals {
   gathered = findings.gather(@clusters, @ring)
   proof findings.accounts_for_gathered(@clusters, gathered, @members, @scope.lap_um)
   renumber(edit @section, edit @logs, gathered.places)
-  spec moved = @logs
-  @logs.parallel_each((_, edit log) => {
-    invariant @logs.size == moved.size and every i, it in moved {
-      @logs[i].members == it.members and @logs[i].first_cluster == 0
-    }
-
-    log.sort_by_cluster()
-  })
-
-  proof logs_kept(moved, @logs)
+  @logs.parallel_each((_, edit log) => log.sort_by_cluster())
   spec members = @members.map(it => it.moved(gathered.places))
   Totals {
     findings: take gathered.findings,
@@ -221,15 +198,6 @@ fn renumber(edit section: Section, edit logs: [HitLog], places: [Size]) {
   claim every log in logs { log.first_cluster == 0 }
 
   section.renumber(places)
-  for done, edit log in logs {
-    invariant logs.size == old logs.size and every i in 0..done { logs[i].first_cluster == 0 }
-    invariant every i, it in old logs {
-      logs[i].members
-        == if i < done { it.members.map(member => member.moved(places)) } else { it.members }
-    }
-
-    log.renumber(places)
-  }
-
+  for edit log in logs { log.renumber(places) }
   proof logs_moved(old logs, logs, places)
 }

@@ -56,27 +56,6 @@ pub proof fn joins(
 
   claim job.finds(traces + more_traces, echoes + more_echoes, 0)
   claim job.records(traces + more_traces, echoes + more_echoes, visits + more_visits, 0)
-
-  prove every echo in echoes { echo.shot < traces.size }
-  prove every echo in more_echoes { echo.shot >= traces.size }
-  prove every i, trace in traces + more_traces {
-    every sample: Int {
-      (echoes + more_echoes).count(echo => echo.is_from(i, sample))
-        == Int(job.is_loud(trace, sample))
-    }
-  } by {
-    if i < traces.size {
-      prove more_echoes.count(echo => echo.is_from(i, sample)) == 0
-    } else {
-      prove trace == more_traces[i - traces.size]
-      prove echoes.count(echo => echo.is_from(i, sample)) == 0
-    }
-  }
-
-  prove every i in 0..traces.size + more_traces.size {
-    has_flaw(echoes + more_echoes, i)
-      == if i < traces.size { has_flaw(echoes, i) } else { has_flaw(more_echoes, i) }
-  }
 }
 
 // A batch's shots can be numbered from any other shot on.
@@ -93,6 +72,4 @@ pub proof fn renumbers(job: Job, traces: [Trace], echoes: [Echo], visits: [Visit
         == echoes.count(echo => echo.is_from(i, sample))
     }
   }
-
-  prove every i in 0..traces.size { has_flaw(later, first + i) == has_flaw(echoes, i) }
 }

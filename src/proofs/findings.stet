@@ -75,20 +75,6 @@ proof fn stays_an_order(before: [Int], after: [Int], from: Size, to: Size, count
   require is_permutation(after[from..to], before[from..to])
 
   claim is_order(after, count)
-
-  prove before == before[..from] + before[from..to] + before[to..]
-  prove after == before[..from] + after[from..to] + before[to..]
-  prove is_permutation(after, before)
-}
-
-proof fn lists_each_once(order: [Int], count: Int) {
-  require is_order(order, count)
-
-  claim every j in 0..count {
-    every i in 0..j { order[i] != order[j] }
-  }
-
-  claim every i in 0..count { order.has(i) }
 }
 
 spec fn are_places(places: [Size], groups: [Group], order: [Int]) -> Bool {
@@ -122,21 +108,9 @@ proof fn gathers_every_cluster(
   }
 
   places = gathered.places
-  lists_each_once(order, order.size)
   prove every at in 0..order.size {
     places[order[at]] < groups.size
       and gathered.findings[places[order[at]]].holds(clusters[order[at]])
-  } by {
-    finds_its_group(places, groups, order, at)
-    group = groups[places[order[at]]]
-    prove ring.sums_up(group.finding, clusters, order[group.from..group.to])
-    prove order[group.from..group.to][at - group.from] == order[at]
-  }
-
-  prove every i, place in places {
-    place < groups.size and gathered.findings[place].holds(clusters[i])
-  } by {
-    prove order.has(i)
   }
 
   prove every group in groups { joins(group.finding, clusters, order[group.from..group.to]) }
@@ -144,26 +118,7 @@ proof fn gathers_every_cluster(
     finding.hit_count == hits_at(clusters, places, place, clusters.size)
   } by {
     adds_up(clusters, places, groups, order, place)
-    prove joins(finding, clusters, order[groups[place].from..groups[place].to])
   }
-
-  prove every place, finding in gathered.findings {
-    any i, cluster in clusters {
-      places[i] == place and cluster.peak.echo() == finding.peak.echo()
-    }
-  } by {
-    members = order[groups[place].from..groups[place].to]
-    prove joins(finding, clusters, members)
-    prove every i in members { places[i] == place }
-  }
-}
-
-proof fn finds_its_group(places: [Size], groups: [Group], order: [Int], at: Int) {
-  require are_places(places, groups, order), 0 <= at < order.size
-
-  claim places[order[at]] < groups.size and groups[places[order[at]]].has(at)
-
-  prove any group in groups { group.has(at) }
 }
 
 proof fn adds_up(clusters: [Cluster], places: [Size], groups: [Group], order: [Int], place: Int) {
@@ -174,14 +129,11 @@ proof fn adds_up(clusters: [Cluster], places: [Size], groups: [Group], order: [I
 
   (from, to) = (groups[place].from, groups[place].to)
   permutation_sum(order, range_list(0, order.size), i => share(clusters, places, place, i))
-  prove every at in 0..order.size { (places[order[at]] == place) == (from <= at < to) } by {
-    finds_its_group(places, groups, order, at)
-  }
+  prove every at in 0..order.size { (places[order[at]] == place) == (from <= at < to) }
 
   prove order == order[..from] + order[from..to] + order[to..]
   prove order[..from].sum(i => share(clusters, places, place, i)) == 0
   prove order[to..].sum(i => share(clusters, places, place, i)) == 0
-  sum_same(order[from..to], i => share(clusters, places, place, i), i => size_of(clusters, i))
 }
 
 pub spec fn has_added(before: [Cluster], run: Cluster, after: [Cluster], owner: Int) -> Bool {
@@ -225,18 +177,6 @@ pub proof fn accounts_for_run(
 
   claim accounts_for(after, members + added)
   claim are_clusters(after, lap_um) and are_in_wall(after, wall_um)
-
-  prove every i in 0..after.size {
-    added.count(it => it.owner == i) == if i == owner { run.hit_count } else { 0 }
-  }
-
-  prove members.count(it => it.owner == before.size) == 0
-  prove every i, finding in after {
-    finding.hit_count == (members + added).count(it => it.owner == i)
-  }
-
-  prove every it in members { after[it.owner].covers(it.echo) }
-  prove every it in added { after[owner].covers(it.echo) }
 }
 
 pub proof fn accounts_for_gathered(
@@ -252,11 +192,6 @@ pub proof fn accounts_for_gathered(
 
   (found, places) = (gathered.findings, gathered.places)
   moved = members.map(it => it.moved(places))
-  prove every it in members {
-    places[it.owner] < found.size
-      and found[places[it.owner]].holds(clusters[it.owner])
-      and found[places[it.owner]].covers(it.echo)
-  }
 
   prove every it in moved {
     0 <= it.owner < found.size and found[it.owner].covers(it.echo)
@@ -266,23 +201,6 @@ pub proof fn accounts_for_gathered(
     finding.hit_count == moved.count(it => it.owner == place)
   } by {
     counts_hits_at(clusters, places, members, place, clusters.size)
-    count_same(
-      members,
-      it => it.owner < clusters.size and it.moved(places).owner == place,
-      it => it.moved(places).owner == place,
-    )
-  }
-
-  prove every i, cluster in clusters {
-    moved.has(Member { echo: cluster.peak.echo(), owner: places[i] })
-  } by {
-    peak = Member { echo: cluster.peak.echo(), owner: i }
-    prove members.has(peak)
-    prove moved.has(peak.moved(places))
-  }
-
-  prove every place, finding in found {
-    moved.has(Member { echo: finding.peak.echo(), owner: place })
   }
 }
 
@@ -300,16 +218,6 @@ proof fn counts_hits_at(
 
   if count == 0 { return }
   counts_hits_at(clusters, places, members, place, count - 1)
-  counts_one_more_owner(places, members, place, count - 1)
-  prove clusters[count - 1].hit_count == members.count(it => it.owner == count - 1)
-}
-
-proof fn counts_one_more_owner(places: [Size], members: [Member], place: Int, owner: Int) {
-  require 0 <= owner < places.size
-
-  claim members.count(it => it.owner < owner + 1 and it.moved(places).owner == place)
-    == members.count(it => it.owner < owner and it.moved(places).owner == place)
-      + if places[owner] == place { members.count(it => it.owner == owner) } else { 0 }
 }
 
 // The second cluster is the first, with its peak's shot numbered to follow this many.
@@ -337,28 +245,9 @@ pub proof fn accounts_for_both(
   claim accounts_for(both, members + others.map(it => it.after(shots, first.size)))
 
   later = others.map(it => it.after(shots, first.size))
-  prove every it in others {
-    is_after(second[it.owner], both[first.size + it.owner], shots)
-  }
-
-  prove every it in later {
-    first.size <= it.owner < both.size and both[it.owner].covers(it.echo)
-  }
 
   prove every i, finding in both {
     finding.hit_count == (members + later).count(it => it.owner == i)
       and (members + later).has(Member { echo: finding.peak.echo(), owner: i })
-  } by {
-    if i < first.size {
-      prove later.count(it => it.owner == i) == 0
-    } else {
-      was = i - first.size
-      prove is_after(second[was], finding, shots)
-      prove members.count(it => it.owner == i) == 0
-      prove later.count(it => it.owner == i) == others.count(it => it.owner == was)
-      peak = Member { echo: second[was].peak.echo(), owner: was }
-      prove others.has(peak)
-      prove later.has(peak.after(shots, first.size))
-    }
   }
 }

@@ -19,8 +19,6 @@ proof fn pieces_stay_in_range(line: Polyline, count: Size, x: F32) {
 
   if count == 0 { return }
   piece = line.pieces[count - 1]
-  prove piece.is_amplitude_until(line.start_of(count))
-  prove 0.0 <= piece.from <= 1e15
   if x - piece.from >= 0.0 {
     piece_stays_in_range(piece, x, line.start_of(count))
   } else {

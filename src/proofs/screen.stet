@@ -1,10 +1,5 @@
 part of screen
 
-proof fn halves_of_mask(mask: u64) {
-  claim every k in 0..width { has_bit(mask & 0xffff_ffff, k) == has_bit(mask, k) }
-  claim every k in 0..width { has_bit(mask >> width, k) == has_bit(mask, width + k) }
-}
-
 // Selecting the loud lanes of a row takes the picks `count` samples further.
 proof fn selects_picks(
   samples: [u16],
@@ -42,14 +37,6 @@ proof fn selects_picks(
     limits,
     numbers[count - 1],
   )
-  prove samples + filters.selected(numbers, mask, count)
-    == samples
-      + filters.selected(numbers, mask, count - 1)
-      + if has_bit(mask, count - 1) { [numbers[count - 1]] } else { [] }
-  prove amplitudes + filters.selected(row, mask, count)
-    == amplitudes
-      + filters.selected(row, mask, count - 1)
-      + if has_bit(mask, count - 1) { [row[count - 1]] } else { [] }
 }
 
 proof fn takes_one_more(samples: [u16], amplitudes: [u16], bytes: [u8], limits: [u16], next: u16) {

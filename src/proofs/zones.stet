@@ -41,9 +41,5 @@ proof fn stays_near_surface(
   lead = tolerance * (1 << 31) / wall
   prove 0 <= lead < 1 << 30 and lead <= window.phase_count < 1 << 31
   past = Int(phase -% window.first_phase) - lead
-  prove -lead <= past < window.phase_count - lead
   prove past.abs() * wall <= (height + tolerance) * (1 << 31)
-  down = min(Int(phase), (1 << 32) - phase)
-  prove down == if surface_phase == 0 { past.abs() } else { (1 << 31) - past.abs() }
-  prove depth_of(phase, wall) == (down * wall + (1 << 30)) / (1 << 31)
 }
