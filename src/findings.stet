@@ -24,122 +24,13 @@ pub data Finding { hit_count: Size, peak: Hit, around: Span, depth: Span, offset
 
 pub fn Finding.kind(self) -> Kind { @peak.zone.kind }
 
-pub spec fn Span.covers(self, um: Int) -> Bool { @from <= um <= @to }
-
-pub spec fn Span.covers_around(self, um: Int) -> Bool {
-  if @from <= @to { @covers(um) } else { um >= @from or um <= @to }
-}
-
-// The echo is of the finding's kind, and within all three of its extents.
-pub spec fn Finding.covers(self, echo: Echo) -> Bool {
-  echo.kind == @peak.zone.kind
-    and @around.covers_around(echo.around_um)
-    and @depth.covers(echo.depth_um)
-    and @offset.covers(echo.offset_um)
-}
-
-// An echo, and the position of the cluster or the finding that has it.
-pub spec data Member { echo: Echo, owner: Int }
-
-// Each member is in one of the findings, which covers it. A finding counts just its own members,
-// and its peak is one of them.
-pub spec fn accounts_for(found: [Finding], members: [Member]) -> Bool {
-  (every it in members {
-    0 <= it.owner < found.size and found[it.owner].covers(it.echo)
-  })
-    and (every i, finding in found { finding.hit_count == members.count(it => it.owner == i) })
-    and every i, finding in found { members.has(Member { echo: finding.peak.echo(), owner: i }) }
-}
-
-pub spec fn members_of(hits: Hits, from: Int, to: Int, owner: Int) -> [Member] {
-  range_list(from, to).map(i => Member { echo: hits.echo(i), owner })
-}
-
-pub spec fn echoes_of(members: [Member]) -> [Echo] { members.map(it => it.echo) }
-
-// It has moved to the place that its owner went to.
-pub spec fn Member.moved(self, places: [Size]) -> Member {
-  Member { ..self, owner: places.get(@owner) else 0 }
-}
-
-// It's numbered to follow this many shots and clusters.
-pub spec fn Member.after(self, shots: Int, clusters: Int) -> Member {
-  Member { echo: @echo.after(shots), owner: @owner + clusters }
-}
-
-// It covers every echo that the cluster does.
-pub spec fn Finding.holds(self, cluster: Cluster) -> Bool {
-  @holds_section_of(cluster) and @around.spans_around(cluster.around)
-}
-
-spec fn Finding.holds_section_of(self, cluster: Cluster) -> Bool {
-  @peak.zone.kind == cluster.peak.zone.kind
-    and @depth.spans(cluster.depth)
-    and @offset.spans(cluster.offset)
-}
-
-spec fn Span.spans(self, other: Span) -> Bool { @from <= other.from and other.to <= @to }
-
-spec fn Span.spans_around(self, other: Span) -> Bool {
-  if @from <= @to { @spans(other) } else { other.from >= @from or other.to <= @to }
-}
-
-pub spec fn Finding.is_in_wall(self, wall_um: Int) -> Bool {
-  0 <= @depth.from and @depth.to <= wall_um
-}
-
-pub spec fn Finding.is_cluster(self, lap_um: Int) -> Bool {
-  0 <= @around.from <= @around.to < lap_um
-}
-
 // Unlike a finding, a cluster never runs across the datum.
 pub type Cluster = Finding
 
 // `places` says which finding each cluster went into, counting from 0.
 pub data Gathered { findings: List<Finding>, places: List<Size> }
 
-// Each cluster went into one finding, which holds it. A finding's count and peak come from its own
-// clusters, and it's within any wall that they all are.
-pub spec fn Gathered.is_of(self, clusters: [Cluster]) -> Bool {
-  @places.size == clusters.size
-    and (every i, place in @places {
-      place < @findings.size and @findings[place].holds(clusters[i])
-    })
-    and (every place, finding in @findings {
-      finding.hit_count == hits_at(clusters, @places, place, clusters.size)
-    })
-    and (every place, finding in @findings {
-      any i, cluster in clusters {
-        @places[i] == place and cluster.peak.echo() == finding.peak.echo()
-      }
-    })
-    and every wall_um: Int {
-      if are_in_wall(clusters, wall_um) { are_in_wall(@findings, wall_um) }
-    }
-}
-
-// How many hits the first `count` clusters bring to one place.
-pub spec fn hits_at(clusters: [Cluster], places: [Size], place: Int, count: Int) -> Int {
-  range_list(0, count).sum(i => share(clusters, places, place, i))
-}
-
-pub spec fn share(clusters: [Cluster], places: [Size], place: Int, i: Int) -> Int {
-  if 0 <= i < min(places.size, clusters.size) and places[i] == place {
-    clusters[i].hit_count
-  } else {
-    0
-  }
-}
-
-pub spec fn are_in_wall(found: [Finding], wall_um: Int) -> Bool {
-  every it in found { it.is_in_wall(wall_um) }
-}
-
-pub spec fn are_clusters(found: [Finding], lap_um: Int) -> Bool {
-  every it in found { it.is_cluster(lap_um) }
-}
-
-// The clusters from `from` up to `to` in some order, and what they add up to.
+// A range of the clusters, once they're rearranged, and the finding that they make.
 data Group { finding: Finding, from: Size, to: Size }
 
 // The way around the pipe, and the widest gap that doesn't separate hits.
@@ -535,4 +426,84 @@ fn join_all(clusters: [Cluster], group: [Int]) -> Finding {
   var finding = clusters[group[0]]
   for at in 1..group.size { finding.join(clusters[group[at]]) }
   finding
+}
+
+pub spec fn Span.covers(self, um: Int) -> Bool { @from <= um <= @to }
+
+pub spec fn Span.covers_around(self, um: Int) -> Bool {
+  if @from <= @to { @covers(um) } else { um >= @from or um <= @to }
+}
+
+// The echo is of the finding's kind, and within all three of its extents.
+pub spec fn Finding.covers(self, echo: Echo) -> Bool {
+  echo.kind == @peak.zone.kind
+    and @around.covers_around(echo.around_um)
+    and @depth.covers(echo.depth_um)
+    and @offset.covers(echo.offset_um)
+}
+
+// An echo, and the position of the cluster or the finding that has it.
+pub spec data Member { echo: Echo, owner: Int }
+
+// Each member is in one of the findings, which covers it. A finding counts just its own members,
+// and its peak is one of them.
+pub spec fn accounts_for(found: [Finding], members: [Member]) -> Bool {
+  (every it in members {
+    0 <= it.owner < found.size and found[it.owner].covers(it.echo)
+  })
+    and (every i, finding in found { finding.hit_count == members.count(it => it.owner == i) })
+    and every i, finding in found { members.has(Member { echo: finding.peak.echo(), owner: i }) }
+}
+
+// Each cluster went into one finding, which holds it. A finding's count and peak come from its own
+// clusters, and it's within any wall that they all are.
+pub spec fn Gathered.is_of(self, clusters: [Cluster]) -> Bool {
+  @places.size == clusters.size
+    and (every i, place in @places {
+      place < @findings.size and @findings[place].holds(clusters[i])
+    })
+    and (every place, finding in @findings {
+      finding.hit_count == hits_at(clusters, @places, place, clusters.size)
+    })
+    and (every place, finding in @findings {
+      any i, cluster in clusters {
+        @places[i] == place and cluster.peak.echo() == finding.peak.echo()
+      }
+    })
+    and every wall_um: Int {
+      if are_in_wall(clusters, wall_um) { are_in_wall(@findings, wall_um) }
+    }
+}
+
+// It covers every echo that the cluster does.
+pub spec fn Finding.holds(self, cluster: Cluster) -> Bool {
+  @holds_section_of(cluster) and @around.spans_around(cluster.around)
+}
+
+spec fn Finding.holds_section_of(self, cluster: Cluster) -> Bool {
+  @peak.zone.kind == cluster.peak.zone.kind
+    and @depth.spans(cluster.depth)
+    and @offset.spans(cluster.offset)
+}
+
+spec fn Span.spans(self, other: Span) -> Bool { @from <= other.from and other.to <= @to }
+
+spec fn Span.spans_around(self, other: Span) -> Bool {
+  if @from <= @to { @spans(other) } else { other.from >= @from or other.to <= @to }
+}
+
+pub spec fn Finding.is_in_wall(self, wall_um: Int) -> Bool {
+  0 <= @depth.from and @depth.to <= wall_um
+}
+
+pub spec fn Finding.is_cluster(self, lap_um: Int) -> Bool {
+  0 <= @around.from <= @around.to < lap_um
+}
+
+pub spec fn are_in_wall(found: [Finding], wall_um: Int) -> Bool {
+  every it in found { it.is_in_wall(wall_um) }
+}
+
+pub spec fn are_clusters(found: [Finding], lap_um: Int) -> Bool {
+  every it in found { it.is_cluster(lap_um) }
 }

@@ -38,34 +38,6 @@ pub type HitLog {
   claim every i in 0..@members.size { @runs.count(run => run.has(i)) == 1 }
   claim every run in @runs { run.lists(@members, @shots, @first_shot, @first_cluster) }
 
-spec fn are_low_bytes(low_bytes: [u8], members: [Member]) -> Bool {
-  low_bytes.size == members.size and every i, it in members {
-    0 <= it.echo.sample <= u16.max_value() and low_bytes[i] == it.echo.sample % 256
-  }
-}
-
-spec fn Run.has(self, i: Int) -> Bool { @first <= i < @first + @count }
-
-spec fn Run.lists(
-  self,
-  members: [Member],
-  shots: [LoggedShot],
-  first_shot: Int,
-  first_cluster: Int,
-) -> Bool {
-  end = @first + @count
-  @first < end <= members.size
-    and @shot < shots.size
-    and members[@first].echo.sample == @first_sample
-    and (every i in @first + 1..end {
-      0 <= members[i].echo.sample - members[i - 1].echo.sample < 256
-    })
-    and every i in @first..end {
-      members[i].echo.shot == first_shot + shots[@shot].number
-        and members[i].owner == first_cluster + @cluster
-    }
-}
-
 // It hasn't been made to follow another log, so hits can still be added.
 pub spec fn HitLog.is_open(self) -> Bool { @first_shot == 0 and @first_cluster == 0 }
 
@@ -209,4 +181,32 @@ pub fn HitLog.locate(self, locator: Locator, run: Run, edit picks: Picks, edit h
   }
 
   locator.locate(@first_shot + logged.number, shot, picks, edit hits)
+}
+
+spec fn are_low_bytes(low_bytes: [u8], members: [Member]) -> Bool {
+  low_bytes.size == members.size and every i, it in members {
+    0 <= it.echo.sample <= u16.max_value() and low_bytes[i] == it.echo.sample % 256
+  }
+}
+
+spec fn Run.has(self, i: Int) -> Bool { @first <= i < @first + @count }
+
+spec fn Run.lists(
+  self,
+  members: [Member],
+  shots: [LoggedShot],
+  first_shot: Int,
+  first_cluster: Int,
+) -> Bool {
+  end = @first + @count
+  @first < end <= members.size
+    and @shot < shots.size
+    and members[@first].echo.sample == @first_sample
+    and (every i in @first + 1..end {
+      0 <= members[i].echo.sample - members[i - 1].echo.sample < 256
+    })
+    and every i in @first..end {
+      members[i].echo.shot == first_shot + shots[@shot].number
+        and members[i].owner == first_cluster + @cluster
+    }
 }

@@ -38,6 +38,63 @@ pub data Shot {
 
 pub fn Shot.size_in_file(self) -> Size { shot_header_size + 2 * Int(@sample_count) }
 
+pub table Problem | message: LogLine {
+  not_a_scan      | "it doesn't begin with WELDSCN1, so it isn't a scan"
+  cut_short       | "the file is cut short"
+  extra_bytes     | "there are more bytes after the last shot that its header counts"
+  past_second_lap | "its position is two or more laps around the pipe: check circumference_mm"
+  probe_too_far   | "the probe is more than 2 m from the weld"
+  bad_facing      | "facing must be L or R"
+  bad_contact     | "contact must be from 0 to 100"
+  no_interval     | "the interval between samples is 0"
+  too_late        | "its samples go on for more than 5 ms after the pulse"
+}
+
+// Returns the number of shots in the file.
+pub fn parse_file_header(bytes: [u8]) -> u32 {
+  claim if succeeds { is_file_header(bytes, result) }
+
+  if not bytes.starts_with(magic) { fail Problem.not_a_scan }
+  bytes.le32(magic.size) else fail Problem.cut_short
+}
+
+// A scanner runs on past the datum to overlap its start, so a second lap counts from 0 again.
+pub fn parse_shot(bytes: [u8], circumference_mm: Circumference) -> Shot {
+  claim if succeeds { result.around_um < 1000 * circumference_mm }
+  claim if succeeds {
+    bytes.size >= shot_header_size
+      and is_header_of(bytes[..shot_header_size], result, circumference_mm)
+  }
+
+  if bytes.size < shot_header_size { fail Problem.cut_short }
+
+  lap_um = 1000 * circumference_mm
+  traveled_um = Int(bytes.load_le32(0))
+  if traveled_um >= 2 * lap_um { fail Problem.past_second_lap }
+  around_um = if traveled_um >= lap_um { traveled_um - lap_um } else { traveled_um }
+  probe_um = ProbeOffset.of(i32.wrap(bytes.load_le32(4))) else fail Problem.probe_too_far
+
+  start_ps = 1000 * Int(bytes.load_le32(8))
+  interval_ps = Interval.of(bytes.load_le32(12)) else fail Problem.no_interval
+  sample_count = bytes.load_le16(16)
+  if start_ps + interval_ps * sample_count > max_time_ps { fail Problem.too_late }
+
+  contact_percent = Contact.of(bytes[18]) else fail Problem.bad_contact
+  facing: Facing = match bytes[19] {
+    'L' => :left
+    'R' => :right
+    else => fail Problem.bad_facing
+  }
+
+  Shot { around_um, probe_um, facing, contact_percent, start_ps, interval_ps, sample_count }
+}
+
+pub spec fn is_file_header(file: [u8], shot_count: Int) -> Bool {
+  file.size >= file_header_size
+    and file[..8] == "WELDSCN1".bytes
+    and shot_count == little_endian(file[8..12])
+}
+
 // A shot with its amplitudes, as the claims know it.
 pub spec data Trace { shot: Shot, amplitudes: List<u8> }
 
@@ -95,61 +152,4 @@ pub proof fn has_both(
   if more.size > 0 {
     has_both(file, start, traces, more[..more.size - 1], circumference_mm)
   }
-}
-
-pub table Problem | message: LogLine {
-  not_a_scan      | "it doesn't begin with WELDSCN1, so it isn't a scan"
-  cut_short       | "the file is cut short"
-  extra_bytes     | "there are more bytes after the last shot that its header counts"
-  past_second_lap | "its position is two or more laps around the pipe: check circumference_mm"
-  probe_too_far   | "the probe is more than 2 m from the weld"
-  bad_facing      | "facing must be L or R"
-  bad_contact     | "contact must be from 0 to 100"
-  no_interval     | "the interval between samples is 0"
-  too_late        | "its samples go on for more than 5 ms after the pulse"
-}
-
-pub spec fn is_file_header(file: [u8], shot_count: Int) -> Bool {
-  file.size >= file_header_size
-    and file[..8] == "WELDSCN1".bytes
-    and shot_count == little_endian(file[8..12])
-}
-
-// Returns the number of shots in the file.
-pub fn parse_file_header(bytes: [u8]) -> u32 {
-  claim if succeeds { is_file_header(bytes, result) }
-
-  if not bytes.starts_with(magic) { fail Problem.not_a_scan }
-  bytes.le32(magic.size) else fail Problem.cut_short
-}
-
-// A scanner runs on past the datum to overlap its start, so a second lap counts from 0 again.
-pub fn parse_shot(bytes: [u8], circumference_mm: Circumference) -> Shot {
-  claim if succeeds { result.around_um < 1000 * circumference_mm }
-  claim if succeeds {
-    bytes.size >= shot_header_size
-      and is_header_of(bytes[..shot_header_size], result, circumference_mm)
-  }
-
-  if bytes.size < shot_header_size { fail Problem.cut_short }
-
-  lap_um = 1000 * circumference_mm
-  traveled_um = Int(bytes.load_le32(0))
-  if traveled_um >= 2 * lap_um { fail Problem.past_second_lap }
-  around_um = if traveled_um >= lap_um { traveled_um - lap_um } else { traveled_um }
-  probe_um = ProbeOffset.of(i32.wrap(bytes.load_le32(4))) else fail Problem.probe_too_far
-
-  start_ps = 1000 * Int(bytes.load_le32(8))
-  interval_ps = Interval.of(bytes.load_le32(12)) else fail Problem.no_interval
-  sample_count = bytes.load_le16(16)
-  if start_ps + interval_ps * sample_count > max_time_ps { fail Problem.too_late }
-
-  contact_percent = Contact.of(bytes[18]) else fail Problem.bad_contact
-  facing: Facing = match bytes[19] {
-    'L' => :left
-    'R' => :right
-    else => fail Problem.bad_facing
-  }
-
-  Shot { around_um, probe_um, facing, contact_percent, start_ps, interval_ps, sample_count }
 }

@@ -28,34 +28,8 @@ pub spec fn Picks.is_in_order(self) -> Bool {
   }
 }
 
-// They're the samples up to `end` that pass a test, each once and in order, with their amplitudes.
-pub spec fn are_picks(
-  samples: [u16],
-  amplitudes: [u16],
-  bytes: [u8],
-  limits: [u16],
-  end: Int,
-) -> Bool {
-  samples.size == amplitudes.size
-    and (every j in 0..samples.size {
-      every i in 0..j { samples[i] < samples[j] }
-    })
-    and (every i, sample in samples {
-      is_over(bytes, limits, sample)
-        and i <= sample < end
-        and amplitudes[i] == amplitude_at(bytes, sample)
-    })
-    and every sample: u16 {
-      if sample < end and is_over(bytes, limits, sample) { samples.has(sample) }
-    }
-}
-
 // A sample that the shot doesn't have is silent.
 pub spec fn amplitude_at(bytes: [u8], sample: Int) -> u16 { bytes.le16(2 * sample) else 0 }
-
-spec fn is_over(bytes: [u8], limits: [u16], sample: Int) -> Bool {
-  amplitude_at(bytes, sample) > (limits.get(sample) else 0)
-}
 
 // The shot has this sample, and once it's corrected for distance, it's above the reporting level.
 pub spec fn is_loud(
@@ -86,18 +60,6 @@ pub fn Screen.new() -> Screen {
 // All the limits that it has kept are right for this calibration and probe.
 pub spec fn Screen.suits(self, calibration: Calibration, probe: Probe) -> Bool {
   every timing, limits in @limits { are_limits(calibration, probe, timing.0, timing.1, limits) }
-}
-
-spec fn are_limits(
-  calibration: Calibration,
-  probe: Probe,
-  start_ps: Time,
-  interval_ps: Interval,
-  limits: [u16],
-) -> Bool {
-  limits.size <= 65_536 and limits.size % block == 0 and every sample, limit in limits {
-    calibration.is_quiet_limit(limit, probe.path_um(start_ps, interval_ps, u16(sample)))
-  }
 }
 
 // `amplitudes` has a little-endian u16 for each sample.

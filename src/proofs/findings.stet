@@ -1,5 +1,34 @@
 part of findings
 
+pub spec fn members_of(hits: Hits, from: Int, to: Int, owner: Int) -> [Member] {
+  range_list(from, to).map(i => Member { echo: hits.echo(i), owner })
+}
+
+pub spec fn echoes_of(members: [Member]) -> [Echo] { members.map(it => it.echo) }
+
+// It has moved to the place that its owner went to.
+pub spec fn Member.moved(self, places: [Size]) -> Member {
+  Member { ..self, owner: places.get(@owner) else 0 }
+}
+
+// It's numbered to follow this many shots and clusters.
+pub spec fn Member.after(self, shots: Int, clusters: Int) -> Member {
+  Member { echo: @echo.after(shots), owner: @owner + clusters }
+}
+
+// How many hits the first `count` clusters bring to one place.
+pub spec fn hits_at(clusters: [Cluster], places: [Size], place: Int, count: Int) -> Int {
+  range_list(0, count).sum(i => share(clusters, places, place, i))
+}
+
+pub spec fn share(clusters: [Cluster], places: [Size], place: Int, i: Int) -> Int {
+  if 0 <= i < min(places.size, clusters.size) and places[i] == place {
+    clusters[i].hit_count
+  } else {
+    0
+  }
+}
+
 // It has each position up to `count`, once.
 spec fn is_order(order: [Int], count: Int) -> Bool {
   order.size == count

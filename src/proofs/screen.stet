@@ -1,5 +1,38 @@
 part of screen
 
+// They're the samples up to `end` that are over their limits, each once and in order, with their
+// amplitudes.
+spec fn are_picks(samples: [u16], amplitudes: [u16], bytes: [u8], limits: [u16], end: Int) -> Bool {
+  samples.size == amplitudes.size
+    and (every j in 0..samples.size {
+      every i in 0..j { samples[i] < samples[j] }
+    })
+    and (every i, sample in samples {
+      is_over(bytes, limits, sample)
+        and i <= sample < end
+        and amplitudes[i] == amplitude_at(bytes, sample)
+    })
+    and every sample: u16 {
+      if sample < end and is_over(bytes, limits, sample) { samples.has(sample) }
+    }
+}
+
+spec fn is_over(bytes: [u8], limits: [u16], sample: Int) -> Bool {
+  amplitude_at(bytes, sample) > (limits.get(sample) else 0)
+}
+
+spec fn are_limits(
+  calibration: Calibration,
+  probe: Probe,
+  start_ps: Time,
+  interval_ps: Interval,
+  limits: [u16],
+) -> Bool {
+  limits.size <= 65_536 and limits.size % block == 0 and every sample, limit in limits {
+    calibration.is_quiet_limit(limit, probe.path_um(start_ps, interval_ps, u16(sample)))
+  }
+}
+
 // Selecting the loud lanes of a row takes the picks `count` samples further.
 proof fn selects_picks(
   samples: [u16],
