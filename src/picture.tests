@@ -28,6 +28,11 @@ test "a short warning isn't painted over" {
   expect after_clear is some(rest) and rest.contains(`width="2.0" height="26.0" fill="#fdae61"`)
 }
 
+test "no two statuses or kinds have the same color" {
+  expect Set.of(Status.all.map(status => "{status_color(status)}")).size == Status.all.size
+  expect Set.of(Kind.all.map(kind => "{kind_color(kind)}")).size == Kind.all.size
+}
+
 test "any weld can be drawn" (is_extreme: Bool) {
   image = picture_of(any_setup(is_extreme), [hit_at(0, 1, 0), hit_at(0, 1, 9000)])
   expect not image.contains("NaN") and not image.contains("Infinity")

@@ -90,18 +90,18 @@ test "hits of one finding are listed however many samples apart they are" {
   expect_models_results(results, shots)
 }
 
-// The lines fill more pages than are made at once, and both findings are in every piece.
+// Each shot fills a page, so there are more pages than are made at once.
 test "a long list of samples is the model's, and replaces an old one" {
   set_time_limit(120s)
-  shots = List.filled_by(26, i => {
+  shots = List.filled_by(14, i => {
     shot = Shot {
       ..example_shot(),
       around_um: 10_000 * (i % 2),
       interval_ps: 1000,
-      sample_count: 2100,
+      sample_count: 4100,
     }
 
-    (shot, List.filled(2100, u16(20_000)))
+    (shot, List.filled(4100, u16(20_000)))
   })
 
   Fs.files["csv"] = copy "old".bytes
