@@ -85,20 +85,40 @@ or as many as `STET_CORES` says. Memory grows with the number of separate echoes
 by 3 bytes for each sample above the level and up to 40 for each run of them.
 
 ## What's proved, and what's only tested
-**Proved,** for every input:
-- Every depth that's calculated for a sample lies within the wall.
-- No stretch is clear if it overlaps the strip of a shot that was recorded with poor contact, or as
-  having seen a likely flaw. A shot is recorded with its own position and contact. That every shot in
-  the file is recorded, and as having seen a flaw if it did, is only tested.
+**Proved,** for every input, of the results that the report and the files are written from. The claims
+are gathered in `Results.keep_the_rules`, in src/inspection.stet, and `is_whole_scan`, in src/reading.stet.
+- There are only results if the scan has every shot that its header counts, each well formed. Each is then
+  recorded once, with its own position, contact and samples, however the cores divide the file. That
+  supposes that the file doesn't change while it's read.
+- Every depth that's calculated for a sample lies within the wall, and so do a finding's depths and peak.
+- Each sample above the reporting level is in exactly one finding, and no other sample is in any. "Above"
+  goes by the strength that the program calculates, in 32-bit floats. That this is the true strength is
+  only tested.
+- A finding's count is that of its samples, and its peak is one of them. They're all of its kind, and its
+  three extents cover them. That the extents are no wider, and the peak is the strongest, is only tested.
+- For `--samples`, each of those samples is kept once, with its finding, and is read back with the same
+  shot and sample number. Dividing them into pages loses and repeats none. Making each page's lines, with
+  their positions and strengths, is only tested.
+- No stretch is clear if it overlaps the strip of a shot with poor contact, or of one that has a sample in
+  a likely flaw.
+- Any other millimeter is clear exactly if its middle is in the strip of a shot from each side that had
+  good contact and saw the weld. With `one_side_is_enough`, either side will do. Whether a shot saw the
+  weld is only tested.
+- An echo is only put down to the weld's shape if the setup has a bead on a surface that's no farther
+  away than the bead's height plus `tolerance_mm`. That it's also on the bead's far side is only tested.
 - The stretches go right around the pipe, with no gap or overlap.
-- Parsing a scan's headers can't crash.
+- Once its options are read, the program only exits with 0 if every stretch is clear. Then no finding is a
+  likely flaw, and no shot had poor contact.
+- Parsing a scan's headers can't crash. The other proofs say nothing about a run that crashes.
+
+**Checked on every run,** since the proofs rely on them: that rounding leaves the reference curve near an
+amplitude's range, and that the pieces of a scan agree on the pipe's size. The program would crash if not.
 
 **Only tested:**
-- Each sample above the reporting level is in exactly one finding. Findings, the cross-section and the
-  list of samples are compared with a slow model's, which locates and keeps every sample, on generated
-  scans that are divided among the cores in different ways.
 - SIMD depths and offsets are within 0.01 mm of a plain version's, and its strengths and zones match
   too. That's tried on generated welds and shots, and by running the built program on a million samples.
-- Which echoes are put down to the weld's shape, and how samples are divided among findings.
-- A sound stretch is clear, and one that wasn't examined isn't.
-- Reading the files, refusing malformed ones, and all that's printed, drawn or given as an exit code.
+- Where one finding ends and the next begins, and their order. Findings, the cross-section and the list of
+  samples are compared with a slow model's, which locates and keeps every sample, on generated scans that
+  are divided among the cores in different ways.
+- A well-formed scan is accepted, and one with bytes after its last shot isn't.
+- Reading the setup, the wording of errors, and all that's printed or drawn.
