@@ -183,7 +183,7 @@ pub simd fn Locator.locate(self, number: u32, shot: Shot, picks: Picks, edit hit
   sound = @probe.beam(shot)
   zone_map = if shot.facing is :left { @leftward } else { @rightward }
   for first in 0..picks.count by lanes {
-    // This keeps the proof quick.
+    // This spares the next invariant a long search for why its index is in range.
     invariant min(first, picks.count) <= picks.samples.size
     invariant every i in 0..min(first, picks.count) {
       hits.samples[i] == picks.samples[i]
@@ -258,6 +258,7 @@ pub simd fn Locator.locate(self, number: u32, shot: Shot, picks: Picks, edit hit
 inline fn row_at(items: [u16], first: Size, end: Size) -> [u16; lanes] {
   require first < end
 
+  claim first + lanes <= items.size
   claim every k in 0..min(end - first, lanes) { result[k] == items[first + k] }
 
   stored = items[first..first + lanes]
