@@ -6,9 +6,12 @@ import ./fixtures { example_json, example_shot, scan_file }
 import ./scan { Facing, Shot }
 
 // The example's weld, in a pipe that's only 20 mm around.
+fn small_pipe() -> Text {
+  example_json.replace(`"circumference_mm": 1000`, `"circumference_mm": 20`)
+}
+
 fn with_tool(scene: fn()) {
-  small_pipe = example_json.replace(`"circumference_mm": 1000`, `"circumference_mm": 20`)
-  scenarios.run(main, autostart: false, files: [("setup", small_pipe)], scene)
+  scenarios.run(main, autostart: false, files: [("setup", small_pipe())], scene)
 }
 
 // Shots 0 to 4 face left and 5 to 9 face right, each from 32 mm away, at 2, 6, 10, 14 and 18 mm
@@ -150,6 +153,15 @@ test "a weld that was scanned from one side is only clear if the setup allows it
     allowed = `"circumference_mm": 20, "one_side_is_enough": true`
     write_file("lax", example_json.replace(`"circumference_mm": 1000`, allowed))
     expect run_command("lax -", input: one_side).exit_code == 0
+  })
+}
+
+test "a gap between two shots' strips isn't clear" with scenarios {
+  with_tool(() => {
+    write_file("narrow", small_pipe().replace(`"beam_width_mm": 4`, `"beam_width_mm": 3`))
+    result = run_command("narrow -", input: scan_file(quiet_shots()))
+    expect result.exit_code == 1
+    expect result.stdout.contains("   1   3  clear\n   3   5  NOT EXAMINED\n")
   })
 }
 
