@@ -79,9 +79,12 @@ test "each millimeter's status follows from the shots near it" (
   stretches = coverage.stretches(one_side_is_enough)
   for mm in 0..20 {
     touching = shots.filter(it => apart_um(100 * it.0, 1000 * mm + 500) < 100 * width + 500)
-    covering = shots.filter(it => apart_um(100 * it.0, 1000 * mm + 500) <= 100 * width)
-    sides = Facing.all.count(facing => covering.any(it => it.1 == facing and it.2 is :good))
-    is_examined = sides >= if one_side_is_enough { 1 } else { 2 }
+    is_examined = List.filled_by(10, tenth => 1000 * mm + 100 * tenth + 50).all(um => {
+      covering = shots.filter(it => apart_um(100 * it.0, um) < 100 * width)
+      sides = Facing.all.count(facing => covering.any(it => it.1 == facing and it.2 is :good))
+      sides >= if one_side_is_enough { 1 } else { 2 }
+    })
+
     expected: Status = match (
       touching.any(it => it.2 is :flawed),
       touching.any(it => it.2 is :poor),

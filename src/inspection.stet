@@ -233,3 +233,16 @@ pub proof fn passes_no_doubtful_weld(results: Results, job: Job) {
       and is_cleared(results.stretches, first.floor_mod(setup.circumference_mm))
   }
 }
+
+// This is about the harm too. Every place in a clear stretch was passed over by some shot's beam.
+pub proof fn clears_no_skipped_place(results: Results, job: Job, around_um: Int) {
+  require results.keep_the_rules(job), 0 <= around_um < job.setup.lap_um()
+  require is_cleared(results.stretches, around_um / 1000)
+
+  claim any trace in results.traces {
+    any laps: Int {
+      2 * (around_um + laps * job.setup.lap_um() - trace.shot.around_um).abs()
+        <= job.setup.beam_width_mm.units
+    }
+  }
+}
