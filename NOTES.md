@@ -35,6 +35,8 @@
 - The reference curve is joined by straight lines, and is level beyond its ends.
 - A shot only examines its strip if it has a sample from the weld body or a fusion face, no farther
   than the reference curve's last point.
+- Any gap between strips, however narrow, leaves its millimeter not examined. So shots have to be no
+  farther apart than `beam_width_mm`.
 - Samples of one kind are one finding unless a gap wider than the beam separates them, around the
   pipe, in depth or in offset. Likely flaws are listed first.
 - A finding's extent around the pipe is that of the probe's positions, and may cross the datum, as in

@@ -32,11 +32,38 @@ pub fn Visit.new(shot: Shot, outcome: Outcome) -> Visit {
   }
 }
 
+type UmInMm = u16 where it <= 1000
+
+// The part of a millimeter that no shot has examined. A strip is at least a millimeter wide, so it
+// can only take away from an end.
+pub data Gap { from_um: UmInMm = 0, to_um: UmInMm = 1000 }
+
+fn Gap.is_closed(self) -> Bool { @from_um >= @to_um }
+
+fn Gap.overlap(self, other: Gap) -> Gap {
+  Gap { from_um: max(@from_um, other.from_um), to_um: min(@to_um, other.to_um) }
+}
+
+// Takes away a strip that touches the millimeter, and is measured from its start.
+fn Gap.narrow(edit self, from_um: Int, to_um: Int) {
+  proved require from_um < 1000 and to_um > 0 and to_um - from_um >= 1000
+
+  claim every um in 0..1000 {
+    @has(um) == ((old self).has(um) and not from_um <= um < to_um)
+  }
+
+  if from_um <= 0 {
+    @from_um = max(@from_um, u16(min(to_um, 1000)))
+  } else {
+    @to_um = min(@to_um, u16(from_um))
+  }
+}
+
 pub data Marks {
   has_flaw: Bool = false,
   has_poor_contact: Bool = false,
-  is_seen_facing_left: Bool = false,
-  is_seen_facing_right: Bool = false,
+  unseen_facing_left: Gap = Gap {},
+  unseen_facing_right: Gap = Gap {},
 }
 
 pub type Coverage { pub readonly marks: List<Marks> } where marks.size > 0
@@ -48,8 +75,8 @@ pub fn Coverage.new(setup: Setup) -> Coverage {
   Coverage { marks: List.filled(setup.circumference_mm, Marks {}) }
 }
 
-// A warning covers every millimeter that the strip touches. But a millimeter only counts as seen if
-// the strip covers its middle.
+// A warning covers every millimeter that the strip touches. But only the part that's in the strip
+// counts as seen.
 pub fn Coverage.record(edit self, setup: Setup, visit: Visit) {
   claim @marks.size == old @marks.size
   claim @has_warnings_of(setup, visit)
@@ -66,9 +93,8 @@ pub fn Coverage.record(edit self, setup: Setup, visit: Visit) {
     }
   }
 
-  half_width = setup.beam_width_mm.units / 2
-  from_um = Int(visit.around_um) - half_width
-  to_um = Int(visit.around_um) + half_width
+  from_um = Int(visit.around_um) - setup.beam_width_mm.units / 2
+  to_um = from_um + setup.beam_width_mm.units
   is_poor = visit.contact_percent < setup.min_contact_percent
 
   for mm in from_um.floor_div(1000)..to_um.ceil_div(1000) {
@@ -84,11 +110,14 @@ pub fn Coverage.record(edit self, setup: Setup, visit: Visit) {
     edit marks = @marks[mm.floor_mod(@marks.size)]
     if is_poor { marks.has_poor_contact = true }
     if visit.outcome.saw_flaw { marks.has_flaw = true }
-    if visit.outcome.saw_weld and not is_poor and from_um <= 1000 * mm + 500 <= to_um {
-      match visit.facing {
-        :left => marks.is_seen_facing_left = true
-        :right => marks.is_seen_facing_right = true
+    if visit.outcome.saw_weld and not is_poor {
+      edit gap = if visit.facing is :left {
+        marks.unseen_facing_left
+      } else {
+        marks.unseen_facing_right
       }
+
+      gap.narrow(from_um - 1000 * mm, to_um - 1000 * mm)
     }
   }
 }
@@ -99,30 +128,40 @@ pub spec fn strip_start(setup: Setup, around_um: Int) -> Int {
 }
 
 pub spec fn strip_end(setup: Setup, around_um: Int) -> Int {
-  (around_um + setup.beam_width_mm.units / 2).ceil_div(1000)
+  (around_um + setup.beam_width_mm.units.ceil_div(2)).ceil_div(1000)
 }
 
-pub spec type Mark = flaw | poor_contact | seen_facing_left | seen_facing_right
+// Each of a millimeter's micrometers is seen by itself.
+pub spec type Mark = flaw | poor_contact | seen(facing: Facing, um: Int)
+
+spec fn Gap.has(self, um: Int) -> Bool { @from_um <= um < @to_um }
 
 pub spec fn Marks.has(self, mark: Mark) -> Bool {
   match mark {
     :flaw => @has_flaw
     :poor_contact => @has_poor_contact
-    :seen_facing_left => @is_seen_facing_left
-    :seen_facing_right => @is_seen_facing_right
+    :seen(:left, um) => 0 <= um < 1000 and not @unseen_facing_left.has(um)
+    :seen(:right, um) => 0 <= um < 1000 and not @unseen_facing_right.has(um)
   }
+}
+
+spec fn Marks.is_examined_at(self, um: Int, one_side_is_enough: Bool) -> Bool {
+  (left, right) = (@has(:seen(:left, um)), @has(:seen(:right, um)))
+  if one_side_is_enough { left or right } else { left and right }
 }
 
 // Whether a shot calls for this mark on one of its strip's millimeters.
 pub spec fn Visit.earns(self, setup: Setup, mark: Mark, mm: Int) -> Bool {
   has_good_contact = @contact_percent >= setup.min_contact_percent
-  covers_middle = 2 * (1000 * mm + 500 - @around_um).abs() <= setup.beam_width_mm.units
-  examines = @outcome.saw_weld and has_good_contact and covers_middle
+  width_um = setup.beam_width_mm.units
   match mark {
     :flaw => @outcome.saw_flaw
     :poor_contact => not has_good_contact
-    :seen_facing_left => examines and @facing is :left
-    :seen_facing_right => examines and @facing is :right
+    :seen(facing, um) => @outcome.saw_weld
+      and has_good_contact
+      and facing == @facing
+      and 0 <= um < 1000
+      and -width_um <= 2 * (1000 * mm + um - @around_um) < width_um
   }
 }
 
@@ -130,6 +169,24 @@ pub spec fn Visit.earns(self, setup: Setup, mark: Mark, mm: Int) -> Bool {
 pub spec fn Visit.sets(self, setup: Setup, mark: Mark, mm: Int) -> Bool {
   any touched in strip_start(setup, @around_um)..strip_end(setup, @around_um) {
     touched.floor_mod(setup.circumference_mm) == mm and @earns(setup, mark, touched)
+  }
+}
+
+// The two positions are within half a beam's width, by the shorter way around.
+pub spec fn is_in_beam(setup: Setup, a_um: Int, b_um: Int) -> Bool {
+  apart_um = (a_um - b_um).abs()
+  2 * min(apart_um, setup.lap_um() - apart_um) <= setup.beam_width_mm.units
+}
+
+pub proof fn sees_only_its_strip(setup: Setup, visit: Visit, facing: Facing, mm: Int, um: Int) {
+  claim if visit.sets(setup, :seen(facing, um), mm) {
+    is_in_beam(setup, 1000 * mm + um, visit.around_um)
+  }
+
+  prove every touched: Int {
+    if touched.floor_mod(setup.circumference_mm) == mm {
+      touched == mm or (touched - mm).abs() >= setup.circumference_mm
+    }
   }
 }
 
@@ -144,13 +201,18 @@ pub spec fn Coverage.follows_from(self, setup: Setup, visits: [Visit]) -> Bool {
   }
 }
 
-// No shot warns against this millimeter, and it was examined from as many sides as the setup asks.
+// No shot warns against this millimeter, and all of it was examined from as many sides as the setup
+// asks.
 pub spec fn is_sound(setup: Setup, visits: [Visit], mm: Int) -> Bool {
-  left = is_set(setup, visits, :seen_facing_left, mm)
-  right = is_set(setup, visits, :seen_facing_right, mm)
   not is_set(setup, visits, :flaw, mm)
     and not is_set(setup, visits, :poor_contact, mm)
-    and if setup.one_side_is_enough { left or right } else { left and right }
+    and every um in 0..1000 { is_examined_at(setup, visits, mm, um) }
+}
+
+pub spec fn is_examined_at(setup: Setup, visits: [Visit], mm: Int, um: Int) -> Bool {
+  left = is_set(setup, visits, :seen(:left, um), mm)
+  right = is_set(setup, visits, :seen(:right, um), mm)
+  if setup.one_side_is_enough { left or right } else { left and right }
 }
 
 pub spec fn Coverage.at(self, mm: Int) -> Marks { @marks[mm.floor_mod(@marks.size)] }
@@ -171,9 +233,8 @@ pub spec fn keeps_warnings(before: Marks, after: Marks) -> Bool {
 // inspector says otherwise.
 pub fn Marks.status(self, one_side_is_enough: Bool) -> Status {
   claim if result is :clear { not @has_flaw and not @has_poor_contact }
-  claim if result is :clear { @is_seen_facing_left or @is_seen_facing_right }
-  claim if result is :clear and not one_side_is_enough {
-    @is_seen_facing_left and @is_seen_facing_right
+  claim if not @has_flaw and not @has_poor_contact {
+    (result is :clear) == every um in 0..1000 { @is_examined_at(um, one_side_is_enough) }
   }
 
   // Each warning is shown, whatever the other marks are.
@@ -186,8 +247,19 @@ pub fn Marks.status(self, one_side_is_enough: Bool) -> Status {
 
   if @has_poor_contact { return :poor_contact }
 
-  sides_seen = Int(@is_seen_facing_left) + Int(@is_seen_facing_right)
-  if sides_seen == 2 or (sides_seen == 1 and one_side_is_enough) { :clear } else { :not_examined }
+  (left, right) = (@unseen_facing_left, @unseen_facing_right)
+  is_examined = if one_side_is_enough {
+    left.overlap(right).is_closed()
+  } else {
+    left.is_closed() and right.is_closed()
+  }
+
+  // A gap that's left begins at one of these.
+  prove is_examined
+    == (@is_examined_at(min(left.from_um, 999), one_side_is_enough)
+      and @is_examined_at(min(right.from_um, 999), one_side_is_enough))
+
+  if is_examined { :clear } else { :not_examined }
 }
 
 // Divides the whole way around into stretches, starting at the datum.

@@ -35,6 +35,19 @@ test "one side is only enough if the setup says so" {
   expect coverage.summary(true) == "0-8 not_examined, 8-12 clear, 12-20 not_examined"
 }
 
+test "strips that meet leave no gap, but a micrometer between them does" {
+  width_um = each(4000, 4001)
+  setup = Setup { ..small_pipe(), beam_width_mm: Mm.units(width_um) }
+  gap_um = each(0, 1)
+  var coverage = Coverage(setup)
+  for around_um in [4300, 4300 + width_um + gap_um] {
+    coverage.record(setup, Visit(shot_at(around_um), quiet))
+  }
+
+  middle = if gap_um == 0 { "3-10 clear" } else { "3-6 clear, 6-7 not_examined, 7-10 clear" }
+  expect coverage.summary(true) == "0-3 not_examined, {middle}, 10-20 not_examined"
+}
+
 test "a shot that misses the weld clears nothing" {
   var coverage = Coverage(small_pipe())
   coverage.record(small_pipe(), Visit(shot_at(10_000), Outcome { ..quiet, saw_weld: false }))

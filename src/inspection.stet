@@ -240,9 +240,18 @@ pub proof fn clears_no_skipped_place(results: Results, job: Job, around_um: Int)
   require is_cleared(results.stretches, around_um / 1000)
 
   claim any trace in results.traces {
-    any laps: Int {
-      2 * (around_um + laps * job.setup.lap_um() - trace.shot.around_um).abs()
-        <= job.setup.beam_width_mm.units
+    coverage.is_in_beam(job.setup, around_um, trace.shot.around_um)
+  }
+
+  (setup, mm, um) = (job.setup, around_um / 1000, around_um % 1000)
+  prove is_sound(setup, results.visits, mm)
+  prove coverage.is_examined_at(setup, results.visits, mm, um)
+  prove every visit in results.visits {
+    if visit.sets(setup, :seen(:left, um), mm) or visit.sets(setup, :seen(:right, um), mm) {
+      coverage.is_in_beam(setup, around_um, visit.around_um)
     }
+  } by {
+    coverage.sees_only_its_strip(setup, visit, :left, mm, um)
+    coverage.sees_only_its_strip(setup, visit, :right, mm, um)
   }
 }
