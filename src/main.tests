@@ -156,6 +156,16 @@ test "a weld that was scanned from one side is only clear if the setup allows it
   })
 }
 
+// From there, the first samples are within the tolerance of the right-hand face.
+test "a probe that's turned away from the weld doesn't stand in for its other side" with scenarios {
+  var shots = quiet_shots()
+  for edit shot in shots[5..] { shot.0.probe_um = 11_500 }
+  with_tool(() => {
+    result = run_command("setup -", input: scan_file(shots))
+    expect result.exit_code == 1 and result.stdout.contains("   0  20  NOT EXAMINED\n")
+  })
+}
+
 test "a gap between two shots' strips isn't clear" with scenarios {
   with_tool(() => {
     write_file("narrow", small_pipe().replace(`"beam_width_mm": 4`, `"beam_width_mm": 3`))
