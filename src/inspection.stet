@@ -235,12 +235,20 @@ pub proof fn passes_no_doubtful_weld(results: Results, job: Job) {
 }
 
 // This is about the harm too. Every place in a clear stretch was passed over by some shot's beam.
+// Unless one side is enough, the probe was there on each side of the weld.
 pub proof fn clears_no_skipped_place(results: Results, job: Job, around_um: Int) {
   require results.keep_the_rules(job), 0 <= around_um < job.setup.lap_um()
   require is_cleared(results.stretches, around_um / 1000)
 
   claim any trace in results.traces {
     coverage.is_in_beam(job.setup, around_um, trace.shot.around_um)
+  }
+
+  claim job.setup.one_side_is_enough or every facing: Facing {
+    any trace in results.traces {
+      coverage.is_in_beam(job.setup, around_um, trace.shot.around_um)
+        and if facing is :left { trace.shot.probe_um > 0 } else { trace.shot.probe_um < 0 }
+    }
   }
 
   (setup, mm, um) = (job.setup, around_um / 1000, around_um % 1000)
