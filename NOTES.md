@@ -33,8 +33,8 @@
   contact. A sample that's exactly at the level isn't reported.
 - The widths of the fusion face and the heat-affected zone are measured along the pipe.
 - The reference curve is joined by straight lines, and is level beyond its ends.
-- A shot only examines its strip if it has a sample from the weld body or a fusion face, no farther
-  than the reference curve's last point.
+- A shot only examines its strip if the probe faces the centerline, and it has a sample from the weld
+  body or a fusion face, no farther than the reference curve's last point.
 - Any gap between strips, however narrow, leaves its millimeter not examined. So shots have to be no
   farther apart than `beam_width_mm`.
 - Samples of one kind are one finding unless a gap wider than the beam separates them, around the

@@ -102,8 +102,9 @@ are gathered in `Results.keep_the_rules`, in src/inspection.stet, and `is_whole_
 - No stretch is clear if it overlaps the strip of a shot with poor contact, or of one that has a sample in
   a likely flaw.
 - Any other millimeter is clear exactly if every part of it is in the strip of a shot from each side that
-  had good contact and saw the weld. With `one_side_is_enough`, either side will do. Whether a shot saw
-  the weld is only tested.
+  had good contact and saw the weld. With `one_side_is_enough`, either side will do. A shot only counts
+  for a side if the probe is on that side and faces the centerline. The rest of whether it saw the weld
+  is only tested.
 - An echo is only put down to the weld's shape if the setup has a bead on a surface that's no farther
   away than the bead's height plus `tolerance_mm`. That it's also on the bead's far side is only tested.
 - The stretches go right around the pipe, with no gap or overlap.

@@ -57,6 +57,7 @@ pub spec fn Job.is_visit_of(self, visit: Visit, shot: Shot) -> Bool {
     and visit.facing == shot.facing
     and visit.contact_percent == shot.contact_percent
     and sees_weld(@locator, aim_of(shot)) == visit.outcome.saw_weld
+    and if visit.outcome.saw_weld { shot.faces_centerline() }
 }
 
 pub spec fn has_flaw(echoes: [Echo], shot: Int) -> Bool {

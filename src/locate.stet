@@ -271,13 +271,15 @@ inline fn row_at(items: [u16], first: Size, end: Size) -> [u16; lanes] {
   row
 }
 
-// Returns whether the shot looked at the weld, which takes a sample from the weld metal or its
-// faces, at a distance that the reference curve covers.
+// Returns whether the shot looked across the weld from its own side. That takes a sample from the
+// weld metal or its faces, at a distance that the reference curve covers.
 pub simd fn Locator.sees_weld(self, shot: Shot) -> Bool {
+  claim if result { shot.faces_centerline() }
+
   sound = @probe.beam(shot)
   zone_map = if shot.facing is :left { @leftward } else { @rightward }
   count = Int(shot.sample_count)
-  if count == 0 { return false }
+  if count == 0 or not shot.faces_centerline() { return false }
 
   // A beam that crosses the weld's middle nearly always has such a sample there.
   middle = sound.sample_near((zone_map.leftmost_um + zone_map.rightmost_um) / 2.0, count)

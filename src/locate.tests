@@ -1,6 +1,7 @@
 import ./fixtures { amplitude_bytes, any_between, any_setup, any_shot, example_setup, example_shot }
 import ./model
 import ./plain
+import ./scan { Facing }
 import ./screen { Screen }
 
 fn hits_of(setup: Setup, shot: Shot, amplitudes: [u16]) -> List<Hit> {
@@ -72,6 +73,12 @@ test "a shot only looks at the weld if a calibrated sample comes from it" {
   far = Shot { ..example_shot(), sample_count: 3000 }
   expect sees_weld(setup, Shot { ..far, probe_um: -100_000 })
   expect not sees_weld(setup, Shot { ..far, probe_um: -120_000 })
+}
+
+test "a probe on the weld only looks across it from before the centerline" {
+  facing = each(Facing.all)
+  shots = [-1, 0, 1].map(um => Shot { ..example_shot(), facing, probe_um: um * facing.sign })
+  expect shots.map(shot => sees_weld(example_setup(), shot)) == [true, false, false]
 }
 
 test "the hits are the plain version's" (is_extreme: Bool) {

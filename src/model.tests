@@ -50,6 +50,9 @@ pub fn shot_hits(setup: Setup, number: u32, shot: Shot, amplitudes: [u16]) -> Li
 }
 
 pub fn sees_weld(setup: Setup, shot: Shot) -> Bool {
+  is_on_its_side = if shot.facing is :left { shot.probe_um > 0 } else { shot.probe_um < 0 }
+  if not is_on_its_side { return false }
+
   last_path_um = F32(setup.reference_curve[setup.reference_curve.size - 1].path_mm.units)
   locate_all(setup, 0, shot, List.filled(shot.sample_count, u16(0)))
     .any(((hit, path_um)) => hit.zone is :weld_body | :fusion_face and path_um <= last_path_um)

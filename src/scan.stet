@@ -38,6 +38,8 @@ pub data Shot {
 
 pub fn Shot.size_in_file(self) -> Size { shot_header_size + 2 * Int(@sample_count) }
 
+pub fn Shot.faces_centerline(self) -> Bool { @probe_um * @facing.sign < 0 }
+
 pub table Problem | message: LogLine {
   not_a_scan      | "it doesn't begin with WELDSCN1, so it isn't a scan"
   cut_short       | "the file is cut short"
