@@ -175,6 +175,24 @@ test "a gap between two shots' strips isn't clear" with scenarios {
   })
 }
 
+// Twice the curve is over 65,535 all along it.
+test "a reporting level that no sample could be above is refused" with scenarios {
+  deaf = small_pipe()
+    .replace(`level_percent": 50`, `level_percent": 200`)
+    .replace(`"amplitude": 16000`, `"amplitude": 52000`)
+    .replace(`"amplitude": 8000`, `"amplitude": 46000`)
+    .replace(`"amplitude": 4000`, `"amplitude": 39000`)
+    .replace(`"amplitude": 2500`, `"amplitude": 33000`)
+  var shots = quiet_shots()
+  shots[1].1[41] = u16.max_value()
+  with_tool(() => {
+    write_file("deaf", deaf)
+    expect run_command("deaf -", input: scan_file(shots)) == refusal(
+      "deaf: reporting_level_percent of each reference amplitude must be at most 65534, or no sample could be above it"
+    )
+  })
+}
+
 test "a scan with no shots isn't clear" with scenarios {
   with_tool(() => {
     result = run_command("setup -", input: scan_file([]))
