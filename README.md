@@ -48,7 +48,7 @@ weld's centerline, and negative to its left. Lengths have at most three decimal 
 | `velocity_m_s` | The speed of sound (default 3240, for shear waves in steel) |
 | `wedge_delay_us` | The time spent in the probe's wedge, there and back (default 0) |
 | `reference_curve` | The distance-amplitude curve: the calibration reflector's amplitude at each length of path, one way |
-| `reporting_level_percent` | A sample is reported if it's above this much of that curve |
+| `reporting_level_percent` | A sample is reported if it's above this much of that curve, which mustn't come to more than 65,534 anywhere |
 | `min_contact_percent` | Contact is poor below this |
 | `one_side_is_enough` | Whether a stretch can be clear when it was only scanned from one side (default false) |
 

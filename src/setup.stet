@@ -62,7 +62,9 @@ pub data Setup {
   where outline[0].depth_mm == 0, "the outline must start at depth 0",
     outline[outline.size - 1].depth_mm == wall_mm, "the outline must end at depth wall_mm",
     every bead in [cap, root] { fits_wall(bead, wall_mm, tolerance_mm) },
-    "a bead's height_mm plus tolerance_mm must be under half of wall_mm"
+    "a bead's height_mm plus tolerance_mm must be under half of wall_mm",
+    every point in reference_curve { can_be_exceeded(reporting_level_percent, point) },
+    "reporting_level_percent of each reference amplitude must be at most 65534, or no sample could be above it"
 
 Setup is Json
 
@@ -71,6 +73,11 @@ pub fn Setup.lap_um(self) -> Int { 1000 * @circumference_mm }
 // Echoes near a bead are put down to its shape, so a taller one would excuse flaws in mid-wall.
 fn fits_wall(bead: Bead?, wall: Wall, tolerance: Tolerance) -> Bool {
   bead is not some(it) or 2 * (it.height_mm.units + tolerance.units) < wall.units
+}
+
+// An echo that's off the scale is recorded as 65,535, and that has to be loud enough to report.
+fn can_be_exceeded(level: ReportingLevel, point: ReferencePoint) -> Bool {
+  level.units * point.amplitude <= 1000 * 65_534
 }
 
 // A misspelled name is refused, since its default would quietly take its place.

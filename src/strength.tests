@@ -30,15 +30,18 @@ test "strengths match the plain version's" (is_extreme: Bool, amplitude: u16) {
 
 test "the quiet limit is the last amplitude that isn't above the level" (is_extreme: Bool) {
   level = ReportingLevel.units(any_between(1, if is_extreme { 100_000 } else { 1000 }))
-  setup = Setup { ..any_setup(is_extreme), reporting_level_percent: level }
+  drawn = any_setup(is_extreme)
+  reference_curve = drawn.reference_curve.map(point => {
+    ReferencePoint { ..point, amplitude: min(point.amplitude, 65_534_000 / level.units) }
+  })
+
+  setup = Setup { ..drawn, reference_curve, reporting_level_percent: level }
   calibration = Calibration(setup)
   for _ in 0..10 {
     path_um = any_between(0, if is_extreme { 17_500_000 } else { 400_000 })
     limit = calibration.quiet_limits([F32(path_um); lanes])[0]
     expect strength_at(setup, path_um, limit) <= calibration.reporting_level
-    if limit < u16.max_value() {
-      expect strength_at(setup, path_um, limit + 1) > calibration.reporting_level
-    }
+    expect strength_at(setup, path_um, limit + 1) > calibration.reporting_level
   }
 }
 
