@@ -9,15 +9,15 @@ fn zone_of(setup: Setup, shot: Shot, sample: Int) -> Zone {
   Zone.from_code(ZoneMap(setup, shot.facing).label(row)[0])
 }
 
-// The zone of an echo from `offset` mm, after the 60° beam has dropped and climbed `down` mm in
-// all.
+// The zone of an echo from `offset` mm, after the beam has dropped and climbed `down` mm in all.
 fn zone_at(setup: Setup, facing: Facing, down: F64, offset: F64) -> Zone {
-  probe = offset - F64(facing.sign) * down * F64(3).sqrt()
+  angle = setup.beam_angle_deg.to_radians()
+  probe = offset - F64(facing.sign) * down * angle.tan()
   shot = Shot {
     ..example_shot(),
     facing,
     probe_um: (probe * 1000.0).to_int_clamped(),
-    start_ps: 5_000_000 + (4.0 * down / 3.24 * 1e6).to_int_clamped(),
+    start_ps: 5_000_000 + (2.0 * down / angle.cos() / 3.24 * 1e6).to_int_clamped(),
   }
 
   zone_of(setup, shot, 0)
@@ -54,6 +54,30 @@ test "a weld that's ground flush has no shape to excuse an echo" {
   setup = Setup { ..example_setup(), cap: none, root: none }
   expect zone_at(setup, :right, 20.0, 2.0) == :fusion_face
   expect zone_at(setup, :right, 40.0, 8.0) == :weld_body
+}
+
+test "a bead with no height is flush too" {
+  setup = Setup {
+    ..example_setup(),
+    cap: Bead { left_mm: -13, right_mm: 13, height_mm: 0 },
+    root: Bead { left_mm: -4, right_mm: 4, height_mm: 0 },
+  }
+
+  expect zone_at(setup, :right, 19.5, 2.0) == :fusion_face
+  expect zone_at(setup, :right, 40.5, 8.0) == :weld_body
+}
+
+// The echo is 2.9 mm after the bounce, so that was 8 mm before it, and 4.7 mm short of the root.
+test "an echo isn't the root's if the beam bounced before it got there" {
+  setup = Setup {
+    ..example_setup(),
+    beam_angle_deg: 70.0,
+    root: Bead { left_mm: -2, right_mm: 2, height_mm: 2 },
+  }
+
+  facing = each(Facing.all)
+  expect zone_at(setup, facing, 22.9, 1.3 * F64(facing.sign)) == :fusion_face
+  expect zone_at(setup, facing, 21.0, 1.3 * F64(facing.sign)) == :root_bead
 }
 
 test "an echo from before the sound enters the steel is in the wedge" {
