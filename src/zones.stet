@@ -115,7 +115,9 @@ pub spec fn is_by_a_bead(setup: Setup, depth_um: Int) -> Bool {
 }
 
 spec fn is_within_reach(setup: Setup, bead: Bead?, from_surface_um: Int) -> Bool {
-  bead is some(it) and from_surface_um.abs() <= it.height_mm.units + setup.tolerance_mm.units
+  bead is some(it)
+    and it.height_mm > 0
+    and from_surface_um.abs() <= it.height_mm.units + setup.tolerance_mm.units
 }
 
 // How far the phase advances while the beam climbs or drops by this much.

@@ -1,8 +1,9 @@
+import sim
 import ./beam { Probe, lanes }
 import ./fixtures { any_between, any_setup, any_shot, example_setup, example_shot }
 import ./plain
 import ./scan { Shot }
-import ./setup { OutlinePoint }
+import ./setup { Mm, OutlinePoint }
 
 fn zone_of(setup: Setup, shot: Shot, sample: Int) -> Zone {
   row = Probe(setup).beam(shot).fold([u16(sample); lanes])
@@ -122,4 +123,33 @@ test "no place is excused from both sides, or in mid-wall" (down: u8, across: u8
   kinds = Facing.all.map(facing => zone_at(setup, facing, down_mm, offset_mm).kind)
   expect kinds.has(:flaw)
   if 3.0 < down_mm.floor_mod(20.0) < 17.0 { expect kinds == [:flaw, :flaw] }
+}
+
+// This follows the beam to where it meets a surface, and then on to the echo. It's about the harm
+// too, so it leaves out echoes that are near enough to a bead's limits to be given the tolerance.
+test "an echo from past a surface is the weld's shape only if the beam went into a bead there" {
+  for _ in 0..100 {
+    (left_um, right_um) = (any_between(-6000, -500), any_between(500, 6000))
+    height_um = any_between(0, 4000)
+    bead = Bead {
+      left_mm: Mm.units(left_um),
+      right_mm: Mm.units(right_um),
+      height_mm: Mm.units(height_um),
+    }
+
+    angle = F64(any_between(35, 80))
+    setup = Setup { ..example_setup(), beam_angle_deg: angle, cap: bead, root: bead }
+    (facing, surface) = (sim.one_of(Facing.all), sim.one_of([20.0, 40.0, 60.0]))
+    (left, right) = (F64(bead.left_mm), F64(bead.right_mm))
+    meets = F64(Sim.below(24_000)) / 1000.0 - 12.0
+    past = F64(Sim.below(5000)) / 1000.0
+    offset = meets + F64(facing.sign) * past * angle.to_radians().tan()
+    kind = zone_at(setup, facing, surface + past, offset).kind
+
+    if height_um == 0 or not left - 1.01 < meets < right + 1.01 { expect kind == :flaw }
+
+    is_on_far_side = F64(facing.sign) * (offset - (left + right) / 2.0) > 1.01
+    is_in_bead = left < meets < right and left < offset < right and past < F64(bead.height_mm)
+    if is_in_bead and is_on_far_side { expect kind == :shape }
+  }
 }
