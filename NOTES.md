@@ -24,8 +24,9 @@
   don't deflect it, and echoes from mode-converted waves aren't told apart.
 - An echo is the weld's shape if it's on the far side of a bead, from `tolerance_mm` past its middle to
   `tolerance_mm` past its edge, and comes between `tolerance_mm` before the bounce there and the bead's
-  height plus `tolerance_mm` after it. It's listed, and drawn where it folds to inside the wall, but
-  doesn't make its stretch suspect.
+  height plus `tolerance_mm` after it. The beam mustn't have met the surface more than `tolerance_mm`
+  short of the bead. It's listed, and drawn where it folds to inside the wall, but doesn't make its
+  stretch suspect.
 - A bead's height plus `tolerance_mm` has to be under half the wall.
 - A sample from before the wedge delay is listed as probe noise, where the beam enters the steel, and
   doesn't make its stretch suspect either.

@@ -40,7 +40,7 @@ weld's centerline, and negative to its left. Lengths have at most three decimal 
 | `wall_mm` | The wall's thickness |
 | `circumference_mm` | The way around the outside, in whole millimeters |
 | `outline` | The weld's left and right faces at each of several depths, from 0 to `wall_mm` |
-| `cap`, `root` | Each bead's edges and height. Leave out one that's ground flush |
+| `cap`, `root` | Each bead's edges and height. Leave out one that's ground flush, or give it a height of 0 |
 | `heat_affected_mm` | How far that zone reaches from each face (default 3) |
 | `tolerance_mm` | How far off an echo may plot and still belong to a face or a bead (default 1) |
 | `beam_angle_deg` | The beam's angle in the steel, from the surface's normal |
@@ -106,7 +106,8 @@ are gathered in `Results.keep_the_rules`, in src/inspection.stet, and `is_whole_
   for a side if the probe is on that side and faces the centerline. The rest of whether it saw the weld
   is only tested.
 - An echo is only put down to the weld's shape if the setup has a bead on a surface that's no farther
-  away than the bead's height plus `tolerance_mm`. That it's also on the bead's far side is only tested.
+  away than the bead's height plus `tolerance_mm`, and that height isn't 0. That the beam went into the
+  bead, and the echo is on its far side, is only tested.
 - The stretches go right around the pipe, with no gap or overlap.
 - Once its options are read, the program only exits with 0 if every stretch is clear. Then no finding is a
   likely flaw, and no shot had poor contact.

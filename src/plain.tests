@@ -70,7 +70,10 @@ fn is_in_bead(setup: Setup, shot: Shot, maybe: Bead?, past_surface: F64, at: Poi
   middle = (F64(bead.left_mm) + F64(bead.right_mm)) / 2.0
   half_width = (F64(bead.right_mm) - F64(bead.left_mm)) / 2.0
   past_middle = if shot.facing is :right { at.offset_mm - middle } else { middle - at.offset_mm }
-  -tolerance <= past_surface <= F64(bead.height_mm) + tolerance
+  meets_surface = past_middle - past_surface * setup.beam_angle_deg.to_radians().tan()
+  bead.height_mm > 0
+    and meets_surface > -half_width - tolerance
+    and -tolerance <= past_surface <= F64(bead.height_mm) + tolerance
     and tolerance < past_middle < half_width + tolerance
 }
 

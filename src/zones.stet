@@ -25,7 +25,18 @@ pub table Zone  | kind: Kind | title: Str {
 // Where a bead's own echo appears. The beam runs on into the bead instead of bouncing, and is sent
 // back by its far slope. So the echo seems to come from just after the bounce, past the bead's
 // middle. One from the near side or the middle is what a crack or a lack of fusion looks like.
-data BeadWindow { first_phase: u32, phase_count: u32, left_um: F32, right_um: F32 }
+// The defaults make a window that's empty.
+data BeadWindow {
+  first_phase: u32 = 0,
+  phase_count: u32 = 0,
+  left_um: F32 = 0.0,
+  right_um: F32 = 0.0,
+  // A beam that meets the surface short of the bead's near edge does bounce.
+  near_edge_um: F32 = 0.0,
+  surface_phase: u32 = 0,
+  // How far the beam goes along the pipe as its phase advances.
+  um_per_phase: F32 = 0.0,
+}
 
 // The joint's zones, as a probe that faces one way sees them.
 pub type ZoneMap {
@@ -75,21 +86,25 @@ fn bead_window(setup: Setup, bead: Bead?, surface_phase: u32, facing: Facing) ->
 
   claim result.is_near(setup, bead, if surface_phase == 0 { 0 } else { setup.wall_mm.units })
 
-  Bead { left_mm, right_mm, height_mm } = bead
-    else return BeadWindow { first_phase: 0, phase_count: 0, left_um: 0.0, right_um: 0.0 }
+  Bead { left_mm, right_mm, height_mm } = bead else return BeadWindow {}
+  if height_mm == 0 { return BeadWindow {} }
 
   tolerance = setup.tolerance_mm.units
   middle = (left_mm.units + right_mm.units) / 2
-  (left, right) = match facing {
-    :left => (left_mm.units - tolerance, middle - tolerance)
-    :right => (middle + tolerance, right_mm.units + tolerance)
+  (left, right, near_edge) = match facing {
+    :left => (left_mm.units - tolerance, middle - tolerance, right_mm.units + tolerance)
+    :right => (middle + tolerance, right_mm.units + tolerance, left_mm.units - tolerance)
   }
 
+  half_skip_um = F64(setup.wall_mm.units) * setup.beam_angle_deg.to_radians().tan()
   window = BeadWindow {
     first_phase: surface_phase -% phase_span(setup, tolerance),
     phase_count: phase_span(setup, height_mm.units + 2 * tolerance),
     left_um: F32(left),
     right_um: F32(right),
+    near_edge_um: F32(near_edge),
+    surface_phase,
+    um_per_phase: F32(half_skip_um / F64(inner_surface_phase)),
   }
 
   prove every phase: u32 {
@@ -126,7 +141,11 @@ fn phase_span(setup: Setup, height_um: Int) -> u32 {
 }
 
 inline fn BeadWindow.has(self, phase: u32, offset_um: F32) -> Bool {
-  (phase -% @first_phase < @phase_count) & (@left_um < offset_um) & (offset_um < @right_um)
+  since_surface_um = F32(i32.wrap(phase -% @surface_phase)) * @um_per_phase
+  (phase -% @first_phase < @phase_count)
+    & (@left_um < offset_um)
+    & (offset_um < @right_um)
+    & (since_surface_um < (offset_um - @near_edge_um).abs())
 }
 
 // A zone's position in Zone.all. Unlike a Zone, it fills a lane, so it can be chosen without a
