@@ -28,6 +28,15 @@ test "a short warning isn't painted over" {
   expect after_clear is some(rest) and rest.contains(`width="2.0" height="26.0" fill="#fdae61"`)
 }
 
+test "a short suspect stretch isn't painted over by the next warning" {
+  stretches: List<Stretch> = [
+    Stretch { from_mm: 0, to_mm: 1, status: :suspect },
+    Stretch { from_mm: 1, to_mm: 1000, status: :not_examined },
+  ]
+  (_, after_gray) = picture_of(example_setup(), [], stretches).cut_text(`fill="#555555"`)
+  expect after_gray is some(rest) and rest.contains(`width="2.0" height="26.0" fill="#d7191c"`)
+}
+
 test "no two statuses or kinds have the same color" {
   expect Set.of(Status.all.map(status => "{status_color(status)}")).size == Status.all.size
   expect Set.of(Kind.all.map(kind => "{kind_color(kind)}")).size == Kind.all.size
