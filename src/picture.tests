@@ -1,5 +1,6 @@
+import sim
 import ./coverage { Stretch }
-import ./fixtures { any_setup, example_setup, hit_at, totals_of }
+import ./fixtures { any_between, any_setup, example_setup, hit_at, totals_of }
 import ./locate { Hit }
 import ./tally { Totals }
 
@@ -35,6 +36,41 @@ test "a short suspect stretch isn't painted over by the next warning" {
   ]
   (_, after_gray) = picture_of(example_setup(), [], stretches).cut_text(`fill="#555555"`)
   expect after_gray is some(rest) and rest.contains(`width="2.0" height="26.0" fill="#d7191c"`)
+}
+
+// Returns where each of the band's rectangles begins and ends, and its status, as they're painted.
+fn band_of(image: Str) -> List<(F64, F64, Status)> {
+  image.lines().filter(line => line.contains(`height="26.0"`)).map(line => {
+    [_, x, _, _, _, width, _, _, _, color, _] = line.split('"').list() else panic("it's a rect")
+    (some(from), some(size)) = (x.to_float(), width.to_float()) else panic("they're numbers")
+    status = Status.all.first_where(it => status_color(it) == color) else panic("it's a status")
+    (from, from + size, status)
+  })
+}
+
+test "each warning has 2 pixels, in its own color or a graver one's" {
+  by_gravity: List<Status> = [
+    :clear,
+    :not_examined,
+    :poor_contact,
+    :suspect,
+    :suspect_and_poor_contact,
+  ]
+  var stretches = List<Stretch>()
+  for _ in 0..10 {
+    from_mm = stretches.last()?.to_mm else 0
+    to_mm = from_mm + any_between(1, 6)
+    stretches.push(Stretch { from_mm, to_mm, status: sim.one_of(Status.all) })
+  }
+
+  band = band_of(picture_of(example_setup(), [], stretches))
+  for stretch in stretches {
+    for pixels in [0.2, 1.0, 1.8] {
+      x = 60.0 + 0.84 * F64(stretch.from_mm) + pixels
+      (_, _, shown) = band.last_where(it => it.0 <= x < it.1) else panic("it's painted")
+      expect (by_gravity.find(shown) else 0) >= (by_gravity.find(stretch.status) else 0)
+    }
+  }
 }
 
 test "no two statuses or kinds have the same color" {
