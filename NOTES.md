@@ -47,5 +47,7 @@
   since the circumference is probably wrong.
 - The cross-section shows only samples above the level, and only near the weld. It counts those that
   are too far off to draw.
+- In the picture, a warning is at least 2 pixels wide. Where that makes them overlap, suspect is drawn
+  over poor contact, and both over not examined.
 - The scan format has no checksum, so a changed byte that leaves its field in range is taken as read.
 - An output can't overwrite an input.

@@ -29,6 +29,14 @@ table status_color(status: Status) -> Str {
   :not_examined             => "#555555"
 }
 
+table gravity(status: Status) -> Int {
+  :clear                    => 0
+  :not_examined             => 1
+  :poor_contact             => 2
+  :suspect                  => 3
+  :suspect_and_poor_contact => 4
+}
+
 // Converts micrometers in the cross-section to pixels.
 data Frame { view: View, left: F64, surface: F64, bottom: F64, scale: F64 }
 
@@ -165,11 +173,11 @@ fn echoes(results: Results, frame: Frame) -> Html {
   Html.join(parts)
 }
 
-// A warning is drawn at least 2 pixels wide, and over the clear stretches, so that it can't vanish.
+// A warning is drawn at least 2 pixels wide, so that it can only vanish under a graver one.
 fn unrolled(setup: Setup, results: Results, y: F64) -> Html {
   scale = plot_width / F64(setup.circumference_mm)
   var parts: List<Html> = [label(margin, y - 10.0, "Around the pipe (mm)", "start")]
-  for stretch in results.stretches.sorted_by(it => it.status is not :clear) {
+  for stretch in results.stretches.sorted_by(it => gravity(it.status)) {
     x = margin + F64(stretch.from_mm) * scale
     width = max(F64(stretch.to_mm - stretch.from_mm) * scale, 2.0)
     parts.push(rectangle(x, y, width, band_height, status_color(stretch.status)))
