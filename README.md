@@ -108,6 +108,8 @@ are gathered in `Results.keep_the_rules`, in src/inspection.stet, and `is_whole_
 - An echo is only put down to the weld's shape if the setup has a bead on a surface that's no farther
   away than the bead's height plus `tolerance_mm`, and that height isn't 0. That the beam went into the
   bead, and the echo is on its far side, is only tested.
+- An echo is only put down to probe noise if it's placed at the outer surface. That it came before the
+  wedge delay is only tested.
 - The stretches go right around the pipe, with no gap or overlap.
 - Once its options are read, the program only exits with 0 if every stretch is clear. Then no finding is a
   likely flaw, and no shot had poor contact.

@@ -24,8 +24,8 @@ pub spec fn Job.is_loud(self, trace: Trace, sample: Int) -> Bool {
   screen.is_loud(@locator.calibration, @locator.probe, trace.shot, trace.amplitudes, sample)
 }
 
-// There's an echo for each sample that's above the level, and no other, and only one by a bead is
-// put down to the weld's shape. Shots count from `first`.
+// There's an echo for each sample that's above the level, and no other, and only one by a bead or
+// at the probe's surface isn't a likely flaw. Shots count from `first`.
 pub spec fn Job.finds(self, traces: [Trace], echoes: [Echo], first: Int) -> Bool {
   (every echo in echoes {
     traces.get(echo.shot - first) is some(trace)

@@ -136,6 +136,7 @@ pub inline fn Beam.sample_near(self, offset_um: F32, count: Size) -> Size {
 pub inline fn Beam.fold(self, samples: [u16; lanes]) -> Positions {
   claim every depth in result.depth_um { depth <= @wall_um }
   claim every k in 0..lanes { result.depth_um[k] == depth_of(result.phase[k], @wall_um) }
+  claim every k in 0..lanes { result.path_um[k] > 0.0 or result.depth_um[k] == 0 }
   claim every k in 0..lanes {
     identical(result.path_um[k], @path_um(samples[k]))
       and identical(result.offset_um[k], @offset_um(@path_um(samples[k])))

@@ -60,7 +60,11 @@ pub spec fn Echo.is_from(self, shot: Int, sample: Int) -> Bool {
 }
 
 pub spec fn Echo.is_fairly_labeled(self, setup: Setup) -> Bool {
-  @kind is not :shape or zones.is_by_a_bead(setup, @depth_um)
+  match @kind {
+    :flaw => true
+    :shape => zones.is_by_a_bead(setup, @depth_um)
+    :probe => @depth_um == 0
+  }
 }
 
 // Its shot is numbered to follow this many.
@@ -169,7 +173,8 @@ pub simd fn Locator.locate(self, number: u32, shot: Shot, picks: Picks, edit hit
     and every i in 0..hits.count { hits.samples[i] == picks.samples[i] }
   claim if picks.is_in_order() { hits.is_in_order() and hits.goes_one_way() }
 
-  // No echo is put down to the weld's shape unless it's about as deep as a bead.
+  // No echo is put down to the weld's shape unless it's about as deep as a bead, or to the probe
+  // unless it's at the outer surface.
   claim every setup: Setup {
     if @is_of(setup) {
       every i in 0..hits.count { hits.echo(i).is_fairly_labeled(setup) }
@@ -200,6 +205,10 @@ pub simd fn Locator.locate(self, number: u32, shot: Shot, picks: Picks, edit hit
       if zones.kind_of(hits.zones[i]) is :shape { @may_excuse(hits.depths_um[i]) }
     }
 
+    invariant every i in 0..min(first, picks.count) {
+      if zones.kind_of(hits.zones[i]) is :probe { hits.depths_um[i] == 0 }
+    }
+
     samples = row_at(picks.samples, first, picks.count)
     amplitudes = row_at(picks.amplitudes, first, picks.count)
     at = sound.fold(samples)
@@ -208,6 +217,10 @@ pub simd fn Locator.locate(self, number: u32, shot: Shot, picks: Picks, edit hit
 
     prove every k in 0..lanes {
       if zones.kind_of(labels[k]) is :shape { @may_excuse(at.depth_um[k]) }
+    }
+
+    prove every k in 0..lanes {
+      if zones.kind_of(labels[k]) is :probe { at.depth_um[k] == 0 }
     }
 
     var kinds = [KindCode(0); lanes], depths_um = [i32(0); lanes], offsets_um = [i32(0); lanes]

@@ -182,6 +182,8 @@ pub inline fn ZoneMap.label(self, row: Positions) -> [ZoneCode; lanes] {
     if kind_of(result[k]) is :shape { @may_excuse(row.phase[k]) }
   }
 
+  claim every k in 0..lanes { (kind_of(result[k]) is :probe) == not (row.path_um[k] > 0.0) }
+
   var depths = [F32(0); lanes]
   for k in 0..lanes { depths[k] = F32(i32.wrap(row.depth_um[k])) }
   left = @left_face.at(depths)
@@ -192,6 +194,10 @@ pub inline fn ZoneMap.label(self, row: Positions) -> [ZoneCode; lanes] {
   for k in 0..lanes {
     invariant every done in 0..k {
       if kind_of(zones[done]) is :shape { @may_excuse(row.phase[done]) }
+    }
+
+    invariant every done in 0..k {
+      (kind_of(zones[done]) is :probe) == not (row.path_um[done] > 0.0)
     }
 
     invariant every later in k..lanes { zones[later] == Zone.parent.code() }
