@@ -57,6 +57,18 @@ pub fn inspect(job: Job, path: Path?, piece_size: Size = usual_piece_size) -> Re
     }
   }
 
+  // Standard input has no path to name it by.
+  claim every contents: List<u8> {
+    if succeeds and path is none {
+      (any io.stdin() returned input {
+        if io.holds(input.name, contents) { is_whole_scan(contents, job, result.traces) }
+      })
+        or any io.open_stdin() returned some(opened) {
+          if io.holds(opened.name, contents) { is_whole_scan(contents, job, result.traces) }
+        }
+    }
+  }
+
   file = if path is some(named) { io.open(named) } else { io.open_stdin() }
   var input = if file is some(opened) { opened.reader() } else { io.stdin() }
   inspect_input(job, file, edit input, piece_size)
