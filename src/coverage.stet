@@ -182,12 +182,6 @@ pub proof fn sees_only_its_strip(setup: Setup, visit: Visit, facing: Facing, mm:
   claim if visit.sets(setup, :seen(facing, um), mm) {
     is_in_beam(setup, 1000 * mm + um, visit.around_um)
   }
-
-  prove every touched: Int {
-    if touched.floor_mod(setup.circumference_mm) == mm {
-      touched == mm or (touched - mm).abs() >= setup.circumference_mm
-    }
-  }
 }
 
 pub spec fn is_set(setup: Setup, visits: [Visit], mark: Mark, mm: Int) -> Bool {

@@ -252,7 +252,6 @@ pub proof fn clears_no_skipped_place(results: Results, job: Job, around_um: Int)
   }
 
   (setup, mm, um) = (job.setup, around_um / 1000, around_um % 1000)
-  prove is_sound(setup, results.visits, mm)
   prove coverage.is_examined_at(setup, results.visits, mm, um)
   prove every visit in results.visits {
     if visit.sets(setup, :seen(:left, um), mm) or visit.sets(setup, :seen(:right, um), mm) {

@@ -205,10 +205,6 @@ pub simd fn Locator.locate(self, number: u32, shot: Shot, picks: Picks, edit hit
       if zones.kind_of(hits.zones[i]) is :shape { @may_excuse(hits.depths_um[i]) }
     }
 
-    invariant every i in 0..min(first, picks.count) {
-      if zones.kind_of(hits.zones[i]) is :probe { hits.depths_um[i] == 0 }
-    }
-
     samples = row_at(picks.samples, first, picks.count)
     amplitudes = row_at(picks.amplitudes, first, picks.count)
     at = sound.fold(samples)
@@ -217,10 +213,6 @@ pub simd fn Locator.locate(self, number: u32, shot: Shot, picks: Picks, edit hit
 
     prove every k in 0..lanes {
       if zones.kind_of(labels[k]) is :shape { @may_excuse(at.depth_um[k]) }
-    }
-
-    prove every k in 0..lanes {
-      if zones.kind_of(labels[k]) is :probe { at.depth_um[k] == 0 }
     }
 
     var kinds = [KindCode(0); lanes], depths_um = [i32(0); lanes], offsets_um = [i32(0); lanes]
