@@ -1,4 +1,3 @@
-import sim
 import ./coverage { Stretch }
 import ./fixtures { any_between, any_setup, example_setup, hit_at, totals_of }
 import ./locate { Hit }
@@ -48,7 +47,7 @@ fn band_of(image: Str) -> List<(F64, F64, Status)> {
   })
 }
 
-test "each warning has 2 pixels, in its own color or a graver one's" {
+test "each warning has 2 pixels, in its own color or a graver one's" (statuses: [Status; 10]) {
   by_gravity: List<Status> = [
     :clear,
     :not_examined,
@@ -57,10 +56,10 @@ test "each warning has 2 pixels, in its own color or a graver one's" {
     :suspect_and_poor_contact,
   ]
   var stretches = List<Stretch>()
-  for _ in 0..10 {
+  for status in statuses {
     from_mm = stretches.last()?.to_mm else 0
     to_mm = from_mm + any_between(1, 6)
-    stretches.push(Stretch { from_mm, to_mm, status: sim.one_of(Status.all) })
+    stretches.push(Stretch { from_mm, to_mm, status })
   }
 
   band = band_of(picture_of(example_setup(), [], stretches))

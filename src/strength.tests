@@ -46,23 +46,22 @@ test "the quiet limit is the last amplitude that isn't above the level" (is_extr
 }
 
 // This is about the harm: an echo that's off the scale mustn't be too weak to report.
-test "a setup is accepted only if the loudest sample is above the level at every distance" {
-  for _ in 0..20 {
-    (near, far) = (any_between(1, 65_535), any_between(1, 65_535))
-    highest = min(65_535_000 / max(near, far), 99_999)
-    level = ReportingLevel.units(sim.one_of([highest, highest + 1, any_between(1, 100_000)]))
-    source = example_json
-      .replace(`level_percent": 50`, "level_percent\": {level}")
-      .replace(`10, "amplitude": 16000`, "10, \"amplitude\": {near}")
-      .replace(`120, "amplitude": 2500`, "120, \"amplitude\": {far}")
-    accepted = setup.parse(source) catch _ {
-      expect F64(level) / 100.0 * F64(max(max(near, far), 8000)) > 65_534.0
-      continue
-    }
+test "in any setup that's accepted, the loudest sample is above the level" (is_at_limit: Bool) {
+  (near, far) = (any_between(1, 65_535), any_between(1, 65_535))
+  highest = min(65_535_000 / max(near, far), 99_999)
+  level =
+    ReportingLevel.units(if is_at_limit { highest + Sim.below(2) } else { any_between(1, 100_000) })
+  source = example_json
+    .replace(`level_percent": 50`, "level_percent\": {level}")
+    .replace(`10, "amplitude": 16000`, "10, \"amplitude\": {near}")
+    .replace(`120, "amplitude": 2500`, "120, \"amplitude\": {far}")
+  accepted = setup.parse(source) catch _ {
+    expect F64(level) / 100.0 * F64(max(max(near, far), 8000)) > 65_534.0
+    return
+  }
 
-    for path_um in [0, 40_000, 120_000, any_between(0, 130_000)] {
-      expect strength_at(accepted, path_um, u16.max_value()) > Calibration(accepted).reporting_level
-    }
+  for path_um in [0, 40_000, 120_000, any_between(0, 130_000)] {
+    expect strength_at(accepted, path_um, u16.max_value()) > Calibration(accepted).reporting_level
   }
 }
 

@@ -127,8 +127,10 @@ test "no place is excused from both sides, or in mid-wall" (down: u8, across: u8
 
 // This follows the beam to where it meets a surface, and then on to the echo. It's about the harm
 // too, so it leaves out echoes that are near enough to a bead's limits to be given the tolerance.
-test "an echo from past a surface is the weld's shape only if the beam went into a bead there" {
-  for _ in 0..100 {
+test "an echo from past a surface is the weld's shape only if the beam went into a bead there" (
+  facing: Facing,
+) {
+  for _ in 0..10 {
     (left_um, right_um) = (any_between(-6000, -500), any_between(500, 6000))
     height_um = any_between(0, 4000)
     bead = Bead {
@@ -139,7 +141,7 @@ test "an echo from past a surface is the weld's shape only if the beam went into
 
     angle = F64(any_between(35, 80))
     setup = Setup { ..example_setup(), beam_angle_deg: angle, cap: bead, root: bead }
-    (facing, surface) = (sim.one_of(Facing.all), sim.one_of([20.0, 40.0, 60.0]))
+    surface = sim.one_of([20.0, 40.0, 60.0])
     (left, right) = (F64(bead.left_mm), F64(bead.right_mm))
     meets = F64(Sim.below(24_000)) / 1000.0 - 12.0
     past = F64(Sim.below(5000)) / 1000.0
