@@ -5,7 +5,17 @@
   binary one of its own, and an instrument's export has to be converted to it.
 - **How much of the weld has to be swept before a stretch is clear?** The program asks for good
   contact, and for a beam through the weld from each side. It doesn't check that the probe's
-  standoffs sweep the weld's whole cross-section, which is left to the scan plan.
+  standoffs sweep the weld's whole cross-section, which is left to the scan plan. So one sample from
+  each side, at the near fusion face, is enough to clear a strip. The alternative is to ask for a
+  sample near every part of the outline, which needs the beam's spread and a largest step.
+- **Should a silent shot count?** One whose amplitudes are all 0, as from a dead channel, clears its
+  strip if the instrument says that contact was good. The alternative is a least noise level in the
+  setup.
+- **Where does the instrument's scale end?** The program takes it to be 65,535, and refuses a
+  reporting level that's off that scale. It can't tell if one that stops at 4,095 could never reach
+  the level. The alternative is to give the full scale in the setup.
+- **Should a scan have a checksum?** It has none, so damage that zeroes a flaw's samples makes its
+  stretch clear. Adding one would change the format.
 - **Does a good shot make up for a poor one at the same place?** Here it doesn't, since the poor
   one may have been the only one aimed at a flaw. Scan the stretch again, into a new file.
 
@@ -49,5 +59,5 @@
   are too far off to draw.
 - In the picture, a warning is at least 2 pixels wide. Where that makes them overlap, suspect is drawn
   over poor contact, and both over not examined.
-- The scan format has no checksum, so a changed byte that leaves its field in range is taken as read.
-- An output can't overwrite an input.
+- A changed byte in a scan that leaves its field in range is taken as read.
+- `--svg` and `--samples` can't overwrite an input. Where the shell sends the report isn't checked.
