@@ -1,0 +1,50 @@
+// The points on the weld's faces that the sound has to reach before a stretch is clear. The wall is
+// cut into equal layers, and each face has a point in the middle of each.
+import ./setup { Outline, OutlinePoint, Setup }
+
+const max_layers = 16
+
+pub type Face = left | right
+
+pub data CheckPoint { face: Face, depth_um: Int, offset_um: Int }
+
+fn layer_count(setup: Setup) -> Size {
+  // They're the fewest that are no thicker than the beam, unless that would be more than 16.
+  claim 1 <= result <= 16 and (result - 1) * setup.beam_width_mm.units < setup.wall_mm.units
+  claim result == 16 or result * setup.beam_width_mm.units >= setup.wall_mm.units
+
+  min(setup.wall_mm.units.ceil_div(setup.beam_width_mm.units), max_layers)
+}
+
+pub fn count(setup: Setup) -> Size { 2 * layer_count(setup) }
+
+// The left face's come first, and each face's go ever deeper. A point's number is its position
+// here.
+pub fn all(setup: Setup) -> List<CheckPoint> {
+  claim result.size == count(setup)
+
+  layers = layer_count(setup)
+  List.filled_by(2 * layers, number => {
+    face: Face = if number < layers { :left } else { :right }
+    scaled_depth = (2 * (number % layers) + 1) * setup.wall_mm.units
+    CheckPoint {
+      face,
+      depth_um: scaled_depth / (2 * layers),
+      // This takes the exact depth, since a face may be almost flat.
+      offset_um: face_offset_um(setup.outline, face, F64(scaled_depth) / F64(2 * layers)),
+    }
+  })
+}
+
+fn face_offset_um(outline: Outline, face: Face, depth_um: F64) -> Int {
+  next = outline.partition_point(it => F64(it.depth_mm.units) < depth_um)
+  (above, below) = (outline[next - 1], outline[next])
+  share = (depth_um - F64(above.depth_mm.units)) / F64(below.depth_mm.units - above.depth_mm.units)
+  offset_um =
+    F64(face.offset_um(above)) + share * F64(face.offset_um(below) - face.offset_um(above))
+  offset_um.round().to_int() else panic("it's between two of the outline's offsets")
+}
+
+fn Face.offset_um(self, point: OutlinePoint) -> Int {
+  if self is :left { point.left_mm.units } else { point.right_mm.units }
+}
