@@ -22,6 +22,7 @@ pub type Probe {
   path_um_per_ps: F64,
   trips_per_um: F64,
   offset_per_path: Sine,
+  depth_per_path: F32,
 }
   claim 0 <= @delay_ps <= 1_000_000_000 and 0.0 <= @path_um_per_ps <= 0.004
 
@@ -30,6 +31,7 @@ pub type Beam {
   pub readonly wall_um: u32,
   probe_um: F32,
   offset_per_path: F32,
+  depth_per_path: F32,
   first_path_um: F32,
   path_step_um: F32,
   // These two have 32 more bits of fraction, so that a long shot doesn't drift.
@@ -59,6 +61,7 @@ pub fn Probe.new(setup: Setup) -> Probe {
     path_um_per_ps: setup.velocity_m_s / 2e6,
     trips_per_um: angle.cos() / F64(2 * setup.wall_mm.units),
     offset_per_path: angle.sin(),
+    depth_per_path: F32(angle.cos()),
   }
 }
 
@@ -74,6 +77,7 @@ pub inline fn Probe.beam(self, shot: Shot) -> Beam {
     wall_um: @wall_um,
     probe_um: F32(shot.probe_um),
     offset_per_path: F32(@offset_per_path * F64(shot.facing.sign)),
+    depth_per_path: @depth_per_path,
     first_path_um: F32(first_path_um),
     path_step_um: F32(path_step_um),
     first_phase: fine_phase(first_path_um * @trips_per_um),
@@ -128,14 +132,63 @@ pub spec fn Beam.heads_right(self) -> Bool { @offset_per_path >= 0.0 }
 pub inline fn Beam.sample_near(self, offset_um: F32, count: Size) -> Size {
   require count > 0
 
-  path_um = (offset_um - @probe_um) / @offset_per_path
-  ((path_um - @first_path_um) / @path_step_um).to_int_clamped(0, count - 1)
+  @steps_to((offset_um - @probe_um) / @offset_per_path).to_int_clamped(0, count - 1)
+}
+
+// How far this length of path is past the first sample, counted in samples.
+inline fn Beam.steps_to(self, path_um: F32) -> F32 { (path_um - @first_path_um) / @path_step_um }
+
+// Returns exactly how many of the first `count` samples have no longer a path than this.
+pub inline fn Beam.samples_up_to(self, path_um: F32, count: u16) -> u16 {
+  claim result <= count
+
+  var found = u16((@steps_to(path_um) + 1.0).to_int_clamped(0, count))
+  while found > 0 and @path_um(found - 1) > path_um { found -= 1 }
+  while found < count and @path_um(found) <= path_um { found += 1 }
+  found
+}
+
+// A straight part of the zigzag. Its start is measured in depth, as if there had been no bounces.
+pub type Leg { start_um: F32, is_rising: Bool, pub readonly last_path_um: F32 }
+
+pub inline fn Beam.leg_of(self, sample: u16) -> Leg {
+  wall_um = F32(@wall_um)
+  bounces = (@path_um(sample) * @depth_per_path / wall_um).floor()
+  Leg {
+    start_um: bounces * wall_um,
+    is_rising: (bounces / 2.0).floor() * 2.0 < bounces,
+    last_path_um: (bounces + 1.0) * wall_um / @depth_per_path,
+  }
+}
+
+// Returns which of a leg's samples, from `first` to `last`, is nearest to each of a row of points.
+pub inline fn Beam.nearest_samples(
+  self,
+  leg: Leg,
+  first: u16,
+  last: u16,
+  depths_um: [F32; lanes],
+  offsets_um: [F32; lanes],
+) -> [u16; lanes] {
+  require first <= last
+
+  claim every sample in result { sample <= last }
+
+  var samples = [u16(0); lanes]
+  for k in 0..lanes {
+    down_um = leg.start_um + if leg.is_rising { F32(@wall_um) - depths_um[k] } else { depths_um[k] }
+    path_um = down_um * @depth_per_path + (offsets_um[k] - @probe_um) * @offset_per_path
+    samples[k] = u16((@steps_to(path_um) + 0.5).to_int_clamped(first, last))
+  }
+
+  samples
 }
 
 // Returns the positions of any of the shot's samples, given their numbers.
 pub inline fn Beam.fold(self, samples: [u16; lanes]) -> Positions {
   claim every depth in result.depth_um { depth <= @wall_um }
   claim every k in 0..lanes { result.depth_um[k] == depth_of(result.phase[k], @wall_um) }
+  claim every k in 0..lanes { result.depth_um[k] == @depth_um(samples[k]) }
   claim every k in 0..lanes { result.path_um[k] > 0.0 or result.depth_um[k] == 0 }
   claim every k in 0..lanes {
     identical(result.path_um[k], @path_um(samples[k]))
@@ -167,6 +220,10 @@ inline fn depth_at(phase: u32, wall_um: u32) -> u32 {
 
   from_outer_surface = min(phase, 0 -% phase)
   u32((u64(from_outer_surface) * u64(wall_um) + (1 << 30)) >> 31)
+}
+
+pub spec fn Beam.depth_um(self, sample: u16) -> Int {
+  depth_of(if @path_um(sample) > 0.0 { @phase(sample) } else { 0 }, @wall_um)
 }
 
 pub spec fn depth_of(phase: u32, wall_um: Int) -> Int {

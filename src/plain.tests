@@ -120,3 +120,16 @@ pub fn check_points(setup: Setup) -> List<(F64, F64)> {
   depths = List.filled_by(layers, layer => (F64(layer) + 0.5) * F64(setup.wall_mm) / F64(layers))
   [left, right].flat_map(face => depths.map(depth => (depth, interpolate(face, depth))))
 }
+
+// Returns whether the shot has a sample near each check point, if each limit is `slack_mm` looser.
+pub fn near_points(setup: Setup, shot: Shot, slack_mm: F64) -> List<Bool> {
+  last_path = F64(setup.reference_curve[setup.reference_curve.size - 1].path_mm)
+  radius = F64(setup.beam_width_mm) / 2.0 + slack_mm
+  samples = List
+    .filled_by(shot.sample_count, sample => path_mm(setup, shot, sample))
+    .filter(path => -slack_mm < path <= last_path + slack_mm)
+    .map(path => point(setup, shot, path))
+  check_points(setup).map(((depth, offset)) => {
+    samples.any(at => (at.depth_mm - depth).hypot(at.offset_mm - offset) <= radius)
+  })
+}
