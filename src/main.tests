@@ -166,6 +166,14 @@ test "a probe that's turned away from the weld doesn't stand in for its other si
   })
 }
 
+test "a weld that was scanned from just one standoff isn't clear" with scenarios {
+  one_standoff = quiet_shots().filter(it => it.0.probe_um.abs() == 32_000)
+  with_tool(() => {
+    result = run_command("setup -", input: scan_file(one_standoff))
+    expect result.exit_code == 1 and result.stdout.contains("   0  20  NOT EXAMINED\n")
+  })
+}
+
 test "a gap between two shots' strips isn't clear" with scenarios {
   with_tool(() => {
     write_file("narrow", small_pipe().replace(`"beam_width_mm": 4`, `"beam_width_mm": 3`))
