@@ -132,7 +132,7 @@ pub fn BatchBuilder.add(edit self, job: Job, shot: Shot, amplitudes: [u8]) {
 }
 
 // Leaves out what has no bearing on whether a shot sees the weld.
-fn aim_of(shot: Shot) -> Shot { Shot { ..shot, around_um: 0, contact_percent: 0 } }
+pub fn aim_of(shot: Shot) -> Shot { Shot { ..shot, around_um: 0, contact_percent: 0 } }
 
 // To a proof, this is none if the call doesn't return.
 fn sees_weld(locator: Locator, aim: Shot) -> Bool? { locator.sees_weld(aim) }

@@ -1,6 +1,7 @@
 // Puts together the batches of a scan. Unless the hits are to be listed, it keeps none of them, so
 // a scan can be far larger than memory.
 import ./batch { Batch, Job }
+import ./check_points
 import ./coverage { Coverage, Stretch, Visit, is_sound, strip_end, strip_start }
 import ./findings { Finding, Member, accounts_for, echoes_of }
 import ./hit_log { HitLog }
@@ -261,4 +262,26 @@ pub proof fn clears_no_skipped_place(results: Results, job: Job, around_um: Int)
     coverage.sees_only_its_strip(setup, visit, :left, mm, um)
     coverage.sees_only_its_strip(setup, visit, :right, mm, um)
   }
+}
+
+// So is this. At every place in a clear stretch, each check point was reached from each side, or
+// from one if that's enough.
+pub proof fn clears_no_unswept_place(results: Results, job: Job, around_um: Int, point: Int) {
+  require results.keep_the_rules(job), 0 <= around_um < job.setup.lap_um()
+  require is_cleared(results.stretches, around_um / 1000),
+    0 <= point < check_points.count(job.setup)
+
+  claim any trace in results.traces { is_heard_by(job, trace, around_um, point) }
+  claim job.setup.one_side_is_enough or every sign in [-1, 1] {
+    any trace in results.traces {
+      is_heard_by(job, trace, around_um, point) and sign * trace.shot.probe_um > 0
+    }
+  }
+}
+
+// The shot would have heard a flaw at this check point, this far around the pipe.
+spec fn is_heard_by(job: Job, trace: Trace, around_um: Int, point: Int) -> Bool {
+  coverage.is_in_beam(job.setup, around_um, trace.shot.around_um)
+    and trace.shot.contact_percent >= job.setup.min_contact_percent
+    and job.locator.has_sample_near(batch.aim_of(trace.shot), point)
 }

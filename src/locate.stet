@@ -1,6 +1,7 @@
 // Folds, corrects and labels the samples of a shot that are above the reporting level.
 import masks
 import ./beam { Beam, Probe, lanes }
+import ./reach { Targets }
 import ./scan { Shot }
 import ./screen { Picks }
 import ./setup { Setup }
@@ -134,12 +135,16 @@ fn Hits.make_room(edit self, count: Size) {
 pub type Locator {
   pub readonly probe: Probe,
   pub readonly calibration: Calibration,
+  pub readonly targets: Targets,
   leftward: ZoneMap,
   rightward: ZoneMap,
 }
 
 pub spec fn Locator.is_of(self, setup: Setup) -> Bool {
-  @probe.wall_um == setup.wall_mm.units and @leftward.is_of(setup) and @rightward.is_of(setup)
+  @probe.wall_um == setup.wall_mm.units
+    and @leftward.is_of(setup)
+    and @rightward.is_of(setup)
+    and @targets.is_of(setup)
 }
 
 // Some phase at this depth is in a bead's window.
@@ -158,6 +163,7 @@ pub fn Locator.new(setup: Setup) -> Locator {
   Locator {
     probe: Probe(setup),
     calibration: Calibration(setup),
+    targets: Targets(setup),
     leftward: ZoneMap(setup, :left),
     rightward: ZoneMap(setup, :right),
   }
@@ -275,6 +281,16 @@ inline fn row_at(items: [u16], first: Size, end: Size) -> [u16; lanes] {
 
   row
 }
+
+// The shot has a sample that's near the check point that has this number.
+pub spec fn Locator.has_sample_near(self, shot: Shot, point: Int) -> Bool {
+  beam_of(@probe, shot) is some(sound) and any sample: u16 {
+    sample < shot.sample_count and @targets.is_near(sound, sample, point)
+  }
+}
+
+// To a proof, this is none if the call doesn't return.
+fn beam_of(probe: Probe, shot: Shot) -> Beam? { probe.beam(shot) }
 
 // Returns whether the shot looked across the weld from its own side. That takes a sample from the
 // weld metal or its faces, at a distance that the reference curve covers.
