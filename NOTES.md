@@ -3,11 +3,6 @@
 ## Open questions
 - **Which instrument's files should be read?** SPEC.md names no format, so the program has a small
   binary one of its own, and an instrument's export has to be converted to it.
-- **How much of the weld has to be swept before a stretch is clear?** The program asks for good
-  contact, and for a beam through the weld from each side. It doesn't check that the probe's
-  standoffs sweep the weld's whole cross-section, which is left to the scan plan. So one sample from
-  each side, at the near fusion face, is enough to clear a strip. The alternative is to ask for a
-  sample near every part of the outline, which needs the beam's spread and a largest step.
 - **Should a silent shot count?** One whose amplitudes are all 0, as from a dead channel, clears its
   strip if the instrument says that contact was good. The alternative is a least noise level in the
   setup.
@@ -28,6 +23,8 @@
 6. An echo is only put down to the weld's shape where a bead could have made it, and it never
    hides a likely flaw beside it.
 7. A scan that's malformed or cut short gets an error, and never a report.
+8. No stretch is clear unless every check point was reached all along it, from each side that's
+   needed, by shots that had good contact.
 
 ## Other rules
 - The beam runs along the pipe, and bounces between two flat, parallel surfaces. The beads

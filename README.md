@@ -31,6 +31,20 @@ The report ends like this:
 with its finding's number. The scan may be `-`, for standard input. The exit code is 0 if the whole
 weld is clear, 1 if it isn't, 2 for bad input, and 3 if output couldn't be written.
 
+## When a stretch is clear
+The wall is cut into the fewest equal layers that are no thicker than `beam_width_mm`, but into 16 at
+most. At each layer's middle depth, the outline's left face and right face each have a *check point*.
+**Only these points are checked, and not all the metal between them.**
+
+A shot *reaches* a check point if it has good contact, looks across the weld from its own side, and has a
+sample within half of `beam_width_mm` of the point, on the cross-section. That sample must come after
+the wedge delay, and no farther than the reference curve's last point. Within 0.01 mm of these limits, it
+may go either way.
+
+A millimeter is only clear if, for every check point, all of it lies in the strips of shots that reach
+that point from the left, and likewise from the right. With `one_side_is_enough`, either side will do,
+at each point and each place. Otherwise it's NOT EXAMINED, unless it's SUSPECT or has POOR CONTACT.
+
 ## The setup file
 See examples/setup.json. Depths are from the outer surface. Offsets are along the pipe from the
 weld's centerline, and negative to its left. Lengths have at most three decimal places.
@@ -101,10 +115,13 @@ are gathered in `Results.keep_the_rules`, in src/inspection.stet, and `is_whole_
   their positions and strengths, is only tested.
 - No stretch is clear if it overlaps the strip of a shot with poor contact, or of one that has a sample in
   a likely flaw.
-- Any other millimeter is clear exactly if every part of it is in the strip of a shot from each side that
-  had good contact and saw the weld. With `one_side_is_enough`, either side will do. A shot only counts
-  for a side if the probe is on that side and faces the centerline. The rest of whether it saw the weld
-  is only tested.
+- Any other millimeter is clear exactly if, for each check point, every part of it is in the strip of a
+  shot from each side that had good contact and was found to reach that point. With `one_side_is_enough`,
+  either side will do. There are two check points for each layer, and as many layers as is said above.
+- A shot is only found to reach a check point if the probe is on its side and faces the centerline, and it
+  has a sample that's near enough, after the wedge delay and on the reference curve. That goes by the
+  positions that the program calculates. Where the check points are, that no such sample is missed, and
+  the rest of whether a shot looks across the weld, are only tested.
 - An echo is only put down to the weld's shape if the setup has a bead on a surface that's no farther
   away than the bead's height plus `tolerance_mm`, and that height isn't 0. That the beam went into the
   bead, and the echo is on its far side, is only tested.

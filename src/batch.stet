@@ -4,6 +4,7 @@ part proofs/batch
 
 import ./coverage { Outcome, Visit }
 import ./locate { Echo, Hits, Locator }
+import ./reach { PointSet }
 import ./scan { Shot, Trace }
 import ./screen { Picks, Screen }
 import ./setup { Setup }
@@ -56,8 +57,16 @@ pub spec fn Job.is_visit_of(self, visit: Visit, shot: Shot) -> Bool {
   visit.around_um == shot.around_um
     and visit.facing == shot.facing
     and visit.contact_percent == shot.contact_percent
-    and sees_weld(@locator, aim_of(shot)) == visit.outcome.saw_weld
-    and if visit.outcome.saw_weld { shot.faces_centerline() }
+    and @sweeps(aim_of(shot), visit.outcome.points)
+}
+
+// These are the points that the locator gives for this aim, and each has a sample near it.
+pub spec fn Job.sweeps(self, aim: Shot, points: PointSet) -> Bool {
+  points_swept(@locator, aim) == points and every point in 0..64 {
+    if has_bit(points, point) {
+      aim.faces_centerline() and @locator.has_sample_near(aim, point)
+    }
+  }
 }
 
 pub spec fn has_flaw(echoes: [Echo], shot: Int) -> Bool {
@@ -86,12 +95,12 @@ pub type BatchBuilder {
   screen: Screen = Screen(),
   picks: Picks = Picks {},
   hits: Hits = Hits {},
-  // The last shot's aim, and whether it saw the weld.
-  last: (Shot, Bool)? = none,
+  // The last shot's aim, and the check points that it swept.
+  last: (Shot, PointSet)? = none,
 }
   claim @batch.tally.is_open()
   claim @screen.suits(@batch.job.locator.calibration, @batch.job.locator.probe)
-  claim if @last is some((aim, saw_weld)) { sees_weld(@batch.job.locator, aim) == saw_weld }
+  claim if @last is some((aim, points)) { @batch.job.sweeps(aim, points) }
 
 pub fn BatchBuilder.new(job: Job) -> BatchBuilder {
   claim identical(result.batch.job, job) and result.batch.traces == []
@@ -113,14 +122,14 @@ pub fn BatchBuilder.add(edit self, job: Job, shot: Shot, amplitudes: [u8]) {
     and visit.contact_percent == shot.contact_percent
 
   locator = job.locator
-  saw_weld = @recall_sees_weld(locator, aim_of(shot))
+  points = @recall_points(job, aim_of(shot))
   number = u32(@batch.visits.size)
   @screen.pick(locator.calibration, locator.probe, shot, amplitudes, edit @picks)
   locator.locate(number, shot, @picks, edit @hits)
 
   spec (trace, echoes) = (Trace { shot, amplitudes }, @batch.tally.echoes())
   saw_flaw = @batch.tally.add(shot, @hits)
-  visit = Visit(shot, Outcome { saw_weld, saw_flaw })
+  visit = Visit(shot, Outcome { points, saw_flaw })
   proof finds_the_picks(job, trace, @picks, @hits)
   prove saw_flaw == has_flaw(@hits.echoes(), number)
 
@@ -131,23 +140,23 @@ pub fn BatchBuilder.add(edit self, job: Job, shot: Shot, amplitudes: [u8]) {
   @batch.sample_count += shot.sample_count
 }
 
-// Leaves out what has no bearing on whether a shot sees the weld.
+// Leaves out what has no bearing on which check points a shot sweeps.
 pub fn aim_of(shot: Shot) -> Shot { Shot { ..shot, around_um: 0, contact_percent: 0 } }
 
 // To a proof, this is none if the call doesn't return.
-fn sees_weld(locator: Locator, aim: Shot) -> Bool? { locator.sees_weld(aim) }
+fn points_swept(locator: Locator, aim: Shot) -> PointSet? { locator.points_swept(aim) }
 
 // A probe that's run around the pipe has the same aim shot after shot.
-fn BatchBuilder.recall_sees_weld(edit self, locator: Locator, aim: Shot) -> Bool {
-  proved require identical(locator, @batch.job.locator)
+fn BatchBuilder.recall_points(edit self, job: Job, aim: Shot) -> PointSet {
+  proved require identical(job, @batch.job)
 
-  claim sees_weld(locator, aim) == result and identical(@batch, old @batch)
+  claim job.sweeps(aim, result) and identical(@batch, old @batch)
 
-  if @last is some((last_aim, saw_weld)) and last_aim == aim { return saw_weld }
+  if @last is some((last_aim, points)) and last_aim == aim { return points }
 
-  saw_weld = locator.sees_weld(aim)
-  @last = (aim, saw_weld)
-  saw_weld
+  points = job.locator.points_swept(aim)
+  @last = (aim, points)
+  points
 }
 
 pub fn BatchBuilder.finish(take self) -> Batch {

@@ -14,5 +14,6 @@ test "a shot that misses the weld isn't taken for the one before it" {
     builder.add(job, shot, List.filled(2 * Int(shot.sample_count), u8(0)))
   }
 
-  expect builder.finish().visits.map(it => it.outcome.saw_weld) == [true, true, false, false, true]
+  swept: PointSet = 0b10000_11000
+  expect builder.finish().visits.map(it => it.outcome.points) == [swept, swept, 0, 0, swept]
 }

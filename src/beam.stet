@@ -178,7 +178,10 @@ pub inline fn Beam.nearest_samples(
   for k in 0..lanes {
     down_um = leg.start_um + if leg.is_rising { F32(@wall_um) - depths_um[k] } else { depths_um[k] }
     path_um = down_um * @depth_per_path + (offsets_um[k] - @probe_um) * @offset_per_path
-    samples[k] = u16((@steps_to(path_um) + 0.5).to_int_clamped(first, last))
+
+    // Vectors can only convert a float between limits that are constant.
+    nearest = u16((@steps_to(path_um) + 0.5).to_int_clamped(0, u16.max_value()))
+    samples[k] = nearest.clamp(first, last)
   }
 
   samples

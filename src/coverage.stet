@@ -1,5 +1,8 @@
 // Keeps track of what's known about each millimeter around the pipe. A shot stands for a strip
 // that's as wide as the beam and centered on the probe.
+import masks
+import ./check_points
+import ./reach { PointSet }
 import ./scan { Facing, Shot }
 import ./setup { Setup }
 
@@ -14,8 +17,8 @@ pub table Status           | title: Str {
 // From the start of millimeter `from_mm` up to the start of `to_mm`.
 pub data Stretch { from_mm: Int, to_mm: Int, status: Status }
 
-// What a shot's samples showed.
-pub data Outcome { saw_weld: Bool, saw_flaw: Bool }
+// What a shot's samples showed. It only reaches its `points` if its contact was good.
+pub data Outcome { points: PointSet, saw_flaw: Bool }
 
 // All that coverage needs to know about a shot.
 pub data Visit { around_um: u32, facing: Facing, contact_percent: u8, outcome: Outcome }
@@ -59,37 +62,42 @@ fn Gap.narrow(edit self, from_um: Int, to_um: Int) {
   }
 }
 
-pub data Marks {
-  has_flaw: Bool = false,
-  has_poor_contact: Bool = false,
-  unseen_facing_left: Gap = Gap {},
-  unseen_facing_right: Gap = Gap {},
-}
+// What's left to examine of one check point, in one millimeter.
+pub data Gaps { facing_left: Gap = Gap {}, facing_right: Gap = Gap {} }
+
+// `unseen` has an item for each check point.
+pub data Marks { has_flaw: Bool = false, has_poor_contact: Bool = false, unseen: List<Gaps> }
 
 pub type Coverage { pub readonly marks: List<Marks> } where marks.size > 0
 
 pub fn Coverage.new(setup: Setup) -> Coverage {
-  claim result.marks.size == setup.circumference_mm
+  claim result.fits(setup)
   claim result.follows_from(setup, [])
 
-  Coverage { marks: List.filled(setup.circumference_mm, Marks {}) }
+  unmarked = Marks { unseen: List.filled(check_points.count(setup), Gaps {}) }
+  Coverage { marks: List.filled(setup.circumference_mm, unmarked) }
+}
+
+pub spec fn Coverage.fits(self, setup: Setup) -> Bool {
+  @marks.size == setup.circumference_mm
+    and every marks in @marks { marks.unseen.size == check_points.count(setup) }
 }
 
 // A warning covers every millimeter that the strip touches. But only the part that's in the strip
 // counts as seen.
 pub fn Coverage.record(edit self, setup: Setup, visit: Visit) {
-  claim @marks.size == old @marks.size
+  proved require @fits(setup)
+
+  claim @fits(setup)
   claim @has_warnings_of(setup, visit)
 
   // No later shot takes a warning away.
   claim every mm, before in old @marks { keeps_warnings(before, @marks[mm]) }
 
   // Nothing else sets a mark, or takes one away.
-  claim if @marks.size == setup.circumference_mm {
-    every mm, before in old @marks {
-      every mark: Mark {
-        @marks[mm].has(mark) == (before.has(mark) or visit.sets(setup, mark, mm))
-      }
+  claim every mm, before in old @marks {
+    every mark: Mark {
+      @marks[mm].has(mark) == (before.has(mark) or visit.sets(setup, mark, mm))
     }
   }
 
@@ -98,6 +106,7 @@ pub fn Coverage.record(edit self, setup: Setup, visit: Visit) {
   is_poor = visit.contact_percent < setup.min_contact_percent
 
   for mm in from_um.floor_div(1000)..to_um.ceil_div(1000) {
+    invariant @fits(setup)
     invariant every at, before in old @marks {
       every mark: Mark {
         @marks[at].has(mark)
@@ -110,15 +119,49 @@ pub fn Coverage.record(edit self, setup: Setup, visit: Visit) {
     edit marks = @marks[mm.floor_mod(@marks.size)]
     if is_poor { marks.has_poor_contact = true }
     if visit.outcome.saw_flaw { marks.has_flaw = true }
-    if visit.outcome.saw_weld and not is_poor {
-      edit gap = if visit.facing is :left {
-        marks.unseen_facing_left
-      } else {
-        marks.unseen_facing_right
-      }
-
-      gap.narrow(from_um - 1000 * mm, to_um - 1000 * mm)
+    if not is_poor {
+      marks.see(visit.facing, visit.outcome.points, from_um - 1000 * mm, to_um - 1000 * mm)
     }
+  }
+}
+
+// Takes a strip away from the gaps of these check points.
+fn Marks.see(edit self, facing: Facing, points: PointSet, from_um: Int, to_um: Int) {
+  proved require from_um < 1000 and to_um > 0 and to_um - from_um >= 1000
+
+  claim @unseen.size == old @unseen.size
+  claim every mark: Mark {
+    @has(mark)
+      == ((old self).has(mark)
+        or mark is :seen(side, point, um)
+          and side == facing
+          and has_bit(points, point)
+          and 0 <= um < 1000
+          and from_um <= um < to_um)
+  }
+
+  var rest = points
+  while rest != 0 {
+    invariant @unseen.size == old @unseen.size
+    invariant every point in 0..64 {
+      if has_bit(rest, point) { has_bit(points, point) }
+    }
+
+    invariant every mark: Mark {
+      @has(mark)
+        == ((old self).has(mark)
+          or mark is :seen(side, point, um)
+            and side == facing
+            and has_bit(points, point)
+            and not has_bit(rest, point)
+            and 0 <= um < 1000
+            and from_um <= um < to_um)
+    }
+
+    edit gaps = @unseen[masks.first_set_bit(rest)]
+    edit gap = if facing is :left { gaps.facing_left } else { gaps.facing_right }
+    gap.narrow(from_um, to_um)
+    rest = masks.clear_first_set_bit(rest)
   }
 }
 
@@ -131,8 +174,8 @@ pub spec fn strip_end(setup: Setup, around_um: Int) -> Int {
   (around_um + setup.beam_width_mm.units.ceil_div(2)).ceil_div(1000)
 }
 
-// Each of a millimeter's micrometers is seen by itself.
-pub spec type Mark = flaw | poor_contact | seen(facing: Facing, um: Int)
+// Each check point is seen by itself, and so is each of a millimeter's micrometers.
+pub spec type Mark = flaw | poor_contact | seen(facing: Facing, point: Int, um: Int)
 
 spec fn Gap.has(self, um: Int) -> Bool { @from_um <= um < @to_um }
 
@@ -140,13 +183,16 @@ pub spec fn Marks.has(self, mark: Mark) -> Bool {
   match mark {
     :flaw => @has_flaw
     :poor_contact => @has_poor_contact
-    :seen(:left, um) => 0 <= um < 1000 and not @unseen_facing_left.has(um)
-    :seen(:right, um) => 0 <= um < 1000 and not @unseen_facing_right.has(um)
+    :seen(facing, point, um) => @unseen.get(point) is some(gaps) and gaps.is_seen_at(facing, um)
   }
 }
 
-spec fn Marks.is_examined_at(self, um: Int, one_side_is_enough: Bool) -> Bool {
-  (left, right) = (@has(:seen(:left, um)), @has(:seen(:right, um)))
+spec fn Gaps.is_seen_at(self, facing: Facing, um: Int) -> Bool {
+  0 <= um < 1000 and not if facing is :left { @facing_left.has(um) } else { @facing_right.has(um) }
+}
+
+spec fn Gaps.is_examined_at(self, um: Int, one_side_is_enough: Bool) -> Bool {
+  (left, right) = (@is_seen_at(:left, um), @is_seen_at(:right, um))
   if one_side_is_enough { left or right } else { left and right }
 }
 
@@ -157,7 +203,7 @@ pub spec fn Visit.earns(self, setup: Setup, mark: Mark, mm: Int) -> Bool {
   match mark {
     :flaw => @outcome.saw_flaw
     :poor_contact => not has_good_contact
-    :seen(facing, um) => @outcome.saw_weld
+    :seen(facing, point, um) => has_bit(@outcome.points, point)
       and has_good_contact
       and facing == @facing
       and 0 <= um < 1000
@@ -178,8 +224,15 @@ pub spec fn is_in_beam(setup: Setup, a_um: Int, b_um: Int) -> Bool {
   2 * min(apart_um, setup.lap_um() - apart_um) <= setup.beam_width_mm.units
 }
 
-pub proof fn sees_only_its_strip(setup: Setup, visit: Visit, facing: Facing, mm: Int, um: Int) {
-  claim if visit.sets(setup, :seen(facing, um), mm) {
+pub proof fn sees_only_its_strip(
+  setup: Setup,
+  visit: Visit,
+  facing: Facing,
+  point: Int,
+  mm: Int,
+  um: Int,
+) {
+  claim if visit.sets(setup, :seen(facing, point, um), mm) {
     is_in_beam(setup, 1000 * mm + um, visit.around_um)
   }
 }
@@ -195,18 +248,40 @@ pub spec fn Coverage.follows_from(self, setup: Setup, visits: [Visit]) -> Bool {
   }
 }
 
-// No shot warns against this millimeter, and all of it was examined from as many sides as the setup
-// asks.
+// No shot warns against this millimeter, and each check point was reached all along it, from as
+// many sides as the setup asks.
 pub spec fn is_sound(setup: Setup, visits: [Visit], mm: Int) -> Bool {
   not is_set(setup, visits, :flaw, mm)
     and not is_set(setup, visits, :poor_contact, mm)
-    and every um in 0..1000 { is_examined_at(setup, visits, mm, um) }
+    and every point in 0..check_points.count(setup) {
+      every um in 0..1000 { is_examined_at(setup, visits, point, mm, um) }
+    }
 }
 
-pub spec fn is_examined_at(setup: Setup, visits: [Visit], mm: Int, um: Int) -> Bool {
-  left = is_set(setup, visits, :seen(:left, um), mm)
-  right = is_set(setup, visits, :seen(:right, um), mm)
+pub spec fn is_examined_at(setup: Setup, visits: [Visit], point: Int, mm: Int, um: Int) -> Bool {
+  left = is_set(setup, visits, :seen(:left, point, um), mm)
+  right = is_set(setup, visits, :seen(:right, point, um), mm)
   if setup.one_side_is_enough { left or right } else { left and right }
+}
+
+pub proof fn is_clear_if_sound(coverage: Coverage, setup: Setup, visits: [Visit], mm: Int) {
+  require coverage.fits(setup), coverage.follows_from(setup, visits), 0 <= mm < coverage.marks.size
+
+  claim (coverage.marks[mm].status(setup.one_side_is_enough) is :clear)
+    == is_sound(setup, visits, mm)
+
+  marks = coverage.marks[mm]
+  prove marks.has(:flaw) == is_set(setup, visits, :flaw, mm)
+  prove marks.has(:poor_contact) == is_set(setup, visits, :poor_contact, mm)
+  prove every point, gaps in marks.unseen {
+    every um in 0..1000 {
+      gaps.is_examined_at(um, setup.one_side_is_enough)
+        == is_examined_at(setup, visits, point, mm, um)
+    }
+  } by {
+    prove marks.has(:seen(:left, point, um)) == is_set(setup, visits, :seen(:left, point, um), mm)
+    prove marks.has(:seen(:right, point, um)) == is_set(setup, visits, :seen(:right, point, um), mm)
+  }
 }
 
 pub spec fn Coverage.at(self, mm: Int) -> Marks { @marks[mm.floor_mod(@marks.size)] }
@@ -223,12 +298,12 @@ pub spec fn keeps_warnings(before: Marks, after: Marks) -> Bool {
     and (after.has_flaw or not before.has_flaw)
 }
 
-// A bead's echo can mask a flaw on the weld's far side, so both sides are needed unless the
-// inspector says otherwise.
 pub fn Marks.status(self, one_side_is_enough: Bool) -> Status {
   claim if result is :clear { not @has_flaw and not @has_poor_contact }
   claim if not @has_flaw and not @has_poor_contact {
-    (result is :clear) == every um in 0..1000 { @is_examined_at(um, one_side_is_enough) }
+    (result is :clear) == every gaps in @unseen {
+      every um in 0..1000 { gaps.is_examined_at(um, one_side_is_enough) }
+    }
   }
 
   // Each warning is shown, whatever the other marks are.
@@ -241,7 +316,15 @@ pub fn Marks.status(self, one_side_is_enough: Bool) -> Status {
 
   if @has_poor_contact { return :poor_contact }
 
-  (left, right) = (@unseen_facing_left, @unseen_facing_right)
+  if @unseen.all(gaps => gaps.is_examined(one_side_is_enough)) { :clear } else { :not_examined }
+}
+
+// A bead's echo can mask a flaw on the weld's far side, so both sides are needed unless the
+// inspector says otherwise.
+fn Gaps.is_examined(self, one_side_is_enough: Bool) -> Bool {
+  claim result == every um in 0..1000 { @is_examined_at(um, one_side_is_enough) }
+
+  (left, right) = (@facing_left, @facing_right)
   is_examined = if one_side_is_enough {
     left.overlap(right).is_closed()
   } else {
@@ -253,7 +336,7 @@ pub fn Marks.status(self, one_side_is_enough: Bool) -> Status {
     == (@is_examined_at(min(left.from_um, 999), one_side_is_enough)
       and @is_examined_at(min(right.from_um, 999), one_side_is_enough))
 
-  if is_examined { :clear } else { :not_examined }
+  is_examined
 }
 
 // Divides the whole way around into stretches, starting at the datum.

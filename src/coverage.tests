@@ -2,7 +2,8 @@ import ./fixtures { example_setup, example_shot }
 import ./scan { Facing, Shot }
 import ./setup { Mm }
 
-const quiet = Outcome { saw_weld: true, saw_flaw: false }
+// It sweeps all ten of the example's check points.
+const quiet = Outcome { points: 0b11111_11111, saw_flaw: false }
 
 fn small_pipe() -> Setup { Setup { ..example_setup(), circumference_mm: 20 } }
 
@@ -50,8 +51,27 @@ test "strips that meet leave no gap, but a micrometer between them does" {
 
 test "a shot that misses the weld clears nothing" {
   var coverage = Coverage(small_pipe())
-  coverage.record(small_pipe(), Visit(shot_at(10_000), Outcome { ..quiet, saw_weld: false }))
+  coverage.record(small_pipe(), Visit(shot_at(10_000), Outcome { ..quiet, points: 0 }))
   expect coverage.summary(true) == "0-20 not_examined"
+}
+
+test "each check point needs strips all along a millimeter, which may be from either side" {
+  point = each(0..10)
+  var coverage = Coverage(small_pipe())
+  (just_it, the_rest) = (
+    Outcome { ..quiet, points: 1 << point },
+    Outcome { ..quiet, points: quiet.points ^ (1 << point) },
+  )
+  for facing in Facing.all {
+    for around_um in [6000, 10_000] {
+      coverage.record(small_pipe(), Visit(shot_at(around_um, facing), the_rest))
+    }
+  }
+
+  coverage.record(small_pipe(), Visit(shot_at(4500, :left), just_it))
+  coverage.record(small_pipe(), Visit(shot_at(8500, :right), just_it))
+  expect coverage.summary() == "0-20 not_examined"
+  expect coverage.summary(true) == "0-4 not_examined, 4-10 clear, 10-20 not_examined"
 }
 
 test "contact at the minimum is good, and below it spoils the strip, even across the datum" {
@@ -85,7 +105,8 @@ test "each millimeter's status follows from the shots near it" (
   var coverage = Coverage(setup)
   for (place, facing, quality) in shots {
     shot = shot_at(100 * place, facing, if quality is :poor { 10 } else { 90 })
-    outcome = Outcome { saw_weld: quality is not :missed, saw_flaw: quality is :flawed }
+    points: PointSet = if quality is :missed { 0 } else { (1 << check_points.count(setup)) - 1 }
+    outcome = Outcome { points, saw_flaw: quality is :flawed }
     coverage.record(setup, Visit(shot, outcome))
   }
 

@@ -23,7 +23,7 @@ pub type Inspection {
   visits: ProofOnly<List<Visit>> = proof_only([]),
 }
   claim identical(@setup, @job.setup) and @tally.scope == scope_of(@setup, @job.plan)
-  claim @coverage.marks.size == @setup.circumference_mm
+  claim @coverage.fits(@setup)
   claim every visit in @visits { @coverage.has_warnings_of(@setup, visit) }
   claim @coverage.follows_from(@setup, @visits)
   claim @shot_count == @traces.size
@@ -74,8 +74,7 @@ pub fn Inspection.add(edit self, take next: Batch) {
 
   for done, visit in next.visits {
     invariant @visits == old @visits + next.visits[..done]
-    invariant @coverage.marks.size == @setup.circumference_mm
-      and @coverage.follows_from(@setup, @visits)
+    invariant @coverage.fits(@setup) and @coverage.follows_from(@setup, @visits)
     invariant every it in @visits { @coverage.has_warnings_of(@setup, it) }
 
     @coverage.record(@setup, visit)
@@ -93,7 +92,7 @@ pub fn Inspection.finish(take self) -> Results {
   claim result.traces == old @traces and result.shot_count == result.traces.size
   claim result.keep_the_rules(old @job)
 
-  spec (job, echoes) = (@job, @tally.echoes())
+  spec (job, echoes, covered) = (@job, @tally.echoes(), @coverage)
   Totals { findings, section, logs, members } = (take @tally).finish()
   results = Results {
     shot_count: @shot_count,
@@ -131,6 +130,12 @@ pub fn Inspection.finish(take self) -> Results {
   }
 
   prove results.never_clear_a_flaw(job.setup)
+  prove every mm in 0..job.setup.circumference_mm {
+    is_cleared(results.stretches, mm) == is_sound(job.setup, results.visits, mm)
+  } by {
+    coverage.is_clear_if_sound(covered, job.setup, results.visits, mm)
+  }
+
   prove results.clear_just_what_is_sound(job)
   prove results.go_right_around(job.setup)
   results
@@ -177,8 +182,8 @@ spec fn Results.never_clear_a_flaw(self, setup: Setup) -> Bool {
   }
 }
 
-// A millimeter is clear exactly if no shot warns against it, and it was examined from both sides,
-// or from one if the setup allows that.
+// A millimeter is clear exactly if no shot warns against it, and each check point was reached from
+// both sides, or from one if the setup allows that.
 spec fn Results.clear_just_what_is_sound(self, job: Job) -> Bool {
   job.records(@traces, echoes_of(@members), @visits, 0)
     and every mm in 0..job.setup.circumference_mm {
@@ -252,16 +257,7 @@ pub proof fn clears_no_skipped_place(results: Results, job: Job, around_um: Int)
     }
   }
 
-  (setup, mm, um) = (job.setup, around_um / 1000, around_um % 1000)
-  prove coverage.is_examined_at(setup, results.visits, mm, um)
-  prove every visit in results.visits {
-    if visit.sets(setup, :seen(:left, um), mm) or visit.sets(setup, :seen(:right, um), mm) {
-      coverage.is_in_beam(setup, around_um, visit.around_um)
-    }
-  } by {
-    coverage.sees_only_its_strip(setup, visit, :left, mm, um)
-    coverage.sees_only_its_strip(setup, visit, :right, mm, um)
-  }
+  clears_no_unswept_place(results, job, around_um, 0)
 }
 
 // So is this. At every place in a clear stretch, each check point was reached from each side, or
@@ -276,6 +272,19 @@ pub proof fn clears_no_unswept_place(results: Results, job: Job, around_um: Int,
     any trace in results.traces {
       is_heard_by(job, trace, around_um, point) and sign * trace.shot.probe_um > 0
     }
+  }
+
+  (setup, mm, um) = (job.setup, around_um / 1000, around_um % 1000)
+  prove coverage.is_examined_at(setup, results.visits, point, mm, um)
+  prove every i, visit in results.visits {
+    every facing: Facing {
+      if visit.sets(setup, :seen(facing, point, um), mm) {
+        is_heard_by(job, results.traces[i], around_um, point)
+          and facing.sign * results.traces[i].shot.probe_um < 0
+      }
+    }
+  } by {
+    coverage.sees_only_its_strip(setup, visit, facing, point, mm, um)
   }
 }
 

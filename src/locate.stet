@@ -1,7 +1,7 @@
 // Folds, corrects and labels the samples of a shot that are above the reporting level.
 import masks
 import ./beam { Beam, Probe, lanes }
-import ./reach { Targets }
+import ./reach { PointSet, Targets }
 import ./scan { Shot }
 import ./screen { Picks }
 import ./setup { Setup }
@@ -282,6 +282,16 @@ inline fn row_at(items: [u16], first: Size, end: Size) -> [u16; lanes] {
   row
 }
 
+// Returns the check points that the shot has a sample near, or none of them unless it sees the
+// weld.
+pub fn Locator.points_swept(self, shot: Shot) -> PointSet {
+  claim every point in 0..64 {
+    if has_bit(result, point) { shot.faces_centerline() and @has_sample_near(shot, point) }
+  }
+
+  if @sees_weld(shot) { @targets.near(@probe.beam(shot), shot.sample_count) } else { 0 }
+}
+
 // The shot has a sample that's near the check point that has this number.
 pub spec fn Locator.has_sample_near(self, shot: Shot, point: Int) -> Bool {
   beam_of(@probe, shot) is some(sound) and any sample: u16 {
@@ -294,7 +304,7 @@ fn beam_of(probe: Probe, shot: Shot) -> Beam? { probe.beam(shot) }
 
 // Returns whether the shot looked across the weld from its own side. That takes a sample from the
 // weld metal or its faces, at a distance that the reference curve covers.
-pub simd fn Locator.sees_weld(self, shot: Shot) -> Bool {
+simd fn Locator.sees_weld(self, shot: Shot) -> Bool {
   claim if result { shot.faces_centerline() }
 
   sound = @probe.beam(shot)

@@ -81,6 +81,15 @@ test "a probe on the weld only looks across it from before the centerline" {
   expect shots.map(shot => sees_weld(example_setup(), shot)) == [true, false, false]
 }
 
+// Its last sample is 1.7 mm from check point 3, but 1.1 mm outside the face.
+test "a shot that stops short of the weld sweeps no check point, however near it comes" {
+  shot = Shot { ..example_shot(), sample_count: 365 }
+  locator = Locator(example_setup())
+  expect locator.targets.near(locator.probe.beam(shot), shot.sample_count) == 1 << 3
+  expect locator.points_swept(shot) == 0
+  expect locator.points_swept(Shot { ..shot, sample_count: 367 }) == 1 << 3
+}
+
 test "the hits are the plain version's" (is_extreme: Bool) {
   setup = any_setup(is_extreme)
   shot = any_shot(is_extreme, max_samples: 70)

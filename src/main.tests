@@ -14,20 +14,26 @@ fn with_tool(scene: fn()) {
   scenarios.run(main, autostart: false, files: [("setup", small_pipe())], scene)
 }
 
-// Shots 0 to 4 face left and 5 to 9 face right, each from 32 mm away, at 2, 6, 10, 14 and 18 mm
-// around. They sample every 0.81 mm of path.
-fn quiet_shots() -> List<(Shot, List<u16>)> {
+// Shots 0 to 4 face left and 5 to 9 face right, each at 2, 6, 10, 14 and 18 mm around. They sample
+// every 0.81 mm of path.
+fn lap_each_side(standoff_mm: Int, sample_count: Size) -> List<(Shot, List<u16>)> {
   Facing.all.flat_map(facing => List.filled_by(5, i => {
     shot = Shot {
       ..example_shot(),
       around_um: 2000 + 4000 * i,
-      probe_um: -32_000 * facing.sign,
+      probe_um: -1000 * standoff_mm * facing.sign,
       facing,
       interval_ps: 500_000,
     }
 
-    (shot, List.filled(60, u16(100)))
+    (shot, List.filled(sample_count, u16(100)))
   }))
+}
+
+// The first ten are from 32 mm away, and the rest sweep the weld from other standoffs.
+fn quiet_shots() -> List<(Shot, List<u16>)> {
+  lap_each_side(32, 60)
+    + [14, 19, 24, 29, 37, 42, 47, 52, 57].flat_map(mm => lap_each_side(mm, 100))
 }
 
 // A root echo from the left, a flaw on the right-hand face, and one shot with poor contact.
@@ -55,8 +61,8 @@ test "a sound weld is clear" with scenarios {
 
 test "a flaw, a root echo and poor contact are each reported" with scenarios {
   expected = """
-    Shots: 10
-    Samples: 600
+    Shots: 100
+    Samples: 9,600
     Above 50.0% of the reference: 3
 
     Cross-section (mm), from offset -26 to 26
@@ -133,9 +139,11 @@ test "a flaw isn't hidden by a far louder root echo in the next sample" with sce
 
 test "probe noise is listed and drawn, but doesn't make its stretch suspect" with scenarios {
   var shots = quiet_shots()
-  shots[5].0.start_ps = 4_000_000
-  shots[5].0.probe_um = -20_000
-  shots[5].1[0] = 60_000
+  var noisy = copy shots[5]
+  noisy.0.start_ps = 4_000_000
+  noisy.0.probe_um = -20_000
+  noisy.1[0] = 60_000
+  shots.push(noisy)
   with_tool(() => {
     result = run_command("setup -", input: scan_file(shots))
     expect result.exit_code == 0 and result.stdout.contains("1  probe noise  wedge")
@@ -144,8 +152,8 @@ test "probe noise is listed and drawn, but doesn't make its stretch suspect" wit
 }
 
 test "a weld that was scanned from one side is only clear if the setup allows it" with scenarios {
-  first = each(0, 5)
-  one_side = scan_file(quiet_shots()[first..first + 5])
+  facing = each(Facing.all)
+  one_side = scan_file(quiet_shots().filter(it => it.0.facing == facing))
   with_tool(() => {
     result = run_command("setup -", input: one_side)
     expect result.exit_code == 1 and result.stdout.contains("   0  20  NOT EXAMINED\n")
@@ -159,7 +167,10 @@ test "a weld that was scanned from one side is only clear if the setup allows it
 // From there, the first samples are within the tolerance of the right-hand face.
 test "a probe that's turned away from the weld doesn't stand in for its other side" with scenarios {
   var shots = quiet_shots()
-  for edit shot in shots[5..] { shot.0.probe_um = 11_500 }
+  for edit shot in shots {
+    if shot.0.facing is :right { shot.0.probe_um = 11_500 }
+  }
+
   with_tool(() => {
     result = run_command("setup -", input: scan_file(shots))
     expect result.exit_code == 1 and result.stdout.contains("   0  20  NOT EXAMINED\n")

@@ -4,6 +4,7 @@
 import ./beam { Probe, lanes }
 import ./findings { Finding, Span }
 import ./locate { Hit }
+import ./reach { PointSet, Targets }
 import ./scan { Shot }
 import ./section { Layout, Spot }
 import ./setup { Mm, Setup }
@@ -56,6 +57,12 @@ pub fn sees_weld(setup: Setup, shot: Shot) -> Bool {
   last_path_um = F32(setup.reference_curve[setup.reference_curve.size - 1].path_mm.units)
   locate_all(setup, 0, shot, List.filled(shot.sample_count, u16(0)))
     .any(((hit, path_um)) => hit.zone is :weld_body | :fusion_face and path_um <= last_path_um)
+}
+
+// reach.tests compares `near` with trying every sample.
+pub fn points_swept(setup: Setup, shot: Shot) -> PointSet {
+  if not sees_weld(setup, shot) { return 0 }
+  Targets(setup).near(Probe(setup).beam(shot), shot.sample_count)
 }
 
 type Axis = kind | around | depth | offset

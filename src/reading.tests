@@ -54,7 +54,7 @@ fn expect_models_results(results: Results, shots: [(Shot, List<u16>)]) {
     located = model.shot_hits(setup, u32(number), shot, amplitudes)
     saw_flaw = located.any(hit => hit.zone.kind is :flaw)
     coverage.record(setup, Visit(shot, Outcome {
-      saw_weld: model.sees_weld(setup, shot),
+      points: model.points_swept(setup, shot),
       saw_flaw,
     }))
 
