@@ -45,6 +45,11 @@ A millimeter is only clear if, for every check point, all of it lies in the stri
 that point from the left, and likewise from the right. With `one_side_is_enough`, either side will do,
 at each point and each place. Otherwise it's NOT EXAMINED, unless it's SUSPECT or has POOR CONTACT.
 
+Above the verdict, the report lists any check points that no shot in the whole scan reached, so that you
+know what to scan again. "From the left" means that the probe is left of the centerline.
+
+    Never reached from the left: the right face at 2.0, 6.0 mm deep.
+
 ## The setup file
 See examples/setup.json. Depths are from the outer surface. Offsets are along the pipe from the
 weld's centerline, and negative to its left. Lengths have at most three decimal places.
@@ -122,6 +127,8 @@ are gathered in `Results.keep_the_rules`, in src/inspection.stet, and `is_whole_
   has a sample that's near enough, after the wedge delay and on the reference curve. That goes by the
   positions that the program calculates. Where the check points are, that no such sample is missed, and
   the rest of whether a shot looks across the weld, are only tested.
+- A check point counts as never reached from a side exactly if no shot from there had good contact and was
+  found to reach it.
 - An echo is only put down to the weld's shape if the setup has a bead on a surface that's no farther
   away than the bead's height plus `tolerance_mm`, and that height isn't 0. That the beam went into the
   bead, and the echo is on its far side, is only tested.

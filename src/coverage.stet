@@ -35,6 +35,40 @@ pub fn Visit.new(shot: Shot, outcome: Outcome) -> Visit {
   }
 }
 
+// The check points that some shot reached, anywhere around the pipe.
+pub data Reached { from_left: PointSet = 0, from_right: PointSet = 0 }
+
+pub fn Reached.add(edit self, setup: Setup, visit: Visit) {
+  claim every facing: Facing {
+    every point in 0..64 {
+      @has(facing, point) == ((old self).has(facing, point) or visit.reaches(setup, facing, point))
+    }
+  }
+
+  if visit.contact_percent < setup.min_contact_percent { return }
+  edit points = if visit.facing is :right { @from_left } else { @from_right }
+  points |= visit.outcome.points
+}
+
+// A probe that faces right is left of the centerline, if it reaches anything.
+pub spec fn Reached.has(self, facing: Facing, point: Int) -> Bool {
+  has_bit(if facing is :right { @from_left } else { @from_right }, point)
+}
+
+pub spec fn Visit.reaches(self, setup: Setup, facing: Facing, point: Int) -> Bool {
+  @contact_percent >= setup.min_contact_percent
+    and @facing == facing
+    and has_bit(@outcome.points, point)
+}
+
+pub spec fn Reached.follows_from(self, setup: Setup, visits: [Visit]) -> Bool {
+  every facing: Facing {
+    every point in 0..64 {
+      @has(facing, point) == any visit in visits { visit.reaches(setup, facing, point) }
+    }
+  }
+}
+
 type UmInMm = u16 where it <= 1000
 
 // The part of a millimeter that no shot has examined. A strip is at least a millimeter wide, so it
@@ -198,14 +232,11 @@ spec fn Gaps.is_examined_at(self, um: Int, one_side_is_enough: Bool) -> Bool {
 
 // Whether a shot calls for this mark on one of its strip's millimeters.
 pub spec fn Visit.earns(self, setup: Setup, mark: Mark, mm: Int) -> Bool {
-  has_good_contact = @contact_percent >= setup.min_contact_percent
   width_um = setup.beam_width_mm.units
   match mark {
     :flaw => @outcome.saw_flaw
-    :poor_contact => not has_good_contact
-    :seen(facing, point, um) => has_bit(@outcome.points, point)
-      and has_good_contact
-      and facing == @facing
+    :poor_contact => @contact_percent < setup.min_contact_percent
+    :seen(facing, point, um) => @reaches(setup, facing, point)
       and 0 <= um < 1000
       and -width_um <= 2 * (1000 * mm + um - @around_um) < width_um
   }

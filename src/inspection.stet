@@ -2,7 +2,7 @@
 // a scan can be far larger than memory.
 import ./batch { Batch, Job }
 import ./check_points
-import ./coverage { Coverage, Stretch, Visit, is_sound, strip_end, strip_start }
+import ./coverage { Coverage, Reached, Stretch, Visit, is_sound, strip_end, strip_start }
 import ./findings { Finding, Member, accounts_for, echoes_of }
 import ./hit_log { HitLog }
 import ./scan { Facing, Trace }
@@ -13,6 +13,7 @@ import ./tally { Tally, Totals, logged, scope_of }
 pub type Inspection {
   setup: Setup,
   coverage: Coverage,
+  reached: Reached = Reached {},
   tally: Tally,
   pub readonly shot_count: Size = 0,
   sample_count: Size = 0,
@@ -25,7 +26,7 @@ pub type Inspection {
   claim identical(@setup, @job.setup) and @tally.scope == scope_of(@setup, @job.plan)
   claim @coverage.fits(@setup)
   claim every visit in @visits { @coverage.has_warnings_of(@setup, visit) }
-  claim @coverage.follows_from(@setup, @visits)
+  claim @coverage.follows_from(@setup, @visits) and @reached.follows_from(@setup, @visits)
   claim @shot_count == @traces.size
   claim if @is_all_one_job {
     @job.finds(@traces, @tally.echoes(), 0) and @job.records(@traces, @tally.echoes(), @visits, 0)
@@ -39,6 +40,7 @@ pub data Results {
   section: Section,
   logs: List<HitLog>,
   stretches: List<Stretch>,
+  reached: Reached = Reached {},
   // The shots, what was recorded of each, and each hit with its finding.
   traces: ProofOnly<List<Trace>> = proof_only([]),
   visits: ProofOnly<List<Visit>> = proof_only([]),
@@ -75,9 +77,11 @@ pub fn Inspection.add(edit self, take next: Batch) {
   for done, visit in next.visits {
     invariant @visits == old @visits + next.visits[..done]
     invariant @coverage.fits(@setup) and @coverage.follows_from(@setup, @visits)
+    invariant @reached.follows_from(@setup, @visits)
     invariant every it in @visits { @coverage.has_warnings_of(@setup, it) }
 
     @coverage.record(@setup, visit)
+    @reached.add(@setup, visit)
     @visits = proof_only(@visits + [visit])
   }
 
@@ -101,6 +105,7 @@ pub fn Inspection.finish(take self) -> Results {
     section,
     logs,
     stretches: @coverage.stretches(@setup.one_side_is_enough),
+    reached: @reached,
     traces: @traces,
     visits: @visits,
     members,
@@ -149,6 +154,7 @@ pub spec fn Results.keep_the_rules(self, job: Job) -> Bool {
     and @never_clear_a_flaw(job.setup)
     and @clear_just_what_is_sound(job)
     and @go_right_around(job.setup)
+    and @reached.follows_from(job.setup, @visits)
 }
 
 // Each sample that's above the level is in exactly one finding, which is of its kind, covers it and

@@ -177,11 +177,21 @@ test "a probe that's turned away from the weld doesn't stand in for its other si
   })
 }
 
+// From 32 mm, the beam passes 1.96 mm from the near face's check point at 14 mm.
 test "a weld that was scanned from just one standoff isn't clear" with scenarios {
   one_standoff = quiet_shots().filter(it => it.0.probe_um.abs() == 32_000)
   with_tool(() => {
     result = run_command("setup -", input: scan_file(one_standoff))
     expect result.exit_code == 1 and result.stdout.contains("   0  20  NOT EXAMINED\n")
+    expect result.stdout.ends_with("""
+
+      Never reached from the left: the left face at 2.0, 6.0, 10.0 mm deep.
+      Never reached from the left: the right face at 2.0, 6.0, 10.0, 14.0 mm deep.
+      Never reached from the right: the left face at 2.0, 6.0, 10.0, 14.0 mm deep.
+      Never reached from the right: the right face at 2.0, 6.0, 10.0 mm deep.
+      NOT CLEAR: 0 mm suspect, 0 mm with poor contact, 20 mm not examined.
+
+      """)
   })
 }
 
@@ -314,4 +324,114 @@ test "--svg saves a picture, but not over the samples" with scenarios {
     expect run_command("setup scan --svg out --samples ./out")
       == refusal("--svg and --samples name the same file")
   })
+}
+
+// A 12 mm wall, 8 mm around, with check points at depths of 2, 6 and 10 mm.
+fn thin_pipe(one_side_is_enough: Bool = true, last_path_mm: Int = 40) -> Text {
+  """
+    \{"wall_mm": 12, "circumference_mm": 8, "beam_angle_deg": 45, "beam_width_mm": 4,
+     "outline": [\{"depth_mm": 0, "left_mm": -7, "right_mm": 7},
+                 \{"depth_mm": 12, "left_mm": -1, "right_mm": 1}],
+     "reference_curve": [\{"path_mm": 10, "amplitude": 40000},
+                         \{"path_mm": {last_path_mm}, "amplitude": 40000}],
+     "reporting_level_percent": 50, "min_contact_percent": 60,
+     "one_side_is_enough": {one_side_is_enough}}
+    """
+}
+
+// Between them, these three standoffs reach all of the thin pipe's check points.
+const near_um = 14_080
+const middle_um = 22_016
+const far_um = 27_904
+
+// Two shots from each of these offsets, which go right around the thin pipe.
+fn thin_laps(probes_um: [Int]) -> List<(Shot, List<u16>)> {
+  probes_um.flat_map(probe_um => [2144, 6144].map(around_um => {
+    shot = Shot {
+      around_um,
+      probe_um,
+      facing: if probe_um > 0 { :left } else { :right },
+      contact_percent: 100,
+      start_ps: 0,
+      interval_ps: 327_680,
+      sample_count: 64,
+    }
+
+    (shot, List.filled(64, u16(8224)))
+  }))
+}
+
+// `ending` is all of the report after the heading of its stretches.
+fn expect_ending(setup_json: Str, shots: [(Shot, List<u16>)], exit_code: u8, ending: Str) {
+  scenarios.run(main, autostart: false, files: [("setup", setup_json)], () => {
+    result = run_command("setup -", input: scan_file(shots))
+    expect result.exit_code == exit_code and result.stderr == ""
+    expect result.stdout.starts_with("Shots: {shots.size}\nSamples: {64 * shots.size}\n")
+    expect result.stdout.cut_text("from  to  status\n").1 == "{ending}\n"
+  })
+}
+
+const all_clear = "   0   8  clear\n\nCLEAR all the way around."
+
+fn none_examined(lines: [Str]) -> Text {
+  verdict = "NOT CLEAR: 0 mm suspect, 0 mm with poor contact, 8 mm not examined."
+  "   0   8  NOT EXAMINED\n\n{lines.join("\n")}\n{verdict}"
+}
+
+test "the check points that one standoff can't reach are listed" with scenarios {
+  expect_ending(thin_pipe(), thin_laps([near_um]), 1, none_examined([
+    "Never reached from either side: the right face at 2.0, 6.0 mm deep.",
+  ]))
+}
+
+test "a point that's reached only part of the way around isn't listed" with scenarios {
+  expect_ending(thin_pipe(), thin_laps([near_um, middle_um, far_um])[..5], 1, """
+       0   1  NOT EXAMINED
+       1   4  clear
+       4   8  NOT EXAMINED
+
+    NOT CLEAR: 0 mm suspect, 0 mm with poor contact, 5 mm not examined.
+    """)
+}
+
+test "a sample beyond the reference curve reaches nothing" with scenarios {
+  shots = thin_laps([near_um, middle_um, far_um])
+  expect_ending(thin_pipe(last_path_mm: 28), shots, 1, none_examined([
+    "Never reached from either side: the left face at 2.0 mm deep.",
+    "Never reached from either side: the right face at 2.0 mm deep.",
+  ]))
+}
+
+test "each side has to reach every check point" with scenarios {
+  strict = thin_pipe(one_side_is_enough: false)
+  expect_ending(strict, thin_laps([near_um, middle_um]), 1, none_examined([
+    "Never reached from the left: the left face at 2.0, 6.0, 10.0 mm deep.",
+    "Never reached from the left: the right face at 2.0, 6.0, 10.0 mm deep.",
+    "Never reached from the right: the right face at 2.0 mm deep.",
+  ]))
+
+  shots = thin_laps([near_um, middle_um, far_um, -near_um, -middle_um, -far_um])
+  expect_ending(strict, shots[..10], 1, none_examined([
+    "Never reached from the left: the left face at 2.0 mm deep.",
+  ]))
+  expect_ending(strict, shots, 0, all_clear)
+}
+
+test "if one side is enough, the two can share the check points" with scenarios {
+  expect_ending(thin_pipe(), thin_laps([near_um, -near_um]), 0, all_clear)
+}
+
+test "a shot with poor contact reaches nothing, and warnings come first" with scenarios {
+  var shots = thin_laps([near_um, middle_um, far_um])
+  shots[0].1[32] = 31_354
+  shots[3].0.contact_percent = 59
+  expect_ending(thin_pipe(), [0, 1, 3, 4].map(i => shots[i]), 1, """
+       0   1  SUSPECT, and poor contact
+       1   4  SUSPECT
+       4   5  SUSPECT, and poor contact
+       5   8  POOR CONTACT
+
+    Never reached from either side: the right face at 6.0 mm deep.
+    NOT CLEAR: 5 mm suspect, 5 mm with poor contact, 0 mm not examined.
+    """)
 }

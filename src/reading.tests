@@ -1,6 +1,6 @@
 import sim
 import system { FakeDisk }
-import ./coverage { Coverage, Outcome, Visit }
+import ./coverage { Coverage, Outcome, Reached, Visit }
 import ./fixtures { any_between, example_setup, example_shot, full_plan, scan_file, shot_header }
 import ./locate { Hit, Locator }
 import ./model
@@ -49,22 +49,20 @@ fn any_shots() -> List<(Shot, List<u16>)> {
 
 fn expect_models_results(results: Results, shots: [(Shot, List<u16>)]) {
   setup = small_pipe()
-  var hits = List<Hit>(), coverage = Coverage(setup)
+  var hits = List<Hit>(), coverage = Coverage(setup), reached = Reached {}
   for number, (shot, amplitudes) in shots {
     located = model.shot_hits(setup, u32(number), shot, amplitudes)
     saw_flaw = located.any(hit => hit.zone.kind is :flaw)
-    coverage.record(setup, Visit(shot, Outcome {
-      points: model.points_swept(setup, shot),
-      saw_flaw,
-    }))
-
+    visit = Visit(shot, Outcome { points: model.points_swept(setup, shot), saw_flaw })
+    coverage.record(setup, visit)
+    reached.add(setup, visit)
     hits.append(located)
   }
 
   found = model.gather(hits, setup)
   expect results.shot_count == shots.size and results.sample_count == shots.sum(it => it.1.size)
   expect results.findings == found.map(it => it.0)
-  expect results.stretches == coverage.stretches(false)
+  expect results.stretches == coverage.stretches(false) and results.reached == reached
   expect results.section.sketch_spots() == model.sketch_spots(results.section.sketch, found)
   expect results.section.picture is some(grid)
     and results.section.picture_kinds() == model.picture_kinds(grid, found)

@@ -1,8 +1,10 @@
 // Writes the results as text for the inspector.
 import unicode
-import ./coverage { Stretch }
+import ./check_points { Face }
+import ./coverage { Reached, Stretch }
 import ./findings { Finding, Span }
 import ./inspection { Results }
+import ./reach { PointSet }
 import ./setup { Mm, Setup }
 import ./sketch
 
@@ -14,7 +16,7 @@ pub fn text(setup: Setup, results: Results) -> Text {
     sketch.draw(setup, results.section),
     findings_table(results.findings),
     stretches_table(results.stretches),
-    "{verdict(results)}\n",
+    "{never_reached(setup, results.reached)}{verdict(results)}\n",
   ]
   sections.join("\n")
 }
@@ -56,6 +58,32 @@ fn stretches_table(stretches: [Stretch]) -> Text {
   var rows: List<List<Text>> = [["from", "to", "status"]]
   for it in stretches { rows.push(["{it.from_mm}", "{it.to_mm}", it.status.title]) }
   "Around the pipe (mm)\n{unicode.format_table(rows, [:right, :right, :left])}"
+}
+
+// Has a line for each side and face that has check points that no shot reached.
+fn never_reached(setup: Setup, reached: Reached) -> Text {
+  sides: List<(Str, PointSet)> = if setup.one_side_is_enough {
+    [("either side", reached.from_left | reached.from_right)]
+  } else {
+    [("the left", reached.from_left), ("the right", reached.from_right)]
+  }
+
+  var lines = ""
+  for (side, points) in sides {
+    for face in Face.all {
+      var depths = List<Text>()
+      for number, point in check_points.all(setup) {
+        if point.face == face and (points >> number) & 1 == 0 {
+          depths.push(tenths(point.depth_um))
+        }
+      }
+
+      if depths.is_empty() { continue }
+      lines.add("Never reached from {side}: the {face.name} face at {depths.join(", ")} mm deep.\n")
+    }
+  }
+
+  lines
 }
 
 pub fn verdict(results: Results) -> Text {

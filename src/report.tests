@@ -1,5 +1,6 @@
 import ./coverage { Status }
 import ./fixtures { example_setup, hit_at, totals_of }
+import ./setup { OutlinePoint }
 
 fn last_words(text: Str) -> List<Text> {
   text.lines()[2..].map(line => copy line.words().last() else "")
@@ -21,4 +22,27 @@ test "every stretch has a row, which only says clear if it is" {
   for i, row in rows {
     expect row.lower_ascii().contains("clear") == (stretches[i].status is :clear)
   }
+}
+
+// Bits 0 to 4 are the left face's points, from the outer surface in.
+test "points that were never reached are listed by side, and then by face" {
+  reached = Reached { from_left: 0b11100_01111, from_right: 0b10110_11111 }
+  expect never_reached(example_setup(), reached) == """
+    Never reached from the left: the left face at 18.0 mm deep.
+    Never reached from the left: the right face at 2.0, 6.0 mm deep.
+    Never reached from the right: the right face at 2.0, 14.0 mm deep.
+
+    """
+  expect never_reached(Setup { ..example_setup(), one_side_is_enough: true }, reached)
+    == "Never reached from either side: the right face at 2.0 mm deep.\n"
+}
+
+// The depths are 1.25 and 3.75 mm, and then just under those.
+test "a check point's depth is rounded half up, and only once" {
+  (wall_um, depths) = each((5000, "1.3, 3.8"), (4999, "1.2, 3.7"))
+  outline =
+    [0, wall_um].map(um => OutlinePoint { depth_mm: Mm.units(um), left_mm: -1, right_mm: 1 })
+  setup = Setup { ..example_setup(), wall_mm: Mm.units(wall_um), outline, cap: none, root: none }
+  expect never_reached(setup, Reached { from_left: 0b1111, from_right: 0b1100 })
+    == "Never reached from the right: the left face at {depths} mm deep.\n"
 }
