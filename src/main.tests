@@ -435,3 +435,28 @@ test "a shot with poor contact reaches nothing, and warnings come first" with sc
     NOT CLEAR: 5 mm suspect, 5 mm with poor contact, 0 mm not examined.
     """)
 }
+
+fn silenced(shots: [(Shot, List<u16>)]) -> List<(Shot, List<u16>)> {
+  shots.map(((shot, amplitudes)) => (shot, List.filled(amplitudes.size, u16(0))))
+}
+
+test "a dead channel clears nothing" with scenarios {
+  with_tool(() => {
+    result = run_command("setup -", input: scan_file(silenced(quiet_shots())))
+    expect result.exit_code == 1 and result.stdout.contains("   0  20  NOT EXAMINED\n")
+  })
+}
+
+test "a silent shot reaches nothing" with scenarios {
+  shots = thin_laps([near_um]) + silenced(thin_laps([middle_um])) + thin_laps([far_um])
+  expect_ending(thin_pipe(), shots, 1, none_examined([
+    "Never reached from either side: the right face at 6.0 mm deep.",
+  ]))
+}
+
+test "one sample above 0 is enough, and a silent shot spoils no strip" with scenarios {
+  var faint = silenced(thin_laps([far_um]))
+  for edit shot in faint { shot.1[63] = 1 }
+  shots = thin_laps([near_um, middle_um]) + faint + silenced(thin_laps([middle_um])[..1])
+  expect_ending(thin_pipe(), shots, 0, all_clear)
+}
