@@ -298,5 +298,6 @@ pub proof fn clears_no_unswept_place(results: Results, job: Job, around_um: Int,
 spec fn is_heard_by(job: Job, trace: Trace, around_um: Int, point: Int) -> Bool {
   coverage.is_in_beam(job.setup, around_um, trace.shot.around_um)
     and trace.shot.contact_percent >= job.setup.min_contact_percent
+    and not trace.is_silent()
     and job.locator.has_sample_near(batch.aim_of(trace.shot), point)
 }

@@ -1,6 +1,6 @@
 import sim
 import ./batch { BatchBuilder }
-import ./fixtures { amplitude_bytes, example_setup, example_shot, full_plan }
+import ./fixtures { amplitude_bytes, any_between, example_setup, example_shot, full_plan }
 import ./model
 import ./plain
 import ./scan { Shot }
@@ -28,7 +28,7 @@ fn any_small_job(one_side_is_enough: Bool) -> Setup {
 data Pulse { shot: Shot, amplitudes: List<u16>, surely: List<Bool>, maybe: List<Bool> }
 
 // Draws laps of the pipe that sweep the weld from each side, but for some laps and shots that are
-// left out or have poor contact. Every strip begins and ends at a half millimeter.
+// left out, are silent or have poor contact. Every strip begins and ends at a half millimeter.
 fn any_sweep(setup: Setup) -> List<Pulse> {
   width_um = setup.beam_width_mm.units
   odds = sim.one_of([2, 8, 40])
@@ -47,12 +47,19 @@ fn any_sweep(setup: Setup) -> List<Pulse> {
         around_um = (start_um + traveled_um) % 6000
         contact_percent = if Sim.below(10 * odds) == 0 { 59 } else { 60 }
         shot = Shot { ..aim, around_um, contact_percent }
-        pulses.push(Pulse { shot, amplitudes: List.filled(34, u16(100)), surely, maybe })
+        pulses.push(Pulse { shot, amplitudes: any_faint_amplitudes(odds), surely, maybe })
       }
     }
   }
 
   pulses
+}
+
+// At most one of them isn't 0, and that may be in either of its bytes.
+fn any_faint_amplitudes(odds: Int) -> List<u16> {
+  var amplitudes = List.filled(34, u16(0))
+  if Sim.below(odds) < odds - 1 { amplitudes[any_between(0, 33)] = sim.one_of([u16(1), 256]) }
+  amplitudes
 }
 
 fn inspect(setup: Setup, pulses: [Pulse]) -> Results {
@@ -73,6 +80,7 @@ fn Pulse.passes_over(self, setup: Setup, around_um: Int) -> Bool {
 
 fn Pulse.reaches(self, setup: Setup, point: Size, is_strict: Bool) -> Bool {
   @shot.contact_percent >= 60
+    and @amplitudes.any(it => it > 0)
     and if is_strict { @surely[point] and model.sees_weld(setup, @shot) } else { @maybe[point] }
 }
 
