@@ -3,9 +3,6 @@
 ## Open questions
 - **Which instrument's files should be read?** SPEC.md names no format, so the program has a small
   binary one of its own, and an instrument's export has to be converted to it.
-- **Should a silent shot count?** One whose amplitudes are all 0, as from a dead channel, clears its
-  strip if the instrument says that contact was good. The alternative is a least noise level in the
-  setup.
 - **Where does the instrument's scale end?** The program takes it to be 65,535, and refuses a
   reporting level that's off that scale. It can't tell if one that stops at 4,095 could never reach
   the level. The alternative is to give the full scale in the setup.
@@ -24,7 +21,7 @@
    hides a likely flaw beside it.
 7. A scan that's malformed or cut short gets an error, and never a report.
 8. No stretch is clear unless every check point was reached all along it, from each side that's
-   needed, by shots that had good contact.
+   needed, by shots that had good contact and weren't silent.
 
 ## Other rules
 - The beam runs along the pipe, and bounces between two flat, parallel surfaces. The beads

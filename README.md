@@ -39,7 +39,8 @@ most. At each layer's middle depth, the outline's left face and right face each 
 A shot *reaches* a check point if it has good contact, looks across the weld from its own side, and has a
 sample within half of `beam_width_mm` of the point, on the cross-section. That sample must come after
 the wedge delay, and no farther than the reference curve's last point. Within 0.01 mm of these limits, it
-may go either way.
+may go either way. A *silent* shot, whose samples are all 0, reaches nothing. It's still counted, can
+still have poor contact, and doesn't spoil a strip that other shots examined.
 
 A millimeter is only clear if, for every check point, all of it lies in the strips of shots that reach
 that point from the left, and likewise from the right. With `one_side_is_enough`, either side will do,
@@ -123,7 +124,7 @@ are gathered in `Results.keep_the_rules`, in src/inspection.stet, and `is_whole_
 - Any other millimeter is clear exactly if, for each check point, every part of it is in the strip of a
   shot from each side that had good contact and was found to reach that point. With `one_side_is_enough`,
   either side will do. There are two check points for each layer, and as many layers as is said above.
-- A shot is only found to reach a check point if the probe is on its side and faces the centerline, and it
+- A shot is only found to reach a check point if it isn't silent, the probe is on its side and faces the centerline, and it
   has a sample that's near enough, after the wedge delay and on the reference curve. That goes by the
   positions that the program calculates. Where the check points are, that no such sample is missed, and
   the rest of whether a shot looks across the weld, are only tested.

@@ -49,15 +49,16 @@ pub spec fn Job.records(
   first: Int,
 ) -> Bool {
   visits.size == traces.size and every i, visit in visits {
-    @is_visit_of(visit, traces[i].shot) and visit.outcome.saw_flaw == has_flaw(echoes, first + i)
+    @is_visit_of(visit, traces[i]) and visit.outcome.saw_flaw == has_flaw(echoes, first + i)
   }
 }
 
-pub spec fn Job.is_visit_of(self, visit: Visit, shot: Shot) -> Bool {
+pub spec fn Job.is_visit_of(self, visit: Visit, trace: Trace) -> Bool {
+  (shot, points) = (trace.shot, visit.outcome.points)
   visit.around_um == shot.around_um
     and visit.facing == shot.facing
     and visit.contact_percent == shot.contact_percent
-    and @sweeps(aim_of(shot), visit.outcome.points)
+    and if trace.is_silent() { points == 0 } else { @sweeps(aim_of(shot), points) }
 }
 
 // These are the points that the locator gives for this aim, and each has a sample near it.
@@ -122,7 +123,9 @@ pub fn BatchBuilder.add(edit self, job: Job, shot: Shot, amplitudes: [u8]) {
     and visit.contact_percent == shot.contact_percent
 
   locator = job.locator
-  points = @recall_points(job, aim_of(shot))
+
+  // A dead channel would have missed any flaw, however well it was aimed.
+  points: PointSet = if is_silent(amplitudes) { 0 } else { @recall_points(job, aim_of(shot)) }
   number = u32(@batch.visits.size)
   @screen.pick(locator.calibration, locator.probe, shot, amplitudes, edit @picks)
   locator.locate(number, shot, @picks, edit @hits)
@@ -138,6 +141,16 @@ pub fn BatchBuilder.add(edit self, job: Job, shot: Shot, amplitudes: [u8]) {
   @batch.visits.push(visit)
   @batch.traces = proof_only(@batch.traces + [trace])
   @batch.sample_count += shot.sample_count
+}
+
+simd fn is_silent(amplitudes: [u8]) -> Bool {
+  claim result == every byte in amplitudes { byte == 0 }
+
+  for byte in amplitudes {
+    if byte != 0 { return false }
+  }
+
+  true
 }
 
 // Leaves out what has no bearing on which check points a shot sweeps.

@@ -11,7 +11,7 @@ test "a shot that misses the weld isn't taken for the one before it" {
   job = Job(example_setup(), full_plan(example_setup()))
   var builder = BatchBuilder(job)
   for shot in [example_shot(), example_shot(), miss, miss, example_shot()] {
-    builder.add(job, shot, List.filled(2 * Int(shot.sample_count), u8(0)))
+    builder.add(job, shot, List.filled(2 * Int(shot.sample_count), u8(1)))
   }
 
   swept: PointSet = 0b10000_11000

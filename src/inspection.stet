@@ -123,14 +123,14 @@ pub fn Inspection.finish(take self) -> Results {
     }
   }
 
-  prove every i, trace in results.traces { job.is_visit_of(results.visits[i], trace.shot) }
+  prove every i, trace in results.traces { job.is_visit_of(results.visits[i], trace) }
   prove results.never_clear_poor_contact(job.setup)
   prove every it in results.members {
     if it.echo.kind is :flaw { results.warn_at(job.setup, it.echo.around_um) }
   } by {
     prove echoes.has(it.echo)
     prove 0 <= it.echo.shot < results.visits.size
-      and job.is_visit_of(results.visits[it.echo.shot], results.traces[it.echo.shot].shot)
+      and job.is_visit_of(results.visits[it.echo.shot], results.traces[it.echo.shot])
     prove results.visits[it.echo.shot].outcome.saw_flaw
   }
 

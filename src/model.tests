@@ -60,8 +60,8 @@ pub fn sees_weld(setup: Setup, shot: Shot) -> Bool {
 }
 
 // reach.tests compares `near` with trying every sample.
-pub fn points_swept(setup: Setup, shot: Shot) -> PointSet {
-  if not sees_weld(setup, shot) { return 0 }
+pub fn points_swept(setup: Setup, shot: Shot, amplitudes: [u16]) -> PointSet {
+  if amplitudes.all(it => it == 0) or not sees_weld(setup, shot) { return 0 }
   Targets(setup).near(Probe(setup).beam(shot), shot.sample_count)
 }
 

@@ -53,7 +53,7 @@ fn expect_models_results(results: Results, shots: [(Shot, List<u16>)]) {
   for number, (shot, amplitudes) in shots {
     located = model.shot_hits(setup, u32(number), shot, amplitudes)
     saw_flaw = located.any(hit => hit.zone.kind is :flaw)
-    visit = Visit(shot, Outcome { points: model.points_swept(setup, shot), saw_flaw })
+    visit = Visit(shot, Outcome { points: model.points_swept(setup, shot, amplitudes), saw_flaw })
     coverage.record(setup, visit)
     reached.add(setup, visit)
     hits.append(located)

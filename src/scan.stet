@@ -100,7 +100,9 @@ pub spec fn is_file_header(file: [u8], shot_count: Int) -> Bool {
 // A shot with its amplitudes, as the claims know it.
 pub spec data Trace { shot: Shot, amplitudes: List<u8> }
 
-pub spec fn Trace.is_silent(self) -> Bool { every byte in @amplitudes { byte == 0 } }
+pub spec fn Trace.is_silent(self) -> Bool {
+  every byte in @amplitudes { byte == 0 }
+}
 
 // The header has this shot, as README.md lays it out.
 pub spec fn is_header_of(header: [u8], shot: Shot, circumference_mm: Int) -> Bool {
