@@ -460,3 +460,14 @@ test "one sample above 0 is enough, and a silent shot spoils no strip" with scen
   shots = thin_laps([near_um, middle_um]) + faint + silenced(thin_laps([middle_um])[..1])
   expect_ending(thin_pipe(), shots, 0, all_clear)
 }
+
+test "two outputs with one name are refused, and the file is left as it was" with scenarios {
+  with_tool(() => {
+    write_file("scan", scan_file(thin_laps([near_um, middle_um, far_um])))
+    write_file("thin", thin_pipe())
+    write_file("old.txt", "last week's list\n")
+    expect run_command("thin scan --svg old.txt --samples ./old.txt")
+      == refusal("--svg and --samples name the same file")
+    expect read_file("old.txt") == "last week's list\n"
+  })
+}
