@@ -92,6 +92,13 @@ fn run(options: Options) -> Bool {
     any read_scan(_, _) returned results { result == results.is_clear() }
   }
 
+  // A run that's refused has changed no file.
+  claim if fails Failure.bad_input(_) {
+    samples.save never called and io.save_or_print never called
+  }
+
+  claim never uses files except [files.read, samples.save, io.save_or_print]
+
   if options.samples is some(file) { check_output(options, file) }
   if options.svg is some(file) { check_output(options, file) }
   job = plan_job(options, read_setup(options.setup))

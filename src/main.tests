@@ -1,4 +1,6 @@
 // These tests run the real main on a simulated machine.
+import file_details
+import io
 import server/scenarios {
   CommandResult, read_file, read_file_bytes, run_command, start_command, write_file,
 }
@@ -469,5 +471,35 @@ test "two outputs with one name are refused, and the file is left as it was" wit
     expect run_command("thin scan --svg old.txt --samples ./old.txt")
       == refusal("--svg and --samples name the same file")
     expect read_file("old.txt") == "last week's list\n"
+  })
+}
+
+fn make_links() {
+  io.make_folders("folder")
+  file_details.make_symlink("folder", "shortcut")
+  file_details.make_symlink("folder/out", "link")
+  file_details.make_symlink("link", "link_to_link")
+}
+
+test "however one file is named twice, the refusal changes no file and makes none" with scenarios {
+  names = ["folder/out", "./folder/../folder/out", "shortcut/out", "link", "link_to_link"]
+  (svg, csv, is_there) = (each(names), each(names), each(false, true))
+  with_tool(() => {
+    make_links()
+    if is_there { write_file("folder/out", "old") }
+    expect run_command("setup - --svg {svg} --samples {csv}", input: scan_file([]))
+      == refusal("--svg and --samples name the same file")
+    expect io.list_names("folder") == if is_there { ["out"] } else { [] }
+    if is_there { expect read_file("folder/out") == "old" }
+  })
+}
+
+test "two files are both saved, even if they have the same name in two folders" with scenarios {
+  csv = each("folder/out", "link")
+  with_tool(() => {
+    make_links()
+    expect run_command("setup - --svg out --samples {csv}", input: scan_file([])).exit_code == 1
+    expect read_file("out") is some(image) and image.starts_with("<svg")
+    expect read_file("folder/out") is some(list) and list.starts_with("finding,")
   })
 }
