@@ -22,6 +22,7 @@
 7. A scan that's malformed or cut short gets an error, and never a report.
 8. No stretch is clear unless every check point was reached all along it, from each side that's
    needed, by shots that had good contact and weren't silent.
+9. A run that's refused changes no file, and makes none.
 
 ## Other rules
 - The beam runs along the pipe, and bounces between two flat, parallel surfaces. The beads
@@ -54,4 +55,7 @@
 - In the picture, a warning is at least 2 pixels wide. Where that makes them overlap, suspect is drawn
   over poor contact, and both over not examined.
 - A changed byte in a scan that leaves its field in range is taken as read.
-- `--svg` and `--samples` can't overwrite an input. Where the shell sends the report isn't checked.
+- `--svg` and `--samples` can't overwrite an input. Nor can they be one file, even by a link, hard or
+  symbolic, or to a file that isn't there yet. That's refused before the inputs are read.
+- If two new names only turn out to be one file once the samples are saved, as on a disk that ignores
+  case, the samples are kept and the picture counts as lost output.

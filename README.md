@@ -138,6 +138,8 @@ are gathered in `Results.keep_the_rules`, in src/inspection.stet, and `is_whole_
 - The stretches go right around the pipe, with no gap or overlap.
 - Once its options are read, the program only exits with 0 if every stretch is clear. Then no finding is a
   likely flaw, and no shot had poor contact.
+- A run that's refused for bad input has written to no file. Noticing that two paths are one file is only
+  tested.
 - Parsing a scan's headers can't crash. The other proofs say nothing about a run that crashes.
 
 **Checked on every run,** since the proofs rely on them: that rounding leaves the reference curve near an

@@ -1,5 +1,6 @@
 // The command. Only it, reading.stet and samples.stet use files.
 import cli
+import file_details
 import io
 import system
 import ./batch { Job }
@@ -68,6 +69,20 @@ fn check_output(options: Options, output: cli.File) {
   }
 }
 
+// Returns whether saving to each path would write one file, which needn't exist yet. It's false for
+// a path that can't be followed, since saving to that reports why.
+fn is_same_output(first: Path, second: Path) -> Bool {
+  {
+    if io.is_same_file(first, second) { return true }
+
+    // `is_within` doesn't follow a link to a missing file, but a save does.
+    (a, b) = (file_details.resolve_link(first), file_details.resolve_link(second))
+    io.is_within(a, b) and io.is_within(b, a)
+  } catch _ {
+    false
+  }
+}
+
 // The report comes last, so that a verdict is only printed once the files are saved.
 fn write_results(options: Options, job: Job, results: Results) {
   proved require results.keep_the_rules(job)
@@ -75,9 +90,9 @@ fn write_results(options: Options, job: Job, results: Results) {
   if options.samples is some(file) { samples.save(file.path(), job.locator, results.logs) }
 
   if options.svg is some(file) {
-    // This is asked now since two names for a file that doesn't exist yet can't be compared.
+    // On a disk that ignores case, two new names can turn out to be one file.
     if options.samples is some(saved) and io.is_same_file(file.path(), saved.path()) {
-      fail Failure.bad_input("--svg and --samples name the same file")
+      fail Failure.lost_output("the picture would have replaced the list of samples")
     }
 
     io.save_or_print(file.path(), add => add(picture.svg(job.setup, results)))
@@ -101,6 +116,12 @@ fn run(options: Options) -> Bool {
 
   if options.samples is some(file) { check_output(options, file) }
   if options.svg is some(file) { check_output(options, file) }
+  if options.svg is some(svg)
+      and options.samples is some(csv)
+      and is_same_output(svg.path(), csv.path()) {
+    fail Failure.bad_input("--svg and --samples name the same file")
+  }
+
   job = plan_job(options, read_setup(options.setup))
   results = read_scan(job, options.scan)
   write_results(options, job, results) catch io.Error(e) { fail Failure.lost_output(e.unquoted()) }

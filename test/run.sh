@@ -69,3 +69,13 @@ expect_text err 'cut short'
 
 expect_exit 2 "$PROGRAM" "$examples/setup.json" - --svg scan < scan
 expect_text err "can't be one of the inputs"
+
+# The real disk, and the program's limits, let it see that two outputs are one file.
+echo old > old.txt
+ln old.txt hard_link
+expect_exit 2 "$PROGRAM" "$examples/setup.json" scan --svg old.txt --samples hard_link
+[ "$(cat old.txt hard_link)" = "$(printf 'old\nold')" ]
+ln -s new.txt link
+expect_exit 2 "$PROGRAM" "$examples/setup.json" scan --svg link --samples new.txt
+expect_text err 'name the same file'
+[ ! -e new.txt ]
