@@ -70,6 +70,19 @@ expect_text err 'cut short'
 expect_exit 2 "$PROGRAM" "$examples/setup.json" - --svg scan < scan
 expect_text err "can't be one of the inputs"
 
+# The example's first lap from each side is at a standoff of 20 mm, where it misses every flaw.
+python3 - > one_standoff <<'END'
+import struct, sys
+shots, size = open("scan", "rb").read()[12:], 20 + 2 * 1400
+kept = [shots[at : at + size] for at in range(0, len(shots), size)]
+kept = [shot for shot in kept if abs(struct.unpack_from("<i", shot, 4)[0]) == 20_000]
+sys.stdout.buffer.write(b"WELDSCN1" + struct.pack("<I", len(kept)) + b"".join(kept))
+END
+expect_exit 1 "$PROGRAM" "$examples/setup.json" one_standoff
+expect_text out 'No findings.'
+expect_text out 'Never reached from the left: the right face at 2.0, 6.0, 10.0, 18.0 mm deep.'
+expect_text out 'NOT CLEAR: 0 mm suspect, 34 mm with poor contact, 966 mm not examined.'
+
 # The real disk, and the program's limits, let it see that two outputs are one file.
 echo old > old.txt
 ln old.txt hard_link

@@ -1,0 +1,48 @@
+#!/usr/bin/env python3
+"""Runs the built program on the longest pipe that a setup may give, with all 32 check points. Each
+point gets a lap of its own, and the last point's lap leaves out one strip."""
+import json
+import os
+import struct
+import subprocess
+from pathlib import Path
+
+WALL, WIDTH, CIRCUMFERENCE, FACE = 1000, 50, 1_000_000, 20
+SKIPPED = 700_000
+
+setup = {
+    "wall_mm": WALL,
+    "circumference_mm": CIRCUMFERENCE,
+    "outline": [{"depth_mm": depth, "left_mm": -FACE, "right_mm": FACE} for depth in (0, WALL)],
+    "beam_angle_deg": 45,
+    "beam_width_mm": WIDTH,
+    "velocity_m_s": 2000,
+    "reference_curve": [{"path_mm": path, "amplitude": 9000} for path in (0, 10_000)],
+    "reporting_level_percent": 50,
+    "min_contact_percent": 60,
+    "one_side_is_enough": True,
+}
+Path("setup.json").write_text(json.dumps(setup))
+
+# Each shot has one sample, which is just inside the nearer face, after a bounce.
+shots = []
+for sign, facing in ((-1, b"R"), (1, b"L")):
+    for layer in range(16):
+        down = 2 * WALL - (layer + 0.5) * WALL / 16
+        probe_um, start_ns = round(1000 * sign * (FACE - 1 + down)), round(1000 * down * 2**0.5)
+        for start in range(0, CIRCUMFERENCE, WIDTH):
+            if (sign, layer, start) != (1, 15, SKIPPED):
+                around_um = 1000 * (start + WIDTH // 2)
+                header = struct.pack("<IiIIHBc", around_um, probe_um, start_ns, 1, 1, 90, facing)
+                shots.append(header + struct.pack("<H", 1))
+
+scan = b"WELDSCN1" + struct.pack("<I", len(shots)) + b"".join(shots)
+run = subprocess.run([os.environ["PROGRAM"], "setup.json", "-"], input=scan, stdout=subprocess.PIPE)
+assert run.returncode == 1, run.returncode
+assert run.stdout.decode().endswith("""
+     0   700000  clear
+700000   700050  NOT EXAMINED
+700050  1000000  clear
+
+NOT CLEAR: 0 mm suspect, 0 mm with poor contact, 50 mm not examined.
+"""), run.stdout.decode()[-600:]
