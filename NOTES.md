@@ -1,15 +1,7 @@
 # Notes
 
 ## Open questions
-- **Which instrument's files should be read?** SPEC.md names no format, so the program has a small
-  binary one of its own, and an instrument's export has to be converted to it.
-- **Where does the instrument's scale end?** The program takes it to be 65,535, and refuses a
-  reporting level that's off that scale. It can't tell if one that stops at 4,095 could never reach
-  the level. The alternative is to give the full scale in the setup.
-- **Should a scan have a checksum?** It has none, so damage that zeroes a flaw's samples makes its
-  stretch clear. Adding one would change the format.
-- **Does a good shot make up for a poor one at the same place?** Here it doesn't, since the poor
-  one may have been the only one aimed at a flaw. Scan the stretch again, into a new file.
+None.
 
 ## Rules that must always hold
 1. Every calculated depth lies within the wall.
@@ -39,8 +31,9 @@
   contact. A sample that's exactly at the level isn't reported.
 - The widths of the fusion face and the heat-affected zone are measured along the pipe.
 - The reference curve is joined by straight lines, and is level beyond its ends.
-- A shot only examines its strip if the probe faces the centerline, and it has a sample from the weld
-  body or a fusion face, no farther than the reference curve's last point.
+- A shot only looks across the weld, and so can only reach a check point, if the probe faces the
+  centerline, and it has a sample from the weld body or a fusion face, no farther than the reference
+  curve's last point.
 - Any gap between strips, however narrow, leaves its millimeter not examined. So shots have to be no
   farther apart than `beam_width_mm`.
 - Samples of one kind are one finding unless a gap wider than the beam separates them, around the
@@ -54,7 +47,6 @@
   are too far off to draw.
 - In the picture, a warning is at least 2 pixels wide. Where that makes them overlap, suspect is drawn
   over poor contact, and both over not examined.
-- A changed byte in a scan that leaves its field in range is taken as read.
 - `--svg` and `--samples` can't overwrite an input. Nor can they be one file, even by a link, hard or
   symbolic, or to a file that isn't there yet. That's refused before the inputs are read.
 - If two new names only turn out to be one file once the samples are saved, as on a disk that ignores

@@ -87,6 +87,16 @@ shots, in any order. A shot is one pulse and its echoes. examples/make_scan.py s
 | u8 | Which way the probe faces: `R` toward greater offsets, or `L` |
 | u16 each | The samples' rectified amplitudes, in the reference curve's units |
 
+## Limits
+- It only reads its own format, so an instrument's export has to be converted.
+- A scan has no checksum. A changed byte that leaves its field in range is taken as read, so damage
+  that zeroes a flaw's echo, but not its whole shot, can make its stretch clear.
+- The instrument's full scale is taken to be 65,535. If yours stops lower, the program can't tell
+  whether a sample could ever reach the reporting level.
+- A good shot doesn't make up for a poor one at the same place, since the poor one may have been the
+  only one aimed at a flaw. Scan the stretch again, into a new file.
+- Shell redirects aren't checked. `--samples f > f` loses the report, and `>> scan` adds it to the scan.
+
 ## Speed
 These times are for examples/make_raster.py's scan of a 24-inch pipe, which has 758 million samples in
 1.5 GB. They were taken by slow/time_raster.py, on four cores with AVX-512 and with the scan in the
@@ -102,7 +112,8 @@ system's cache.
 
 Just reading the file takes 0.08 s, and just draining the pipe about 0.8 s. A file is read on all cores,
 or as many as `STET_CORES` says. Memory grows with the number of separate echoes, and with `--samples`,
-by 3 bytes for each sample above the level and up to 40 for each run of them.
+by 3 bytes for each sample above the level and up to 40 for each run of them. Each millimeter
+around the pipe also takes 8 bytes for each check point, so the longest that a setup allows needs 300 MB.
 
 ## What's proved, and what's only tested
 **Proved,** for every input, of the results that the report and the files are written from. The claims
@@ -148,6 +159,8 @@ amplitude's range, and that the pieces of a scan agree on the pipe's size. The p
 **Only tested:**
 - SIMD depths and offsets are within 0.01 mm of a plain version's, and its strengths and zones match
   too. That's tried on generated welds and shots, and by running the built program on a million samples.
+- The check points, and which of them a shot has a sample near, are a plain version's to within 0.01 mm.
+  That's tried on generated welds and shots, with samples at the edge of a point's reach.
 - Where one finding ends and the next begins, and their order. Findings, the cross-section and the list of
   samples are compared with a slow model's, which locates and keeps every sample, on generated scans that
   are divided among the cores in different ways.
