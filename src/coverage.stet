@@ -140,7 +140,6 @@ pub fn Coverage.record(edit self, setup: Setup, visit: Visit) {
   is_poor = visit.contact_percent < setup.min_contact_percent
 
   for mm in from_um.floor_div(1000)..to_um.ceil_div(1000) {
-    invariant @fits(setup)
     invariant every at, before in old @marks {
       every mark: Mark {
         @marks[at].has(mark)
@@ -176,7 +175,6 @@ fn Marks.see(edit self, facing: Facing, points: PointSet, from_um: Int, to_um: I
 
   var rest = points
   while rest != 0 {
-    invariant @unseen.size == old @unseen.size
     invariant every point in 0..64 {
       if has_bit(rest, point) { has_bit(points, point) }
     }
@@ -300,19 +298,6 @@ pub proof fn is_clear_if_sound(coverage: Coverage, setup: Setup, visits: [Visit]
 
   claim (coverage.marks[mm].status(setup.one_side_is_enough) is :clear)
     == is_sound(setup, visits, mm)
-
-  marks = coverage.marks[mm]
-  prove marks.has(:flaw) == is_set(setup, visits, :flaw, mm)
-  prove marks.has(:poor_contact) == is_set(setup, visits, :poor_contact, mm)
-  prove every point, gaps in marks.unseen {
-    every um in 0..1000 {
-      gaps.is_examined_at(um, setup.one_side_is_enough)
-        == is_examined_at(setup, visits, point, mm, um)
-    }
-  } by {
-    prove marks.has(:seen(:left, point, um)) == is_set(setup, visits, :seen(:left, point, um), mm)
-    prove marks.has(:seen(:right, point, um)) == is_set(setup, visits, :seen(:right, point, um), mm)
-  }
 }
 
 pub spec fn Coverage.at(self, mm: Int) -> Marks { @marks[mm.floor_mod(@marks.size)] }

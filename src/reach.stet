@@ -36,8 +36,6 @@ pub fn Targets.new(setup: Setup) -> Targets {
   var rows = List.filled(points.size.ceil_div(lanes), Row {})
   var leftmost_um = Int.max_value(), rightmost_um = Int.min_value()
   for number, point in points {
-    invariant every done in 0..number { rows[done / lanes].has(done % lanes, points[done]) }
-
     edit row = rows[number / lanes]
     row.depths_um[number % lanes] = F32(point.depth_um)
     row.offsets_um[number % lanes] = F32(point.offset_um)
@@ -92,13 +90,9 @@ pub simd fn Targets.near(self, sound: Beam, sample_count: u16) -> PointSet {
   end = sound.samples_up_to(@last_path_um, max(left, right) + 1)
   var first = max(min(left, right), sound.samples_up_to(0.0, end)), found: PointSet = 0
   while first < end {
-    invariant @are_near(sound, sample_count, found)
-
     leg = sound.leg_of(first)
     leg_end = max(sound.samples_up_to(leg.last_path_um, end), first + 1)
     for i, row in @rows {
-      invariant @are_near(sound, sample_count, found)
-
       samples = sound.nearest_samples(leg, first, leg_end - 1, row.depths_um, row.offsets_um)
       found |= @near_in_row(i, sound, samples)
     }
