@@ -10,11 +10,16 @@ None.
 4. A stretch with poor probe contact is never reported as clear.
 5. Nor is a stretch that has a likely flaw, or that wasn't examined.
 6. An echo is only put down to the weld's shape where a bead could have made it, and it never
-   hides a likely flaw beside it.
+   hides a likely flaw beside it. With `beam_spread_deg`, it may explain a weaker echo as beam spread,
+   which is still listed.
 7. A scan that's malformed or cut short gets an error, and never a report.
 8. No stretch is clear unless every check point was reached all along it, from each side that's
    needed, by shots that had good contact and weren't silent.
 9. A run that's refused changes no file, and makes none.
+10. No sample is put down to beam spread unless it's under 100%, and a stronger bead sample that was
+    really heard in this scan explains it.
+11. Without `beam_spread_deg`, the output has no trace of beam spread, and none of its cost in time or
+    memory.
 
 ## Other rules
 - The beam runs along the pipe, and bounces between two flat, parallel surfaces. The beads
@@ -28,7 +33,10 @@ None.
 - A sample from before the wedge delay is listed as probe noise, where the beam enters the steel, and
   doesn't make its stretch suspect either.
 - Any other echo above the level is a likely flaw, even in parent metal or from a shot with poor
-  contact. A sample that's exactly at the level isn't reported.
+  contact, unless it's beam spread. A sample that's exactly at the level isn't reported.
+- A bead sample may explain others in its own shot, and may itself be at 100% or more. One that isn't
+  above the level explains nothing.
+- `"beam_spread_deg": null` is bad input, like any other value that's out of range.
 - The widths of the fusion face and the heat-affected zone are measured along the pipe.
 - The reference curve is joined by straight lines, and is level beyond its ends.
 - A shot only looks across the weld, and so can only reach a check point, if the probe faces the
@@ -37,7 +45,8 @@ None.
 - Any gap between strips, however narrow, leaves its millimeter not examined. So shots have to be no
   farther apart than `beam_width_mm`.
 - Samples of one kind are one finding unless a gap wider than the beam separates them, around the
-  pipe, in depth or in offset. Likely flaws are listed first.
+  pipe, in depth or in offset. Likely flaws are listed first, then weld shape, beam spread and probe
+  noise. Where kinds share a place in a drawing, the first of those is shown.
 - A finding's extent around the pipe is that of the probe's positions, and may cross the datum, as in
   986 to 12. Stretches are in whole millimeters, add half a beam's width on each side, and break at the
   datum.
