@@ -17,6 +17,7 @@ test "the longest line" {
     shot: u32.max_value(),
     sample: u16.max_value(),
     zone: :heat_affected,
+    kind: :flaw,
     around_um: 999_999_999,
     depth_um: 1_000_000,
     offset_um: -19_500_000,

@@ -22,7 +22,7 @@ pub data Span { from: i32, to: i32 }
 // The peak is the strongest hit, or the first of those in the scan.
 pub data Finding { hit_count: Size, peak: Hit, around: Span, depth: Span, offset: Span }
 
-pub fn Finding.kind(self) -> Kind { @peak.zone.kind }
+pub fn Finding.kind(self) -> Kind { @peak.kind }
 
 // Unlike a finding, a cluster never runs across the datum.
 pub type Cluster = Finding
@@ -45,7 +45,7 @@ type Axis = kind | around | depth | offset
 // Returns the cluster of a shot's hits that begins at `first`, and goes on until there's a gap.
 pub inline fn run_from(hits: Hits, first: Size, max_gap_um: i32) -> Cluster {
   require first < hits.count
-  proved require hits.count <= 65_535 and hits.has_kinds_of_zones() and hits.goes_one_way()
+  proved require hits.count <= 65_535 and hits.goes_one_way()
 
   claim 0 < result.hit_count <= hits.count - first
   claim every i in first..first + result.hit_count { result.covers(hits.echo(i)) }
@@ -436,7 +436,7 @@ pub spec fn Span.covers_around(self, um: Int) -> Bool {
 
 // The echo is of the finding's kind, and within all three of its extents.
 pub spec fn Finding.covers(self, echo: Echo) -> Bool {
-  echo.kind == @peak.zone.kind
+  echo.kind == @peak.kind
     and @around.covers_around(echo.around_um)
     and @depth.covers(echo.depth_um)
     and @offset.covers(echo.offset_um)
@@ -481,9 +481,7 @@ pub spec fn Finding.holds(self, cluster: Cluster) -> Bool {
 }
 
 spec fn Finding.holds_section_of(self, cluster: Cluster) -> Bool {
-  @peak.zone.kind == cluster.peak.zone.kind
-    and @depth.spans(cluster.depth)
-    and @offset.spans(cluster.offset)
+  @peak.kind == cluster.peak.kind and @depth.spans(cluster.depth) and @offset.spans(cluster.offset)
 }
 
 spec fn Span.spans(self, other: Span) -> Bool { @from <= other.from and other.to <= @to }

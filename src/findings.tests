@@ -88,10 +88,10 @@ test "each hit is in one finding, with its neighbors" (places: List<(Place, Plac
   for (finding, members) in findings {
     expect finding.hit_count == members.size
     for hit in members {
-      expect hit.zone.kind == finding.kind()
+      expect hit.kind == finding.kind()
       expect finding.around.holds(hit.around_um)
       expect finding.depth.holds(hit.depth_um) and finding.offset.holds(hit.offset_um)
-      neighbors = hits.filter(other => other.zone.kind == hit.zone.kind and is_close(hit, other))
+      neighbors = hits.filter(other => other.kind == hit.kind and is_close(hit, other))
       expect neighbors.all(other => members.has(other))
     }
   }

@@ -143,6 +143,7 @@ pub fn hit_at(around: Int, depth: Int = 10, offset: Int = 0, zone: Zone = :weld_
     shot: 0,
     sample: 0,
     zone,
+    kind: zone.kind,
     around_um: u32(1000 * around),
     depth_um: u32(1000 * depth),
     offset_um: i32(1000 * offset),
@@ -160,7 +161,7 @@ pub fn shot_hits(hits: [Hit]) -> Hits {
     samples: padded.map(hit => hit.sample),
     amplitudes: padded.map(_ => u16(0)),
     zones: padded.map(hit => hit.zone.code()),
-    kinds: padded.map(hit => u32(Int(hit.zone.kind))),
+    kinds: padded.map(hit => u32(Int(hit.kind))),
     depths_um: padded.map(hit => i32(hit.depth_um)),
     offsets_um: padded.map(hit => hit.offset_um),
     strengths: padded.map(hit => hit.strength),

@@ -182,7 +182,7 @@ spec fn Results.never_clear_poor_contact(self, setup: Setup) -> Bool {
 
 spec fn Results.never_clear_a_flaw(self, setup: Setup) -> Bool {
   every it in @members {
-    if @findings.get(it.owner) is some(finding) and finding.peak.zone.kind is :flaw {
+    if @findings.get(it.owner) is some(finding) and finding.peak.kind is :flaw {
       @warn_at(setup, it.echo.around_um)
     }
   }
@@ -228,7 +228,7 @@ pub fn Results.is_clear(self) -> Bool { @stretches.all(stretch => stretch.status
 pub proof fn passes_no_doubtful_weld(results: Results, job: Job) {
   require results.keep_the_rules(job), results.is_clear()
 
-  claim every finding in results.findings { finding.peak.zone.kind is not :flaw }
+  claim every finding in results.findings { finding.peak.kind is not :flaw }
   claim every trace in results.traces {
     trace.shot.contact_percent >= job.setup.min_contact_percent
   }

@@ -13,6 +13,7 @@ pub data Hit {
   shot: u32,
   sample: u16,
   zone: Zone,
+  kind: Kind,
   around_um: u32,
   depth_um: u32,
   offset_um: i32,
@@ -39,6 +40,7 @@ pub inline fn Hits.at(self, i: Size) -> Hit {
     shot: @shot,
     sample: @samples[i],
     zone: Zone.from_code(@zones[i]),
+    kind: Kind.from_code(@kinds[i]),
     around_um: @around_um,
     depth_um: u32(@depths_um[i]),
     offset_um: @offsets_um[i],
@@ -75,7 +77,7 @@ pub spec fn Hit.echo(self) -> Echo {
   Echo {
     shot: @shot,
     sample: @sample,
-    kind: @zone.kind,
+    kind: @kind,
     around_um: @around_um,
     depth_um: @depth_um,
     offset_um: @offset_um,
@@ -86,7 +88,7 @@ pub spec fn Hits.echo(self, i: Int) -> Echo {
   Echo {
     shot: @shot,
     sample: @samples.get(i) else 0,
-    kind: zones.kind_of(@zones.get(i) else 0),
+    kind: zones.kind_with_code(@kinds.get(i) else 0),
     around_um: @around_um,
     depth_um: @depths_um.get(i) else 0,
     offset_um: @offsets_um.get(i) else 0,

@@ -28,6 +28,7 @@ test "a hit, worked by hand" {
     shot: 7,
     sample: 250,
     zone: :parent,
+    kind: :flaw,
     around_um: 5,
     depth_um: 10_125,
     offset_um: -12_463,

@@ -28,10 +28,12 @@ fn locate_all(setup: Setup, number: u32, shot: Shot, amplitudes: [u16]) -> List<
     strengths = calibration.strengths(row, at.path_um)
     labels = zone_map.label(at)
     for k in 0..count {
+      zone = Zone.from_code(labels[k])
       hit = Hit {
         shot: number,
         sample: samples[k],
-        zone: Zone.from_code(labels[k]),
+        zone,
+        kind: zone.kind,
         around_um: u32(shot.around_um),
         depth_um: at.depth_um[k],
         offset_um: i32(at.offset_um[k].round()),
@@ -112,7 +114,7 @@ fn cut_at_any_gaps(take hits: List<Hit>, setup: Setup) -> List<List<Hit>> {
 // The way around the pipe is measured from `origin`.
 fn coordinate(hit: Hit, axis: Axis, origin: Int, setup: Setup) -> Int {
   match axis {
-    :kind => Int(hit.zone.kind)
+    :kind => Int(hit.kind)
     :around => hit.around_um - origin + if hit.around_um < origin { setup.lap_um() } else { 0 }
     :depth => hit.depth_um
     :offset => hit.offset_um
@@ -164,17 +166,13 @@ fn cells(layout: Layout, found: [(Finding, List<Hit>)]) -> Map<Int, (Hit, Size)>
 }
 
 fn outranks(a: Hit, b: Hit) -> Bool {
-  if a.zone.kind == b.zone.kind {
-    a.strength > b.strength
-  } else {
-    Int(a.zone.kind) < Int(b.zone.kind)
-  }
+  if a.kind == b.kind { a.strength > b.strength } else { Int(a.kind) < Int(b.kind) }
 }
 
 pub fn sketch_spots(layout: Layout, found: [(Finding, List<Hit>)]) -> List<Spot?> {
   var spots = List<Spot?>.filled(layout.columns * layout.rows, none)
   for cell, (hit, finding) in cells(layout, found) {
-    spots[cell] = match hit.zone.kind {
+    spots[cell] = match hit.kind {
       :flaw => Spot.flaw(finding)
       :shape => Spot.shape
       :probe => Spot.probe
@@ -186,7 +184,7 @@ pub fn sketch_spots(layout: Layout, found: [(Finding, List<Hit>)]) -> List<Spot?
 
 pub fn picture_kinds(layout: Layout, found: [(Finding, List<Hit>)]) -> List<Kind?> {
   var kinds = List<Kind?>.filled(layout.columns * layout.rows, none)
-  for cell, (hit, _) in cells(layout, found) { kinds[cell] = hit.zone.kind }
+  for cell, (hit, _) in cells(layout, found) { kinds[cell] = hit.kind }
   kinds
 }
 

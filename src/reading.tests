@@ -52,7 +52,7 @@ fn expect_models_results(results: Results, shots: [(Shot, List<u16>)]) {
   var hits = List<Hit>(), coverage = Coverage(setup), reached = Reached {}
   for number, (shot, amplitudes) in shots {
     located = model.shot_hits(setup, u32(number), shot, amplitudes)
-    saw_flaw = located.any(hit => hit.zone.kind is :flaw)
+    saw_flaw = located.any(hit => hit.kind is :flaw)
     visit = Visit(shot, Outcome { points: model.points_swept(setup, shot, amplitudes), saw_flaw })
     coverage.record(setup, visit)
     reached.add(setup, visit)

@@ -163,14 +163,22 @@ pub fn Zone.from_code(code: ZoneCode) -> Zone {
 // A kind's position in Kind.all.
 pub type KindCode = u32
 
+pub fn Kind.from_code(code: KindCode) -> Kind {
+  claim result == kind_with_code(code)
+
+  Kind.all[Int(code)]
+}
+
 pub inline fn kind_code(zone: ZoneCode) -> KindCode {
   u32(zone >= Zone.root_bead.code()) + u32(zone >= Zone.wedge.code())
 }
 
 expect Zone.all.all(zone => kind_code(zone.code()) == Int(zone.kind))
 
-pub spec fn kind_of(zone: ZoneCode) -> Kind {
-  match kind_code(zone) {
+pub spec fn kind_of(zone: ZoneCode) -> Kind { kind_with_code(kind_code(zone)) }
+
+pub spec fn kind_with_code(code: KindCode) -> Kind {
+  match code {
     0 => :flaw
     1 => :shape
     else => :probe

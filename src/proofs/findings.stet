@@ -62,7 +62,7 @@ spec fn size_of(clusters: [Cluster], i: Int) -> Int {
 }
 
 spec fn kind_of(clusters: [Cluster], i: Int) -> Int {
-  if 0 <= i < clusters.size { Int(clusters[i].peak.zone.kind) } else { 0 }
+  if 0 <= i < clusters.size { Int(clusters[i].peak.kind) } else { 0 }
 }
 
 spec fn around_of(clusters: [Cluster], i: Int) -> Span {
@@ -178,7 +178,7 @@ pub spec fn has_added(before: [Cluster], run: Cluster, after: [Cluster], owner: 
 
 spec fn Finding.is_join_of(self, a: Cluster, b: Cluster) -> Bool {
   @hit_count == a.hit_count + b.hit_count
-    and a.peak.zone.kind == b.peak.zone.kind
+    and a.peak.kind == b.peak.kind
     and (identical(@peak, a.peak) or identical(@peak, b.peak))
     and @around == a.around.joined(b.around)
     and @depth == a.depth.joined(b.depth)
