@@ -16,6 +16,7 @@ pub type Tolerance = Mm where 0.1 <= it <= 100
 pub type Circumference = Int where 1 <= it <= 1_000_000
 
 type Degrees = F64 where 0.0 < it < 90.0
+pub type SpreadAngle = F64 where 0.0 < it <= 10.0
 type Velocity = F64 where 1000.0 <= it <= 7000.0
 pub type Microseconds = Decimal(3)
 type Delay = Microseconds where 0 <= it <= 1000
@@ -52,6 +53,8 @@ pub data Setup {
   tolerance_mm: Tolerance = 1,
   beam_angle_deg: Degrees,
   beam_width_mm: BeamWidth,
+  // The second ? tells a null, which is refused, from a setting that's left out.
+  beam_spread_deg: SpreadAngle?? = none,
   velocity_m_s: Velocity = 3240.0,
   wedge_delay_us: Delay = 0,
   reference_curve: ReferenceCurve,
@@ -61,6 +64,7 @@ pub data Setup {
 }
   where outline[0].depth_mm == 0, "the outline must start at depth 0",
     outline[outline.size - 1].depth_mm == wall_mm, "the outline must end at depth wall_mm",
+    beam_spread_deg is not some(none), "beam_spread_deg must be a number",
     every bead in [cap, root] { fits_wall(bead, wall_mm, tolerance_mm) },
     "a bead's height_mm plus tolerance_mm must be under half of wall_mm",
     every point in reference_curve { can_be_exceeded(reporting_level_percent, point) },
@@ -69,6 +73,9 @@ pub data Setup {
 Setup is Json
 
 pub fn Setup.lap_um(self) -> Int { 1000 * @circumference_mm }
+
+// This is none if no echo is to be put down to the beam's spread.
+pub fn Setup.spread_deg(self) -> SpreadAngle? { try @beam_spread_deg }
 
 // Echoes near a bead are put down to its shape, so a taller one would excuse flaws in mid-wall.
 fn fits_wall(bead: Bead?, wall: Wall, tolerance: Tolerance) -> Bool {

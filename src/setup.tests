@@ -43,3 +43,16 @@ test "a bead can't reach mid-wall" {
   expect refusal(`"height_mm": 2`, `"height_mm": 9`).contains("under half of wall_mm")
   expect refusal(`"height_mm": 1.5`, `"height_mm": 9`).contains("under half of wall_mm")
 }
+
+fn with_spread(value: Str) -> Text { `"beam_spread_deg": ` + "{value}, " + `"wall_mm"` }
+
+test "the beam's spread may be left out, and is above 0 and at most 10" {
+  expect parse(example).spread_deg() is none
+  for (text, degrees) in [("0.0001", 0.0001), ("3", 3.0), ("10", 10.0)] {
+    expect parse(example.replace(`"wall_mm"`, with_spread(text))).spread_deg() == degrees
+  }
+
+  for text in ["0", "-0.0", "-3", "10.0001", "1e999", "null", "true", "[3]", `"3"`, `"NaN"`] {
+    expect refusal(`"wall_mm"`, with_spread(text)).contains("beam_spread_deg")
+  }
+}
