@@ -4,7 +4,7 @@ import ./beam { lanes }
 import ./locate { Hit, Hits }
 import ./picture
 import ./scan { Shot }
-import ./setup { Bead, Microseconds, Mm, OutlinePoint, ReferencePoint, Setup }
+import ./setup { Bead, Microseconds, Mm, OutlinePoint, ReferencePoint, Setup, SpreadAngle }
 import ./sketch
 import ./tally { Plan, Tally, Totals }
 import ./zones { Zone }
@@ -14,6 +14,10 @@ pub const example_json: Str = embed "../examples/setup.json"
 // A 20 mm wall with a V-shaped weld, and a 60° probe whose wedge delays each echo by 5 µs.
 pub fn example_setup() -> Setup {
   setup.parse(example_json) catch e { panic("{e}") }
+}
+
+pub fn spread_setup(degrees: SpreadAngle = 3.0) -> Setup {
+  Setup { ..example_setup(), beam_spread_deg: degrees }
 }
 
 // A shot at the datum, 30 mm to the left of the weld. With the example's setup, sample n has a path
@@ -151,6 +155,8 @@ pub fn hit_at(around: Int, depth: Int = 10, offset: Int = 0, zone: Zone = :weld_
   }
 }
 
+pub fn as_spread(hit: Hit) -> Hit { Hit { ..hit, kind: :spread } }
+
 // The hits have to be from one shot, with offsets that only go one way.
 pub fn shot_hits(hits: [Hit]) -> Hits {
   padded = hits + List.filled(lanes, hits[0])
@@ -190,15 +196,18 @@ pub fn any_hits() -> List<Hit> {
     around = Sim.below(20)
     step = sim.one_of([-1, 1])
     var depth = Sim.below(21), offset = Sim.below(60) - 30, zone = sim.one_of(Zone.all)
+    var is_spread = Sim.below(3) == 0
     for sample in 0..sim.one_of([1, 1, 2, 5, 16, 17, 40]) {
       strength = F32(60 + Sim.below(3))
-      hit = hit_at(around, depth, offset, zone)
+      var hit = hit_at(around, depth, offset, zone)
+      if is_spread and hit.kind is :flaw { hit = as_spread(hit) }
       hits.push(Hit { ..hit, shot: u32(shot), sample: u16(sample), strength })
       if Sim.below(4) > 0 { continue }
 
       depth = (depth + Sim.below(11) - 5).clamp(0, 20)
       offset += step * Sim.below(6)
       if Sim.below(4) == 0 { zone = sim.one_of(Zone.all) }
+      if Sim.below(4) == 0 { is_spread = not is_spread }
     }
   }
 

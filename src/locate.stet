@@ -66,6 +66,7 @@ pub spec fn Echo.is_fairly_labeled(self, setup: Setup) -> Bool {
   match @kind {
     :flaw => true
     :shape => zones.is_by_a_bead(setup, @depth_um)
+    :spread => setup.spread_deg() is not none
     :probe => @depth_um == 0
   }
 }

@@ -175,6 +175,7 @@ pub fn sketch_spots(layout: Layout, found: [(Finding, List<Hit>)]) -> List<Spot?
     spots[cell] = match hit.kind {
       :flaw => Spot.flaw(finding)
       :shape => Spot.shape
+      :spread => Spot.spread
       :probe => Spot.probe
     }
   }

@@ -16,9 +16,10 @@ const cell_size = 3.0
 const band_height = 26.0
 
 table kind_color(kind: Kind) -> Str {
-  :flaw  => "#d7191c"
-  :shape => "#2c7bb6"
-  :probe => "#7b3294"
+  :flaw   => "#d7191c"
+  :shape  => "#2c7bb6"
+  :spread => "#56b4e9"
+  :probe  => "#7b3294"
 }
 
 table status_color(status: Status) -> Str {
@@ -71,12 +72,13 @@ pub fn layout(setup: Setup) -> Layout {
 pub fn svg(setup: Setup, results: Results) -> Text {
   frame = Frame(setup)
   bottom = frame.bottom
+  kinds = Kind.all.filter(kind => kind is not :spread or setup.spread_deg() is not none)
   parts = [
     label(margin, 32.0, report.verdict(results), "start"),
     joint(setup, frame),
     axes(frame, bottom + 20.0),
     echoes(results, frame),
-    legend(Kind.all.map(kind => (kind.title, kind_color(kind))), bottom + 64.0),
+    legend(kinds.map(kind => (kind.title, kind_color(kind))), bottom + 64.0),
     unrolled(setup, results, bottom + 120.0),
     legend(Status.all.map(status => (status.title, status_color(status))), bottom + 214.0),
   ]

@@ -1,5 +1,7 @@
 import ./coverage { Stretch }
-import ./fixtures { any_between, any_setup, example_setup, hit_at, totals_of }
+import ./fixtures {
+  any_between, any_setup, as_spread, example_setup, hit_at, spread_setup, totals_of,
+}
 import ./locate { Hit }
 import ./tally { Totals }
 
@@ -17,6 +19,14 @@ test "a flaw is drawn and numbered where it is" {
   image = picture_of(example_setup(), [hit_at(0, depth: 10, offset: 0)])
   expect image.contains(`<rect x="480.0" y="260.9" width="3.0" height="3.0" fill="#d7191c"`)
   expect image.contains(`<text x="480.0" y="257.8" text-anchor="middle">1<`)
+}
+
+test "beam spread has its own color, and is only in the legend if the setup has it" {
+  image = picture_of(spread_setup(), [as_spread(hit_at(0, depth: 10, offset: 0))])
+  expect image.contains(`<rect x="480.0" y="260.9" width="3.0" height="3.0" fill="#56b4e9"`)
+  expect image.contains(`height="12.0" fill="#56b4e9"`) and image.contains(">beam spread<")
+  expect not image.contains(`text-anchor="middle">1<`)
+  expect not picture_of(example_setup(), []).contains("spread")
 }
 
 test "a short warning isn't painted over" {

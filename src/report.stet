@@ -23,12 +23,16 @@ pub fn text(setup: Setup, results: Results) -> Text {
 
 fn counts(setup: Setup, results: Results) -> Text {
   hits = results.findings.sum(finding => finding.hit_count)
-  """
+  lines = """
     Shots: {results.shot_count.with_commas()}
     Samples: {results.sample_count.with_commas()}
     Above {setup.reporting_level_percent}% of the reference: {hits.with_commas()}
 
     """
+  if setup.spread_deg() is none { return lines }
+
+  spread = results.findings.filter(it => it.kind() is :spread).sum(it => it.hit_count)
+  "{lines}Put down to beam spread: {spread.with_commas()}\n"
 }
 
 fn findings_table(found: [Finding]) -> Text {

@@ -1,6 +1,7 @@
 import ./coverage { Status }
-import ./fixtures { example_setup, hit_at, totals_of }
+import ./fixtures { as_spread, example_setup, hit_at, spread_setup, totals_of }
 import ./setup { OutlinePoint }
+import ./tally { Totals }
 
 fn last_words(text: Str) -> List<Text> {
   text.lines()[2..].map(line => copy line.words().last() else "")
@@ -10,6 +11,17 @@ test "every finding has a row, with its count" {
   hits = List.filled_by(90, i => List.filled(i + 1, hit_at(10 * i))).flat_map(it => it)
   expect last_words(findings_table(totals_of(example_setup(), hits).findings))
     == List.filled_by(90, i => "{i + 1}")
+}
+
+test "beam spread is counted, and is listed between weld shape and probe noise" {
+  hits = [hit_at(0, zone: :wedge), hit_at(1, zone: :cap_bead), hit_at(2), as_spread(hit_at(500))]
+    + List.filled(1233, as_spread(hit_at(3)))
+  Totals { findings, section, .. } = totals_of(spread_setup(), hits)
+  expect findings.map(it => it.kind()) == [:flaw, :shape, :spread, :spread, :probe]
+
+  results = Results { shot_count: 1, sample_count: 1, findings, section, logs: [], stretches: [] }
+  expect counts(spread_setup(), results)
+    .ends_with("reference: 1,237\nPut down to beam spread: 1,234\n")
 }
 
 test "every stretch has a row, which only says clear if it is" {

@@ -70,9 +70,10 @@ inline fn Layout.cell_at(self, depth_um: u32, from_left_um: u32) -> u32 {
 
 // A likely flaw is drawn over any other echo, however strong that is. An empty cell ranks 0.
 table kind_rank(kind: Kind) -> u8 {
-  :flaw  => 3
-  :shape => 2
-  :probe => 1
+  :flaw   => 4
+  :shape  => 3
+  :spread => 2
+  :probe  => 1
 }
 
 fn kind_of_rank(rank: u8) -> Kind? { Kind.all.first_where(kind => kind_rank(kind) == rank) }
@@ -83,7 +84,7 @@ inline fn score_of_rank(rank: u8) -> F32 { F32(rank) - F32(kind_rank(:flaw)) }
 
 // What the sketch shows in a cell. A flaw's is the finding that has the strongest hit there, or the
 // first such finding, counting from 0.
-pub type Spot = flaw(finding: Size) | shape | probe
+pub type Spot = flaw(finding: Size) | shape | spread | probe
 
 // A cluster that had a cell's highest score, until another drew level.
 data Tie { cell: Size, score: F32, cluster: Size }
@@ -217,6 +218,7 @@ pub fn Section.sketch_spots(self) -> List<Spot?> {
     score = @scores[cell]
     if score > 0.0 { return Spot.flaw(firsts[cell]) }
     if score == score_of_rank(kind_rank(:shape)) { return Spot.shape }
+    if score == score_of_rank(kind_rank(:spread)) { return Spot.spread }
     if score == score_of_rank(kind_rank(:probe)) { Spot.probe } else { none }
   })
 }

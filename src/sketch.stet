@@ -34,6 +34,7 @@ pub fn draw(setup: Setup, section: Section) -> Text {
 
   text.add("inner {surface(view, setup.root, 'v')}\n")
   text.add("1-9 or # likely flaw   o weld shape   ~ probe noise   . weld   ^ cap   v root\n")
+  if setup.spread_deg() is not none { text.add(": beam spread\n") }
   if not section.note().is_empty() { text.add("{section.note()}\n") }
   text
 }
@@ -42,6 +43,7 @@ fn symbol(spot: Spot) -> Char {
   match spot {
     :flaw(finding) => if finding < 9 { Char('1' + u8(finding)) } else { '#' }
     :shape => 'o'
+    :spread => ':'
     :probe => '~'
   }
 }

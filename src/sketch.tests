@@ -1,4 +1,4 @@
-import ./fixtures { any_setup, example_setup, hit_at, totals_of }
+import ./fixtures { any_setup, as_spread, example_setup, hit_at, spread_setup, totals_of }
 import ./locate { Hit }
 
 fn sketch_of(take hits: List<Hit>) -> Text {
@@ -16,6 +16,19 @@ test "a flaw is drawn over a stronger echo from a bead" {
   bead = Hit { ..hit_at(0, zone: :root_bead), strength: 900.0 }
   expect sketch_of([bead]).contains(".o.")
   expect sketch_of([bead, hit_at(500)]).contains(".1.")
+}
+
+test "beam spread is drawn under a flaw or a bead, and over probe noise" {
+  spread = as_spread(Hit { ..hit_at(500), strength: 99.0 })
+  expect sketch_of([spread, hit_at(0)]).contains(".1.")
+  expect sketch_of([spread, hit_at(0, zone: :root_bead)]).contains(".o.")
+  expect sketch_of([spread, hit_at(0, zone: :wedge)]).contains(".:.")
+}
+
+test "beam spread is only in the legend if the setup has it" {
+  section = totals_of(spread_setup(), [hit_at(0, offset: 26)]).section
+  expect draw(spread_setup(), section).contains("v root\n: beam spread\nToo far")
+  expect not draw(example_setup(), section).contains("spread")
 }
 
 test "of two flaws in one cell, the stronger is drawn" {

@@ -9,9 +9,11 @@ import ./setup { Bead, Setup }
 pub table Kind | title: Str {
   flaw         | "likely flaw"
   shape        | "weld shape"
+  spread       | "beam spread"
   probe        | "probe noise"
 }
 
+// A likely flaw that turns out to be beam spread keeps its zone.
 pub table Zone  | kind: Kind | title: Str {
   weld_body     | :flaw      | "weld body"
   fusion_face   | :flaw      | "fusion face"
@@ -163,6 +165,8 @@ pub fn Zone.from_code(code: ZoneCode) -> Zone {
 // A kind's position in Kind.all.
 pub type KindCode = u32
 
+pub inline fn Kind.code(self) -> KindCode { u32(Int(self)) }
+
 pub fn Kind.from_code(code: KindCode) -> Kind {
   claim result == kind_with_code(code)
 
@@ -170,7 +174,7 @@ pub fn Kind.from_code(code: KindCode) -> Kind {
 }
 
 pub inline fn kind_code(zone: ZoneCode) -> KindCode {
-  u32(zone >= Zone.root_bead.code()) + u32(zone >= Zone.wedge.code())
+  u32(zone >= Zone.root_bead.code()) + 2 * u32(zone >= Zone.wedge.code())
 }
 
 expect Zone.all.all(zone => kind_code(zone.code()) == Int(zone.kind))
@@ -181,6 +185,7 @@ pub spec fn kind_with_code(code: KindCode) -> Kind {
   match code {
     0 => :flaw
     1 => :shape
+    2 => :spread
     else => :probe
   }
 }
