@@ -133,3 +133,32 @@ pub fn near_points(setup: Setup, shot: Shot, slack_mm: F64) -> List<Bool> {
     samples.any(at => (at.depth_mm - depth).hypot(at.offset_mm - offset) <= radius)
   })
 }
+
+// A sample, with its path in millimeters.
+pub data Heard { shot: Shot, path: F64, strength: F64 }
+
+// The rule for beam spread. With a `slack` of 1, each limit is as much looser as it's allowed to
+// be, and with -1, as much tighter.
+pub fn explains(setup: Setup, bead: Heard, echo: Heard, slack: F64) -> Bool {
+  spread = setup.spread_deg() else return false
+  (a, b) = (bead.shot, echo.shot)
+  if min(a.contact_percent, b.contact_percent) < setup.min_contact_percent { return false }
+  if a.facing != b.facing { return false }
+
+  lap = 1000 * setup.circumference_mm
+  apart =
+    min((a.around_um - b.around_um).floor_mod(lap), (b.around_um - a.around_um).floor_mod(lap))
+  if F64(apart) > F64(setup.beam_width_mm.units) / 2.0 { return false }
+
+  angle = setup.beam_angle_deg.to_radians()
+  down = bead.path * angle.cos()
+  offset = point(setup, a, bead.path).offset_mm - F64(b.probe_um) / 1000.0
+  ahead = if b.facing is :right { offset } else { -offset }
+  if (ahead.hypot(down) - echo.path).abs() > F64(setup.tolerance_mm) + 0.01 * slack { return false }
+
+  off_axis = (ahead.atan2(down).to_degrees() - setup.beam_angle_deg).abs() - 0.01 * slack
+  strength = echo.strength - 0.001 * slack
+  strength < 100.0
+    and ((off_axis <= spread and strength < bead.strength)
+      or (off_axis <= 2.0 * spread and strength < bead.strength / 2.0))
+}
