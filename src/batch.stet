@@ -1,7 +1,12 @@
 // Takes a batch of a scan's shots, one at a time. Batches don't depend on each other, so each core
 // can work on one. Shots are numbered from the start of their batch.
+//
+// Any shot of the scan may have the bead sample that explains another's echo as beam spread. So if
+// the setup has a spread, the shots are only held at first, and are tallied once all have been
+// read.
 part proofs/batch
 
+import ./beads { Beads, HeldShot }
 import ./coverage { Outcome, Visit }
 import ./locate { Echo, Hits, Locator }
 import ./reach { PointSet }
@@ -11,7 +16,12 @@ import ./setup { Setup }
 import ./tally { Plan, Tally, scope_of }
 
 // What every batch of a scan needs.
-pub type Job { pub readonly setup: Setup, pub readonly plan: Plan, pub readonly locator: Locator }
+pub type Job {
+  pub readonly setup: Setup,
+  pub readonly plan: Plan,
+  pub readonly locator: Locator,
+  pub readonly beads: Beads? = none,
+}
   claim @locator.is_of(@setup)
   claim @locator.calibration.reporting_level == F32(F64(@setup.reporting_level_percent))
 
@@ -19,6 +29,13 @@ pub fn Job.new(setup: Setup, plan: Plan) -> Job {
   claim identical(result.setup, setup) and result.plan == plan
 
   Job { setup, plan, locator: Locator(setup) }
+}
+
+pub fn Job.holds_shots(self) -> Bool { @setup.spread_deg() is not none and @beads is none }
+
+// Returns the job of tallying the shots that this one held, which have to be the whole scan.
+pub fn Job.with_beads_of(self, held: [HeldShot]) -> Job {
+  Job { ..self, beads: @setup.spread_deg().map(it => Beads(@setup, it, @locator, held)) }
 }
 
 pub spec fn Job.is_loud(self, trace: Trace, sample: Int) -> Bool {
@@ -78,6 +95,7 @@ pub type Batch {
   pub readonly visits: List<Visit> = [],
   pub readonly sample_count: Size = 0,
   pub readonly tally: Tally,
+  pub readonly held: List<HeldShot> = [],
   pub readonly job: ProofOnly<Job>,
   pub readonly traces: ProofOnly<List<Trace>> = proof_only([]),
 }
@@ -85,10 +103,12 @@ pub type Batch {
   claim @job.finds(@traces, @tally.echoes(), 0)
     and @job.records(@traces, @tally.echoes(), @visits, 0)
 
-pub fn Batch.into_tally(take self) -> Tally {
-  claim result.scope == (old @tally).scope and result.echoes() == (old @tally).echoes()
+pub fn Batch.shot_count(self) -> Size { @visits.size + @held.size }
 
-  take @tally
+pub fn Batch.into_parts(take self) -> (Tally, List<HeldShot>) {
+  claim result.0.scope == (old @tally).scope and result.0.echoes() == (old @tally).echoes()
+
+  (take @tally, take @held)
 }
 
 pub type BatchBuilder {
@@ -116,31 +136,64 @@ pub fn BatchBuilder.add(edit self, job: Job, shot: Shot, amplitudes: [u8]) {
 
   claim identical(job, @batch.job)
   claim @batch.traces == old @batch.traces + [Trace { shot, amplitudes }]
-  claim @batch.visits.size == old @batch.visits.size + 1
+  claim @batch.shot_count() == (old @batch).shot_count() + 1
   claim every i, visit in old @batch.visits { @batch.visits[i] == visit }
-  claim @batch.visits.last() is some(visit)
-    and visit.around_um == shot.around_um
-    and visit.contact_percent == shot.contact_percent
+  claim job.holds_shots()
+    or @batch.visits.last() is some(visit)
+      and visit.around_um == shot.around_um
+      and visit.contact_percent == shot.contact_percent
 
   locator = job.locator
 
   // A dead channel would have missed any flaw, however well it was aimed.
   points: PointSet = if is_silent(amplitudes) { 0 } else { @recall_points(job, aim_of(shot)) }
-  number = u32(@batch.visits.size)
   @screen.pick(locator.calibration, locator.probe, shot, amplitudes, edit @picks)
-  locator.locate(number, shot, @picks, edit @hits)
 
-  spec (trace, echoes) = (Trace { shot, amplitudes }, @batch.tally.echoes())
-  saw_flaw = @batch.tally.add(shot, @hits)
+  spec trace = Trace { shot, amplitudes }
+  if job.holds_shots() {
+    @batch.held.push(HeldShot { shot, points, picks: @picks.trimmed(), trace: proof_only(trace) })
+    @batch.traces = proof_only(@batch.traces + [trace])
+  } else {
+    @batch.add(job, shot, points, @picks, edit @hits, proof_only(trace))
+  }
+}
+
+// Tallies shots that were held, now that the job has the scan's beads.
+pub fn tally_held(job: Job, held: [HeldShot]) -> Batch {
+  var batch = Batch { tally: Tally(job.setup, job.plan), job: proof_only(job) }, hits = Hits {}
+  for it in held {
+    batch.add(job, it.shot, it.points, it.picks, edit hits, it.trace)
+  }
+
+  batch.tally.condense()
+  batch
+}
+
+// `hits` is only scratch space.
+fn Batch.add(
+  edit self,
+  job: Job,
+  shot: Shot,
+  points: PointSet,
+  picks: Picks,
+  edit hits: Hits,
+  trace: ProofOnly<Trace>,
+) {
+  number = u32(@visits.size)
+  job.locator.locate(number, shot, picks, edit hits)
+  if job.beads is some(beads) { beads.mark_spread(job.setup, job.locator, shot, edit hits) }
+
+  spec echoes = @tally.echoes()
+  saw_flaw = @tally.add(shot, hits)
   visit = Visit(shot, Outcome { points, saw_flaw })
-  proof finds_the_picks(job, trace, @picks, @hits)
-  prove saw_flaw == has_flaw(@hits.echoes(), number)
+  proof finds_the_picks(job, trace, picks, hits)
+  prove saw_flaw == has_flaw(hits.echoes(), number)
 
-  proof joins(job, @batch.traces, echoes, @batch.visits, [trace], @hits.echoes(), [visit])
+  proof joins(job, @traces, echoes, @visits, [trace], hits.echoes(), [visit])
 
-  @batch.visits.push(visit)
-  @batch.traces = proof_only(@batch.traces + [trace])
-  @batch.sample_count += shot.sample_count
+  @visits.push(visit)
+  @traces = proof_only(@traces + [trace])
+  @sample_count += shot.sample_count
 }
 
 simd fn is_silent(amplitudes: [u8]) -> Bool {

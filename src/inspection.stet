@@ -1,6 +1,8 @@
-// Puts together the batches of a scan. Unless the hits are to be listed, it keeps none of them, so
-// a scan can be far larger than memory.
+// Puts together the batches of a scan. Unless the hits are to be listed, or the beam's spread is
+// wanted, it keeps none of them, so a scan can be far larger than memory.
+import parallel
 import ./batch { Batch, Job }
+import ./beads { HeldShot }
 import ./check_points
 import ./coverage { Coverage, Reached, Stretch, Visit, is_sound, strip_end, strip_start }
 import ./findings { Finding, Member, accounts_for, echoes_of }
@@ -10,11 +12,15 @@ import ./section { Section }
 import ./setup { Setup }
 import ./tally { Tally, Totals, logged, scope_of }
 
+// Shots that were held are tallied on all cores, in at most this many batches.
+const held_batches = 64
+
 pub type Inspection {
   setup: Setup,
   coverage: Coverage,
   reached: Reached = Reached {},
   tally: Tally,
+  held: List<HeldShot> = [],
   pub readonly shot_count: Size = 0,
   sample_count: Size = 0,
   pub readonly job: ProofOnly<Job>,
@@ -85,12 +91,39 @@ pub fn Inspection.add(edit self, take next: Batch) {
     @visits = proof_only(@visits + [visit])
   }
 
-  @shot_count += next.visits.size
+  @shot_count += next.shot_count()
   @sample_count += next.sample_count
-  @tally.append(next.into_tally(), first_shot)
+  (tally, held) = next.into_parts()
+  @tally.append(tally, first_shot)
+  @held.append(held)
 }
 
-pub fn Inspection.finish(take self) -> Results {
+pub fn Inspection.finish(take self, job: Job) -> Results {
+  proved require @is_all_one_job and identical(job, @job)
+
+  claim result.traces == old @traces and result.shot_count == result.traces.size
+  claim result.keep_the_rules(old @job)
+
+  if not job.holds_shots() { return @into_results() }
+
+  held = @into_held()
+  inspect_held(job.with_beads_of(held), held).into_results()
+}
+
+fn Inspection.into_held(take self) -> List<HeldShot> { take @held }
+
+fn inspect_held(job: Job, held: [HeldShot]) -> Inspection {
+  size = max(held.size.ceil_div(held_batches), 1)
+  batches = parallel.filled_by(held.size.ceil_div(size), i => {
+    batch.tally_held(job, held[i * size..min((i + 1) * size, held.size)])
+  })
+
+  var inspection = Inspection(job)
+  for next in take batches { inspection.add(next) }
+  inspection
+}
+
+fn Inspection.into_results(take self) -> Results {
   proved require @is_all_one_job
 
   claim result.traces == old @traces and result.shot_count == result.traces.size

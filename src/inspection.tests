@@ -70,7 +70,7 @@ fn inspect(setup: Setup, pulses: [Pulse]) -> Results {
   }
 
   inspection.add(builder.finish())
-  inspection.finish()
+  inspection.finish(job)
 }
 
 fn Pulse.passes_over(self, setup: Setup, around_um: Int) -> Bool {

@@ -8,6 +8,7 @@ import ./reach { PointSet, Targets }
 import ./scan { Shot }
 import ./section { Layout, Spot }
 import ./setup { Mm, Setup }
+import ./spread { Cone, Ray }
 import ./strength { Calibration }
 import ./zones { Kind, Zone, ZoneMap }
 
@@ -50,6 +51,29 @@ fn locate_all(setup: Setup, number: u32, shot: Shot, amplitudes: [u16]) -> List<
 pub fn shot_hits(setup: Setup, number: u32, shot: Shot, amplitudes: [u16]) -> List<Hit> {
   level = F32(F64(setup.reporting_level_percent))
   locate_all(setup, number, shot, amplitudes).map(it => it.0).filter(hit => hit.strength > level)
+}
+
+// Returns each shot's hits, with beam spread told from likely flaws.
+pub fn scan_hits(setup: Setup, shots: [(Shot, List<u16>)]) -> List<List<Hit>> {
+  located = List.filled_by(shots.size, i => shot_hits(setup, u32(i), shots[i].0, shots[i].1))
+  beads = located.flat_map(hits => hits.filter(hit => hit.kind is :shape))
+  located.map(hits => hits.map(hit => {
+    is_spread = hit.kind is :flaw and beads.any(bead => explains(setup, shots, bead, hit))
+    if is_spread { Hit { ..hit, kind: :spread } } else { hit }
+  }))
+}
+
+// spread.tests compares the cone with the plain version.
+pub fn explains(setup: Setup, shots: [(Shot, List<u16>)], bead: Hit, echo: Hit) -> Bool {
+  spread_deg = setup.spread_deg() else return false
+  (a, b) = (shots[bead.shot].0, shots[echo.shot].0)
+  min(a.contact_percent, b.contact_percent) >= setup.min_contact_percent
+    and a.facing == b.facing
+    and Cone(setup, spread_deg).explains(ray_of(setup, a, bead), ray_of(setup, b, echo))
+}
+
+fn ray_of(setup: Setup, shot: Shot, hit: Hit) -> Ray {
+  Ray(shot, Probe(setup).beam(shot).path_um(hit.sample), hit.strength)
 }
 
 pub fn sees_weld(setup: Setup, shot: Shot) -> Bool {

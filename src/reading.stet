@@ -107,7 +107,7 @@ fn inspect_input(job: Job, file: io.File?, edit input: io.Reader, piece_size: Si
 
   shot_count = progress.inspection.shot_count
   if shot_count < expected { fail BadScan { problem: :cut_short, shot: shot_count } }
-  (take progress.inspection).finish()
+  (take progress.inspection).finish(job)
 }
 
 // If the file has grown, only its first `size` bytes are read.
@@ -271,7 +271,7 @@ fn Progress.add(edit self, job: ProofOnly<Job>, take piece: Piece) {
     }
   }
 
-  shot_count = @inspection.shot_count + piece.batch.visits.size
+  shot_count = @inspection.shot_count + piece.batch.shot_count()
   if shot_count + Int(piece.problem is not none) > @expected {
     fail BadScan { problem: :extra_bytes }
   }

@@ -12,9 +12,9 @@ with Fs, Disk, FileInfo, FileControl = FakeDisk.new()
 
 fn small_pipe() -> Setup { Setup { ..example_setup(), circumference_mm: 20 } }
 
-fn inspect_file(bytes: [u8], piece_size: Size) -> Results {
+fn inspect_file(bytes: [u8], piece_size: Size, setup: Setup = small_pipe()) -> Results {
   Fs.files["scan"] = copy bytes
-  inspect(Job(small_pipe(), full_plan(small_pipe())), "scan", piece_size)
+  inspect(Job(setup, full_plan(setup)), "scan", piece_size)
 }
 
 // Amplitudes that look like a series of shots, to mislead a guess.
@@ -47,11 +47,14 @@ fn any_shots() -> List<(Shot, List<u16>)> {
   })
 }
 
-fn expect_models_results(results: Results, shots: [(Shot, List<u16>)]) {
-  setup = small_pipe()
+fn expect_models_results(
+  results: Results,
+  shots: [(Shot, List<u16>)],
+  setup: Setup = small_pipe(),
+) {
   var hits = List<Hit>(), coverage = Coverage(setup), reached = Reached {}
-  for number, (shot, amplitudes) in shots {
-    located = model.shot_hits(setup, u32(number), shot, amplitudes)
+  for number, located in model.scan_hits(setup, shots) {
+    (shot, amplitudes) = shots[number]
     saw_flaw = located.any(hit => hit.kind is :flaw)
     visit = Visit(shot, Outcome { points: model.points_swept(setup, shot, amplitudes), saw_flaw })
     coverage.record(setup, visit)
@@ -77,6 +80,31 @@ type PieceSize = Int where 30 <= it <= 1500
 test "the results are the model's, however the file divides into pieces" (piece_size: PieceSize) {
   shots = any_shots()
   expect_models_results(inspect_file(scan_file(shots), piece_size), shots)
+}
+
+// Each shot samples the paths from 34 to 49 mm, and so passes the root, or comes close.
+fn any_shots_at_the_root() -> List<(Shot, List<u16>)> {
+  List.filled_by(sim.one_of([0, 3, 20, 20, 20, 70]), _ => {
+    facing = sim.one_of(Facing.all)
+    shot = Shot {
+      ..example_shot(),
+      around_um: 1000 * sim.one_of([0, 1, 2, 3, 10, 18, 19]),
+      probe_um: -any_between(27_000, 38_000) * facing.sign,
+      facing,
+      contact_percent: sim.one_of([59, 60, 90, 90, 90]),
+      start_ps: 26_000_000,
+      interval_ps: 600_000,
+      sample_count: 16,
+    }
+
+    (shot, List.filled_by(16, _ => sim.one_of([u16(0), 0, 0, 0, 0, 4500, 7000, 12_000])))
+  })
+}
+
+test "beam spread is the model's, however the file divides into pieces" (piece_size: PieceSize) {
+  setup = Setup { ..small_pipe(), beam_spread_deg: F64(any_between(1, 10)) }
+  shots = any_shots_at_the_root()
+  expect_models_results(inspect_file(scan_file(shots), piece_size, setup), shots, setup)
 }
 
 test "hits of one finding are listed however many samples apart they are" {

@@ -22,6 +22,14 @@ const max_kept_limits = 1 << 19
 // items to spare after `count`, so that the last few can be read as a whole row.
 pub data Picks { count: Size = 0, samples: List<u16> = [], amplitudes: List<u16> = [] }
 
+// Returns a copy that has no more room than it needs.
+pub fn Picks.trimmed(self) -> Picks {
+  if @count == 0 { return Picks {} }
+
+  size = @count + lanes
+  Picks { count: @count, samples: copy @samples[..size], amplitudes: copy @amplitudes[..size] }
+}
+
 pub spec fn Picks.is_in_order(self) -> Bool {
   @count <= @samples.size and every j in 0..@count {
     every i in 0..j { @samples[i] < @samples[j] }
