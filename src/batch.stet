@@ -38,6 +38,8 @@ pub fn Job.with_beads_of(self, held: [HeldShot]) -> Job {
   Job { ..self, beads: @setup.spread_deg().map(it => Beads(@setup, it, @locator, held)) }
 }
 
+pub fn Job.into_beads(take self) -> Beads? { take @beads }
+
 pub spec fn Job.is_loud(self, trace: Trace, sample: Int) -> Bool {
   screen.is_loud(@locator.calibration, @locator.probe, trace.shot, trace.amplitudes, sample)
 }

@@ -2,14 +2,18 @@
 // at a time, four to a lane with the first in the low byte. Each lane is then stored whole, and
 // what's stored next overwrites its unused end.
 import masks
+import ./bead_index { BeadSample }
 import ./beam { lanes }
 import ./locate { Hit, Hits }
 import ./setup { Mm }
 import ./zones { Zone }
 
-pub const header = "finding,shot,sample,around_mm,depth_mm,offset_mm,strength_percent,zone\n"
+pub fn header(names_beads: Bool) -> Text {
+  ending = if names_beads { ",bead_shot,bead_sample" } else { "" }
+  "finding,shot,sample,around_mm,depth_mm,offset_mm,strength_percent,zone{ending}\n"
+}
 
-// This has room for the longest line, of 83 bytes, and for what's stored past its end.
+// This has room for the longest line, of 100 bytes, and for what's stored past its end.
 const max_line_size = 128
 
 // From these on, a number has more than four digits before its point.
@@ -25,17 +29,20 @@ data Numerals { digits: [u32; lanes], sizes: [DigitCount; lanes] }
 data Snippet<n> { bytes: [u8; n], size: SnippetSize }
 type SnippetSize = Int where 0 <= it <= 32
 
-const zone_snippets: List<Snippet<16>> = Zone.all.map(zone => {
-  var bytes = [u8(0); 16]
-  text = "{zone.name}\n"
-  bytes[..text.size].copy_from(text)
-  Snippet { bytes, size: text.size }
-})
+// The text is the first `size` bytes of the buffer. `endings` has the rest of a line from its zone
+// on, for each zone, and leaves any bead's cells empty.
+pub type Lines { buffer: List<u8> = [], size: Size = 0, endings: List<Snippet<16>> }
 
-// The text is the first `size` bytes of the buffer.
-pub type Lines { buffer: List<u8> = [], size: Size = 0 }
-
-pub fn Lines.new() -> Lines { Lines {} }
+pub fn Lines.new(names_beads: Bool) -> Lines {
+  Lines {
+    endings: Zone.all.map(zone => {
+      var bytes = [u8(0); 16]
+      text = if names_beads { "{zone.name},,\n" } else { "{zone.name}\n" }
+      bytes[..text.size].copy_from(text)
+      Snippet { bytes, size: text.size }
+    }),
+  }
+}
 
 pub fn Lines.clear(edit self) { @size = 0 }
 
@@ -49,9 +56,17 @@ pub simd fn Lines.add(edit self, finding: Size, hits: Hits) {
   for first in 0..hits.count by lanes {
     count = min(hits.count - first, lanes)
     if not @add_row(start, around, hits, first, count) {
-      for i in first..first + count { @add_any_line(finding, hits.at(i)) }
+      for i in first..first + count {
+        ending = @endings[hits.zones[i]]
+        @add_any_line(finding, hits.at(i), ending.bytes[..ending.size])
+      }
     }
   }
+}
+
+pub fn Lines.add_spread(edit self, finding: Size, hit: Hit, source: BeadSample) {
+  @buffer.grow_to(@size + max_line_size, 0)
+  @add_any_line(finding, hit, "{hit.zone.name},{source.shot},{source.sample}\n")
 }
 
 inline fn start_snippet(finding: Size, shot: u32) -> Snippet<32> {
@@ -134,16 +149,16 @@ inline fn Lines.add_row(
     at = put_word(edit line, at, u32(','), 1)
     at = put_numeral(edit line, at, strength_heads, k)
     at = put_word(edit line, at, strength_tails[k], 3)
-    size += put_snippet(edit line, at, zone_snippets[zones[k]])
+    size += put_snippet(edit line, at, @endings[zones[k]])
   }
 
   @size = size
   true
 }
 
-fn Lines.add_any_line(edit self, finding: Size, hit: Hit) {
+fn Lines.add_any_line(edit self, finding: Size, hit: Hit, ending: [u8]) {
   place = "{Mm.units(hit.around_um)},{Mm.units(hit.depth_um)},{Mm.units(hit.offset_um)}"
-  line = "{finding},{hit.shot},{hit.sample},{place},{hit.strength.to_fixed(1)},{hit.zone.name}\n"
+  line = concat(["{finding},{hit.shot},{hit.sample},{place},{hit.strength.to_fixed(1)},", ending])
   @buffer[@size..@size + line.size].copy_from(line)
   @size += line.size
 }

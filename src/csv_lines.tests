@@ -2,9 +2,10 @@ import sim
 import ./fixtures { any_between, hit_at, shot_hits }
 import ./locate { Hit }
 import ./model
+import ./spread { Ray }
 
-fn lines_of(finding: Size, hits: [Hit]) -> Text {
-  var lines = Lines()
+fn lines_of(finding: Size, hits: [Hit], names_beads: Bool = false) -> Text {
+  var lines = Lines(names_beads)
   lines.add(finding + 1, shot_hits(hits))
   lines.bytes().utf8_lossy()
 }
@@ -26,6 +27,11 @@ test "the longest line" {
 
   line = "4294967296,4294967295,65535,999999.999,1000.000,-19500.000,6553500.0,heat_affected\n"
   expect lines_of(u32.max_value(), [hit, hit]) == line + line
+
+  var lines = Lines(names_beads: true)
+  ray = Ray { around_um: 0, entry_um: 0, path_um: 0.0, strength: 0.0 }
+  lines.add_spread(1 << 32, hit, BeadSample { shot: u32.max_value(), sample: u16.max_value(), ray })
+  expect lines.bytes() == line.replace("\n", ",4294967295,65535\n").bytes
 }
 
 test "a strength that's halfway between tenths rounds up, and one just under doesn't" {
@@ -35,7 +41,7 @@ test "a strength that's halfway between tenths rounds up, and one just under doe
   expect lines_of(0, [hit]) == model.csv_line(0, hit)
 }
 
-test "lines are what plain formatting gives" (is_extreme: Bool) {
+test "lines are what plain formatting gives" (is_extreme: Bool, names_beads: Bool) {
   finding = any_up_to(u32.max_value())
   first = Hit {
     ..hit_at(0),
@@ -54,7 +60,9 @@ test "lines are what plain formatting gives" (is_extreme: Bool) {
     strength: F32(any_up_to(if is_extreme { 655_350_000 } else { 999_994 })) / 100.0,
   })
 
-  expect lines_of(finding, hits) == hits.map(hit => model.csv_line(finding, hit)).join("")
+  ending = if names_beads { ",," } else { "" }
+  expect lines_of(finding, hits, names_beads)
+    == hits.map(hit => model.csv_line(finding, hit, ending)).join("")
 }
 
 test "four digits are right for every number" {

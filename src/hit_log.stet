@@ -168,8 +168,12 @@ pub fn HitLog.locate(self, locator: Locator, run: Run, edit picks: Picks, edit h
     picks.samples[i] = sample
   }
 
+  locator.locate(@first_shot + @shots[run.shot].number, @shot_of(run), picks, edit hits)
+}
+
+pub inline fn HitLog.shot_of(self, run: Run) -> Shot {
   logged = @shots[run.shot]
-  shot = Shot {
+  Shot {
     around_um: logged.around_um,
     probe_um: logged.probe_um,
     facing: logged.facing,
@@ -179,8 +183,6 @@ pub fn HitLog.locate(self, locator: Locator, run: Run, edit picks: Picks, edit h
     contact_percent: 0,
     sample_count: 0,
   }
-
-  locator.locate(@first_shot + logged.number, shot, picks, edit hits)
 }
 
 spec fn are_low_bytes(low_bytes: [u8], members: [Member]) -> Bool {

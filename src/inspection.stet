@@ -2,7 +2,7 @@
 // wanted, it keeps none of them, so a scan can be far larger than memory.
 import parallel
 import ./batch { Batch, Job }
-import ./beads { HeldShot }
+import ./beads { Beads, HeldShot }
 import ./check_points
 import ./coverage { Coverage, Reached, Stretch, Visit, is_sound, strip_end, strip_start }
 import ./findings { Finding, Member, accounts_for, echoes_of }
@@ -47,6 +47,8 @@ pub data Results {
   logs: List<HitLog>,
   stretches: List<Stretch>,
   reached: Reached = Reached {},
+  // This is none unless the setup has the beam's spread.
+  beads: Beads? = none,
   // The shots, what was recorded of each, and each hit with its finding.
   traces: ProofOnly<List<Trace>> = proof_only([]),
   visits: ProofOnly<List<Visit>> = proof_only([]),
@@ -107,7 +109,10 @@ pub fn Inspection.finish(take self, job: Job) -> Results {
   if not job.holds_shots() { return @into_results() }
 
   held = @into_held()
-  inspect_held(job.with_beads_of(held), held).into_results()
+  informed = job.with_beads_of(held)
+  var results = inspect_held(informed, held).into_results()
+  results.beads = informed.into_beads()
+  results
 }
 
 fn Inspection.into_held(take self) -> List<HeldShot> { take @held }

@@ -87,7 +87,7 @@ fn is_same_output(first: Path, second: Path) -> Bool {
 fn write_results(options: Options, job: Job, results: Results) {
   proved require results.keep_the_rules(job)
 
-  if options.samples is some(file) { samples.save(file.path(), job.locator, results.logs) }
+  if options.samples is some(file) { samples.save(file.path(), job.locator, results) }
 
   if options.svg is some(file) {
     // On a disk that ignores case, two new names can turn out to be one file.

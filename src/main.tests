@@ -605,6 +605,18 @@ test "the root's weaker echoes from farther back are beam spread, and aren't sus
   })
 }
 
+test "--samples names the bead sample that explains each spread sample" with scenarios {
+  run_on(beaded_pipe(), quiet_laps() + root_and_spread(), _ => {
+    expect read_file("list") == """
+      finding,shot,sample,around_mm,depth_mm,offset_mm,strength_percent,zone,bead_shot,bead_sample
+      1,6,34,2.144,11.238,-2.970,82.2,root_bead,,
+      2,7,39,2.144,9.361,-1.327,68.5,fusion_face,6,34
+      2,8,44,2.144,7.484,-0.132,34.3,weld_body,6,34
+
+      """
+  })
+}
+
 test "without the setting, they're a likely flaw" with scenarios {
   expect_report(beaded_pipe(spread_deg: none), quiet_laps() + root_and_spread(), 1, """
     Shots: 9

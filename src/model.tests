@@ -213,9 +213,10 @@ pub fn picture_kinds(layout: Layout, found: [(Finding, List<Hit>)]) -> List<Kind
   kinds
 }
 
-pub fn csv_line(finding: Size, hit: Hit) -> Text {
+pub fn csv_line(finding: Size, hit: Hit, ending: Str = "") -> Text {
   place = "{Mm.units(hit.around_um)},{Mm.units(hit.depth_um)},{Mm.units(hit.offset_um)}"
-  "{finding + 1},{hit.shot},{hit.sample},{place},{hit.strength.to_fixed(1)},{hit.zone.name}\n"
+  start = "{finding + 1},{hit.shot},{hit.sample}"
+  "{start},{place},{hit.strength.to_fixed(1)},{hit.zone.name}{ending}\n"
 }
 
 pub fn csv(found: [(Finding, List<Hit>)]) -> Text {

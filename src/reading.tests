@@ -70,9 +70,31 @@ fn expect_models_results(
   expect results.section.picture is some(grid)
     and results.section.picture_kinds() == model.picture_kinds(grid, found)
 
-  samples.save("csv", Locator(setup), results.logs)
+  samples.save("csv", Locator(setup), results)
   csv = io.read_text("csv")
-  expect csv == model.csv(found)
+  if setup.spread_deg() is none {
+    expect csv == model.csv(found)
+    return
+  }
+
+  // Any bead sample that explains a hit may be named for it.
+  (lines, expected) = (csv.lines(), model.csv(found))
+  expect lines.size == 1 + hits.size and lines[0] == "{expected.lines()[0]},bead_shot,bead_sample"
+  var row = 1
+  for finding, (_, members) in found {
+    for hit in members {
+      endings: List<Text> = if hit.kind is :spread {
+        hits
+          .filter(bead => bead.kind is :shape and model.explains(setup, shots, bead, hit))
+          .map(bead => ",{bead.shot},{bead.sample}")
+      } else {
+        [",,"]
+      }
+
+      expect endings.any(ending => model.csv_line(finding, hit, ending) == "{lines[row]}\n")
+      row += 1
+    }
+  }
 }
 
 type PieceSize = Int where 30 <= it <= 1500
@@ -105,6 +127,17 @@ test "beam spread is the model's, however the file divides into pieces" (piece_s
   setup = Setup { ..small_pipe(), beam_spread_deg: F64(any_between(1, 10)) }
   shots = any_shots_at_the_root()
   expect_models_results(inspect_file(scan_file(shots), piece_size, setup), shots, setup)
+}
+
+fn list_of(shots: [(Shot, List<u16>)], piece_size: Size, setup: Setup) -> Text {
+  samples.save("csv", Locator(setup), inspect_file(scan_file(shots), piece_size, setup))
+  io.read_text("csv")
+}
+
+test "the same bead samples are named, however the file divides" (piece_size: PieceSize) {
+  setup = Setup { ..small_pipe(), beam_spread_deg: 10.0 }
+  shots = any_shots_at_the_root()
+  expect list_of(shots, piece_size, setup) == list_of(shots, 1 << 20, setup)
 }
 
 test "hits of one finding are listed however many samples apart they are" {

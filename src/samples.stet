@@ -3,9 +3,12 @@
 import file_changes
 import io
 import parallel
+import ./beads { Beads }
 import ./csv_lines { Lines }
 import ./hit_log { HitLog }
+import ./inspection { Results }
 import ./locate { Hits, Locator }
+import ./scan { Shot }
 import ./screen { Picks }
 
 // The hits are written in pages of about this many lines.
@@ -17,16 +20,17 @@ const pages_at_once = 12
 // Neighboring runs of one log and one finding.
 data Stripe { finding: u32, log: Size, from: Size, to: Size, hit_count: Size }
 
-// The logs have to be in the order of the scan, and each sorted by finding.
-pub fn save(path: Path, locator: Locator, logs: [HitLog]) {
-  all = stripes(logs)
+// The results' logs have to be in the order of the scan, and each sorted by finding.
+pub fn save(path: Path, locator: Locator, results: Results) {
+  header = csv_lines.header(names_beads: results.beads is not none)
+  all = stripes(results.logs)
   listed = pages(all)
   var making = List<Lines>(), made = List<Lines>()
   if not is_plain_file(path) {
     return io.save_or_print(path, add => {
-      add(csv_lines.header)
+      add(header)
       for next in listed.chunks(pages_at_once) {
-        make_pages(locator, logs, next, edit made)
+        make_pages(locator, results, next, edit made)
         for lines in made { add(lines.bytes()) }
       }
     })
@@ -36,13 +40,13 @@ pub fn save(path: Path, locator: Locator, logs: [HitLog]) {
   // them too, but then the disk sits idle until the final sync, and the save takes half as long
   // again.
   file_changes.save_by_writer(path, out => {
-    out.add(csv_lines.header)
+    out.add(header)
     for next in listed.chunks(pages_at_once) {
       _ = parallel.both_complete(
         () => {
           for lines in made { out.add(lines.bytes()) }
         },
-        () => make_pages(locator, logs, next, edit making),
+        () => make_pages(locator, results, next, edit making),
       )
       swap(edit making, edit made)
     }
@@ -126,18 +130,39 @@ fn pages(all: [Stripe]) -> List<[Stripe]> {
 }
 
 // Replaces `made` with the lines of each page, and reuses its buffers.
-fn make_pages(locator: Locator, logs: [HitLog], next: [[Stripe]], edit made: List<Lines>) {
+fn make_pages(locator: Locator, results: Results, next: [[Stripe]], edit made: List<Lines>) {
   made.truncate(next.size)
-  made.grow_to(next.size, Lines())
+  made.grow_to(next.size, Lines(names_beads: results.beads is not none))
   made.parallel_each((i, edit lines) => {
     lines.clear()
     var picks = Picks {}, hits = Hits {}
     for stripe in next[i] {
-      log = logs[stripe.log]
+      (log, number) = (results.logs[stripe.log], Int(stripe.finding) + 1)
+      is_spread = results.findings[stripe.finding].kind() is :spread
       for run in log.runs[stripe.from..stripe.to] {
         log.locate(locator, run, edit picks, edit hits)
-        lines.add(Int(stripe.finding) + 1, hits)
+        if is_spread and results.beads is some(beads) {
+          add_spread(locator, beads, number, log.shot_of(run), hits, edit lines)
+        } else {
+          lines.add(number, hits)
+        }
       }
     }
   })
+}
+
+// The logs don't keep which bead sample explained a hit, so it's found again.
+fn add_spread(
+  locator: Locator,
+  beads: Beads,
+  finding: Size,
+  shot: Shot,
+  hits: Hits,
+  edit lines: Lines,
+) {
+  sound = locator.probe.beam(shot)
+  for i in 0..hits.count {
+    source = beads.source_of(shot, sound, hits, i) else panic("it was found once")
+    lines.add_spread(finding, hits.at(i), source)
+  }
 }
