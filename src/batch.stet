@@ -6,7 +6,7 @@
 // read.
 part proofs/batch
 
-import ./beads { Beads, HeldShot }
+import ./beads { Beads, HeldShot, are_picks_of, traces_of }
 import ./coverage { Outcome, Visit }
 import ./locate { Echo, Hits, Locator }
 import ./reach { PointSet }
@@ -21,12 +21,15 @@ pub type Job {
   pub readonly plan: Plan,
   pub readonly locator: Locator,
   pub readonly beads: Beads? = none,
+  // The shots that the beads are from.
+  pub readonly scan: ProofOnly<List<Trace>> = proof_only([]),
 }
   claim @locator.is_of(@setup)
   claim @locator.calibration.reporting_level == F32(F64(@setup.reporting_level_percent))
+  claim if @beads is some(it) { it.are_of(@setup, @locator, @scan) }
 
 pub fn Job.new(setup: Setup, plan: Plan) -> Job {
-  claim identical(result.setup, setup) and result.plan == plan
+  claim identical(result.setup, setup) and result.plan == plan and result.beads is none
 
   Job { setup, plan, locator: Locator(setup) }
 }
@@ -35,7 +38,32 @@ pub fn Job.holds_shots(self) -> Bool { @setup.spread_deg() is not none and @bead
 
 // Returns the job of tallying the shots that this one held, which have to be the whole scan.
 pub fn Job.with_beads_of(self, held: [HeldShot]) -> Job {
-  Job { ..self, beads: @setup.spread_deg().map(it => Beads(@setup, it, @locator, held)) }
+  proved require every it in held { @can_tally(it) }
+
+  claim result.is_like(self) and not result.holds_shots() and result.scan == traces_of(held)
+
+  spread_deg = @setup.spread_deg() else panic("only a job that has a spread holds shots")
+  Job {
+    ..self,
+    beads: Beads(@setup, spread_deg, @locator, held),
+    scan: proof_only(traces_of(held)),
+  }
+}
+
+// Only their beads may differ.
+pub spec fn Job.is_like(self, other: Job) -> Bool {
+  identical(@setup, other.setup) and @plan == other.plan and identical(@locator, other.locator)
+}
+
+pub spec fn Job.can_tally(self, held: HeldShot) -> Bool {
+  held.is_of(@locator)
+    and held.shot.around_um < @setup.lap_um()
+    and @has_points(held.trace, held.points)
+}
+
+// These are the shots, with all that it takes to tally them.
+pub spec fn Job.holds(self, traces: [Trace], held: [HeldShot]) -> Bool {
+  traces == traces_of(held) and every it in held { @can_tally(it) }
 }
 
 pub fn Job.into_beads(take self) -> Beads? { take @beads }
@@ -59,6 +87,35 @@ pub spec fn Job.finds(self, traces: [Trace], echoes: [Echo], first: Int) -> Bool
     }
 }
 
+// An echo is weld shape just if the locator says so, and it's only beam spread if it's excused.
+pub spec fn Job.labels(self, traces: [Trace], echoes: [Echo], first: Int) -> Bool {
+  every echo in echoes {
+    traces.get(echo.shot - first) is some(trace)
+      and (echo.kind is :shape) == @locator.is_shape(trace.shot, echo.sample)
+      and if echo.kind is :spread {
+        @excuses(trace.shot, echo.sample, screen.amplitude_at(trace.amplitudes, echo.sample))
+      }
+  }
+}
+
+// A bead sample explains this one, and is from the shots that the job's beads are from.
+pub spec fn Job.excuses(self, shot: Shot, sample: Int, amplitude: u16) -> Bool {
+  opaque
+  beads.is_explained(@setup, @locator, @scan, shot, sample, amplitude)
+}
+
+// The same as `labels`, for a whole scan, which has to have the bead samples itself.
+pub spec fn Job.explains_spread(self, traces: [Trace], echoes: [Echo]) -> Bool {
+  every echo in echoes {
+    traces.get(echo.shot) is some(trace)
+      and (echo.kind is :shape) == @locator.is_shape(trace.shot, echo.sample)
+      and if echo.kind is :spread {
+        amplitude = screen.amplitude_at(trace.amplitudes, echo.sample)
+        beads.is_explained(@setup, @locator, traces, trace.shot, echo.sample, amplitude)
+      }
+  }
+}
+
 // There's a visit for each shot, which says just what the shot and its echoes do.
 pub spec fn Job.records(
   self,
@@ -73,11 +130,15 @@ pub spec fn Job.records(
 }
 
 pub spec fn Job.is_visit_of(self, visit: Visit, trace: Trace) -> Bool {
-  (shot, points) = (trace.shot, visit.outcome.points)
+  shot = trace.shot
   visit.around_um == shot.around_um
     and visit.facing == shot.facing
     and visit.contact_percent == shot.contact_percent
-    and if trace.is_silent() { points == 0 } else { @sweeps(aim_of(shot), points) }
+    and @has_points(trace, visit.outcome.points)
+}
+
+pub spec fn Job.has_points(self, trace: Trace, points: PointSet) -> Bool {
+  if trace.is_silent() { points == 0 } else { @sweeps(aim_of(trace.shot), points) }
 }
 
 // These are the points that the locator gives for this aim, and each has a sample near it.
@@ -93,6 +154,21 @@ pub spec fn has_flaw(echoes: [Echo], shot: Int) -> Bool {
   any echo in echoes { echo.shot == shot and echo.kind is :flaw }
 }
 
+// The shots have either all been held, or all been tallied, as the job calls for.
+pub spec fn Job.accounts_for(
+  self,
+  traces: [Trace],
+  held: [HeldShot],
+  echoes: [Echo],
+  visits: [Visit],
+) -> Bool {
+  if @holds_shots() {
+    @holds(traces, held) and visits == []
+  } else {
+    held.is_empty() and @finds(traces, echoes, 0) and @records(traces, echoes, visits, 0)
+  }
+}
+
 pub type Batch {
   pub readonly visits: List<Visit> = [],
   pub readonly sample_count: Size = 0,
@@ -102,13 +178,17 @@ pub type Batch {
   pub readonly traces: ProofOnly<List<Trace>> = proof_only([]),
 }
   claim @tally.scope == scope_of(@job.setup, @job.plan)
-  claim @job.finds(@traces, @tally.echoes(), 0)
-    and @job.records(@traces, @tally.echoes(), @visits, 0)
+  claim @job.accounts_for(@traces, @held, @tally.echoes(), @visits)
 
-pub fn Batch.shot_count(self) -> Size { @visits.size + @held.size }
+pub fn Batch.shot_count(self) -> Size {
+  claim result == @traces.size
+
+  @visits.size + @held.size
+}
 
 pub fn Batch.into_parts(take self) -> (Tally, List<HeldShot>) {
   claim result.0.scope == (old @tally).scope and result.0.echoes() == (old @tally).echoes()
+  claim identical(result.1, old @held)
 
   (take @tally, take @held)
 }
@@ -152,8 +232,11 @@ pub fn BatchBuilder.add(edit self, job: Job, shot: Shot, amplitudes: [u8]) {
   @screen.pick(locator.calibration, locator.probe, shot, amplitudes, edit @picks)
 
   spec trace = Trace { shot, amplitudes }
+  prove are_picks_of(locator, trace, @picks) and job.has_points(trace, points)
   if job.holds_shots() {
-    @batch.held.push(HeldShot { shot, points, picks: @picks.trimmed(), trace: proof_only(trace) })
+    held = HeldShot { shot, points, picks: @picks.trimmed(), trace: proof_only(trace) }
+    prove job.can_tally(held)
+    @batch.held.push(held)
     @batch.traces = proof_only(@batch.traces + [trace])
   } else {
     @batch.add(job, shot, points, @picks, edit @hits, proof_only(trace))
@@ -162,16 +245,36 @@ pub fn BatchBuilder.add(edit self, job: Job, shot: Shot, amplitudes: [u8]) {
 
 // Tallies shots that were held, now that the job has the scan's beads.
 pub fn tally_held(job: Job, held: [HeldShot]) -> Batch {
+  proved require not job.holds_shots() and every it in held { job.can_tally(it) }
+
+  claim identical(result.job, job) and result.traces == traces_of(held)
+  claim job.labels(result.traces, result.tally.echoes(), 0)
+
   var batch = Batch { tally: Tally(job.setup, job.plan), job: proof_only(job) }, hits = Hits {}
-  for it in held {
+  for done, it in held {
+    invariant identical(batch.job, job) and batch.tally.is_open()
+    invariant batch.traces == traces_of(held[..done])
+    invariant job.labels(batch.traces, batch.tally.echoes(), 0)
+
+    spec (traces, echoes) = (batch.traces, batch.tally.echoes())
     batch.add(job, it.shot, it.points, it.picks, edit hits, it.trace)
+    proof labels_both(
+      job,
+      traces,
+      echoes,
+      [it.trace],
+      hits.echoes(),
+      hits.shot,
+      batch.traces,
+      batch.tally.echoes(),
+    )
   }
 
   batch.tally.condense()
   batch
 }
 
-// `hits` is only scratch space.
+// Leaves the shot's hits in `hits`.
 fn Batch.add(
   edit self,
   job: Job,
@@ -181,14 +284,24 @@ fn Batch.add(
   edit hits: Hits,
   trace: ProofOnly<Trace>,
 ) {
+  proved require identical(job, @job) and not job.holds_shots() and @tally.is_open()
+  proved require shot == trace.shot and shot.around_um < job.setup.lap_um()
+  proved require are_picks_of(job.locator, trace, picks) and job.has_points(trace, points)
+
+  claim identical(job, @job) and @tally.is_open() and @traces == old @traces + [trace]
+  claim @tally.echoes() == (old @tally).echoes() + hits.echoes() and hits.shot == old @traces.size
+  claim job.labels([trace], hits.echoes(), hits.shot)
+  claim @visits.last() is some(visit)
+    and @visits == old @visits + [visit]
+    and visit.around_um == shot.around_um
+    and visit.contact_percent == shot.contact_percent
+
   number = u32(@visits.size)
-  job.locator.locate(number, shot, picks, edit hits)
-  if job.beads is some(beads) { beads.mark_spread(job.setup, job.locator, shot, edit hits) }
+  job.locate(number, shot, picks, edit hits, trace)
 
   spec echoes = @tally.echoes()
   saw_flaw = @tally.add(shot, hits)
   visit = Visit(shot, Outcome { points, saw_flaw })
-  proof finds_the_picks(job, trace, picks, hits)
   prove saw_flaw == has_flaw(hits.echoes(), number)
 
   proof joins(job, @traces, echoes, @visits, [trace], hits.echoes(), [visit])
@@ -196,6 +309,39 @@ fn Batch.add(
   @visits.push(visit)
   @traces = proof_only(@traces + [trace])
   @sample_count += shot.sample_count
+}
+
+// Replaces `hits` with the shot's, and tells any beam spread from its likely flaws.
+inline fn Job.locate(
+  self,
+  number: u32,
+  shot: Shot,
+  picks: Picks,
+  edit hits: Hits,
+  trace: ProofOnly<Trace>,
+) {
+  proved require shot == trace.shot and are_picks_of(@locator, trace, picks)
+
+  claim hits.count <= min(65_535, hits.kinds.size) and hits.is_in_order() and hits.goes_one_way()
+  claim hits.is_in_wall(@setup.wall_mm.units) and hits.around_um == shot.around_um
+  claim hits.shot == number and @finds([trace], hits.echoes(), number)
+  claim @labels([trace], hits.echoes(), hits.shot)
+
+  @locator.locate(number, shot, picks, edit hits)
+  if @beads is some(known) {
+    known.mark_spread(@setup, @locator, shot, edit hits)
+    prove every i in 0..hits.count {
+      if hits.echo(i).kind is :spread {
+        @excuses(shot, hits.samples[i], screen.amplitude_at(trace.amplitudes, hits.samples[i]))
+          and @setup.spread_deg() is not none
+      }
+    } by {
+      beads.only_explains_by_the_scan(known, @setup, @locator, @scan, trace, hits, i)
+    }
+  }
+
+  proof finds_the_picks(self, trace, picks, hits)
+  proof labels_the_hits(self, trace, hits)
 }
 
 simd fn is_silent(amplitudes: [u8]) -> Bool {

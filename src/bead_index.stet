@@ -21,10 +21,16 @@ data Bounds {
 // A range of the samples. Unless it's a leaf, the next part is its first half.
 data Part { bounds: Bounds, from: Size, to: Size, second_half: Size? = none }
 
-pub type BeadIndex { cone: Cone, samples: List<BeadSample>, parts: List<Part> }
+pub type BeadIndex {
+  pub readonly cone: Cone,
+  pub readonly samples: List<BeadSample>,
+  parts: List<Part>,
+}
 
 // The samples have to be from shots that had good contact, and that all face the same way.
 pub fn BeadIndex.new(cone: Cone, take samples: List<BeadSample>) -> BeadIndex {
+  claim identical(result.cone, cone) and is_permutation(result.samples, old samples)
+
   var parts = List<Part>()
   add_parts(cone, edit samples, 0, edit parts)
   BeadIndex { cone, samples, parts }
@@ -32,6 +38,8 @@ pub fn BeadIndex.new(cone: Cone, take samples: List<BeadSample>) -> BeadIndex {
 
 // Adds a part for these samples, which are numbered from `first` on, and then its halves.
 fn add_parts(cone: Cone, edit samples: [BeadSample], first: Size, edit parts: List<Part>) {
+  claim is_permutation(samples, old samples)
+
   (whole, bounds) = (parts.size, Bounds(cone, samples))
   parts.push(Part { bounds, from: first, to: first + samples.size })
   if samples.size <= max_leaf_size { return }
@@ -44,6 +52,8 @@ fn add_parts(cone: Cone, edit samples: [BeadSample], first: Size, edit parts: Li
 
 // Parts the samples across their longest extent, and returns where the second half begins.
 fn halve(cone: Cone, bounds: Bounds, edit samples: [BeadSample]) -> Size {
+  claim is_permutation(samples, old samples)
+
   // A search reaches half a beam's width around the pipe, and about the tolerance the other ways.
   around = bounds.around.length() * 2.0 * cone.tolerance_um / F64(cone.beam_width_um)
   (along, across) = (bounds.along.length(), bounds.across.length())
@@ -61,6 +71,8 @@ fn halve(cone: Cone, bounds: Bounds, edit samples: [BeadSample]) -> Size {
 
 // Returns how many it moved.
 inline fn move_to_front(edit samples: [BeadSample], is_wanted: fn(Ray) -> Bool) -> Size {
+  claim is_permutation(samples, old samples)
+
   var count: Size = 0
   for i in 0..samples.size {
     if is_wanted(samples[i].ray) {
@@ -73,9 +85,19 @@ inline fn move_to_front(edit samples: [BeadSample], is_wanted: fn(Ray) -> Bool) 
 }
 
 // The same samples, given in the same order, always lead to the same answer.
-pub fn BeadIndex.find(self, echo: Ray) -> BeadSample? { @search(0, echo) }
+pub fn BeadIndex.find(self, echo: Ray) -> BeadSample? {
+  claim if result is some(found) { @has_source(found, echo) }
+
+  @search(0, echo)
+}
+
+pub spec fn BeadIndex.has_source(self, found: BeadSample, echo: Ray) -> Bool {
+  any it in @samples { identical(it, found) and @cone.explains(it.ray, echo) }
+}
 
 fn BeadIndex.search(self, number: Size, echo: Ray) -> BeadSample? {
+  claim if result is some(found) { @has_source(found, echo) }
+
   part = @parts[number]
   if not part.bounds.may_explain(@cone, echo) { return none }
   if part.second_half is some(second) {

@@ -1,4 +1,6 @@
 // The bead samples of a whole scan, and the likely flaws that they explain as beam spread.
+part proofs/beads
+
 import parallel
 import ./bead_index { BeadIndex, BeadSample }
 import ./beam { Beam }
@@ -24,6 +26,10 @@ pub fn Beads.new(
   locator: Locator,
   held: [HeldShot],
 ) -> Beads {
+  proved require setup.spread_deg() == spread_deg and every it in held { it.is_of(locator) }
+
+  claim result.are_of(setup, locator, traces_of(held))
+
   cone = Cone(setup, spread_deg)
   Beads {
     indexes: parallel.map(Facing.all, facing => {
@@ -39,13 +45,21 @@ fn bead_samples(
   held: [HeldShot],
   facing: Facing,
 ) -> List<BeadSample> {
+  proved require every it in held { it.is_of(locator) }
+
+  claim every it in result { was_heard(setup, locator, traces_of(held), facing, it) }
+
   var found = List<BeadSample>(), hits = Hits {}
   for number, it in held {
+    invariant every bead in found { was_heard(setup, locator, traces_of(held), facing, bead) }
+
     if it.shot.facing != facing or it.shot.contact_percent < setup.min_contact_percent { continue }
 
     locator.locate(u32(number), it.shot, it.picks, edit hits)
     sound = locator.probe.beam(it.shot)
     for i in 0..hits.count {
+      invariant every bead in found { was_heard(setup, locator, traces_of(held), facing, bead) }
+
       if hits.kinds[i] != Kind.shape.code() { continue }
       ray = ray_of(it.shot, sound, hits, i)
       found.push(BeadSample { shot: hits.shot, sample: hits.samples[i], ray })
@@ -61,6 +75,17 @@ inline fn ray_of(shot: Shot, sound: Beam, hits: Hits, i: Size) -> Ray {
 
 // Changes the kind of each likely flaw that a bead sample explains.
 pub fn Beads.mark_spread(self, setup: Setup, locator: Locator, shot: Shot, edit hits: Hits) {
+  proved require hits.count <= hits.kinds.size
+
+  claim identical(hits, Hits { ..old hits, kinds: hits.kinds })
+  claim hits.kinds.size == old hits.kinds.size
+  claim every i in 0..hits.count {
+    hits.kinds[i] == (old hits).kinds[i]
+      or ((old hits).kinds[i] == Kind.flaw.code()
+        and hits.kinds[i] == Kind.spread.code()
+        and @explain(setup, locator, shot, hits, i))
+  }
+
   if shot.contact_percent < setup.min_contact_percent { return }
 
   sound = locator.probe.beam(shot)

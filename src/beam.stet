@@ -192,6 +192,7 @@ pub inline fn Beam.fold(self, samples: [u16; lanes]) -> Positions {
   claim every depth in result.depth_um { depth <= @wall_um }
   claim every k in 0..lanes { result.depth_um[k] == depth_of(result.phase[k], @wall_um) }
   claim every k in 0..lanes { result.depth_um[k] == @depth_um(samples[k]) }
+  claim every k in 0..lanes { result.phase[k] == @phase_of(samples[k]) }
   claim every k in 0..lanes { result.path_um[k] > 0.0 or result.depth_um[k] == 0 }
   claim every k in 0..lanes {
     identical(result.path_um[k], @path_um(samples[k]))
@@ -225,9 +226,11 @@ inline fn depth_at(phase: u32, wall_um: u32) -> u32 {
   u32((u64(from_outer_surface) * u64(wall_um) + (1 << 30)) >> 31)
 }
 
-pub spec fn Beam.depth_um(self, sample: u16) -> Int {
-  depth_of(if @path_um(sample) > 0.0 { @phase(sample) } else { 0 }, @wall_um)
+pub spec fn Beam.phase_of(self, sample: u16) -> u32 {
+  if @path_um(sample) > 0.0 { @phase(sample) } else { 0 }
 }
+
+pub spec fn Beam.depth_um(self, sample: u16) -> Int { depth_of(@phase_of(sample), @wall_um) }
 
 pub spec fn depth_of(phase: u32, wall_um: Int) -> Int {
   opaque

@@ -45,7 +45,7 @@ type Axis = kind | around | depth | offset
 // Returns the cluster of a shot's hits that begins at `first`, and goes on until there's a gap.
 pub inline fn run_from(hits: Hits, first: Size, max_gap_um: i32) -> Cluster {
   require first < hits.count
-  proved require hits.count <= 65_535 and hits.goes_one_way()
+  proved require hits.count <= min(65_535, hits.kinds.size) and hits.goes_one_way()
 
   claim 0 < result.hit_count <= hits.count - first
   claim every i in first..first + result.hit_count { result.covers(hits.echo(i)) }

@@ -2,11 +2,12 @@
 // wanted, it keeps none of them, so a scan can be far larger than memory.
 import parallel
 import ./batch { Batch, Job }
-import ./beads { Beads, HeldShot }
+import ./beads { Beads, HeldShot, strength_in, traces_of }
 import ./check_points
 import ./coverage { Coverage, Reached, Stretch, Visit, is_sound, strip_end, strip_start }
 import ./findings { Finding, Member, accounts_for, echoes_of }
 import ./hit_log { HitLog }
+import ./locate { Echo }
 import ./scan { Facing, Trace }
 import ./section { Section }
 import ./setup { Setup }
@@ -34,9 +35,7 @@ pub type Inspection {
   claim every visit in @visits { @coverage.has_warnings_of(@setup, visit) }
   claim @coverage.follows_from(@setup, @visits) and @reached.follows_from(@setup, @visits)
   claim @shot_count == @traces.size
-  claim if @is_all_one_job {
-    @job.finds(@traces, @tally.echoes(), 0) and @job.records(@traces, @tally.echoes(), @visits, 0)
-  }
+  claim if @is_all_one_job { @job.accounts_for(@traces, @held, @tally.echoes(), @visits) }
 
 // A finding's number is its position here, counting from 1.
 pub data Results {
@@ -55,8 +54,11 @@ pub data Results {
   members: ProofOnly<List<Member>> = proof_only([]),
 }
 
+pub spec fn Inspection.echoes(self) -> [Echo] { @tally.echoes() }
+
 pub fn Inspection.new(job: Job) -> Inspection {
   claim identical(result.job, job) and result.is_all_one_job and result.traces == []
+  claim result.echoes() == []
 
   Inspection {
     setup: job.setup,
@@ -71,11 +73,13 @@ pub fn Inspection.add(edit self, take next: Batch) {
   claim @is_all_one_job == (old @is_all_one_job and identical(old next.job, @job))
   claim identical(@job, old @job) and @traces == old @traces + old next.traces
   claim @visits == old @visits + old next.visits
+  claim @echoes()
+    == (old self).echoes() + (old next.tally).echoes().map(it => it.after(old @traces.size))
 
   first_shot = u32(@shot_count)
   spec echoes = next.tally.echoes().map(it => it.after(first_shot))
   @is_all_one_job = proof_only(@is_all_one_job and identical(next.job, @job))
-  proof if @is_all_one_job {
+  proof if @is_all_one_job and not @job.holds_shots() {
     batch.renumbers(@job, next.traces, next.tally.echoes(), next.visits, first_shot)
     batch.joins(@job, @traces, @tally.echoes(), @visits, next.traces, echoes, next.visits)
   }
@@ -101,7 +105,7 @@ pub fn Inspection.add(edit self, take next: Batch) {
 }
 
 pub fn Inspection.finish(take self, job: Job) -> Results {
-  proved require @is_all_one_job and identical(job, @job)
+  proved require @is_all_one_job and identical(job, @job) and job.beads is none
 
   claim result.traces == old @traces and result.shot_count == result.traces.size
   claim result.keep_the_rules(old @job)
@@ -110,29 +114,60 @@ pub fn Inspection.finish(take self, job: Job) -> Results {
 
   held = @into_held()
   informed = job.with_beads_of(held)
-  var results = inspect_held(informed, held).into_results()
+  inspection = inspect_held(informed, held)
+  proof batch.explains_by_its_own_shots(informed, inspection.traces, inspection.echoes())
+  spec tallied = inspection
+  var results = inspection.into_results()
+  proof keeps_the_rules(results, job, informed, tallied)
   results.beads = informed.into_beads()
   results
 }
 
-fn Inspection.into_held(take self) -> List<HeldShot> { take @held }
+fn Inspection.into_held(take self) -> List<HeldShot> {
+  claim identical(result, old @held)
+
+  take @held
+}
 
 fn inspect_held(job: Job, held: [HeldShot]) -> Inspection {
+  proved require not job.holds_shots() and every it in held { job.can_tally(it) }
+
+  claim identical(result.job, job) and result.is_all_one_job and result.traces == traces_of(held)
+  claim job.labels(result.traces, result.echoes(), 0)
+
   size = max(held.size.ceil_div(held_batches), 1)
   batches = parallel.filled_by(held.size.ceil_div(size), i => {
     batch.tally_held(job, held[i * size..min((i + 1) * size, held.size)])
   })
 
   var inspection = Inspection(job)
-  for next in take batches { inspection.add(next) }
+  for done, next in take batches {
+    invariant job.labels(inspection.traces, inspection.echoes(), 0)
+    invariant identical(inspection.job, job) and inspection.is_all_one_job
+    invariant inspection.traces == traces_of(held[..min(done * size, held.size)])
+
+    spec (before, added) = (inspection, next)
+    inspection.add(next)
+    proof batch.labels_both(
+      job,
+      before.traces,
+      before.echoes(),
+      added.traces,
+      added.tally.echoes(),
+      0,
+      inspection.traces,
+      inspection.echoes(),
+    )
+  }
+
   inspection
 }
 
 fn Inspection.into_results(take self) -> Results {
-  proved require @is_all_one_job
+  proved require @is_all_one_job and not @job.holds_shots()
 
   claim result.traces == old @traces and result.shot_count == result.traces.size
-  claim result.keep_the_rules(old @job)
+  claim result.keep_the_other_rules(old @job) and echoes_of(result.members) == (old self).echoes()
 
   spec (job, echoes, covered) = (@job, @tally.echoes(), @coverage)
   Totals { findings, section, logs, members } = (take @tally).finish()
@@ -184,8 +219,24 @@ fn Inspection.into_results(take self) -> Results {
   results
 }
 
+// The rules don't depend on which beads a job has.
+proof fn keeps_the_rules(results: Results, job: Job, informed: Job, tallied: Inspection) {
+  require informed.is_like(job),
+    identical(tallied.job, informed),
+    job.setup.spread_deg() is not none
+  require results.keep_the_other_rules(tallied.job),
+    informed.explains_spread(tallied.traces, tallied.echoes())
+  require results.traces == tallied.traces, echoes_of(results.members) == tallied.echoes()
+
+  claim results.keep_the_rules(job)
+}
+
 // NOTES.md's rules, as far as they're proved.
 pub spec fn Results.keep_the_rules(self, job: Job) -> Bool {
+  @explain_all_spread(job) and @keep_the_other_rules(job)
+}
+
+spec fn Results.keep_the_other_rules(self, job: Job) -> Bool {
   @have_each_loud_sample_once(job)
     and @are_in_wall(job.setup)
     and @never_clear_poor_contact(job.setup)
@@ -202,6 +253,14 @@ spec fn Results.have_each_loud_sample_once(self, job: Job) -> Bool {
     and accounts_for(@findings, @members)
     and (not job.plan.lists_hits or logged(@logs) == @members)
     and every log in @logs { log.first_cluster == 0 }
+}
+
+spec fn Results.explain_all_spread(self, job: Job) -> Bool {
+  if job.setup.spread_deg() is none {
+    every it in @members { it.echo.kind is not :spread }
+  } else {
+    job.explains_spread(@traces, echoes_of(@members))
+  }
 }
 
 spec fn Results.are_in_wall(self, setup: Setup) -> Bool {
@@ -338,4 +397,48 @@ spec fn is_heard_by(job: Job, trace: Trace, around_um: Int, point: Int) -> Bool 
     and trace.shot.contact_percent >= job.setup.min_contact_percent
     and not trace.is_silent()
     and job.locator.has_sample_near(batch.aim_of(trace.shot), point)
+}
+
+// This is about the harm as well, so it doesn't use the rule for spread. An echo is only put down
+// to spread if it's under the reference, and one that's listed as weld shape was louder, right
+// there.
+pub proof fn excuses_only_weaker_echoes(results: Results, job: Job, echo: Echo) {
+  require results.keep_the_rules(job), echoes_of(results.members).has(echo), echo.kind is :spread
+
+  claim results.strength_of(job, echo) < 100.0
+  claim any bead in echoes_of(results.members) { results.is_louder_bead(job, bead, echo) }
+
+  (setup, locator, echoes) = (job.setup, job.locator, echoes_of(results.members))
+  trace = results.traces[echo.shot]
+  ray = beads.ray_in(locator, trace, u16(echo.sample))
+  prove every i, source in results.traces {
+    every sample: u16 {
+      if beads.explains(setup, locator, source, sample, trace.shot, ray) {
+        results.strength_of(job, echo) < 100.0
+          and any bead in echoes { results.is_louder_bead(job, bead, echo) }
+      }
+    }
+  } by {
+    prove echoes.count(it => it.is_from(i, sample)) == 1
+    prove every bead in echoes {
+      if bead.is_from(i, sample) { results.is_louder_bead(job, bead, echo) }
+    }
+  }
+}
+
+spec fn Results.is_louder_bead(self, job: Job, bead: Echo, echo: Echo) -> Bool {
+  bead.kind is :shape
+    and @strength_of(job, bead) > @strength_of(job, echo)
+    and coverage.is_in_beam(job.setup, bead.around_um, echo.around_um)
+    and @traces.get(bead.shot) is some(a)
+    and @traces.get(echo.shot) is some(b)
+    and a.shot.facing == b.shot.facing
+    and min(a.shot.contact_percent, b.shot.contact_percent) >= job.setup.min_contact_percent
+}
+
+// This goes by the amplitude that the scan has.
+spec fn Results.strength_of(self, job: Job, echo: Echo) -> F32 {
+  trace = @traces.get(echo.shot) else return 0.0
+  sample = u16.of(echo.sample) else return 0.0
+  strength_in(job.locator, trace, sample)
 }

@@ -158,6 +158,23 @@ spec fn Locator.may_excuse(self, depth_um: Int) -> Bool {
   }
 }
 
+// Any sample of the shot that has this number, and is above the level, is listed as weld shape.
+pub spec fn Locator.is_shape(self, shot: Shot, sample: Int) -> Bool {
+  opaque
+  0 <= sample <= u16.max_value()
+    and beam_of(@probe, shot) is some(sound)
+    and is_shape_in(if shot.facing is :left { @leftward } else { @rightward }, sound, u16(sample))
+}
+
+spec fn is_shape_in(zone_map: ZoneMap, sound: Beam, sample: u16) -> Bool {
+  path_um = sound.path_um(sample)
+  zone_map.is_shape(sound.phase_of(sample), sound.offset_um(path_um), path_um)
+}
+
+pub spec fn Locator.strength_of(self, shot: Shot, sample: u16, amplitude: u16) -> F32 {
+  @calibration.strength_at(amplitude, @probe.path_um(shot.start_ps, shot.interval_ps, sample))
+}
+
 pub fn Locator.new(setup: Setup) -> Locator {
   claim result.is_of(setup)
   claim result.probe.wall_um == setup.wall_mm.units
@@ -181,6 +198,14 @@ pub simd fn Locator.locate(self, number: u32, shot: Shot, picks: Picks, edit hit
     and hits.count <= hits.samples.size
     and every i in 0..hits.count { hits.samples[i] == picks.samples[i] }
   claim if picks.is_in_order() { hits.is_in_order() and hits.goes_one_way() }
+
+  claim every i in 0..hits.count {
+    (hits.echo(i).kind is :shape) == @is_shape(shot, hits.samples[i])
+  }
+
+  claim hits.count <= min(hits.strengths.size, picks.amplitudes.size) and every i in 0..hits.count {
+    identical(hits.strengths[i], @strength_of(shot, hits.samples[i], picks.amplitudes[i]))
+  }
 
   // No echo is put down to the weld's shape unless it's about as deep as a bead, or to the probe
   // unless it's at the outer surface.
@@ -214,6 +239,15 @@ pub simd fn Locator.locate(self, number: u32, shot: Shot, picks: Picks, edit hit
       if zones.kind_of(hits.zones[i]) is :shape { @may_excuse(hits.depths_um[i]) }
     }
 
+    invariant every i in 0..min(first, picks.count) {
+      (zones.kind_of(hits.zones[i]) is :shape) == @is_shape(shot, picks.samples[i])
+    }
+
+    invariant min(first, picks.count) <= min(hits.strengths.size, picks.amplitudes.size)
+    invariant every i in 0..min(first, picks.count) {
+      identical(hits.strengths[i], @strength_of(shot, picks.samples[i], picks.amplitudes[i]))
+    }
+
     samples = row_at(picks.samples, first, picks.count)
     amplitudes = row_at(picks.amplitudes, first, picks.count)
     at = sound.fold(samples)
@@ -222,6 +256,14 @@ pub simd fn Locator.locate(self, number: u32, shot: Shot, picks: Picks, edit hit
 
     prove every k in 0..lanes {
       if zones.kind_of(labels[k]) is :shape { @may_excuse(at.depth_um[k]) }
+    }
+
+    prove every k in 0..lanes {
+      (zones.kind_of(labels[k]) is :shape) == @is_shape(shot, samples[k])
+    }
+
+    prove every k in 0..lanes {
+      identical(strengths[k], @strength_of(shot, samples[k], amplitudes[k]))
     }
 
     var kinds = [KindCode(0); lanes], depths_um = [i32(0); lanes], offsets_um = [i32(0); lanes]

@@ -48,6 +48,7 @@ pub spec fn is_whole_scan(contents: [u8], job: Job, traces: [Trace]) -> Bool {
 // Reads standard input if there's no path.
 pub fn inspect(job: Job, path: Path?, piece_size: Size = usual_piece_size) -> Results {
   require piece_size > 0
+  proved require job.beads is none
 
   claim never uses files except [files.read]
   claim if succeeds { result.keep_the_rules(job) }
@@ -77,6 +78,7 @@ pub fn inspect(job: Job, path: Path?, piece_size: Size = usual_piece_size) -> Re
 // `file` is what `input` reads, unless that's a stream.
 fn inspect_input(job: Job, file: io.File?, edit input: io.Reader, piece_size: Size) -> Results {
   require piece_size > 0
+  proved require job.beads is none
   proved require input.position() == 0 and if file is some(opened) { opened.name == input.name }
 
   claim if succeeds { result.keep_the_rules(job) }

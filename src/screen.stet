@@ -24,6 +24,10 @@ pub data Picks { count: Size = 0, samples: List<u16> = [], amplitudes: List<u16>
 
 // Returns a copy that has no more room than it needs.
 pub fn Picks.trimmed(self) -> Picks {
+  claim result.count == @count and @count <= min(result.samples.size, result.amplitudes.size)
+  claim result.samples[..@count] == @samples[..@count]
+  claim result.amplitudes[..@count] == @amplitudes[..@count]
+
   if @count == 0 { return Picks {} }
 
   size = @count + lanes

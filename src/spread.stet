@@ -23,8 +23,8 @@ pub data Place { along_um: F64, across_um: F64 }
 
 // How far the beam spreads. The slopes are those of the setup's angle, and of twice that.
 pub type Cone {
-  pub readonly lap_um: Int,
-  pub readonly beam_width_um: Int,
+  pub readonly lap_um: Size,
+  pub readonly beam_width_um: Size,
   pub readonly tolerance_um: F64,
   sine: F64,
   cosine: F64,
@@ -57,6 +57,7 @@ pub inline fn Cone.end_of(self, ray: Ray) -> Place {
 // The two have to be from shots that had good contact, and that face the same way.
 pub fn Cone.explains(self, bead: Ray, echo: Ray) -> Bool {
   claim if result { echo.strength < 100.0 and echo.strength < bead.strength }
+  claim if result { @is_beside(bead.around_um, echo.around_um) }
 
   (start, end) = (@start_of(echo), @end_of(bead))
   (along_um, across_um) = (end.along_um - start.along_um, (end.across_um - start.across_um).abs())

@@ -70,7 +70,7 @@ pub fn Tally.new(setup: Setup, plan: Plan) -> Tally {
 
 // Returns whether any of the hits is a likely flaw.
 pub simd fn Tally.add(edit self, shot: Shot, hits: Hits) -> Bool {
-  proved require hits.count <= 65_535 and hits.goes_one_way()
+  proved require hits.count <= min(65_535, hits.kinds.size) and hits.goes_one_way()
   proved require hits.is_in_wall(@scope.wall_um) and hits.around_um < @scope.lap_um
   proved require @is_open() and hits.is_in_order()
 

@@ -196,6 +196,9 @@ pub inline fn ZoneMap.label(self, row: Positions) -> [ZoneCode; lanes] {
   }
 
   claim every k in 0..lanes { (kind_of(result[k]) is :probe) == not (row.path_um[k] > 0.0) }
+  claim every k in 0..lanes {
+    (kind_of(result[k]) is :shape) == @is_shape(row.phase[k], row.offset_um[k], row.path_um[k])
+  }
 
   var depths = [F32(0); lanes]
   for k in 0..lanes { depths[k] = F32(i32.wrap(row.depth_um[k])) }
@@ -211,6 +214,11 @@ pub inline fn ZoneMap.label(self, row: Positions) -> [ZoneCode; lanes] {
 
     invariant every done in 0..k {
       (kind_of(zones[done]) is :probe) == not (row.path_um[done] > 0.0)
+    }
+
+    invariant every done in 0..k {
+      (kind_of(zones[done]) is :shape)
+        == @is_shape(row.phase[done], row.offset_um[done], row.path_um[done])
     }
 
     invariant every later in k..lanes { zones[later] == Zone.parent.code() }

@@ -73,3 +73,40 @@ pub proof fn renumbers(job: Job, traces: [Trace], echoes: [Echo], visits: [Visit
     }
   }
 }
+
+proof fn labels_the_hits(job: Job, trace: Trace, hits: Hits) {
+  require hits.count <= hits.samples.size
+  require every i in 0..hits.count {
+    (kind, sample) = (hits.echo(i).kind, hits.samples[i])
+    (kind is :shape) == job.locator.is_shape(trace.shot, sample)
+      and if kind is :spread {
+        job.excuses(trace.shot, sample, screen.amplitude_at(trace.amplitudes, sample))
+      }
+  }
+
+  claim job.labels([trace], hits.echoes(), hits.shot)
+}
+
+// The second shots' echoes are numbered from `first`, and have been put after the others.
+pub proof fn labels_both(
+  job: Job,
+  traces: [Trace],
+  echoes: [Echo],
+  more_traces: [Trace],
+  more_echoes: [Echo],
+  first: Int,
+  all_traces: [Trace],
+  all_echoes: [Echo],
+) {
+  require job.labels(traces, echoes, 0), job.labels(more_traces, more_echoes, first)
+  require all_traces == traces + more_traces
+  require all_echoes == echoes + more_echoes.map(it => it.after(traces.size - first))
+
+  claim job.labels(all_traces, all_echoes, 0)
+}
+
+pub proof fn explains_by_its_own_shots(job: Job, traces: [Trace], echoes: [Echo]) {
+  require job.scan == traces, job.labels(traces, echoes, 0)
+
+  claim job.explains_spread(traces, echoes)
+}

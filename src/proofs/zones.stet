@@ -14,6 +14,12 @@ pub spec fn ZoneMap.may_excuse(self, phase: u32) -> Bool {
   @root.has_phase(phase) or @cap.has_phase(phase)
 }
 
+pub spec fn ZoneMap.is_shape(self, phase: u32, offset_um: F32, path_um: F32) -> Bool {
+  opaque
+  path_um > 0.0
+    and (@root.has(phase, offset_um) or (@cap.has(phase, offset_um) and path_um > @first_leg_um))
+}
+
 pub spec fn ZoneMap.is_of(self, setup: Setup) -> Bool {
   every phase: u32 {
     if @may_excuse(phase) { is_by_a_bead(setup, depth_of(phase, setup.wall_mm.units)) }
