@@ -1,7 +1,7 @@
 #!/usr/bin/env python3
 """Writes a made-up raster scan of a 24-inch pipe's girth weld, or its setup, to standard output.
 
-    python3 examples/make_raster.py setup LEVEL_PERCENT > raster.json
+    python3 examples/make_raster.py setup LEVEL_PERCENT [SPREAD_DEG] > raster.json
     python3 examples/make_raster.py regular|irregular > raster.scan
 
 There's a shot at every millimeter around, from 66 standoffs on each side: 252,780 shots of 3,000
@@ -96,6 +96,8 @@ if __name__ == "__main__":
     match sys.argv[1:]:
         case ["setup", level]:
             print(json.dumps(setup(float(level))))
+        case ["setup", level, spread]:
+            print(json.dumps({**setup(float(level)), "beam_spread_deg": float(spread)}))
         case ["regular" | "irregular" as order]:
             write_scan(sys.stdout.buffer, order == "irregular")
         case _:
