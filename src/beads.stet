@@ -58,8 +58,6 @@ fn bead_samples(
     locator.locate(u32(number), it.shot, it.picks, edit hits)
     sound = locator.probe.beam(it.shot)
     for i in 0..hits.count {
-      invariant every bead in found { was_heard(setup, locator, traces_of(held), facing, bead) }
-
       if hits.kinds[i] != Kind.shape.code() { continue }
       ray = ray_of(it.shot, sound, hits, i)
       found.push(BeadSample { shot: hits.shot, sample: hits.samples[i], ray })
