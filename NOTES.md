@@ -36,6 +36,7 @@ None.
   contact, unless it's beam spread. A sample that's exactly at the level isn't reported.
 - A bead sample may explain others in its own shot, and may itself be at 100% or more. One that isn't
   above the level explains nothing.
+- Strengths are compared before they're rounded, so a spread sample just under 100% may be shown as 100.0%.
 - `"beam_spread_deg": null` is bad input, like any other value that's out of range.
 - The widths of the fusion face and the heat-affected zone are measured along the pipe.
 - The reference curve is joined by straight lines, and is level beyond its ends.

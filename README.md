@@ -51,6 +51,28 @@ know what to scan again. "From the left" means that the probe is left of the cen
 
     Never reached from the left: the right face at 2.0, 6.0 mm deep.
 
+## Beam spread
+A real beam spreads, so the root and cap echo before and after the probe is aimed at them, and those
+weaker echoes plot beside the bead. With `beam_spread_deg`, a sample that would be a likely flaw is *beam
+spread* if it's under 100% of the reference, and a *bead sample* explains it. That's one that's listed as
+weld shape, so spread never explains more spread. All of these must be true:
+
+- Both shots have good contact, face the same way, and are at most half of `beam_width_mm` apart around
+  the pipe.
+- Unfold the bead sample's path into one straight line. From where this sample's beam enters the steel,
+  the distance to that line's far end is within `tolerance_mm` of this sample's path.
+- Seen from there, either that end is at most `beam_spread_deg` off this beam's axis, and this sample is
+  weaker than the bead sample; or it's at most twice that far off, and this sample is under half as strong.
+
+Within 0.01 mm, 0.01 degrees or a thousandth of a strength of these limits, it may go either way. The
+order of the shots makes no difference. **A weak flaw that passes these rules is taken for spread, so scan
+from both sides.**
+
+Spread is counted at the top of the report, has findings of its own, and is drawn as `:`. It doesn't make
+its stretch suspect, or change what counts as examined. `--samples` gains the columns `bead_shot` and
+`bead_sample`, which name a bead sample that explains each spread sample, and are empty for other kinds.
+The same scan always gives the same list.
+
 ## The setup file
 See examples/setup.json. Depths are from the outer surface. Offsets are along the pipe from the
 weld's centerline, and negative to its left. Lengths have at most three decimal places.
@@ -65,6 +87,7 @@ weld's centerline, and negative to its left. Lengths have at most three decimal 
 | `tolerance_mm` | How far off an echo may plot and still belong to a face or a bead (default 1) |
 | `beam_angle_deg` | The beam's angle in the steel, from the surface's normal |
 | `beam_width_mm` | The strip around the pipe that one shot stands for. Echoes this close are one finding |
+| `beam_spread_deg` | How far off the beam's axis an echo falls to half: above 0, and at most 10. If it's left out, nothing is put down to beam spread |
 | `velocity_m_s` | The speed of sound (default 3240, for shear waves in steel) |
 | `wedge_delay_us` | The time spent in the probe's wedge, there and back (default 0) |
 | `reference_curve` | The distance-amplitude curve: the calibration reflector's amplitude at each length of path, one way |
@@ -95,6 +118,8 @@ shots, in any order. A shot is one pulse and its echoes. examples/make_scan.py s
   whether a sample could ever reach the reporting level.
 - A good shot doesn't make up for a poor one at the same place, since the poor one may have been the
   only one aimed at a flaw. Scan the stretch again, into a new file.
+- With `beam_spread_deg`, a flaw under 100% that's beside a stronger bead, such as a weak root crack, can
+  be taken for spread and leave its stretch clear. Scan from both sides.
 - Shell redirects aren't checked. `--samples f > f` loses the report, and `>> scan` adds it to the scan.
 
 ## Speed
@@ -114,6 +139,14 @@ Just reading the file takes 0.08 s, and just draining the pipe about 0.8 s. A fi
 or as many as `STET_CORES` says. Memory grows with the number of separate echoes, and with `--samples`,
 by 3 bytes for each sample above the level and up to 40 for each run of them. Each millimeter
 around the pipe also takes 8 bytes for each check point, so the longest that a setup allows needs 300 MB.
+
+With `beam_spread_deg`, nothing can be settled until the whole scan has been read. That takes about 170
+bytes for each shot, 4 for each sample above the level and 35 more for each bead sample. With a spread of 3:
+
+| Samples above the level | 0.3 million | 3 million | 25 million | 750 million |
+|-|-|-|-|-|
+| From a file | 0.11 s, 50 MB | 0.3 s, 140 MB | 1.2 s, 290 MB | 23 s, 3.6 GB |
+| From a file in no order | 0.4 s, 55 MB | 0.7 s, 145 MB | 1.5 s, 285 MB | |
 
 ## What's proved, and what's only tested
 **Proved,** for every input, of the results that the report and the files are written from. The claims
@@ -144,6 +177,11 @@ are gathered in `Results.keep_the_rules`, in src/inspection.stet, and `is_whole_
 - An echo is only put down to the weld's shape if the setup has a bead on a surface that's no farther
   away than the bead's height plus `tolerance_mm`, and that height isn't 0. That the beam went into the
   bead, and the echo is on its far side, is only tested.
+- An echo is only put down to beam spread if the setup has `beam_spread_deg`, it's under 100%, and this scan
+  has a stronger sample that's listed as weld shape. Their shots had good contact, face the same way and
+  are at most half a beam's width apart. The pair also passes the program's own test of the distance, the
+  angle and half strength. That this test is right, that no spread is missed, and which bead sample
+  `--samples` names, are only tested.
 - An echo is only put down to probe noise if it's placed at the outer surface. That it came before the
   wedge delay is only tested.
 - The stretches go right around the pipe, with no gap or overlap.
@@ -161,6 +199,9 @@ amplitude's range, and that the pieces of a scan agree on the pipe's size. The p
   too. That's tried on generated welds and shots, and by running the built program on a million samples.
 - The check points, and which of them a shot has a sample near, are a plain version's to within 0.01 mm.
   That's tried on generated welds and shots, with samples at the edge of a point's reach.
+- Which samples are beam spread. The rule for a pair is compared with a plain version's near each limit,
+  and the search with trying every bead sample. The built program is checked that way too, from a file,
+  from a pipe and with its shots shuffled, and is run on both raster scans.
 - Where one finding ends and the next begins, and their order. Findings, the cross-section and the list of
   samples are compared with a slow model's, which locates and keeps every sample, on generated scans that
   are divided among the cores in different ways.
