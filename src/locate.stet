@@ -288,6 +288,17 @@ pub simd fn Locator.locate(self, number: u32, shot: Shot, picks: Picks, edit hit
     hits.strengths[first..end].copy_from(strengths)
   }
 
+  // These two spare the claim about fair labels a long search.
+  prove every i in 0..picks.count { hits.echo(i).kind == zones.kind_of(hits.zones[i]) }
+  prove every i in 0..picks.count {
+    match hits.echo(i).kind {
+      :flaw => true
+      :shape => @may_excuse(hits.echo(i).depth_um)
+      :spread => false
+      :probe => hits.echo(i).depth_um == 0
+    }
+  }
+
   prove every j in 0..picks.count {
     every i in 0..j {
       if picks.samples[i] < picks.samples[j] {
