@@ -1,7 +1,10 @@
 # Notes
 
 ## Open questions
-None.
+- Should a short warning between two clear stretches be joined at all? The ticket for `join_under_mm` has
+  it take their status, but a POOR CONTACT or NOT EXAMINED sliver would then be clear, against rules 4, 5
+  and 8, and the weld could pass. So it stays, and keeps its row. That's so even where the clear stretch
+  that it would have made is short enough to be joined into a warning next.
 
 ## Rules that must always hold
 1. Every calculated depth lies within the wall.
@@ -20,6 +23,10 @@ None.
     really heard in this scan explains it.
 11. Without `beam_spread_deg`, the output has no trace of beam spread, and none of its cost in time or
     memory.
+12. The stretches go right around the pipe, with no gap or overlap. With `join_under_mm`, only slivers
+    change their status, and never to clear. A suspect stretch is never a sliver.
+13. `join_under_mm` changes nothing but the stretches and what goes by them: the verdict, its lengths and
+    the picture's band. Without it, nothing is joined, and it costs no time.
 
 ## Other rules
 - The beam runs along the pipe, and bounces between two flat, parallel surfaces. The beads
@@ -37,7 +44,7 @@ None.
 - A bead sample may explain others in its own shot, and may itself be at 100% or more. One that isn't
   above the level explains nothing.
 - Strengths are compared before they're rounded, so a spread sample just under 100% may be shown as 100.0%.
-- `"beam_spread_deg": null` is bad input, like any other value that's out of range.
+- A `null` for `beam_spread_deg` or `join_under_mm` is bad input, like any other value that's out of range.
 - The widths of the fusion face and the heat-affected zone are measured along the pipe.
 - The reference curve is joined by straight lines, and is level beyond its ends.
 - A shot only looks across the weld, and so can only reach a check point, if the probe faces the
@@ -51,6 +58,8 @@ None.
 - A finding's extent around the pipe is that of the probe's positions, and may cross the datum, as in
   986 to 12. Stretches are in whole millimeters, add half a beam's width on each side, and break at the
   datum.
+- In joining slivers, "SUSPECT" and "SUSPECT, and poor contact" are different statuses. A POOR CONTACT
+  sliver that's joined into SUSPECT or NOT EXAMINED no longer counts as poor contact in the verdict.
 - A position on a second lap of the pipe counts from the datum again. One on a third lap is refused,
   since the circumference is probably wrong.
 - The cross-section shows only samples above the level, and only near the weld. It counts those that
