@@ -14,6 +14,7 @@ pub type Distance = Mm where 0 <= it <= 10_000
 pub type BeamWidth = Mm where 1 <= it <= 1000
 pub type Tolerance = Mm where 0.1 <= it <= 100
 pub type Circumference = Int where 1 <= it <= 1_000_000
+pub type SliverLimit = Int where 1 <= it <= 100
 
 type Degrees = F64 where 0.0 < it < 90.0
 pub type SpreadAngle = F64 where 0.0 < it <= 10.0
@@ -61,10 +62,12 @@ pub data Setup {
   reporting_level_percent: ReportingLevel,
   min_contact_percent: Percent,
   one_side_is_enough: Bool = false,
+  join_under_mm: SliverLimit?? = none,
 }
   where outline[0].depth_mm == 0, "the outline must start at depth 0",
     outline[outline.size - 1].depth_mm == wall_mm, "the outline must end at depth wall_mm",
     beam_spread_deg is not some(none), "beam_spread_deg must be a number",
+    join_under_mm is not some(none), "join_under_mm must be a whole number",
     every bead in [cap, root] { fits_wall(bead, wall_mm, tolerance_mm) },
     "a bead's height_mm plus tolerance_mm must be under half of wall_mm",
     every point in reference_curve { can_be_exceeded(reporting_level_percent, point) },
@@ -76,6 +79,9 @@ pub fn Setup.lap_um(self) -> Int { 1000 * @circumference_mm }
 
 // This is none if no echo is to be put down to the beam's spread.
 pub fn Setup.spread_deg(self) -> SpreadAngle? { try @beam_spread_deg }
+
+// This is none if no stretches are to be joined.
+pub fn Setup.sliver_limit_mm(self) -> SliverLimit? { try @join_under_mm }
 
 // Echoes near a bead are put down to its shape, so a taller one would excuse flaws in mid-wall.
 fn fits_wall(bead: Bead?, wall: Wall, tolerance: Tolerance) -> Bool {

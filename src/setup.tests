@@ -56,3 +56,16 @@ test "the beam's spread may be left out, and is above 0 and at most 10" {
     expect refusal(`"wall_mm"`, with_spread(text)).contains("beam_spread_deg")
   }
 }
+
+fn with_joining(value: Str) -> Text { `"join_under_mm": ` + "{value}, " + `"wall_mm"` }
+
+test "the limit for slivers may be left out, and is a whole number from 1 to 100" {
+  expect parse(example).sliver_limit_mm() is none
+  for mm in [1, 10, 100] {
+    expect parse(example.replace(`"wall_mm"`, with_joining("{mm}"))).sliver_limit_mm() == mm
+  }
+
+  for text in ["0", "-3", "101", "2.5", "1e999", "null", "true", "[3]", `"3"`] {
+    expect refusal(`"wall_mm"`, with_joining(text)).contains("join_under_mm")
+  }
+}
