@@ -17,6 +17,8 @@ pub table Status           | title: Str {
 // From the start of millimeter `from_mm` up to the start of `to_mm`.
 pub data Stretch { from_mm: Int, to_mm: Int, status: Status }
 
+pub fn Stretch.length_mm(self) -> Int { @to_mm - @from_mm }
+
 // What a shot's samples showed. It only reaches its `points` if its contact was good.
 pub data Outcome { points: PointSet, saw_flaw: Bool }
 

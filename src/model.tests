@@ -2,6 +2,7 @@
 // give exactly these answers. The arithmetic for a row of samples is the program's own, and is
 // tested against plain.tests.
 import ./beam { Probe, lanes }
+import ./coverage { Status, Stretch }
 import ./findings { Finding, Span }
 import ./locate { Hit }
 import ./reach { PointSet, Targets }
@@ -226,4 +227,41 @@ pub fn csv(found: [(Finding, List<Hit>)]) -> Text {
   }
 
   text
+}
+
+// Takes each millimeter's status.
+pub fn rows_of(statuses: [Status]) -> List<Stretch> {
+  var rows = List<Stretch>()
+  for run in statuses.chunks_by(status => status) {
+    from_mm = rows.last()?.to_mm else 0
+    rows.push(Stretch { from_mm, to_mm: from_mm + run.size, status: run[0] })
+  }
+
+  rows
+}
+
+// Takes and returns each millimeter's status. After each join, it looks at the whole ring afresh.
+pub fn join_slivers(found: [Status], limit_mm: Int) -> List<Status> {
+  var statuses = copy found
+  loop {
+    var ring = rows_of(statuses)
+    if ring.size == 1 { return statuses }
+    if ring[0].status == ring[ring.size - 1].status {
+      first = ring.remove(0)
+      ring[ring.size - 1].to_mm += first.to_mm
+    }
+
+    var joins = List<Stretch>()
+    for i, it in ring {
+      (before, after) = (ring[(i - 1).floor_mod(ring.size)], ring[(i + 1) % ring.size])
+      is_sliver =
+        it.to_mm - it.from_mm < limit_mm and it.status is not :suspect | :suspect_and_poor_contact
+      if is_sliver and before.status == after.status and after.status is not :clear {
+        joins.push(Stretch { ..it, status: after.status })
+      }
+    }
+
+    next = joins.min_by(it => (it.to_mm - it.from_mm, it.from_mm)) else return statuses
+    for mm in next.from_mm..next.to_mm { statuses[mm % found.size] = next.status }
+  }
 }
