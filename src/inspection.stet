@@ -11,6 +11,7 @@ import ./locate { Echo }
 import ./scan { Facing, Trace }
 import ./section { Section }
 import ./setup { Setup }
+import ./slivers
 import ./tally { Tally, Totals, logged, scope_of }
 
 // Shots that were held are tallied on all cores, in at most this many batches.
@@ -171,13 +172,16 @@ fn Inspection.into_results(take self) -> Results {
 
   spec (job, echoes, covered) = (@job, @tally.echoes(), @coverage)
   Totals { findings, section, logs, members } = (take @tally).finish()
+  var stretches = @coverage.stretches(@setup.one_side_is_enough)
+  if @setup.sliver_limit_mm() is some(limit_mm) { stretches = slivers.join(stretches, limit_mm) }
+
   results = Results {
     shot_count: @shot_count,
     sample_count: @sample_count,
     findings,
     section,
     logs,
-    stretches: @coverage.stretches(@setup.one_side_is_enough),
+    stretches,
     reached: @reached,
     traces: @traces,
     visits: @visits,
