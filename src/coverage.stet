@@ -359,17 +359,14 @@ fn Gaps.is_examined(self, one_side_is_enough: Bool) -> Bool {
 
 // Divides the whole way around into stretches, starting at the datum.
 pub fn Coverage.stretches(self, one_side_is_enough: Bool) -> List<Stretch> {
-  claim result.size > 0 and result[0].from_mm == 0 and result[result.size - 1].to_mm == @marks.size
-  claim every i in 1..result.size { result[i - 1].to_mm == result[i].from_mm }
+  claim go_right_around(result, @marks.size) and differ_from_the_next(result)
   claim every stretch in result { @agrees_with(stretch, one_side_is_enough) }
-  claim every mm in 0..@marks.size {
-    any stretch in result { stretch.from_mm <= mm < stretch.to_mm }
-  }
 
   var stretches = List<Stretch>()
   var current = Stretch { from_mm: 0, to_mm: 1, status: @marks[0].status(one_side_is_enough) }
   for mm in 1..@marks.size {
     invariant current.to_mm == mm and @agrees_with(current, one_side_is_enough)
+    invariant differ_from_the_next(stretches + [current])
 
     status = @marks[mm].status(one_side_is_enough)
     if status != current.status {
@@ -389,4 +386,20 @@ pub spec fn Coverage.agrees_with(self, stretch: Stretch, one_side_is_enough: Boo
     and every mm in stretch.from_mm..stretch.to_mm {
       @marks[mm].status(one_side_is_enough) == stretch.status
     }
+}
+
+// They have no gap or overlap.
+pub spec fn go_right_around(stretches: [Stretch], circumference_mm: Int) -> Bool {
+  stretches.size > 0
+    and stretches[0].from_mm == 0
+    and stretches[stretches.size - 1].to_mm == circumference_mm
+    and (every it in stretches { 0 <= it.from_mm < it.to_mm <= circumference_mm })
+    and (every i in 1..stretches.size { stretches[i - 1].to_mm == stretches[i].from_mm })
+    and every mm in 0..circumference_mm {
+      any it in stretches { it.from_mm <= mm < it.to_mm }
+    }
+}
+
+pub spec fn differ_from_the_next(stretches: [Stretch]) -> Bool {
+  every i in 1..stretches.size { stretches[i - 1].status != stretches[i].status }
 }

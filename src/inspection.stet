@@ -53,6 +53,8 @@ pub data Results {
   traces: ProofOnly<List<Trace>> = proof_only([]),
   visits: ProofOnly<List<Visit>> = proof_only([]),
   members: ProofOnly<List<Member>> = proof_only([]),
+  // The stretches as they were before any slivers were joined.
+  unjoined: ProofOnly<List<Stretch>> = proof_only([]),
 }
 
 pub spec fn Inspection.echoes(self) -> [Echo] { @tally.echoes() }
@@ -173,6 +175,7 @@ fn Inspection.into_results(take self) -> Results {
   spec (job, echoes, covered) = (@job, @tally.echoes(), @coverage)
   Totals { findings, section, logs, members } = (take @tally).finish()
   var stretches = @coverage.stretches(@setup.one_side_is_enough)
+  spec unjoined = stretches
   if @setup.sliver_limit_mm() is some(limit_mm) { stretches = slivers.join(stretches, limit_mm) }
 
   results = Results {
@@ -186,6 +189,12 @@ fn Inspection.into_results(take self) -> Results {
     traces: @traces,
     visits: @visits,
     members,
+    unjoined: proof_only(unjoined),
+  }
+
+  prove results.go_right_around(job.setup) and results.join_only_slivers(job.setup)
+  prove every mm in 0..job.setup.circumference_mm {
+    if is_cleared(results.stretches, mm) { is_cleared(results.unjoined, mm) }
   }
 
   prove results.have_each_loud_sample_once(job)
@@ -213,13 +222,12 @@ fn Inspection.into_results(take self) -> Results {
 
   prove results.never_clear_a_flaw(job.setup)
   prove every mm in 0..job.setup.circumference_mm {
-    is_cleared(results.stretches, mm) == is_sound(job.setup, results.visits, mm)
+    is_cleared(results.unjoined, mm) == is_sound(job.setup, results.visits, mm)
   } by {
     coverage.is_clear_if_sound(covered, job.setup, results.visits, mm)
   }
 
   prove results.clear_just_what_is_sound(job)
-  prove results.go_right_around(job.setup)
   results
 }
 
@@ -247,6 +255,7 @@ spec fn Results.keep_the_other_rules(self, job: Job) -> Bool {
     and @never_clear_a_flaw(job.setup)
     and @clear_just_what_is_sound(job)
     and @go_right_around(job.setup)
+    and @join_only_slivers(job.setup)
     and @reached.follows_from(job.setup, @visits)
 }
 
@@ -289,23 +298,27 @@ spec fn Results.never_clear_a_flaw(self, setup: Setup) -> Bool {
   }
 }
 
-// A millimeter is clear exactly if no shot warns against it, and each check point was reached from
-// both sides, or from one if the setup allows that.
+// A millimeter is only clear if no shot warns against it, and each check point was reached from
+// both sides, or from one if the setup allows that. Until slivers are joined, each such one is.
 spec fn Results.clear_just_what_is_sound(self, job: Job) -> Bool {
   job.records(@traces, echoes_of(@members), @visits, 0)
     and every mm in 0..job.setup.circumference_mm {
-      is_cleared(@stretches, mm) == is_sound(job.setup, @visits, mm)
+      is_cleared(@unjoined, mm) == is_sound(job.setup, @visits, mm)
+        and if is_cleared(@stretches, mm) { is_sound(job.setup, @visits, mm) }
     }
 }
 
 spec fn Results.go_right_around(self, setup: Setup) -> Bool {
-  @stretches.size > 0
-    and @stretches[0].from_mm == 0
-    and @stretches[@stretches.size - 1].to_mm == setup.circumference_mm
-    and (every stretch in @stretches { stretch.from_mm < stretch.to_mm })
-    and (every i in 1..@stretches.size { @stretches[i - 1].to_mm == @stretches[i].from_mm })
-    and every mm in 0..setup.circumference_mm {
-      any stretch in @stretches { stretch.from_mm <= mm < stretch.to_mm }
+  coverage.go_right_around(@stretches, setup.circumference_mm)
+}
+
+spec fn Results.join_only_slivers(self, setup: Setup) -> Bool {
+  coverage.go_right_around(@unjoined, setup.circumference_mm)
+    and coverage.differ_from_the_next(@unjoined)
+    and if setup.sliver_limit_mm() is some(limit_mm) {
+      slivers.changes_only_slivers(@unjoined, @stretches, limit_mm)
+    } else {
+      @stretches == @unjoined
     }
 }
 
