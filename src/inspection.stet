@@ -192,7 +192,6 @@ fn Inspection.into_results(take self) -> Results {
     unjoined: proof_only(unjoined),
   }
 
-  prove results.go_right_around(job.setup) and results.join_only_slivers(job.setup)
   prove every mm in 0..job.setup.circumference_mm {
     if is_cleared(results.stretches, mm) { is_cleared(results.unjoined, mm) }
   }

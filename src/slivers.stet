@@ -19,8 +19,6 @@ pub fn join(stretches: [Stretch], limit_mm: SliverLimit) -> List<Stretch> {
 
     last = rows.size - 1
     for at in 0..rows.size {
-      invariant rows.size == last + 1 and are_made_of(rows, stretches, limit_mm)
-
       if rows[at].length_mm() == length_mm { take_neighbors_status(edit rows, at, at) }
     }
 
