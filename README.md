@@ -51,6 +51,24 @@ know what to scan again. "From the left" means that the probe is left of the cen
 
     Never reached from the left: the right face at 2.0, 6.0 mm deep.
 
+## Joining slivers
+A patchy scan can give more rows "Around the pipe" than anyone would chalk. With `join_under_mm`, a
+*sliver* is a stretch that's shorter than that many millimeters. A suspect stretch, with or without poor
+contact, is never one. A sliver whose two neighbors have the same status takes that status, and the three
+become one stretch.
+
+- **A sliver never becomes clear.** POOR CONTACT or NOT EXAMINED between two clear stretches stays, however
+  short it is. So does a sliver between different statuses.
+- The shortest is joined first, and of equals, the one that starts at the lowest position. That goes on
+  while any can be joined, and a joined stretch may itself be a sliver.
+- The pipe is a ring. If the first and last rows have the same status, they're one stretch, which starts
+  where the last row does and is still printed as two rows. If they differ, they're neighbors.
+- Of just two stretches, each is both neighbors of the other. One that goes all the way around stays.
+
+The verdict, its lengths, the exit code and the picture's band go by the joined stretches, so the lengths
+can take in weld that was clear or had another warning. Joining never turns a pass into a fail, or a fail
+into a pass. The counts, cross-section, findings, "Never reached" lines and list of samples don't change.
+
 ## Beam spread
 A real beam spreads, so the root and cap echo before and after the probe is aimed at them, and those
 weaker echoes plot beside the bead. With `beam_spread_deg`, a sample that would be a likely flaw is *beam
@@ -94,6 +112,7 @@ weld's centerline, and negative to its left. Lengths have at most three decimal 
 | `reporting_level_percent` | A sample is reported if it's above this much of that curve, which mustn't come to more than 65,534 anywhere |
 | `min_contact_percent` | Contact is poor below this |
 | `one_side_is_enough` | Whether a stretch can be clear when it was only scanned from one side (default false) |
+| `join_under_mm` | Stretches shorter than this are slivers: a whole number from 1 to 100. If it's left out, none are joined |
 
 ## The scan file
 All numbers are little-endian. The file is the 8 bytes `WELDSCN1`, a u32 count of shots, and then the
@@ -139,6 +158,7 @@ Just reading the file takes 0.08 s, and just draining the pipe about 0.8 s. A fi
 or as many as `STET_CORES` says. Memory grows with the number of separate echoes, and with `--samples`,
 by 3 bytes for each sample above the level and up to 40 for each run of them. Each millimeter
 around the pipe also takes 8 bytes for each check point, so the longest that a setup allows needs 300 MB.
+Joining slivers adds half a second at the worst, for a million stretches and a limit of 100.
 
 With `beam_spread_deg`, nothing can be settled until the whole scan has been read. That takes about 170
 bytes for each shot, 4 for each sample above the level and 35 more for each bead sample. With a spread of 3:
@@ -168,6 +188,10 @@ are gathered in `Results.keep_the_rules`, in src/inspection.stet, and `is_whole_
 - Any other millimeter is clear exactly if, for each check point, every part of it is in the strip of a
   shot from each side that had good contact and was found to reach that point. With `one_side_is_enough`,
   either side will do. There are two check points for each layer, and as many layers as is said above.
+  With `join_under_mm`, that's true before slivers are joined.
+- Joining slivers makes no place clear that wasn't. It only changes the status of a place whose stretch
+  wasn't suspect and was shorter than `join_under_mm`, counting both rows of one across the datum. Without
+  the setting, it changes nothing. Which slivers are joined, and which warning they take, is only tested.
 - A shot is only found to reach a check point if it isn't silent, the probe is on its side and faces the centerline, and it
   has a sample that's near enough, after the wedge delay and on the reference curve. That goes by the
   positions that the program calculates. Where the check points are, that no such sample is missed, and
@@ -184,7 +208,7 @@ are gathered in `Results.keep_the_rules`, in src/inspection.stet, and `is_whole_
   `--samples` names, are only tested.
 - An echo is only put down to probe noise if it's placed at the outer surface. That it came before the
   wedge delay is only tested.
-- The stretches go right around the pipe, with no gap or overlap.
+- The stretches go right around the pipe, with no gap or overlap, whether or not slivers are joined.
 - Once its options are read, the program only exits with 0 if every stretch is clear. Then no finding is a
   likely flaw, and no shot had poor contact.
 - A run that's refused for bad input has written to no file. Noticing that two paths are one file is only
@@ -205,5 +229,7 @@ amplitude's range, and that the pieces of a scan agree on the pipe's size. The p
 - Where one finding ends and the next begins, and their order. Findings, the cross-section and the list of
   samples are compared with a slow model's, which locates and keeps every sample, on generated scans that
   are divided among the cores in different ways.
+- Which slivers are joined, and in what order. That's compared with a slow model's on every pipe of up to
+  6 mm, and on generated ones. That the rest of the output stays the same is tried on one scan.
 - A well-formed scan is accepted, and one with bytes after its last shot isn't.
 - Reading the setup, the wording of errors, and all that's printed or drawn.
