@@ -169,51 +169,55 @@ bytes for each shot, 4 for each sample above the level and 35 more for each bead
 | From a file in no order | 0.4 s, 55 MB | 0.7 s, 145 MB | 1.5 s, 285 MB | |
 
 ## What's proved, and what's only tested
-**Proved,** for every input, of the results that the report and the files are written from. The claims
-are gathered in `Results.keep_the_rules`, in src/inspection.stet, and `is_whole_scan`, in src/reading.stet.
-- There are only results if the scan has every shot that its header counts, each well formed. Each is then
-  recorded once, with its own position, contact and samples, however the cores divide the file. That
-  supposes that the file doesn't change while it's read.
-- Every depth that's calculated for a sample lies within the wall, and so do a finding's depths and peak.
-- Each sample above the reporting level is in exactly one finding, and no other sample is in any. "Above"
-  goes by the strength that the program calculates, in 32-bit floats. That this is the true strength is
-  only tested.
-- A finding's count is that of its samples, and its peak is one of them. They're all of its kind, and its
-  three extents cover them. That the extents are no wider, and the peak is the strongest, is only tested.
-- For `--samples`, each of those samples is kept once, with its finding, and is read back with the same
-  shot and sample number. Dividing them into pages loses and repeats none. Making each page's lines, with
-  their positions and strengths, is only tested.
-- No stretch is clear if it overlaps the strip of a shot with poor contact, or of one that has a sample in
-  a likely flaw.
-- Any other millimeter is clear exactly if, for each check point, every part of it is in the strip of a
-  shot from each side that had good contact and was found to reach that point. With `one_side_is_enough`,
-  either side will do. There are two check points for each layer, and as many layers as is said above.
-  With `join_under_mm`, that's true before slivers are joined.
-- Joining slivers makes no place clear that wasn't. It only changes the status of a place whose stretch
-  wasn't suspect and was shorter than `join_under_mm`, counting both rows of one across the datum. Without
-  the setting, it changes nothing. Which slivers are joined, and which warning they take, is only tested.
-- A shot is only found to reach a check point if it isn't silent, the probe is on its side and faces the centerline, and it
-  has a sample that's near enough, after the wedge delay and on the reference curve. That goes by the
-  positions that the program calculates. Where the check points are, that no such sample is missed, and
-  the rest of whether a shot looks across the weld, are only tested.
-- A check point counts as never reached from a side exactly if no shot from there had good contact and was
-  found to reach it.
-- An echo is only put down to the weld's shape if the setup has a bead on a surface that's no farther
-  away than the bead's height plus `tolerance_mm`, and that height isn't 0. That the beam went into the
-  bead, and the echo is on its far side, is only tested.
-- An echo is only put down to beam spread if the setup has `beam_spread_deg`, it's under 100%, and this scan
-  has a stronger sample that's listed as weld shape. Their shots had good contact, face the same way and
-  are at most half a beam's width apart. The pair also passes the program's own test of the distance, the
-  angle and half strength. That this test is right, that no spread is missed, and which bead sample
-  `--samples` names, are only tested.
-- An echo is only put down to probe noise if it's placed at the outer surface. That it came before the
-  wedge delay is only tested.
-- The stretches go right around the pipe, with no gap or overlap, whether or not slivers are joined.
-- Once its options are read, the program only exits with 0 if every stretch is clear. Then no finding is a
-  likely flaw, and no shot had poor contact.
-- A run that's refused for bad input has written to no file. Noticing that two paths are one file is only
-  tested.
-- Parsing a scan's headers can't crash. The other proofs say nothing about a run that crashes.
+**Proved,** for every input. Most of the claims are gathered in `Results.keep_the_rules`, in
+src/inspection.stet. Those on reading the scan are in src/reading.stet, and those on the run in src/main.stet.
+
+All of these rules share three gaps:
+- They go by the positions and strengths that the program calculates, from the setup as it read it.
+  **That those are right is only tested,** and so is where the check points are.
+- They're about the results that the report and the files are written from. Printing and drawing those
+  is only tested.
+- They say nothing about how long a run takes, or about one that crashes. Only parsing a scan's headers is
+  proved never to crash.
+
+The scan and the run:
+- There are only results if every shot that the scan's header counts is there and well formed. Each is
+  taken once, just as the file has it, if the file doesn't change while it's read.
+- A scan only gets exit code 0 if every stretch is clear. Then no finding is a likely flaw, and no shot
+  had poor contact.
+- A run that's refused for bad input has written to no file. That it's refused when an output is an input,
+  or the other output, is only tested.
+
+Findings:
+- Every sample's depth is within the wall, and so are a finding's depths.
+- Each sample above the reporting level is in exactly one finding, and no other sample is in any.
+- A finding counts just its own samples. They're all of its kind and within its extents, and its peak is one
+  of them. That the extents are no wider, and that the peak is the strongest and shows its own strength and
+  zone, is only tested.
+- Each of those samples is kept once for `--samples`, with its finding, shot and sample number. That each
+  then gets one line, with the right values, is only tested.
+
+A sample above the level is a likely flaw, unless it's one of these:
+- *Weld shape* is near a surface that has a raised bead: within the bead's height plus `tolerance_mm`.
+  Only that depth is proved. That the echo's offset is at the bead, on its far side, is only tested.
+- *Probe noise* is at the outer surface. That it came before the wedge delay is only tested.
+- *Beam spread* needs `beam_spread_deg`, is under 100%, and has a stronger weld shape sample in this scan.
+  Both shots had good contact, face the same way and are at most half a beam's width apart. The limits on
+  distance, angle and half strength are only tested. So is which bead sample `--samples` names, and that
+  no spread is missed.
+
+Stretches:
+- They go right around the pipe, with no gap or overlap.
+- None is clear if it overlaps the strip of a shot that had poor contact or heard a likely flaw.
+- Before slivers are joined, any other millimeter is clear exactly if every check point was reached all
+  along it: from both sides, or from either with `one_side_is_enough`. There are as many check points as
+  "When a stretch is clear" says.
+- A shot only reaches a check point if it has good contact, isn't silent, faces the centerline, and has a
+  sample within half a beam's width of the point, after the wedge delay and not past the reference curve's
+  end. That it also needs a sample in the weld, and that every such shot counts, is only tested.
+- A check point counts as never reached from a side exactly if no shot reached it from there.
+- Joining only changes the status of slivers, and never to clear. Without `join_under_mm`, nothing is joined.
+  Which slivers are joined, and which warning they take, is only tested.
 
 **Checked on every run,** since the proofs rely on them: that rounding leaves the reference curve near an
 amplitude's range, and that the pieces of a scan agree on the pipe's size. The program would crash if not.
