@@ -1,10 +1,7 @@
 # Notes
 
 ## Open questions
-- Should a short warning between two clear stretches be joined at all? The ticket for `join_under_mm` has
-  it take their status, but a POOR CONTACT or NOT EXAMINED sliver would then be clear, against rules 4, 5
-  and 8, and the weld could pass. So it stays, and keeps its row. That's so even where the clear stretch
-  that it would have made is short enough to be joined into a warning next.
+None.
 
 ## Rules that must always hold
 1. Every calculated depth lies within the wall.

@@ -58,7 +58,8 @@ contact, is never one. A sliver whose two neighbors have the same status takes t
 become one stretch.
 
 - **A sliver never becomes clear.** POOR CONTACT or NOT EXAMINED between two clear stretches stays, however
-  short it is. So does a sliver between different statuses.
+  short it is, and even if the clear stretch that it would make would next be joined into a warning. So
+  does a sliver between different statuses.
 - The shortest is joined first, and of equals, the one that starts at the lowest position. That goes on
   while any can be joined, and a joined stretch may itself be a sliver.
 - The pipe is a ring. If the first and last rows have the same status, they're one stretch, which starts

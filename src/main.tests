@@ -941,6 +941,24 @@ test "nor one that has a little that wasn't examined" with scenarios {
     """)
 }
 
+// The three in the middle would make 18 mm, which is a sliver too.
+test "a warning between clear stretches stays, even if all three would be joined" with scenarios {
+  setup_json = patchy_pipe(20).replace(`"circumference_mm": 48`, `"circumference_mm": 40`)
+  shots = [2144, 6144, 10_000, 13_856, 17_664].flat_map(around_um => {
+    [near_um, middle_um, far_um].map(probe_um => loud_shot(probe_um, 0, 8224, around_um))
+  })
+
+  expect_ending(setup_json, shots + poor_shots([10_000]), 1, """
+       0   1  NOT EXAMINED
+       1   8  clear
+       8  12  POOR CONTACT
+      12  19  clear
+      19  40  NOT EXAMINED
+
+    NOT CLEAR: 0 mm suspect, 4 mm with poor contact, 22 mm not examined.
+    """)
+}
+
 test "a sound weld is still clear, though it's shorter than the limit" with scenarios {
   expect_ending(patchy_pipe(100), patchy_laps(), 0, "   0  48  clear\n\nCLEAR all the way around.")
 }
