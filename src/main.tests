@@ -387,6 +387,37 @@ test "the check points that one standoff can't reach are listed" with scenarios 
   ]))
 }
 
+// Between them, these two standoffs reach both faces, and pass either side of the root.
+fn rootless_laps() -> List<(Shot, List<u16>)> { thin_laps([8032, 16_128]) }
+
+test "a weld whose root was never reached isn't clear" with scenarios {
+  expect_ending(thin_pipe(), rootless_laps(), 1, none_examined([
+    "Never reached from either side: the root.",
+  ]))
+}
+
+test "a root that was reached in one place is still needed in the others" with scenarios {
+  expect_ending(thin_pipe(), rootless_laps() + [loud_shot(12_032, 31, 31_354)], 1, """
+       0   5  SUSPECT
+       5   8  NOT EXAMINED
+
+    NOT CLEAR: 5 mm suspect, 0 mm with poor contact, 3 mm not examined.
+    """)
+}
+
+test "the root is midway between the faces, and needn't be on the centerline" with scenarios {
+  lopsided = thin_pipe().replace(`"right_mm": 1}`, `"right_mm": 5}`)
+  shots = thin_laps([8032, 16_128, middle_um]).filter(it => it.0.around_um == 2144)
+    + thin_laps([3840, 10_496, 18_176, middle_um]).filter(it => it.0.around_um == 6144)
+  expect_ending(lopsided, shots, 1, """
+       0   1  NOT EXAMINED
+       1   4  clear
+       4   8  NOT EXAMINED
+
+    NOT CLEAR: 0 mm suspect, 0 mm with poor contact, 5 mm not examined.
+    """)
+}
+
 test "a point that's reached only part of the way around isn't listed" with scenarios {
   expect_ending(thin_pipe(), thin_laps([near_um, middle_um, far_um])[..5], 1, """
        0   1  NOT EXAMINED

@@ -83,6 +83,21 @@ expect_text out 'No findings.'
 expect_text out 'Never reached from the left: the right face at 2.0, 6.0, 10.0, 18.0 mm deep.'
 expect_text out 'NOT CLEAR: 0 mm suspect, 34 mm with poor contact, 966 mm not examined.'
 
+# These standoffs reach both faces at every depth, but miss the root and its crack.
+PYTHONPATH=$examples python3 -B - > no_root <<'END'
+import make_scan
+make_scan.STANDOFFS = [mm for mm in range(19, 82, 2) if not 31 <= mm <= 39]
+make_scan.main()
+END
+expect_exit 1 "$PROGRAM" "$examples/setup.json" no_root
+cat > expected <<'END'
+
+Never reached from the left: the root.
+Never reached from the right: the root.
+NOT CLEAR: 58 mm suspect, 34 mm with poor contact, 908 mm not examined.
+END
+tail -n 4 out | diff expected -
+
 # The real disk, and the program's limits, let it see that two outputs are one file.
 echo old > old.txt
 ln old.txt hard_link
