@@ -8,6 +8,13 @@ pub type Face = left | right
 
 pub data CheckPoint { face: Face, depth_um: Int, offset_um: Int }
 
+// It's on the inner surface, and midway between the faces there, to the nearest micrometer.
+pub spec fn CheckPoint.is_at_root(self, setup: Setup) -> Bool {
+  bottom = setup.outline[setup.outline.size - 1]
+  @depth_um == setup.wall_mm.units
+    and (2 * @offset_um - bottom.left_mm.units - bottom.right_mm.units).abs() <= 1
+}
+
 fn layer_count(setup: Setup) -> Size {
   // They're the fewest that are no thicker than the beam, unless that would be more than 16.
   claim 1 <= result <= 16 and (result - 1) * setup.beam_width_mm.units < setup.wall_mm.units
@@ -21,7 +28,7 @@ pub fn count(setup: Setup) -> Size { 2 * layer_count(setup) }
 // The left face's come first, and each face's go ever deeper. A point's number is its position
 // here.
 pub fn all(setup: Setup) -> List<CheckPoint> {
-  claim result.size == count(setup)
+  claim result.size == count(setup) and result[result.size - 1].is_at_root(setup)
 
   layers = layer_count(setup)
   List.filled_by(2 * layers, number => {

@@ -407,6 +407,24 @@ pub proof fn clears_no_unswept_place(results: Results, job: Job, around_um: Int,
   }
 }
 
+// The root is where a weld most often fails, so whatever the other check points are, that goes for
+// one there.
+pub proof fn clears_no_unswept_root(results: Results, job: Job, around_um: Int) {
+  require results.keep_the_rules(job), 0 <= around_um < job.setup.lap_um()
+  require is_cleared(results.stretches, around_um / 1000)
+
+  spec root = job.locator.targets.points.size - 1
+  claim job.locator.targets.points[root].is_at_root(job.setup)
+  claim any trace in results.traces { is_heard_by(job, trace, around_um, root) }
+  claim job.setup.one_side_is_enough or every sign in [-1, 1] {
+    any trace in results.traces {
+      is_heard_by(job, trace, around_um, root) and sign * trace.shot.probe_um > 0
+    }
+  }
+
+  clears_no_unswept_place(results, job, around_um, root)
+}
+
 // The shot would have heard a flaw at this check point, this far around the pipe.
 spec fn is_heard_by(job: Job, trace: Trace, around_um: Int, point: Int) -> Bool {
   coverage.is_in_beam(job.setup, around_um, trace.shot.around_um)

@@ -110,7 +110,7 @@ pub fn nearby_strengths(setup: Setup, path: F64, amplitude: u16) -> (F64, F64) {
   (weakest * 0.999_99, strongest * 1.000_01)
 }
 
-// Returns each one's depth and offset, down the left face and then down the right.
+// Returns each one's depth and offset, down the left face, down the right, and then the root's.
 pub fn check_points(setup: Setup) -> List<(F64, F64)> {
   var layers = 1
   while layers < 16 and layers * setup.beam_width_mm.units < setup.wall_mm.units { layers += 1 }
@@ -118,7 +118,9 @@ pub fn check_points(setup: Setup) -> List<(F64, F64)> {
   left = setup.outline.map(p => (F64(p.depth_mm), F64(p.left_mm)))
   right = setup.outline.map(p => (F64(p.depth_mm), F64(p.right_mm)))
   depths = List.filled_by(layers, layer => (F64(layer) + 0.5) * F64(setup.wall_mm) / F64(layers))
-  [left, right].flat_map(face => depths.map(depth => (depth, interpolate(face, depth))))
+  wall = F64(setup.wall_mm)
+  root = (wall, (interpolate(left, wall) + interpolate(right, wall)) / 2.0)
+  [left, right].flat_map(face => depths.map(depth => (depth, interpolate(face, depth)))) + [root]
 }
 
 // Returns whether the shot has a sample near each check point, if each limit is `slack_mm` looser.

@@ -57,6 +57,8 @@ pub fn Targets.new(setup: Setup) -> Targets {
 pub spec fn Targets.is_of(self, setup: Setup) -> Bool {
   curve = setup.reference_curve
   @points.size == check_points.count(setup)
+    and @points.last() is some(root)
+    and root.is_at_root(setup)
     and identical(@radius_um, F32(setup.beam_width_mm.units) / 2.0)
     and identical(@last_path_um, F32(curve[curve.size - 1].path_mm.units))
 }
