@@ -13,8 +13,8 @@ None.
    hides a likely flaw beside it. With `beam_spread_deg`, it may explain a weaker echo as beam spread,
    which is still listed.
 7. A scan that's malformed or cut short gets an error, and never a report.
-8. No stretch is clear unless every check point was reached all along it, from each side that's
-   needed, by shots that had good contact and weren't silent.
+8. No stretch is clear unless the root and every other check point were reached all along it, from each
+   side that's needed, by shots that had good contact and weren't silent.
 9. A run that's refused changes no file, and makes none.
 10. No sample is put down to beam spread unless it's under 100%, and a stronger bead sample that was
     really heard in this scan explains it.

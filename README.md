@@ -34,6 +34,7 @@ weld is clear, 1 if it isn't, 2 for bad input, and 3 if output couldn't be writt
 ## When a stretch is clear
 The wall is cut into the fewest equal layers that are no thicker than `beam_width_mm`, but into 16 at
 most. At each layer's middle depth, the outline's left face and right face each have a *check point*.
+There's one more, *the root*: on the inner surface, midway between the two faces there.
 **Only these points are checked, and not all the metal between them.**
 
 A shot *reaches* a check point if it has good contact, looks across the weld from its own side, and has a
@@ -50,6 +51,7 @@ Above the verdict, the report lists any check points that no shot in the whole s
 know what to scan again. "From the left" means that the probe is left of the centerline.
 
     Never reached from the left: the right face at 2.0, 6.0 mm deep.
+    Never reached from the left: the root.
 
 ## Joining slivers
 A patchy scan can give more rows "Around the pipe" than anyone would chalk. With `join_under_mm`, a
@@ -175,7 +177,7 @@ src/inspection.stet. Those on reading the scan are in src/reading.stet, and thos
 
 All of these rules share three gaps:
 - They go by the positions and strengths that the program calculates, from the setup as it read it.
-  **That those are right is only tested,** and so is where the check points are.
+  **That those are right is only tested,** and so is where the faces' check points are.
 - They're about the results that the report and the files are written from. Printing and drawing those
   is only tested.
 - They say nothing about how long a run takes, or about one that crashes. Only parsing a scan's headers is
@@ -212,7 +214,7 @@ Stretches:
 - None is clear if it overlaps the strip of a shot that had poor contact or heard a likely flaw.
 - Before slivers are joined, any other millimeter is clear exactly if every check point was reached all
   along it: from both sides, or from either with `one_side_is_enough`. There are as many check points as
-  "When a stretch is clear" says.
+  "When a stretch is clear" says, and one of them is at the root.
 - A shot only reaches a check point if it has good contact, isn't silent, faces the centerline, and has a
   sample within half a beam's width of the point, after the wedge delay and not past the reference curve's
   end. That it also needs a sample in the weld, and that every such shot counts, is only tested.

@@ -1,12 +1,13 @@
-// The points on the weld's faces that the sound has to reach before a stretch is clear. The wall is
-// cut into equal layers, and each face has a point in the middle of each.
+// The points that the sound has to reach before a stretch is clear. The wall is cut into equal
+// layers, and each of the weld's faces has a point in the middle of each. The root has one more.
 import ./setup { Outline, OutlinePoint, Setup }
 
 const max_layers = 16
 
 pub type Face = left | right
 
-pub data CheckPoint { face: Face, depth_um: Int, offset_um: Int }
+// The root has no face.
+pub data CheckPoint { face: Face?, depth_um: Int, offset_um: Int }
 
 // It's on the inner surface, and midway between the faces there, to the nearest micrometer.
 pub spec fn CheckPoint.is_at_root(self, setup: Setup) -> Bool {
@@ -23,15 +24,15 @@ fn layer_count(setup: Setup) -> Size {
   min(setup.wall_mm.units.ceil_div(setup.beam_width_mm.units), max_layers)
 }
 
-pub fn count(setup: Setup) -> Size { 2 * layer_count(setup) }
+pub fn count(setup: Setup) -> Size { 2 * layer_count(setup) + 1 }
 
-// The left face's come first, and each face's go ever deeper. A point's number is its position
-// here.
+// The left face's come first, each face's go ever deeper, and the root is last. A point's number is
+// its position here.
 pub fn all(setup: Setup) -> List<CheckPoint> {
   claim result.size == count(setup) and result[result.size - 1].is_at_root(setup)
 
   layers = layer_count(setup)
-  List.filled_by(2 * layers, number => {
+  on_faces = List.filled_by(2 * layers, number => {
     face: Face = if number < layers { :left } else { :right }
     scaled_depth = (2 * (number % layers) + 1) * setup.wall_mm.units
     CheckPoint {
@@ -41,6 +42,17 @@ pub fn all(setup: Setup) -> List<CheckPoint> {
       offset_um: face_offset_um(setup.outline, face, F64(scaled_depth) / F64(2 * layers)),
     }
   })
+
+  on_faces + [root(setup)]
+}
+
+fn root(setup: Setup) -> CheckPoint {
+  bottom = setup.outline[setup.outline.size - 1]
+  CheckPoint {
+    face: none,
+    depth_um: setup.wall_mm.units,
+    offset_um: (bottom.left_mm.units + bottom.right_mm.units) / 2,
+  }
 }
 
 fn face_offset_um(outline: Outline, face: Face, depth_um: F64) -> Int {

@@ -8,11 +8,13 @@ fn with_beam(setup: Setup, width_um: Int) -> Setup {
 
 test "the example's points, worked by hand" {
   points = all(example_setup())
-  expect points.map(it => it.face) == List.filled(5, Face.left) + List.filled(5, Face.right)
+  expect points[..5].all(it => it.face == Face.left)
+  expect points[5..10].all(it => it.face == Face.right)
   expect points[..5].map(it => (it.depth_um, it.offset_um))
     == [(2000, -10_833), (6000, -8500), (10_000, -6167), (14_000, -3833), (18_000, -1500)]
-  expect points[5..].map(it => (it.depth_um, -it.offset_um))
+  expect points[5..10].map(it => (it.depth_um, -it.offset_um))
     == points[..5].map(it => (it.depth_um, it.offset_um))
+  expect points[10..] == [CheckPoint { face: none, depth_um: 20_000, offset_um: 0 }]
 }
 
 test "there are as few layers as the beam allows, and at most 16" {

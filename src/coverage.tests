@@ -2,8 +2,8 @@ import ./fixtures { example_setup, example_shot }
 import ./scan { Facing, Shot }
 import ./setup { Mm }
 
-// It sweeps all ten of the example's check points.
-const quiet = Outcome { points: 0b11111_11111, saw_flaw: false }
+// It sweeps all eleven of the example's check points.
+const quiet = Outcome { points: 0b1_11111_11111, saw_flaw: false }
 
 fn small_pipe() -> Setup { Setup { ..example_setup(), circumference_mm: 20 } }
 
@@ -56,7 +56,7 @@ test "a shot that misses the weld clears nothing" {
 }
 
 test "each check point needs strips all along a millimeter, which may be from either side" {
-  point = each(0..10)
+  point = each(0..11)
   var coverage = Coverage(small_pipe())
   (just_it, the_rest) = (
     Outcome { ..quiet, points: 1 << point },

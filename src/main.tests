@@ -441,6 +441,7 @@ test "each side has to reach every check point" with scenarios {
   expect_ending(strict, thin_laps([near_um, middle_um]), 1, none_examined([
     "Never reached from the left: the left face at 2.0, 6.0, 10.0 mm deep.",
     "Never reached from the left: the right face at 2.0, 6.0, 10.0 mm deep.",
+    "Never reached from the left: the root.",
     "Never reached from the right: the right face at 2.0 mm deep.",
   ]))
 
@@ -942,6 +943,7 @@ test "the shortest slivers are joined first" with scenarios {
 
     Never reached from either side: the left face at 2.0, 6.0, 10.0 mm deep.
     Never reached from either side: the right face at 2.0, 6.0, 10.0 mm deep.
+    Never reached from either side: the root.
     NOT CLEAR: 0 mm suspect, 28 mm with poor contact, 20 mm not examined.
     """)
 }

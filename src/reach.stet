@@ -19,7 +19,7 @@ pub type Targets {
   leftmost_um: F32,
   rightmost_um: F32,
 }
-  claim @points.size <= 32 and @rows.size == @points.size.ceil_div(lanes)
+  claim @points.size <= 33 and @rows.size == @points.size.ceil_div(lanes)
   claim every number, point in @points { @rows[number / lanes].has(number % lanes, point) }
 
 data Row { depths_um: [F32; lanes] = [0.0; lanes], offsets_um: [F32; lanes] = [0.0; lanes] }

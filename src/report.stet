@@ -1,6 +1,6 @@
 // Writes the results as text for the inspector.
 import unicode
-import ./check_points { Face }
+import ./check_points { CheckPoint, Face }
 import ./coverage { Reached, Stretch }
 import ./findings { Finding, Span }
 import ./inspection { Results }
@@ -64,7 +64,7 @@ fn stretches_table(stretches: [Stretch]) -> Text {
   "Around the pipe (mm)\n{unicode.format_table(rows, [:right, :right, :left])}"
 }
 
-// Has a line for each side and face that has check points that no shot reached.
+// Lists the check points that no shot reached. Each side has a line for each face, then the root.
 fn never_reached(setup: Setup, reached: Reached) -> Text {
   sides: List<(Str, PointSet)> = if setup.one_side_is_enough {
     [("either side", reached.from_left | reached.from_right)]
@@ -74,17 +74,18 @@ fn never_reached(setup: Setup, reached: Reached) -> Text {
 
   var lines = ""
   for (side, points) in sides {
-    for face in Face.all {
-      var depths = List<Text>()
-      for number, point in check_points.all(setup) {
-        if point.face == face and (points >> number) & 1 == 0 {
-          depths.push(tenths(point.depth_um))
-        }
-      }
+    var missed = List<CheckPoint>()
+    for number, point in check_points.all(setup) {
+      if (points >> number) & 1 == 0 { missed.push(point) }
+    }
 
+    for face in Face.all {
+      depths = missed.filter(it => it.face == face).map(it => tenths(it.depth_um))
       if depths.is_empty() { continue }
       lines.add("Never reached from {side}: the {face.name} face at {depths.join(", ")} mm deep.\n")
     }
+
+    if missed.any(it => it.face is none) { lines.add("Never reached from {side}: the root.\n") }
   }
 
   lines

@@ -36,12 +36,13 @@ test "every stretch has a row, which only says clear if it is" {
   }
 }
 
-// Bits 0 to 4 are the left face's points, from the outer surface in.
-test "points that were never reached are listed by side, and then by face" {
-  reached = Reached { from_left: 0b11100_01111, from_right: 0b10110_11111 }
+// Bits 0 to 4 are the left face's points, from the outer surface in, and bit 10 is the root.
+test "points that were never reached are listed by side, then by face, with the root last" {
+  reached = Reached { from_left: 0b0_11100_01111, from_right: 0b1_10110_11111 }
   expect never_reached(example_setup(), reached) == """
     Never reached from the left: the left face at 18.0 mm deep.
     Never reached from the left: the right face at 2.0, 6.0 mm deep.
+    Never reached from the left: the root.
     Never reached from the right: the right face at 2.0, 14.0 mm deep.
 
     """
@@ -55,6 +56,6 @@ test "a check point's depth is rounded half up, and only once" {
   outline =
     [0, wall_um].map(um => OutlinePoint { depth_mm: Mm.units(um), left_mm: -1, right_mm: 1 })
   setup = Setup { ..example_setup(), wall_mm: Mm.units(wall_um), outline, cap: none, root: none }
-  expect never_reached(setup, Reached { from_left: 0b1111, from_right: 0b1100 })
+  expect never_reached(setup, Reached { from_left: 0b1_11_11, from_right: 0b1_11_00 })
     == "Never reached from the right: the left face at {depths} mm deep.\n"
 }

@@ -1,6 +1,6 @@
 #!/usr/bin/env python3
-"""Runs the built program on the longest pipe that a setup may give, with all 32 check points. Each
-point gets a lap of its own, and the last point's lap leaves out one strip."""
+"""Runs the built program on the longest pipe that a setup may give, with all 33 check points. Each
+point gets a lap of its own, and the last two points' laps each leave out one strip."""
 import json
 import os
 import struct
@@ -8,7 +8,7 @@ import subprocess
 from pathlib import Path
 
 WALL, WIDTH, CIRCUMFERENCE, FACE = 1000, 50, 1_000_000, 20
-SKIPPED = 700_000
+SKIPPED = {(31, 700_000), (32, 800_000)}
 
 setup = {
     "wall_mm": WALL,
@@ -24,17 +24,19 @@ setup = {
 }
 Path("setup.json").write_text(json.dumps(setup))
 
-# Each shot has one sample, which is just inside the nearer face, after a bounce.
+# Each shot has one sample, which is just inside the nearer face, after a bounce, or is at the root.
+aims = [
+    (sign, FACE - 1, 2 * WALL - (layer + 0.5) * WALL / 16) for sign in (-1, 1) for layer in range(16)
+]
 shots = []
-for sign, facing in ((-1, b"R"), (1, b"L")):
-    for layer in range(16):
-        down = 2 * WALL - (layer + 0.5) * WALL / 16
-        probe_um, start_ns = round(1000 * sign * (FACE - 1 + down)), round(1000 * down * 2**0.5)
-        for start in range(0, CIRCUMFERENCE, WIDTH):
-            if (sign, layer, start) != (1, 15, SKIPPED):
-                around_um = 1000 * (start + WIDTH // 2)
-                header = struct.pack("<IiIIHBc", around_um, probe_um, start_ns, 1, 1, 90, facing)
-                shots.append(header + struct.pack("<H", 1))
+for point, (sign, off_center, down) in enumerate(aims + [(1, 0, WALL)]):
+    probe_um, start_ns = round(1000 * sign * (off_center + down)), round(1000 * down * 2**0.5)
+    facing = b"L" if sign > 0 else b"R"
+    for start in range(0, CIRCUMFERENCE, WIDTH):
+        if (point, start) not in SKIPPED:
+            around_um = 1000 * (start + WIDTH // 2)
+            header = struct.pack("<IiIIHBc", around_um, probe_um, start_ns, 1, 1, 90, facing)
+            shots.append(header + struct.pack("<H", 1))
 
 scan = b"WELDSCN1" + struct.pack("<I", len(shots)) + b"".join(shots)
 run = subprocess.run([os.environ["PROGRAM"], "setup.json", "-"], input=scan, stdout=subprocess.PIPE)
@@ -42,7 +44,9 @@ assert run.returncode == 1, run.returncode
 assert run.stdout.decode().endswith("""
      0   700000  clear
 700000   700050  NOT EXAMINED
-700050  1000000  clear
+700050   800000  clear
+800000   800050  NOT EXAMINED
+800050  1000000  clear
 
-NOT CLEAR: 0 mm suspect, 0 mm with poor contact, 50 mm not examined.
+NOT CLEAR: 0 mm suspect, 0 mm with poor contact, 100 mm not examined.
 """), run.stdout.decode()[-600:]
