@@ -507,6 +507,18 @@ test "two outputs with one name are refused, and the file is left as it was" wit
   })
 }
 
+test "a scan that's piped in isn't replaced by its own list of samples" with scenarios {
+  scan = scan_file(thin_laps([near_um, middle_um, far_um]))
+  with_tool(() => {
+    write_file("thin", thin_pipe())
+    write_file("monday.dat", scan)
+    expect run_command("thin - --samples monday.dat", input: scan)
+      == refusal("monday.dat: this file is a scan, so an output can't replace it")
+    expect read_file_bytes("monday.dat") == scan
+    expect run_command("thin monday.dat").exit_code == 0
+  })
+}
+
 fn make_links() {
   io.make_folders("folder")
   file_details.make_symlink("folder", "shortcut")
