@@ -9,6 +9,7 @@ import ./picture
 import ./reading
 import ./report
 import ./samples
+import ./scan
 import ./setup { Setup }
 import ./sketch
 import ./tally { Plan }
@@ -58,7 +59,19 @@ fn read_scan(job: Job, file: cli.FileOrDash) -> Results {
   }
 }
 
-// A scan may be the only record of a weld, so it's never overwritten.
+// Returns whether the path leads to a regular file that can be read, and begins as a scan does.
+fn is_scan(path: Path) -> Bool {
+  {
+    // Opening a pipe or a device could disturb whatever is at its other end.
+    io.stat(path) is some(found)
+      and found.kind is :file
+      and io.open(path).read_exact(0, scan.magic.size) is some(start)
+      and start == scan.magic.bytes
+  } catch _ {
+    false
+  }
+}
+
 fn check_output(options: Options, output: cli.File) {
   for input in [options.setup.path(), options.scan.path() else "/dev/stdin"] {
     is_input = io.is_same_file(output.path(), input) catch e {
@@ -114,6 +127,9 @@ fn run(options: Options) -> Bool {
     samples.save never called and io.save_or_print never called
   }
 
+  // A scan may be the only record of a weld, so nothing is saved over one.
+  claim before samples.save(path, _, _) { last is_scan(path) returned false }
+  claim before io.save_or_print(out, _) { out is some(path) and last is_scan(path) returned false }
   claim never uses files except [files.read, samples.save, io.save_or_print]
 
   if options.samples is some(file) { check_output(options, file) }

@@ -1,6 +1,7 @@
 // These tests run the real main on a simulated machine.
 import file_details
 import io
+import sim
 import server/scenarios {
   CommandResult, read_file, read_file_bytes, run_command, start_command, write_file,
 }
@@ -536,6 +537,33 @@ test "however one file is named twice, the refusal changes no file and makes non
       == refusal("--svg and --samples name the same file")
     expect io.list_names("folder") == if is_there { ["out"] } else { [] }
     if is_there { expect read_file("folder/out") == "old" }
+  })
+}
+
+test "a file is refused as an output exactly if it begins as a scan does" (
+  rest: List<u8>,
+  begins_as_scan: Bool,
+) with scenarios {
+  start = if begins_as_scan {
+    "WELDSCN1"
+  } else {
+    sim.one_of(["WELDSCN2", "weldscn1", " WELDSCN1"])
+  }
+
+  contents = concat([start, rest])
+  name =
+    sim.one_of(["folder/out", "./folder/../folder/out", "shortcut/out", "link", "link_to_link"])
+  (option, other) = sim.one_of([("--svg", "--samples"), ("--samples", "--svg")])
+  with_tool(() => {
+    make_links()
+    write_file("folder/out", contents)
+    result = run_command("setup - {option} {name} {other} folder/new", input: scan_file([]))
+    if begins_as_scan {
+      expect result == refusal("{name}: this file is a scan, so an output can't replace it")
+      expect read_file_bytes("folder/out") == contents and io.list_names("folder") == ["out"]
+    } else {
+      expect result.exit_code == 1 and read_file_bytes("folder/out") != contents
+    }
   })
 }
 

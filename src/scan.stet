@@ -4,7 +4,7 @@ must not panic
 
 import ./setup { Circumference }
 
-const magic = "WELDSCN1"
+pub const magic = "WELDSCN1"
 pub const file_header_size = 12
 pub const shot_header_size = 20
 pub const max_shot_size = shot_header_size + 2 * Int(u16.max_value())
