@@ -15,7 +15,7 @@ None.
 7. A scan that's malformed or cut short gets an error, and never a report.
 8. No stretch is clear unless the root and every other check point were reached all along it, from each
    side that's needed, by shots that had good contact and weren't silent.
-9. A run that's refused changes no file, and makes none.
+9. No output replaces a readable scan. A run that's refused changes no file, and makes none.
 10. No sample is put down to beam spread unless it's under 100%, and a stronger bead sample that was
     really heard in this scan explains it.
 11. Without `beam_spread_deg`, the output has no trace of beam spread, and none of its cost in time or
@@ -65,5 +65,7 @@ None.
   over poor contact, and both over not examined.
 - `--svg` and `--samples` can't overwrite an input. Nor can they be one file, even by a link, hard or
   symbolic, or to a file that isn't there yet. That's refused before the inputs are read.
+- An output that's a scan is refused before the inputs are read, and again before anything is saved, in
+  case it has become one, as by `tee`. If it's an input too, the message says that it's a scan.
 - If two new names only turn out to be one file once the samples are saved, as on a disk that ignores
   case, the samples are kept and the picture counts as lost output.

@@ -31,6 +31,10 @@ The report ends like this:
 with its finding's number. The scan may be `-`, for standard input. The exit code is 0 if the whole
 weld is clear, 1 if it isn't, 2 for bad input, and 3 if output couldn't be written.
 
+An output never replaces a scan. It's bad input if `--svg` or `--samples` names a regular file that begins
+with `WELDSCN1`, even by a link, and whether or not it's this run's scan. Pipes, devices and files that
+can't be read aren't checked for that.
+
 ## When a stretch is clear
 The wall is cut into the fewest equal layers that are no thicker than `beam_width_mm`, but into 16 at
 most. At each layer's middle depth, the outline's left face and right face each have a *check point*.
@@ -190,6 +194,8 @@ The scan and the run:
   had poor contact.
 - A run that's refused for bad input has written to no file. That it's refused when an output is an input,
   or the other output, is only tested.
+- Nothing is saved to a path unless the latest look at it found no scan there. That the look recognizes a
+  scan, and that it's repeated once the input has been read, is only tested.
 
 Findings:
 - Every sample's depth is within the wall, and so are a finding's depths.

@@ -72,7 +72,14 @@ fn is_scan(path: Path) -> Bool {
   }
 }
 
+fn check_not_scan(output: cli.File) {
+  if is_scan(output.path()) {
+    fail Failure.bad_input("{output.text()}: this file is a scan, so an output can't replace it")
+  }
+}
+
 fn check_output(options: Options, output: cli.File) {
+  check_not_scan(output)
   for input in [options.setup.path(), options.scan.path() else "/dev/stdin"] {
     is_input = io.is_same_file(output.path(), input) catch e {
       fail Failure.bad_input(e.unquoted())
@@ -142,6 +149,11 @@ fn run(options: Options) -> Bool {
 
   job = plan_job(options, read_setup(options.setup))
   results = read_scan(job, options.scan)
+
+  // A scan may have been saved there while this one was read, as by `tee`.
+  if options.samples is some(file) { check_not_scan(file) }
+  if options.svg is some(file) { check_not_scan(file) }
+
   write_results(options, job, results) catch io.Error(e) { fail Failure.lost_output(e.unquoted()) }
   results.is_clear()
 }

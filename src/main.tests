@@ -303,12 +303,16 @@ test "an input is never overwritten" with scenarios {
   with_tool(() => {
     write_file("scan", whole)
     expect run_command("setup scan --samples ./scan")
-      == refusal("./scan: an output can't be one of the inputs")
+      == refusal("./scan: this file is a scan, so an output can't replace it")
     expect run_command("setup scan --samples setup")
       == refusal("setup: an output can't be one of the inputs")
     expect run_command("setup scan --svg scan")
-      == refusal("scan: an output can't be one of the inputs")
+      == refusal("scan: this file is a scan, so an output can't replace it")
     expect read_file_bytes("scan") == whole
+
+    write_file("headless", whole[8..])
+    expect run_command("setup headless --svg ./headless")
+      == refusal("./headless: an output can't be one of the inputs")
   })
 }
 
@@ -564,6 +568,14 @@ test "a file is refused as an output exactly if it begins as a scan does" (
     } else {
       expect result.exit_code == 1 and read_file_bytes("folder/out") != contents
     }
+  })
+}
+
+test "a file that's too short to begin as a scan does is replaced" with scenarios {
+  with_tool(() => {
+    write_file("out", each("", "WELDSCN"))
+    expect run_command("setup - --svg out", input: scan_file([])).exit_code == 1
+    expect read_file("out") is some(image) and image.starts_with("<svg")
   })
 }
 

@@ -68,6 +68,9 @@ expect_text err 'cut short'
 [ ! -s out ]
 
 expect_exit 2 "$PROGRAM" "$examples/setup.json" - --svg scan < scan
+expect_text err 'is a scan'
+echo damaged > damaged
+expect_exit 2 "$PROGRAM" "$examples/setup.json" - --svg damaged < damaged
 expect_text err "can't be one of the inputs"
 
 # The example's first lap from each side is at a standoff of 20 mm, where it misses every flaw.
@@ -107,3 +110,26 @@ ln -s new.txt link
 expect_exit 2 "$PROGRAM" "$examples/setup.json" scan --svg link --samples new.txt
 expect_text err 'name the same file'
 [ ! -e new.txt ]
+
+# They also let it see a scan that isn't this run's, by either kind of link.
+mkdir archive
+cp one_standoff archive/monday
+ln archive/monday hard_to_scan
+ln -s "$PWD/archive/monday" soft_to_scan
+for name in archive/monday hard_to_scan soft_to_scan; do
+  expect_exit 2 "$PROGRAM" "$examples/setup.json" scan --samples new.txt --svg $name
+  expect_text err 'is a scan'
+  cmp one_standoff $name
+  [ ! -e new.txt ]
+done
+
+# The scan is larger than a pipe holds, so its copy isn't begun until the program is reading.
+{ cat scan; cp scan late; } | expect_exit 2 "$PROGRAM" "$examples/setup.json" - --samples late
+cmp scan late
+
+# A named pipe is written to, and isn't read to see whether it's a scan.
+mkfifo fifo
+timeout 60 cat fifo > from_fifo.csv &
+expect_exit 1 timeout 60 "$PROGRAM" "$examples/setup.json" scan --samples fifo
+wait
+diff from_file.csv from_fifo.csv
