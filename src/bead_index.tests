@@ -12,7 +12,7 @@ fn any_ray(steps: Int) -> Ray {
   }
 }
 
-test "a sample is found exactly if trying each one finds one" (_run: u8) {
+fn any_cone() -> Cone {
   degrees: SpreadAngle = F64(any_between(1, 100)) / 10.0
   setup = Setup {
     ..spread_setup(degrees),
@@ -22,7 +22,11 @@ test "a sample is found exactly if trying each one finds one" (_run: u8) {
     tolerance_mm: Mm.units(sim.one_of([100, 1000, 2000])),
   }
 
-  (cone, steps) = (Cone(setup, degrees), sim.one_of([1, 4, 1000]))
+  Cone(setup, degrees)
+}
+
+test "a sample is found exactly if trying each one finds one" (_run: u8) {
+  (cone, steps) = (any_cone(), sim.one_of([1, 4, 1000]))
   samples = List.filled_by(any_between(0, 300), i => {
     BeadSample { shot: u32(i), sample: 0, ray: any_ray(steps) }
   })
@@ -41,4 +45,23 @@ test "the one strong sample is found among many at the same place" {
   strong = each(0, 500, 999)
   samples[strong].ray.strength = 31.0
   expect BeadIndex(Cone(spread_setup(), 3.0), samples).find(ray) == samples[strong]
+}
+
+// A search is only quick if bounds rule out all that the rule does, once they're small enough. Any
+// condition that they left out would send it to every sample of a probe that's at rest.
+test "the bounds of samples at one place admit just the echoes that they explain" (_run: u8) {
+  (cone, steps) = (any_cone(), sim.one_of([1, 4, 1000]))
+  for _ in 0..50 {
+    (place, echo) = (any_ray(steps), any_ray(steps))
+    samples = List.filled_by(any_between(1, 3), i => {
+      BeadSample {
+        shot: u32(i),
+        sample: 0,
+        ray: Ray { ..place, strength: any_ray(steps).strength },
+      }
+    })
+
+    expect Bounds(cone, samples).may_explain(cone, echo)
+      == samples.any(it => cone.explains(it.ray, echo))
+  }
 }
