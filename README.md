@@ -175,6 +175,8 @@ bytes for each shot, 4 for each sample above the level and 35 more for each bead
 | From a file | 0.11 s, 50 MB | 0.3 s, 140 MB | 1.2 s, 290 MB | 23 s, 3.6 GB |
 | From a file in no order | 0.4 s, 55 MB | 0.7 s, 145 MB | 1.5 s, 285 MB | |
 
+A probe that rests on a strong root echo for 120,000 shots, with 3.6 million such samples, takes 0.5 s.
+
 ## What's proved, and what's only tested
 **Proved,** for every input. Most of the claims are gathered in `Results.keep_the_rules`, in
 src/inspection.stet. Those on reading the scan are in src/reading.stet, and those on the run in src/main.stet.

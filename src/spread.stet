@@ -61,8 +61,7 @@ pub fn Cone.explains(self, bead: Ray, echo: Ray) -> Bool {
 
   (start, end) = (@start_of(echo), @end_of(bead))
   (along_um, across_um) = (end.along_um - start.along_um, (end.across_um - start.across_um).abs())
-  echo.strength < reference_percent
-    and @is_beside(bead.around_um, echo.around_um)
+  @is_beside(bead.around_um, echo.around_um)
     and (length(along_um, across_um) - F64(echo.path_um)).abs() <= @tolerance_um
     and @is_weak_enough(echo.strength, bead.strength, along_um, across_um)
 }
@@ -73,7 +72,8 @@ pub inline fn Cone.is_beside(self, a_um: u32, b_um: u32) -> Bool {
   2 * min(apart_um, @lap_um - apart_um) <= @beam_width_um
 }
 
-// The bead is this far along the echo's beam, and this far off its axis.
+// The bead is this far along the echo's beam, and this far off its axis. Every limit on strength
+// belongs here, since the index of bead samples uses this to pass over many at once.
 pub inline fn Cone.is_weak_enough(
   self,
   strength: F32,
@@ -81,7 +81,8 @@ pub inline fn Cone.is_weak_enough(
   along_um: F64,
   across_um: F64,
 ) -> Bool {
-  strength < bead_strength
+  strength < reference_percent
+    and strength < bead_strength
     and (across_um <= along_um * @inner_slope
       or (across_um <= along_um * @outer_slope and 2.0 * strength < bead_strength))
 }
