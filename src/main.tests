@@ -154,6 +154,31 @@ test "probe noise is listed and drawn, but doesn't make its stretch suspect" wit
   })
 }
 
+test "a sample exactly at the wedge delay is probe noise, however it's sampled" with scenarios {
+  interval_ps = each(10_000, 50_000)
+  shot = Shot { ..example_shot(), around_um: 10_000, start_ps: 0, interval_ps }
+  amplitudes = List.filled(5_000_000 / interval_ps + 1, u16(30_000)) + List.filled(50, u16(100))
+  with_tool(() => {
+    result = run_command("setup -", input: scan_file(quiet_shots() + [(shot, amplitudes)]))
+    expect result.exit_code == 0 and result.stdout.contains("1  probe noise  wedge")
+  })
+}
+
+test "noise that ends at the wedge delay is one finding, and the weld is clear" with scenarios {
+  delayed = thin_pipe().replace(`"wall_mm"`, `"wedge_delay_us": 1.0, "wall_mm"`)
+  shot = Shot { ..thin_laps([12_032])[0].0, interval_ps: 20_000 }
+  noisy = (shot, List.filled(51, u16(31_354)) + List.filled(3, u16(8224)))
+  expect_report(delayed, quiet_laps() + [noisy], 0, """
+    Shots: 7
+    Samples: 438
+    Above 50.0% of the reference: 51
+      0.5                      ..............................            ~
+    1  probe noise  wedge         2.1 to 2.1  0.0 to 0.0  12.0 to 12.0  78.4%       51
+       0   8  clear
+    CLEAR all the way around.
+    """)
+}
+
 test "a weld that was scanned from one side is only clear if the setup allows it" with scenarios {
   facing = each(Facing.all)
   one_side = scan_file(quiet_shots().filter(it => it.0.facing == facing))
