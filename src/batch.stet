@@ -73,12 +73,13 @@ pub spec fn Job.is_loud(self, trace: Trace, sample: Int) -> Bool {
 }
 
 // There's an echo for each sample that's above the level, and no other, and only one by a bead or
-// at the probe's surface isn't a likely flaw. Shots count from `first`.
+// from the probe's wedge isn't a likely flaw. Shots count from `first`.
 pub spec fn Job.finds(self, traces: [Trace], echoes: [Echo], first: Int) -> Bool {
   (every echo in echoes {
     traces.get(echo.shot - first) is some(trace)
       and echo.around_um == trace.shot.around_um
       and echo.is_fairly_labeled(@setup)
+      and (echo.kind is :probe) == @locator.probe.is_in_wedge(trace.shot, echo.sample)
   })
     and every i, trace in traces {
       every sample: Int {

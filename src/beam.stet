@@ -18,7 +18,7 @@ type Sine = F64 where -1.0 <= it <= 1.0
 // What all the shots of a scan have in common. Lengths are in micrometers.
 pub type Probe {
   pub readonly wall_um: u32,
-  delay_ps: Int,
+  pub readonly delay_ps: Int,
   path_um_per_ps: F64,
   trips_per_um: F64,
   offset_per_path: Sine,
@@ -52,6 +52,7 @@ pub data Positions {
 
 pub fn Probe.new(setup: Setup) -> Probe {
   claim result.wall_um == setup.wall_mm.units
+  claim result.delay_ps == 1000 * setup.wedge_delay_us.units
 
   angle = setup.beam_angle_deg.to_radians()
   Probe {
@@ -65,8 +66,18 @@ pub fn Probe.new(setup: Setup) -> Probe {
   }
 }
 
+// The sample came at or before the wedge delay. Times are whole picoseconds, so this is exact.
+pub spec fn Probe.is_in_wedge(self, shot: Shot, sample: Int) -> Bool {
+  opaque
+  shot.start_ps + sample * shot.interval_ps <= @delay_ps
+}
+
 pub inline fn Probe.beam(self, shot: Shot) -> Beam {
   claim result.wall_um == @wall_um
+  claim every sample: u16 {
+    (result.path_um(sample) > 0.0) == not @is_in_wedge(shot, sample)
+  }
+
   claim every sample: u16 {
     identical(result.path_um(sample), @path_um(shot.start_ps, shot.interval_ps, sample))
   }

@@ -145,6 +145,7 @@ pub type Locator {
 
 pub spec fn Locator.is_of(self, setup: Setup) -> Bool {
   @probe.wall_um == setup.wall_mm.units
+    and @probe.delay_ps == 1000 * setup.wedge_delay_us.units
     and @leftward.is_of(setup)
     and @rightward.is_of(setup)
     and @targets.is_of(setup)
@@ -203,6 +204,10 @@ pub simd fn Locator.locate(self, number: u32, shot: Shot, picks: Picks, edit hit
     (hits.echo(i).kind is :shape) == @is_shape(shot, hits.samples[i])
   }
 
+  claim every i in 0..hits.count {
+    (hits.echo(i).kind is :probe) == @probe.is_in_wedge(shot, hits.samples[i])
+  }
+
   claim hits.count <= min(hits.strengths.size, picks.amplitudes.size) and every i in 0..hits.count {
     identical(hits.strengths[i], @strength_of(shot, hits.samples[i], picks.amplitudes[i]))
   }
@@ -241,6 +246,10 @@ pub simd fn Locator.locate(self, number: u32, shot: Shot, picks: Picks, edit hit
 
     invariant every i in 0..min(first, picks.count) {
       (zones.kind_of(hits.zones[i]) is :shape) == @is_shape(shot, picks.samples[i])
+    }
+
+    invariant every i in 0..min(first, picks.count) {
+      (zones.kind_of(hits.zones[i]) is :probe) == @probe.is_in_wedge(shot, picks.samples[i])
     }
 
     invariant min(first, picks.count) <= min(hits.strengths.size, picks.amplitudes.size)
@@ -351,7 +360,9 @@ pub fn Locator.points_swept(self, shot: Shot) -> PointSet {
 // The shot has a sample that's near the check point that has this number.
 pub spec fn Locator.has_sample_near(self, shot: Shot, point: Int) -> Bool {
   beam_of(@probe, shot) is some(sound) and any sample: u16 {
-    sample < shot.sample_count and @targets.is_near(sound, sample, point)
+    sample < shot.sample_count
+      and not @probe.is_in_wedge(shot, sample)
+      and @targets.is_near(sound, sample, point)
   }
 }
 

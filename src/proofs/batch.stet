@@ -6,7 +6,10 @@ proof fn finds_the_picks(job: Job, trace: Trace, picks: Picks, hits: Hits) {
     hits.count <= hits.samples.size,
     hits.around_um == trace.shot.around_um
   require every i in 0..hits.count {
-    hits.samples[i] == picks.samples[i] and hits.echo(i).is_fairly_labeled(job.setup)
+    hits.samples[i] == picks.samples[i]
+      and hits.echo(i).is_fairly_labeled(job.setup)
+      and (hits.echo(i).kind is :probe)
+        == job.locator.probe.is_in_wedge(trace.shot, hits.samples[i])
   }
 
   require every sample: u16 {
