@@ -34,8 +34,8 @@ None.
   short of the bead. It's listed, and drawn where it folds to inside the wall, but doesn't make its
   stretch suspect.
 - A bead's height plus `tolerance_mm` has to be under half the wall.
-- A sample from before the wedge delay is listed as probe noise, where the beam enters the steel, and
-  doesn't make its stretch suspect either.
+- A sample at or before the wedge delay is listed as probe noise, where the beam enters the steel, and
+  doesn't make its stretch suspect either. One after the delay never is, even by a picosecond.
 - Any other echo above the level is a likely flaw, even in parent metal or from a shot with poor
   contact, unless it's beam spread. A sample that's exactly at the level isn't reported.
 - A bead sample may explain others in its own shot, and may itself be at 100% or more. One that isn't

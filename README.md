@@ -43,9 +43,9 @@ There's one more, *the root*: on the inner surface, midway between the two faces
 
 A shot *reaches* a check point if it has good contact, looks across the weld from its own side, and has a
 sample within half of `beam_width_mm` of the point, on the cross-section. That sample must come after
-the wedge delay, and no farther than the reference curve's last point. Within 0.01 mm of these limits, it
-may go either way. A *silent* shot, whose samples are all 0, reaches nothing. It's still counted, can
-still have poor contact, and doesn't spoil a strip that other shots examined.
+the wedge delay, and no farther than the reference curve's last point. The delay is exact, but within
+0.01 mm of the other limits, it may go either way. A *silent* shot, whose samples are all 0, reaches nothing.
+It's still counted, can still have poor contact, and doesn't spoil a strip that other shots examined.
 
 A millimeter is only clear if, for every check point, all of it lies in the strips of shots that reach
 that point from the left, and likewise from the right. With `one_side_is_enough`, either side will do,
@@ -211,7 +211,7 @@ Findings:
 A sample above the level is a likely flaw, unless it's one of these:
 - *Weld shape* is near a surface that has a raised bead: within the bead's height plus `tolerance_mm`.
   Only that depth is proved. That the echo's offset is at the bead, on its far side, is only tested.
-- *Probe noise* is at the outer surface. That it came before the wedge delay is only tested.
+- *Probe noise* is each one that came at or before the wedge delay, and no other. It's at the outer surface.
 - *Beam spread* needs `beam_spread_deg`, is under 100%, and has a stronger weld shape sample in this scan.
   Both shots had good contact, face the same way and are at most half a beam's width apart. The limits on
   distance, angle and half strength are only tested. So is which bead sample `--samples` names, and that

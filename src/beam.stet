@@ -13,6 +13,9 @@ pub const lanes = 16
 
 pub const inner_surface_phase: u32 = 1 << 31
 
+// No sample in the steel has less: it's a picosecond's worth, at the lowest velocity.
+const least_path_um: F32 = 0.0005
+
 type Sine = F64 where -1.0 <= it <= 1.0
 
 // What all the shots of a scan have in common. Lengths are in micrometers.
@@ -34,6 +37,8 @@ pub type Beam {
   depth_per_path: F32,
   first_path_um: F32,
   path_step_um: F32,
+  // A rounded path can't tell which side of the wedge delay a sample is on, so this does.
+  first_in_steel: u32,
   // These two have 32 more bits of fraction, so that a long shot doesn't drift.
   first_phase: u64,
   phase_step: u64,
@@ -41,8 +46,8 @@ pub type Beam {
   claim -1e7 <= @probe_um <= 1e7 and -1.0 <= @offset_per_path <= 1.0
   claim -1e8 <= @first_path_um <= 1e8 and 0.0 <= @path_step_um <= 1e8
 
-// Where a row of samples came from. One that came back before the sound had left the probe's wedge
-// is placed where the beam enters the steel, with a path of 0.
+// Where a row of samples came from. One that came at or before the wedge delay is placed where the
+// beam enters the steel, with a path of 0.
 pub data Positions {
   path_um: [F32; lanes],
   phase: [u32; lanes],
@@ -91,16 +96,31 @@ pub inline fn Probe.beam(self, shot: Shot) -> Beam {
     depth_per_path: @depth_per_path,
     first_path_um: F32(first_path_um),
     path_step_um: F32(path_step_um),
+    first_in_steel: @first_in_steel(shot.start_ps, shot.interval_ps),
     first_phase: fine_phase(first_path_um * @trips_per_um),
     phase_step: fine_phase(path_step_um * @trips_per_um),
   }
+}
+
+// Returns the number of the first sample after the wedge delay, or one that no sample has.
+inline fn Probe.first_in_steel(self, start_ps: Time, interval_ps: Interval) -> u32 {
+  claim every sample: u16 {
+    (sample < result) == (start_ps + sample * interval_ps <= @delay_ps)
+  }
+
+  if start_ps > @delay_ps { 0 } else { u32(min((@delay_ps - start_ps) / interval_ps + 1, 1 << 16)) }
 }
 
 // A sample's length of path, which depends on nothing about its shot but the timing.
 pub spec fn Probe.path_um(self, start_ps: Time, interval_ps: Interval, sample: u16) -> F32 {
   path = F32(F64(start_ps - @delay_ps) * @path_um_per_ps)
     + F32(sample) * F32(F64(interval_ps) * @path_um_per_ps)
-  if path > 0.0 { path } else { 0.0 }
+  if sample < @first_in_steel(start_ps, interval_ps) { 0.0 } else { path_in_steel(path) }
+}
+
+// Just after the delay, rounding can leave a path at 0 or under it.
+inline fn path_in_steel(rounded_um: F32) -> F32 {
+  if rounded_um > least_path_um { rounded_um } else { least_path_um }
 }
 
 // Drops the whole round trips, and returns what's left in units of 2^-64.
@@ -115,7 +135,7 @@ pub inline fn Beam.path_um(self, sample: u16) -> F32 {
   claim 0.0 <= result <= 1e14
 
   path = @first_path_um + F32(sample) * @path_step_um
-  if path > 0.0 { path } else { 0.0 }
+  if u32(sample) < @first_in_steel { 0.0 } else { path_in_steel(path) }
 }
 
 pub inline fn Beam.offset_um(self, path_um: F32) -> F32 { @probe_um + path_um * @offset_per_path }
