@@ -232,6 +232,40 @@ test "a gap between two shots' strips isn't clear" with scenarios {
   })
 }
 
+// The last sample's path is 42.12 mm, where the reference is 7,788.
+test "a sample exactly at the level isn't reported, however it's sampled" with scenarios {
+  (interval_ps, amplitude) = (each(10_000, 50_000), each(3894, 3895))
+  shot = Shot { ..example_shot(), around_um: 10_000, probe_um: -50_000, interval_ps }
+  amplitudes = List.filled(26_000_000 / interval_ps, u16(100)) + [u16(amplitude)]
+  with_tool(() => {
+    result = run_command("setup -", input: scan_file(quiet_shots() + [(shot, amplitudes)]))
+    above = amplitude - 3894
+    expect result.exit_code == above and result.stdout.contains("of the reference: {above}\n")
+  })
+}
+
+test "of two echoes at the same path, only the one that's a unit over the level is a flaw"
+    with scenarios {
+  falling = thin_pipe().replace(`40, "amplitude": 40000`, `40, "amplitude": 10000`)
+  faint = quiet_laps().map(it => (it.0, List.filled(70, u16(257))))
+  echoes = [(2144, 12_040), (6144, 12_041)].map(((around_um, amplitude)) => {
+    shot = Shot { ..thin_laps([middle_um])[0].0, around_um, interval_ps: 160_000 }
+    (shot, List.filled(100, u16(257)) + [u16(amplitude)])
+  })
+
+  expect_report(falling, faint + echoes, 1, """
+    Shots: 8
+    Samples: 622
+    Above 50.0% of the reference: 1
+      6.0                            .................1
+    1  likely flaw  fusion face   6.1 to 6.1  5.7 to 5.7  3.7 to 3.7  50.0%        1
+       0   1  SUSPECT
+       1   4  clear
+       4   8  SUSPECT
+    NOT CLEAR: 5 mm suspect, 0 mm with poor contact, 0 mm not examined.
+    """)
+}
+
 // Twice the curve is over 65,535 all along it.
 test "a reporting level that no sample could be above is refused" with scenarios {
   deaf = small_pipe()
