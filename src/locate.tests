@@ -1,8 +1,10 @@
+import sim
 import ./fixtures { amplitude_bytes, any_between, any_setup, any_shot, example_setup, example_shot }
 import ./model
 import ./plain
 import ./scan { Facing }
 import ./screen { Screen }
+import ./setup { Microseconds, Mm, ReferencePoint, ReportingLevel }
 
 fn hits_of(setup: Setup, shot: Shot, amplitudes: [u16]) -> List<Hit> {
   var hits = Hits {}
@@ -38,6 +40,54 @@ test "a hit, worked by hand" {
 test "a sample exactly at the reporting level isn't above it" {
   hits = hits_of(example_setup(), example_shot(), [8000, 8001, 7999])
   expect hits.map(hit => hit.sample) == [1]
+}
+
+// Draws a setup and a shot for which the level is often a whole amplitude, where the curve slopes.
+fn any_tied_shot() -> (Setup, Shot) {
+  // A tick is the shortest time whose path is a whole number of micrometers.
+  tenths = sim.one_of([20_000, 32_400, 100 * any_between(100, 700), any_between(10_000, 70_000)])
+  (tick_ps, tick_um) = (20_000_000 / tenths.gcd(20_000_000), tenths / tenths.gcd(20_000_000))
+  ticks = any_between(1, 40)
+  first_tick = any_between(0, min(3_000_000_000 / tick_ps, 10_000_000 / tick_um) - ticks)
+
+  // At each tick, the reference is a multiple of `unit`.
+  level = sim.one_of([500, any_between(1, 2000)])
+  unit = 1000 / level.gcd(1000)
+  most = min(65_535, 65_534_000 / level) / unit
+  near = any_between(1, most)
+  far = near + (any_between(1, most) - near) / ticks * ticks
+  setup = Setup {
+    ..example_setup(),
+    velocity_m_s: F64(tenths) / 10.0,
+    wedge_delay_us: Microseconds.units(any_between(0, 1_000_000)),
+    reporting_level_percent: ReportingLevel.units(level),
+    reference_curve: [(first_tick, near), (first_tick + ticks, far)].map(((tick, units)) => {
+      ReferencePoint { path_mm: Mm.units(tick * tick_um), amplitude: units * unit }
+    }),
+  }
+
+  // A scan gives the start in whole nanoseconds.
+  start_tick = first_tick - first_tick % (1000 / tick_ps.gcd(1000))
+  per_tick = tick_ps.gcd(sim.one_of([1, 2, 5]))
+  shot = Shot {
+    ..example_shot(),
+    start_ps: 1000 * setup.wedge_delay_us.units + start_tick * tick_ps,
+    interval_ps: tick_ps / per_tick,
+    sample_count: u16((first_tick - start_tick + ticks + 2) * per_tick),
+  }
+
+  (setup, shot)
+}
+
+test "no sample at the level is a hit, and each that's a unit higher is" (_run: u8) {
+  (setup, shot) = any_tied_shot()
+  limits = List.filled_by(shot.sample_count, sample => {
+    (numerator, denominator) = plain.level(setup, shot, sample)
+    u16(numerator / denominator)
+  })
+
+  expect hits_of(setup, shot, limits).map(hit => hit.sample) == []
+  expect hits_of(setup, shot, limits.map(limit => limit + 1)).size == limits.size
 }
 
 test "every sample is kept once, however the shot divides into rows" {

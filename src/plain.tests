@@ -43,6 +43,20 @@ pub fn strength(setup: Setup, path: F64, amplitude: u16) -> F64 {
   100.0 * F64(amplitude) / interpolate(curve, path)
 }
 
+// Returns the reporting level's exact amplitude at a sample, as a numerator and a denominator. The
+// velocity can have one decimal place. Lengths are in units of 0.05 picometers.
+pub fn level(setup: Setup, shot: Shot, sample: Int) -> (i128, i128) {
+  tenths = (10.0 * setup.velocity_m_s).round().to_int() else panic("it's finite")
+  time_ps = shot.start_ps + sample * shot.interval_ps - 1000 * setup.wedge_delay_us.units
+  curve =
+    setup.reference_curve.map(point => (20_000_000 * point.path_mm.units, Int(point.amplitude)))
+  x = (time_ps * tenths).clamp(curve[0].0, curve[curve.size - 1].0)
+  next = max(curve.count(point => point.0 < x), 1)
+  ((x0, y0), (x1, y1)) = (curve[next - 1], curve[next])
+  weighted = i128(y0) * i128(x1 - x) + i128(y1) * i128(x - x0)
+  (i128(setup.reporting_level_percent.units) * weighted, 1000 * i128(x1 - x0))
+}
+
 pub fn zone(setup: Setup, shot: Shot, path: F64, at: Point) -> Zone {
   if path <= 0.0 { return :wedge }
 
