@@ -6,7 +6,8 @@ None.
 ## Rules that must always hold
 1. Every calculated depth lies within the wall.
 2. The SIMD positions agree with a plain version, to within 0.01 mm.
-3. Each sample above the reporting level appears in exactly one listed finding.
+3. Each sample above the reporting level appears in exactly one listed finding, and none that's
+   exactly at the level does. README.md gives the margin for rounding.
 4. A stretch with poor probe contact is never reported as clear.
 5. Nor is a stretch that has a likely flaw, or that wasn't examined.
 6. An echo is only put down to the weld's shape where a bead could have made it, and it never
@@ -37,7 +38,7 @@ None.
 - A sample at or before the wedge delay is listed as probe noise, where the beam enters the steel, and
   doesn't make its stretch suspect either. One after the delay never is, even by a picosecond.
 - Any other echo above the level is a likely flaw, even in parent metal or from a shot with poor
-  contact, unless it's beam spread. A sample that's exactly at the level isn't reported.
+  contact, unless it's beam spread.
 - A bead sample may explain others in its own shot, and may itself be at 100% or more. One that isn't
   above the level explains nothing.
 - Strengths are compared before they're rounded, so a spread sample just under 100% may be shown as 100.0%.

@@ -35,6 +35,14 @@ An output never replaces a scan. It's bad input if `--svg` or `--samples` names 
 with `WELDSCN1`, even by a link, and whether or not it's this run's scan. Pipes, devices and files that
 can't be read aren't checked for that.
 
+## The reporting level
+A sample that's exactly at the level is never reported, and one that's a unit higher always is, however its
+shot was timed. To allow for rounding, a sample has to be above the level by a billionth of the level.
+
+On a very steep reference curve the margin is wider, by 0.0003 of a unit at most. It's still under a
+millionth of the level, unless the curve changes by over 200 times its value in a micrometer. The strength
+that's shown is less exact, so on a steep curve, a reported sample's can be under the level.
+
 ## When a stretch is clear
 The wall is cut into the fewest equal layers that are no thicker than `beam_width_mm`, but into 16 at
 most. At each layer's middle depth, the outline's left face and right face each have a *check point*.
@@ -182,7 +190,7 @@ A probe that rests on a strong root echo for 120,000 shots, with 3.6 million suc
 src/inspection.stet. Those on reading the scan are in src/reading.stet, and those on the run in src/main.stet.
 
 All of these rules share three gaps:
-- They go by the positions and strengths that the program calculates, from the setup as it read it.
+- They go by the positions, strengths and levels that the program calculates, from the setup as it read it.
   **That those are right is only tested,** and so is where the faces' check points are.
 - They're about the results that the report and the files are written from. Printing and drawing those
   is only tested.
@@ -230,12 +238,14 @@ Stretches:
 - Joining only changes the status of slivers, and never to clear. Without `join_under_mm`, nothing is joined.
   Which slivers are joined, and which warning they take, is only tested.
 
-**Checked on every run,** since the proofs rely on them: that rounding leaves the reference curve near an
-amplitude's range, and that the pieces of a scan agree on the pipe's size. The program would crash if not.
+**Checked on every run,** since the proofs rely on it: that the pieces of a scan agree on the pipe's size.
+The program would crash if not.
 
 **Only tested:**
 - SIMD depths and offsets are within 0.01 mm of a plain version's, and its strengths and zones match
   too. That's tried on generated welds and shots, and by running the built program on a million samples.
+- The reporting level's amplitude at each sample. That's compared with exact arithmetic, on generated
+  curves, velocities and timings, with samples at the level and a unit above it.
 - The check points, and which of them a shot has a sample near, are a plain version's to within 0.01 mm.
   That's tried on generated welds and shots, with samples at the edge of a point's reach.
 - Which samples are beam spread. The rule for a pair is compared with a plain version's near each limit,

@@ -25,7 +25,7 @@ pub type Job {
   pub readonly scan: ProofOnly<List<Trace>> = proof_only([]),
 }
   claim @locator.is_of(@setup)
-  claim @locator.calibration.reporting_level == F32(F64(@setup.reporting_level_percent))
+  claim @locator.level.is_of(@setup)
   claim if @beads is some(it) { it.are_of(@setup, @locator, @scan) }
 
 pub fn Job.new(setup: Setup, plan: Plan) -> Job {
@@ -69,7 +69,7 @@ pub spec fn Job.holds(self, traces: [Trace], held: [HeldShot]) -> Bool {
 pub fn Job.into_beads(take self) -> Beads? { take @beads }
 
 pub spec fn Job.is_loud(self, trace: Trace, sample: Int) -> Bool {
-  screen.is_loud(@locator.calibration, @locator.probe, trace.shot, trace.amplitudes, sample)
+  screen.is_loud(@locator.level, trace.shot, trace.amplitudes, sample)
 }
 
 // There's an echo for each sample that's above the level, and no other, and only one by a bead or
@@ -203,7 +203,7 @@ pub type BatchBuilder {
   last: (Shot, PointSet)? = none,
 }
   claim @batch.tally.is_open()
-  claim @screen.suits(@batch.job.locator.calibration, @batch.job.locator.probe)
+  claim @screen.suits(@batch.job.locator.level)
   claim if @last is some((aim, points)) { @batch.job.sweeps(aim, points) }
 
 pub fn BatchBuilder.new(job: Job) -> BatchBuilder {
@@ -230,7 +230,7 @@ pub fn BatchBuilder.add(edit self, job: Job, shot: Shot, amplitudes: [u8]) {
 
   // A dead channel would have missed any flaw, however well it was aimed.
   points: PointSet = if is_silent(amplitudes) { 0 } else { @recall_points(job, aim_of(shot)) }
-  @screen.pick(locator.calibration, locator.probe, shot, amplitudes, edit @picks)
+  @screen.pick(locator.level, shot, amplitudes, edit @picks)
 
   spec trace = Trace { shot, amplitudes }
   prove are_picks_of(locator, trace, @picks) and job.has_points(trace, points)

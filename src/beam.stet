@@ -96,26 +96,26 @@ pub inline fn Probe.beam(self, shot: Shot) -> Beam {
     depth_per_path: @depth_per_path,
     first_path_um: F32(first_path_um),
     path_step_um: F32(path_step_um),
-    first_in_steel: @first_in_steel(shot.start_ps, shot.interval_ps),
+    first_in_steel: samples_by(@delay_ps, shot.start_ps, shot.interval_ps),
     first_phase: fine_phase(first_path_um * @trips_per_um),
     phase_step: fine_phase(path_step_um * @trips_per_um),
   }
 }
 
-// Returns the number of the first sample after the wedge delay, or one that no sample has.
-inline fn Probe.first_in_steel(self, start_ps: Time, interval_ps: Interval) -> u32 {
+// Returns how many of a shot's 65,536 possible samples come at or before this time.
+pub inline fn samples_by(time_ps: Int, start_ps: Time, interval_ps: Interval) -> u32 {
   claim every sample: u16 {
-    (sample < result) == (start_ps + sample * interval_ps <= @delay_ps)
+    (sample < result) == (start_ps + sample * interval_ps <= time_ps)
   }
 
-  if start_ps > @delay_ps { 0 } else { u32(min((@delay_ps - start_ps) / interval_ps + 1, 1 << 16)) }
+  if start_ps > time_ps { 0 } else { u32(min((time_ps - start_ps) / interval_ps, 65_535) + 1) }
 }
 
 // A sample's length of path, which depends on nothing about its shot but the timing.
 pub spec fn Probe.path_um(self, start_ps: Time, interval_ps: Interval, sample: u16) -> F32 {
   path = F32(F64(start_ps - @delay_ps) * @path_um_per_ps)
     + F32(sample) * F32(F64(interval_ps) * @path_um_per_ps)
-  if sample < @first_in_steel(start_ps, interval_ps) { 0.0 } else { path_in_steel(path) }
+  if sample < samples_by(@delay_ps, start_ps, interval_ps) { 0.0 } else { path_in_steel(path) }
 }
 
 // Just after the delay, rounding can leave a path at 0 or under it.

@@ -10,7 +10,7 @@ test "a logged hit is located again just as it was" (is_extreme: Bool, first_sho
   amplitudes = List.filled_by(shot.sample_count, _ => u16(any_between(0, 65_535)))
   locator = Locator(setup)
   var screen = Screen(), picks = Picks {}, hits = Hits {}, log = HitLog()
-  screen.pick(locator.calibration, locator.probe, shot, amplitude_bytes(amplitudes), edit picks)
+  screen.pick(locator.level, shot, amplitude_bytes(amplitudes), edit picks)
   locator.locate(7, shot, picks, edit hits)
   if hits.count > 0 { log.add(shot, hits, 0, hits.count, 0) }
   log.follow(first_shot, 0)

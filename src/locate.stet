@@ -1,6 +1,7 @@
 // Folds, corrects and labels the samples of a shot that are above the reporting level.
 import masks
 import ./beam { Beam, Probe, lanes }
+import ./level { Level }
 import ./reach { PointSet, Targets }
 import ./scan { Shot }
 import ./screen { Picks }
@@ -138,6 +139,7 @@ fn Hits.make_room(edit self, count: Size) {
 pub type Locator {
   pub readonly probe: Probe,
   pub readonly calibration: Calibration,
+  pub readonly level: Level,
   pub readonly targets: Targets,
   leftward: ZoneMap,
   rightward: ZoneMap,
@@ -179,11 +181,12 @@ pub spec fn Locator.strength_of(self, shot: Shot, sample: u16, amplitude: u16) -
 pub fn Locator.new(setup: Setup) -> Locator {
   claim result.is_of(setup)
   claim result.probe.wall_um == setup.wall_mm.units
-  claim result.calibration.reporting_level == F32(F64(setup.reporting_level_percent))
+  claim result.level.is_of(setup)
 
   Locator {
     probe: Probe(setup),
     calibration: Calibration(setup),
+    level: Level(setup),
     targets: Targets(setup),
     leftward: ZoneMap(setup, :left),
     rightward: ZoneMap(setup, :right),

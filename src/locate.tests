@@ -11,7 +11,7 @@ fn hits_of(setup: Setup, shot: Shot, amplitudes: [u16]) -> List<Hit> {
   sized = Shot { ..shot, sample_count: u16(amplitudes.size) }
   locator = Locator(setup)
   var screen = Screen(), picks = Picks {}
-  screen.pick(locator.calibration, locator.probe, sized, amplitude_bytes(amplitudes), edit picks)
+  screen.pick(locator.level, sized, amplitude_bytes(amplitudes), edit picks)
   locator.locate(7, sized, picks, edit hits)
   List.filled_by(hits.count, i => hits.at(i))
 }

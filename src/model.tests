@@ -5,6 +5,7 @@ import ./beam { Probe, lanes }
 import ./coverage { Status, Stretch }
 import ./findings { Finding, Span }
 import ./locate { Hit }
+import ./plain
 import ./reach { PointSet, Targets }
 import ./scan { Shot }
 import ./section { Layout, Spot }
@@ -50,8 +51,9 @@ fn locate_all(setup: Setup, number: u32, shot: Shot, amplitudes: [u16]) -> List<
 }
 
 pub fn shot_hits(setup: Setup, number: u32, shot: Shot, amplitudes: [u16]) -> List<Hit> {
-  level = F32(F64(setup.reporting_level_percent))
-  locate_all(setup, number, shot, amplitudes).map(it => it.0).filter(hit => hit.strength > level)
+  locate_all(setup, number, shot, amplitudes)
+    .map(it => it.0)
+    .filter(hit => plain.is_above_level(setup, shot, hit.sample, amplitudes[hit.sample]))
 }
 
 // Returns each shot's hits, with beam spread told from likely flaws.

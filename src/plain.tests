@@ -57,6 +57,12 @@ pub fn level(setup: Setup, shot: Shot, sample: Int) -> (i128, i128) {
   (i128(setup.reporting_level_percent.units) * weighted, 1000 * i128(x1 - x0))
 }
 
+// It has to be above by more than a billionth of the level.
+pub fn is_above_level(setup: Setup, shot: Shot, sample: Int, amplitude: u16) -> Bool {
+  (numerator, denominator) = level(setup, shot, sample)
+  i128(amplitude) * denominator * 1_000_000_000 > numerator * 1_000_000_001
+}
+
 pub fn zone(setup: Setup, shot: Shot, path: F64, at: Point) -> Zone {
   if path <= 0.0 { return :wedge }
 

@@ -1,7 +1,5 @@
 // A function that's given by points and joins them with straight lines. It's level before the
 // first point and after the last.
-part proofs/polyline
-
 import ./beam { lanes }
 
 data Piece { from: F32, value: F32, slope: F32 }
@@ -49,22 +47,6 @@ spec fn Polyline.value_by(self, count: Int, x: F32) -> F32 {
 }
 
 fn Piece.value_at(self, x: F32) -> F32 { @value + (x - @from) * @slope }
-
-// Returns whether each piece begins and ends near an amplitude's range, in spite of rounding.
-pub fn Polyline.is_amplitude_curve(self) -> Bool {
-  1.0 <= @first_value <= 65_535.0
-    and every i, piece in @pieces { piece.is_amplitude_until(@start_of(i + 1)) }
-}
-
-fn Piece.is_amplitude_until(self, end: F32) -> Bool {
-  0.0 <= @from <= end <= 1e15
-    and 1.0 <= @value <= 65_535.0
-    and -1e5 <= @slope <= 1e5
-    and 0.5 <= @value_at(end) <= 70_000.0
-}
-
-// The last piece ends farther off than any path does.
-fn Polyline.start_of(self, piece: Size) -> F32 { @pieces.get(piece)?.from else 1e15 }
 
 test "it joins its points, and is level beyond them" {
   line = Polyline([(2, 10), (4, 20), (8, 0)])

@@ -5,9 +5,9 @@ part proofs/screen
 import masks
 import cpu/filters
 import cpu/simd512
-import ./beam { Probe, lanes }
+import ./beam { lanes }
+import ./level { Level }
 import ./scan { Interval, Shot, Time }
-import ./strength { Calibration }
 
 // The number of amplitudes that are compared side by side.
 const width = 32
@@ -44,55 +44,36 @@ pub spec fn Picks.is_in_order(self) -> Bool {
 pub spec fn amplitude_at(bytes: [u8], sample: Int) -> u16 { bytes.le16(2 * sample) else 0 }
 
 // The shot has this sample, and once it's corrected for distance, it's above the reporting level.
-pub spec fn is_loud(
-  calibration: Calibration,
-  probe: Probe,
-  shot: Shot,
-  bytes: [u8],
-  sample: Int,
-) -> Bool {
+pub spec fn is_loud(level: Level, shot: Shot, bytes: [u8], sample: Int) -> Bool {
   0 <= sample < shot.sample_count
-    and calibration.strength_at(
-      amplitude_at(bytes, sample),
-      probe.path_um(shot.start_ps, shot.interval_ps, u16(sample)),
-    ) > calibration.reporting_level
+    and level.is_exceeded(amplitude_at(bytes, sample), shot.start_ps + sample * shot.interval_ps)
 }
 
 // The limits only depend on a shot's timing, and most scans have just a few timings.
 pub type Screen { limits: Map<(Time, Interval), List<u16>> = Map(), kept_limits: Size = 0 }
 
 pub fn Screen.new() -> Screen {
-  claim every calibration: Calibration {
-    every probe: Probe { result.suits(calibration, probe) }
-  }
+  claim every level: Level { result.suits(level) }
 
   Screen {}
 }
 
-// All the limits that it has kept are right for this calibration and probe.
-pub spec fn Screen.suits(self, calibration: Calibration, probe: Probe) -> Bool {
-  every timing, limits in @limits { are_limits(calibration, probe, timing.0, timing.1, limits) }
+// All the limits that it has kept are right for this level.
+pub spec fn Screen.suits(self, level: Level) -> Bool {
+  every timing, limits in @limits { level.are_limits(timing.0, timing.1, limits) }
 }
 
 // `amplitudes` has a little-endian u16 for each sample.
-pub fn Screen.pick(
-  edit self,
-  calibration: Calibration,
-  probe: Probe,
-  shot: Shot,
-  amplitudes: [u8],
-  edit picks: Picks,
-) {
+pub fn Screen.pick(edit self, level: Level, shot: Shot, amplitudes: [u8], edit picks: Picks) {
   require amplitudes.size == 2 * Int(shot.sample_count)
-  proved require @suits(calibration, probe)
+  proved require @suits(level)
 
-  claim @suits(calibration, probe)
+  claim @suits(level)
 
   // It picks each sample that's above the level, once, and no other.
   claim picks.count <= shot.sample_count and picks.is_in_order()
   claim every sample: u16 {
-    picks.samples[..picks.count].has(sample)
-      == is_loud(calibration, probe, shot, amplitudes, sample)
+    picks.samples[..picks.count].has(sample) == is_loud(level, shot, amplitudes, sample)
   }
 
   claim every i in 0..picks.count {
@@ -107,42 +88,13 @@ pub fn Screen.pick(
   known = limits.size
   if known < size {
     limits.grow_to(size, 0)
-    set_limits(calibration, probe, shot, known, edit limits)
+    level.set_limits(shot.start_ps, shot.interval_ps, known, edit limits)
     @kept_limits += size - known
   }
 
   picks.samples.grow_to(size + width, 0)
   picks.amplitudes.grow_to(size + width, 0)
   picks.count = pick_loud(amplitudes, limits, edit picks.samples, edit picks.amplitudes)
-}
-
-simd fn set_limits(
-  calibration: Calibration,
-  probe: Probe,
-  shot: Shot,
-  from: Size,
-  edit limits: [u16],
-) {
-  proved require from <= limits.size <= 65_536 and limits.size % block == 0
-  proved require are_limits(calibration, probe, shot.start_ps, shot.interval_ps, limits[..from])
-
-  claim limits.size == old limits.size
-  claim are_limits(calibration, probe, shot.start_ps, shot.interval_ps, limits)
-
-  sound = probe.beam(shot)
-  for first in from..limits.size by lanes {
-    invariant every sample in 0..min(first, limits.size) {
-      calibration.is_quiet_limit(
-        limits[sample],
-        probe.path_um(shot.start_ps, shot.interval_ps, u16(sample)),
-      )
-    }
-
-    samples = beam.row_from(u16(first))
-    var path_um = [F32(0); lanes]
-    for k in 0..lanes { path_um[k] = sound.path_um(samples[k]) }
-    limits[first..first + lanes].copy_from(calibration.quiet_limits(path_um))
-  }
 }
 
 // Returns how many it picked.

@@ -4,7 +4,7 @@ import ./model
 fn Screen.check(edit self, shot: Shot, edit picks: Picks) {
   setup = example_setup()
   amplitudes = List.filled_by(shot.sample_count, _ => u16(any_between(0, 9000)))
-  @pick(Calibration(setup), Probe(setup), shot, amplitude_bytes(amplitudes), edit picks)
+  @pick(Level(setup), shot, amplitude_bytes(amplitudes), edit picks)
   expected = model.shot_hits(setup, 0, shot, amplitudes).map(hit => hit.sample)
   expect picks.samples[..picks.count] == expected
   expect picks.amplitudes[..picks.count] == expected.map(sample => amplitudes[sample])

@@ -15,7 +15,7 @@ pub spec fn are_picks_of(locator: Locator, trace: Trace, picks: Picks) -> Bool {
 }
 
 spec fn is_loud(locator: Locator, trace: Trace, sample: Int) -> Bool {
-  screen.is_loud(locator.calibration, locator.probe, trace.shot, trace.amplitudes, sample)
+  screen.is_loud(locator.level, trace.shot, trace.amplitudes, sample)
 }
 
 pub spec fn HeldShot.is_of(self, locator: Locator) -> Bool {

@@ -21,18 +21,6 @@ spec fn is_over(bytes: [u8], limits: [u16], sample: Int) -> Bool {
   amplitude_at(bytes, sample) > (limits.get(sample) else 0)
 }
 
-spec fn are_limits(
-  calibration: Calibration,
-  probe: Probe,
-  start_ps: Time,
-  interval_ps: Interval,
-  limits: [u16],
-) -> Bool {
-  limits.size <= 65_536 and limits.size % block == 0 and every sample, limit in limits {
-    calibration.is_quiet_limit(limit, probe.path_um(start_ps, interval_ps, u16(sample)))
-  }
-}
-
 // Selecting the loud lanes of a row takes the picks `count` samples further.
 proof fn selects_picks(
   samples: [u16],
