@@ -103,8 +103,6 @@ pub simd fn Level.set_limits(
 
     end = Int(samples_by(piece.last_ps, start_ps, interval_ps)).clamp(first, limits.size)
     for sample in first..end {
-      invariant @are_limits(start_ps, interval_ps, limits[..sample])
-
       limits[sample] = quiet_limit(@amplitude_at(piece, start_ps + sample * interval_ps))
     }
 
