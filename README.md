@@ -167,7 +167,7 @@ system's cache.
 | With `--svg` | 0.11 s, 5 MB | 0.11 s, 6 MB | 0.18 s, 10 MB |
 | With `--samples` | 0.13 s, 15 MB | 0.22 s, 33 MB | 0.9 s, 115 MB |
 | From a pipe | 0.87 s, 3 MB | 0.86 s, 3 MB | 0.98 s, 3 MB |
-| From a file in no order, where shots' timings all differ | 0.39 s, 13 MB | 0.48 s, 17 MB | 0.56 s, 19 MB |
+| From a file in no order, where shots' timings all differ | 0.32 s, 14 MB | 0.32 s, 20 MB | 0.41 s, 22 MB |
 
 Just reading the file takes 0.08 s, and just draining the pipe about 0.8 s. A file is read on all cores,
 or as many as `STET_CORES` says. Memory grows with the number of separate echoes, and with `--samples`,

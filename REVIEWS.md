@@ -70,3 +70,7 @@ Each was seen. README.md names the limits behind the first two, and both leave a
    a crack of 70% on the bead's centerline, at standoffs from 15 to 80. It was CLEAR. The crack alone failed the weld.
 3. **A bead with a height of 0 is still drawn** in the report's cross-section, as `^^^`, though README.md offers that
    as a way to say that it's ground flush.
+
+## Fixed since those reviews
+All three bugs, the first review's gap 5 (a piped scan was replaced) and the second's gap 1 (an unscanned root
+was clear). The other gaps are still open.
