@@ -172,7 +172,7 @@ system's cache.
 Just reading the file takes 0.08 s, and just draining the pipe about 0.8 s. A file is read on all cores,
 or as many as `STET_CORES` says. Memory grows with the number of separate echoes, and with `--samples`,
 by 3 bytes for each sample above the level and up to 40 for each run of them. Each millimeter
-around the pipe also takes 8 bytes for each check point, so the longest that a setup allows needs 300 MB.
+around the pipe also takes 8 bytes for each check point, so the longest that a setup allows needs 350 MB.
 Joining slivers adds half a second at the worst, for a million stretches and a limit of 100.
 
 With `beam_spread_deg`, nothing can be settled until the whole scan has been read. That takes about 170
