@@ -1,30 +1,22 @@
 # Notes
 
-## Open questions
-None.
-
 ## Rules that must always hold
 1. Every calculated depth lies within the wall.
 2. The SIMD positions agree with a plain version, to within 0.01 mm.
 3. Each sample above the reporting level appears in exactly one listed finding, and none that's
-   exactly at the level does. README.md gives the margin for rounding.
-4. A stretch with poor probe contact is never reported as clear.
-5. Nor is a stretch that has a likely flaw, or that wasn't examined.
-6. An echo is only put down to the weld's shape where a bead could have made it, and it never
-   hides a likely flaw beside it. With `beam_spread_deg`, it may explain a weaker echo as beam spread,
-   which is still listed.
+   exactly at the level does.
+4. No stretch is clear if it has a likely flaw or poor contact, or if it wasn't examined. To be examined,
+   the root and every other check point have to be reached all along it, from each side that's needed, by
+   shots that had good contact and weren't silent.
+5. An echo is only put down to the weld's shape where a bead could have made it, and it never hides a
+   likely flaw beside it. A sample is only put down to beam spread if it's under 100%, and a stronger bead
+   sample that was really heard in this scan explains it. It's still listed.
+6. The stretches go right around the pipe, with no gap or overlap. `join_under_mm` changes only the status
+   of slivers, never to clear, and what goes by that: the verdict, its lengths and the picture's band. A
+   suspect stretch is never a sliver.
 7. A scan that's malformed or cut short gets an error, and never a report.
-8. No stretch is clear unless the root and every other check point were reached all along it, from each
-   side that's needed, by shots that had good contact and weren't silent.
-9. No output replaces a readable scan. A run that's refused changes no file, and makes none.
-10. No sample is put down to beam spread unless it's under 100%, and a stronger bead sample that was
-    really heard in this scan explains it.
-11. Without `beam_spread_deg`, the output has no trace of beam spread, and none of its cost in time or
-    memory.
-12. The stretches go right around the pipe, with no gap or overlap. With `join_under_mm`, only slivers
-    change their status, and never to clear. A suspect stretch is never a sliver.
-13. `join_under_mm` changes nothing but the stretches and what goes by them: the verdict, its lengths and
-    the picture's band. Without it, nothing is joined, and it costs no time.
+8. No output replaces a readable scan, an input or the other output, by any name or link. A run that's
+   refused changes no file, and makes none.
 
 ## Other rules
 - The beam runs along the pipe, and bounces between two flat, parallel surfaces. The beads
@@ -64,9 +56,7 @@ None.
   are too far off to draw.
 - In the picture, a warning is at least 2 pixels wide. Where that makes them overlap, suspect is drawn
   over poor contact, and both over not examined.
-- `--svg` and `--samples` can't overwrite an input. Nor can they be one file, even by a link, hard or
-  symbolic, or to a file that isn't there yet. That's refused before the inputs are read.
-- An output that's a scan is refused before the inputs are read, and again before anything is saved, in
-  case it has become one, as by `tee`. If it's an input too, the message says that it's a scan.
-- If two new names only turn out to be one file once the samples are saved, as on a disk that ignores
-  case, the samples are kept and the picture counts as lost output.
+- The outputs are checked before the inputs are read, even if they aren't there yet. One that's both a scan
+  and an input is refused as a scan. They're checked for scans again before anything is saved, since `tee`
+  may have made one. If two new names only turn out to be one file once the samples are saved, as on a disk
+  that ignores case, the samples are kept and the picture counts as lost output.
