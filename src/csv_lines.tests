@@ -1,12 +1,12 @@
 import sim
-import ./fixtures { any_between, hit_at, shot_hits }
+import ./fixtures { any_between, as_columns, hit_at }
 import ./locate { Hit }
 import ./model
 import ./spread { Ray }
 
 fn lines_of(finding: Size, hits: [Hit], names_beads: Bool = false) -> Text {
   var lines = Lines(names_beads)
-  lines.add(finding + 1, shot_hits(hits))
+  lines.add(finding + 1, as_columns(hits))
   lines.bytes().utf8_lossy()
 }
 

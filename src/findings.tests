@@ -1,4 +1,4 @@
-import ./fixtures { any_hits, example_setup, hit_at, shot_hits }
+import ./fixtures { any_hits, as_columns, example_setup, hit_at, small_setup }
 import ./model
 import ./setup { Mm }
 import ./zones { Zone }
@@ -10,7 +10,7 @@ fn gather_hits(hits: [Hit], setup: Setup) -> List<(Finding, List<Hit>)> {
   for shot in hits.chunks_by(hit => (hit.shot, hit.around_um)) {
     var first = 0
     while first < shot.size {
-      run = run_from(shot_hits(shot), first, max_gap_um)
+      run = run_from(as_columns(shot), first, max_gap_um)
       owners.grow_by(run.hit_count, add_run(edit clusters, run, max_gap_um))
       first += run.hit_count
     }
@@ -83,7 +83,7 @@ test "each hit is in one finding, with its neighbors" (places: List<(Place, Plac
     hits.push(Hit { ..hit_at(around, depth, offset - 10, zone), shot: u32(i) })
   }
 
-  findings = gather_hits(hits, Setup { ..example_setup(), circumference_mm: 20 })
+  findings = gather_hits(hits, small_setup())
   expect findings.flat_map(it => it.1).sorted_by(hit => hit.shot) == hits
   for (finding, members) in findings {
     expect finding.hit_count == members.size

@@ -11,10 +11,22 @@ import ./zones { Zone }
 
 pub const example_json: Str = embed "../examples/setup.json"
 
-// A 20 mm wall with a V-shaped weld, and a 60° probe whose wedge delays each echo by 5 µs.
-pub fn example_setup() -> Setup {
-  setup.parse(example_json) catch e { panic("{e}") }
+// A shot and its amplitudes.
+pub type Pulse = (Shot, List<u16>)
+
+fn parsed(setup_json: Str) -> Setup {
+  setup.parse(setup_json) catch e { panic("{e}") }
 }
+
+// A 20 mm wall with a V-shaped weld, and a 60° probe whose wedge delays each echo by 5 µs.
+pub fn example_setup() -> Setup { parsed(example_json) }
+
+// The example's weld, in a pipe that's only 20 mm around.
+pub fn small_pipe() -> Text {
+  example_json.replace(`"circumference_mm": 1000`, `"circumference_mm": 20`)
+}
+
+pub fn small_setup() -> Setup { parsed(small_pipe()) }
 
 pub fn spread_setup(degrees: SpreadAngle = 3.0) -> Setup {
   Setup { ..example_setup(), beam_spread_deg: degrees }
@@ -130,7 +142,7 @@ pub fn amplitude_bytes(amplitudes: [u16]) -> List<u8> {
 }
 
 // Each shot's sample_count is taken from its amplitudes.
-pub fn scan_file(shots: [(Shot, List<u16>)]) -> List<u8> {
+pub fn scan_file(shots: [Pulse]) -> List<u8> {
   var bytes = copy "WELDSCN1".bytes
   bytes.put_le32(u32(shots.size))
   for (shot, amplitudes) in shots {
@@ -157,8 +169,9 @@ pub fn hit_at(around: Int, depth: Int = 10, offset: Int = 0, zone: Zone = :weld_
 
 pub fn as_spread(hit: Hit) -> Hit { Hit { ..hit, kind: :spread } }
 
-// The hits have to be from one shot, with offsets that only go one way.
-pub fn shot_hits(hits: [Hit]) -> Hits {
+// Lays hits out as the vector code has them. They have to be from one shot, with offsets that only
+// go one way.
+pub fn as_columns(hits: [Hit]) -> Hits {
   padded = hits + List.filled(lanes, hits[0])
   Hits {
     shot: hits[0].shot,
@@ -182,7 +195,7 @@ pub fn full_plan(setup: Setup) -> Plan {
 pub fn totals_of(setup: Setup, hits: [Hit]) -> Totals {
   var tally = Tally(setup, Plan { ..full_plan(setup), lists_hits: false })
   for shot in hits.chunks_by(hit => (hit.shot, hit.around_um)) {
-    _ = tally.add(example_shot(), shot_hits(shot))
+    _ = tally.add(example_shot(), as_columns(shot))
   }
 
   tally.finish()

@@ -25,14 +25,14 @@ fn any_small_job(one_side_is_enough: Bool) -> Setup {
 }
 
 // A shot, and which check points the plain version says that it surely has a sample near, or may.
-data Pulse { shot: Shot, amplitudes: List<u16>, surely: List<Bool>, maybe: List<Bool> }
+data JudgedShot { shot: Shot, amplitudes: List<u16>, surely: List<Bool>, maybe: List<Bool> }
 
 // Draws laps of the pipe that sweep the weld from each side, but for some laps and shots that are
 // left out, are silent or have poor contact. Every strip begins and ends at a half millimeter.
-fn any_sweep(setup: Setup) -> List<Pulse> {
+fn any_sweep(setup: Setup) -> List<JudgedShot> {
   width_um = setup.beam_width_mm.units
   odds = sim.one_of([2, 8, 40])
-  var pulses = List<Pulse>()
+  var shots = List<JudgedShot>()
   for facing in Facing.all {
     for standoff_um in 2000..28_000 by width_um {
       if Sim.below(odds) == 0 { continue }
@@ -47,12 +47,12 @@ fn any_sweep(setup: Setup) -> List<Pulse> {
         around_um = (start_um + traveled_um) % 6000
         contact_percent = if Sim.below(10 * odds) == 0 { 59 } else { 60 }
         shot = Shot { ..aim, around_um, contact_percent }
-        pulses.push(Pulse { shot, amplitudes: any_faint_amplitudes(odds), surely, maybe })
+        shots.push(JudgedShot { shot, amplitudes: any_faint_amplitudes(odds), surely, maybe })
       }
     }
   }
 
-  pulses
+  shots
 }
 
 // At most one of them isn't 0, and that may be in either of its bytes.
@@ -62,30 +62,28 @@ fn any_faint_amplitudes(odds: Int) -> List<u16> {
   amplitudes
 }
 
-fn inspect(setup: Setup, pulses: [Pulse]) -> Results {
+fn inspect(setup: Setup, shots: [JudgedShot]) -> Results {
   job = Job(setup, full_plan(setup))
   var builder = BatchBuilder(job), inspection = Inspection(job)
-  for pulse in pulses {
-    builder.add(job, pulse.shot, amplitude_bytes(pulse.amplitudes))
-  }
+  for it in shots { builder.add(job, it.shot, amplitude_bytes(it.amplitudes)) }
 
   inspection.add(builder.finish())
   inspection.finish(job)
 }
 
-fn Pulse.passes_over(self, setup: Setup, around_um: Int) -> Bool {
+fn JudgedShot.passes_over(self, setup: Setup, around_um: Int) -> Bool {
   apart_um = (around_um - @shot.around_um).abs()
   2 * min(apart_um, 6000 - apart_um) < setup.beam_width_mm.units
 }
 
-fn Pulse.reaches(self, setup: Setup, point: Size, is_strict: Bool) -> Bool {
+fn JudgedShot.reaches(self, setup: Setup, point: Size, is_strict: Bool) -> Bool {
   @shot.contact_percent >= 60
     and @amplitudes.any(it => it > 0)
     and if is_strict { @surely[point] and model.sees_weld(setup, @shot) } else { @maybe[point] }
 }
 
-fn is_swept(setup: Setup, pulses: [Pulse], around_um: Int, is_strict: Bool) -> Bool {
-  here = pulses.filter(it => it.passes_over(setup, around_um))
+fn is_swept(setup: Setup, shots: [JudgedShot], around_um: Int, is_strict: Bool) -> Bool {
+  here = shots.filter(it => it.passes_over(setup, around_um))
   every point in 0..plain.check_points(setup).size {
     reaching = here.filter(it => it.reaches(setup, point, is_strict))
     from_left = reaching.any(it => it.shot.probe_um < 0)
@@ -96,18 +94,18 @@ fn is_swept(setup: Setup, pulses: [Pulse], around_um: Int, is_strict: Bool) -> B
 
 test "a quiet millimeter is clear exactly if all of it was swept" (one_side_is_enough: Bool) {
   setup = any_small_job(one_side_is_enough)
-  pulses = any_sweep(setup)
-  poor = pulses.filter(it => it.shot.contact_percent < 60)
-  for stretch in inspect(setup, pulses).stretches {
+  shots = any_sweep(setup)
+  poor = shots.filter(it => it.shot.contact_percent < 60)
+  for stretch in inspect(setup, shots).stretches {
     for mm in stretch.from_mm..stretch.to_mm {
       halves = [1000 * mm + 250, 1000 * mm + 750]
       if halves.any(um => poor.any(it => it.passes_over(setup, um))) {
         expect stretch.status is :poor_contact
       } else if stretch.status is :clear {
-        expect halves.all(um => is_swept(setup, pulses, um, is_strict: false))
+        expect halves.all(um => is_swept(setup, shots, um, is_strict: false))
       } else {
         expect stretch.status is :not_examined
-        expect not halves.all(um => is_swept(setup, pulses, um, is_strict: true))
+        expect not halves.all(um => is_swept(setup, shots, um, is_strict: true))
       }
     }
   }

@@ -5,13 +5,8 @@ import sim
 import server/scenarios {
   CommandResult, read_file, read_file_bytes, run_command, start_command, write_file,
 }
-import ./fixtures { example_json, example_shot, scan_file }
+import ./fixtures { Pulse, example_json, example_shot, scan_file, small_pipe }
 import ./scan { Facing, Shot }
-
-// The example's weld, in a pipe that's only 20 mm around.
-fn small_pipe() -> Text {
-  example_json.replace(`"circumference_mm": 1000`, `"circumference_mm": 20`)
-}
 
 fn with_tool(scene: fn()) {
   scenarios.run(main, autostart: false, files: [("setup", small_pipe())], scene)
@@ -19,7 +14,7 @@ fn with_tool(scene: fn()) {
 
 // Shots 0 to 4 face left and 5 to 9 face right, each at 2, 6, 10, 14 and 18 mm around. They sample
 // every 0.81 mm of path.
-fn lap_each_side(standoff_mm: Int, sample_count: Size) -> List<(Shot, List<u16>)> {
+fn lap_each_side(standoff_mm: Int, sample_count: Size) -> List<Pulse> {
   Facing.all.flat_map(facing => List.filled_by(5, i => {
     shot = Shot {
       ..example_shot(),
@@ -34,13 +29,13 @@ fn lap_each_side(standoff_mm: Int, sample_count: Size) -> List<(Shot, List<u16>)
 }
 
 // The first ten are from 32 mm away, and the rest sweep the weld from other standoffs.
-fn quiet_shots() -> List<(Shot, List<u16>)> {
+fn quiet_shots() -> List<Pulse> {
   lap_each_side(32, 60)
     + [14, 19, 24, 29, 37, 42, 47, 52, 57].flat_map(mm => lap_each_side(mm, 100))
 }
 
 // A root echo from the left, a flaw on the right-hand face, and one shot with poor contact.
-fn flawed_shots() -> List<(Shot, List<u16>)> {
+fn flawed_shots() -> List<Pulse> {
   var shots = quiet_shots()
   shots[5].1[50] = 12_000
   shots[1].1[41] = 9000
@@ -411,7 +406,7 @@ const middle_um = 22_016
 const far_um = 27_904
 
 // Two shots from each of these offsets, which go right around the thin pipe.
-fn thin_laps(probes_um: [Int]) -> List<(Shot, List<u16>)> {
+fn thin_laps(probes_um: [Int]) -> List<Pulse> {
   probes_um.flat_map(probe_um => [2144, 6144].map(around_um => {
     shot = Shot {
       around_um,
@@ -428,7 +423,7 @@ fn thin_laps(probes_um: [Int]) -> List<(Shot, List<u16>)> {
 }
 
 // `ending` is all of the report after the heading of its stretches.
-fn expect_ending(setup_json: Str, shots: [(Shot, List<u16>)], exit_code: u8, ending: Str) {
+fn expect_ending(setup_json: Str, shots: [Pulse], exit_code: u8, ending: Str) {
   scenarios.run(main, autostart: false, files: [("setup", setup_json)], () => {
     result = run_command("setup -", input: scan_file(shots))
     expect result.exit_code == exit_code and result.stderr == ""
@@ -452,7 +447,7 @@ test "the check points that one standoff can't reach are listed" with scenarios 
 }
 
 // Between them, these two standoffs reach both faces, and pass either side of the root.
-fn rootless_laps() -> List<(Shot, List<u16>)> { thin_laps([8032, 16_128]) }
+fn rootless_laps() -> List<Pulse> { thin_laps([8032, 16_128]) }
 
 test "a weld whose root was never reached isn't clear" with scenarios {
   expect_ending(thin_pipe(), rootless_laps(), 1, none_examined([
@@ -535,7 +530,7 @@ test "a shot with poor contact reaches nothing, and warnings come first" with sc
     """)
 }
 
-fn silenced(shots: [(Shot, List<u16>)]) -> List<(Shot, List<u16>)> {
+fn silenced(shots: [Pulse]) -> List<Pulse> {
   shots.map(((shot, amplitudes)) => (shot, List.filled(amplitudes.size, u16(0))))
 }
 
@@ -662,8 +657,6 @@ fn beaded_pipe(spread_deg: Str? = "8", circumference_mm: Int = 8) -> Text {
      "one_side_is_enough": true}
     """
 }
-
-type Pulse = (Shot, List<u16>)
 
 fn quiet_laps() -> List<Pulse> {
   thin_laps([near_um, middle_um, far_um]).sorted_by(it => it.0.around_um)

@@ -4,6 +4,7 @@
 import ./beam { Probe, lanes }
 import ./coverage { Status, Stretch }
 import ./findings { Finding, Span }
+import ./fixtures { Pulse }
 import ./locate { Hit }
 import ./plain
 import ./reach { PointSet, Targets }
@@ -57,7 +58,7 @@ pub fn shot_hits(setup: Setup, number: u32, shot: Shot, amplitudes: [u16]) -> Li
 }
 
 // Returns each shot's hits, with beam spread told from likely flaws.
-pub fn scan_hits(setup: Setup, shots: [(Shot, List<u16>)]) -> List<List<Hit>> {
+pub fn scan_hits(setup: Setup, shots: [Pulse]) -> List<List<Hit>> {
   located = List.filled_by(shots.size, i => shot_hits(setup, u32(i), shots[i].0, shots[i].1))
   beads = located.flat_map(hits => hits.filter(hit => hit.kind is :shape))
   located.map(hits => hits.map(hit => {
@@ -67,7 +68,7 @@ pub fn scan_hits(setup: Setup, shots: [(Shot, List<u16>)]) -> List<List<Hit>> {
 }
 
 // spread.tests compares the cone with the plain version.
-pub fn explains(setup: Setup, shots: [(Shot, List<u16>)], bead: Hit, echo: Hit) -> Bool {
+pub fn explains(setup: Setup, shots: [Pulse], bead: Hit, echo: Hit) -> Bool {
   spread_deg = setup.spread_deg() else return false
   (a, b) = (shots[bead.shot].0, shots[echo.shot].0)
   min(a.contact_percent, b.contact_percent) >= setup.min_contact_percent

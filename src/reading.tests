@@ -1,7 +1,9 @@
 import sim
 import system { FakeDisk }
 import ./coverage { Coverage, Outcome, Reached, Visit }
-import ./fixtures { any_between, example_setup, example_shot, full_plan, scan_file, shot_header }
+import ./fixtures {
+  Pulse, any_between, example_shot, full_plan, scan_file, shot_header, small_setup,
+}
 import ./locate { Hit, Locator }
 import ./model
 import ./samples
@@ -10,9 +12,7 @@ import ./setup { Setup }
 
 with Fs, Disk, FileInfo, FileControl = FakeDisk.new()
 
-fn small_pipe() -> Setup { Setup { ..example_setup(), circumference_mm: 20 } }
-
-fn inspect_file(bytes: [u8], piece_size: Size, setup: Setup = small_pipe()) -> Results {
+fn inspect_file(bytes: [u8], piece_size: Size, setup: Setup = small_setup()) -> Results {
   Fs.files["scan"] = copy bytes
   inspect(Job(setup, full_plan(setup)), "scan", piece_size)
 }
@@ -23,7 +23,7 @@ fn decoy() -> List<u16> {
   header.repeat(shots_to_guess_by).load_le16s(it => it)
 }
 
-fn any_shots() -> List<(Shot, List<u16>)> {
+fn any_shots() -> List<Pulse> {
   List.filled_by(Sim.below(12), _ => {
     facing = sim.one_of(Facing.all)
     amplitudes = if Sim.below(4) == 0 {
@@ -47,11 +47,7 @@ fn any_shots() -> List<(Shot, List<u16>)> {
   })
 }
 
-fn expect_models_results(
-  results: Results,
-  shots: [(Shot, List<u16>)],
-  setup: Setup = small_pipe(),
-) {
+fn expect_models_results(results: Results, shots: [Pulse], setup: Setup = small_setup()) {
   var hits = List<Hit>(), coverage = Coverage(setup), reached = Reached {}
   for number, located in model.scan_hits(setup, shots) {
     (shot, amplitudes) = shots[number]
@@ -105,7 +101,7 @@ test "the results are the model's, however the file divides into pieces" (piece_
 }
 
 // Each shot samples the paths from 34 to 49 mm, and so passes the root, or comes close.
-fn any_shots_at_the_root() -> List<(Shot, List<u16>)> {
+fn any_shots_at_the_root() -> List<Pulse> {
   List.filled_by(sim.one_of([0, 3, 20, 20, 20, 70]), _ => {
     facing = sim.one_of(Facing.all)
     shot = Shot {
@@ -124,18 +120,18 @@ fn any_shots_at_the_root() -> List<(Shot, List<u16>)> {
 }
 
 test "beam spread is the model's, however the file divides into pieces" (piece_size: PieceSize) {
-  setup = Setup { ..small_pipe(), beam_spread_deg: F64(any_between(1, 10)) }
+  setup = Setup { ..small_setup(), beam_spread_deg: F64(any_between(1, 10)) }
   shots = any_shots_at_the_root()
   expect_models_results(inspect_file(scan_file(shots), piece_size, setup), shots, setup)
 }
 
-fn list_of(shots: [(Shot, List<u16>)], piece_size: Size, setup: Setup) -> Text {
+fn list_of(shots: [Pulse], piece_size: Size, setup: Setup) -> Text {
   samples.save("csv", Locator(setup), inspect_file(scan_file(shots), piece_size, setup))
   io.read_text("csv")
 }
 
 test "the same bead samples are named, however the file divides" (piece_size: PieceSize) {
-  setup = Setup { ..small_pipe(), beam_spread_deg: 10.0 }
+  setup = Setup { ..small_setup(), beam_spread_deg: 10.0 }
   shots = any_shots_at_the_root()
   expect list_of(shots, piece_size, setup) == list_of(shots, 1 << 20, setup)
 }
@@ -173,7 +169,7 @@ test "the results are the same whichever core finishes first" {
   })
 
   Fs.files["scan"] = scan_file(shots)
-  job = Job(small_pipe(), full_plan(small_pipe()))
+  job = Job(small_setup(), full_plan(small_setup()))
   simulate(() => {
     expect_models_results(inspect(job, "scan", piece_size: 110), shots) catch io.Error(_) {}
   })
