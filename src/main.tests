@@ -8,8 +8,20 @@ import server/scenarios {
 import ./fixtures { Pulse, example_json, example_shot, scan_file, small_pipe }
 import ./scan { Facing, Shot }
 
-fn with_tool(scene: fn()) {
-  scenarios.run(main, autostart: false, files: [("setup", small_pipe())], scene)
+// Plays the scene on a machine that has the command, and a file named `setup`.
+fn with_tool(setup_json: Str, scene: fn()) {
+  scenarios.run(main, autostart: false, files: [("setup", setup_json)], scene)
+}
+
+// Pipes the shots to the command. Listing the samples too mustn't change its answer.
+fn run_on(setup_json: Str, shots: [Pulse]) -> CommandResult {
+  var result = CommandResult {}
+  with_tool(setup_json, () => {
+    result = run_command("setup -", input: scan_file(shots))
+    expect run_command("setup - --samples list", input: scan_file(shots)) == result
+  })
+
+  result
 }
 
 // Shots 0 to 4 face left and 5 to 9 face right, each at 2, 6, 10, 14 and 18 mm around. They sample
@@ -49,12 +61,10 @@ fn refusal(message: Str) -> CommandResult {
 }
 
 test "a sound weld is clear" with scenarios {
-  with_tool(() => {
-    result = run_command("setup -", input: scan_file(quiet_shots()))
-    expect result.exit_code == 0
-    expect result.stdout.contains("No findings.\n")
-    expect result.stdout.ends_with("\n   0  20  clear\n\nCLEAR all the way around.\n")
-  })
+  result = run_on(small_pipe(), quiet_shots())
+  expect result.exit_code == 0
+  expect result.stdout.contains("No findings.\n")
+  expect result.stdout.ends_with("\n   0  20  clear\n\nCLEAR all the way around.\n")
 }
 
 test "a flaw, a root echo and poor contact are each reported" with scenarios {
@@ -96,7 +106,7 @@ test "a flaw, a root echo and poor contact are each reported" with scenarios {
     NOT CLEAR: 8 mm suspect, 4 mm with poor contact, 0 mm not examined.
 
     """
-  with_tool(() => {
+  with_tool(small_pipe(), () => {
     write_file("scan", scan_file(flawed_shots()))
     expect run_command("setup scan") == CommandResult { exit_code: 1, stdout: expected }
   })
@@ -105,21 +115,17 @@ test "a flaw, a root echo and poor contact are each reported" with scenarios {
 test "the weld's own shape doesn't make it suspect" with scenarios {
   var shots = quiet_shots()
   shots[5].1[50] = 60_000
-  with_tool(() => {
-    result = run_command("setup -", input: scan_file(shots))
-    expect result.exit_code == 0 and result.stdout.contains("1  weld shape  root bead")
-  })
+  result = run_on(small_pipe(), shots)
+  expect result.exit_code == 0 and result.stdout.contains("1  weld shape  root bead")
 }
 
 test "a flaw is reported even from a shot with poor contact" with scenarios {
   var shots = quiet_shots()
   shots[1].1[41] = 9000
   shots[1].0.contact_percent = 0
-  with_tool(() => {
-    result = run_command("setup -", input: scan_file(shots))
-    expect result.stdout.contains("   4   8  SUSPECT, and poor contact\n")
-    expect result.stdout.ends_with("4 mm suspect, 4 mm with poor contact, 0 mm not examined.\n")
-  })
+  result = run_on(small_pipe(), shots)
+  expect result.stdout.contains("   4   8  SUSPECT, and poor contact\n")
+  expect result.stdout.ends_with("4 mm suspect, 4 mm with poor contact, 0 mm not examined.\n")
 }
 
 // Samples 49 and 50 are 0.8 mm apart, and only the second is on the root's far side.
@@ -128,11 +134,9 @@ test "a flaw isn't hidden by a far louder root echo in the next sample" with sce
   shots[5].0.probe_um = -33_700
   shots[5].1[49] = 9000
   shots[5].1[50] = 60_000
-  with_tool(() => {
-    result = run_command("setup -", input: scan_file(shots))
-    expect result.stdout.contains("1  likely flaw") and result.stdout.contains("2  weld shape")
-    expect result.stdout.contains("   0   4  SUSPECT\n") and result.exit_code == 1
-  })
+  result = run_on(small_pipe(), shots)
+  expect result.stdout.contains("1  likely flaw") and result.stdout.contains("2  weld shape")
+  expect result.stdout.contains("   0   4  SUSPECT\n") and result.exit_code == 1
 }
 
 test "probe noise is listed and drawn, but doesn't make its stretch suspect" with scenarios {
@@ -142,21 +146,17 @@ test "probe noise is listed and drawn, but doesn't make its stretch suspect" wit
   noisy.0.probe_um = -20_000
   noisy.1[0] = 60_000
   shots.push(noisy)
-  with_tool(() => {
-    result = run_command("setup -", input: scan_file(shots))
-    expect result.exit_code == 0 and result.stdout.contains("1  probe noise  wedge")
-    expect result.stdout.contains("\n  0.8         ~ ")
-  })
+  result = run_on(small_pipe(), shots)
+  expect result.exit_code == 0 and result.stdout.contains("1  probe noise  wedge")
+  expect result.stdout.contains("\n  0.8         ~ ")
 }
 
 test "a sample exactly at the wedge delay is probe noise, however it's sampled" with scenarios {
   interval_ps = each(10_000, 50_000)
   shot = Shot { ..example_shot(), around_um: 10_000, start_ps: 0, interval_ps }
   amplitudes = List.filled(5_000_000 / interval_ps + 1, u16(30_000)) + List.filled(50, u16(100))
-  with_tool(() => {
-    result = run_command("setup -", input: scan_file(quiet_shots() + [(shot, amplitudes)]))
-    expect result.exit_code == 0 and result.stdout.contains("1  probe noise  wedge")
-  })
+  result = run_on(small_pipe(), quiet_shots() + [(shot, amplitudes)])
+  expect result.exit_code == 0 and result.stdout.contains("1  probe noise  wedge")
 }
 
 test "noise that ends at the wedge delay is one finding, and the weld is clear" with scenarios {
@@ -176,15 +176,12 @@ test "noise that ends at the wedge delay is one finding, and the weld is clear" 
 
 test "a weld that was scanned from one side is only clear if the setup allows it" with scenarios {
   facing = each(Facing.all)
-  one_side = scan_file(quiet_shots().filter(it => it.0.facing == facing))
-  with_tool(() => {
-    result = run_command("setup -", input: one_side)
-    expect result.exit_code == 1 and result.stdout.contains("   0  20  NOT EXAMINED\n")
+  one_side = quiet_shots().filter(it => it.0.facing == facing)
+  result = run_on(small_pipe(), one_side)
+  expect result.exit_code == 1 and result.stdout.contains("   0  20  NOT EXAMINED\n")
 
-    allowed = `"circumference_mm": 20, "one_side_is_enough": true`
-    write_file("lax", example_json.replace(`"circumference_mm": 1000`, allowed))
-    expect run_command("lax -", input: one_side).exit_code == 0
-  })
+  lax = small_pipe().replace(`"wall_mm"`, `"one_side_is_enough": true, "wall_mm"`)
+  expect run_on(lax, one_side).exit_code == 0
 }
 
 // From there, the first samples are within the tolerance of the right-hand face.
@@ -194,37 +191,31 @@ test "a probe that's turned away from the weld doesn't stand in for its other si
     if shot.0.facing is :right { shot.0.probe_um = 11_500 }
   }
 
-  with_tool(() => {
-    result = run_command("setup -", input: scan_file(shots))
-    expect result.exit_code == 1 and result.stdout.contains("   0  20  NOT EXAMINED\n")
-  })
+  result = run_on(small_pipe(), shots)
+  expect result.exit_code == 1 and result.stdout.contains("   0  20  NOT EXAMINED\n")
 }
 
 // From 32 mm, the beam passes 1.96 mm from the near face's check point at 14 mm.
 test "a weld that was scanned from just one standoff isn't clear" with scenarios {
   one_standoff = quiet_shots().filter(it => it.0.probe_um.abs() == 32_000)
-  with_tool(() => {
-    result = run_command("setup -", input: scan_file(one_standoff))
-    expect result.exit_code == 1 and result.stdout.contains("   0  20  NOT EXAMINED\n")
-    expect result.stdout.ends_with("""
+  result = run_on(small_pipe(), one_standoff)
+  expect result.exit_code == 1 and result.stdout.contains("   0  20  NOT EXAMINED\n")
+  expect result.stdout.ends_with("""
 
-      Never reached from the left: the left face at 2.0, 6.0, 10.0 mm deep.
-      Never reached from the left: the right face at 2.0, 6.0, 10.0, 14.0 mm deep.
-      Never reached from the right: the left face at 2.0, 6.0, 10.0, 14.0 mm deep.
-      Never reached from the right: the right face at 2.0, 6.0, 10.0 mm deep.
-      NOT CLEAR: 0 mm suspect, 0 mm with poor contact, 20 mm not examined.
+    Never reached from the left: the left face at 2.0, 6.0, 10.0 mm deep.
+    Never reached from the left: the right face at 2.0, 6.0, 10.0, 14.0 mm deep.
+    Never reached from the right: the left face at 2.0, 6.0, 10.0, 14.0 mm deep.
+    Never reached from the right: the right face at 2.0, 6.0, 10.0 mm deep.
+    NOT CLEAR: 0 mm suspect, 0 mm with poor contact, 20 mm not examined.
 
-      """)
-  })
+    """)
 }
 
 test "a gap between two shots' strips isn't clear" with scenarios {
-  with_tool(() => {
-    write_file("narrow", small_pipe().replace(`"beam_width_mm": 4`, `"beam_width_mm": 3`))
-    result = run_command("narrow -", input: scan_file(quiet_shots()))
-    expect result.exit_code == 1
-    expect result.stdout.contains("   1   3  clear\n   3   5  NOT EXAMINED\n")
-  })
+  narrow = small_pipe().replace(`"beam_width_mm": 4`, `"beam_width_mm": 3`)
+  result = run_on(narrow, quiet_shots())
+  expect result.exit_code == 1
+  expect result.stdout.contains("   1   3  clear\n   3   5  NOT EXAMINED\n")
 }
 
 // The last sample's path is 42.12 mm, where the reference is 7,788.
@@ -232,11 +223,9 @@ test "a sample exactly at the level isn't reported, however it's sampled" with s
   (interval_ps, amplitude) = (each(10_000, 50_000), each(3894, 3895))
   shot = Shot { ..example_shot(), around_um: 10_000, probe_um: -50_000, interval_ps }
   amplitudes = List.filled(26_000_000 / interval_ps, u16(100)) + [u16(amplitude)]
-  with_tool(() => {
-    result = run_command("setup -", input: scan_file(quiet_shots() + [(shot, amplitudes)]))
-    above = amplitude - 3894
-    expect result.exit_code == above and result.stdout.contains("of the reference: {above}\n")
-  })
+  result = run_on(small_pipe(), quiet_shots() + [(shot, amplitudes)])
+  above = amplitude - 3894
+  expect result.exit_code == above and result.stdout.contains("of the reference: {above}\n")
 }
 
 test "of two echoes at the same path, only the one that's a unit over the level is a flaw"
@@ -271,7 +260,7 @@ test "a reporting level that no sample could be above is refused" with scenarios
     .replace(`"amplitude": 2500`, `"amplitude": 33000`)
   var shots = quiet_shots()
   shots[1].1[41] = u16.max_value()
-  with_tool(() => {
+  with_tool(small_pipe(), () => {
     write_file("deaf", deaf)
     expect run_command("deaf -", input: scan_file(shots)) == refusal(
       "deaf: reporting_level_percent of each reference amplitude must be at most 65534, or no sample could be above it"
@@ -280,15 +269,13 @@ test "a reporting level that no sample could be above is refused" with scenarios
 }
 
 test "a scan with no shots isn't clear" with scenarios {
-  with_tool(() => {
-    result = run_command("setup -", input: scan_file([]))
-    expect result.exit_code == 1 and result.stdout.ends_with("20 mm not examined.\n")
-  })
+  result = run_on(small_pipe(), [])
+  expect result.exit_code == 1 and result.stdout.ends_with("20 mm not examined.\n")
 }
 
 test "a scan that's cut anywhere gets no report" (position: u16) with scenarios {
   whole = scan_file(quiet_shots())
-  with_tool(() => {
+  with_tool(small_pipe(), () => {
     result = run_command("setup -", input: whole[..Int(position) % whole.size])
     expect result.exit_code == 2 and result.stdout == ""
   })
@@ -297,7 +284,7 @@ test "a scan that's cut anywhere gets no report" (position: u16) with scenarios 
 test "a changed byte gets a report or an error" (position: u8, byte: u8) with scenarios {
   var damaged = scan_file(flawed_shots())
   damaged[position] = byte
-  with_tool(() => {
+  with_tool(small_pipe(), () => {
     result = run_command("setup -", input: damaged)
     expect (result.exit_code == 1 and result.stderr == "")
       or (result.exit_code == 2 and result.stdout == "")
@@ -306,7 +293,7 @@ test "a changed byte gets a report or an error" (position: u8, byte: u8) with sc
 
 test "bad input is refused, with where and why" with scenarios {
   whole = scan_file(quiet_shots())
-  with_tool(() => {
+  with_tool(small_pipe(), () => {
     expect run_command("x -") == refusal("x: no such file or folder")
     expect run_command("setup x") == refusal("x: no such file or folder")
     expect run_command("setup setup")
@@ -322,7 +309,7 @@ test "bad input is refused, with where and why" with scenarios {
 }
 
 test "a report that can't be written isn't taken for a verdict" with scenarios {
-  with_tool(() => {
+  with_tool(small_pipe(), () => {
     write_file("scan", scan_file(quiet_shots()))
     process = start_command("setup scan")
     process.close_output()
@@ -338,14 +325,14 @@ test "--samples lists each hit under its finding" with scenarios {
     2,5,50,2.000,19.750,3.074,150.9,root_bead
 
     """
-  with_tool(() => {
+  with_tool(small_pipe(), () => {
     expect run_command("setup - --samples out", input: scan_file(flawed_shots())).exit_code == 1
     expect read_file("out") == expected
   })
 }
 
 test "--samples has just its header if there are no hits" with scenarios {
-  with_tool(() => {
+  with_tool(small_pipe(), () => {
     expect run_command("setup - --samples out", input: scan_file(quiet_shots())).exit_code == 0
     expect read_file("out")
       == "finding,shot,sample,around_mm,depth_mm,offset_mm,strength_percent,zone\n"
@@ -354,7 +341,7 @@ test "--samples has just its header if there are no hits" with scenarios {
 
 test "an input is never overwritten" with scenarios {
   whole = scan_file(quiet_shots())
-  with_tool(() => {
+  with_tool(small_pipe(), () => {
     write_file("scan", whole)
     expect run_command("setup scan --samples ./scan")
       == refusal("./scan: this file is a scan, so an output can't replace it")
@@ -371,14 +358,14 @@ test "an input is never overwritten" with scenarios {
 }
 
 test "there's no verdict if a file can't be saved" with scenarios {
-  with_tool(() => {
+  with_tool(small_pipe(), () => {
     result = run_command("setup - --samples missing/out", input: scan_file(quiet_shots()))
     expect result.exit_code == 3 and result.stdout == ""
   })
 }
 
 test "--svg saves a picture, but not over the samples" with scenarios {
-  with_tool(() => {
+  with_tool(small_pipe(), () => {
     write_file("scan", scan_file(flawed_shots()))
     expect run_command("setup scan --svg picture").exit_code == 1
     expect read_file("picture") is some(image) and image.contains(">NOT CLEAR: 8 mm suspect")
@@ -424,13 +411,11 @@ fn thin_laps(probes_um: [Int]) -> List<Pulse> {
 
 // `ending` is all of the report after the heading of its stretches.
 fn expect_ending(setup_json: Str, shots: [Pulse], exit_code: u8, ending: Str) {
-  scenarios.run(main, autostart: false, files: [("setup", setup_json)], () => {
-    result = run_command("setup -", input: scan_file(shots))
-    expect result.exit_code == exit_code and result.stderr == ""
-    samples = (64 * shots.size).with_commas()
-    expect result.stdout.starts_with("Shots: {shots.size}\nSamples: {samples}\n")
-    expect result.stdout.cut_text("from  to  status\n").1 == "{ending}\n"
-  })
+  result = run_on(setup_json, shots)
+  samples = shots.sum(it => it.1.size).with_commas()
+  expect result.exit_code == exit_code and result.stderr == ""
+  expect result.stdout.starts_with("Shots: {shots.size}\nSamples: {samples}\n")
+  expect result.stdout.cut_text("from  to  status\n").1 == "{ending}\n"
 }
 
 const all_clear = "   0   8  clear\n\nCLEAR all the way around."
@@ -535,10 +520,8 @@ fn silenced(shots: [Pulse]) -> List<Pulse> {
 }
 
 test "a dead channel clears nothing" with scenarios {
-  with_tool(() => {
-    result = run_command("setup -", input: scan_file(silenced(quiet_shots())))
-    expect result.exit_code == 1 and result.stdout.contains("   0  20  NOT EXAMINED\n")
-  })
+  result = run_on(small_pipe(), silenced(quiet_shots()))
+  expect result.exit_code == 1 and result.stdout.contains("   0  20  NOT EXAMINED\n")
 }
 
 test "a silent shot reaches nothing" with scenarios {
@@ -556,7 +539,7 @@ test "one sample above 0 is enough, and a silent shot spoils no strip" with scen
 }
 
 test "two outputs with one name are refused, and the file is left as it was" with scenarios {
-  with_tool(() => {
+  with_tool(small_pipe(), () => {
     write_file("scan", scan_file(thin_laps([near_um, middle_um, far_um])))
     write_file("thin", thin_pipe())
     write_file("old.txt", "last week's list\n")
@@ -568,7 +551,7 @@ test "two outputs with one name are refused, and the file is left as it was" wit
 
 test "a scan that's piped in isn't replaced by its own list of samples" with scenarios {
   scan = scan_file(thin_laps([near_um, middle_um, far_um]))
-  with_tool(() => {
+  with_tool(small_pipe(), () => {
     write_file("thin", thin_pipe())
     write_file("monday.dat", scan)
     expect run_command("thin - --samples monday.dat", input: scan)
@@ -588,7 +571,7 @@ fn make_links() {
 test "however one file is named twice, the refusal changes no file and makes none" with scenarios {
   names = ["folder/out", "./folder/../folder/out", "shortcut/out", "link", "link_to_link"]
   (svg, csv, is_there) = (each(names), each(names), each(false, true))
-  with_tool(() => {
+  with_tool(small_pipe(), () => {
     make_links()
     if is_there { write_file("folder/out", "old") }
     expect run_command("setup - --svg {svg} --samples {csv}", input: scan_file([]))
@@ -612,7 +595,7 @@ test "a file is refused as an output exactly if it begins as a scan does" (
   name =
     sim.one_of(["folder/out", "./folder/../folder/out", "shortcut/out", "link", "link_to_link"])
   (option, other) = sim.one_of([("--svg", "--samples"), ("--samples", "--svg")])
-  with_tool(() => {
+  with_tool(small_pipe(), () => {
     make_links()
     write_file("folder/out", contents)
     result = run_command("setup - {option} {name} {other} folder/new", input: scan_file([]))
@@ -626,7 +609,7 @@ test "a file is refused as an output exactly if it begins as a scan does" (
 }
 
 test "a file that's too short to begin as a scan does is replaced" with scenarios {
-  with_tool(() => {
+  with_tool(small_pipe(), () => {
     write_file("out", each("", "WELDSCN"))
     expect run_command("setup - --svg out", input: scan_file([])).exit_code == 1
     expect read_file("out") is some(image) and image.starts_with("<svg")
@@ -635,7 +618,7 @@ test "a file that's too short to begin as a scan does is replaced" with scenario
 
 test "two files are both saved, even if they have the same name in two folders" with scenarios {
   csv = each("folder/out", "link")
-  with_tool(() => {
+  with_tool(small_pipe(), () => {
     make_links()
     expect run_command("setup - --svg out --samples {csv}", input: scan_file([])).exit_code == 1
     expect read_file("out") is some(image) and image.starts_with("<svg")
@@ -680,23 +663,16 @@ fn root_and_spread() -> List<Pulse> {
   [loud_shot(9792, 34, 24_672), loud_shot(13_312, 39, 20_560), loud_shot(16_384, 44, 10_280)]
 }
 
-fn run_on(setup_json: Str, shots: [Pulse], check: fn(CommandResult)) {
-  scenarios.run(main, autostart: false, files: [("setup", setup_json)], () => {
-    check(run_command("setup - --samples list", input: scan_file(shots)))
-  })
-}
-
 // `expected` leaves out blank lines, headings, and rows of the cross-section that have no echo.
 fn expect_report(setup_json: Str, shots: [Pulse], exit_code: u8, expected: Str) {
   headings = ["Cross-section", "outer", "inner", "1-9", "Findings", "#", "Around", "from"]
-  run_on(setup_json, shots, result => {
-    lines = result.stdout.lines().filter(line => {
-      is_bare = line.size <= 5 or line[5..].trim_chars(ascii_set(" .")).is_empty()
-      not is_bare and not headings.any(it => line.starts_with(it))
-    })
-
-    expect result.exit_code == exit_code and lines.join("\n") == expected
+  result = run_on(setup_json, shots)
+  lines = result.stdout.lines().filter(line => {
+    is_bare = line.size <= 5 or line[5..].trim_chars(ascii_set(" .")).is_empty()
+    not is_bare and not headings.any(it => line.starts_with(it))
   })
+
+  expect result.exit_code == exit_code and lines.join("\n") == expected
 }
 
 test "the root's weaker echoes from farther back are beam spread, and aren't suspect"
@@ -737,13 +713,13 @@ test "the root's weaker echoes from farther back are beam spread, and aren't sus
     CLEAR all the way around.
 
     """
-  run_on(beaded_pipe(), quiet_laps() + root_and_spread(), result => {
-    expect result == CommandResult { exit_code: 0, stdout: expected }
-  })
+  result = run_on(beaded_pipe(), quiet_laps() + root_and_spread())
+  expect result == CommandResult { exit_code: 0, stdout: expected }
 }
 
 test "--samples names the bead sample that explains each spread sample" with scenarios {
-  run_on(beaded_pipe(), quiet_laps() + root_and_spread(), _ => {
+  with_tool(beaded_pipe(), () => {
+    _ = run_command("setup - --samples list", input: scan_file(quiet_laps() + root_and_spread()))
     expect read_file("list") == """
       finding,shot,sample,around_mm,depth_mm,offset_mm,strength_percent,zone,bead_shot,bead_sample
       1,6,34,2.144,11.238,-2.970,82.2,root_bead,,
@@ -903,10 +879,9 @@ test "the cap explains an echo that came before it on standard input" with scena
 }
 
 test "a spread of more than 10 degrees is refused" with scenarios {
-  run_on(beaded_pipe("10.5"), quiet_laps(), result => {
-    expect result.exit_code == 2 and result.stdout == ""
-    expect result.stderr.contains("beam_spread_deg")
-  })
+  result = run_on(beaded_pipe("10.5"), quiet_laps())
+  expect result.exit_code == 2 and result.stdout == ""
+  expect result.stderr.contains("beam_spread_deg")
 }
 
 fn mirrored(shots: [Pulse]) -> List<Pulse> {
@@ -917,10 +892,9 @@ fn mirrored(shots: [Pulse]) -> List<Pulse> {
 }
 
 fn expect_spread(shots: [Pulse], count: Int, exit_code: u8) {
-  run_on(beaded_pipe(), quiet_laps() + shots, result => {
-    expect result.stdout.contains("\nPut down to beam spread: {count}\n")
-    expect result.exit_code == exit_code
-  })
+  result = run_on(beaded_pipe(), quiet_laps() + shots)
+  expect result.stdout.contains("\nPut down to beam spread: {count}\n")
+  expect result.exit_code == exit_code
 }
 
 test "spread is found from either side, but a bead sample only explains its own side's"
@@ -1053,9 +1027,8 @@ test "the shortest slivers are joined first" with scenarios {
 }
 
 test "a join_under_mm of 0 is refused" with scenarios {
-  run_on(patchy_pipe(0), patchy_laps(), result => {
-    expect result == refusal(`setup: "join_under_mm": must be 1 to 100`)
-  })
+  result = run_on(patchy_pipe(0), patchy_laps())
+  expect result == refusal(`setup: "join_under_mm": must be 1 to 100`)
 }
 
 test "joining doesn't pass a weld that has a little poor contact" with scenarios {
@@ -1103,7 +1076,7 @@ test "a sound weld is still clear, though it's shorter than the limit" with scen
 // No shot reaches the deepest check points, so there are lines about those.
 test "joining changes only the stretches, the verdict and the picture's band" with scenarios {
   scan = scan_file(flaws([10_500, 18_500]) + poor_shots([30_500, 37_500]))
-  with_tool(() => {
+  with_tool(small_pipe(), () => {
     write_file("plain", patchy_pipe(none))
     write_file("joined", patchy_pipe(4))
     [plain, joined] = ["plain", "joined"].map(name => {
