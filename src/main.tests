@@ -7,6 +7,10 @@ import server/scenarios {
 }
 import ./fixtures { Pulse, example_json, example_shot, scan_file, small_pipe }
 import ./scan { Facing, Shot }
+import ./command/pipes {
+  far_um, first_strip_um, flawed_shots, loud_amplitude, loud_shot, middle_um, near_um,
+  quiet_amplitude, quiet_laps, quiet_shots, second_strip_um, thin_laps, thin_pipe, thin_shot,
+}
 
 // Plays the scene on a machine that has the command, and a file named `setup`.
 fn with_tool(setup_json: Str, scene: fn()) {
@@ -24,40 +28,29 @@ fn run_on(setup_json: Str, shots: [Pulse]) -> CommandResult {
   result
 }
 
-// Shots 0 to 4 face left and 5 to 9 face right, each at 2, 6, 10, 14 and 18 mm around. They sample
-// every 0.81 mm of path.
-fn lap_each_side(standoff_mm: Int, sample_count: Size) -> List<Pulse> {
-  Facing.all.flat_map(facing => List.filled_by(5, i => {
-    shot = Shot {
-      ..example_shot(),
-      around_um: 2000 + 4000 * i,
-      probe_um: -1000 * standoff_mm * facing.sign,
-      facing,
-      interval_ps: 500_000,
-    }
-
-    (shot, List.filled(sample_count, u16(100)))
-  }))
-}
-
-// The first ten are from 32 mm away, and the rest sweep the weld from other standoffs.
-fn quiet_shots() -> List<Pulse> {
-  lap_each_side(32, 60)
-    + [14, 19, 24, 29, 37, 42, 47, 52, 57].flat_map(mm => lap_each_side(mm, 100))
-}
-
-// A root echo from the left, a flaw on the right-hand face, and one shot with poor contact.
-fn flawed_shots() -> List<Pulse> {
-  var shots = quiet_shots()
-  shots[5].1[50] = 12_000
-  shots[1].1[41] = 9000
-  shots[2].1[41] = 7000
-  shots[9].0.contact_percent = 20
-  shots
-}
-
 fn refusal(message: Str) -> CommandResult {
   CommandResult { exit_code: 2, stderr: "weld-echoes: {message}\n" }
+}
+
+// `ending` is all of the report after the heading of its stretches.
+fn expect_ending(setup_json: Str, shots: [Pulse], exit_code: u8, ending: Str) {
+  result = run_on(setup_json, shots)
+  samples = shots.sum(it => it.1.size).with_commas()
+  expect result.exit_code == exit_code and result.stderr == ""
+  expect result.stdout.starts_with("Shots: {shots.size}\nSamples: {samples}\n")
+  expect result.stdout.cut_text("from  to  status\n").1 == "{ending}\n"
+}
+
+// `expected` leaves out blank lines, headings, and rows of the cross-section that have no echo.
+fn expect_report(setup_json: Str, shots: [Pulse], exit_code: u8, expected: Str) {
+  headings = ["Cross-section", "outer", "inner", "1-9", "Findings", "#", "Around", "from"]
+  result = run_on(setup_json, shots)
+  lines = result.stdout.lines().filter(line => {
+    is_bare = line.size <= 5 or line[5..].trim_chars(ascii_set(" .")).is_empty()
+    not is_bare and not headings.any(it => line.starts_with(it))
+  })
+
+  expect result.exit_code == exit_code and lines.join("\n") == expected
 }
 
 test "a sound weld is clear" with scenarios {
@@ -161,8 +154,8 @@ test "a sample exactly at the wedge delay is probe noise, however it's sampled" 
 
 test "noise that ends at the wedge delay is one finding, and the weld is clear" with scenarios {
   delayed = thin_pipe().replace(`"wall_mm"`, `"wedge_delay_us": 1.0, "wall_mm"`)
-  shot = Shot { ..thin_laps([12_032])[0].0, interval_ps: 20_000 }
-  noisy = (shot, List.filled(51, u16(31_354)) + List.filled(3, u16(8224)))
+  shot = Shot { ..thin_shot(12_032), interval_ps: 20_000 }
+  noisy = (shot, List.filled(51, loud_amplitude) + List.filled(3, quiet_amplitude))
   expect_report(delayed, quiet_laps() + [noisy], 0, """
     Shots: 7
     Samples: 438
@@ -232,8 +225,8 @@ test "of two echoes at the same path, only the one that's a unit over the level 
     with scenarios {
   falling = thin_pipe().replace(`40, "amplitude": 40000`, `40, "amplitude": 10000`)
   faint = quiet_laps().map(it => (it.0, List.filled(70, u16(257))))
-  echoes = [(2144, 12_040), (6144, 12_041)].map(((around_um, amplitude)) => {
-    shot = Shot { ..thin_laps([middle_um])[0].0, around_um, interval_ps: 160_000 }
+  echoes = [(first_strip_um, 12_040), (second_strip_um, 12_041)].map(((around_um, amplitude)) => {
+    shot = Shot { ..thin_shot(middle_um, around_um), interval_ps: 160_000 }
     (shot, List.filled(100, u16(257)) + [u16(amplitude)])
   })
 
@@ -374,50 +367,6 @@ test "--svg saves a picture, but not over the samples" with scenarios {
   })
 }
 
-// A 12 mm wall, 8 mm around, with check points at depths of 2, 6 and 10 mm.
-fn thin_pipe(one_side_is_enough: Bool = true, last_path_mm: Int = 40) -> Text {
-  """
-    \{"wall_mm": 12, "circumference_mm": 8, "beam_angle_deg": 45, "beam_width_mm": 4,
-     "outline": [\{"depth_mm": 0, "left_mm": -7, "right_mm": 7},
-                 \{"depth_mm": 12, "left_mm": -1, "right_mm": 1}],
-     "reference_curve": [\{"path_mm": 10, "amplitude": 40000},
-                         \{"path_mm": {last_path_mm}, "amplitude": 40000}],
-     "reporting_level_percent": 50, "min_contact_percent": 60,
-     "one_side_is_enough": {one_side_is_enough}}
-    """
-}
-
-// Between them, these three standoffs reach all of the thin pipe's check points.
-const near_um = 14_080
-const middle_um = 22_016
-const far_um = 27_904
-
-// Two shots from each of these offsets, which go right around the thin pipe.
-fn thin_laps(probes_um: [Int]) -> List<Pulse> {
-  probes_um.flat_map(probe_um => [2144, 6144].map(around_um => {
-    shot = Shot {
-      around_um,
-      probe_um,
-      facing: if probe_um > 0 { :left } else { :right },
-      contact_percent: 100,
-      start_ps: 0,
-      interval_ps: 327_680,
-      sample_count: 64,
-    }
-
-    (shot, List.filled(64, u16(8224)))
-  }))
-}
-
-// `ending` is all of the report after the heading of its stretches.
-fn expect_ending(setup_json: Str, shots: [Pulse], exit_code: u8, ending: Str) {
-  result = run_on(setup_json, shots)
-  samples = shots.sum(it => it.1.size).with_commas()
-  expect result.exit_code == exit_code and result.stderr == ""
-  expect result.stdout.starts_with("Shots: {shots.size}\nSamples: {samples}\n")
-  expect result.stdout.cut_text("from  to  status\n").1 == "{ending}\n"
-}
-
 const all_clear = "   0   8  clear\n\nCLEAR all the way around."
 
 fn none_examined(lines: [Str]) -> Text {
@@ -441,7 +390,7 @@ test "a weld whose root was never reached isn't clear" with scenarios {
 }
 
 test "a root that was reached in one place is still needed in the others" with scenarios {
-  expect_ending(thin_pipe(), rootless_laps() + [loud_shot(12_032, 31, 31_354)], 1, """
+  expect_ending(thin_pipe(), rootless_laps() + [loud_shot(12_032, 31, loud_amplitude)], 1, """
        0   5  SUSPECT
        5   8  NOT EXAMINED
 
@@ -451,8 +400,8 @@ test "a root that was reached in one place is still needed in the others" with s
 
 test "the root is midway between the faces, and needn't be on the centerline" with scenarios {
   lopsided = thin_pipe().replace(`"right_mm": 1}`, `"right_mm": 5}`)
-  shots = thin_laps([8032, 16_128, middle_um]).filter(it => it.0.around_um == 2144)
-    + thin_laps([3840, 10_496, 18_176, middle_um]).filter(it => it.0.around_um == 6144)
+  shots = thin_laps([8032, 16_128, middle_um]).filter(it => it.0.around_um == first_strip_um)
+    + thin_laps([3840, 10_496, 18_176, middle_um]).filter(it => it.0.around_um == second_strip_um)
   expect_ending(lopsided, shots, 1, """
        0   1  NOT EXAMINED
        1   4  clear
@@ -502,7 +451,7 @@ test "if one side is enough, the two can share the check points" with scenarios 
 
 test "a shot with poor contact reaches nothing, and warnings come first" with scenarios {
   var shots = thin_laps([near_um, middle_um, far_um])
-  shots[0].1[32] = 31_354
+  shots[0].1[32] = loud_amplitude
   shots[3].0.contact_percent = 59
   expect_ending(thin_pipe(), [0, 1, 3, 4].map(i => shots[i]), 1, """
        0   1  SUSPECT, and poor contact
@@ -641,38 +590,9 @@ fn beaded_pipe(spread_deg: Str? = "8", circumference_mm: Int = 8) -> Text {
     """
 }
 
-fn quiet_laps() -> List<Pulse> {
-  thin_laps([near_um, middle_um, far_um]).sorted_by(it => it.0.around_um)
-}
-
-// A shot that has one loud sample.
-fn loud_shot(
-  probe_um: Int,
-  sample: Size,
-  amplitude: u16,
-  around_um: Int = 2144,
-  contact_percent: Int = 100,
-) -> Pulse {
-  var amplitudes = List.filled(if sample < 64 { 64 } else { 80 }, u16(8224))
-  amplitudes[sample] = amplitude
-  (Shot { ..thin_laps([probe_um])[0].0, around_um, contact_percent }, amplitudes)
-}
-
 // The root, and the same reflector from 3.5 and 6.6 mm farther back.
 fn root_and_spread() -> List<Pulse> {
   [loud_shot(9792, 34, 24_672), loud_shot(13_312, 39, 20_560), loud_shot(16_384, 44, 10_280)]
-}
-
-// `expected` leaves out blank lines, headings, and rows of the cross-section that have no echo.
-fn expect_report(setup_json: Str, shots: [Pulse], exit_code: u8, expected: Str) {
-  headings = ["Cross-section", "outer", "inner", "1-9", "Findings", "#", "Around", "from"]
-  result = run_on(setup_json, shots)
-  lines = result.stdout.lines().filter(line => {
-    is_bare = line.size <= 5 or line[5..].trim_chars(ascii_set(" .")).is_empty()
-    not is_bare and not headings.any(it => line.starts_with(it))
-  })
-
-  expect result.exit_code == exit_code and lines.join("\n") == expected
 }
 
 test "the root's weaker echoes from farther back are beam spread, and aren't suspect"
@@ -818,6 +738,7 @@ test "a bead sample only explains echoes within half a beam, even across the dat
     """)
 }
 
+// The reference is 30,000, so the last two echoes are on either side of 100%.
 test "spread takes good contact in both shots, and a strength under 100%" with scenarios {
   shots = [
     loud_shot(9792, 34, 24_672, around_um: 4096),
@@ -859,7 +780,7 @@ test "spread takes good contact in both shots, and a strength under 100%" with s
 }
 
 test "the cap explains an echo that came before it on standard input" with scenarios {
-  shots = [loud_shot(25_856, 75, 16_448), loud_shot(near_um, 0, 20_560, around_um: 6144)]
+  shots = [loud_shot(25_856, 75, 16_448), loud_shot(near_um, 0, 20_560, around_um: second_strip_um)]
     + quiet_laps()
     + [loud_shot(19_808, 66, 22_616)]
   expect_report(beaded_pipe(), shots, 0, """
@@ -931,18 +852,20 @@ fn patchy_pipe(join_under_mm: Int?) -> Text {
 }
 
 fn patchy_laps() -> List<Pulse> {
-  thin_laps([near_um, middle_um, far_um]).filter(it => it.0.around_um == 2144).flat_map(it => {
-    List.filled_by(16, i => (Shot { ..it.0, around_um: 3000 * i }, it.1))
-  })
+  thin_laps([near_um, middle_um, far_um])
+    .filter(it => it.0.around_um == first_strip_um)
+    .flat_map(it => {
+      List.filled_by(16, i => (Shot { ..it.0, around_um: 3000 * i }, it.1))
+    })
 }
 
 // Positions are in micrometers. Each of these shots, and each flaw, marks 5 mm.
 fn poor_shots(positions: [Int]) -> List<Pulse> {
-  positions.map(around_um => loud_shot(near_um, 0, 8224, around_um, contact_percent: 20))
+  positions.map(around_um => loud_shot(near_um, 0, quiet_amplitude, around_um, contact_percent: 20))
 }
 
 fn flaws(positions: [Int]) -> List<Pulse> {
-  positions.map(around_um => loud_shot(near_um, 28, 31_354, around_um))
+  positions.map(around_um => loud_shot(near_um, 28, loud_amplitude, around_um))
 }
 
 test "a clear sliver between two stretches of poor contact is joined into them" with scenarios {
@@ -1054,8 +977,8 @@ test "nor one that has a little that wasn't examined" with scenarios {
 // The three in the middle would make 18 mm, which is a sliver too.
 test "a warning between clear stretches stays, even if all three would be joined" with scenarios {
   setup_json = patchy_pipe(20).replace(`"circumference_mm": 48`, `"circumference_mm": 40`)
-  shots = [2144, 6144, 10_000, 13_856, 17_664].flat_map(around_um => {
-    [near_um, middle_um, far_um].map(probe_um => loud_shot(probe_um, 0, 8224, around_um))
+  shots = [first_strip_um, second_strip_um, 10_000, 13_856, 17_664].flat_map(around_um => {
+    [near_um, middle_um, far_um].map(probe_um => loud_shot(probe_um, 0, quiet_amplitude, around_um))
   })
 
   expect_ending(setup_json, shots + poor_shots([10_000]), 1, """
