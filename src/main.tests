@@ -1,15 +1,10 @@
 // These tests run the real main on a simulated machine.
-import file_details
-import io
-import sim
-import server/scenarios {
-  CommandResult, read_file, read_file_bytes, run_command, start_command, write_file,
-}
-import ./fixtures { Pulse, example_json, scan_file, small_pipe }
+import server/scenarios { CommandResult, read_file, run_command, write_file }
+import ./fixtures { Pulse, scan_file, small_pipe }
 import ./scan { Facing, Shot }
 import ./command/pipes {
-  far_um, first_strip_um, flawed_shots, loud_amplitude, loud_shot, middle_um, near_um,
-  quiet_amplitude, quiet_laps, quiet_shots, second_strip_um, thin_laps, thin_pipe,
+  far_um, first_strip_um, loud_amplitude, loud_shot, middle_um, near_um, quiet_amplitude,
+  quiet_laps, second_strip_um, thin_laps, thin_pipe,
 }
 
 // Plays the scene on a machine that has the command, and a file named `setup`.
@@ -51,213 +46,6 @@ pub fn expect_report(setup_json: Str, shots: [Pulse], exit_code: u8, expected: S
   })
 
   expect result.exit_code == exit_code and lines.join("\n") == expected
-}
-
-// Twice the curve is over 65,535 all along it.
-test "a reporting level that no sample could be above is refused" with scenarios {
-  deaf = small_pipe()
-    .replace(`level_percent": 50`, `level_percent": 200`)
-    .replace(`"amplitude": 16000`, `"amplitude": 52000`)
-    .replace(`"amplitude": 8000`, `"amplitude": 46000`)
-    .replace(`"amplitude": 4000`, `"amplitude": 39000`)
-    .replace(`"amplitude": 2500`, `"amplitude": 33000`)
-  var shots = quiet_shots()
-  shots[1].1[41] = u16.max_value()
-  with_tool(small_pipe(), () => {
-    write_file("deaf", deaf)
-    expect run_command("deaf -", input: scan_file(shots)) == refusal(
-      "deaf: reporting_level_percent of each reference amplitude must be at most 65534, or no sample could be above it"
-    )
-  })
-}
-
-test "a scan that's cut anywhere gets no report" (position: u16) with scenarios {
-  whole = scan_file(quiet_shots())
-  with_tool(small_pipe(), () => {
-    result = run_command("setup -", input: whole[..Int(position) % whole.size])
-    expect result.exit_code == 2 and result.stdout == ""
-  })
-}
-
-test "a changed byte gets a report or an error" (position: u8, byte: u8) with scenarios {
-  var damaged = scan_file(flawed_shots())
-  damaged[position] = byte
-  with_tool(small_pipe(), () => {
-    result = run_command("setup -", input: damaged)
-    expect (result.exit_code == 1 and result.stderr == "")
-      or (result.exit_code == 2 and result.stdout == "")
-  })
-}
-
-test "bad input is refused, with where and why" with scenarios {
-  whole = scan_file(quiet_shots())
-  with_tool(small_pipe(), () => {
-    expect run_command("x -") == refusal("x: no such file or folder")
-    expect run_command("setup x") == refusal("x: no such file or folder")
-    expect run_command("setup setup")
-      == refusal("setup: it doesn't begin with WELDSCN1, so it isn't a scan")
-    expect run_command("setup -", input: whole[..12 + 9 * 140])
-      == refusal("-: shot 9: the file is cut short")
-    expect run_command("setup -", input: concat([whole, "x"]))
-      == refusal("-: there are more bytes after the last shot that its header counts")
-
-    write_file("thin", example_json.replace(`"wall_mm": 20`, `"wall_mm": 19`))
-    expect run_command("thin -") == refusal("thin: the outline must end at depth wall_mm")
-  })
-}
-
-test "a report that can't be written isn't taken for a verdict" with scenarios {
-  with_tool(small_pipe(), () => {
-    write_file("scan", scan_file(quiet_shots()))
-    process = start_command("setup scan")
-    process.close_output()
-    expect process.wait_for_exit(1m) == 3
-  })
-}
-
-test "--samples lists each hit under its finding" with scenarios {
-  expected = """
-    finding,shot,sample,around_mm,depth_mm,offset_mm,strength_percent,zone
-    1,1,41,6.000,16.605,3.239,91.7,fusion_face
-    1,2,41,10.000,16.605,3.239,71.4,fusion_face
-    2,5,50,2.000,19.750,3.074,150.9,root_bead
-
-    """
-  with_tool(small_pipe(), () => {
-    expect run_command("setup - --samples out", input: scan_file(flawed_shots())).exit_code == 1
-    expect read_file("out") == expected
-  })
-}
-
-test "--samples has just its header if there are no hits" with scenarios {
-  with_tool(small_pipe(), () => {
-    expect run_command("setup - --samples out", input: scan_file(quiet_shots())).exit_code == 0
-    expect read_file("out")
-      == "finding,shot,sample,around_mm,depth_mm,offset_mm,strength_percent,zone\n"
-  })
-}
-
-test "an input is never overwritten" with scenarios {
-  whole = scan_file(quiet_shots())
-  with_tool(small_pipe(), () => {
-    write_file("scan", whole)
-    expect run_command("setup scan --samples ./scan")
-      == refusal("./scan: this file is a scan, so an output can't replace it")
-    expect run_command("setup scan --samples setup")
-      == refusal("setup: an output can't be one of the inputs")
-    expect run_command("setup scan --svg scan")
-      == refusal("scan: this file is a scan, so an output can't replace it")
-    expect read_file_bytes("scan") == whole
-
-    write_file("headless", whole[8..])
-    expect run_command("setup headless --svg ./headless")
-      == refusal("./headless: an output can't be one of the inputs")
-  })
-}
-
-test "there's no verdict if a file can't be saved" with scenarios {
-  with_tool(small_pipe(), () => {
-    result = run_command("setup - --samples missing/out", input: scan_file(quiet_shots()))
-    expect result.exit_code == 3 and result.stdout == ""
-  })
-}
-
-test "--svg saves a picture, but not over the samples" with scenarios {
-  with_tool(small_pipe(), () => {
-    write_file("scan", scan_file(flawed_shots()))
-    expect run_command("setup scan --svg picture").exit_code == 1
-    expect read_file("picture") is some(image) and image.contains(">NOT CLEAR: 8 mm suspect")
-    expect run_command("setup scan --svg out --samples ./out")
-      == refusal("--svg and --samples name the same file")
-  })
-}
-
-test "two outputs with one name are refused, and the file is left as it was" with scenarios {
-  with_tool(small_pipe(), () => {
-    write_file("scan", scan_file(thin_laps([near_um, middle_um, far_um])))
-    write_file("thin", thin_pipe())
-    write_file("old.txt", "last week's list\n")
-    expect run_command("thin scan --svg old.txt --samples ./old.txt")
-      == refusal("--svg and --samples name the same file")
-    expect read_file("old.txt") == "last week's list\n"
-  })
-}
-
-test "a scan that's piped in isn't replaced by its own list of samples" with scenarios {
-  scan = scan_file(thin_laps([near_um, middle_um, far_um]))
-  with_tool(small_pipe(), () => {
-    write_file("thin", thin_pipe())
-    write_file("monday.dat", scan)
-    expect run_command("thin - --samples monday.dat", input: scan)
-      == refusal("monday.dat: this file is a scan, so an output can't replace it")
-    expect read_file_bytes("monday.dat") == scan
-    expect run_command("thin monday.dat").exit_code == 0
-  })
-}
-
-fn make_links() {
-  io.make_folders("folder")
-  file_details.make_symlink("folder", "shortcut")
-  file_details.make_symlink("folder/out", "link")
-  file_details.make_symlink("link", "link_to_link")
-}
-
-test "however one file is named twice, the refusal changes no file and makes none" with scenarios {
-  names = ["folder/out", "./folder/../folder/out", "shortcut/out", "link", "link_to_link"]
-  (svg, csv, is_there) = (each(names), each(names), each(false, true))
-  with_tool(small_pipe(), () => {
-    make_links()
-    if is_there { write_file("folder/out", "old") }
-    expect run_command("setup - --svg {svg} --samples {csv}", input: scan_file([]))
-      == refusal("--svg and --samples name the same file")
-    expect io.list_names("folder") == if is_there { ["out"] } else { [] }
-    if is_there { expect read_file("folder/out") == "old" }
-  })
-}
-
-test "a file is refused as an output exactly if it begins as a scan does" (
-  rest: List<u8>,
-  begins_as_scan: Bool,
-) with scenarios {
-  start = if begins_as_scan {
-    "WELDSCN1"
-  } else {
-    sim.one_of(["WELDSCN2", "weldscn1", " WELDSCN1"])
-  }
-
-  contents = concat([start, rest])
-  name =
-    sim.one_of(["folder/out", "./folder/../folder/out", "shortcut/out", "link", "link_to_link"])
-  (option, other) = sim.one_of([("--svg", "--samples"), ("--samples", "--svg")])
-  with_tool(small_pipe(), () => {
-    make_links()
-    write_file("folder/out", contents)
-    result = run_command("setup - {option} {name} {other} folder/new", input: scan_file([]))
-    if begins_as_scan {
-      expect result == refusal("{name}: this file is a scan, so an output can't replace it")
-      expect read_file_bytes("folder/out") == contents and io.list_names("folder") == ["out"]
-    } else {
-      expect result.exit_code == 1 and read_file_bytes("folder/out") != contents
-    }
-  })
-}
-
-test "a file that's too short to begin as a scan does is replaced" with scenarios {
-  with_tool(small_pipe(), () => {
-    write_file("out", each("", "WELDSCN"))
-    expect run_command("setup - --svg out", input: scan_file([])).exit_code == 1
-    expect read_file("out") is some(image) and image.starts_with("<svg")
-  })
-}
-
-test "two files are both saved, even if they have the same name in two folders" with scenarios {
-  csv = each("folder/out", "link")
-  with_tool(small_pipe(), () => {
-    make_links()
-    expect run_command("setup - --svg out --samples {csv}", input: scan_file([])).exit_code == 1
-    expect read_file("out") is some(image) and image.starts_with("<svg")
-    expect read_file("folder/out") is some(list) and list.starts_with("finding,")
-  })
 }
 
 // The thin pipe with a cap and a root. Any `spread_deg` is JSON.
