@@ -1,8 +1,11 @@
 // The setups and scans that the command refuses.
 import server/scenarios { run_command, write_file }
 import ../fixtures { example_json, scan_file, small_pipe }
-import ../main { refusal, with_tool }
-import ./pipes { flawed_shots, quiet_shots }
+import ../main { refusal, run_on, with_tool }
+import ./pipes {
+  far_um, flawed_shots, loud_shot, middle_um, near_um, quiet_amplitude, quiet_laps, quiet_shots,
+  thin_laps, thin_pipe,
+}
 
 test "bad input is refused, with where and why" with scenarios {
   whole = scan_file(quiet_shots())
@@ -55,4 +58,25 @@ test "a changed byte gets a report or an error" (position: u8, byte: u8) with sc
     expect (result.exit_code == 1 and result.stderr == "")
       or (result.exit_code == 2 and result.stdout == "")
   })
+}
+
+test "a scan that lacks just its last byte is cut short" with scenarios {
+  whole = scan_file(thin_laps([near_um, middle_um, far_um]))
+  with_tool(thin_pipe(), () => {
+    write_file("scan", whole[..whole.size - 1])
+    expect run_command("setup scan") == refusal("scan: shot 5: the file is cut short")
+  })
+}
+
+test "a shot on a third lap of the pipe is refused" with scenarios {
+  third_lap = loud_shot(near_um, 0, quiet_amplitude, around_um: 16_128)
+  expect run_on(thin_pipe(), thin_laps([near_um, middle_um, far_um]) + [third_lap]) == refusal(
+    "-: shot 6: its position is two or more laps around the pipe: check circumference_mm"
+  )
+}
+
+test "a misspelled setting is refused" with scenarios {
+  misspelled = thin_pipe().replace(`"wall_mm"`, `"wedge_delay": 1, "wall_mm"`)
+  expect run_on(misspelled, quiet_laps())
+    == refusal("setup: line 1: wedge_delay isn't allowed here. Did you mean wedge_delay_us?")
 }

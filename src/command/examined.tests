@@ -1,5 +1,5 @@
 // When the command counts a stretch as examined, and what it says was never reached.
-import server/scenarios
+import server/scenarios { CommandResult }
 import ../fixtures { Pulse, small_pipe }
 import ../main { expect_ending, run_on }
 import ../scan { Facing }
@@ -25,6 +25,46 @@ fn silenced(shots: [Pulse]) -> List<Pulse> {
 test "a scan with no shots isn't clear" with scenarios {
   result = run_on(small_pipe(), [])
   expect result.exit_code == 1 and result.stdout.ends_with("20 mm not examined.\n")
+}
+
+test "a scan with no shots gets a whole report, with every check point never reached"
+    with scenarios {
+  expected = """
+    Shots: 0
+    Samples: 0
+    Above 50.0% of the reference: 0
+
+    Cross-section (mm), from offset -16 to 16
+    outer ------------------------------------------------------------------------
+      0.5                      ..............................
+      1.4                       ............................
+      2.3                        ..........................
+      3.2                         ........................
+      4.2                          ......................
+      5.1                           ....................
+      6.0                            ..................
+      6.9                             ................
+      7.8                              ..............
+      8.8                               ............
+      9.7                                ..........
+     10.6                                 ........
+     11.5                                  ......
+    inner ------------------------------------------------------------------------
+    1-9 or # likely flaw   o weld shape   ~ probe noise   . weld   ^ cap   v root
+
+    No findings.
+
+    Around the pipe (mm)
+    from  to  status
+       0   8  NOT EXAMINED
+
+    Never reached from either side: the left face at 2.0, 6.0, 10.0 mm deep.
+    Never reached from either side: the right face at 2.0, 6.0, 10.0 mm deep.
+    Never reached from either side: the root.
+    NOT CLEAR: 0 mm suspect, 0 mm with poor contact, 8 mm not examined.
+
+    """
+  expect run_on(thin_pipe(), []) == CommandResult { exit_code: 1, stdout: expected }
 }
 
 test "a gap between two shots' strips isn't clear" with scenarios {

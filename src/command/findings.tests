@@ -1,11 +1,11 @@
 // Which echoes the command reports, of what kind, and how its report shows them.
 import server/scenarios { CommandResult, run_command, write_file }
-import ../fixtures { example_shot, scan_file, small_pipe }
+import ../fixtures { Pulse, example_shot, scan_file, small_pipe }
 import ../main { expect_report, run_on, with_tool }
 import ../scan { Shot }
 import ./pipes {
-  first_strip_um, flawed_shots, loud_amplitude, middle_um, quiet_amplitude, quiet_laps, quiet_shots,
-  second_strip_um, thin_pipe, thin_shot,
+  far_um, first_strip_um, flawed_shots, loud_amplitude, loud_shot, middle_um, near_um,
+  quiet_amplitude, quiet_laps, quiet_shots, second_strip_um, thin_laps, thin_pipe, thin_shot,
 }
 
 test "a sound weld is clear" with scenarios {
@@ -152,4 +152,130 @@ test "of two echoes at the same path, only the one that's a unit over the level 
        4   8  SUSPECT
     NOT CLEAR: 5 mm suspect, 0 mm with poor contact, 0 mm not examined.
     """)
+}
+
+// The last shot is on a second lap.
+test "a finding can run across the datum" with scenarios {
+  shots = [
+    loud_shot(near_um, 28, 24_672, around_um: 20_480),
+    loud_shot(near_um, 28, loud_amplitude, around_um: 23_040),
+    loud_shot(near_um, 28, 28_784, around_um: 25_600),
+  ]
+  expect_report(thin_pipe(circumference_mm: 24), shots, 1, """
+    Shots: 3
+    Samples: 192
+    Above 50.0% of the reference: 3
+     10.6                                 ........    1
+    1  likely flaw  heat-affected zone  20.5 to 1.6  10.5 to 10.5  3.6 to 3.6  78.4%        3
+       0   4  SUSPECT
+       4  18  NOT EXAMINED
+      18  24  SUSPECT
+    Never reached from either side: the right face at 2.0, 6.0 mm deep.
+    NOT CLEAR: 10 mm suspect, 0 mm with poor contact, 14 mm not examined.
+    """)
+}
+
+test "echoes that are too far off to draw are counted, and are still a finding" with scenarios {
+  var far_off = loud_shot(far_um, 10, loud_amplitude)
+  far_off.1[11] = 24_672
+  shots = thin_laps([near_um, middle_um, far_um]) + [far_off, loud_shot(near_um, 9, 28_784)]
+  expect_report(thin_pipe(), shots, 1, """
+    Shots: 8
+    Samples: 512
+    Above 50.0% of the reference: 3
+      3.2                         ........................            1
+    Too far from the weld to draw: 2 samples.
+    1  likely flaw  parent metal  2.1 to 2.1  3.4 to 3.4  10.7 to 10.7  72.0%        1
+    2  likely flaw  parent metal  2.1 to 2.1  3.8 to 4.1  23.8 to 24.2  78.4%        2
+       0   5  SUSPECT
+       5   8  clear
+    NOT CLEAR: 5 mm suspect, 0 mm with poor contact, 0 mm not examined.
+    """)
+}
+
+// Each shot has an echo before its bounce, and a slightly louder one after.
+test "a tenth flaw is drawn as #" with scenarios {
+  var shots = List<Pulse>()
+  for i, around_um in [first_strip_um, 8192, 14_336, 20_480, 26_624] {
+    var shot = loud_shot(near_um, 9 + 3 * i, u16(20_560 + 1285 * i), around_um)
+    shot.1[48 + 2 * i] = u16(21_074 + 1285 * i)
+    shots.push(shot)
+  }
+
+  expect_report(thin_pipe(circumference_mm: 32), shots, 1, """
+    Shots: 5
+    Samples: 320
+    Above 50.0% of the reference: 10
+      3.2                     9   ........................            1
+      4.2                       75 ......................          3
+      5.1                          4....................
+      6.0                            2.................          6
+      6.9                             ................        8
+      7.8                              ..............      #
+     #  kind         zone at peak              around       depth        offset   peak  samples
+     1  likely flaw  parent metal          2.1 to 2.1  3.4 to 3.4  10.7 to 10.7  51.4%        1
+     2  likely flaw  fusion face           2.1 to 2.1  6.0 to 6.0  -3.9 to -3.9  52.7%        1
+     3  likely flaw  parent metal          8.2 to 8.2  4.5 to 4.5    9.6 to 9.6  54.6%        1
+     4  likely flaw  fusion face           8.2 to 8.2  5.2 to 5.2  -4.7 to -4.7  55.9%        1
+     5  likely flaw  fusion face         14.3 to 14.3  4.5 to 4.5  -5.4 to -5.4  59.1%        1
+     6  likely flaw  parent metal        14.3 to 14.3  5.6 to 5.6    8.5 to 8.5  57.8%        1
+     7  likely flaw  heat-affected zone  20.5 to 20.5  3.7 to 3.7  -6.2 to -6.2  62.3%        1
+     8  likely flaw  parent metal        20.5 to 20.5  6.8 to 6.8    7.3 to 7.3  61.0%        1
+     9  likely flaw  heat-affected zone  26.6 to 26.6  3.0 to 3.0  -6.9 to -6.9  65.5%        1
+    10  likely flaw  parent metal        26.6 to 26.6  7.9 to 7.9    6.2 to 6.2  64.3%        1
+       0   5  SUSPECT
+       5   6  NOT EXAMINED
+       6  11  SUSPECT
+      11  12  NOT EXAMINED
+      12  17  SUSPECT
+      17  18  NOT EXAMINED
+      18  23  SUSPECT
+      23  24  NOT EXAMINED
+      24  29  SUSPECT
+      29  32  NOT EXAMINED
+    Never reached from either side: the right face at 2.0, 6.0 mm deep.
+    NOT CLEAR: 25 mm suspect, 0 mm with poor contact, 7 mm not examined.
+    """)
+}
+
+test "a root that's ground flush excuses no echo, though it's still drawn" with scenarios {
+  root = `"root": {"left_mm": -4, "right_mm": 4, "height_mm": 0}`
+  flush = thin_pipe().replace(`"wall_mm"`, root + `, "wall_mm"`)
+  shots = thin_laps([near_um, middle_um, far_um]) + [loud_shot(9792, 34, 24_672)]
+  expected = """
+    Shots: 7
+    Samples: 448
+    Above 50.0% of the reference: 1
+
+    Cross-section (mm), from offset -16 to 16
+    outer ------------------------------------------------------------------------
+      0.5                      ..............................
+      1.4                       ............................
+      2.3                        ..........................
+      3.2                         ........................
+      4.2                          ......................
+      5.1                           ....................
+      6.0                            ..................
+      6.9                             ................
+      7.8                              ..............
+      8.8                               ............
+      9.7                                ..........
+     10.6                                 ........
+     11.5                              1   ......
+    inner ---------------------------vvvvvvvvvvvvvvvvvv---------------------------
+    1-9 or # likely flaw   o weld shape   ~ probe noise   . weld   ^ cap   v root
+
+    Findings (mm)
+    #  kind         zone at peak            around         depth        offset   peak  samples
+    1  likely flaw  heat-affected zone  2.1 to 2.1  11.2 to 11.2  -3.0 to -3.0  61.7%        1
+
+    Around the pipe (mm)
+    from  to  status
+       0   5  SUSPECT
+       5   8  clear
+
+    NOT CLEAR: 5 mm suspect, 0 mm with poor contact, 0 mm not examined.
+
+    """
+  expect run_on(flush, shots) == CommandResult { exit_code: 1, stdout: expected }
 }

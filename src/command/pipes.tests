@@ -39,10 +39,15 @@ pub fn flawed_shots() -> List<Pulse> {
   shots
 }
 
-// A 12 mm wall, 8 mm around, with check points at depths of 2, 6 and 10 mm.
-pub fn thin_pipe(one_side_is_enough: Bool = true, last_path_mm: Int = 40) -> Text {
+// A 12 mm wall, with check points at depths of 2, 6 and 10 mm.
+pub fn thin_pipe(
+  one_side_is_enough: Bool = true,
+  last_path_mm: Int = 40,
+  circumference_mm: Int = 8,
+) -> Text {
   """
-    \{"wall_mm": 12, "circumference_mm": 8, "beam_angle_deg": 45, "beam_width_mm": 4,
+    \{"wall_mm": 12, "circumference_mm": {circumference_mm},
+     "beam_angle_deg": 45, "beam_width_mm": 4,
      "outline": [\{"depth_mm": 0, "left_mm": -7, "right_mm": 7},
                  \{"depth_mm": 12, "left_mm": -1, "right_mm": 1}],
      "reference_curve": [\{"path_mm": 10, "amplitude": 40000},

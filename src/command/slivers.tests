@@ -8,10 +8,10 @@ import ./pipes {
   second_strip_um, thin_laps, thin_pipe,
 }
 
-// The thin pipe, but 48 mm around.
-fn patchy_pipe(join_under_mm: Int?) -> Text {
-  setting = join_under_mm.map(mm => `, "join_under_mm": ` + "{mm}") else ""
-  thin_pipe().replace(`"circumference_mm": 8`, `"circumference_mm": 48` + setting)
+// The thin pipe, with room for several stretches.
+fn patchy_pipe(join_under_mm: Int?, circumference_mm: Int = 48) -> Text {
+  setting = join_under_mm.map(mm => `"join_under_mm": ` + "{mm}, ") else ""
+  thin_pipe(circumference_mm: circumference_mm).replace(`"wall_mm"`, setting + `"wall_mm"`)
 }
 
 fn patchy_laps() -> List<Pulse> {
@@ -139,7 +139,7 @@ test "joining doesn't pass a weld that has a little that wasn't examined" with s
 
 // The three in the middle would make 18 mm, which is a sliver too.
 test "a warning between clear stretches stays, even if all three would be joined" with scenarios {
-  setup_json = patchy_pipe(20).replace(`"circumference_mm": 48`, `"circumference_mm": 40`)
+  setup_json = patchy_pipe(20, circumference_mm: 40)
   shots = [first_strip_um, second_strip_um, 10_000, 13_856, 17_664].flat_map(around_um => {
     [near_um, middle_um, far_um].map(probe_um => loud_shot(probe_um, 0, quiet_amplitude, around_um))
   })
