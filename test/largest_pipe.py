@@ -3,9 +3,10 @@
 point gets a lap of its own, and the last two points' laps each leave out one strip."""
 import json
 import os
-import struct
 import subprocess
 from pathlib import Path
+
+import scan_file
 
 WALL, WIDTH, CIRCUMFERENCE, FACE = 1000, 50, 1_000_000, 20
 SKIPPED = {(31, 700_000), (32, 800_000)}
@@ -31,14 +32,13 @@ aims = [
 shots = []
 for point, (sign, off_center, down) in enumerate(aims + [(1, 0, WALL)]):
     probe_um, start_ns = round(1000 * sign * (off_center + down)), round(1000 * down * 2**0.5)
-    facing = b"L" if sign > 0 else b"R"
+    aim = dict(probe_um=probe_um, sign=-sign, start_ns=start_ns, interval_ps=1)
     for start in range(0, CIRCUMFERENCE, WIDTH):
         if (point, start) not in SKIPPED:
             around_um = 1000 * (start + WIDTH // 2)
-            header = struct.pack("<IiIIHBc", around_um, probe_um, start_ns, 1, 1, 90, facing)
-            shots.append(header + struct.pack("<H", 1))
+            shots.append(scan_file.shot(scan_file.samples([1]), around_um=around_um, **aim))
 
-scan = b"WELDSCN1" + struct.pack("<I", len(shots)) + b"".join(shots)
+scan = scan_file.scan(shots)
 run = subprocess.run([os.environ["PROGRAM"], "setup.json", "-"], input=scan, stdout=subprocess.PIPE)
 assert run.returncode == 1, run.returncode
 assert run.stdout.decode().endswith("""

@@ -3,9 +3,10 @@
 millimeter and the highest join_under_mm. The first slivers all join, and the rest never can."""
 import json
 import os
-import struct
 import subprocess
 from pathlib import Path
+
+import scan_file
 
 CIRCUMFERENCE, JOINED = 1_000_000, 100_003
 POOR, UNSEEN, SUSPECT = "POOR CONTACT", "NOT EXAMINED", "SUSPECT"
@@ -26,14 +27,15 @@ Path("setup.json").write_text(json.dumps(setup))
 statuses = [(POOR, UNSEEN)[mm % 2] for mm in range(JOINED)]
 statuses += [(SUSPECT, UNSEEN, POOR)[mm % 3] for mm in range(CIRCUMFERENCE - JOINED)]
 
+aim = dict(probe_um=1000, sign=-1, start_ns=900, interval_ps=1)
 shots = []
 for mm, status in enumerate(statuses):
     if status != UNSEEN:
         contact, amplitude = (20, 1) if status == POOR else (90, 9000)
-        header = struct.pack("<IiIIHBc", 1000 * mm + 500, 1000, 900, 1, 1, contact, b"L")
-        shots.append(header + struct.pack("<H", amplitude))
+        samples = scan_file.samples([amplitude])
+        shots.append(scan_file.shot(samples, around_um=1000 * mm + 500, contact=contact, **aim))
 
-scan = b"WELDSCN1" + struct.pack("<I", len(shots)) + b"".join(shots)
+scan = scan_file.scan(shots)
 run = subprocess.run([os.environ["PROGRAM"], "setup.json", "-"], input=scan, stdout=subprocess.PIPE)
 assert run.returncode == 1, run.returncode
 

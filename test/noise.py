@@ -6,10 +6,11 @@ import json
 import math
 import os
 import random
-import struct
 import subprocess
 from collections import Counter
 from pathlib import Path
+
+import scan_file
 
 SETUP = Path(__file__).parent.parent / "examples" / "setup.json"
 setup = json.loads(SETUP.read_text())
@@ -30,15 +31,14 @@ rng = random.Random(7)
 timings = [(0, 76_295, 65_535)]
 timings += [(rng.randrange(9000), rng.randrange(1, 90_000), rng.randrange(2000)) for _ in range(950)]
 
-scan = bytearray(b"WELDSCN1" + struct.pack("<I", len(timings)))
+scan = bytearray(scan_file.file_header(len(timings)))
 expected, borderline, poor_places = {}, set(), []
 for shot, (start_ns, interval_ps, count) in enumerate(timings):
     around, probe = rng.randrange(2_000_000), rng.randrange(-80_000, 80_000)
     contact, sign = rng.randrange(55, 101), rng.choice((-1, 1))
     amplitudes = [int(rng.expovariate(1 / 2000)) for _ in range(count)]
-    facing = b"R" if sign > 0 else b"L"
-    scan += struct.pack("<IiIIHBc", around, probe, start_ns, interval_ps, count, contact, facing)
-    scan += struct.pack(f"<{count}H", *amplitudes)
+    aim = dict(probe_um=probe, sign=sign, start_ns=start_ns, interval_ps=interval_ps)
+    scan += scan_file.shot(scan_file.samples(amplitudes), around_um=around, contact=contact, **aim)
     if contact < setup["min_contact_percent"]:
         poor_places.append(around // 1000 % 1000)
 

@@ -5,9 +5,10 @@ import json
 import math
 import os
 import random
-import struct
 import subprocess
 from pathlib import Path
+
+import scan_file
 
 SHOTS, SAMPLES, LIMIT_S = 120_000, 1400, 20
 
@@ -23,12 +24,13 @@ def report(jitter):
     def vary(value):
         return value + rng.randint(-jitter, jitter)
 
-    traces = [struct.pack(f"<{SAMPLES}H", *map(vary, echo)) for _ in range(500)]
+    traces = [scan_file.samples([vary(it) for it in echo]) for _ in range(500)]
     with open("scan", "wb") as scan:
-        scan.write(b"WELDSCN1" + struct.pack("<I", SHOTS))
+        scan.write(scan_file.file_header(SHOTS))
         for _ in range(SHOTS):
-            header = (vary(5000), vary(-35_000), 5000, 50_000, SAMPLES, 90, b"R")
-            scan.write(struct.pack("<IiIIHBc", *header) + rng.choice(traces))
+            place = dict(around_um=vary(5000), probe_um=vary(-35_000), sign=1)
+            samples = rng.choice(traces)
+            scan.write(scan_file.shot(samples, start_ns=5000, interval_ps=50_000, **place))
 
     command = [os.environ["PROGRAM"], "setup.json", "scan"]
     run = subprocess.run(command, stdout=subprocess.PIPE, text=True, timeout=LIMIT_S)

@@ -74,12 +74,10 @@ expect_exit 2 "$PROGRAM" "$examples/setup.json" - --svg damaged < damaged
 expect_text err "can't be one of the inputs"
 
 # The example's first lap from each side is at a standoff of 20 mm, where it misses every flaw.
-python3 - > one_standoff <<'END'
-import struct, sys
-shots, size = open("scan", "rb").read()[12:], 20 + 2 * 1400
-kept = [shots[at : at + size] for at in range(0, len(shots), size)]
-kept = [shot for shot in kept if abs(struct.unpack_from("<i", shot, 4)[0]) == 20_000]
-sys.stdout.buffer.write(b"WELDSCN1" + struct.pack("<I", len(kept)) + b"".join(kept))
+PYTHONPATH=$examples python3 -B - > one_standoff <<'END'
+import make_scan
+make_scan.STANDOFFS = [20]
+make_scan.main()
 END
 expect_exit 1 "$PROGRAM" "$examples/setup.json" one_standoff
 expect_text out 'No findings.'

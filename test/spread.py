@@ -6,9 +6,10 @@ import json
 import math
 import os
 import random
-import struct
 import subprocess
 from pathlib import Path
+
+import scan_file
 
 example = json.loads((Path(__file__).parent.parent / "examples" / "setup.json").read_text())
 setup = {**example, "circumference_mm": 60, "reporting_level_percent": 20}
@@ -29,11 +30,11 @@ for _ in range(2000):
 
 
 def scan_of(order):
-    scan = bytearray(b"WELDSCN1" + struct.pack("<I", len(order)))
+    scan = bytearray(scan_file.file_header(len(order)))
     for around, probe, contact, sign, amplitudes in (shots[shot] for shot in order):
-        facing = b"R" if sign > 0 else b"L"
-        scan += struct.pack("<IiIIHBc", around, probe, 5000, 25_000, SAMPLES, contact, facing)
-        scan += struct.pack(f"<{SAMPLES}H", *amplitudes)
+        aim = dict(probe_um=probe, sign=sign, start_ns=5000, interval_ps=25_000)
+        samples = scan_file.samples(amplitudes)
+        scan += scan_file.shot(samples, around_um=around, contact=contact, **aim)
     return scan
 
 
