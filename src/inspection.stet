@@ -1,5 +1,7 @@
 // Puts together the batches of a scan. Unless the hits are to be listed, or the beam's spread is
 // wanted, it keeps none of them, so a scan can be far larger than memory.
+part rules/results, rules/harms
+
 import parallel
 import ./batch { Batch, Job }
 import ./beads { Beads, HeldShot, strength_in, traces_of }
@@ -56,6 +58,8 @@ pub data Results {
   // The stretches as they were before any slivers were joined.
   unjoined: ProofOnly<List<Stretch>> = proof_only([]),
 }
+
+pub fn Results.is_clear(self) -> Bool { @stretches.all(stretch => stretch.status is :clear) }
 
 pub spec fn Inspection.echoes(self) -> [Echo] { @tally.echoes() }
 
@@ -240,239 +244,4 @@ proof fn keeps_the_rules(results: Results, job: Job, informed: Job, tallied: Ins
   require results.traces == tallied.traces, echoes_of(results.members) == tallied.echoes()
 
   claim results.keep_the_rules(job)
-}
-
-// NOTES.md's rules, as far as they're proved.
-pub spec fn Results.keep_the_rules(self, job: Job) -> Bool {
-  @explain_all_spread(job) and @keep_the_other_rules(job)
-}
-
-spec fn Results.keep_the_other_rules(self, job: Job) -> Bool {
-  @have_each_loud_sample_once(job)
-    and @are_in_wall(job.setup)
-    and @never_clear_poor_contact(job.setup)
-    and @never_clear_a_flaw(job.setup)
-    and @clear_just_what_is_sound(job)
-    and @go_right_around(job.setup)
-    and @join_only_slivers(job.setup)
-    and @reached.follows_from(job.setup, @visits)
-}
-
-// Each sample that's above the level is in exactly one finding, which is of its kind, covers it and
-// counts it. A finding has no others. The logs have the same samples, under the same findings.
-spec fn Results.have_each_loud_sample_once(self, job: Job) -> Bool {
-  job.finds(@traces, echoes_of(@members), 0)
-    and accounts_for(@findings, @members)
-    and (not job.plan.lists_hits or logged(@logs) == @members)
-    and every log in @logs { log.first_cluster == 0 }
-}
-
-spec fn Results.explain_all_spread(self, job: Job) -> Bool {
-  if job.setup.spread_deg() is none {
-    every it in @members { it.echo.kind is not :spread }
-  } else {
-    job.explains_spread(@traces, echoes_of(@members))
-  }
-}
-
-spec fn Results.are_in_wall(self, setup: Setup) -> Bool {
-  every it in @findings {
-    0 <= it.depth.from <= it.peak.depth_um <= it.depth.to <= setup.wall_mm.units
-  }
-}
-
-spec fn Results.never_clear_poor_contact(self, setup: Setup) -> Bool {
-  every trace in @traces {
-    if trace.shot.contact_percent < setup.min_contact_percent {
-      @warn_at(setup, trace.shot.around_um)
-    }
-  }
-}
-
-spec fn Results.never_clear_a_flaw(self, setup: Setup) -> Bool {
-  every it in @members {
-    if @findings.get(it.owner) is some(finding) and finding.peak.kind is :flaw {
-      @warn_at(setup, it.echo.around_um)
-    }
-  }
-}
-
-// A millimeter is only clear if no shot warns against it, and each check point was reached from
-// both sides, or from one if the setup allows that. Until slivers are joined, each such one is.
-spec fn Results.clear_just_what_is_sound(self, job: Job) -> Bool {
-  job.records(@traces, echoes_of(@members), @visits, 0)
-    and every mm in 0..job.setup.circumference_mm {
-      is_cleared(@unjoined, mm) == is_sound(job.setup, @visits, mm)
-        and if is_cleared(@stretches, mm) { is_sound(job.setup, @visits, mm) }
-    }
-}
-
-spec fn Results.go_right_around(self, setup: Setup) -> Bool {
-  coverage.go_right_around(@stretches, setup.circumference_mm)
-}
-
-spec fn Results.join_only_slivers(self, setup: Setup) -> Bool {
-  coverage.go_right_around(@unjoined, setup.circumference_mm)
-    and coverage.differ_from_the_next(@unjoined)
-    and if setup.sliver_limit_mm() is some(limit_mm) {
-      slivers.changes_only_slivers(@unjoined, @stretches, limit_mm)
-    } else {
-      @stretches == @unjoined
-    }
-}
-
-// No part of the strip of a shot at this position is in a clear stretch.
-spec fn Results.warn_at(self, setup: Setup, around_um: Int) -> Bool {
-  every mm in strip_start(setup, around_um)..strip_end(setup, around_um) {
-    not is_cleared(@stretches, mm.floor_mod(setup.circumference_mm))
-  }
-}
-
-spec fn is_cleared(stretches: [Stretch], mm: Int) -> Bool {
-  any stretch in stretches {
-    stretch.from_mm <= mm < stretch.to_mm and stretch.status is :clear
-  }
-}
-
-pub fn Results.is_clear(self) -> Bool { @stretches.all(stretch => stretch.status is :clear) }
-
-// This is about the harm, so it doesn't use the rules for strips. A weld is never passed if a
-// finding is a likely flaw, if any shot had poor contact, or if it wasn't scanned from both sides.
-pub proof fn passes_no_doubtful_weld(results: Results, job: Job) {
-  require results.keep_the_rules(job), results.is_clear()
-
-  claim every finding in results.findings { finding.peak.kind is not :flaw }
-  claim every trace in results.traces {
-    trace.shot.contact_percent >= job.setup.min_contact_percent
-  }
-
-  claim results.traces.size > 0
-  claim job.setup.one_side_is_enough or every facing: Facing {
-    any trace in results.traces { trace.shot.facing == facing }
-  }
-
-  setup = job.setup
-  prove every around_um: Int { not results.warn_at(setup, around_um) } by {
-    first = strip_start(setup, around_um)
-    prove first < strip_end(setup, around_um)
-      and is_cleared(results.stretches, first.floor_mod(setup.circumference_mm))
-  }
-}
-
-// This is about the harm too. Every place in a clear stretch was passed over by some shot's beam.
-// Unless one side is enough, the probe was there on each side of the weld.
-pub proof fn clears_no_skipped_place(results: Results, job: Job, around_um: Int) {
-  require results.keep_the_rules(job), 0 <= around_um < job.setup.lap_um()
-  require is_cleared(results.stretches, around_um / 1000)
-
-  claim any trace in results.traces {
-    coverage.is_in_beam(job.setup, around_um, trace.shot.around_um)
-  }
-
-  claim job.setup.one_side_is_enough or every facing: Facing {
-    any trace in results.traces {
-      coverage.is_in_beam(job.setup, around_um, trace.shot.around_um)
-        and if facing is :left { trace.shot.probe_um > 0 } else { trace.shot.probe_um < 0 }
-    }
-  }
-
-  clears_no_unswept_place(results, job, around_um, 0)
-}
-
-// So is this. At every place in a clear stretch, each check point was reached from each side, or
-// from one if that's enough.
-pub proof fn clears_no_unswept_place(results: Results, job: Job, around_um: Int, point: Int) {
-  require results.keep_the_rules(job), 0 <= around_um < job.setup.lap_um()
-  require is_cleared(results.stretches, around_um / 1000),
-    0 <= point < check_points.count(job.setup)
-
-  claim any trace in results.traces { is_heard_by(job, trace, around_um, point) }
-  claim job.setup.one_side_is_enough or every sign in [-1, 1] {
-    any trace in results.traces {
-      is_heard_by(job, trace, around_um, point) and sign * trace.shot.probe_um > 0
-    }
-  }
-
-  (setup, mm, um) = (job.setup, around_um / 1000, around_um % 1000)
-  prove coverage.is_examined_at(setup, results.visits, point, mm, um)
-  prove every i, visit in results.visits {
-    every facing: Facing {
-      if visit.sets(setup, :seen(facing, point, um), mm) {
-        is_heard_by(job, results.traces[i], around_um, point)
-          and facing.sign * results.traces[i].shot.probe_um < 0
-      }
-    }
-  } by {
-    coverage.sees_only_its_strip(setup, visit, facing, point, mm, um)
-  }
-}
-
-// The root is where a weld most often fails, so whatever the other check points are, that goes for
-// one there.
-pub proof fn clears_no_unswept_root(results: Results, job: Job, around_um: Int) {
-  require results.keep_the_rules(job), 0 <= around_um < job.setup.lap_um()
-  require is_cleared(results.stretches, around_um / 1000)
-
-  spec root = job.locator.targets.points.size - 1
-  claim job.locator.targets.points[root].is_at_root(job.setup)
-  claim any trace in results.traces { is_heard_by(job, trace, around_um, root) }
-  claim job.setup.one_side_is_enough or every sign in [-1, 1] {
-    any trace in results.traces {
-      is_heard_by(job, trace, around_um, root) and sign * trace.shot.probe_um > 0
-    }
-  }
-
-  clears_no_unswept_place(results, job, around_um, root)
-}
-
-// The shot would have heard a flaw at this check point, this far around the pipe.
-spec fn is_heard_by(job: Job, trace: Trace, around_um: Int, point: Int) -> Bool {
-  coverage.is_in_beam(job.setup, around_um, trace.shot.around_um)
-    and trace.shot.contact_percent >= job.setup.min_contact_percent
-    and not trace.is_silent()
-    and job.locator.has_sample_near(batch.aim_of(trace.shot), point)
-}
-
-// This is about the harm as well, so it doesn't use the rule for spread. An echo is only put down
-// to spread if it's under the reference, and one that's listed as weld shape was louder, right
-// there.
-pub proof fn excuses_only_weaker_echoes(results: Results, job: Job, echo: Echo) {
-  require results.keep_the_rules(job), echoes_of(results.members).has(echo), echo.kind is :spread
-
-  claim results.strength_of(job, echo) < 100.0
-  claim any bead in echoes_of(results.members) { results.is_louder_bead(job, bead, echo) }
-
-  (setup, locator, echoes) = (job.setup, job.locator, echoes_of(results.members))
-  trace = results.traces[echo.shot]
-  ray = beads.ray_in(locator, trace, u16(echo.sample))
-  prove every i, source in results.traces {
-    every sample: u16 {
-      if beads.explains(setup, locator, source, sample, trace.shot, ray) {
-        results.strength_of(job, echo) < 100.0
-          and any bead in echoes { results.is_louder_bead(job, bead, echo) }
-      }
-    }
-  } by {
-    prove echoes.count(it => it.is_from(i, sample)) == 1
-    prove every bead in echoes {
-      if bead.is_from(i, sample) { results.is_louder_bead(job, bead, echo) }
-    }
-  }
-}
-
-spec fn Results.is_louder_bead(self, job: Job, bead: Echo, echo: Echo) -> Bool {
-  bead.kind is :shape
-    and @strength_of(job, bead) > @strength_of(job, echo)
-    and coverage.is_in_beam(job.setup, bead.around_um, echo.around_um)
-    and @traces.get(bead.shot) is some(a)
-    and @traces.get(echo.shot) is some(b)
-    and a.shot.facing == b.shot.facing
-    and min(a.shot.contact_percent, b.shot.contact_percent) >= job.setup.min_contact_percent
-}
-
-// This goes by the amplitude that the scan has.
-spec fn Results.strength_of(self, job: Job, echo: Echo) -> F32 {
-  trace = @traces.get(echo.shot) else return 0.0
-  sample = u16.of(echo.sample) else return 0.0
-  strength_in(job.locator, trace, sample)
 }
