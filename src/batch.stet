@@ -25,7 +25,6 @@ pub type Job {
   pub readonly scan: ProofOnly<List<Trace>> = proof_only([]),
 }
   claim @locator.is_of(@setup)
-  claim @locator.level.is_of(@setup)
   claim if @beads is some(it) { it.are_of(@setup, @locator, @scan) }
 
 pub fn Job.new(setup: Setup, plan: Plan) -> Job {
@@ -68,10 +67,6 @@ pub spec fn Job.holds(self, traces: [Trace], held: [HeldShot]) -> Bool {
 
 pub fn Job.into_beads(take self) -> Beads? { take @beads }
 
-pub spec fn Job.is_loud(self, trace: Trace, sample: Int) -> Bool {
-  screen.is_loud(@locator.level, trace.shot, trace.amplitudes, sample)
-}
-
 // There's an echo for each sample that's above the level, and no other, and only one by a bead or
 // from the probe's wedge isn't a likely flaw. Shots count from `first`.
 pub spec fn Job.finds(self, traces: [Trace], echoes: [Echo], first: Int) -> Bool {
@@ -83,7 +78,8 @@ pub spec fn Job.finds(self, traces: [Trace], echoes: [Echo], first: Int) -> Bool
   })
     and every i, trace in traces {
       every sample: Int {
-        echoes.count(echo => echo.is_from(first + i, sample)) == Int(@is_loud(trace, sample))
+        echoes.count(echo => echo.is_from(first + i, sample))
+          == Int(@locator.is_loud(trace, sample))
       }
     }
 }

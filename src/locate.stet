@@ -3,7 +3,7 @@ import masks
 import ./beam { Beam, Probe, lanes }
 import ./level { Level }
 import ./reach { PointSet, Targets }
-import ./scan { Shot }
+import ./scan { Shot, Trace }
 import ./screen { Picks }
 import ./setup { Setup }
 import ./strength { Calibration }
@@ -148,6 +148,7 @@ pub type Locator {
 pub spec fn Locator.is_of(self, setup: Setup) -> Bool {
   @probe.wall_um == setup.wall_mm.units
     and @probe.delay_ps == 1000 * setup.wedge_delay_us.units
+    and @level.is_of(setup)
     and @leftward.is_of(setup)
     and @rightward.is_of(setup)
     and @targets.is_of(setup)
@@ -159,6 +160,10 @@ spec fn Locator.may_excuse(self, depth_um: Int) -> Bool {
     depth_um == beam.depth_of(phase, @probe.wall_um)
       and (@leftward.may_excuse(phase) or @rightward.may_excuse(phase))
   }
+}
+
+pub spec fn Locator.is_loud(self, trace: Trace, sample: Int) -> Bool {
+  screen.is_loud(@level, trace.shot, trace.amplitudes, sample)
 }
 
 // Any sample of the shot that has this number, and is above the level, is listed as weld shape.
@@ -180,8 +185,6 @@ pub spec fn Locator.strength_of(self, shot: Shot, sample: u16, amplitude: u16) -
 
 pub fn Locator.new(setup: Setup) -> Locator {
   claim result.is_of(setup)
-  claim result.probe.wall_um == setup.wall_mm.units
-  claim result.level.is_of(setup)
 
   Locator {
     probe: Probe(setup),

@@ -13,7 +13,7 @@ proof fn finds_the_picks(job: Job, trace: Trace, picks: Picks, hits: Hits) {
   }
 
   require every sample: u16 {
-    picks.samples[..picks.count].has(sample) == job.is_loud(trace, sample)
+    picks.samples[..picks.count].has(sample) == job.locator.is_loud(trace, sample)
   }
 
   claim job.finds([trace], hits.echoes(), hits.shot)
@@ -22,7 +22,7 @@ proof fn finds_the_picks(job: Job, trace: Trace, picks: Picks, hits: Hits) {
   prove echoes.size == picks.count
     and every i in 0..picks.count { echoes[i].is_from(hits.shot, picks.samples[i]) }
   prove every sample: Int {
-    echoes.count(echo => echo.is_from(hits.shot, sample)) == Int(job.is_loud(trace, sample))
+    echoes.count(echo => echo.is_from(hits.shot, sample)) == Int(job.locator.is_loud(trace, sample))
   } by {
     counts_once(echoes, hits.shot, sample)
     if 0 <= sample <= u16.max_value() {

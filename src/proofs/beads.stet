@@ -7,15 +7,11 @@ pub spec fn are_picks_of(locator: Locator, trace: Trace, picks: Picks) -> Bool {
   picks.count <= min(trace.shot.sample_count, picks.amplitudes.size)
     and picks.is_in_order()
     and (every sample: u16 {
-      picks.samples[..picks.count].has(sample) == is_loud(locator, trace, sample)
+      picks.samples[..picks.count].has(sample) == locator.is_loud(trace, sample)
     })
     and every i in 0..picks.count {
       picks.amplitudes[i] == screen.amplitude_at(trace.amplitudes, picks.samples[i])
     }
-}
-
-spec fn is_loud(locator: Locator, trace: Trace, sample: Int) -> Bool {
-  screen.is_loud(locator.level, trace.shot, trace.amplitudes, sample)
 }
 
 pub spec fn HeldShot.is_of(self, locator: Locator) -> Bool {
@@ -42,7 +38,7 @@ spec fn is_source(
   facing: Facing,
   sample: u16,
 ) -> Bool {
-  is_loud(locator, trace, sample)
+  locator.is_loud(trace, sample)
     and locator.is_shape(trace.shot, sample)
     and trace.shot.contact_percent >= setup.min_contact_percent
     and trace.shot.facing == facing
