@@ -1,5 +1,5 @@
 // The bead samples of a whole scan, and the likely flaws that they explain as beam spread.
-part proofs/beads
+part rules/spread, proofs/beads
 
 import parallel
 import ./bead_index { BeadIndex, BeadSample }

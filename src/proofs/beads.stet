@@ -18,32 +18,6 @@ pub spec fn HeldShot.is_of(self, locator: Locator) -> Bool {
   @shot == @trace.shot and are_picks_of(locator, @trace, @picks)
 }
 
-pub spec fn strength_in(locator: Locator, trace: Trace, sample: u16) -> F32 {
-  locator.strength_of(trace.shot, sample, screen.amplitude_at(trace.amplitudes, sample))
-}
-
-spec fn ray_with(locator: Locator, shot: Shot, sample: u16, strength: F32) -> Ray {
-  Ray(shot, locator.probe.path_um(shot.start_ps, shot.interval_ps, sample), strength)
-}
-
-pub spec fn ray_in(locator: Locator, trace: Trace, sample: u16) -> Ray {
-  ray_with(locator, trace.shot, sample, strength_in(locator, trace, sample))
-}
-
-// It's listed as weld shape, and its shot had good contact and faces this way.
-spec fn is_source(
-  setup: Setup,
-  locator: Locator,
-  trace: Trace,
-  facing: Facing,
-  sample: u16,
-) -> Bool {
-  locator.is_loud(trace, sample)
-    and locator.is_shape(trace.shot, sample)
-    and trace.shot.contact_percent >= setup.min_contact_percent
-    and trace.shot.facing == facing
-}
-
 spec fn was_heard(
   setup: Setup,
   locator: Locator,
@@ -54,12 +28,6 @@ spec fn was_heard(
   traces.get(bead.shot) is some(trace)
     and is_source(setup, locator, trace, facing, bead.sample)
     and identical(bead.ray, ray_in(locator, trace, bead.sample))
-}
-
-// To a proof, this is also none if the call doesn't return.
-fn cone_of(setup: Setup) -> Cone? {
-  spread_deg = setup.spread_deg() else return none
-  Cone(setup, spread_deg)
 }
 
 // Each index has the setup's cone, and only samples that were heard in the scan.
@@ -89,39 +57,6 @@ pub spec fn Beads.explain(
     and any it in index.samples {
       index.cone.explains(it.ray, ray_with(locator, shot, sample, strength))
     }
-}
-
-// The rule for beam spread: the sample that `source` has at number `bead` explains this shot's
-// echo.
-pub spec fn explains(
-  setup: Setup,
-  locator: Locator,
-  source: Trace,
-  bead: u16,
-  shot: Shot,
-  echo: Ray,
-) -> Bool {
-  opaque
-  shot.contact_percent >= setup.min_contact_percent
-    and is_source(setup, locator, source, shot.facing, bead)
-    and cone_of(setup) is some(cone)
-    and cone.explains(ray_in(locator, source, bead), echo)
-}
-
-pub spec fn is_explained(
-  setup: Setup,
-  locator: Locator,
-  traces: [Trace],
-  shot: Shot,
-  sample: Int,
-  amplitude: u16,
-) -> Bool {
-  opaque
-  number = u16.of(sample) else return false
-  echo = ray_with(locator, shot, number, locator.strength_of(shot, number, amplitude))
-  any source in traces {
-    any bead: u16 { explains(setup, locator, source, bead, shot, echo) }
-  }
 }
 
 pub proof fn only_explains_by_the_scan(
