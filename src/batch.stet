@@ -11,7 +11,8 @@ import ./coverage { Outcome, Visit }
 import ./locate { Echo, Hits, Locator }
 import ./reach { PointSet }
 import ./scan { Shot, Trace }
-import ./screen { Picks, Screen }
+import ./screen { Picks }
+import ./screener { Screener }
 import ./setup { Setup }
 import ./tally { Plan, Tally, scope_of }
 
@@ -108,20 +109,19 @@ pub fn Batch.into_parts(take self) -> (Tally, List<HeldShot>) {
 
 pub type BatchBuilder {
   pub readonly batch: Batch,
-  screen: Screen = Screen(),
+  screener: Screener,
   picks: Picks = Picks {},
   hits: Hits = Hits {},
-  // The last shot's aim, and the check points that it swept.
-  last: (Shot, PointSet)? = none,
 }
-  claim @batch.tally.is_open()
-  claim @screen.suits(@batch.job.locator.level)
-  claim if @last is some((aim, points)) { @batch.job.sweeps(aim, points) }
+  claim @batch.tally.is_open() and identical(@screener.job, @batch.job)
 
 pub fn BatchBuilder.new(job: Job) -> BatchBuilder {
   claim identical(result.batch.job, job) and result.batch.traces == []
 
-  BatchBuilder { batch: Batch { tally: Tally(job.setup, job.plan), job: proof_only(job) } }
+  BatchBuilder {
+    batch: Batch { tally: Tally(job.setup, job.plan), job: proof_only(job) },
+    screener: Screener(job),
+  }
 }
 
 // A shot with poor contact is located like any other, since a flaw that it shows is still there.
@@ -138,14 +138,8 @@ pub fn BatchBuilder.add(edit self, job: Job, shot: Shot, amplitudes: [u8]) {
       and visit.around_um == shot.around_um
       and visit.contact_percent == shot.contact_percent
 
-  locator = job.locator
-
-  // A dead channel would have missed any flaw, however well it was aimed.
-  points: PointSet = if is_silent(amplitudes) { 0 } else { @recall_points(job, aim_of(shot)) }
-  @screen.pick(locator.level, shot, amplitudes, edit @picks)
-
+  points = @screener.screen_shot(job, shot, amplitudes, edit @picks)
   spec trace = Trace { shot, amplitudes }
-  prove are_picks_of(locator, trace, @picks) and job.has_points(trace, points)
   if job.holds_shots() {
     held = HeldShot { shot, points, picks: @picks.trimmed(), trace: proof_only(trace) }
     prove job.can_tally(held)
@@ -255,35 +249,6 @@ inline fn Job.locate(
 
   proof finds_the_picks(self, trace, picks, hits)
   proof labels_the_hits(self, trace, hits)
-}
-
-simd fn is_silent(amplitudes: [u8]) -> Bool {
-  claim result == every byte in amplitudes { byte == 0 }
-
-  for byte in amplitudes {
-    if byte != 0 { return false }
-  }
-
-  true
-}
-
-// Leaves out what has no bearing on which check points a shot sweeps.
-pub fn aim_of(shot: Shot) -> Shot { Shot { ..shot, around_um: 0, contact_percent: 0 } }
-
-// To a proof, this is none if the call doesn't return.
-fn points_swept(locator: Locator, aim: Shot) -> PointSet? { locator.points_swept(aim) }
-
-// A probe that's run around the pipe has the same aim shot after shot.
-fn BatchBuilder.recall_points(edit self, job: Job, aim: Shot) -> PointSet {
-  proved require identical(job, @batch.job)
-
-  claim job.sweeps(aim, result) and identical(@batch, old @batch)
-
-  if @last is some((last_aim, points)) and last_aim == aim { return points }
-
-  points = job.locator.points_swept(aim)
-  @last = (aim, points)
-  points
 }
 
 pub fn BatchBuilder.finish(take self) -> Batch {

@@ -40,6 +40,9 @@ pub fn Shot.size_in_file(self) -> Size { shot_header_size + 2 * Int(@sample_coun
 
 pub fn Shot.faces_centerline(self) -> Bool { @probe_um * @facing.sign < 0 }
 
+// Leaves out what has no bearing on which check points a shot sweeps.
+pub fn Shot.aim(self) -> Shot { Shot { ..self, around_um: 0, contact_percent: 0 } }
+
 pub table Problem | message: LogLine {
   not_a_scan      | "it doesn't begin with WELDSCN1, so it isn't a scan"
   cut_short       | "the file is cut short"

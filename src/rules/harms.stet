@@ -76,7 +76,7 @@ spec fn is_heard_by(job: Job, trace: Trace, around_um: Int, point: Int) -> Bool 
   coverage.is_in_beam(job.setup, around_um, trace.shot.around_um)
     and trace.shot.contact_percent >= job.setup.min_contact_percent
     and not trace.is_silent()
-    and job.locator.has_sample_near(batch.aim_of(trace.shot), point)
+    and job.locator.has_sample_near(trace.shot.aim(), point)
 }
 
 // An echo is only put down to spread if it's under the reference, and one that's listed as weld

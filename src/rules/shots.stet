@@ -69,7 +69,7 @@ pub spec fn Job.is_visit_of(self, visit: Visit, trace: Trace) -> Bool {
 }
 
 pub spec fn Job.has_points(self, trace: Trace, points: PointSet) -> Bool {
-  if trace.is_silent() { points == 0 } else { @sweeps(aim_of(trace.shot), points) }
+  if trace.is_silent() { points == 0 } else { @sweeps(trace.shot.aim(), points) }
 }
 
 // These are the points that the locator gives for this aim, and each has a sample near it.
@@ -80,6 +80,9 @@ pub spec fn Job.sweeps(self, aim: Shot, points: PointSet) -> Bool {
     }
   }
 }
+
+// To a proof, this is none if the call doesn't return.
+fn points_swept(locator: Locator, aim: Shot) -> PointSet? { locator.points_swept(aim) }
 
 pub spec fn has_flaw(echoes: [Echo], shot: Int) -> Bool {
   any echo in echoes { echo.shot == shot and echo.kind is :flaw }
