@@ -1,10 +1,9 @@
-// Puts together the batches of a scan. Unless the hits are to be listed, or the beam's spread is
-// wanted, it keeps none of them, so a scan can be far larger than memory.
+// Puts together the batches of a scan. Unless the hits are to be listed, it keeps none of them, so
+// a scan can be far larger than memory.
 part rules/results, rules/harms
 
-import parallel
 import ./batch { Batch, Job }
-import ./beads { Beads, HeldShot, strength_in, traces_of }
+import ./beads { Beads, strength_in }
 import ./check_points
 import ./coverage { Coverage, Reached, Stretch, Visit, is_sound, strip_end, strip_start }
 import ./findings { Finding, Member, accounts_for, echoes_of }
@@ -16,15 +15,11 @@ import ./setup { Setup }
 import ./slivers
 import ./tally { Tally, Totals, logged, scope_of }
 
-// Shots that were held are tallied on all cores, in at most this many batches.
-const held_batches = 64
-
 pub type Inspection {
   setup: Setup,
   coverage: Coverage,
   reached: Reached = Reached {},
   tally: Tally,
-  held: List<HeldShot> = [],
   pub readonly shot_count: Size = 0,
   sample_count: Size = 0,
   pub readonly job: ProofOnly<Job>,
@@ -38,7 +33,7 @@ pub type Inspection {
   claim every visit in @visits { @coverage.has_warnings_of(@setup, visit) }
   claim @coverage.follows_from(@setup, @visits) and @reached.follows_from(@setup, @visits)
   claim @shot_count == @traces.size
-  claim if @is_all_one_job { @job.accounts_for(@traces, @held, @tally.echoes(), @visits) }
+  claim if @is_all_one_job { @job.accounts_for(@traces, @tally.echoes(), @visits) }
 
 // A finding's number is its position here, counting from 1.
 pub data Results {
@@ -63,6 +58,11 @@ pub fn Results.is_clear(self) -> Bool { @stretches.all(stretch => stretch.status
 
 pub spec fn Inspection.echoes(self) -> [Echo] { @tally.echoes() }
 
+// It has just these shots, and each was tallied for this job.
+pub spec fn Inspection.is_of(self, job: Job, traces: [Trace]) -> Bool {
+  identical(@job, job) and @is_all_one_job and @traces == traces
+}
+
 pub fn Inspection.new(job: Job) -> Inspection {
   claim identical(result.job, job) and result.is_all_one_job and result.traces == []
   claim result.echoes() == []
@@ -86,7 +86,7 @@ pub fn Inspection.add(edit self, take next: Batch) {
   first_shot = u32(@shot_count)
   spec echoes = next.tally.echoes().map(it => it.after(first_shot))
   @is_all_one_job = proof_only(@is_all_one_job and identical(next.job, @job))
-  proof if @is_all_one_job and not @job.holds_shots() {
+  proof if @is_all_one_job {
     batch.renumbers(@job, next.traces, next.tally.echoes(), next.visits, first_shot)
     batch.joins(@job, @traces, @tally.echoes(), @visits, next.traces, echoes, next.visits)
   }
@@ -104,77 +104,18 @@ pub fn Inspection.add(edit self, take next: Batch) {
     @visits = proof_only(@visits + [visit])
   }
 
-  @shot_count += next.shot_count()
+  @shot_count += next.visits.size
   @sample_count += next.sample_count
-  (tally, held) = next.into_parts()
-  @tally.append(tally, first_shot)
-  @held.append(held)
+  @tally.append(next.into_tally(), first_shot)
 }
 
-pub fn Inspection.finish(take self, job: Job) -> Results {
-  proved require @is_all_one_job and identical(job, @job) and job.beads is none
+// `beads` are those that the batches' beam spread was found by, if the setup has a spread.
+pub fn Inspection.finish(take self, take beads: Beads?) -> Results {
+  proved require @is_all_one_job
+  proved require @job.setup.spread_deg() is none or @job.labels(@traces, @traces, @echoes(), 0)
 
   claim result.traces == old @traces and result.shot_count == result.traces.size
-  claim result.keep_the_rules(old @job)
-
-  if not job.holds_shots() { return @into_results() }
-
-  held = @into_held()
-  informed = job.with_beads_of(held)
-  inspection = inspect_held(informed, held)
-  proof batch.explains_by_its_own_shots(informed, inspection.traces, inspection.echoes())
-  spec tallied = inspection
-  var results = inspection.into_results()
-  proof keeps_the_rules(results, job, informed, tallied)
-  results.beads = informed.into_beads()
-  results
-}
-
-fn Inspection.into_held(take self) -> List<HeldShot> {
-  claim identical(result, old @held)
-
-  take @held
-}
-
-fn inspect_held(job: Job, held: [HeldShot]) -> Inspection {
-  proved require not job.holds_shots() and every it in held { job.can_tally(it) }
-
-  claim identical(result.job, job) and result.is_all_one_job and result.traces == traces_of(held)
-  claim job.labels(result.traces, result.echoes(), 0)
-
-  size = max(held.size.ceil_div(held_batches), 1)
-  batches = parallel.filled_by(held.size.ceil_div(size), i => {
-    batch.tally_held(job, held[i * size..min((i + 1) * size, held.size)])
-  })
-
-  var inspection = Inspection(job)
-  for done, next in take batches {
-    invariant job.labels(inspection.traces, inspection.echoes(), 0)
-    invariant identical(inspection.job, job) and inspection.is_all_one_job
-    invariant inspection.traces == traces_of(held[..min(done * size, held.size)])
-
-    spec (before, added) = (inspection, next)
-    inspection.add(next)
-    proof batch.labels_both(
-      job,
-      before.traces,
-      before.echoes(),
-      added.traces,
-      added.tally.echoes(),
-      0,
-      inspection.traces,
-      inspection.echoes(),
-    )
-  }
-
-  inspection
-}
-
-fn Inspection.into_results(take self) -> Results {
-  proved require @is_all_one_job and not @job.holds_shots()
-
-  claim result.traces == old @traces and result.shot_count == result.traces.size
-  claim result.keep_the_other_rules(old @job) and echoes_of(result.members) == (old self).echoes()
+  claim result.keep_the_rules(old @job) and echoes_of(result.members) == (old self).echoes()
 
   spec (job, echoes, covered) = (@job, @tally.echoes(), @coverage)
   Totals { findings, section, logs, members } = (take @tally).finish()
@@ -190,6 +131,7 @@ fn Inspection.into_results(take self) -> Results {
     logs,
     stretches,
     reached: @reached,
+    beads,
     traces: @traces,
     visits: @visits,
     members,
@@ -200,6 +142,7 @@ fn Inspection.into_results(take self) -> Results {
     if is_cleared(results.stretches, mm) { is_cleared(results.unjoined, mm) }
   }
 
+  prove results.explain_all_spread(job)
   prove results.have_each_loud_sample_once(job)
   prove every i, finding in results.findings { finding.covers(finding.peak.echo()) } by {
     prove results.members.has(Member { echo: finding.peak.echo(), owner: i })
@@ -232,16 +175,4 @@ fn Inspection.into_results(take self) -> Results {
 
   prove results.clear_just_what_is_sound(job)
   results
-}
-
-// The rules don't depend on which beads a job has.
-proof fn keeps_the_rules(results: Results, job: Job, informed: Job, tallied: Inspection) {
-  require informed.is_like(job),
-    identical(tallied.job, informed),
-    job.setup.spread_deg() is not none
-  require results.keep_the_other_rules(tallied.job),
-    informed.explains_spread(tallied.traces, tallied.echoes())
-  require results.traces == tallied.traces, echoes_of(results.members) == tallied.echoes()
-
-  claim results.keep_the_rules(job)
 }

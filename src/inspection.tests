@@ -1,7 +1,7 @@
 import sim
-import ./batch { BatchBuilder }
 import ./fixtures { amplitude_bytes, any_between, example_setup, example_shot, full_plan }
 import ./model
+import ./passes { FirstPass, PortionBuilder }
 import ./plain
 import ./scan { Shot }
 import ./setup { Mm, OutlinePoint }
@@ -64,11 +64,11 @@ fn any_faint_amplitudes(odds: Int) -> List<u16> {
 
 fn inspect(setup: Setup, shots: [JudgedShot]) -> Results {
   job = Job(setup, full_plan(setup))
-  var builder = BatchBuilder(job), inspection = Inspection(job)
+  var builder = PortionBuilder(job), first = FirstPass(job)
   for it in shots { builder.add(job, it.shot, amplitude_bytes(it.amplitudes)) }
 
-  inspection.add(builder.finish())
-  inspection.finish(job)
+  first.add(builder.finish())
+  passes.results_after(job, first)
 }
 
 fn JudgedShot.passes_over(self, setup: Setup, around_um: Int) -> Bool {

@@ -44,8 +44,6 @@ fn plan_job(options: Options, weld: Setup) -> Job {
 }
 
 fn read_scan(job: Job, file: cli.FileOrDash) -> Results {
-  proved require job.beads is none
-
   claim if succeeds { result.keep_the_rules(job) }
 
   reading.inspect(job, file.path()) catch e {

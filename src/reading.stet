@@ -5,8 +5,9 @@
 // costs time, since its piece is then read again from the right place.
 import cores
 import io
-import ./batch { Batch, BatchBuilder, Job }
-import ./inspection { Inspection, Results }
+import ./batch { Job }
+import ./inspection { Results }
+import ./passes { FirstPass, Portion, PortionBuilder }
 import ./scan { Problem, Trace, has_shots, size_of }
 
 const usual_piece_size = 8 << 20
@@ -18,25 +19,25 @@ const shots_to_guess_by = 4
 pub data BadScan { problem: Problem, shot: Size? = none }
 
 // The shots from offset `start` up to `end`, and any problem with the one that begins there.
-type Piece { start: Int, end: Int, batch: Batch, problem: Problem? }
-  claim @end == @start + size_of(@batch.traces)
+type Piece { start: Int, end: Int, portion: Portion, problem: Problem? }
+  claim @end == @start + size_of(@portion.traces)
 
 // `position` is where the next shot begins, and `expected` is the file header's count of shots.
-type Progress { inspection: Inspection, position: Int, expected: u32 }
-  claim @position == scan.file_header_size + size_of(@inspection.traces)
-  claim @inspection.shot_count <= @expected
+type Progress { pass: FirstPass, position: Int, expected: u32 }
+  claim @position == scan.file_header_size + size_of(@pass.traces)
+  claim @pass.shot_count <= @expected
 
 spec fn Piece.is_in(self, contents: [u8], job: Job) -> Bool {
-  has_shots(contents, @start, @batch.traces, job.setup.circumference_mm)
+  has_shots(contents, @start, @portion.traces, job.setup.circumference_mm)
 }
 
 // Its shots are the first ones in the file.
 spec fn Progress.is_in(self, contents: [u8], job: Job) -> Bool {
-  has_shots(contents, scan.file_header_size, @inspection.traces, job.setup.circumference_mm)
+  has_shots(contents, scan.file_header_size, @pass.traces, job.setup.circumference_mm)
 }
 
 spec fn Progress.is_of(self, job: Job) -> Bool {
-  identical(@inspection.job, job) and @inspection.is_all_one_job
+  identical(@pass.job, job) and @pass.is_all_one_job
 }
 
 // These are all the shots that the file's header counts, each once and in order.
@@ -48,7 +49,6 @@ pub spec fn is_whole_scan(contents: [u8], job: Job, traces: [Trace]) -> Bool {
 // Reads standard input if there's no path.
 pub fn inspect(job: Job, path: Path?, piece_size: Size = usual_piece_size) -> Results {
   require piece_size > 0
-  proved require job.beads is none
 
   claim never uses files except [files.read]
   claim if succeeds { result.keep_the_rules(job) }
@@ -78,7 +78,6 @@ pub fn inspect(job: Job, path: Path?, piece_size: Size = usual_piece_size) -> Re
 // `file` is what `input` reads, unless that's a stream.
 fn inspect_input(job: Job, file: io.File?, edit input: io.Reader, piece_size: Size) -> Results {
   require piece_size > 0
-  proved require job.beads is none
   proved require input.position() == 0 and if file is some(opened) { opened.name == input.name }
 
   claim if succeeds { result.keep_the_rules(job) }
@@ -93,7 +92,7 @@ fn inspect_input(job: Job, file: io.File?, edit input: io.Reader, piece_size: Si
 
   input.skip(scan.file_header_size)
 
-  var progress = Progress { inspection: Inspection(job), position: input.position(), expected }
+  var progress = Progress { pass: FirstPass(job), position: input.position(), expected }
   if file is some(opened) and input.size() is some(size) and size > piece_size {
     progress = read_on_all_cores(job, opened, size, piece_size, progress)
   } else {
@@ -107,9 +106,9 @@ fn inspect_input(job: Job, file: io.File?, edit input: io.Reader, piece_size: Si
     }
   }
 
-  shot_count = progress.inspection.shot_count
+  shot_count = progress.pass.shot_count
   if shot_count < expected { fail BadScan { problem: :cut_short, shot: shot_count } }
-  (take progress.inspection).finish(job)
+  passes.results_after(job, take progress.pass)
 }
 
 // If the file has grown, only its first `size` bytes are read.
@@ -120,7 +119,7 @@ fn read_on_all_cores(
   piece_size: Size,
   take start: Progress,
 ) -> Progress {
-  proved require start.is_of(job) and start.inspection.traces == []
+  proved require start.is_of(job) and start.pass.traces == []
 
   claim if succeeds { result.is_of(job) and result.expected == old start.expected }
   claim every contents: List<u8> {
@@ -142,7 +141,7 @@ fn read_on_all_cores(
 
 // Reads the piece that seems to begin at or just after `from`.
 fn guess_piece(job: Job, file: io.File, size: Size, from: Size, until: Int) -> Piece {
-  claim if succeeds { identical(result.batch.job, job) }
+  claim if succeeds { identical(result.portion.job, job) }
   claim every contents: List<u8> {
     if succeeds and io.holds(file.name, contents) { result.is_in(contents, job) }
   }
@@ -162,7 +161,7 @@ fn Progress.add_guess(
   until: Int,
 ) {
   claim @expected == old @expected
-  claim if (old self).is_of(job) and identical(old guess.batch.job, job) { @is_of(job) }
+  claim if (old self).is_of(job) and identical(old guess.portion.job, job) { @is_of(job) }
   claim every contents: List<u8> {
     if succeeds
         and io.holds(file.name, contents)
@@ -211,7 +210,7 @@ fn begins_shots(job: Job, edit input: io.Reader, first: Size) -> Bool {
 fn read_piece(job: Job, edit input: io.Reader, until: Int) -> Piece {
   claim input.name == old input.name and input.end == old input.end
   claim if succeeds {
-    identical(result.batch.job, job)
+    identical(result.portion.job, job)
       and result.start == (old input).position()
       and result.end == input.position()
   }
@@ -221,30 +220,31 @@ fn read_piece(job: Job, edit input: io.Reader, until: Int) -> Piece {
   }
 
   start = input.position()
-  var builder = BatchBuilder(job), problem: Problem? = none
+  var builder = PortionBuilder(job), problem: Problem? = none
   while problem is none and input.position() < until and input.fill(1) > 0 {
-    invariant identical(builder.batch.job, job)
-      and input.position() == start + size_of(builder.batch.traces)
+    invariant identical(builder.portion.job, job)
+      and input.position() == start + size_of(builder.portion.traces)
 
     read_shot(job, edit input, edit builder) catch Problem(found) { problem = found }
   }
 
-  Piece { start, end: input.position(), batch: builder.finish(), problem }
+  Piece { start, end: input.position(), portion: builder.finish(), problem }
 }
 
-fn read_shot(job: Job, edit input: io.Reader, edit builder: BatchBuilder) {
-  proved require identical(job, builder.batch.job)
+fn read_shot(job: Job, edit input: io.Reader, edit builder: PortionBuilder) {
+  proved require identical(job, builder.portion.job)
 
-  claim identical(job, builder.batch.job)
+  claim identical(job, builder.portion.job)
     and input.name == old input.name
     and input.end == old input.end
   claim if fails {
-    builder.batch.traces == old builder.batch.traces and input.position() == (old input).position()
+    builder.portion.traces == old builder.portion.traces
+      and input.position() == (old input).position()
   }
 
   claim if succeeds {
-    builder.batch.traces.last() is some(trace)
-      and builder.batch.traces == old builder.batch.traces + [trace]
+    builder.portion.traces.last() is some(trace)
+      and builder.portion.traces == old builder.portion.traces + [trace]
       and input.position() == (old input).position() + size_of([trace])
       and every contents: List<u8> {
         if io.holds(input.name, contents) {
@@ -265,7 +265,7 @@ fn Progress.add(edit self, job: ProofOnly<Job>, take piece: Piece) {
   proved require piece.start == @position
 
   claim @expected == old @expected
-  claim if (old self).is_of(job) and identical(old piece.batch.job, job) { @is_of(job) }
+  claim if (old self).is_of(job) and identical(old piece.portion.job, job) { @is_of(job) }
   claim if succeeds { @position == old piece.end }
   claim every contents: List<u8> {
     if succeeds and (old self).is_in(contents, job) and (old piece).is_in(contents, job) {
@@ -273,7 +273,7 @@ fn Progress.add(edit self, job: ProofOnly<Job>, take piece: Piece) {
     }
   }
 
-  shot_count = @inspection.shot_count + piece.batch.shot_count()
+  shot_count = @pass.shot_count + piece.portion.shot_count()
   if shot_count + Int(piece.problem is not none) > @expected {
     fail BadScan { problem: :extra_bytes }
   }
@@ -285,17 +285,17 @@ fn Progress.add(edit self, job: ProofOnly<Job>, take piece: Piece) {
       has_shots(
         contents,
         scan.file_header_size,
-        @inspection.traces + piece.batch.traces,
+        @pass.traces + piece.portion.traces,
         job.setup.circumference_mm,
       )
     }
   } by {
     scan.has_both(
-      contents, scan.file_header_size, @inspection.traces, piece.batch.traces,
+      contents, scan.file_header_size, @pass.traces, piece.portion.traces,
       job.setup.circumference_mm,
     )
   }
 
   @position = piece.end
-  @inspection.add(take piece.batch)
+  @pass.add(take piece.portion)
 }

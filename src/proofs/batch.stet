@@ -1,5 +1,15 @@
 part of batch
 
+// They're the shot's hits, and are fit to be tallied.
+spec fn Job.are_hits_of(self, trace: Trace, hits: Hits) -> Bool {
+  hits.count <= min(65_535, hits.kinds.size)
+    and hits.is_in_order()
+    and hits.goes_one_way()
+    and hits.is_in_wall(@setup.wall_mm.units)
+    and hits.around_um == trace.shot.around_um
+    and @finds([trace], hits.echoes(), hits.shot)
+}
+
 proof fn finds_the_picks(job: Job, trace: Trace, picks: Picks, hits: Hits) {
   require picks.is_in_order(),
     hits.count == picks.count,
@@ -77,22 +87,21 @@ pub proof fn renumbers(job: Job, traces: [Trace], echoes: [Echo], visits: [Visit
   }
 }
 
-proof fn labels_the_hits(job: Job, trace: Trace, hits: Hits) {
+proof fn labels_the_hits(job: Job, whole_scan: [Trace], trace: Trace, hits: Hits) {
   require hits.count <= hits.samples.size
   require every i in 0..hits.count {
     (kind, sample) = (hits.echo(i).kind, hits.samples[i])
     (kind is :shape) == job.locator.is_shape(trace.shot, sample)
-      and if kind is :spread {
-        job.excuses(trace.shot, sample, screen.amplitude_at(trace.amplitudes, sample))
-      }
+      and if kind is :spread { job.excuses(whole_scan, trace, sample) }
   }
 
-  claim job.labels([trace], hits.echoes(), hits.shot)
+  claim job.labels(whole_scan, [trace], hits.echoes(), hits.shot)
 }
 
 // The second shots' echoes are numbered from `first`, and have been put after the others.
 pub proof fn labels_both(
   job: Job,
+  whole_scan: [Trace],
   traces: [Trace],
   echoes: [Echo],
   more_traces: [Trace],
@@ -101,15 +110,21 @@ pub proof fn labels_both(
   all_traces: [Trace],
   all_echoes: [Echo],
 ) {
-  require job.labels(traces, echoes, 0), job.labels(more_traces, more_echoes, first)
+  require job.labels(whole_scan, traces, echoes, 0),
+    job.labels(whole_scan, more_traces, more_echoes, first)
   require all_traces == traces + more_traces
   require all_echoes == echoes + more_echoes.map(it => it.after(traces.size - first))
 
-  claim job.labels(all_traces, all_echoes, 0)
+  claim job.labels(whole_scan, all_traces, all_echoes, 0)
 }
 
-pub proof fn explains_by_its_own_shots(job: Job, traces: [Trace], echoes: [Echo]) {
-  require job.scan == traces, job.labels(traces, echoes, 0)
+pub proof fn explains_by_its_own_shots(
+  job: Job,
+  whole_scan: [Trace],
+  traces: [Trace],
+  echoes: [Echo],
+) {
+  require whole_scan == traces, job.labels(whole_scan, traces, echoes, 0)
 
-  claim job.explains_spread(traces, echoes)
+  claim job.labels(traces, traces, echoes, 0)
 }

@@ -4,11 +4,8 @@ part of inspection
 
 // NOTES.md's rules, as far as they're proved.
 pub spec fn Results.keep_the_rules(self, job: Job) -> Bool {
-  @explain_all_spread(job) and @keep_the_other_rules(job)
-}
-
-spec fn Results.keep_the_other_rules(self, job: Job) -> Bool {
   @have_each_loud_sample_once(job)
+    and @explain_all_spread(job)
     and @are_in_wall(job.setup)
     and @never_clear_poor_contact(job.setup)
     and @never_clear_a_flaw(job.setup)
@@ -31,7 +28,7 @@ spec fn Results.explain_all_spread(self, job: Job) -> Bool {
   if job.setup.spread_deg() is none {
     every it in @members { it.echo.kind is not :spread }
   } else {
-    job.explains_spread(@traces, echoes_of(@members))
+    job.labels(@traces, @traces, echoes_of(@members), 0)
   }
 }
 

@@ -1,6 +1,11 @@
 // The rules for what's recorded of each shot: its echoes, their kinds and its visit.
 part of batch
 
+// These are all the echoes and visits of these shots.
+pub spec fn Job.accounts_for(self, traces: [Trace], echoes: [Echo], visits: [Visit]) -> Bool {
+  @finds(traces, echoes, 0) and @records(traces, echoes, visits, 0)
+}
+
 // There's an echo for each sample that's above the level, and no other, and only one by a bead or
 // from the probe's wedge isn't a likely flaw. Shots count from `first`.
 pub spec fn Job.finds(self, traces: [Trace], echoes: [Echo], first: Int) -> Bool {
@@ -18,33 +23,26 @@ pub spec fn Job.finds(self, traces: [Trace], echoes: [Echo], first: Int) -> Bool
     }
 }
 
-// An echo is weld shape just if the locator says so, and it's only beam spread if it's excused.
-pub spec fn Job.labels(self, traces: [Trace], echoes: [Echo], first: Int) -> Bool {
+// An echo is weld shape just if the locator says so, and it's only beam spread if the whole scan
+// has a bead sample that explains it.
+pub spec fn Job.labels(
+  self,
+  whole_scan: [Trace],
+  traces: [Trace],
+  echoes: [Echo],
+  first: Int,
+) -> Bool {
   every echo in echoes {
     traces.get(echo.shot - first) is some(trace)
       and (echo.kind is :shape) == @locator.is_shape(trace.shot, echo.sample)
-      and if echo.kind is :spread {
-        @excuses(trace.shot, echo.sample, screen.amplitude_at(trace.amplitudes, echo.sample))
-      }
+      and if echo.kind is :spread { @excuses(whole_scan, trace, echo.sample) }
   }
 }
 
-// A bead sample explains this one, and is from the shots that the job's beads are from.
-pub spec fn Job.excuses(self, shot: Shot, sample: Int, amplitude: u16) -> Bool {
+pub spec fn Job.excuses(self, whole_scan: [Trace], trace: Trace, sample: Int) -> Bool {
   opaque
-  beads.is_explained(@setup, @locator, @scan, shot, sample, amplitude)
-}
-
-// The same as `labels`, for a whole scan, which has to have the bead samples itself.
-pub spec fn Job.explains_spread(self, traces: [Trace], echoes: [Echo]) -> Bool {
-  every echo in echoes {
-    traces.get(echo.shot) is some(trace)
-      and (echo.kind is :shape) == @locator.is_shape(trace.shot, echo.sample)
-      and if echo.kind is :spread {
-        amplitude = screen.amplitude_at(trace.amplitudes, echo.sample)
-        beads.is_explained(@setup, @locator, traces, trace.shot, echo.sample, amplitude)
-      }
-  }
+  amplitude = screen.amplitude_at(trace.amplitudes, sample)
+  beads.is_explained(@setup, @locator, whole_scan, trace.shot, sample, amplitude)
 }
 
 // There's a visit for each shot, which says just what the shot and its echoes do.
@@ -86,4 +84,15 @@ fn points_swept(locator: Locator, aim: Shot) -> PointSet? { locator.points_swept
 
 pub spec fn has_flaw(echoes: [Echo], shot: Int) -> Bool {
   any echo in echoes { echo.shot == shot and echo.kind is :flaw }
+}
+
+// These are the shots, with all that it takes to tally them later.
+pub spec fn Job.holds(self, traces: [Trace], held: [HeldShot]) -> Bool {
+  traces == traces_of(held) and every it in held { @can_tally(it) }
+}
+
+pub spec fn Job.can_tally(self, held: HeldShot) -> Bool {
+  held.is_of(@locator)
+    and held.shot.around_um < @setup.lap_um()
+    and @has_points(held.trace, held.points)
 }

@@ -1,4 +1,5 @@
 import ./fixtures { example_setup, example_shot, full_plan }
+import ./reach { PointSet }
 
 test "a shot that misses the weld isn't taken for the one before it" {
   miss = each(
@@ -9,11 +10,12 @@ test "a shot that misses the weld isn't taken for the one before it" {
     Shot { ..example_shot(), sample_count: 100 },
   )
   job = Job(example_setup(), full_plan(example_setup()))
-  var builder = BatchBuilder(job)
+  var builder = PortionBuilder(job)
   for shot in [example_shot(), example_shot(), miss, miss, example_shot()] {
     builder.add(job, shot, List.filled(2 * Int(shot.sample_count), u8(1)))
   }
 
   swept: PointSet = 0b10000_11000
-  expect builder.finish().visits.map(it => it.outcome.points) == [swept, swept, 0, 0, swept]
+  expect builder.finish().kept is :tallied(tallied)
+    and tallied.visits.map(it => it.outcome.points) == [swept, swept, 0, 0, swept]
 }
