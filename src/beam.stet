@@ -62,7 +62,7 @@ pub fn Probe.new(setup: Setup) -> Probe {
   angle = setup.beam_angle_deg.to_radians()
   Probe {
     wall_um: u32(setup.wall_mm.units),
-    delay_ps: 1000 * setup.wedge_delay_us.units,
+    delay_ps: setup.delay_ps(),
     // An echo's time covers the way there and the way back.
     path_um_per_ps: setup.velocity_m_s / 2e6,
     trips_per_um: angle.cos() / F64(2 * setup.wall_mm.units),

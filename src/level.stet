@@ -23,7 +23,7 @@ pub spec fn Level.is_of(self, setup: Setup) -> Bool {
 pub fn Level.new(setup: Setup) -> Level {
   claim result.is_of(setup)
 
-  (curve, delay_ps) = (setup.reference_curve, 1000 * setup.wedge_delay_us.units)
+  (curve, delay_ps) = (setup.reference_curve, setup.delay_ps())
   var pieces = List<Piece>(), from = curve[0]
   for to in curve {
     travel_ps = (trip_pm(to) / setup.velocity_m_s).to_int() else panic("it's at most 20 ms")

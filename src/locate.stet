@@ -391,7 +391,7 @@ simd fn Locator.sees_weld(self, shot: Shot) -> Bool {
 
   for first in 0..count by lanes {
     first_path_um = sound.path_um(u16(first))
-    if first_path_um > @calibration.last_path_um { break }
+    if first_path_um > @targets.last_path_um { break }
 
     from_um = sound.offset_um(first_path_um)
     to_um = sound.offset_um(sound.path_um(u16(first + lanes - 1)))
@@ -417,7 +417,7 @@ inline fn Locator.has_weld_sample(
   end = u16(count)
   0 != masks.bitmask_x16(k => {
     ((labels[k] == Zone.weld_body.code()) | (labels[k] == Zone.fusion_face.code()))
-      & (at.path_um[k] <= @calibration.last_path_um)
+      & (at.path_um[k] <= @targets.last_path_um)
       & (samples[k] < end)
   })
 }

@@ -14,7 +14,8 @@ pub type Targets {
   // The points again, for vector code. Any lanes after the last point are unused.
   rows: List<Row>,
   radius_um: F32,
-  last_path_um: F32,
+  // The reference curve's end. Beyond it, the correction is too small by an unknown amount.
+  pub readonly last_path_um: F32,
   // No sample beyond these offsets is near a point.
   leftmost_um: F32,
   rightmost_um: F32,

@@ -77,6 +77,8 @@ Setup is Json
 
 pub fn Setup.lap_um(self) -> Int { 1000 * @circumference_mm }
 
+pub fn Setup.delay_ps(self) -> Size { 1000 * @wedge_delay_us.units }
+
 // This is none if no echo is to be put down to the beam's spread.
 pub fn Setup.spread_deg(self) -> SpreadAngle? { try @beam_spread_deg }
 

@@ -4,15 +4,11 @@ import ./beam { lanes }
 import ./polyline { Polyline }
 import ./setup { Setup }
 
-pub type Calibration {
-  reference: Polyline,
-  // Beyond this, the correction is too small by an unknown amount.
-  pub readonly last_path_um: F32,
-}
+pub type Calibration { reference: Polyline }
 
 pub fn Calibration.new(setup: Setup) -> Calibration {
   points = setup.reference_curve.map(point => (point.path_mm.units, Int(point.amplitude)))
-  Calibration { reference: Polyline(points), last_path_um: F32(points[points.size - 1].0) }
+  Calibration { reference: Polyline(points) }
 }
 
 pub inline fn Calibration.strengths(
