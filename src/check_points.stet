@@ -1,10 +1,9 @@
 // The points that the sound has to reach before a stretch is clear. The wall is cut into equal
 // layers, and each of the weld's faces has a point in the middle of each. The root has one more.
-import ./setup { Outline, OutlinePoint, Setup }
+import ./outline { Face }
+import ./setup { Setup }
 
 const max_layers = 16
-
-pub type Face = left | right
 
 // The root has no face.
 pub data CheckPoint { face: Face?, depth_um: Int, offset_um: Int }
@@ -39,7 +38,7 @@ pub fn all(setup: Setup) -> List<CheckPoint> {
       face,
       depth_um: scaled_depth / (2 * layers),
       // This takes the exact depth, since a face may be almost flat.
-      offset_um: face_offset_um(setup.outline, face, F64(scaled_depth) / F64(2 * layers)),
+      offset_um: face.nearest_offset_um(setup.outline, F64(scaled_depth) / F64(2 * layers)),
     }
   })
 
@@ -53,17 +52,4 @@ fn root(setup: Setup) -> CheckPoint {
     depth_um: setup.wall_mm.units,
     offset_um: (bottom.left_mm.units + bottom.right_mm.units) / 2,
   }
-}
-
-fn face_offset_um(outline: Outline, face: Face, depth_um: F64) -> Int {
-  next = outline.partition_point(it => F64(it.depth_mm.units) < depth_um)
-  (above, below) = (outline[next - 1], outline[next])
-  share = (depth_um - F64(above.depth_mm.units)) / F64(below.depth_mm.units - above.depth_mm.units)
-  offset_um =
-    F64(face.offset_um(above)) + share * F64(face.offset_um(below) - face.offset_um(above))
-  offset_um.round().to_int() else panic("it's between two of the outline's offsets")
-}
-
-fn Face.offset_um(self, point: OutlinePoint) -> Int {
-  if self is :left { point.left_mm.units } else { point.right_mm.units }
 }

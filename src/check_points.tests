@@ -1,6 +1,6 @@
 import ./fixtures { any_between, any_setup, example_setup }
 import ./plain
-import ./setup { Mm }
+import ./setup { Mm, OutlinePoint }
 
 fn with_beam(setup: Setup, width_um: Int) -> Setup {
   Setup { ..setup, beam_width_mm: Mm.units(width_um) }

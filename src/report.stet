@@ -1,9 +1,10 @@
 // Writes the results as text for the inspector.
 import unicode
-import ./check_points { CheckPoint, Face }
+import ./check_points { CheckPoint }
 import ./coverage { Reached, Stretch }
 import ./findings { Finding, Span }
 import ./inspection { Results }
+import ./outline { Face }
 import ./reach { PointSet }
 import ./setup { Mm, Setup }
 import ./sketch

@@ -1,6 +1,7 @@
 // Draws the cross-section in characters, for the report.
+import ./outline { Face }
 import ./section { Layout, Section, Spot, View }
-import ./setup { Bead, Mm, Setup }
+import ./setup { Bead, Setup }
 
 const columns = 72
 const min_rows = 6
@@ -22,7 +23,8 @@ pub fn draw(setup: Setup, section: Section) -> Text {
   text.add("outer {surface(view, setup.cap, '^')}\n")
   for row in 0..rows {
     depth_um = (2 * row + 1) * view.wall_um / (2 * rows)
-    (left_um, right_um) = weld_at(setup, depth_um)
+    left_um = Face.left.truncated_offset_um(setup.outline, depth_um)
+    right_um = Face.right.truncated_offset_um(setup.outline, depth_um)
     var line = "{(F64(depth_um) / 1000.0).to_fixed(1).pad_start(5)} "
     for column in 0..columns {
       metal: Char = if is_between(view, column, left_um, right_um) { '.' } else { ' ' }
@@ -61,22 +63,4 @@ fn surface(view: View, bead: Bead?, mark: Char) -> Text {
 fn is_between(view: View, column: Int, left_um: Int, right_um: Int) -> Bool {
   from_left_um = F64((2 * column + 1) * view.width_um()) / F64(2 * columns)
   F64(left_um - view.left_um) <= from_left_um <= F64(right_um - view.left_um)
-}
-
-// Returns the offsets of the weld's two faces.
-fn weld_at(setup: Setup, depth_um: Int) -> (Int, Int) {
-  next = setup.outline.find_where(point => point.depth_mm.units > depth_um)
-    else panic("the outline reaches the inner surface")
-  above = setup.outline[next - 1]
-  below = setup.outline[next]
-  done_um = depth_um - above.depth_mm.units
-  span_um = below.depth_mm.units - above.depth_mm.units
-  (
-    part_way(above.left_mm, below.left_mm, done_um, span_um),
-    part_way(above.right_mm, below.right_mm, done_um, span_um),
-  )
-}
-
-fn part_way(from: Mm, to: Mm, done: Int, span: Int) -> Int {
-  from.units + (to.units - from.units) * done / span
 }
