@@ -243,8 +243,8 @@ pub inline fn Beam.fold(self, samples: [u16; lanes]) -> Positions {
   Positions { path_um, phase, depth_um, offset_um }
 }
 
-// The phase is rounded at every 16th sample, and again from there. Rounding just once would move an
-// odd depth by a micrometer from what earlier reports gave.
+// The phase is rounded down at every 16th sample, and again from there. Rounding just once would be
+// as accurate, but would move an occasional depth in the output by a micrometer.
 inline fn Beam.phase(self, sample: u16) -> u32 {
   u32((@first_phase +% @phase_step *% u64(sample & 0xfff0)) >> 32)
     +% u32((@phase_step *% u64(sample & 0xf)) >> 32)

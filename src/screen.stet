@@ -43,7 +43,7 @@ pub spec fn Picks.is_in_order(self) -> Bool {
 // A sample that the shot doesn't have is silent.
 pub spec fn amplitude_at(bytes: [u8], sample: Int) -> u16 { bytes.le16(2 * sample) else 0 }
 
-// The shot has this sample, and once it's corrected for distance, it's above the reporting level.
+// The shot has this sample, and its amplitude is above the reporting level for its exact time.
 pub spec fn is_loud(level: Level, shot: Shot, bytes: [u8], sample: Int) -> Bool {
   0 <= sample < shot.sample_count
     and level.is_exceeded(amplitude_at(bytes, sample), shot.start_ps + sample * shot.interval_ps)

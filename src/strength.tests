@@ -28,7 +28,7 @@ test "strengths match the plain version's" (is_extreme: Bool, amplitude: u16) {
 }
 
 // These are the curves that round worst.
-test "the steepest and the longest reference curves are accepted" {
+test "a strength is exact at the far end of the steepest and the longest reference curves" {
   (near_um, far_um) = each((0, 1), (9_999_999, 10_000_000), (0, 10_000_000), (1, 9_999_998))
   (first, last) = each((65_535, 1), (1, 65_535))
   reference_curve: List<ReferencePoint> = [
