@@ -200,12 +200,7 @@ fn outranks(a: Hit, b: Hit) -> Bool {
 pub fn sketch_spots(layout: Layout, found: [(Finding, List<Hit>)]) -> List<Spot?> {
   var spots = List<Spot?>.filled(layout.columns * layout.rows, none)
   for cell, (hit, finding) in cells(layout, found) {
-    spots[cell] = match hit.kind {
-      :flaw => Spot.flaw(finding)
-      :shape => Spot.shape
-      :spread => Spot.spread
-      :probe => Spot.probe
-    }
+    spots[cell] = Spot { kind: hit.kind, finding: if hit.kind is :flaw { finding } else { none } }
   }
 
   spots

@@ -5,7 +5,7 @@ import ./beam { lanes }
 import ./findings { Cluster }
 import ./locate { Hits }
 import ./setup { Setup }
-import ./zones { Kind }
+import ./zones { Kind, KindCode }
 
 // The part of the pipe that's drawn: the weld, with some parent metal on each side.
 pub data View { left_um: Int, right_um: Int, wall_um: Int }
@@ -68,38 +68,31 @@ inline fn Layout.cell_at(self, depth_um: u32, from_left_um: u32) -> u32 {
   row * u32(@columns) + column
 }
 
-// A likely flaw is drawn over any other echo, however strong that is. An empty cell ranks 0.
-table kind_rank(kind: Kind) -> u8 {
-  :flaw   => 4
-  :shape  => 3
-  :spread => 2
-  :probe  => 1
-}
+// A kind is drawn over those that follow it in Kind.all, however strong they are. So a cell keeps
+// the least of its hits' codes, or this if it has none.
+const no_kind = KindCode(Kind.all.size)
 
-fn kind_of_rank(rank: u8) -> Kind? { Kind.all.first_where(kind => kind_rank(kind) == rank) }
+fn kind_in_cell(code: KindCode) -> Kind? { Kind.all.get(code) }
 
-// The sketch also ranks flaws by their strength, which is above 0. So there the other kinds, and an
-// empty cell, score below 0.
-inline fn score_of_rank(rank: u8) -> F32 { F32(rank) - F32(kind_rank(:flaw)) }
+// What the sketch shows in a cell. Only a flaw has a `finding`, which is the one that has the
+// strongest hit there, or the first such finding, counting from 0.
+pub data Spot { kind: Kind, finding: Size? }
 
-// What the sketch shows in a cell. A flaw's is the finding that has the strongest hit there, or the
-// first such finding, counting from 0.
-pub type Spot = flaw(finding: Size) | shape | spread | probe
-
-// A cluster that had a cell's highest score, until another drew level.
-data Tie { cell: Size, score: F32, cluster: Size }
+// A cluster that had a cell's strongest flaw, until another drew level.
+data Tie { cell: Size, strength: F32, cluster: Size }
 
 // The sketch and the picture each have a grid of cells.
 pub type Section {
   pub readonly sketch: Layout,
-  // Each cell's highest score, and for a flaw, the latest cluster to reach it.
-  scores: List<F32>,
+  sketch_codes: List<KindCode>,
+  // The strength of each cell's strongest flaw, or 0, and the latest cluster to reach it.
+  strongest: List<F32>,
   leaders: List<Size>,
   // These can't be settled until the findings are numbered.
   ties: List<Tie> = [],
   // This is none if no picture is wanted.
   pub readonly picture: Layout?,
-  picture_ranks: List<u8>,
+  picture_codes: List<u8>,
   hits_out_of_view: Size = 0,
 }
 
@@ -107,10 +100,11 @@ pub type Section {
 pub fn Section.new(sketch: Layout, picture: Layout?) -> Section {
   Section {
     sketch,
-    scores: List.filled(sketch.cell_count(), score_of_rank(0)),
+    sketch_codes: List.filled(sketch.cell_count(), no_kind),
+    strongest: List.filled(sketch.cell_count(), F32(0)),
     leaders: List.filled(sketch.cell_count(), 0),
     picture,
-    picture_ranks: List.filled(picture?.cell_count() else 0, 0),
+    picture_codes: List.filled(picture?.cell_count() else 0, u8(no_kind)),
   }
 }
 
@@ -123,7 +117,7 @@ pub inline fn Section.add(edit self, hits: Hits, first: Size, run: Cluster, clus
   if run.offset.to < view.left_um or run.offset.from >= view.right_um { return }
 
   (left_um, width_um) = (i32(view.left_um), u32(view.width_um()))
-  rank = kind_rank(run.kind())
+  kind = run.kind().code()
   is_flaw = run.kind() is :flaw
   end = first + run.hit_count
   for at in first..end by lanes {
@@ -146,64 +140,85 @@ pub inline fn Section.add(edit self, hits: Hits, first: Size, run: Cluster, clus
     if in_view == 0 { continue }
     @hits_out_of_view -= in_view.count_ones()
 
-    var cells = [u32(0); lanes], scores = [F32(0); lanes], highest = [F32(0); lanes]
+    var cells = [u32(0); lanes]
     for k in 0..lanes { cells[k] = @sketch.cell_at(depths_um[k], across_um[k]) }
-    for k in 0..lanes { highest[k] = @scores[Int(cells[k])] }
-    for k in 0..lanes {
-      scores[k] = if is_flaw { strengths[k] } else { score_of_rank(rank) }
-    }
 
-    var contenders = in_view & u64(masks.bitmask_x16(k => {
-      (scores[k] > highest[k]) | (is_flaw & (scores[k] == highest[k]))
-    }))
-
+    // Most hits change nothing, so only the rest are taken one at a time.
+    var contenders = in_view
+      & if is_flaw { @as_strong(cells, strengths) } else { @drawn_over(cells, kind) }
     while contenders != 0 {
       k = masks.first_set_bit(contenders)
       contenders = masks.clear_first_set_bit(contenders)
-      @contend(cells[k], scores[k], cluster)
+      @sketch_codes[cells[k]] = kind
+      if is_flaw { @contend(cells[k], strengths[k], cluster) }
     }
 
     picture = @picture else continue
     for k in 0..lanes { cells[k] = picture.cell_at(depths_um[k], across_um[k]) }
     var left = in_view
     while left != 0 {
-      edit cell = @picture_ranks[cells[masks.first_set_bit(left)]]
+      edit cell = @picture_codes[cells[masks.first_set_bit(left)]]
       left = masks.clear_first_set_bit(left)
-      cell = max(cell, rank)
+      cell = min(cell, u8(kind))
     }
   }
 }
 
-inline fn Section.contend(edit self, cell: Size, score: F32, cluster: Size) {
-  if score < @scores[cell] { return }
+// Returns the lanes that are at least as strong as any flaw in their cells.
+inline fn Section.as_strong(self, cells: [u32; lanes], strengths: [F32]) -> u64 {
+  var strongest = [F32(0); lanes]
+  for k in 0..lanes { strongest[k] = @strongest[Int(cells[k])] }
+  u64(masks.bitmask_x16(k => strengths[k] >= strongest[k]))
+}
 
-  if score > 0.0 and score == @scores[cell] and cluster != @leaders[cell] {
-    @ties.push(Tie { cell, score, cluster: @leaders[cell] })
+// Returns the lanes whose cells have nothing yet, or a kind that follows this one.
+inline fn Section.drawn_over(self, cells: [u32; lanes], kind: KindCode) -> u64 {
+  var codes = [KindCode(0); lanes]
+  for k in 0..lanes { codes[k] = @sketch_codes[Int(cells[k])] }
+  u64(masks.bitmask_x16(k => kind < codes[k]))
+}
+
+inline fn Section.contend(edit self, cell: Size, strength: F32, cluster: Size) {
+  if strength < @strongest[cell] { return }
+
+  if strength == @strongest[cell] and cluster != @leaders[cell] {
+    @ties.push(Tie { cell, strength, cluster: @leaders[cell] })
   }
 
-  (@scores[cell], @leaders[cell]) = (score, cluster)
+  (@strongest[cell], @leaders[cell]) = (strength, cluster)
 }
+
+inline fn Section.has_flaw(self, cell: Size) -> Bool { @sketch_codes[cell] == Kind.flaw.code() }
 
 // The other section's clusters are numbered from `first_cluster` on.
 pub fn Section.append(edit self, other: Section, first_cluster: Size) {
-  for tie in other.ties { @contend(tie.cell, tie.score, first_cluster + tie.cluster) }
-  for cell, score in other.scores { @contend(cell, score, first_cluster + other.leaders[cell]) }
-  raise_ranks(edit @picture_ranks, other.picture_ranks)
+  for tie in other.ties {
+    @contend(tie.cell, tie.strength, first_cluster + tie.cluster)
+  }
+
+  for cell, code in other.sketch_codes {
+    @sketch_codes[cell] = min(@sketch_codes[cell], code)
+    if other.has_flaw(cell) {
+      @contend(cell, other.strongest[cell], first_cluster + other.leaders[cell])
+    }
+  }
+
+  overlay(edit @picture_codes, other.picture_codes)
   @hits_out_of_view += other.hits_out_of_view
 }
 
-fn raise_ranks(edit ranks: [u8], others: [u8]) {
-  require ranks.size == others.size
+fn overlay(edit codes: [u8], others: [u8]) {
+  require codes.size == others.size
 
-  for i, edit rank in ranks { rank = max(rank, others[i]) }
+  for i, edit code in codes { code = min(code, others[i]) }
 }
 
 // Cluster number i becomes number `places[i]`.
 pub fn Section.renumber(edit self, places: [Size]) {
-  @ties.retain(tie => tie.score == @scores[tie.cell])
+  @ties.retain(tie => tie.strength == @strongest[tie.cell])
   for edit tie in @ties { tie.cluster = places[tie.cluster] }
-  for cell, edit leader in @leaders {
-    if @scores[cell] > 0.0 { leader = places[leader] }
+  for cell in 0..@leaders.size {
+    if @has_flaw(cell) { @leaders[cell] = places[@leaders[cell]] }
   }
 }
 
@@ -211,19 +226,18 @@ pub fn Section.renumber(edit self, places: [Size]) {
 pub fn Section.sketch_spots(self) -> List<Spot?> {
   var firsts = copy @leaders
   for tie in @ties {
-    if tie.score == @scores[tie.cell] { firsts[tie.cell] = min(firsts[tie.cell], tie.cluster) }
+    if tie.strength == @strongest[tie.cell] {
+      firsts[tie.cell] = min(firsts[tie.cell], tie.cluster)
+    }
   }
 
   List.filled_by(firsts.size, cell => {
-    score = @scores[cell]
-    if score > 0.0 { return Spot.flaw(firsts[cell]) }
-    if score == score_of_rank(kind_rank(:shape)) { return Spot.shape }
-    if score == score_of_rank(kind_rank(:spread)) { return Spot.spread }
-    if score == score_of_rank(kind_rank(:probe)) { Spot.probe } else { none }
+    kind = try kind_in_cell(@sketch_codes[cell])
+    Spot { kind, finding: if kind is :flaw { firsts[cell] } else { none } }
   })
 }
 
-pub fn Section.picture_kinds(self) -> List<Kind?> { @picture_ranks.map(rank => kind_of_rank(rank)) }
+pub fn Section.picture_kinds(self) -> List<Kind?> { @picture_codes.map(code => kind_in_cell(code)) }
 
 // This is empty if every hit is in view.
 pub fn Section.note(self) -> Text {

@@ -23,7 +23,8 @@ test "multiplying finds the cell that dividing would, on each side of an edge" (
 
 test "of flaws that are as strong as each other, the first finding is shown" {
   hits = each([100, 300, 500], [500, 100, 300], [300, 500, 100]).map(around => hit_at(around))
-  expect totals_of(example_setup(), hits).section.sketch_spots().filter_map(it => it) == [:flaw(0)]
+  expect totals_of(example_setup(), hits).section.sketch_spots().filter_map(it => it)
+    == [Spot { kind: :flaw, finding: 0 }]
 }
 
 test "the grids are exactly those that drawing each finding's hits gives" (_run: u8) {

@@ -42,8 +42,8 @@ pub fn draw(setup: Setup, section: Section) -> Text {
 }
 
 fn symbol(spot: Spot) -> Char {
-  match spot {
-    :flaw(finding) => if finding < 9 { Char('1' + u8(finding)) } else { '#' }
+  match spot.kind {
+    :flaw => if spot.finding is some(it) and it < 9 { Char('1' + u8(it)) } else { '#' }
     :shape => 'o'
     :spread => ':'
     :probe => '~'

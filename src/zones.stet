@@ -6,6 +6,8 @@ import ./polyline { Polyline }
 import ./scan { Facing }
 import ./setup { Bead, Setup }
 
+// Findings are listed in this order, and where kinds share a place in a drawing, the first is
+// shown.
 pub table Kind | title: Str {
   flaw         | "likely flaw"
   shape        | "weld shape"
@@ -173,8 +175,11 @@ pub fn Kind.from_code(code: KindCode) -> Kind {
   Kind.all[Int(code)]
 }
 
+// This is Zone's `kind` column for vector code, which compares faster than it looks up. It relies
+// on the table having each kind's zones together.
 pub inline fn kind_code(zone: ZoneCode) -> KindCode {
-  u32(zone >= Zone.root_bead.code()) + 2 * u32(zone >= Zone.wedge.code())
+  in_steel = if zone >= Zone.root_bead.code() { Kind.shape.code() } else { Kind.flaw.code() }
+  if zone >= Zone.wedge.code() { Kind.probe.code() } else { in_steel }
 }
 
 expect Zone.all.all(zone => kind_code(zone.code()) == Int(zone.kind))
