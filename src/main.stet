@@ -1,4 +1,6 @@
 // The command. Only it, reading.stet and samples.stet use files.
+part output_checks
+
 import cli
 import file_details
 import io
@@ -57,52 +59,6 @@ fn read_scan(job: Job, file: cli.FileOrDash) -> Results {
   }
 }
 
-// Returns whether the path leads to a regular file that can be read, and begins as a scan does.
-fn is_scan(path: Path) -> Bool {
-  {
-    // Opening a pipe or a device could disturb whatever is at its other end.
-    io.stat(path) is some(found)
-      and found.kind is :file
-      and io.open(path).read_exact(0, scan.magic.size) is some(start)
-      and start == scan.magic.bytes
-  } catch _ {
-    false
-  }
-}
-
-fn check_not_scan(output: cli.File) {
-  if is_scan(output.path()) {
-    fail Failure.bad_input("{output.text()}: this file is a scan, so an output can't replace it")
-  }
-}
-
-fn check_output(options: Options, output: cli.File) {
-  check_not_scan(output)
-  for input in [options.setup.path(), options.scan.path() else "/dev/stdin"] {
-    is_input = io.is_same_file(output.path(), input) catch e {
-      fail Failure.bad_input(e.unquoted())
-    }
-
-    if is_input {
-      fail Failure.bad_input("{output.text()}: an output can't be one of the inputs")
-    }
-  }
-}
-
-// Returns whether saving to each path would write one file, which needn't exist yet. It's false for
-// a path that can't be followed, since saving to that reports why.
-fn is_same_output(first: Path, second: Path) -> Bool {
-  {
-    if io.is_same_file(first, second) { return true }
-
-    // `is_within` doesn't follow a link to a missing file, but a save does.
-    (a, b) = (file_details.resolve_link(first), file_details.resolve_link(second))
-    io.is_within(a, b) and io.is_within(b, a)
-  } catch _ {
-    false
-  }
-}
-
 // The report comes last, so that a verdict is only printed once the files are saved.
 fn write_results(options: Options, job: Job, results: Results) {
   proved require results.keep_the_rules(job)
@@ -110,11 +66,7 @@ fn write_results(options: Options, job: Job, results: Results) {
   if options.samples is some(file) { samples.save(file.path(), job.locator, results) }
 
   if options.svg is some(file) {
-    // On a disk that ignores case, two new names can turn out to be one file.
-    if options.samples is some(saved) and io.is_same_file(file.path(), saved.path()) {
-      fail Failure.lost_output("the picture would have replaced the list of samples")
-    }
-
+    check_after_samples(options)
     io.save_or_print(file.path(), add => add(picture.svg(job.setup, results)))
   }
 
@@ -137,21 +89,11 @@ fn run(options: Options) -> Bool {
   claim before io.save_or_print(out, _) { out is some(path) and last is_scan(path) returned false }
   claim never uses files except [files.read, samples.save, io.save_or_print]
 
-  if options.samples is some(file) { check_output(options, file) }
-  if options.svg is some(file) { check_output(options, file) }
-  if options.svg is some(svg)
-      and options.samples is some(csv)
-      and is_same_output(svg.path(), csv.path()) {
-    fail Failure.bad_input("--svg and --samples name the same file")
-  }
-
+  check_before_reading(options)
   job = plan_job(options, read_setup(options.setup))
   results = read_scan(job, options.scan)
 
-  // A scan may have been saved there while this one was read, as by `tee`.
-  if options.samples is some(file) { check_not_scan(file) }
-  if options.svg is some(file) { check_not_scan(file) }
-
+  check_before_saving(options)
   write_results(options, job, results) catch io.Error(e) { fail Failure.lost_output(e.unquoted()) }
   results.is_clear()
 }

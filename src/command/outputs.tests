@@ -145,6 +145,19 @@ test "however one file is named twice, the refusal changes no file and makes non
   })
 }
 
+test "--samples is checked first, then --svg, then the pair, and then the inputs" with scenarios {
+  with_tool(small_pipe(), () => {
+    write_file("scan", scan_file([]))
+    as_scan = refusal("scan: this file is a scan, so an output can't replace it")
+    as_input = refusal("setup: an output can't be one of the inputs")
+    expect run_command("setup scan --svg setup --samples scan") == as_scan
+    expect run_command("setup scan --svg scan --samples setup") == as_input
+    expect run_command("setup scan --svg setup --samples setup") == as_input
+    expect run_command("missing missing --svg out --samples out")
+      == refusal("--svg and --samples name the same file")
+  })
+}
+
 test "a report that can't be written isn't taken for a verdict" with scenarios {
   with_tool(small_pipe(), () => {
     write_file("scan", scan_file(quiet_shots()))
