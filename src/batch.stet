@@ -38,7 +38,7 @@ pub fn Batch.new(job: Job) -> Batch {
   Batch { tally: Tally(job.setup, job.plan), job: proof_only(job) }
 }
 
-// Tallies a shot without looking for beam spread. `hits` is only scratch space. A shot with poor
+// Tallies a shot without looking for beam spread, and leaves its hits in `hits`. A shot with poor
 // contact is located like any other, since a flaw that it shows is still there.
 pub fn Batch.add(
   edit self,
@@ -54,9 +54,12 @@ pub fn Batch.add(
   proved require are_picks_of(job.locator, trace, picks) and job.has_points(trace, points)
 
   claim identical(job, @job) and @tally.is_open() and @traces == old @traces + [trace]
+  claim @tally.echoes() == (old @tally).echoes() + hits.echoes() and hits.shot == old @traces.size
+  claim job.labels([], [trace], hits.echoes(), hits.shot)
 
   job.locator.locate(u32(@visits.size), shot, picks, edit hits)
   proof finds_the_picks(job, trace, picks, hits)
+  proof labels_the_hits(job, [], trace, hits)
   @add_hits(proof_only(job), shot, points, hits, trace)
 }
 
