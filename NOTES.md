@@ -29,8 +29,7 @@
 - A bead's height plus `tolerance_mm` has to be under half the wall.
 - A sample at or before the wedge delay is listed as probe noise, where the beam enters the steel, and
   doesn't make its stretch suspect either. One after the delay never is, even by a picosecond.
-- Any other echo above the level is a likely flaw, even in parent metal or from a shot with poor
-  contact, unless it's beam spread.
+- An echo can be a likely flaw even in parent metal, or from a shot with poor contact.
 - A bead sample may explain others in its own shot, and may itself be at 100% or more. One that isn't
   above the level explains nothing.
 - Strengths are compared before they're rounded, so a spread sample just under 100% may be shown as 100.0%.
@@ -45,15 +44,9 @@
 - Samples of one kind are one finding unless a gap wider than the beam separates them, around the
   pipe, in depth or in offset. Likely flaws are listed first, then weld shape, beam spread and probe
   noise. Where kinds share a place in a drawing, the first of those is shown.
-- A finding's extent around the pipe is that of the probe's positions, and may cross the datum, as in
-  986 to 12. Stretches are in whole millimeters, add half a beam's width on each side, and break at the
-  datum.
-- In joining slivers, "SUSPECT" and "SUSPECT, and poor contact" are different statuses. A POOR CONTACT
-  sliver that's joined into SUSPECT or NOT EXAMINED no longer counts as poor contact in the verdict.
+- In joining slivers, "SUSPECT" and "SUSPECT, and poor contact" are different statuses.
 - A position on a second lap of the pipe counts from the datum again. One on a third lap is refused,
   since the circumference is probably wrong.
-- The cross-section shows only samples above the level, and only near the weld. It counts those that
-  are too far off to draw.
 - In the picture, a warning is at least 2 pixels wide. Where that makes them overlap, suspect is drawn
   over poor contact, and both over not examined.
 - The outputs are checked before the inputs are read, even if they aren't there yet. One that's both a scan
