@@ -365,8 +365,6 @@ pub fn Coverage.stretches(self, one_side_is_enough: Bool) -> List<Stretch> {
   var stretches = List<Stretch>()
   var current = Stretch { from_mm: 0, to_mm: 1, status: @marks[0].status(one_side_is_enough) }
   for mm in 1..@marks.size {
-    invariant current.to_mm == mm and @agrees_with(current, one_side_is_enough)
-
     status = @marks[mm].status(one_side_is_enough)
     if status != current.status {
       stretches.push(current)

@@ -123,7 +123,6 @@ pub inline fn run_from(hits: Hits, first: Size, max_gap_um: i32) -> Cluster {
   // A shot's offsets only go one way.
   (near, far) = (hits.offsets_um[first], hits.offsets_um[end - 1])
   prove first <= peak < end
-  prove every i in first..end { hits.kinds[i] == hits.kinds[peak] }
   Cluster {
     hit_count: end - first,
     peak: hits.at(peak),
@@ -213,7 +212,6 @@ pub fn gather(clusters: [Cluster], ring: Ring) -> Gathered {
   }
 
   var order = List.filled_by(clusters.size, i => i)
-  prove order == range_list(0, clusters.size)
   var groups = ring.divide(clusters, edit order)
   groups.sort_by(group => {
     it = group.finding
@@ -280,13 +278,7 @@ fn places_of(groups: [Group], order: [Int]) -> List<Size> {
 
   var places = List<Size>.filled(order.size, 0)
   for place, group in groups {
-    for next in group.from..group.to {
-      invariant every done in 0..place {
-        every at in groups[done].from..groups[done].to { places[order[at]] == done }
-      }
-
-      places[order[next]] = place
-    }
+    for next in group.from..group.to { places[order[next]] = place }
   }
 
   places

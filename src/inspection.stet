@@ -142,6 +142,7 @@ pub fn Inspection.finish(take self, take beads: Beads?) -> Results {
     if is_cleared(results.stretches, mm) { is_cleared(results.unjoined, mm) }
   }
 
+  // These steps take the rules one at a time, each after the facts that it follows from.
   prove results.explain_all_spread(job)
   prove results.have_each_loud_sample_once(job)
   prove every i, finding in results.findings { finding.covers(finding.peak.echo()) } by {

@@ -240,10 +240,6 @@ pub simd fn Locator.locate(self, number: u32, shot: Shot, picks: Picks, edit hit
         and sound.is_offset_of(picks.samples[i], hits.offsets_um[i])
     }
 
-    invariant every i in 0..min(first, picks.count) {
-      hits.kinds[i] == zones.kind_code(hits.zones[i])
-    }
-
     invariant every i in 0..min(first, picks.count) { 0 <= hits.depths_um[i] <= @probe.wall_um }
 
     invariant every i in 0..min(first, picks.count) {
@@ -275,10 +271,6 @@ pub simd fn Locator.locate(self, number: u32, shot: Shot, picks: Picks, edit hit
 
     prove every k in 0..lanes {
       (zones.kind_of(labels[k]) is :shape) == @is_shape(shot, samples[k])
-    }
-
-    prove every k in 0..lanes {
-      identical(strengths[k], @strength_of(shot, samples[k], amplitudes[k]))
     }
 
     var kinds = [KindCode(0); lanes], depths_um = [i32(0); lanes], offsets_um = [i32(0); lanes]

@@ -24,9 +24,7 @@ pub inline fn Polyline.at(self, xs: [F32; lanes]) -> [F32; lanes] {
   claim every k in 0..lanes { identical(result[k], @value_at(xs[k])) }
 
   var ys = [@first_value; lanes]
-  for done, piece in @pieces {
-    invariant every k in 0..lanes { identical(ys[k], @value_by(done, xs[k])) }
-
+  for piece in @pieces {
     for k in 0..lanes {
       past = xs[k] - piece.from
       ys[k] = if past >= 0.0 { piece.value + past * piece.slope } else { ys[k] }

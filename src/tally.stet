@@ -131,11 +131,6 @@ pub fn Tally.append(edit self, take other: Tally, first_shot: u32) {
   for done, cluster in other.clusters {
     invariant @clusters.size == first_cluster + done
       and every i, it in old @clusters { identical(@clusters[i], it) }
-    invariant every i in 0..done {
-      findings.is_after(other.clusters[i], @clusters[first_cluster + i], first_shot)
-    }
-
-    invariant are_clusters(@clusters, @scope.lap_um) and are_in_wall(@clusters, @scope.wall_um)
 
     peak = Hit { ..cluster.peak, shot: first_shot + cluster.peak.shot }
     @clusters.push(Cluster { ..cluster, peak })
@@ -154,19 +149,7 @@ pub fn Tally.append(edit self, take other: Tally, first_shot: u32) {
   @section.append(other.section, first_cluster)
   var logs = take other.logs
   spec unmoved = logs
-  for done, edit log in logs {
-    invariant logs.size == unmoved.size
-    invariant every i, it in unmoved {
-      logs[i].members
-        == if i < done {
-          it.members.map(member => member.after(first_shot, first_cluster))
-        } else {
-          it.members
-        }
-    }
-
-    log.follow(first_shot, first_cluster)
-  }
+  for edit log in logs { log.follow(first_shot, first_cluster) }
 
   proof logs_followed(unmoved, logs, first_shot, first_cluster)
   @logs.append(logs)

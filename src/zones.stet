@@ -226,8 +226,6 @@ pub inline fn ZoneMap.label(self, row: Positions) -> [ZoneCode; lanes] {
         == @is_shape(row.phase[done], row.offset_um[done], row.path_um[done])
     }
 
-    invariant every later in k..lanes { zones[later] == Zone.parent.code() }
-
     offset = row.offset_um[k]
     past_left = left[k] - offset
     past_right = offset - right[k]

@@ -35,10 +35,6 @@ proof fn finds_the_picks(job: Job, trace: Trace, picks: Picks, hits: Hits) {
     echoes.count(echo => echo.is_from(hits.shot, sample)) == Int(job.locator.is_loud(trace, sample))
   } by {
     counts_once(echoes, hits.shot, sample)
-    if 0 <= sample <= u16.max_value() {
-      prove picks.samples[..picks.count].has(u16(sample))
-        == any echo in echoes { echo.is_from(hits.shot, sample) }
-    }
   }
 }
 

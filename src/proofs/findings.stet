@@ -222,10 +222,6 @@ pub proof fn accounts_for_gathered(
   (found, places) = (gathered.findings, gathered.places)
   moved = members.map(it => it.moved(places))
 
-  prove every it in moved {
-    0 <= it.owner < found.size and found[it.owner].covers(it.echo)
-  }
-
   prove every place, finding in found {
     finding.hit_count == moved.count(it => it.owner == place)
   } by {
