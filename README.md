@@ -219,8 +219,8 @@ weld shape, so spread never explains more spread. All of these must be true:
   weaker than the bead sample; or it's at most twice that far off, and this sample is under half as strong.
 
 Within 0.01 mm, 0.01 degrees or a thousandth of a strength of these limits, it may go either way. The
-order of the shots makes no difference. **A weak flaw that passes these rules is taken for spread, even in a scan
-from both sides.** A run without `beam_spread_deg` lists those echoes as likely flaws.
+order of the shots makes no difference. **A weak flaw that passes these rules is taken for spread, even in
+a scan from both sides.** A run without `beam_spread_deg` lists those echoes as likely flaws.
 
 Spread is counted at the top of the report, has findings of its own, and is drawn as `:`. It doesn't make
 its stretch suspect, or change what counts as examined. `--samples` gains the columns `bead_shot` and
